@@ -1,0 +1,186 @@
+// The lines of a script, and what each one means.
+import unicode
+import ./seconds { Seconds }
+
+// `text` is the line as it was written, without the mark that strikes it.
+pub data Line { text: Text, is_struck: Bool = false }
+
+// A role that comes on. If no outfit is named, it wears the one that it wore last.
+pub data Entrance { role: Text, outfit: Text? = none }
+
+pub type Meaning =
+  | blank
+  | heading(Text)
+  // Words that are spoken. `opens` is true on the line that names the speakers. The list of
+  // speakers is empty for ALL and BOTH.
+  | speech(speakers: List<Text>, words: Size, opens: Bool)
+  | enter(List<Entrance>)
+  | exit(List<Text>)
+  | exit_all_but(List<Text>)
+  | pause(Seconds)
+  // A stage direction that moves nobody and takes no time.
+  | direction
+  | unreadable
+
+// A line that has been read. `doubt` says why it may not have been read as its author meant.
+pub data Cue { meaning: Meaning, is_struck: Bool = false, doubt: Text? = none }
+
+const margin = ascii_set(" \t~")
+const reserved = ascii_set(":<>*[]")
+const movement_words = ["ENTER", "ENTERS", "RE-ENTER", "RE-ENTERS", "EXIT", "EXITS", "EXEUNT"]
+
+// Reads a line as a file has it, where a ~ at the start strikes it.
+pub fn Line.parse(written: Str) -> Line {
+  start = written.skip(0, margin)
+  text = written[..start].replace("~", "") + written[start..]
+  Line { text: text.trim_end(), is_struck: written[..start].has('~') }
+}
+
+pub fn Line.written(self) -> Text {
+  if @is_struck { "~{@text}" } else { @text }
+}
+
+// Returns the one spelling by which a role or an outfit is known, or none if it can't be a name.
+pub fn name_of(written: Str) -> Text? {
+  name = capitals(written)
+  if name.is_empty() or name.find_in(reserved) is not none { none } else { name }
+}
+
+// Returns a cue for each line. Striking the line that names a speaker leaves the rest of the
+// speech with that speaker.
+pub fn read(lines: [Line]) -> List<Cue> {
+  claim result.size == lines.size
+  claim every at in 0..lines.size { result[at].is_struck == lines[at].is_struck }
+
+  var cues = List<Cue>(), speakers: List<Text>? = none
+  for line in lines {
+    cue = read_line(unicode.trim(line.text), speakers)
+    if cue.meaning is :speech(names, _, true) { speakers = names }
+    if cue.meaning is :heading(_) { speakers = none }
+    cues.push(Cue { ..cue, is_struck: line.is_struck })
+  }
+
+  cues
+}
+
+fn read_line(text: Str, speakers: List<Text>?) -> Cue {
+  if text.is_empty() { return Cue { meaning: :blank } }
+  if text.starts_with("#") {
+    return Cue { meaning: :heading(text.trim_start_chars("#").trim()) }
+  }
+
+  if text.count("[") != text.count("]") { return unreadable("its brackets don't match") }
+  if text.strip_prefix("[")?.strip_suffix("]") is some(inside) and not inside.has('[') {
+    return read_direction(inside, speakers)
+  }
+
+  (spoken, asides) = split_asides(text)
+  doubt = buried_movement(asides)
+  if spoken.is_blank() { return Cue { meaning: :direction, doubt } }
+  if spoken.cut(':') is (label, some(rest)) and read_speakers(label) is some(names) {
+    return Cue { meaning: :speech(names, count_words(rest), true), doubt }
+  }
+
+  names = speakers else return unreadable("nobody is speaking: begin a speech with NAME:")
+  Cue { meaning: :speech(names, count_words(spoken), false), doubt }
+}
+
+fn unreadable(why: Str) -> Cue { Cue { meaning: :unreadable, doubt: why } }
+
+// Returns what's outside square brackets, and what's inside them.
+fn split_asides(text: Str) -> (Text, Text) {
+  var spoken = "", asides = "", depth = 0
+  for char in text.chars {
+    match char {
+      '[' => {
+        depth += 1
+        asides.push(' ')
+      }
+      ']' => depth -= 1
+      _ if depth > 0 => asides.push_char(char)
+      else => spoken.push_char(char)
+    }
+  }
+
+  (spoken, asides)
+}
+
+fn count_words(text: Str) -> Size {
+  unicode.words(text).count(word => word.char_list().any(c => unicode.is_letter(c) or c.is_digit()))
+}
+
+// A label is in capitals, so that a colon in the middle of a speech doesn't begin another.
+fn read_speakers(label: Str) -> List<Text>? {
+  letters = label.replace(" and ", " ").char_list().filter(c => unicode.is_letter(c))
+  if letters.is_empty() or letters.any(c => unicode.is_lower(c)) { return none }
+  if label.trim() is "ALL" | "BOTH" { [] } else { read_names(label) }
+}
+
+// What follows a semicolon is only description, as in [Enter HAMLET; reading].
+fn read_direction(inside: Str, speakers: List<Text>?) -> Cue {
+  (order, description) = inside.cut(';')
+  whole = capitals(order.trim().trim_suffix("."))
+  (verb, after_verb) = whole.cut(' ')
+  rest = after_verb else ""
+  meaning: Meaning? = match verb {
+    "ENTER" | "RE-ENTER" => read_entrances(rest).map(entrances => Meaning.enter(entrances))
+    "EXIT" if rest.is_empty() => last_speakers_exit(speakers)
+    "EXIT" | "EXEUNT" => read_exit(rest)
+    "PAUSE" if rest.is_empty() => :direction
+    "PAUSE" => seconds.parse(rest).map(length => Meaning.pause(length))
+    else => return Cue { meaning: :direction, doubt: buried_movement(inside) }
+  }
+
+  understood = meaning else return unreadable("can't read this {verb.lower_ascii()} direction")
+  Cue { meaning: understood, doubt: buried_movement(description else "") }
+}
+
+fn read_entrances(text: Str) -> List<Entrance>? {
+  var entrances = List<Entrance>()
+  for item in split_list(text) {
+    (role, outfit) = item.cut_text(" AS ")
+    var entrance = Entrance { role: try name_of(role) }
+    if outfit is some(named) { entrance.outfit = try name_of(named) }
+    if entrances.any(earlier => earlier.role == entrance.role) { return none }
+    entrances.push(entrance)
+  }
+
+  if entrances.is_empty() { none } else { entrances }
+}
+
+fn last_speakers_exit(speakers: List<Text>?) -> Meaning? {
+  names = try speakers
+  if names.is_empty() { none } else { :exit(names) }
+}
+
+fn read_exit(text: Str) -> Meaning? {
+  if text is "" | "ALL" { return :exit_all_but([]) }
+  staying = text.strip_prefix("ALL BUT ") else text.strip_prefix("ALL EXCEPT ")
+  if staying is some(names) {
+    :exit_all_but(try read_names(names))
+  } else {
+    :exit(try read_names(text))
+  }
+}
+
+fn read_names(text: Str) -> List<Text>? {
+  var names = List<Text>()
+  for item in split_list(capitals(text)) { names.push_unique(try name_of(item)) }
+  if names.is_empty() { none } else { names }
+}
+
+// Splits "A, B AND C".
+fn split_list(text: Str) -> List<Text> {
+  joined = text.replace(" AND ", ",").replace(" & ", ",")
+  joined.split(',').filter(item => not item.is_blank()).map(item => Text(item))
+}
+
+fn capitals(text: Str) -> Text { unicode.words(unicode.nfc(unicode.upper(text))).join(" ") }
+
+// An entrance that goes unnoticed could put an actor onstage twice, so it's pointed out.
+fn buried_movement(direction: Str) -> Text? {
+  shouted = direction.upper_ascii()
+  words = unicode.split_where(shouted, c => not (c is 'A'..='Z' | '-'))
+  if not words.any(word => movement_words.has(word)) { return none }
+  "this moves nobody: give [Enter …] or [Exit …] a line of its own"
+}
