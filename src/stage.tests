@@ -1,0 +1,95 @@
+import ./script { Line }
+
+fn stage_of(lines: [Str]) -> Stage { Stage(script.read(lines.map(line => Line.parse(line)))) }
+
+// Describes each role as its name, and then the outfit and the lines of each appearance.
+fn described(stage: Stage) -> List<Text> {
+  stage.roles.map(role => {
+    role.name + role.appearances.map(each => " {each.outfit}:{each.enters}-{each.exits}").join("")
+  })
+}
+
+test "a role is on from its entrance to its exit, or else to the end" {
+  stage = stage_of(["[Enter A and B]", "A: Go away.", "[Exit B]", "# Scene 2", "[Enter B]"])
+  expect described(stage) == ["A A:0-5", "B B:0-2 B:4-5"]
+  expect stage.roles[0].words == 2 and stage.warnings.is_empty()
+}
+
+test "Exeunt clears the stage, but for those who stay" {
+  stage = stage_of(["[Enter A, B, C]", "[Exeunt all but B]", "[Exeunt]"])
+  expect described(stage) == ["A A:0-1", "B B:0-2", "C C:0-1"]
+}
+
+test "a role keeps its outfit until another is named" {
+  stage = stage_of(["[Enter A]", "[Exit A]", "[Enter A as X]", "[Exit A]", "[Enter A]"])
+  expect described(stage) == ["A A:0-1 X:2-3 X:4-5"]
+}
+
+test "a struck entrance or exit doesn't happen, and a role can be cut altogether" {
+  stage = stage_of(["[Enter A]", "~[Enter B]", "B:", "~Hello.", "~[Exit A]"])
+  expect described(stage) == ["A A:0-5", "B"]
+  expect stage.roles[1].is_cut() and stage.roles[1].words == 0
+}
+
+test "whoever speaks is onstage, even with no entrance" {
+  stage = stage_of(["~[Enter A]", "A: Hello.", "[Exit]"])
+  expect described(stage) == ["A A:1-2"]
+  expect stage.warnings.map(warning => warning.line) == [1]
+}
+
+test "marks that don't add up are warned of, unless they're struck" {
+  stage =
+    stage_of(["[Enter A]", "[Enter A]", "[Exit Z]", "[Exeunt all but A, Z]", "[Enter", "~[Enter"])
+  expect described(stage) == ["A A:0-6"]
+  expect stage.warnings.map(warning => warning.line) == [1, 2, 3, 4]
+}
+
+test "a new outfit with no exit is a change with no time" {
+  expect described(stage_of(["[Enter A]", "[Enter A as X]"])) == ["A A:0-1 X:1-2"]
+}
+
+type Name = a | b | c
+type Step = enter(Name) | disguise(Name) | exit(Name) | speak(Name) | exeunt | leave(Name)
+
+test "who is on at each line agrees with a plain set of names" (steps: List<(Step, Bool)>) {
+  var lines = List<Text>(), present = Set<Text>(), expected = List<Set<Text>>()
+  for (step, is_struck) in steps {
+    var after = copy present
+    text = match step {
+      :enter(who) => {
+        after.add(who.name)
+        "[Enter {who.name}]"
+      }
+      :disguise(who) => {
+        after.add(who.name)
+        "[Enter {who.name} as ghost]"
+      }
+      :exit(who) => {
+        after.swap_remove(who.name)
+        "[Exit {who.name}]"
+      }
+      :speak(who) => {
+        after.add(who.name)
+        "{who.name.upper_ascii()}: Hello."
+      }
+      :exeunt => {
+        after.clear()
+        "[Exeunt]"
+      }
+      :leave(who) => {
+        after.retain(name => name == who.name)
+        "[Exeunt all but {who.name}]"
+      }
+    }
+
+    if not is_struck { present = after }
+    lines.push(if is_struck { "~{text}" } else { text })
+    expected.push(present)
+  }
+
+  stage = stage_of(lines.map(line => line[..]))
+  for line, names in expected {
+    found = stage.roles.filter(role => role.appearance_at(line) is not none)
+    expect Set.of(found.map(role => role.name.lower_ascii())) == names
+  }
+}
