@@ -1,0 +1,83 @@
+// The costume shop's times for changing from one outfit into another.
+import ./script
+import ./seconds { Seconds }
+
+// Stands for any outfit, on either side of a timing.
+pub const any_outfit = "*"
+
+pub data Timing { from: Text, to: Text, seconds: Seconds }
+
+// `times` is keyed by the outfit that comes off, and then by the one that goes on.
+pub type Shop { times: Map<Text, Map<Text, Seconds>> = Map() }
+
+pub type BadTiming = layout | time | same_outfit
+
+pub BadTiming is Shown {
+  fn text(self) -> LogLine {
+    match self {
+      :layout => "write a change as FROM > TO: TIME"
+      :time => "write the time in seconds, or as 1:30"
+      :same_outfit => "staying in one outfit takes no time"
+    }
+  }
+}
+
+pub fn Shop.new() -> Shop { Shop {} }
+
+// Returns the time that the shop allows for a change, or none if it hasn't said. The most specific
+// timing counts, and of two that are equally so, the longer.
+pub fn Shop.time_for(self, from: Str, to: Str) -> Seconds? {
+  claim if from == to { result == 0 }
+  claim if from != to and @listed(from, to) is some(exact) { result == exact }
+
+  if from == to { return 0 }
+  if @listed(from, to) is some(exact) { return exact }
+  match (@listed(from, any_outfit), @listed(any_outfit, to)) {
+    (some(off), some(on)) => max(off, on)
+    (off, on) => off else on else @listed(any_outfit, any_outfit)
+  }
+}
+
+pub fn Shop.listed(self, from: Str, to: Str) -> Seconds? { try @times.get(from)?.get(to) }
+
+pub fn Shop.timings(self) -> List<Timing> {
+  var timings = List<Timing>()
+  for from, row in @times {
+    for to, seconds in row { timings.push(Timing { from, to, seconds }) }
+  }
+
+  timings
+}
+
+pub fn Shop.set(edit self, timing: Timing) {
+  @times.get_or_insert(timing.from, Map())[timing.to] = timing.seconds
+}
+
+pub fn Shop.remove(edit self, timing: Timing) {
+  if edit @times.get(timing.from) is some(row) { row.retain((to, _) => to != timing.to) }
+  @times.retain((_, row) => not row.is_empty())
+}
+
+// Reads "A > B: 1:30", or "A <> B: 1:30", which is a timing for each direction.
+pub fn parse_timings(text: Str) -> List<Timing> {
+  (outfits, some(time)) = text.cut(':') else fail BadTiming.layout
+  (left, some(right)) = outfits.cut('>') else fail BadTiming.layout
+  from = parse_outfit(left.trim_suffix("<"))
+  to = parse_outfit(right)
+  if from == to and from != any_outfit { fail BadTiming.same_outfit }
+
+  length = seconds.parse(time) else fail BadTiming.time
+  var timings: List<Timing> = [Timing { from, to, seconds: length }]
+  if left.ends_with("<") and from != to {
+    timings.push(Timing { from: to, to: from, seconds: length })
+  }
+
+  timings
+}
+
+pub fn Timing.written(self) -> Text { "{@from} > {@to}: {seconds.show(@seconds)}" }
+
+fn parse_outfit(text: Str) -> Text {
+  if text.trim() == any_outfit { return any_outfit }
+  script.name_of(text) else fail BadTiming.layout
+}
