@@ -1,0 +1,38 @@
+import ./clock { Clock }
+import ./script { Line }
+import ./shop { Shop }
+import ./stage { Stage }
+
+// A meets B, C meets nobody, and D has been cut.
+fn settled(actor_count: Size, pins: [Actor?], wishes: [Actor?]) -> List<Actor?> {
+  lines = ["[Enter A, B]", "[Exeunt]", "[Pause 5]", "[Enter C]", "~[Enter D]"]
+  cues = script.read(lines.map(line => Line.parse(line)))
+  var times = Shop()
+  times.set(shop.Timing { from: "*", to: "*", seconds: 5 })
+  settle(
+    Backstage { clock: Clock(cues, 60), shop: times },
+    Stage(cues).roles,
+    actor_count,
+    pins,
+    wishes,
+  )
+}
+
+const nobody: List<Actor?> = [none, none, none, none]
+
+test "safe wishes are granted, but a role that's cut gets no actor" {
+  expect settled(3, nobody, [2, 1, 2, 0]) == [2, 1, 2, none]
+}
+
+test "a wish that clashes is refused, and the role goes to someone who is free" {
+  expect settled(2, nobody, [0, 0, 0, none]) == [0, 1, 0, none]
+  expect settled(1, nobody, [0, 0, 0, none]) == [0, none, 0, none]
+}
+
+test "pins are kept, even if they clash or the role is cut" {
+  expect settled(2, [1, 1, none, 1], [0, 0, 1, 0]) == [1, 1, 1, 1]
+}
+
+test "a pin comes before an earlier role's wish" {
+  expect settled(1, [none, 0, none, none], [0, none, none, none]) == [none, 0, 0, none]
+}
