@@ -1,0 +1,174 @@
+// Looks for the casting that leaves out the least, and among those, moves the fewest roles. This is
+// graph coloring, by branch and bound. It only wishes, so a slip here can't make a casting unsafe.
+import ./casting { Actor }
+
+pub type Weight = Int where it >= 1
+
+// The program casts an open role. It leaves a fixed one with `pin`, which may be nobody.
+pub data Part {
+  is_open: Bool,
+  pin: Actor? = none,
+  previous: Actor? = none,
+  // What it costs to leave this role uncast.
+  weight: Weight,
+  // The roles that can't have the same actor.
+  clashes: List<Size>,
+}
+
+// `is_fullest` is false if the search ran out of steps before it could rule out a fuller casting.
+pub data Found { cast: List<Actor?>, is_fullest: Bool }
+
+type Goal = fullest | steadiest
+
+// The weight of the roles that are left out, and the number that lose their previous actor.
+type Cost = (Int, Int)
+
+type Search {
+  actor_count: Size,
+  cast: List<Actor?>,
+  // The open roles that haven't been decided yet.
+  waiting: List<Size>,
+  // For each role and actor, how many of the actor's roles clash with it.
+  blockers: List<List<Int>>,
+  // For each role, how many actors have no such role.
+  choices: List<Int>,
+  loads: List<Int>,
+  best: List<Actor?> = [],
+  best_cost: Cost = (0, 0),
+  steps_left: Int = 0,
+}
+
+// Each of the two goals gets `max_steps`, where a step is a look at one role or one actor.
+pub fn find(parts: [Part], actor_count: Size, max_steps: Int) -> Found {
+  var search = Search(parts, actor_count)
+  search.start_from_previous(parts)
+
+  search.steps_left = max_steps
+  search.explore(parts, :fullest, (0, 0))
+  is_fullest = search.steps_left > 0 or search.best_cost.0 == 0
+
+  search.steps_left = max_steps
+  search.explore(parts, :steadiest, (0, 0))
+  Found { cast: search.best, is_fullest }
+}
+
+fn Search.new(parts: [Part], actor_count: Size) -> Search {
+  var search = Search {
+    actor_count,
+    cast: List.filled(parts.size, none),
+    waiting: [],
+    blockers: List.filled(parts.size, List.filled(actor_count, 0)),
+    choices: List.filled(parts.size, actor_count),
+    loads: List.filled(actor_count, 0),
+  }
+
+  for role, each in parts {
+    if each.is_open { search.waiting.push(role) }
+    if each.pin is some(actor) { search.give(parts, role, actor) }
+  }
+
+  search
+}
+
+// The casting to beat keeps what it can of the previous one, and then fills in the largest roles
+// first. So a search that's cut short is never worse than that.
+fn Search.start_from_previous(edit self, parts: [Part]) {
+  var draft = copy self
+  largest_first = @waiting.sorted_by(role => -parts[role].weight)
+  for role in largest_first {
+    if parts[role].previous is some(actor) and draft.is_free(role, actor) {
+      draft.give(parts, role, actor)
+    }
+  }
+
+  for role in largest_first {
+    if draft.cast[role] is none and draft.candidates(parts, role, :fullest).first() is some(actor) {
+      draft.give(parts, role, actor)
+    }
+
+    @best_cost = plus(@best_cost, parts[role], draft.cast[role])
+  }
+
+  @best = draft.cast
+}
+
+fn plus(cost: Cost, each: Part, actor: Actor?) -> Cost {
+  left_out = if actor is none { each.weight } else { 0 }
+  moved = if each.previous is not none and actor != each.previous { 1 } else { 0 }
+  (cost.0 + left_out, cost.1 + moved)
+}
+
+fn Search.explore(edit self, parts: [Part], goal: Goal, cost: Cost) {
+  @steps_left -= @waiting.size + @actor_count
+  if @steps_left <= 0 or not @can_improve(parts, goal, cost) { return }
+
+  // The role with the fewest choices goes next, so that dead ends show early.
+  next =
+    @waiting.find_min_by(role => (@choices[role], -parts[role].clashes.size, -parts[role].weight))
+  at = next else {
+    (@best, @best_cost) = (@cast, cost)
+    return
+  }
+
+  role = @waiting.remove(at)
+  for actor in @candidates(parts, role, goal) {
+    @give(parts, role, actor)
+    @explore(parts, goal, plus(cost, parts[role], actor))
+    @take_back(parts, role, actor)
+  }
+
+  @explore(parts, goal, plus(cost, parts[role], none))
+  @waiting.insert(at, role)
+}
+
+// Adds the costs that the waiting roles can no longer avoid, and compares that with the best.
+fn Search.can_improve(self, parts: [Part], goal: Goal, cost: Cost) -> Bool {
+  var left_out = cost.0, moved = cost.1
+  for role in @waiting {
+    if @choices[role] == 0 { left_out += parts[role].weight }
+    if parts[role].previous is some(actor) and not @is_free(role, actor) { moved += 1 }
+  }
+
+  match goal {
+    :fullest => left_out < @best_cost.0
+    :steadiest => left_out <= @best_cost.0 and moved < @best_cost.1
+  }
+}
+
+// Returns the actors to try: the role's previous one, and then those who have the least to do.
+fn Search.candidates(self, parts: [Part], role: Size, goal: Goal) -> List<Actor> {
+  var actors = List<Actor>()
+  for actor in 0..@actor_count {
+    if @is_free(role, actor) { actors.push(actor) }
+  }
+
+  actors.sort_by(actor => (parts[role].previous != actor, @loads[actor]))
+
+  // Actors who have no role yet are all alike, unless moves count, so one stands for them all.
+  if goal is :fullest and actors.find_where(actor => @loads[actor] == 0) is some(at) {
+    first_idle = actors[at]
+    actors.retain(actor => actor == first_idle or @loads[actor] > 0)
+  }
+
+  actors
+}
+
+fn Search.is_free(self, role: Size, actor: Actor) -> Bool { @blockers[role][actor] == 0 }
+
+fn Search.give(edit self, parts: [Part], role: Size, actor: Actor) {
+  @cast[role] = actor
+  @loads[actor] += parts[role].weight
+  for other in parts[role].clashes {
+    if @blockers[other][actor] == 0 { @choices[other] -= 1 }
+    @blockers[other][actor] += 1
+  }
+}
+
+fn Search.take_back(edit self, parts: [Part], role: Size, actor: Actor) {
+  @cast[role] = none
+  @loads[actor] -= parts[role].weight
+  for other in parts[role].clashes {
+    @blockers[other][actor] -= 1
+    if @blockers[other][actor] == 0 { @choices[other] += 1 }
+  }
+}

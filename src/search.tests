@@ -1,0 +1,89 @@
+import random
+
+const plenty = 10_000_000
+
+fn parts_of(weights: [Weight], edges: [(Size, Size)]) -> List<Part> {
+  var parts = weights.map(weight => Part { is_open: true, weight, clashes: [] })
+  for (a, b) in edges {
+    parts[a].clashes.push(b)
+    parts[b].clashes.push(a)
+  }
+
+  parts
+}
+
+test "it finds a full casting that taking the largest roles first would miss" {
+  found = find(parts_of([9, 1, 1, 8], [(0, 1), (1, 2), (2, 3)]), 2, plenty)
+  expect found == Found { cast: [1, 0, 1, 0], is_fullest: true }
+    or found == Found { cast: [0, 1, 0, 1], is_fullest: true }
+}
+
+test "it leaves out two small roles and not the lead" {
+  expect find(parts_of([100, 5, 5], [(0, 1), (0, 2)]), 1, plenty).cast == [0, none, none]
+}
+
+test "it spreads the roles over the company" {
+  expect find(parts_of([3, 2, 1], []), 3, plenty).cast == [0, 1, 2]
+}
+
+test "it says so when it runs out of steps" {
+  found = find(parts_of([3, 2, 1], [(0, 1), (1, 2), (0, 2)]), 2, 1)
+  expect found == Found { cast: [0, 1, none], is_fullest: false }
+}
+
+// Returns what a casting leaves out and how many roles it moves, or none if it isn't allowed.
+fn judged(parts: [Part], cast: [Actor?]) -> (Int, Int)? {
+  var left_out = 0, moved = 0
+  for role, each in parts {
+    if not each.is_open {
+      if cast[role] != each.pin { return none }
+      continue
+    }
+
+    if cast[role] is none {
+      left_out += each.weight
+    } else {
+      if each.clashes.any(other => cast[other] == cast[role]) { return none }
+    }
+
+    if each.previous is not none and cast[role] != each.previous { moved += 1 }
+  }
+
+  (left_out, moved)
+}
+
+fn best_of_all(parts: [Part], actor_count: Size) -> (Int, Int)? {
+  var costs = List<(Int, Int)>()
+  for number in 0..(actor_count + 1).pow(parts.size) {
+    cast = List.filled_by(parts.size, role => {
+      Actor.of(number / (actor_count + 1).pow(role) % (actor_count + 1) - 1)
+    })
+
+    if judged(parts, cast) is some(cost) { costs.push(cost) }
+  }
+
+  costs.sorted().first()
+}
+
+test "it does as well as trying every casting" (seed: u64) {
+  var rng = random.new(seed), edges = List<(Size, Size)>()
+  (role_count, actor_count) = (rng.below(7), rng.below(4))
+  for a in 0..role_count {
+    for b in 0..a {
+      if rng.below(5) < 3 { edges.push((a, b)) }
+    }
+  }
+
+  var parts = parts_of(List.filled_by(role_count, _ => 1 + rng.below(4)), edges)
+  for edit each in parts {
+    actor = Actor.of(rng.below(actor_count + 1) - 1)
+    if rng.below(6) == 0 {
+      (each.is_open, each.pin) = (false, actor)
+    } else {
+      each.previous = actor
+    }
+  }
+
+  found = find(parts, actor_count, plenty)
+  expect found.is_fullest and judged(parts, found.cast) == best_of_all(parts, actor_count)
+}
