@@ -1,0 +1,115 @@
+// All that the director keeps: the script, the company, the shop's times and the casting.
+import unicode
+import ./clock { Pace }
+import ./script { Line }
+import ./shop { Shop }
+
+// Who has a role. Unless it's pinned, this is only the program's last proposal, which is kept so
+// that the next one can stay close to it.
+pub data Choice { actor: Text, is_pinned: Bool }
+
+// The lines are frozen so that the versions that are kept for undo share them. `choices` is keyed
+// by a role's name, and may hold a pin for a role that has left the script.
+pub type Play {
+  pub title: Text = "",
+  pub pace: Pace = 150,
+  pub shop: Shop = Shop(),
+  pub readonly lines: List<Frozen<Line>> = [],
+  pub readonly actors: List<Text> = [],
+  pub readonly choices: Map<Text, Choice> = Map(),
+}
+  // No role belongs to someone who has left the company.
+  claim every _, choice in @choices { @actors.has(choice.actor) }
+
+pub table Refusal    | message: LogLine {
+  bad_actor_name     | "an actor needs a name, with no colon in it"
+  actor_exists       | "that actor is in the company already"
+  no_such_actor      | "that actor isn't in the company"
+  actor_has_pins     | "that actor has pinned roles, so unpin them first"
+  looks_like_setting | "a line of the script can't begin with @"
+}
+
+pub Refusal is Shown {
+  fn text(self) -> LogLine { @message }
+}
+
+pub fn Play.new() -> Play { Play {} }
+
+// Replaces the lines in `from..to` with these, which are split at any line breaks.
+pub fn Play.replace_lines(edit self, from: Size, to: Size, written: [Str]) {
+  claim if fails { identical(self, old self) }
+
+  lines = written.flat_map(each => each.split('\n').map(line => Frozen.of(Line.parse(line))))
+  if lines.any(line => line.text.trim_start().starts_with("@")) { fail Refusal.looks_like_setting }
+  @lines.replace_range(from, to, lines)
+}
+
+pub fn Play.set_struck(edit self, at: Size, is_struck: Bool) {
+  @lines[at].edit_value(line => line.is_struck = is_struck)
+}
+
+// Returns the company's spelling of a name.
+pub fn Play.find_actor(self, written: Str) -> Text? {
+  key = unicode.name_key(one_line(written))
+  try @actors.first_where(actor => unicode.name_key(actor) == key)
+}
+
+pub fn Play.add_actor(edit self, written: Str) {
+  name = one_line(written)
+  if name.is_empty() or name.has(':') { fail Refusal.bad_actor_name }
+  if @find_actor(name) is not none { fail Refusal.actor_exists }
+  @actors.push(name)
+}
+
+pub fn Play.remove_actor(edit self, name: Str) {
+  claim has_same_pins(old self, self)
+
+  if @choices.any((_, choice) => choice.is_pinned and choice.actor == name) {
+    fail Refusal.actor_has_pins
+  }
+
+  @choices.retain((_, choice) => choice.actor != name)
+  @actors.retain(actor => actor != name)
+}
+
+pub fn Play.pin_of(self, role: Str) -> Text? {
+  choice = try @choices.get(role)
+  if choice.is_pinned { choice.actor } else { none }
+}
+
+pub spec fn has_same_pins(before: Play, after: Play) -> Bool {
+  every role: Text { after.pin_of(role) == before.pin_of(role) }
+}
+
+pub fn Play.pin(edit self, role: Str, actor: Str) {
+  claim if succeeds { @pin_of(role) == actor }
+
+  if not @actors.has(actor) { fail Refusal.no_such_actor }
+  @choices[role] = Choice { actor, is_pinned: true }
+}
+
+// The role stays with its actor, as a proposal.
+pub fn Play.unpin(edit self, role: Str) {
+  if edit @choices.get(role) is some(choice) { choice.is_pinned = false }
+}
+
+// Records who the program proposes for a role, unless it's pinned.
+pub fn Play.propose(edit self, role: Str, actor: Size?) {
+  claim has_same_pins(old self, self)
+
+  if @pin_of(role) is not none { return }
+  if actor is some(at) {
+    @choices[role] = Choice { actor: @actors[at], is_pinned: false }
+  } else if @choices.has(role) {
+    @choices.retain((name, _) => name != role)
+  }
+}
+
+// Forgets the proposals for all roles but these.
+pub fn Play.keep_proposals(edit self, roles: Set<Text>) {
+  claim has_same_pins(old self, self)
+
+  @choices.retain((role, choice) => choice.is_pinned or roles.has(role))
+}
+
+fn one_line(text: Str) -> Text { unicode.words(text).join(" ") }
