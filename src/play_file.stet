@@ -1,0 +1,111 @@
+// A play as plain text. Lines that begin with @ are its settings, and the rest are the script.
+import system
+import ./clock { Pace }
+import ./play { Play }
+import ./script
+import ./shop
+
+pub data BadLine { number: Size, reason: Text }
+
+pub BadLine is Shown {
+  fn text(self) -> LogLine { "line {@number}: {system.unquoted_line(@reason)}" }
+}
+
+table BadSetting | message: LogLine {
+  unknown        | "the settings are @title, @pace, @actor, @change, @pin and @cast"
+  pace           | "the pace is from 1 to 1,000 words a minute"
+  layout         | "write ROLE: Actor"
+  pinned_twice   | "that role is pinned to another actor too"
+  timed_twice    | "that change has a different time on an earlier line"
+}
+
+BadSetting is Shown {
+  fn text(self) -> LogLine { @message }
+}
+
+data Setting { number: Size, keyword: Str, value: Str }
+
+// A setting that can't be read refuses the whole file, since carrying on without a pin or a shop's
+// time would give a wrong plan. A script line that can't be read is only warned of, in the editor.
+pub fn parse(text: Str) -> Play {
+  var settings = List<Setting>(), lines = List<(Size, Str)>()
+  for index, line in text.trim_prefix("\u{feff}").lines() {
+    if line.trim_start().strip_prefix("@") is some(rest) {
+      (keyword, value) = rest.cut(' ')
+      settings.push(Setting { number: index + 1, keyword, value: (value else "").trim() })
+      if lines.all(((_, earlier)) => earlier.is_blank()) { lines.clear() }
+    } else {
+      lines.push((index + 1, line))
+    }
+  }
+
+  // One blank line divides the settings from the script.
+  if lines.first() is some((_, first)) and first.is_blank() { lines.remove(0) }
+
+  var parsed = Play()
+  for at, (number, line) in lines {
+    parsed.replace_lines(at, at, [line]) catch e { fail BadLine { number, reason: "{e}" } }
+  }
+
+  // Actors go first, so that a pin may come before its actor.
+  for setting in settings.sorted_by(setting => setting.keyword != "actor") {
+    apply(edit parsed, setting) catch e { fail BadLine { number: setting.number, reason: "{e}" } }
+  }
+
+  parsed
+}
+
+fn apply(edit parsed: Play, setting: Setting) {
+  match setting.keyword {
+    "title" => parsed.title = setting.value
+    "pace" => parsed.pace = parse_pace(setting.value)
+    "actor" => parsed.add_actor(setting.value)
+    "change" => for timing in shop.parse_timings(setting.value) {
+      if parsed.shop.listed(timing.from, timing.to) is some(earlier) and earlier != timing.seconds {
+        fail BadSetting.timed_twice
+      }
+
+      parsed.shop.set(timing)
+    }
+    "pin" => {
+      (role, name) = role_and_actor(setting.value)
+      actor = parsed.find_actor(name) else fail play.Refusal.no_such_actor
+      if parsed.pin_of(role) is some(earlier) and earlier != actor { fail BadSetting.pinned_twice }
+      parsed.pin(role, actor)
+    }
+
+    // This is only a proposal, so it lapses if its actor's line has been deleted.
+    "cast" => {
+      (role, name) = role_and_actor(setting.value)
+      actor = parsed.find_actor(name)
+      parsed.propose(role, parsed.actors.find_where(each => actor == each))
+    }
+    else => fail BadSetting.unknown
+  }
+}
+
+pub fn parse_pace(text: Str) -> Pace {
+  number = text.trim().to_int() else fail BadSetting.pace
+  Pace.of(number) else fail BadSetting.pace
+}
+
+fn role_and_actor(value: Str) -> (Text, Text) {
+  (role, some(actor)) = value.cut(':') else fail BadSetting.layout
+  name = script.name_of(role) else fail BadSetting.layout
+  (name, actor)
+}
+
+pub fn format(current: Play) -> Text {
+  var text = ""
+  if not current.title.is_empty() { text.add("@title {current.title}\n") }
+  text.add("@pace {current.pace}\n")
+  for actor in current.actors { text.add("@actor {actor}\n") }
+  for timing in current.shop.timings() { text.add("@change {timing.written()}\n") }
+  for role, choice in current.choices {
+    text.add("{if choice.is_pinned { "@pin" } else { "@cast" }} {role}: {choice.actor}\n")
+  }
+
+  text.add("\n")
+  for line in current.lines { text.add("{line.written()}\n") }
+  text
+}

@@ -1,0 +1,72 @@
+const tidy = """
+  @title The Wood
+  @pace 120
+  @actor Ann
+  @actor Ben
+  @change * > *: 0:30
+  @change PUCK > SNUG: 1:05
+  @pin PUCK: Ann
+  @cast SNUG: Ben
+
+  [Enter PUCK]
+  ~PUCK: I go,
+    I go.
+
+  """
+
+test "a tidy file is written just as it was read" { expect format(parse(tidy)) == tidy }
+
+test "settings may come in any order and any case, with Windows line ends" {
+  parsed = parse("\u{feff}@pin puck: ann\r\nPUCK: Hello.\r\n  @actor Ann\r\n@cast Puck: Ann\r\n")
+  expect format(parsed) == "@pace 150\n@actor Ann\n@pin PUCK: Ann\n\nPUCK: Hello.\n"
+}
+
+test "a proposal lapses if its actor has gone" {
+  expect parse("@cast PUCK: Ann").choices.is_empty()
+}
+
+test "a bad setting refuses the file, and its line is named" {
+  bad = each(
+    "@pace 0",
+    "@pace fast",
+    "@actor ann",
+    "@change A > B",
+    "@change A <> B: 20",
+    "@pin PUCK",
+    "@pin PUCK: Ben",
+    "@pin SNUG: Cleo",
+    "@pins SNUG: Ann",
+    "~@pace 100",
+  )
+  text = "@actor Ann\n@actor Ben\n@pin PUCK: Ann\n@change B > A: 10\n{bad}\n"
+  expect parse(text) fails BadLine { number: 5, .. }
+}
+
+type Step = line(Text, Bool) | actor(Text) | pin(Text) | propose(Text) | time(Text, Text, u32)
+
+test "any play that the editor can make reads back the same" (steps: List<Step>, pace: Pace) {
+  var made = Play()
+  made.pace = pace
+  made.add_actor("Ann")
+  for step in steps {
+    take_step(edit made, step) catch _ {}  // A step that's refused changes nothing.
+  }
+
+  expect parse(format(made)) == made
+}
+
+fn take_step(edit made: Play, step: Step) {
+  last = made.actors.size - 1
+  match step {
+    :line(text, is_struck) => {
+      made.replace_lines(0, 0, [text])
+      made.set_struck(0, is_struck)
+    }
+    :actor(name) => made.add_actor(name)
+    :pin(role) => made.pin(script.name_of(role) else return, made.actors[last])
+    :propose(role) => made.propose(script.name_of(role) else return, last)
+    :time(from, to, length) => for timing in shop.parse_timings("{from} <> {to}: {length}") {
+      made.shop.set(timing)
+    }
+  }
+}
