@@ -1,0 +1,136 @@
+// Follows an actor through the play, and lists the changes that she has to make.
+import ./casting { Actor }
+import ./sharing { Backstage, Fit, leaves_time }
+import ./stage { Appearance, Role }
+
+// A change is quick if it has less than this many seconds to spare.
+pub const quick_margin = 30
+
+// An appearance, and the position of its role.
+pub data Turn { role: Size, appearance: Appearance }
+
+// Two turns of one actor, of which `from` doesn't enter later than `to`.
+pub data Change { from: Turn, to: Turn, fit: Fit }
+
+pub fn Change.is_conflict(self) -> Bool { not @fit.is_in_time() }
+
+// A conflict counts as quick too.
+pub fn Change.is_quick(self) -> Bool {
+  if @fit is :in_time(offstage, needed) { offstage - needed < quick_margin } else { true }
+}
+
+// Returns all of an actor's turns, in the order of their entrances.
+pub fn track(roles: [Role], cast: [Actor?], actor: Actor) -> List<Turn> {
+  require cast.size == roles.size
+  claim every role in 0..roles.size {
+    if cast[role] == actor {
+      every appearance in roles[role].appearances {
+        any turn in result { turn.role == role and turn.appearance == appearance }
+      }
+    }
+  }
+
+  claim every later in 0..result.size {
+    every earlier in 0..later {
+      result[earlier].appearance.enters <= result[later].appearance.enters
+    }
+  }
+
+  var turns = List<Turn>()
+  for role, taken in cast {
+    if taken == actor {
+      turns.append(roles[role].appearances.map(appearance => Turn { role, appearance }))
+    }
+  }
+
+  turns.sorted_by(turn => turn.appearance.enters)
+}
+
+// The second turn either enters while the first is on, or is the next to enter after it's off.
+pub spec fn is_next(turns: [Turn], first: Int, second: Int) -> Bool {
+  0 <= first < second < turns.size and every between in first + 1..second {
+    turns[between].appearance.enters < turns[first].appearance.exits
+  }
+}
+
+// Returns the changes along a track, with a conflict for each two turns that are on together.
+// Coming back in the same outfit isn't a change.
+pub fn along(backstage: Backstage, turns: [Turn]) -> List<Change> {
+  // No conflict is left out.
+  claim every first in 0..turns.size {
+    every second in 0..turns.size {
+      if is_next(turns, first, second)
+          and not leaves_time(backstage, turns[first].appearance, turns[second].appearance) {
+        any change in result {
+          change.from == turns[first] and change.to == turns[second] and change.is_conflict()
+        }
+      }
+    }
+  }
+
+  var changes = List<Change>()
+  for first in 0..turns.size { changes.append(after(backstage, turns, first)) }
+  changes
+}
+
+fn after(backstage: Backstage, turns: [Turn], first: Size) -> List<Change> {
+  require first < turns.size
+  claim every second in 0..turns.size {
+    if is_next(turns, first, second)
+        and not leaves_time(backstage, turns[first].appearance, turns[second].appearance) {
+      any change in result {
+        change.from == turns[first] and change.to == turns[second] and change.is_conflict()
+      }
+    }
+  }
+
+  var changes = List<Change>()
+  for second in first + 1..turns.size {
+    change = between(backstage, turns[first], turns[second])
+    if change.is_conflict() or change.from.appearance.outfit != change.to.appearance.outfit {
+      changes.push(change)
+    }
+
+    if turns[second].appearance.enters >= turns[first].appearance.exits { break }
+  }
+
+  changes
+}
+
+fn between(backstage: Backstage, from: Turn, to: Turn) -> Change {
+  Change { from, to, fit: backstage.fit(from.appearance, to.appearance) }
+}
+
+// Returns the changes of the whole company, in running order.
+pub fn for_cast(
+  backstage: Backstage,
+  roles: [Role],
+  cast: [Actor?],
+  actor_count: Size,
+) -> List<Change> {
+  var changes = List<Change>()
+  for actor in 0..actor_count { changes.append(along(backstage, track(roles, cast, actor))) }
+  changes.sorted_by(change => change.from.appearance.exits)
+}
+
+// Returns why one actor can't play both roles, or if they're the same, why nobody can play it. A
+// meeting onstage comes before a tight change, since no costume can mend it.
+pub fn obstacle(backstage: Backstage, roles: [Role], role: Size, other: Size) -> Change? {
+  var found: Change? = none
+  for a in roles[role].appearances {
+    for b in roles[other].appearances {
+      if role == other and a.enters >= b.enters { continue }
+      (ours, theirs) = (Turn { role, appearance: a }, Turn { role: other, appearance: b })
+      change = if a.enters <= b.enters {
+        between(backstage, ours, theirs)
+      } else {
+        between(backstage, theirs, ours)
+      }
+
+      if change.fit is :together { return change }
+      if change.is_conflict() and found is none { found = change }
+    }
+  }
+
+  found
+}

@@ -1,0 +1,49 @@
+import ./clock { Clock }
+import ./script { Line }
+import ./shop { Shop }
+import ./stage { Stage }
+
+// Every change takes ten seconds.
+fn setup(text: Str) -> (Backstage, List<Role>) {
+  cues = script.read(text.split('|').map(line => Line.parse("[{line}]")))
+  var times = Shop()
+  times.set(shop.Timing { from: "*", to: "*", seconds: 10 })
+  (Backstage { clock: Clock(cues, 60), shop: times }, Stage(cues).roles)
+}
+
+// Returns the changes of an actor who plays every role.
+fn solo(text: Str) -> List<Change> {
+  (backstage, roles) = setup(text)
+  for_cast(backstage, roles, List.filled(roles.size, 0), 1)
+}
+
+fn outline(changes: [Change]) -> List<(Text, Fit)> {
+  changes.map(
+    change => ("{change.from.appearance.outfit}>{change.to.appearance.outfit}", change.fit)
+  )
+}
+
+test "each change is from one turn to the next, there and back" {
+  changes = solo("Enter A|Exit A|Pause 40|Enter B|Exit B|Enter B|Exit B|Pause 9|Enter A")
+  expect outline(changes) == [("A>B", :in_time(40, 10)), ("B>A", :too_tight(9, 10))]
+  expect changes.map(change => (change.is_quick(), change.is_conflict()))
+    == [(false, false), (true, true)]
+}
+
+test "a change is quick when it has under half a minute to spare" {
+  expect solo("Enter A|Exit A|Pause 39|Enter B")[0].is_quick()
+}
+
+test "a meeting onstage doesn't hide the tight change after it" {
+  changes = solo("Enter A|Enter B|Exit B|Pause 60|Exit A|Pause 5|Enter C")
+  expect outline(changes)
+    == [("B>C", :in_time(65, 10)), ("A>B", :together), ("A>C", :too_tight(5, 10))]
+}
+
+test "the obstacle to sharing is a meeting if there is one" {
+  (backstage, roles) =
+    setup("Enter A|Exit A|Enter B|Enter A|Exeunt|Pause 10|Enter C|Exit C|Enter C as X")
+  expect obstacle(backstage, roles, 0, 1)?.fit == :together
+  expect obstacle(backstage, roles, 0, 2) is none and obstacle(backstage, roles, 0, 0) is none
+  expect obstacle(backstage, roles, 2, 2)?.fit == :too_tight(0, 10)
+}
