@@ -108,6 +108,11 @@ pub fn for_cast(
   cast: [Actor?],
   actor_count: Size,
 ) -> List<Change> {
+  require cast.size == roles.size
+  claim every actor in 0..actor_count {
+    every change in along(backstage, track(roles, cast, actor)) { result.has(change) }
+  }
+
   var changes = List<Change>()
   for actor in 0..actor_count { changes.append(along(backstage, track(roles, cast, actor))) }
   changes.sorted_by(change => change.from.appearance.exits)

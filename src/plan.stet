@@ -1,0 +1,158 @@
+// Works out all that follows from a play: its timing, its casting and its changes.
+import ./casting { Actor, is_safe }
+import ./changes { Change }
+import ./clock { Clock }
+import ./play { Play }
+import ./script { Cue }
+import ./search { Part }
+import ./sharing { Backstage }
+import ./stage { Role, Stage, Warning }
+
+// This keeps a search to some tens of milliseconds, so that a cut shows at once.
+const max_search_steps = 2_000_000
+
+// `pins`, `previous` and `cast` have an entry for each role. `previous` is the casting that the
+// play came with, pins included, which may no longer work.
+pub type Plan {
+  pub readonly cues: List<Cue>,
+  pub readonly warnings: List<Warning>,
+  pub readonly backstage: Backstage,
+  pub readonly roles: List<Role>,
+  pub readonly actors: List<Text>,
+  pub readonly pins: List<Actor?>,
+  pub readonly previous: List<Actor?>,
+  pub readonly cast: List<Actor?>,
+  pub readonly uncast: List<Size>,
+  pub readonly changes: List<Change>,
+  pub readonly is_fullest: Bool,
+}
+  claim is_safe(@backstage, @roles, @pins, @cast)
+
+  // Nobody has to be two people at one line, unless the director pinned both.
+  claim every role in 0..@roles.size {
+    every other in 0..@roles.size {
+      if role != other and @cast[role] is not none and @cast[role] == @cast[other] {
+        (@pins[role] is not none and @pins[other] is not none)
+          or never_meet(@roles[role], @roles[other])
+      }
+    }
+  }
+
+  // The list of uncast roles has each role that's in the play and has no actor.
+  claim every role in 0..@roles.size {
+    @uncast.has(role) == (@cast[role] is none and not @roles[role].appearances.is_empty())
+  }
+
+  // The changes, and so the conflicts, are those of this casting.
+  claim @changes == changes.for_cast(@backstage, @roles, @cast, @actors.size)
+
+spec fn never_meet(role: Role, other: Role) -> Bool {
+  every a in role.appearances {
+    every b in other.appearances {
+      every line: Int {
+        not (a.enters <= line < a.exits and b.enters <= line < b.exits)
+      }
+    }
+  }
+}
+
+pub fn Plan.new(source: Play) -> Plan {
+  // The plan's pins are the director's, and each is kept.
+  claim every role in 0..result.roles.size {
+    match source.pin_of(result.roles[role].name) {
+      some(name) => result.cast[role] is some(actor) and result.actors.get(actor) == name
+      none => result.pins[role] is none
+    }
+  }
+
+  // It goes by the shop's times, and by the clock of the script as it's cut.
+  claim identical(result.backstage.shop, source.shop)
+  claim result.backstage.clock == Clock(result.cues, source.pace)
+  claim result.cues.size == source.lines.size
+  claim every line in 0..source.lines.size {
+    result.cues[line].is_struck == source.lines[line].is_struck
+  }
+
+  cues = script.read(source.lines.map(line => line.value))
+  Stage { roles, warnings } = Stage(cues)
+  backstage = Backstage { clock: Clock(cues, source.pace), shop: source.shop }
+  pins = roles.map(role => position_of(source.actors, source.pin_of(role.name)))
+  previous = roles.map(role => position_of(source.actors, source.choices.get(role.name)?.actor))
+
+  actor_count = source.actors.size
+  found = search.find(parts(backstage, roles, pins, previous), actor_count, max_search_steps)
+  cast = casting.settle(backstage, roles, actor_count, pins, found.cast)
+  Plan {
+    uncast: uncast_roles(roles, cast),
+    changes: changes.for_cast(backstage, roles, cast, actor_count),
+    actors: source.actors,
+    is_fullest: found.is_fullest,
+    cues,
+    warnings,
+    backstage,
+    roles,
+    pins,
+    previous,
+    cast,
+  }
+}
+
+fn position_of(actors: [Text], name: Text?) -> Actor? { try actors.find(try name) }
+
+fn parts(backstage: Backstage, roles: [Role], pins: [Actor?], previous: [Actor?]) -> List<Part> {
+  var all = List<Part>()
+  for at, role in roles {
+    var clashes = List<Size>()
+    for earlier in 0..at {
+      if not backstage.can_share(role, roles[earlier]) {
+        clashes.push(earlier)
+        all[earlier].clashes.push(at)
+      }
+    }
+
+    // A silent role is worth casting too.
+    weight = role.words + 1
+    is_open = pins[at] is none and not role.is_cut() and backstage.can_play(role)
+    all.push(Part { is_open, pin: pins[at], previous: previous[at], weight, clashes })
+  }
+
+  all
+}
+
+fn uncast_roles(roles: [Role], cast: [Actor?]) -> List<Size> {
+  var uncast = List<Size>()
+  for at, role in roles {
+    if cast[at] is none and not role.is_cut() { uncast.push(at) }
+  }
+
+  uncast
+}
+
+// Stores this casting in the play, for the next plan to start from. A role that's cut keeps its
+// last actor, in case it's restored.
+pub fn Plan.record_in(self, edit target: Play) {
+  claim play.has_same_pins(old target, target)
+
+  target.keep_proposals(Set.of(@roles.map(role => role.name)))
+  for at, role in @roles {
+    if not role.is_cut() { target.propose(role.name, @cast[at]) }
+  }
+}
+
+pub fn Plan.actor_name(self, role: Size) -> Text? { @actors[try @cast[role]] }
+
+pub fn Plan.conflicts(self) -> List<Change> { @changes.filter(change => change.is_conflict()) }
+
+// Returns the actor's roles that are still in the play.
+pub fn Plan.roles_of(self, actor: Actor) -> List<Size> {
+  var found = List<Size>()
+  for at, role in @roles {
+    if @cast[at] == actor and not role.is_cut() { found.push(at) }
+  }
+
+  found
+}
+
+pub fn Plan.obstacle(self, role: Size, other: Size) -> Change? {
+  changes.obstacle(@backstage, @roles, role, other)
+}
