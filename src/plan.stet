@@ -6,6 +6,7 @@ import ./play { Play }
 import ./script { Cue }
 import ./search { Part }
 import ./sharing { Backstage }
+import ./shop
 import ./stage { Role, Stage, Warning }
 
 // This keeps a search to some tens of milliseconds, so that a cut shows at once.
@@ -25,6 +26,9 @@ pub type Plan {
   pub readonly uncast: List<Size>,
   pub readonly changes: List<Change>,
   pub readonly is_fullest: Bool,
+  // Names in the pins and the shop's times that the script doesn't have. They may be misspelled.
+  pub readonly stray_pins: List<Text>,
+  pub readonly stray_outfits: List<Text>,
 }
   claim is_safe(@backstage, @roles, @pins, @cast)
 
@@ -87,6 +91,8 @@ pub fn Plan.new(source: Play) -> Plan {
     changes: changes.for_cast(backstage, roles, cast, actor_count),
     actors: source.actors,
     is_fullest: found.is_fullest,
+    stray_pins: stray_pins(source, roles),
+    stray_outfits: stray_outfits(source, cues, roles),
     cues,
     warnings,
     backstage,
@@ -128,6 +134,22 @@ fn uncast_roles(roles: [Role], cast: [Actor?]) -> List<Size> {
   uncast
 }
 
+fn stray_pins(source: Play, roles: [Role]) -> List<Text> {
+  pinned = source.choices.filter((_, choice) => choice.is_pinned).keys()
+  pinned.filter(name => not roles.any(role => role.name == name))
+}
+
+fn stray_outfits(source: Play, cues: [Cue], roles: [Role]) -> List<Text> {
+  var known = Set.of(roles.map(role => role.name))
+  known.add(shop.any_outfit)
+  for cue in cues {
+    if cue.meaning is :enter(entrances) { known.extend(entrances.filter_map(each => each.outfit)) }
+  }
+
+  timed = source.shop.timings().flat_map(timing => [timing.from, timing.to])
+  Set.of(timed).difference(known).keys()
+}
+
 // Stores this casting in the play, for the next plan to start from. A role that's cut keeps its
 // last actor, in case it's restored.
 pub fn Plan.record_in(self, edit target: Play) {
@@ -155,4 +177,13 @@ pub fn Plan.roles_of(self, actor: Actor) -> List<Size> {
 
 pub fn Plan.obstacle(self, role: Size, other: Size) -> Change? {
   changes.obstacle(@backstage, @roles, role, other)
+}
+
+// Returns why the actor couldn't take this role as well as her others.
+pub fn Plan.obstacle_for(self, actor: Actor, role: Size) -> Change? {
+  for other in @roles_of(actor) {
+    if other != role and @obstacle(role, other) is some(found) { return found }
+  }
+
+  none
 }

@@ -1,0 +1,77 @@
+import ./play_file
+
+const troubled = """
+  @title Trouble
+  @pace 60
+  @actor Ann
+  @change * > *: 5
+  @change KNIG > *: 1:00
+  @pin KING: Ann
+  @pin GHOST: Ann
+  @pin JESTER: Ann
+
+  # Night
+  [Enter KING and PAGE]
+  KING: Good night.
+  [Exeunt]
+  [Pause 2]
+  [Enter GHOST as SHEET]
+  ~[Enter OWL]
+  [Exit GHOST and OWL]
+  [Pause 1:00]
+  # Day
+  [Enter COOK]
+  [Exit COOK]
+  [Pause 6]
+  [Enter KING]
+  """
+
+test "the export has the casting, the uncast roles, the conflicts and the changes" {
+  source = play_file.parse(troubled)
+  expect text(source, Plan(source)) == """
+    Trouble
+    Runs about 1:10, at 60 words a minute.
+
+    CASTING PLAN (* is pinned)
+      Ann  KING*, GHOST*, COOK
+
+    UNCAST ROLES
+      PAGE
+        Ann: PAGE and KING: onstage together at line 2
+
+    CONFLICTS AMONG THE PINS
+      Ann: KING → GHOST as SHEET: 0:03 short (off 0:02, needs 0:05) at line 4
+
+    QUICK CHANGES (under 0:30 to spare)
+        At  Scene  Line  Actor  Change                  Off  Needs
+      0:02  Night     4  Ann    KING → GHOST as SHEET  0:02   0:05  0:03 short
+      1:04  Day      12  Ann    COOK → KING            0:06   0:05  0:01 to spare
+
+    OTHER CHANGES
+        At  Scene  Line  Actor  Change                  Off  Needs
+      0:04  Night     8  Ann    GHOST as SHEET → COOK  1:00   0:05  0:55 to spare
+
+    ROLES THAT ARE CUT
+      OWL
+
+    TO CHECK
+      Line 8: OWL exits, but isn't onstage
+      JESTER is pinned, but isn't in the script
+      The shop has a time for KNIG, which nobody in the script wears
+
+    """
+}
+
+test "it says that no role is uncast, and doesn't just leave the list out" {
+  expect text(Play(), Plan(Play())).contains("UNCAST ROLES\n  None.\n")
+}
+
+test "a role is uncast for want of actors, or of time for its own change" {
+  source = play_file.parse("[Enter A, B]\n[Exit B]\n[Enter B as X]")
+  expect uncast_rows(Plan(source)) == [
+    "A",
+    "  There are no actors in the company.",
+    "B",
+    "  Its own change, B → B as X: not timed by the shop at line 2",
+  ]
+}

@@ -1,0 +1,103 @@
+// Puts a plan's facts into words, for both the screen and the export.
+import ./changes { Change, Turn }
+import ./plan { Plan }
+import ./seconds
+
+// Returns a role, and its outfit if that has another name.
+pub fn turn(plan: Plan, each: Turn) -> Text {
+  name = plan.roles[each.role].name
+  if each.appearance.outfit == name { name } else { "{name} as {each.appearance.outfit}" }
+}
+
+pub fn from_and_to(plan: Plan, change: Change) -> Text {
+  joint = if change.fit is :together { "and" } else { "→" }
+  "{turn(plan, change.from)} {joint} {turn(plan, change.to)}"
+}
+
+pub fn verdict(change: Change) -> Text {
+  match change.fit {
+    :together => "onstage together"
+    :untimed(_) => "not timed by the shop"
+    :too_tight(offstage, needed) => "{seconds.show(needed - offstage)} short"
+    :in_time(offstage, needed) => "{seconds.show(offstage - needed)} to spare"
+  }
+}
+
+// Returns the time that the actor is off, and the time that the shop needs.
+pub fn times(change: Change) -> (Text, Text) {
+  match change.fit {
+    :together => ("-", "-")
+    :untimed(offstage) => (seconds.show(offstage), "?")
+    :too_tight(offstage, needed) | :in_time(offstage, needed) =>
+      (seconds.show(offstage), seconds.show(needed))
+  }
+}
+
+// Returns the line at which a change begins, or at which two roles meet.
+pub fn line_of(change: Change) -> Size {
+  if change.fit is :together { change.to.appearance.enters } else { change.from.appearance.exits }
+}
+
+pub fn sentence(plan: Plan, change: Change) -> Text {
+  (offstage, needed) = times(change)
+  detail = if change.fit is :together | :untimed(_) {
+    ""
+  } else {
+    " (off {offstage}, needs {needed})"
+  }
+
+  "{from_and_to(plan, change)}: {verdict(change)}{detail} at line {line_of(change) + 1}"
+}
+
+// Returns the sentence for a change that's in the plan, after its actor's name.
+pub fn actors_sentence(plan: Plan, change: Change) -> Text {
+  "{actor_of(plan, change)}: {sentence(plan, change)}"
+}
+
+pub fn actor_of(plan: Plan, change: Change) -> Text {
+  plan.actor_name(change.from.role) else panic("a change in the plan has an actor")
+}
+
+// Returns the heading that a line comes under.
+pub fn scene_at(plan: Plan, line: Size) -> Text {
+  for cue in reverse plan.cues[..line + 1] {
+    if cue.meaning is :heading(title) and not cue.is_struck { return title }
+  }
+
+  ""
+}
+
+pub fn role_names(plan: Plan, roles: [Size]) -> Text {
+  roles.map(role => plan.roles[role].name).join(", ")
+}
+
+// Returns what stands between a role and each of the actors.
+pub fn why_uncast(plan: Plan, role: Size) -> List<Text> {
+  if plan.obstacle(role, role) is some(own) { return ["Its own change, {sentence(plan, own)}"] }
+  if plan.actors.is_empty() { return ["There are no actors in the company."] }
+  List.filled_by(plan.actors.size, actor => {
+    obstacle = plan.obstacle_for(actor, role) else panic("a role is uncast only if nobody is free")
+    "{plan.actors[actor]}: {sentence(plan, obstacle)}"
+  })
+}
+
+// Something that may make the plan wrong, and the line to look at, if it's in the script.
+pub data Doubt { text: Text, line: Size? = none }
+
+pub fn doubts(plan: Plan) -> List<Doubt> {
+  var found =
+    plan.warnings.map(each => Doubt { text: "Line {each.line + 1}: {each.text}", line: each.line })
+  for role in plan.stray_pins {
+    found.push(Doubt { text: "{role} is pinned, but isn't in the script" })
+  }
+
+  for outfit in plan.stray_outfits {
+    found.push(Doubt { text: "The shop has a time for {outfit}, which nobody in the script wears" })
+  }
+
+  if not plan.is_fullest {
+    found.push(Doubt { text: "The search was cut short, so a fuller casting may exist" })
+  }
+
+  found
+}
