@@ -1,0 +1,106 @@
+// The play that's open. Every edit goes through `apply`, so the plan is never out of date.
+import ./news { Notice }
+import ./plan { Plan }
+import ./play { Play }
+import ./script { Cue }
+
+// `action` describes the edit that undoing or redoing to this version would take back or repeat.
+type Version { play: Frozen<Play>, action: Text }
+
+// The screen copies this for each key, so all that's large is frozen. `news` is what the last edit
+// did to the casting.
+pub type Editor {
+  pub readonly play: Frozen<Play>,
+  pub readonly plan: Frozen<Plan>,
+  pub readonly last_action: Text = "",
+  pub readonly news: Frozen<List<Notice>>,
+  past: List<Frozen<Version>> = [],
+  future: List<Frozen<Version>> = [],
+}
+
+pub type Reach = line | speech | scene
+
+pub fn Editor.new(take opened: Play) -> Editor {
+  plan = Plan(opened)
+  plan.record_in(edit opened)
+  Editor { news: Frozen.of(news.on_opening(plan)), play: Frozen.of(opened), plan: Frozen.of(plan) }
+}
+
+// Makes one edit, which can be undone. If it fails, nothing changes.
+pub fn Editor.apply<E>(edit self, action: Str, change: fn(edit Play) fails E) fails E {
+  var edited = copy @play.value
+  change(edit edited)
+  if edited == @play.value { return }
+
+  @past.push(Frozen.of(Version { play: @play, action }))
+  @future.clear()
+  @replan(edited, action)
+}
+
+fn Editor.replan(edit self, take edited: Play, action: Str) {
+  plan = Plan(edited)
+  plan.record_in(edit edited)
+  @news = Frozen.of(news.between(@plan.value, plan))
+  (@play, @plan, @last_action) = (Frozen.of(edited), Frozen.of(plan), action)
+}
+
+// Returns false if there's nothing to undo.
+pub fn Editor.undo(edit self) -> Bool {
+  version = @past.pop() else return false
+  @future.push(Frozen.of(Version { play: @play, action: version.action }))
+  @replan(version.play.value, "Undone: {version.action}")
+  true
+}
+
+pub fn Editor.redo(edit self) -> Bool {
+  version = @future.pop() else return false
+  @past.push(Frozen.of(Version { play: @play, action: version.action }))
+  @replan(version.play.value, "Redone: {version.action}")
+  true
+}
+
+// Strikes what's at this line, or restores it if it's all struck already.
+pub fn Editor.toggle_strike(edit self, at: Size, reach: Reach) {
+  lines = lines_within(@plan.cues, at, reach)
+  [first, ..] = lines else return
+  is_struck = lines.any(line => not @plan.cues[line].is_struck)
+  verb = if is_struck { "Struck" } else { "Restored" }
+  span = if lines.size == 1 {
+    "line {first + 1}"
+  } else {
+    "lines {first + 1}-{lines[lines.size - 1] + 1}"
+  }
+
+  @apply("{verb} {span}", (edit edited) => for line in lines { edited.set_struck(line, is_struck) })
+}
+
+// A speech is only its words, so cutting it keeps any entrances and exits that it runs across.
+fn lines_within(cues: [Cue], at: Size, reach: Reach) -> List<Size> {
+  (from, to) = match reach {
+    :speech if cues[at].meaning is :speech(_, _, _) =>
+      section(cues, at, cue => cue.meaning is :heading(_) | :speech(_, _, true))
+    :line | :speech => return if cues[at].meaning is :blank and not cues[at].is_struck {
+      []
+    } else {
+      [at]
+    }
+    :scene => section(cues, at, cue => cue.meaning is :heading(_))
+  }
+
+  var lines = List<Size>()
+  for line in from..to {
+    meaning = cues[line].meaning
+    if meaning is :speech(_, _, _) or (reach is :scene and meaning is not :blank) {
+      lines.push(line)
+    }
+  }
+
+  lines
+}
+
+// Returns the lines from the last beginning that's at or before `at`, up to the next one.
+fn section(cues: [Cue], at: Size, begins: fn(Cue) -> Bool) -> (Size, Size) {
+  from = cues[..at + 1].find_last_where(begins) else 0
+  length = cues[at + 1..].find_where(begins) else cues.size - at - 1
+  (from, at + 1 + length)
+}

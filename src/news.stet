@@ -1,0 +1,86 @@
+// Says what an edit has done to the casting. Recasting may get round a change that a cut has made
+// too tight, and the director still has to hear of it.
+import ./casting { Actor }
+import ./changes { Change }
+import ./plan { Plan }
+import ./wording
+
+// The most pressing comes first.
+pub type Tone = conflict | uncast | moved | quick
+
+pub data Notice { tone: Tone, text: Text }
+
+pub fn between(before: Plan, after: Plan) -> List<Notice> {
+  (strained(before, after) + moves(before, after)).sorted_by(notice => Int(notice.tone))
+}
+
+// Returns what has stopped working since the file was saved, as when the shop has edited it.
+pub fn on_opening(plan: Plan) -> List<Notice> {
+  broken = as_previously_cast(plan).filter(change => change.is_conflict())
+  var notices = broken.map(change => notice_of(plan, change))
+  for role, actor in plan.previous {
+    if actor is some(at) and move_notice(plan, role, plan.actors[at]) is some(notice) {
+      notices.push(notice)
+    }
+  }
+
+  notices
+}
+
+// The changes that the actors would have in the edited play, if nobody were recast.
+fn as_previously_cast(plan: Plan) -> List<Change> {
+  changes.for_cast(plan.backstage, plan.roles, plan.previous, plan.actors.size)
+}
+
+// Returns each quick or impossible change that wasn't there before, with the times that it has now.
+fn strained(before: Plan, after: Plan) -> List<Notice> {
+  var known = Map<Text, Int>(), notices = List<Notice>()
+  for change in before.changes { known.increment(identity(before, before.cast, change)) }
+  for change in as_previously_cast(after) {
+    edit count = known.get_or_insert(identity(after, after.previous, change), 0)
+    count -= 1
+    if count < 0 and change.is_quick() { notices.push(notice_of(after, change)) }
+  }
+
+  notices
+}
+
+// This leaves out the line, which an edit elsewhere may have moved.
+fn identity(plan: Plan, cast: [Actor?], change: Change) -> Text {
+  "{actor_in(plan, cast, change)}: {wording.from_and_to(plan, change)} {change.fit}"
+}
+
+fn actor_in(plan: Plan, cast: [Actor?], change: Change) -> Text {
+  plan.actors[cast[change.from.role] else panic("the change comes from this casting")]
+}
+
+fn notice_of(plan: Plan, change: Change) -> Notice {
+  Notice {
+    tone: if change.is_conflict() { :conflict } else { :quick },
+    text: "{actor_in(plan, plan.previous, change)}: {wording.sentence(plan, change)}",
+  }
+}
+
+fn moves(before: Plan, after: Plan) -> List<Notice> {
+  var had = Map<Text, Text?>(), notices = List<Notice>()
+  for at, role in before.roles { had[role.name] = before.actor_name(at) }
+  for at, role in after.roles {
+    if move_notice(after, at, had.get(role.name) else none) is some(notice) { notices.push(notice) }
+  }
+
+  notices
+}
+
+fn move_notice(plan: Plan, role: Size, had: Text?) -> Notice? {
+  name = plan.roles[role].name
+  if plan.roles[role].is_cut() { return none }
+  match (had, plan.actor_name(role)) {
+    (some(was), some(now)) if was != now => Notice {
+      tone: :moved,
+      text: "{name} moves from {was} to {now}",
+    }
+    (some(was), none) => Notice { tone: :uncast, text: "{name} is now uncast, and was {was}'s" }
+    (none, some(now)) => Notice { tone: :moved, text: "{name} goes to {now}" }
+    else => none
+  }
+}
