@@ -1,0 +1,47 @@
+// Helpers that run the view with no terminal.
+import extra/term_ui as ui
+import ./app { App }
+import ./play_file
+import ./view
+
+// Ann has four seconds for a change that takes three.
+pub const doubled = """
+  @title Night
+  @pace 60
+  @actor Ann
+  @actor Ben
+  @change * > *: 3
+  @cast KING: Ann
+  @cast GHOST: Ann
+  @cast FOOL: Ben
+
+  # One
+  [Enter KING and FOOL]
+  KING: Good night to you.
+  [Exit]
+  FOOL: Gone!
+    What was that?
+  [Enter GHOST]
+  GHOST: Boo.
+  [Exeunt]
+  # Two
+  [Enter FOOL]
+  FOOL: Morning, all.
+  """
+
+pub const down = "\x1b[B"
+
+pub type Desk { pub state: App, pub session: ui.Session }
+
+pub fn Desk.new(text: Str, size: (Int, Int) = (80, 24)) -> Desk {
+  opened = play_file.parse(text) catch e { panic("{e}") }
+  Desk { state: App(opened), session: ui.Session.new(size) }
+}
+
+// Types the keys, and returns the text on the screen.
+pub fn Desk.press(edit self, keys: Str) -> Text {
+  @session.send_keys(keys)
+  frame =
+    @session.render((edit provider) => with ui.View = edit provider { view.show(edit @state) })
+  frame.text()
+}
