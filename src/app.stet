@@ -2,15 +2,39 @@
 import ./editor { Editor }
 import ./play { Play }
 
+pub data Save { overwrites: Bool = false, then_quits: Bool = false }
+
+// Work on files, which the view asks for and doesn't do itself.
+pub type Request = save(Save) | export
+
+pub type Dialog = unsaved | overwrite(Save)
+
 pub type App {
   pub editor: Editor,
   // The line of the script that's selected.
   pub cursor: Size = 0,
   // A remark on the last key, which the next key clears.
   pub message: Text = "",
+  pub dialog: Dialog? = none,
+  pub request: Request? = none,
+  pub is_finished: Bool = false,
+  saved: Frozen<Play>,
 }
 
-pub fn App.new(take opened: Play) -> App { App { editor: Editor(opened) } }
+pub fn App.new(take opened: Play) -> App {
+  editing = Editor(opened)
+  App { saved: editing.play, editor: editing }
+}
+
+pub fn App.is_saved(self) -> Bool { @editor.play == @saved }
+
+pub fn App.mark_saved(edit self) { @saved = @editor.play }
+
+pub fn App.ask(edit self, request: Request) { (@request, @dialog) = (request, none) }
+
+pub fn App.quit(edit self) {
+  if @is_saved() { @is_finished = true } else { @dialog = :unsaved }
+}
 
 // Returns the selected line, unless the script is empty.
 pub fn App.line(self) -> Size? {

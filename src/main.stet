@@ -6,23 +6,27 @@ import io
 import screen_io { ScreenIo }
 import terminal
 import extra/term_ui as ui
-import ./app { App }
+import ./files { Document, Places }
 import ./play_file
 import ./view
 
 // Edits a play, and shows which roles one actor can share as its lines are cut.
-data Options { play: cli.File }
+data Options {
+  play: cli.File,     // the play's file, which is made if it's missing
+  export: cli.File?,  // where to export the plan, if not PLAY.plan.txt in this folder
+}
 
-Options is cli.Cli { play as "PLAY" }
+Options is cli.Cli { play as "PLAY", export as "--export FILE" }
 
 // How long the program has to finish after a signal such as SIGTERM.
 const time_to_stop = 5s
 
 // Takes over the terminal, runs the view until it ends, and then puts the terminal back.
-fn run_on_screen(edit app: App) -> ui.Ending {
+fn run_on_screen(edit document: Document, places: Places) -> ui.Ending {
   (ending, received) = terminal.full_screen(time_to_stop, screen => with ScreenIo = screen.io() {
-    ui.run(edit app, (edit draft, edit provider) => with ui.View = edit provider {
-      view.show(edit draft)
+    ui.run(edit document, (edit draft, edit provider) => with ui.View = edit provider {
+      view.show(edit draft.app)
+      draft.serve(places)
     })
   })
 
@@ -31,19 +35,37 @@ fn run_on_screen(edit app: App) -> ui.Ending {
   ending
 }
 
+// Leaves unsaved work in a file of its own, since the user hasn't said that it should be kept.
+fn keep_unsaved(document: Document, places: Places) {
+  if document.app.is_saved() { return }
+  name = document.rescue(places) catch e {
+    Console.print(play_file.format(document.app.editor.play.value))
+    return io.print_error("smallcast: can't keep your unsaved work, so it's printed above: {e}")
+  }
+
+  io.print_error("smallcast: your unsaved work is in {name}")
+}
+
 fn main() -> u8 {
   options = cli.read<Options>("smallcast") catch e { return cli.report(e) }
-  opened = play_file.parse(io.read_text(options.play.path())) catch e {
+  (whole, after_folder) = options.play.text().cut_last('/')
+  name = after_folder else whole
+  places = Places {
+    play: options.play.path(),
+    export: if options.export is some(file) { file.path() } else { "./{name}.plan.txt" },
+    name,
+  }
+
+  var document = files.open(places.play) catch e {
     return io.report(1, "smallcast: can't open the play: {e}")
   }
 
-  var app = App(opened)
-  ending = run_on_screen(edit app) catch e {
+  ending = run_on_screen(edit document, places) catch e {
+    keep_unsaved(document, places)
     return io.report(1, "smallcast: can't use the terminal: {e}")
   }
 
-  match ending {
-    :quit => 0
-    :interrupted => 130  // as a shell reports Ctrl-C
-  }
+  if ending is :quit { return 0 }
+  keep_unsaved(document, places)
+  130  // as a shell reports Ctrl-C
 }

@@ -43,3 +43,54 @@ test "it says so if there's no terminal" {
   Terminal.attached = false
   expect main() == 1 and Log.lines.any(line => line.contains("can't use the terminal"))
 }
+
+fn file_text(name: Str) -> Text { Fs.files[name].utf8_lossy() }
+
+test "a cut is saved, and the plan is exported" {
+  run_as_written()
+  Stdin.after(1s, "xwEq")
+  expect main() == 0
+  expect file_text("night.play") == screens.doubled.replace("# One", "~# One") + "\n"
+  expect file_text("night.play.plan.txt").contains("Ann  KING, GHOST")
+}
+
+test "quitting asks about unsaved work" {
+  run_as_written()
+  answer = each("y", "n")
+  Stdin.after(1s, "xq{answer}")
+  expect main() == 0 and file_text("night.play").contains("~# One") == (answer == "y")
+  expect Fs.files.size == 1
+}
+
+test "an interruption leaves unsaved work in a new file" {
+  run_as_written()
+  Fs.files["night.play.1.unsaved"] = copy "older".bytes
+  Stdin.after(1s, "x")
+  if each(true, false) { Stdin.after(2s, "\x03") } else { Signals.after(2s, :hup) }
+  expect main() == 130 and file_text("night.play") == screens.doubled
+  expect file_text("night.play.1.unsaved") == "older"
+  expect file_text("night.play.2.unsaved").contains("~# One")
+}
+
+test "on a full disk it doesn't quit, and at last it prints the work" {
+  run_as_written()
+  Fs.free_bytes = 0
+  Stdin.after(1s, "xqy")
+  Stdin.after(2s, "\x03")
+  expect main() == 130 and file_text("night.play") == screens.doubled
+  expect Stdout.out.contains("Not saved") and Stdout.out.contains("~# One\n[Enter KING and FOOL]")
+}
+
+test "the export never replaces the play" {
+  run_as_written()
+  Env.arguments = ["night.play", "--export", "./night.play"]
+  Stdin.after(1s, "E")
+  Stdin.after(2s, "q")
+  expect main() == 0 and file_text("night.play") == screens.doubled
+}
+
+test "a file with a bad setting is refused, and left alone" {
+  run_as_written()
+  Fs.files["night.play"] = copy "@pace 0".bytes
+  expect main() == 1 and Log.lines.any(line => line.contains("line 1: the pace is from 1"))
+}

@@ -10,7 +10,7 @@ pub const doubled = """
   @pace 60
   @actor Ann
   @actor Ben
-  @change * > *: 3
+  @change * > *: 0:03
   @cast KING: Ann
   @cast GHOST: Ann
   @cast FOOL: Ben

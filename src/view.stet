@@ -2,6 +2,7 @@
 import extra/term_ui as ui
 import extra/tui { Style }
 import ./app { App }
+import ./dialogs
 import ./news { Tone }
 import ./plan { Plan }
 import ./script_view
@@ -19,8 +20,9 @@ table tone_style(tone: Tone) -> Style {
 
 // This runs again after every key, so the state may change only inside a handler.
 pub fn show(edit state: App) {
-  ui.intercept_keys(_ => {
-    state.message = ""
+  ui.intercept_keys(event => {
+    is_redraw = event is :key(:char('l'), :ctrl)
+    if not is_redraw { state.message = "" }
     false
   })
 
@@ -32,18 +34,24 @@ pub fn show(edit state: App) {
 
   if ui.is_pressed(:char('u'), help: "undo") { state.undo() }
   if ui.is_pressed(:char('U')) { state.redo() }
-  if ui.is_pressed(:char('q'), help: "quit") { ui.quit() }
+  if ui.is_pressed(:char('w'), help: "save") { state.ask(:save(app.Save {})) }
+  if ui.is_pressed(:char('E'), help: "export") { state.ask(:export) }
+  if ui.is_pressed(:char('q'), help: "quit") { state.quit() }
   if state.message.is_empty() {
     ui.key_help()
   } else {
     ui.text(state.message, style: styles.strong)
   }
+
+  dialogs.show(edit state)
+  if state.is_finished { ui.quit() }
 }
 
 fn heading(state: App) {
   running_time = seconds.show(state.editor.plan.backstage.clock.running_time())
   ui.row(gap: 2, () => {
     ui.label(state.editor.play.title, style: styles.strong, width: :fill)
+    if not state.is_saved() { ui.label("unsaved", style: styles.caution) }
     ui.label("runs {running_time}")
   })
 }

@@ -1,0 +1,39 @@
+import system { FakeDisk, FakeLog }
+import ./screens
+
+with Log = FakeLog.new(), Fs, Disk, FileInfo, FileControl = FakeDisk.new()
+
+fn places() -> Places {
+  Places { play: "night.play", export: "plan.txt", name: "night.play" }
+}
+
+fn Document.cut_and_save(edit self, line: Size, request: app.Save) {
+  @app.editor.toggle_strike(line, :line)
+  @app.ask(:save(request))
+  @serve(places())
+}
+
+test "of two people who have the play open, the second to save is asked first" {
+  run_as_written()
+  io.save("night.play", screens.doubled)
+  var director = open("night.play"), wardrobe = open("night.play")
+  wardrobe.cut_and_save(0, app.Save {})
+  director.cut_and_save(9, app.Save {})
+  expect director.app.dialog is some(:overwrite(_)) and not director.app.is_saved()
+  expect open("night.play").app.editor.play == wardrobe.app.editor.play
+
+  director.cut_and_save(11, app.Save { overwrites: true })
+  expect director.app.is_saved() and open("night.play").app.editor.play == director.app.editor.play
+}
+
+test "a missing file is a new play, which can be saved again and again" {
+  run_as_written()
+  var document = open("night.play")
+  for name in ["Ann", "Ben"] {
+    document.app.editor.apply("Added", (edit edited) => edited.add_actor(name))
+    document.app.ask(:save(app.Save {}))
+    document.serve(places())
+  }
+
+  expect io.read_text("night.play") == "@pace 150\n@actor Ann\n@actor Ben\n\n"
+}
