@@ -1,13 +1,14 @@
 // What the screen is showing, apart from the play itself.
 import ./editor { Editor }
 import ./play { Play }
+import ./prompts { Question }
 
 pub data Save { overwrites: Bool = false, then_quits: Bool = false }
 
 // Work on files, which the view asks for and doesn't do itself.
 pub type Request = save(Save) | export
 
-pub type Dialog = unsaved | overwrite(Save)
+pub type Dialog = unsaved | overwrite(Save) | prompt(Question)
 
 pub type App {
   pub editor: Editor,
@@ -16,6 +17,10 @@ pub type App {
   // A remark on the last key, which the next key clears.
   pub message: Text = "",
   pub dialog: Dialog? = none,
+  // The answer that's being typed, and why it was refused.
+  pub draft: Text = "",
+  pub complaint: Text = "",
+  pub query: Text = "",
   pub request: Request? = none,
   pub is_finished: Bool = false,
   saved: Frozen<Play>,
@@ -31,6 +36,10 @@ pub fn App.is_saved(self) -> Bool { @editor.play == @saved }
 pub fn App.mark_saved(edit self) { @saved = @editor.play }
 
 pub fn App.ask(edit self, request: Request) { (@request, @dialog) = (request, none) }
+
+pub fn App.prompt(edit self, question: Question, draft: Str = "") {
+  (@dialog, @draft, @complaint) = (:prompt(question), draft, "")
+}
 
 pub fn App.quit(edit self) {
   if @is_saved() { @is_finished = true } else { @dialog = :unsaved }

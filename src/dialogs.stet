@@ -1,11 +1,14 @@
 // The questions that are asked on top of a screen.
 import extra/term_ui as ui
 import ./app { App, Save }
+import ./prompts { Question }
+import ./styles
 
 pub fn show(edit state: App) {
   match state.dialog else return {
     :unsaved => unsaved(edit state)
     :overwrite(request) => overwrite(edit state, request)
+    :prompt(question) => prompt(edit state, question)
   }
 }
 
@@ -27,6 +30,20 @@ fn overwrite(edit state: App, request: Save) {
       state.ask(:save(Save { ..request, overwrites: true }))
     }
 
+    back_and_help(edit state)
+  })
+}
+
+fn prompt(edit state: App, question: Question) {
+  // A whole scene can be pasted into the script.
+  max_rows = if question is :edit_line(_) | :new_lines(_) { 8 } else { 1 }
+  ui.dialog("prompt", prompts.title(question), width: :percent(96), () => {
+    if ui.text_input("answer", edit state.draft, max_rows: max_rows) {
+      prompts.submit(edit state, question)
+    }
+
+    ui.text(prompts.hint(question), style: styles.muted)
+    if not state.complaint.is_empty() { ui.text(state.complaint, style: styles.bad) }
     back_and_help(edit state)
   })
 }

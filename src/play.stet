@@ -44,6 +44,8 @@ pub fn Play.replace_lines(edit self, from: Size, to: Size, written: [Str]) {
   @lines.replace_range(from, to, lines)
 }
 
+pub fn Play.remove_line(edit self, at: Size) { @lines.remove(at) }
+
 pub fn Play.set_struck(edit self, at: Size, is_struck: Bool) {
   @lines[at].edit_value(line => line.is_struck = is_struck)
 }

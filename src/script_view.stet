@@ -6,6 +6,7 @@ import ./app { App }
 import ./casting { Actor }
 import ./changes { Change }
 import ./plan { Plan }
+import ./prompts
 import ./script { Cue }
 import ./seconds
 import ./styles
@@ -28,15 +29,33 @@ pub fn show(edit state: App, columns: Size) {
     if ui.is_pressed(:char('x'), help: "cut line") { state.editor.toggle_strike(line, :line) }
     if ui.is_pressed(:char('s'), help: "speech") { state.editor.toggle_strike(line, :speech) }
     if ui.is_pressed(:char('X'), help: "scene") { state.editor.toggle_strike(line, :scene) }
+    if ui.is_pressed(:enter, help: "edit") {
+      state.prompt(:edit_line(line), state.editor.play.lines[line].text)
+    }
+
+    if ui.is_pressed(:char('O')) { state.prompt(:new_lines(line)) }
+    if ui.is_pressed(:char('d')) {
+      state.editor.apply("Deleted line {line + 1}", (edit edited) => edited.remove_line(line))
+    }
   }
 
+  if ui.is_pressed(:char('o')) {
+    state.prompt(:new_lines(state.line().map(line => line + 1) else 0))
+  }
+
+  if ui.is_pressed(:char('/')) { state.prompt(:search) }
+  if ui.is_pressed(:char('n')) { prompts.find_next(edit state) }
+  if ui.is_pressed(:char('P')) { state.prompt(:pace, "{state.editor.play.pace}") }
   if ui.is_pressed(:char(']')) { state.next_scene() }
   if ui.is_pressed(:char('[')) { state.previous_scene() }
 }
 
 fn lines(edit state: App) {
   count = state.editor.play.lines.size
-  if count == 0 { ui.text("The script is empty.", style: styles.muted) }
+  if count == 0 {
+    ui.text("The script is empty. Press o to add a line, or to paste some.", style: styles.muted)
+  }
+
   state.cursor = ui.list("script", count, state.cursor, at => {
     line_row(state.editor.plan.value, at, state.editor.play.lines[at].text)
   })

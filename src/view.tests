@@ -30,3 +30,38 @@ test "a conflict among the pins stays on the screen after other edits" {
 test "a warning is under its line" {
   expect Desk("PUCK: Hello.").press("").contains("! PUCK speaks without an entrance")
 }
+
+fn Desk.lines(self) -> List<Text> { @state.editor.play.lines.map(line => line.written()) }
+
+test "trimming words from a line retimes the play" {
+  var desk = Desk(doubled)
+  screen = desk.press("/WHAT was\r\r\x17\x17\r")
+  expect desk.lines()[5] == "  What" and screen.contains("KING → GHOST: 0:01 short")
+}
+
+test "a struck line stays struck when it's edited" {
+  var desk = Desk("~A: one")
+  _ = desk.press("\r two\r")
+  expect desk.lines() == ["~A: one two"]
+}
+
+test "a script can be typed and pasted from nothing, and deleted again" {
+  var desk = Desk("")
+  _ = desk.press("xsXd]no[Enter A]\rO# One\r{down}o\x1b[200~A: Hello\rand bye.\x1b[201~\r")
+  expect desk.lines() == ["# One", "[Enter A]", "A: Hello", "and bye."] and desk.state.cursor == 3
+  expect desk.press("ddddd").contains("The script is empty")
+}
+
+test "an answer that's refused can be mended or dropped" {
+  var desk = Desk(doubled)
+  expect desk.press("P00\r").contains("the pace is from 1 to 1,000")
+  expect desk.press("\x7f\r").contains("Set the pace to 600")
+  expect desk.press("o@pace 1\r").contains("can't begin with @")
+  expect not desk.press("\x1b").contains("Add a line") and desk.lines().size == 12
+}
+
+test "a search goes round to the top, and says if there's no match" {
+  var desk = Desk(doubled)
+  _ = desk.press("/fool:\rnn")
+  expect desk.state.cursor == 4 and desk.press("/queen\r").contains("No line has")
+}
