@@ -8,12 +8,21 @@ pub data Save { overwrites: Bool = false, then_quits: Bool = false }
 // Work on files, which the view asks for and doesn't do itself.
 pub type Request = save(Save) | export
 
-pub type Dialog = unsaved | overwrite(Save) | prompt(Question)
+pub type Dialog = unsaved | overwrite(Save) | prompt(Question) | pin(role: Size)
+
+pub table Tab | title: Str {
+  script      | "Script"
+  roles       | "Roles"
+}
 
 pub type App {
   pub editor: Editor,
   // The line of the script that's selected.
   pub cursor: Size = 0,
+  pub tab: Tab = :script,
+  // What's selected in the other lists.
+  pub role_row: Size = 0,
+  pub choice_row: Size = 0,
   // A remark on the last key, which the next key clears.
   pub message: Text = "",
   pub dialog: Dialog? = none,
@@ -39,6 +48,19 @@ pub fn App.ask(edit self, request: Request) { (@request, @dialog) = (request, no
 
 pub fn App.prompt(edit self, question: Question, draft: Str = "") {
   (@dialog, @draft, @complaint) = (:prompt(question), draft, "")
+}
+
+pub fn App.choose_actor(edit self, role: Size) {
+  if @editor.plan.actors.is_empty() {
+    @message = "There are no actors yet."
+  } else {
+    (@dialog, @choice_row) = (:pin(role), @editor.plan.cast[role] else 0)
+  }
+}
+
+// Makes an edit, or says why it's refused.
+pub fn App.attempt(edit self, action: Str, change: fn(edit Play) fails play.Refusal) {
+  @editor.apply(action, change) catch e { @message = "Not done: {e}." }
 }
 
 pub fn App.quit(edit self) {

@@ -2,6 +2,7 @@
 import extra/term_ui as ui
 import ./app { App, Save }
 import ./prompts { Question }
+import ./roles_view
 import ./styles
 
 pub fn show(edit state: App) {
@@ -9,6 +10,7 @@ pub fn show(edit state: App) {
     :unsaved => unsaved(edit state)
     :overwrite(request) => overwrite(edit state, request)
     :prompt(question) => prompt(edit state, question)
+    :pin(role) => roles_view.pin_dialog(edit state, role)
   }
 }
 

@@ -1,10 +1,11 @@
 // What every screen shows, and the keys that work on all of them.
 import extra/term_ui as ui
 import extra/tui { Style }
-import ./app { App }
+import ./app { App, Tab }
 import ./dialogs
 import ./news { Tone }
 import ./plan { Plan }
+import ./roles_view
 import ./script_view
 import ./seconds
 import ./styles
@@ -27,7 +28,12 @@ pub fn show(edit state: App) {
   })
 
   heading(state)
-  ui.with_size((columns, _) => script_view.show(edit state, columns))
+  tabs(edit state)
+  ui.with_size((columns, _) => match state.tab {
+    :script => script_view.show(edit state, columns)
+    :roles => roles_view.show(edit state)
+  })
+
   ui.separator()
   last_edit(state)
   standing(state.editor.plan.value)
@@ -54,6 +60,17 @@ fn heading(state: App) {
     if not state.is_saved() { ui.label("unsaved", style: styles.caution) }
     ui.label("runs {running_time}")
   })
+}
+
+fn tabs(edit state: App) {
+  labels = Tab.all.map(tab => "{Int(tab) + 1} {tab.title}")
+  var selected: Size = Int(state.tab)
+  ui.tabs("tabs", labels.map(label => label[..]), edit selected, takes_focus: false)
+  for at in 0..Tab.all.size {
+    if ui.is_pressed(:char(Char(u8('1' + at)))) { selected = at }
+  }
+
+  state.tab = Tab.all[selected]
 }
 
 // This keeps its height, so that the script doesn't jump at each cut.

@@ -1,0 +1,120 @@
+// Each role, who has it, and which other roles it could share an actor with.
+import extra/term_ui as ui
+import ./app { App }
+import ./chart
+import ./plan { Plan }
+import ./styles
+import ./wording
+
+const columns = [
+  ui.TableColumn { title: "Role", width: :at_most(20) },
+  ui.TableColumn { title: "Words", width: :fixed(5), align: :right },
+  ui.TableColumn { title: "Actor (* pinned)", width: :at_most(20) },
+  ui.TableColumn { title: "Onstage" },
+]
+
+// Pins for roles that aren't in the script come last, so that they can be taken out.
+pub fn show(edit state: App) {
+  plan = state.editor.plan
+  count = plan.roles.size + plan.stray_pins.size
+  state.role_row = ui.table_list("roles", columns, count, state.role_row, (row, column) => {
+    if row < plan.roles.size {
+      cell(plan.value, row, column)
+    } else {
+      stray_cell(state, row, column)
+    }
+  })
+
+  role = state.role_row
+  if role < plan.roles.size {
+    ui.column(height: :fixed(3), () => ui.text(partners(plan.value, role), style: styles.accent))
+    if ui.is_pressed(:enter, help: "pin") { state.choose_actor(role) }
+  }
+
+  if role < count and ui.is_pressed(:char('d'), help: "unpin") {
+    name = name_at(plan.value, role)
+    state.editor.apply("Unpinned {name}", (edit edited) => edited.unpin(name))
+  }
+}
+
+fn name_at(plan: Plan, row: Size) -> Text {
+  if row < plan.roles.size { plan.roles[row].name } else { plan.stray_pins[row - plan.roles.size] }
+}
+
+fn cell(plan: Plan, role: Size, column: Size) {
+  is_cut = plan.roles[role].is_cut()
+  style = if is_cut {
+    styles.muted
+  } else if plan.cast[role] is none {
+    styles.bad
+  } else {
+    styles.plain
+  }
+
+  match column {
+    0 => ui.label(plan.roles[role].name, style: style)
+    1 => ui.label("{plan.roles[role].words}", style: style, align: :right)
+    2 => {
+      actor = plan.actor_name(role) else if is_cut { "-" } else { "UNCAST" }
+      ui.label(if plan.pins[role] is none { actor } else { "{actor}*" }, style: style)
+    }
+    _ if is_cut => ui.label("cut from the play", style: style)
+    else => chart.strip(plan, [(role, style)])
+  }
+}
+
+fn stray_cell(state: App, row: Size, column: Size) {
+  name = name_at(state.editor.plan.value, row)
+  text = match column {
+    0 => name
+    1 => ""
+    2 => "{state.editor.play.choices[name].actor}*"
+    else => "not in the script"
+  }
+
+  ui.label(text, style: styles.caution)
+}
+
+fn partners(plan: Plan, role: Size) -> Text {
+  chosen = plan.roles[role]
+  if chosen.is_cut() { return "{chosen.name} needs no actor." }
+  if plan.obstacle(role, role) is some(own) {
+    return "Its own change, {wording.sentence(plan, own)}"
+  }
+
+  var names = List<Text>()
+  for at, other in plan.roles {
+    if at != role and not other.is_cut() and plan.backstage.can_share(chosen, other) {
+      names.push(other.name)
+    }
+  }
+
+  "{chosen.name} can share an actor with {if names.is_empty() { "no role" } else { names.join(", ") }}."
+}
+
+// Lists the actors, each with what would stand in the way. Any of them can be pinned.
+pub fn pin_dialog(edit state: App, role: Size) {
+  plan = state.editor.plan
+  name = plan.roles[role].name
+  ui.dialog("pin", "Pin {name} to", width: :percent(96), height: :percent(70), () => {
+    state.choice_row = ui.list("actors", plan.actors.size, state.choice_row, actor => {
+      if plan.obstacle_for(actor, role) is some(obstacle) {
+        ui.text(
+          "{plan.actors[actor]}: {wording.sentence(plan.value, obstacle)}",
+          style: styles.caution,
+        )
+      } else {
+        ui.label("{plan.actors[actor]}: free", style: styles.good)
+      }
+    })
+
+    if ui.is_pressed(:enter, help: "pin") {
+      actor = plan.actors[state.choice_row]
+      state.dialog = none
+      state.attempt("Pinned {name} to {actor}", (edit edited) => edited.pin(name, actor))
+    }
+
+    if ui.is_pressed(:escape, help: "back") { state.dialog = none }
+    ui.key_help()
+  })
+}

@@ -1,0 +1,30 @@
+import ./screens { Desk, doubled, down }
+
+test "it says which roles one actor can share, as lines are cut" {
+  var desk = Desk(doubled)
+  expect desk.press("2").contains("KING can share an actor with GHOST.")
+  screen = desk.press("1{down.repeat(5)}x2")
+  expect screen.contains("KING can share an actor with no role.") and screen.contains("UNCAST")
+}
+
+test "a pin moves other roles out of its way, and a second pin conflicts with it" {
+  var desk = Desk(doubled)
+  choices = desk.press("2\r")
+  expect choices.contains("Ann: free") and choices.contains("Ben: KING and FOOL: onstage together")
+  expect desk.press("{down}\r").contains("FOOL moves from Ben to Ann")
+
+  screen = desk.press("{down}\r{down}\r")
+  expect screen.contains("Conflicts (1): Ben: KING and FOOL: onstage together")
+  expect screen.count("Ben*") == 2 and not desk.press("d").contains("Conflicts")
+}
+
+test "a pin for a role that has gone is shown, and can be taken out" {
+  var desk = Desk("@pin QUEEN: Ann\n" + doubled)
+  expect desk.press("2").contains("QUEEN is pinned, but isn't in the script")
+  _ = desk.press("{down.repeat(3)}\rd")
+  expect not desk.state.editor.play.choices.has("QUEEN")
+}
+
+test "with no actors there's nobody to pin" {
+  expect Desk("[Enter A]").press("2\r").contains("There are no actors yet")
+}
