@@ -13,6 +13,7 @@ pub type Dialog = unsaved | overwrite(Save) | prompt(Question) | pin(role: Size)
 pub table Tab | title: Str {
   script      | "Script"
   roles       | "Roles"
+  actors      | "Actors"
 }
 
 pub type App {
@@ -22,6 +23,7 @@ pub type App {
   pub tab: Tab = :script,
   // What's selected in the other lists.
   pub role_row: Size = 0,
+  pub actor_row: Size = 0,
   pub choice_row: Size = 0,
   // A remark on the last key, which the next key clears.
   pub message: Text = "",

@@ -3,19 +3,21 @@ import unicode
 import ./app { App }
 import ./play_file
 
-pub type Question = edit_line(Size) | new_lines(Size) | search | pace
+pub type Question = edit_line(Size) | new_lines(Size) | search | pace | new_actor
 
 pub table title(question: Question) -> Str {
   :edit_line(_) => "Edit the line"
   :new_lines(_) => "Add a line"
   :search       => "Find"
   :pace         => "Words a minute"
+  :new_actor    => "Add an actor"
 }
 
 pub table hint(question: Question) -> Str {
   :edit_line(_) or :new_lines(_) => "NAME: words   [Enter A, B as OUTFIT]   [Exit A]   [Pause 1:30]   # Scene"
   :search                        => "Afterwards, n finds the next."
   :pace                          => "A faster pace leaves less time for changes, so it's the safer guess."
+  :new_actor                     => "Type the actor's name."
 }
 
 // If the answer is refused, the question stays open and says why.
@@ -49,6 +51,8 @@ fn carry_out(edit state: App, question: Question, answer: Str) {
     :pace => state.editor.apply("Set the pace to {answer.trim()}", (edit edited) => {
       edited.pace = play_file.parse_pace(answer)
     })
+    :new_actor =>
+      state.editor.apply("Added {answer.trim()}", (edit edited) => edited.add_actor(answer))
   }
 }
 

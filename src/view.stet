@@ -1,6 +1,7 @@
 // What every screen shows, and the keys that work on all of them.
 import extra/term_ui as ui
 import extra/tui { Style }
+import ./actors_view
 import ./app { App, Tab }
 import ./dialogs
 import ./news { Tone }
@@ -32,6 +33,7 @@ pub fn show(edit state: App) {
   ui.with_size((columns, _) => match state.tab {
     :script => script_view.show(edit state, columns)
     :roles => roles_view.show(edit state)
+    :actors => actors_view.show(edit state)
   })
 
   ui.separator()
