@@ -14,6 +14,8 @@ pub table Tab | title: Str {
   script      | "Script"
   roles       | "Roles"
   actors      | "Actors"
+  changes     | "Changes"
+  shop        | "Shop"
 }
 
 pub type App {
@@ -24,6 +26,8 @@ pub type App {
   // What's selected in the other lists.
   pub role_row: Size = 0,
   pub actor_row: Size = 0,
+  pub change_row: Size = 0,
+  pub shop_row: Size = 0,
   pub choice_row: Size = 0,
   // A remark on the last key, which the next key clears.
   pub message: Text = "",
@@ -81,6 +85,8 @@ pub fn App.undo(edit self) {
 pub fn App.redo(edit self) {
   if not @editor.redo() { @message = "There's nothing to redo." }
 }
+
+pub fn App.go_to(edit self, line: Size) { (@tab, @cursor) = (:script, line) }
 
 pub fn App.next_scene(edit self) {
   line = @line() else return

@@ -2,8 +2,15 @@
 import unicode
 import ./app { App }
 import ./play_file
+import ./shop { Timing }
 
-pub type Question = edit_line(Size) | new_lines(Size) | search | pace | new_actor
+pub type Question =
+  | edit_line(Size)
+  | new_lines(Size)
+  | search
+  | pace
+  | new_actor
+  | timing(replacing: Timing?)
 
 pub table title(question: Question) -> Str {
   :edit_line(_) => "Edit the line"
@@ -11,6 +18,7 @@ pub table title(question: Question) -> Str {
   :search       => "Find"
   :pace         => "Words a minute"
   :new_actor    => "Add an actor"
+  :timing(_)    => "Time for a change"
 }
 
 pub table hint(question: Question) -> Str {
@@ -18,6 +26,7 @@ pub table hint(question: Question) -> Str {
   :search                        => "Afterwards, n finds the next."
   :pace                          => "A faster pace leaves less time for changes, so it's the safer guess."
   :new_actor                     => "Type the actor's name."
+  :timing(_)                     => "FROM > TO: 1:30, with <> for both ways and * for any outfit."
 }
 
 // If the answer is refused, the question stays open and says why.
@@ -50,6 +59,10 @@ fn carry_out(edit state: App, question: Question, answer: Str) {
     }
     :pace => state.editor.apply("Set the pace to {answer.trim()}", (edit edited) => {
       edited.pace = play_file.parse_pace(answer)
+    })
+    :timing(replacing) => state.editor.apply("Timed {answer.trim()}", (edit edited) => {
+      if replacing is some(earlier) { edited.shop.remove(earlier) }
+      for timing in shop.parse_timings(answer) { edited.shop.set(timing) }
     })
     :new_actor =>
       state.editor.apply("Added {answer.trim()}", (edit edited) => edited.add_actor(answer))

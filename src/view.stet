@@ -3,12 +3,14 @@ import extra/term_ui as ui
 import extra/tui { Style }
 import ./actors_view
 import ./app { App, Tab }
+import ./changes_view
 import ./dialogs
 import ./news { Tone }
 import ./plan { Plan }
 import ./roles_view
 import ./script_view
 import ./seconds
+import ./shop_view
 import ./styles
 import ./wording
 
@@ -34,6 +36,8 @@ pub fn show(edit state: App) {
     :script => script_view.show(edit state, columns)
     :roles => roles_view.show(edit state)
     :actors => actors_view.show(edit state)
+    :changes => changes_view.show(edit state)
+    :shop => shop_view.show(edit state)
   })
 
   ui.separator()
