@@ -16,6 +16,7 @@ pub table Tab | title: Str {
   actors      | "Actors"
   changes     | "Changes"
   shop        | "Shop"
+  problems    | "Problems"
 }
 
 pub type App {
@@ -28,6 +29,7 @@ pub type App {
   pub actor_row: Size = 0,
   pub change_row: Size = 0,
   pub shop_row: Size = 0,
+  pub problem_row: Size = 0,
   pub choice_row: Size = 0,
   // A remark on the last key, which the next key clears.
   pub message: Text = "",

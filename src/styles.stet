@@ -2,6 +2,7 @@
 // it.
 import extra/tui { Style }
 import ./changes { Change }
+import ./news { Tone }
 
 pub const plain = Style {}
 pub const muted = Style { dim: true }
@@ -13,4 +14,10 @@ pub const accent = Style { color: :cyan }
 
 pub fn of_change(change: Change) -> Style {
   if change.is_conflict() { bad } else if change.is_quick() { caution } else { plain }
+}
+
+pub table of_tone(tone: Tone) -> Style {
+  :conflict or :uncast => bad
+  :moved               => accent
+  :quick               => caution
 }

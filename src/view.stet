@@ -1,12 +1,11 @@
 // What every screen shows, and the keys that work on all of them.
 import extra/term_ui as ui
-import extra/tui { Style }
 import ./actors_view
 import ./app { App, Tab }
 import ./changes_view
 import ./dialogs
-import ./news { Tone }
 import ./plan { Plan }
+import ./problems_view
 import ./roles_view
 import ./script_view
 import ./seconds
@@ -15,12 +14,6 @@ import ./styles
 import ./wording
 
 const news_rows = 3
-
-table tone_style(tone: Tone) -> Style {
-  :conflict or :uncast => styles.bad
-  :moved               => styles.accent
-  :quick               => styles.caution
-}
 
 // This runs again after every key, so the state may change only inside a handler.
 pub fn show(edit state: App) {
@@ -38,6 +31,7 @@ pub fn show(edit state: App) {
     :actors => actors_view.show(edit state)
     :changes => changes_view.show(edit state)
     :shop => shop_view.show(edit state)
+    :problems => problems_view.show(edit state)
   })
 
   ui.separator()
@@ -84,10 +78,10 @@ fn last_edit(state: App) {
   notices = state.editor.news.value
   unseen = notices.size - news_rows
   ui.column(height: :fixed(news_rows + 1), () => {
-    more = if unseen > 0 { " ({unseen} more)" } else { "" }
+    more = if unseen > 0 { " ({unseen} more under Problems)" } else { "" }
     ui.label(state.editor.last_action + more, style: styles.strong)
     for notice in notices.first_items(news_rows) {
-      ui.label(notice.text, style: tone_style(notice.tone))
+      ui.label(notice.text, style: styles.of_tone(notice.tone))
     }
   })
 }
