@@ -8,7 +8,7 @@ pub data Save { overwrites: Bool = false, then_quits: Bool = false }
 // Work on files, which the view asks for and doesn't do itself.
 pub type Request = save(Save) | export
 
-pub type Dialog = unsaved | overwrite(Save) | prompt(Question) | pin(role: Size)
+pub type Dialog = help | unsaved | overwrite(Save) | prompt(Question) | pin(role: Size)
 
 pub table Tab | title: Str {
   script      | "Script"

@@ -1,12 +1,17 @@
 // The questions that are asked on top of a screen.
 import extra/term_ui as ui
 import ./app { App, Save }
+import ./help
 import ./prompts { Question }
 import ./roles_view
 import ./styles
 
 pub fn show(edit state: App) {
   match state.dialog else return {
+    :help => ui.dialog("help", "Help", width: :fixed(78), () => {
+      ui.text(help.text)
+      back_and_help(edit state)
+    })
     :unsaved => unsaved(edit state)
     :overwrite(request) => overwrite(edit state, request)
     :prompt(question) => prompt(edit state, question)

@@ -48,7 +48,7 @@ fn file_text(name: Str) -> Text { Fs.files[name].utf8_lossy() }
 
 test "a cut is saved, and the plan is exported" {
   run_as_written()
-  Stdin.after(1s, "xwEq")
+  Stdin.after(1s, "xweq")
   expect main() == 0
   expect file_text("night.play") == screens.doubled.replace("# One", "~# One") + "\n"
   expect file_text("night.play.plan.txt").contains("Ann  KING, GHOST")
@@ -84,7 +84,7 @@ test "on a full disk it doesn't quit, and at last it prints the work" {
 test "the export never replaces the play" {
   run_as_written()
   Env.arguments = ["night.play", "--export", "./night.play"]
-  Stdin.after(1s, "E")
+  Stdin.after(1s, "e")
   Stdin.after(2s, "q")
   expect main() == 0 and file_text("night.play") == screens.doubled
 }

@@ -26,9 +26,9 @@ pub fn show(edit state: App, columns: Size) {
   })
 
   if state.line() is some(line) {
-    if ui.is_pressed(:char('x'), help: "cut line") { state.editor.toggle_strike(line, :line) }
-    if ui.is_pressed(:char('s'), help: "speech") { state.editor.toggle_strike(line, :speech) }
-    if ui.is_pressed(:char('X'), help: "scene") { state.editor.toggle_strike(line, :scene) }
+    if ui.is_pressed(:char('x'), help: "cut") { state.editor.toggle_strike(line, :line) }
+    if ui.is_pressed(:char('s'), help: "cut speech") { state.editor.toggle_strike(line, :speech) }
+    if ui.is_pressed(:char('X')) { state.editor.toggle_strike(line, :scene) }
     if ui.is_pressed(:enter, help: "edit") {
       state.prompt(:edit_line(line), state.editor.play.lines[line].text)
     }

@@ -38,10 +38,11 @@ pub fn show(edit state: App) {
   last_edit(state)
   standing(state.editor.plan.value)
 
+  if ui.is_pressed(:char('?'), help: "help") { state.dialog = :help }
   if ui.is_pressed(:char('u'), help: "undo") { state.undo() }
   if ui.is_pressed(:char('U')) { state.redo() }
   if ui.is_pressed(:char('w'), help: "save") { state.ask(:save(app.Save {})) }
-  if ui.is_pressed(:char('E'), help: "export") { state.ask(:export) }
+  if ui.is_pressed(:char('e'), help: "export") { state.ask(:export) }
   if ui.is_pressed(:char('q'), help: "quit") { state.quit() }
   if state.message.is_empty() {
     ui.key_help()

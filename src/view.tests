@@ -1,3 +1,5 @@
+import ./play_file
+import ./report
 import ./screens { Desk, doubled, down }
 
 test "a cut shows the change that it makes too tight, and undo takes it back" {
@@ -64,4 +66,41 @@ test "a search goes round to the top, and says if there's no match" {
   var desk = Desk(doubled)
   _ = desk.press("/fool:\rnn")
   expect desk.state.cursor == 4 and desk.press("/queen\r").contains("No line has")
+}
+
+test "the help opens and closes" {
+  var desk = Desk(doubled)
+  expect desk.press("?").contains("[Exeunt all but A]")
+    and not desk.press("\x1b").contains("Anywhere")
+}
+
+type Dimension = Int where 1 <= it <= 100
+
+const phrases = [
+  "[Enter KING as X]", "[Exeunt]", "NEW: a b", "* > *: 9", "KING > X: 1", "Cleo", "0",
+]
+
+test "whatever keys are pressed, at any size, it can all be saved and undone" (
+  choices: List<u8>,
+  size: (Dimension, Dimension),
+) {
+  var desk = Desk(doubled, size)
+  original = desk.state.editor.play
+  _ = desk.press("")
+  for choice in choices.first_items(60) {
+    events = desk.session.active_events()
+    if desk.state.dialog is some(:prompt(_)) and choice % 2 == 0 {
+      desk.session.send_keys("\x15{phrases[choice % phrases.size]}\r")
+    } else {
+      desk.session.send_event(events[choice % events.size])
+    }
+
+    _ = desk.press("")
+  }
+
+  current = desk.state.editor.play.value
+  expect play_file.parse(play_file.format(current)) == current
+  expect report.text(current, desk.state.editor.plan.value).contains("UNCAST ROLES")
+  while desk.state.editor.undo() {}
+  expect desk.state.editor.play == original
 }

@@ -9,7 +9,7 @@ shutil.copy(pathlib.Path(__file__).parent.parent / "plays/dream.play", "dream.pl
 editor = Terminal("dream.play")
 editor.press("", "Uncast: none")
 editor.press("]]]]]" + "\x1b[B" * 3 + "s", "0:40 short")
-editor.press("E", "Exported to")
+editor.press("e", "Exported to")
 assert editor.finish("qy") == 0
 assert "OBERON → THESEUS: 0:40 short" in pathlib.Path("dream.play.plan.txt").read_text()
 saved = pathlib.Path("dream.play").read_text()
