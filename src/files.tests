@@ -1,3 +1,4 @@
+import sim
 import system { FakeDisk, FakeLog }
 import ./screens
 
@@ -36,4 +37,15 @@ test "a missing file is a new play, which can be saved again and again" {
   }
 
   expect io.read_text("night.play") == "@pace 150\n@actor Ann\n@actor Ben\n\n"
+}
+
+test "whatever fails, the file is the old play or the new, and it's new if that was reported" {
+  io.save("night.play", screens.doubled)
+  var document = open("night.play")
+  simulate(() => document.cut_and_save(0, app.Save {}))
+  Disk.restart(Sim.below(9))
+
+  found = io.read_text("night.play")
+  is_new = found == play_file.format(document.app.editor.play.value)
+  expect is_new or (found == screens.doubled and not document.app.is_saved())
 }

@@ -164,3 +164,16 @@ test "a plan that's saved is the plan that's opened next time" (seed: u64) {
   plan.record_in(edit source)
   expect Plan(play_file.parse(play_file.format(source))).cast == plan.cast
 }
+
+test "at nineteen parts and seven actors, the search always runs to its end" (seed: u64) {
+  var rng = random.new(seed), text = "@change * > *: 1:00|"
+  for actor in 0..7 { text.add("@actor Actor {actor}|") }
+  for _ in 0..5 + rng.below(20) {
+    present = Set.of(List.filled_by(2 + rng.below(6), _ => "R{rng.below(19)}")).keys()
+    text.add("[Enter {present.join(", ")}]|")
+    for name in present { text.add("{name}:{" la".repeat(1 + rng.below(20))}|") }
+    text.add("[Exeunt]|[Pause {rng.below(200)}]|")
+  }
+
+  expect plan_of(text).is_fullest
+}

@@ -1,0 +1,39 @@
+#!/usr/bin/env python3
+"""Cuts, saves and exports a play that's several times as large as any of Shakespeare's."""
+import pathlib
+import random
+import sys
+import time
+
+from terminal import Terminal
+
+SCENES, ROLES, ACTORS = map(int, sys.argv[1:] or [200, 150, 20])
+CUTS = 10
+
+rng = random.Random(1)
+roles = [f"ROLE {n}" for n in range(ROLES)]
+lines = [f"@actor Actor {n}" for n in range(ACTORS)] + ["@change * > *: 1:00", ""]
+for scene in range(SCENES):
+    present = list(set(rng.choices(roles, [1 / (n + 2) for n in range(ROLES)], k=10)))
+    present.sort()
+    lines += [f"# Scene {scene}", f"[Enter {', '.join(present)}]"]
+    for _ in range(25):
+        lines += [f"{rng.choice(present)}: To be or not to be,"] + ["  that is the question, is it not?"] * 3
+    lines.append("[Exeunt]")
+pathlib.Path("large.play").write_text("\n".join(lines))
+
+editor = Terminal("large.play")
+editor.press("", "Uncast")
+start = time.monotonic()
+editor.press("]X" * CUTS + "w", "Saved")
+print(f"{len(lines)} lines: {(time.monotonic() - start) / CUTS * 1000:.0f} ms a cut")
+editor.press("234566e", "Exported")
+assert editor.finish("q") == 0
+assert pathlib.Path("large.play").read_text().count("~# Scene") == CUTS
+
+# Each role is in the casting plan, the uncast list or the cut list.
+listed = pathlib.Path("large.play.plan.txt").read_text()
+casting = listed[: listed.index("CONFLICTS")] + listed[listed.index("ROLES THAT ARE CUT") :]
+named = {name.strip() for row in casting.splitlines() for name in row.split("  ")[-1].split(",")}
+assert {role for role in roles if any(role in line[7:-1].split(", ") for line in lines)} <= named
+print("search cut short:", "cut short" in listed)
