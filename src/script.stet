@@ -82,7 +82,10 @@ fn read_line(text: Str, speakers: List<Text>?) -> Cue {
   }
 
   names = speakers else return unreadable("nobody is speaking: begin a speech with NAME:")
-  Cue { meaning: :speech(names, count_words(spoken), false), doubt }
+  Cue {
+    meaning: :speech(names, count_words(spoken), false),
+    doubt: doubt else bare_movement(spoken),
+  }
 }
 
 fn unreadable(why: Str) -> Cue { Cue { meaning: :unreadable, doubt: why } }
@@ -183,4 +186,19 @@ fn buried_movement(direction: Str) -> Text? {
   words = unicode.split_where(shouted, c => not (c is 'A'..='Z' | '-'))
   if not words.any(word => movement_words.has(word)) { return none }
   "this moves nobody: give [Enter …] or [Exit …] a line of its own"
+}
+
+// Many editions print "Enter HAMLET" with no brackets. It can't be told for sure from a line of a
+// speech, so it's pointed out too.
+fn bare_movement(spoken: Str) -> Text? {
+  words = unicode
+    .split_where(spoken, c => not (unicode.is_letter(c) or c == '-'))
+    .filter(word => not word.is_empty())
+  first = try words.first()
+  if not movement_words.has(first.upper_ascii()) { return none }
+  if words.get(1)?.char_list().first() is some(initial) and unicode.is_lower(initial) {
+    return none
+  }
+
+  "this is timed as speech: if it's a direction, put it in [ ]"
 }

@@ -55,6 +55,11 @@ test "an entrance or an exit that's buried in another line is doubted" {
   expect last_cue("PUCK: Enter, and then exit.").doubt is none
 }
 
+test "a direction with no brackets is doubted" {
+  expect last_cue("PUCK: I go.\n{each("Enter Oberon", "(Exit PUCK)", "Exeunt.")}").doubt is not none
+  expect last_cue("PUCK: I go.\nEnter the wood at dusk.").doubt is none
+}
+
 test "a tilde strikes a line" {
   expect Line.parse("~  I go.") == Line { text: "  I go.", is_struck: true }
   expect Line.parse("I go ~ ") == Line { text: "I go ~" }
