@@ -97,6 +97,10 @@ pub fn pin_dialog(edit state: App, role: Size) {
   plan = state.editor.plan
   name = plan.roles[role].name
   ui.dialog("pin", "Pin {name} to", width: :percent(96), height: :percent(70), () => {
+    if plan.obstacle(role, role) is some(own) {
+      ui.text("Whoever plays it: {wording.sentence(plan.value, own)}", style: styles.bad)
+    }
+
     state.choice_row = ui.list("actors", plan.actors.size, state.choice_row, actor => {
       if plan.obstacle_for(actor, role) is some(obstacle) {
         ui.text(

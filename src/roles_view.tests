@@ -28,3 +28,9 @@ test "a pin for a role that has gone is shown, and can be taken out" {
 test "with no actors there's nobody to pin" {
   expect Desk("[Enter A]").press("2\r").contains("There are no actors yet")
 }
+
+test "pinning warns of a role's own change, and then shows it as a conflict" {
+  var desk = Desk("@actor Ann\n@change * > *: 5\n[Enter A]\n[Exit A]\n[Enter A as X]")
+  expect desk.press("2\r").contains("Whoever plays it: A → A as X: 0:05 short")
+  expect desk.press("\r").contains("Conflicts (1): Ann: A → A as X")
+}
