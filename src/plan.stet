@@ -1,11 +1,11 @@
 // Works out all that follows from a play: its timing, its casting and its changes.
-import ./casting { Actor, is_safe }
+import ./casting { Actor, is_busy, is_safe }
 import ./changes { Change }
 import ./clock { Clock }
 import ./play { Play }
 import ./script { Cue }
 import ./search { Part }
-import ./sharing { Backstage }
+import ./sharing { Backstage, is_playable }
 import ./shop
 import ./stage { Role, Stage, Warning }
 
@@ -47,6 +47,15 @@ pub type Plan {
     @uncast.has(role) == (@cast[role] is none and not @roles[role].appearances.is_empty())
   }
 
+  // A role that could be played is left uncast only if no actor is free for it.
+  claim every role in 0..@roles.size {
+    if @cast[role] is none
+        and not @roles[role].appearances.is_empty()
+        and is_playable(@backstage, @roles[role]) {
+      every actor in 0..@actors.size { is_busy(@backstage, @roles, @cast, actor, @roles[role]) }
+    }
+  }
+
   // The changes, and so the conflicts, are those of this casting.
   claim @changes == changes.for_cast(@backstage, @roles, @cast, @actors.size)
 
@@ -69,7 +78,8 @@ pub fn Plan.new(source: Play) -> Plan {
     }
   }
 
-  // It goes by the shop's times, and by the clock of the script as it's cut.
+  // It goes by the play's company, the shop's times and the clock of the script as it's cut.
+  claim result.actors == source.actors
   claim identical(result.backstage.shop, source.shop)
   claim result.backstage.clock == Clock(result.cues, source.pace)
   claim result.cues.size == source.lines.size
