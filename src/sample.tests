@@ -1,6 +1,8 @@
 // The sample play is the spec's own case: seven actors and nineteen parts.
 import ./editor { Editor }
+import ./play { Play }
 import ./play_file
+import ./shop { Shop, Timing }
 import ./wording
 
 const dream: Str = embed "../plays/dream.play"
@@ -21,4 +23,24 @@ test "cutting Bottom's dream leaves Oberon too little time to become Theseus" {
     notice => notice.text.starts_with("Bram: OBERON → THESEUS: 0:40 short")
   )
   expect editor.plan.conflicts().size == 1
+}
+
+// Returns the play as it's cast, with a time for just the changes that the export lists.
+fn with_only_real_times(editor: Editor) -> Play {
+  var timed = copy editor.play.value
+  timed.shop = Shop()
+  for change in editor.plan.changes {
+    :in_time(_, needed) = change.fit else panic("the sample has no conflict")
+    (from, to) = (change.from.appearance.outfit, change.to.appearance.outfit)
+    timed.shop.set(Timing { from, to, seconds: u32(needed) })
+  }
+
+  timed
+}
+
+test "the casting stands when the shop times only the changes that are made" {
+  first = Editor(play_file.parse(dream))
+  reopened = Editor(play_file.parse(play_file.format(with_only_real_times(first))))
+  expect reopened.plan.cast == first.plan.cast and reopened.news.value.is_empty()
+  expect reopened.plan.uncast.is_empty() and reopened.plan.conflicts().is_empty()
 }

@@ -1,0 +1,81 @@
+// A doubling is judged by the changes that its actor really makes.
+import ./editor { Editor }
+import ./play_file
+import ./screens { Desk, down }
+import ./wording
+
+// Nobody has timed KING > GHOST, since the beggar comes between them.
+const one_role = """
+  @actor Ann
+  @change KING > BEGGAR: 5
+  @change BEGGAR > GHOST: 5
+
+  [Enter KING]
+  KING: Good night.
+  [Exit KING]
+  [Pause 20]
+  [Enter KING as BEGGAR]
+  [Exit KING]
+  [Pause 20]
+  [Enter KING as GHOST]
+  [Exit KING]
+  """
+
+const three_roles = one_role
+  .replace("KING as BEGGAR]\n[Exit KING]", "BEGGAR]\n[Exit BEGGAR]")
+  .replace("KING as GHOST]\n[Exit KING]", "GHOST]\n[Exit GHOST]")
+
+fn opened(text: Str) -> Editor {
+  Editor(play_file.parse(text)) catch e { panic("{e}") }
+}
+
+// Returns each role's actor, in the script's order.
+fn Editor.casting(self) -> Text {
+  List.filled_by(@plan.roles.size, role => @plan.actor_name(role) else "-").join(" ")
+}
+
+fn Editor.notices(self) -> List<Text> { @news.value.map(notice => notice.text) }
+
+test "a role needs no time for a change between its first outfit and its third" {
+  plan = opened(each("", "@change * > *: 2:00\n") + one_role).plan.value
+  expect plan.actor_name(0) == "Ann" and plan.uncast.is_empty()
+  expect plan.changes.all(change => change.is_quick())
+  expect plan.changes.map(change => wording.sentence(plan, change)) == [
+    "KING → KING as BEGGAR: 0:15 to spare (off 0:20, needs 0:05) at line 3",
+    "KING as BEGGAR → KING as GHOST: 0:15 to spare (off 0:20, needs 0:05) at line 6",
+  ]
+}
+
+test "a role is uncast over the change that really is too tight" {
+  plan = opened(one_role.replace("GHOST: 5", "GHOST: 21")).plan.value
+  expect plan.uncast == [0]
+  expect wording.why_uncast(plan, 0) == [
+    "Its own change, KING as BEGGAR → KING as GHOST: 0:01 short (off 0:20, needs 0:21) at line 6",
+  ]
+}
+
+test "an actor plays three roles, though the first and the last can't be shared alone" {
+  var desk = Desk(three_roles)
+  expect desk.state.editor.casting() == "Ann Ann Ann" and desk.press("").contains("Uncast: none")
+  expect desk.press("2").contains("KING can share an actor with BEGGAR.")
+}
+
+test "cutting the role in between exposes a change, and undo hides it again" {
+  var desk = Desk(three_roles)
+  screen = desk.press("{down.repeat(4)}x")
+  expect screen.contains("Ann: KING → GHOST: not timed by the shop at line 3")
+  expect screen.contains("Uncast (1): GHOST") and not screen.contains("Conflicts")
+  expect desk.state.editor.casting() == "Ann - -"
+  expect desk.press("u").contains("Uncast: none") and desk.state.editor.casting() == "Ann Ann Ann"
+}
+
+test "pinning the role in between to someone else moves one of the other two" {
+  standing = "@actor Ben\n@cast KING: Ann\n@cast BEGGAR: Ann\n@cast GHOST: Ann\n"
+  var editor = opened(standing + three_roles)
+  expect editor.casting() == "Ann Ann Ann" and editor.notices().is_empty()
+
+  editor.apply("Pinned", (edit edited) => edited.pin("BEGGAR", "Ben"))
+  expect editor.casting() == "Ann Ben Ben" or editor.casting() == "Ben Ben Ann"
+  expect editor.plan.uncast.is_empty() and editor.plan.conflicts().is_empty()
+  expect editor.notices()[0] == "Ann: KING → GHOST: not timed by the shop at line 3"
+}
