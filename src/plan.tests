@@ -42,14 +42,22 @@ test "an empty play has an empty plan, and with no actors every role is uncast" 
 
 // A rehearsal is a model that's written from the spec. It plays the script line by line, with a
 // stopwatch for each actor, and shares no code with the program.
-type Event = enter(role: Size, outfit: Size) | exit(Size) | words(Size) | pause(Size)
+type Event =
+  | enter(role: Size, outfit: Size)
+  | exit(Size)
+  | words(speaker: Size?, count: Size)
+  | pause(Size)
 
 data Production {
   events: List<(Event, Bool)>,
   pace: Int,
   times: List<List<Size?>>,
   pins: List<Size?>,
+  standing: List<Size?> = [],
 }
+
+// An entrance that an actor couldn't make, at this line, because of her appearance as `from`.
+data Miss { from: Size, to: Size, line: Size }
 
 const role_count = 5
 const outfit_count = 3
@@ -63,7 +71,7 @@ fn random_production(edit rng: random.Rng) -> Production {
       _ if is_on[role] => :exit(role)
       0 => :enter(role, rng.below(outfit_count))
       1 => :pause(rng.below(4))
-      else => :words(rng.below(8))
+      else => :words(none, rng.below(8))
     }
 
     if not is_struck and event is :enter(_, _) | :exit(_) { is_on[role] = not is_on[role] }
@@ -74,6 +82,36 @@ fn random_production(edit rng: random.Rng) -> Production {
     List.filled_by(outfit_count, _ => List.filled_by(outfit_count, _ => Size.of(rng.below(9) - 1)))
   pins = List.filled_by(role_count, _ => Size.of(rng.below(company_size + 5) - 5))
   Production { events, pace: 50 + rng.below(100), times, pins }
+}
+
+// Here the roles seldom meet, and the shop has timed only some changes, so whether a doubling works
+// mostly turns on what the actor wears in between.
+fn random_procession(edit rng: random.Rng) -> Production {
+  wardrobe = 6
+  var events = List<(Event, Bool)>()
+  for _ in 0..4 + rng.below(9) {
+    is_struck = rng.below(8) == 0
+    present = Set.of(List.filled_by(1 + rng.below(8) / 7, _ => rng.below(role_count))).keys()
+    for role in present {
+      events.push((:enter(role, rng.below(wardrobe)), is_struck))
+      events.push((:words(role, rng.below(3)), is_struck))
+    }
+
+    for role in present { events.push((:exit(role), is_struck)) }
+    events.push((:pause(rng.below(6)), false))
+  }
+
+  times =
+    List.filled_by(wardrobe, _ => { List.filled_by(wardrobe, _ => Size.of(rng.below(6) - 2)) })
+
+  pins = List.filled_by(role_count, _ => Size.of(rng.below(company_size + 9) - 9))
+  standing = List.filled_by(role_count, _ => Size.of(rng.below(company_size + 1) - 1))
+  Production { events, pace: 60, times, pins, standing }
+}
+
+fn any_production(seed: u64) -> Production {
+  var rng = random.new(seed)
+  if each(true, false) { random_production(edit rng) } else { random_procession(edit rng) }
 }
 
 fn Production.written(self) -> Text {
@@ -89,12 +127,17 @@ fn Production.written(self) -> Text {
     if pin is some(actor) { text.add("@pin R{role}: Actor {actor}|") }
   }
 
+  for role, had in @standing {
+    if had is some(actor) { text.add("@cast R{role}: Actor {actor}|") }
+  }
+
   for (event, is_struck) in @events {
     text.add(if is_struck { "~" } else { "" })
     text.add(match event {
       :enter(role, outfit) => "[Enter R{role} as O{outfit}]|"
       :exit(role) => "[Exit R{role}]|"
-      :words(count) => "ALL:{" la".repeat(count)}|"
+      :words(none, count) => "ALL:{" la".repeat(count)}|"
+      :words(some(role), count) => "R{role}:{" la".repeat(count)}|"
       :pause(seconds) => "[Pause {seconds}]|"
     })
   }
@@ -102,26 +145,26 @@ fn Production.written(self) -> Text {
   text
 }
 
-// Returns the roles of each entrance that one actor, playing these roles, couldn't make.
-fn Production.rehearse(self, roles: [Size]) -> List<(Size, Size)> {
-  var missed = List<(Size, Size)>(), onstage = List<(Size, Size)>()
+// Returns each entrance that one actor, playing these roles, couldn't make.
+fn Production.rehearse(self, roles: [Size]) -> List<Miss> {
+  var missed = List<Miss>(), onstage = List<(Size, Size)>()
 
   // The turns that have ended since the last entrance, with the words and seconds since each.
   var resting = List<(Size, Size, Int, Int)>()
-  for (event, is_struck) in @events {
+  for line, (event, is_struck) in @events {
     if is_struck { continue }
     match event {
-      :words(count) => for edit rest in resting { rest.2 += count }
+      :words(_, count) => for edit rest in resting { rest.2 += count }
       :pause(seconds) => for edit rest in resting { rest.3 += seconds }
       :exit(role) => if onstage.find_where(each => each.0 == role) is some(at) {
         resting.push((role, onstage.remove(at).1, 0, 0))
       }
       :enter(role, outfit) => if roles.has(role) {
-        for (other, _) in onstage { missed.push((other, role)) }
+        for (other, _) in onstage { missed.push(Miss { from: other, to: role, line }) }
         for (other, worn, words, seconds) in resting.take() {
           is_ready = worn == outfit
             or (@times[worn][outfit] is some(needed) and words * 60 >= (needed - seconds) * @pace)
-          if not is_ready { missed.push((other, role)) }
+          if not is_ready { missed.push(Miss { from: other, to: role, line }) }
         }
 
         onstage.push((role, outfit))
@@ -132,20 +175,34 @@ fn Production.rehearse(self, roles: [Size]) -> List<(Size, Size)> {
   missed
 }
 
-test "in rehearsal, only pinned roles miss entrances, and just those are shown" (seed: u64) {
-  var rng = random.new(seed)
-  production = random_production(edit rng)
-  plan = plan_of(production.written())
-  numbers = plan.roles.map(role => Size(role.name[1..].to_int() else panic("it's R and a number")))
+fn Production.is_excused(self, miss: Miss) -> Bool {
+  @pins[miss.from] is not none and @pins[miss.to] is not none
+}
 
-  var missed = List<(Size, Size)>()
+// Returns the model's number for each of the plan's roles.
+fn numbers_of(plan: Plan) -> List<Size> {
+  plan.roles.map(role => Size(role.name[1..].to_int() else panic("it's R and a number")))
+}
+
+fn miss_of(numbers: [Size], change: Change) -> Miss {
+  (from, to) = (numbers[change.from.role], numbers[change.to.role])
+  Miss { from, to, line: change.to.appearance.enters }
+}
+
+test "in rehearsal, only pinned roles miss entrances, and just those are shown" (seed: u64) {
+  production = any_production(seed)
+  plan = plan_of(production.written())
+  numbers = numbers_of(plan)
+
+  var missed = List<Miss>()
   for actor in 0..company_size {
     missed.append(production.rehearse(plan.roles_of(actor).map(role => numbers[role])))
   }
 
-  expect missed.all(((a, b)) => production.pins[a] is not none and production.pins[b] is not none)
-  shown = plan.conflicts().map(change => (numbers[change.from.role], numbers[change.to.role]))
-  expect shown.sorted() == missed.sorted()
+  expect missed.all(miss => production.is_excused(miss))
+  shown = plan.conflicts().map(change => miss_of(numbers, change))
+  expect shown.sorted_by(miss => (miss.line, miss.from))
+    == missed.sorted_by(miss => (miss.line, miss.from))
 
   for role, number in numbers {
     is_played = production.events.any(((event, is_struck)) => {
@@ -157,9 +214,69 @@ test "in rehearsal, only pinned roles miss entrances, and just those are shown" 
   }
 }
 
+// Returns what a casting leaves out and how many roles it moves, or none if it drops a pin or fails
+// in rehearsal.
+fn Production.cost_of(self, cast: [Size?]) -> (Int, Int)? {
+  for actor in 0..company_size {
+    roles = List.filled_by(role_count, role => Size(role)).filter(role => cast[role] == actor)
+    if not @rehearse(roles).all(miss => @is_excused(miss)) { return none }
+  }
+
+  var weights = List.filled(role_count, 0), left_out = 0, moved = 0
+  for (event, is_struck) in @events {
+    if is_struck { continue }
+    if event is :enter(role, _) { weights[role] = max(weights[role], 1) }
+    if event is :words(some(role), count) { weights[role] += count }
+  }
+
+  for role, weight in weights {
+    if weight == 0 { continue }
+    if @pins[role] is not none {
+      if cast[role] != @pins[role] { return none }
+    } else {
+      if cast[role] is none { left_out += weight }
+      if @standing.get(role) is some(some(had)) and cast[role] != had { moved += 1 }
+    }
+  }
+
+  (left_out, moved)
+}
+
+test "no casting that gets through rehearsal is fuller, or as full with fewer moves" (seed: u64) {
+  production = any_production(seed)
+  plan = plan_of(production.written())
+  var cast: List<Size?> = List.filled(role_count, none)
+  for role, number in numbers_of(plan) { cast[number] = plan.cast[role] }
+
+  options = company_size + 1
+  every_casting = List.filled_by(options.pow(role_count), number => {
+    List.filled_by(role_count, role => Size.of(number / options.pow(role) % options - 1))
+  })
+
+  best = every_casting.filter_map(other => production.cost_of(other)).sorted().first()
+  expect plan.is_fullest and production.cost_of(cast) == best
+}
+
+test "an actor is said to be free for a role, or else misses that entrance in rehearsal" (
+  seed: u64,
+) {
+  production = any_production(seed)
+  plan = plan_of(production.written())
+  numbers = numbers_of(plan)
+  for role, number in numbers {
+    for actor in 0..company_size {
+      missed = production.rehearse(plan.roles_of(actor).map(other => numbers[other]) + [number])
+        .filter(miss => miss.from == number or miss.to == number)
+      match plan.obstacle_for(actor, role) {
+        some(obstacle) => expect missed.has(miss_of(numbers, obstacle))
+        none => expect missed.is_empty()
+      }
+    }
+  }
+}
+
 test "a plan that's saved is the plan that's opened next time" (seed: u64) {
-  var rng = random.new(seed)
-  var source = play_file.parse(random_production(edit rng).written().replace("|", "\n"))
+  var source = play_file.parse(any_production(seed).written().replace("|", "\n"))
   plan = Plan(source)
   plan.record_in(edit source)
   expect Plan(play_file.parse(play_file.format(source))).cast == plan.cast
