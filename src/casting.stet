@@ -1,23 +1,10 @@
 // Gives roles to actors. A search may wish for any casting, but only this module grants one.
-import ./sharing { Backstage, is_playable, is_shareable }
+import ./changes { is_next, track }
+import ./sharing { Backstage, leaves_time }
 import ./stage { Role }
 
 // An actor's position in the company.
 pub type Actor = Size
-
-// Each role that the program has cast, and the director hasn't pinned, has time for its own changes
-// and can be shared with every other role of its actor.
-pub spec fn is_safe(backstage: Backstage, roles: [Role], pins: [Actor?], cast: [Actor?]) -> Bool {
-  pins.size == roles.size and cast.size == roles.size and every role in 0..roles.size {
-    if pins[role] is none and cast[role] is not none {
-      is_playable(backstage, roles[role]) and every other in 0..roles.size {
-        if other != role and cast[other] == cast[role] {
-          is_shareable(backstage, roles[role], roles[other])
-        }
-      }
-    }
-  }
-}
 
 pub spec fn keeps_pins(pins: [Actor?], cast: [Actor?]) -> Bool {
   cast.size == pins.size and every role in 0..pins.size {
@@ -25,23 +12,43 @@ pub spec fn keeps_pins(pins: [Actor?], cast: [Actor?]) -> Bool {
   }
 }
 
-// The actor has some role that can't be shared with this one.
-pub spec fn is_busy(
-  backstage: Backstage,
-  roles: [Role],
-  cast: [Actor?],
-  actor: Int,
-  role: Role,
-) -> Bool {
-  cast.size == roles.size and any other in 0..roles.size {
-    cast[other] is some(taken)
-      and taken == actor
-      and not is_shareable(backstage, role, roles[other])
+// Includes any role that has been cut.
+pub fn roles_of(cast: [Actor?], actor: Actor) -> List<Size> {
+  claim every role: Size {
+    result.has(role) == (role < cast.size and cast[role] == actor)
   }
+
+  List.filled_by(cast.size, role => Size(role)).filter(role => cast[role] == actor)
 }
 
-// Returns each role's actor. The pins come first, then each wish that's safe, and then any role
-// that's left goes to the first actor who is free for it.
+// Returns the casting with just this role changed.
+pub fn recast(cast: [Actor?], role: Size, actor: Actor) -> List<Actor?> {
+  var changed = copy cast
+  changed[role] = actor
+  changed
+}
+
+// Says whether one actor can get through the play in these roles. None of them meet, and each
+// change from one appearance to her next is timed and fits, except where both ends are pinned.
+pub fn works(backstage: Backstage, roles: [Role], pins: [Actor?], played: [Size]) -> Bool {
+  spec turns = track(roles, played)
+  claim result == every first in 0..turns.size {
+    every second in 0..turns.size {
+      if is_next(turns, first, second) {
+        leaves_time(backstage, turns[first].appearance, turns[second].appearance)
+          or (pins[turns[first].role] is not none and pins[turns[second].role] is not none)
+      }
+    }
+  }
+
+  changes.along(backstage, track(roles, played)).all(change => {
+    not change.is_conflict()
+      or (pins[change.from.role] is not none and pins[change.to.role] is not none)
+  })
+}
+
+// Returns each role's actor. The pins come first, then each actor's wishes if they work as a whole,
+// and then any role that's left goes to the first actor who can add it to hers.
 pub fn settle(
   backstage: Backstage,
   roles: [Role],
@@ -51,71 +58,46 @@ pub fn settle(
 ) -> List<Actor?> {
   require pins.size == roles.size and wishes.size == roles.size
   claim keeps_pins(pins, result)
-  claim is_safe(backstage, roles, pins, result)
+  claim every actor in 0..actor_count { works(backstage, roles, pins, roles_of(result, actor)) }
 
-  // A role that could be played is left uncast only if no actor is free for it.
+  // A role is left uncast only if no actor could add it to hers.
   claim every role in 0..roles.size {
-    if result[role] is none and not roles[role].is_cut() and is_playable(backstage, roles[role]) {
-      every actor in 0..actor_count { is_busy(backstage, roles, result, actor, roles[role]) }
+    if result[role] is none and not roles[role].is_cut() {
+      every actor in 0..actor_count {
+        not works(backstage, roles, pins, roles_of(recast(result, role, actor), actor))
+      }
     }
   }
 
   var cast = copy pins
-  for role, wish in wishes {
-    invariant keeps_pins(pins, cast) and is_safe(backstage, roles, pins, cast)
+  for actor in 0..actor_count {
+    wished: List<Actor?> = List.filled_by(roles.size, role => {
+      is_granted = wishes[role] == actor and cast[role] is none and not roles[role].is_cut()
+      if is_granted { actor } else { cast[role] }
+    })
 
-    if wish is some(actor) and is_open(backstage, roles[role], cast[role]) {
-      if is_free(backstage, roles, cast, actor, roles[role]) { cast[role] = actor }
-    }
+    if works(backstage, roles, pins, roles_of(wished, actor)) { cast = wished }
   }
 
-  for role in 0..roles.size {
-    invariant keeps_pins(pins, cast) and is_safe(backstage, roles, pins, cast)
-    invariant every done in 0..role {
-      if cast[done] is none and not roles[done].is_cut() and is_playable(backstage, roles[done]) {
-        every actor in 0..actor_count { is_busy(backstage, roles, cast, actor, roles[done]) }
-      }
-    }
-
-    if is_open(backstage, roles[role], cast[role]) {
-      cast[role] = first_free(backstage, roles, cast, actor_count, roles[role])
-    }
-  }
-
+  // A role that's added may come between two others, and so make room for one that was refused.
+  while with_one_more(backstage, roles, actor_count, pins, cast) is some(fuller) { cast = fuller }
   cast
 }
 
-fn is_open(backstage: Backstage, role: Role, actor: Actor?) -> Bool {
-  actor is none and not role.is_cut() and backstage.can_play(role)
-}
-
-fn first_free(
+fn with_one_more(
   backstage: Backstage,
   roles: [Role],
-  cast: [Actor?],
   actor_count: Size,
-  role: Role,
-) -> Actor? {
-  require cast.size == roles.size
-  claim if result is some(actor) { not is_busy(backstage, roles, cast, actor, role) }
-  claim if result is none {
-    every actor in 0..actor_count { is_busy(backstage, roles, cast, actor, role) }
-  }
-
-  for actor in 0..actor_count {
-    if is_free(backstage, roles, cast, actor, role) { return actor }
+  pins: [Actor?],
+  cast: [Actor?],
+) -> List<Actor?>? {
+  for role in 0..roles.size {
+    if cast[role] is not none or roles[role].is_cut() { continue }
+    for actor in 0..actor_count {
+      fuller = recast(cast, role, actor)
+      if works(backstage, roles, pins, roles_of(fuller, actor)) { return fuller }
+    }
   }
 
   none
-}
-
-fn is_free(backstage: Backstage, roles: [Role], cast: [Actor?], actor: Actor, role: Role) -> Bool {
-  require cast.size == roles.size
-  claim result == not is_busy(backstage, roles, cast, actor, role)
-
-  for other, taken in cast {
-    if taken == actor and not backstage.can_share(role, roles[other]) { return false }
-  }
-
-  true
 }

@@ -1,5 +1,5 @@
 // Follows an actor through the play, and lists the changes that she has to make.
-import ./casting { Actor }
+import ./casting { Actor, roles_of }
 import ./sharing { Backstage, Fit, leaves_time }
 import ./stage { Appearance, Role }
 
@@ -19,15 +19,16 @@ pub fn Change.is_quick(self) -> Bool {
   if @fit is :in_time(offstage, needed) { offstage - needed < quick_margin } else { true }
 }
 
-// Returns all of an actor's turns, in the order of their entrances.
-pub fn track(roles: [Role], cast: [Actor?], actor: Actor) -> List<Turn> {
-  require cast.size == roles.size
-  claim every role in 0..roles.size {
-    if cast[role] == actor {
-      every appearance in roles[role].appearances {
-        any turn in result { turn.role == role and turn.appearance == appearance }
-      }
+// Returns all the turns of an actor who plays these roles, in the order of their entrances.
+pub fn track(roles: [Role], played: [Size]) -> List<Turn> {
+  claim every role in played {
+    every appearance in roles[role].appearances {
+      any turn in result { turn.role == role and turn.appearance == appearance }
     }
+  }
+
+  claim every turn in result {
+    played.has(turn.role) and roles[turn.role].appearances.has(turn.appearance)
   }
 
   claim every later in 0..result.size {
@@ -37,10 +38,8 @@ pub fn track(roles: [Role], cast: [Actor?], actor: Actor) -> List<Turn> {
   }
 
   var turns = List<Turn>()
-  for role, taken in cast {
-    if taken == actor {
-      turns.append(roles[role].appearances.map(appearance => Turn { role, appearance }))
-    }
+  for role in played {
+    turns.append(roles[role].appearances.map(appearance => Turn { role, appearance }))
   }
 
   turns.sorted_by(turn => turn.appearance.enters)
@@ -110,32 +109,29 @@ pub fn for_cast(
 ) -> List<Change> {
   require cast.size == roles.size
   claim every actor in 0..actor_count {
-    every change in along(backstage, track(roles, cast, actor)) { result.has(change) }
+    every change in along(backstage, track(roles, roles_of(cast, actor))) { result.has(change) }
   }
 
   var changes = List<Change>()
-  for actor in 0..actor_count { changes.append(along(backstage, track(roles, cast, actor))) }
+  for actor in 0..actor_count {
+    changes.append(along(backstage, track(roles, roles_of(cast, actor))))
+  }
+
   changes.sorted_by(change => change.from.appearance.exits)
 }
 
-// Returns why one actor can't play both roles, or if they're the same, why nobody can play it. A
-// meeting onstage comes before a tight change, since no costume can mend it.
-pub fn obstacle(backstage: Backstage, roles: [Role], role: Size, other: Size) -> Change? {
-  var found: Change? = none
-  for a in roles[role].appearances {
-    for b in roles[other].appearances {
-      if role == other and a.enters >= b.enters { continue }
-      (ours, theirs) = (Turn { role, appearance: a }, Turn { role: other, appearance: b })
-      change = if a.enters <= b.enters {
-        between(backstage, ours, theirs)
-      } else {
-        between(backstage, theirs, ours)
-      }
+// Returns the conflicts that this role would have, if one actor played all of these.
+pub fn conflicts_of(
+  backstage: Backstage,
+  roles: [Role],
+  played: [Size],
+  role: Size,
+) -> List<Change> {
+  along(backstage, track(roles, played))
+    .filter(change => change.is_conflict() and (change.from.role == role or change.to.role == role))
+}
 
-      if change.fit is :together { return change }
-      if change.is_conflict() and found is none { found = change }
-    }
-  }
-
-  found
+// Says whether one actor could play just these two roles.
+pub fn can_share(backstage: Backstage, roles: [Role], role: Size, other: Size) -> Bool {
+  not along(backstage, track(roles, [role, other])).any(change => change.is_conflict())
 }

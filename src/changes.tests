@@ -39,11 +39,3 @@ test "a meeting onstage doesn't hide the tight change after it" {
   expect outline(changes)
     == [("B>C", :in_time(65, 10)), ("A>B", :together), ("A>C", :too_tight(5, 10))]
 }
-
-test "the obstacle to sharing is a meeting if there is one" {
-  (backstage, roles) =
-    setup("Enter A|Exit A|Enter B|Enter A|Exeunt|Pause 10|Enter C|Exit C|Enter C as X")
-  expect obstacle(backstage, roles, 0, 1)?.fit == :together
-  expect obstacle(backstage, roles, 0, 2) is none and obstacle(backstage, roles, 0, 0) is none
-  expect obstacle(backstage, roles, 2, 2)?.fit == :too_tight(0, 10)
-}

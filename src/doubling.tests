@@ -79,3 +79,32 @@ test "pinning the role in between to someone else moves one of the other two" {
   expect editor.plan.uncast.is_empty() and editor.plan.conflicts().is_empty()
   expect editor.notices()[0] == "Ann: KING → GHOST: not timed by the shop at line 3"
 }
+
+// KING has no time to become GHOST, unless his actor plays BEGGAR in between.
+const bridged = one_role.replace("KING as BEGGAR]\n[Exit KING]", "BEGGAR]\n[Exit BEGGAR]")
+
+test "a role is added once the role that comes between its outfits has been" {
+  var desk = Desk(bridged)
+  expect desk.state.editor.casting() == "Ann Ann"
+  expect desk.press("2").contains("KING can share an actor with BEGGAR.")
+}
+
+test "a role's own change isn't held against an actor who wouldn't make it" {
+  var desk = Desk("@actor Ben\n@pin BEGGAR: Ann\n" + bridged)
+  choices = desk.press("2\r")
+  expect choices.contains("Ben: KING → KING as GHOST: not timed") and choices.contains("Ann: free")
+  expect not choices.contains("Whoever plays it")
+
+  slow = opened("@actor Ben\n@pin BEGGAR: Ann\n" + bridged.replace("GHOST: 5", "GHOST: 21"))
+  expect wording.why_uncast(slow.plan.value, 0) == [
+    "Ben: KING → KING as GHOST: not timed by the shop at line 3",
+    "Ann: BEGGAR → KING as GHOST: 0:01 short (off 0:20, needs 0:21) at line 6",
+  ]
+}
+
+test "a conflict among an actor's pins isn't held against another role" {
+  pinned = "@pin KING: Ann\n@pin GHOST: Ann\n@change GHOST > OWL: 0\n"
+  plan = opened(pinned + three_roles.replace("[Enter BEGGAR]", "") + "\n[Enter OWL]").plan.value
+  expect plan.conflicts().size == 1 and plan.uncast.is_empty()
+  expect plan.obstacle_for(0, 2) is none
+}

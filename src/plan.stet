@@ -1,11 +1,11 @@
 // Works out all that follows from a play: its timing, its casting and its changes.
-import ./casting { Actor, is_busy, is_safe }
+import ./casting { Actor, recast, roles_of, works }
 import ./changes { Change }
 import ./clock { Clock }
 import ./play { Play }
 import ./script { Cue }
 import ./search { Part }
-import ./sharing { Backstage, is_playable }
+import ./sharing { Backstage }
 import ./shop
 import ./stage { Role, Stage, Warning }
 
@@ -30,7 +30,10 @@ pub type Plan {
   pub readonly stray_pins: List<Text>,
   pub readonly stray_outfits: List<Text>,
 }
-  claim is_safe(@backstage, @roles, @pins, @cast)
+  claim @pins.size == @roles.size and @cast.size == @roles.size
+
+  // Each actor can make every change that she has, unless the director pinned both ends of it.
+  claim every actor in 0..@actors.size { works(@backstage, @roles, @pins, roles_of(@cast, actor)) }
 
   // Nobody has to be two people at one line, unless the director pinned both.
   claim every role in 0..@roles.size {
@@ -47,12 +50,10 @@ pub type Plan {
     @uncast.has(role) == (@cast[role] is none and not @roles[role].appearances.is_empty())
   }
 
-  // A role that could be played is left uncast only if no actor is free for it.
-  claim every role in 0..@roles.size {
-    if @cast[role] is none
-        and not @roles[role].appearances.is_empty()
-        and is_playable(@backstage, @roles[role]) {
-      every actor in 0..@actors.size { is_busy(@backstage, @roles, @cast, actor, @roles[role]) }
+  // A role is left uncast only if no actor could add it to hers.
+  claim every role in @uncast {
+    every actor in 0..@actors.size {
+      not works(@backstage, @roles, @pins, roles_of(recast(@cast, role, actor), actor))
     }
   }
 
@@ -177,23 +178,31 @@ pub fn Plan.conflicts(self) -> List<Change> { @changes.filter(change => change.i
 
 // Returns the actor's roles that are still in the play.
 pub fn Plan.roles_of(self, actor: Actor) -> List<Size> {
-  var found = List<Size>()
-  for at, role in @roles {
-    if @cast[at] == actor and not role.is_cut() { found.push(at) }
+  casting.roles_of(@cast, actor).filter(role => not @roles[role].is_cut())
+}
+
+// Returns a change within the role that it can't make alone, and that no actor would be spared by
+// her other roles.
+pub fn Plan.own_obstacle(self, role: Size) -> Change? {
+  var own = changes.conflicts_of(@backstage, @roles, [role], role)
+  for actor in 0..@actors.size {
+    if own.is_empty() { break }
+    conflicts = @conflicts_for(actor, role)
+    own.retain(change => conflicts.has(change))
   }
 
-  found
+  try own.first()
 }
 
-pub fn Plan.obstacle(self, role: Size, other: Size) -> Change? {
-  changes.obstacle(@backstage, @roles, role, other)
-}
-
-// Returns why the actor couldn't take this role as well as her others.
+// Returns why the actor couldn't take this role as well as her others. A meeting onstage comes
+// before a tight change, since no costume can mend it.
 pub fn Plan.obstacle_for(self, actor: Actor, role: Size) -> Change? {
-  for other in @roles_of(actor) {
-    if other != role and @obstacle(role, other) is some(found) { return found }
-  }
+  conflicts = @conflicts_for(actor, role)
+  try conflicts.min_by(change => change.fit is not :together)
+}
 
-  none
+fn Plan.conflicts_for(self, actor: Actor, role: Size) -> List<Change> {
+  // The role goes first, so that it's named first if it enters with another.
+  played = [role] + @roles_of(actor).filter(other => other != role)
+  changes.conflicts_of(@backstage, @roles, played, role)
 }

@@ -36,6 +36,17 @@ test "a casting that still works is left as it is" {
   expect casting_of(plan) == ["A=Ben", "B=Ben"]
 }
 
+test "the obstacle to sharing is a meeting if there is one" {
+  plan = plan_of(
+    one_actor
+      + "@pin A: Ann|[Enter A]|[Exit A]|[Enter B]|[Enter A]|[Exeunt]|[Pause 3]|"
+      + "[Enter C]|[Exit C]|[Enter C as X]|[Exit C]|[Pause 3]|[Enter D]"
+  )
+  expect plan.obstacle_for(0, 1)?.fit == :together
+  expect plan.obstacle_for(0, 3) is none and plan.own_obstacle(0) is none
+  expect plan.own_obstacle(2)?.fit == :too_tight(0, 3)
+}
+
 test "an empty play has an empty plan, and with no actors every role is uncast" {
   expect plan_of("").roles.is_empty() and plan_of("[Enter A, B]").uncast == [0, 1]
 }

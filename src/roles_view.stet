@@ -1,6 +1,7 @@
 // Each role, who has it, and which other roles it could share an actor with.
 import extra/term_ui as ui
 import ./app { App }
+import ./changes
 import ./chart
 import ./plan { Plan }
 import ./styles
@@ -78,15 +79,18 @@ fn stray_cell(state: App, row: Size, column: Size) {
 fn partners(plan: Plan, role: Size) -> Text {
   chosen = plan.roles[role]
   if chosen.is_cut() { return "{chosen.name} needs no actor." }
-  if plan.obstacle(role, role) is some(own) {
-    return "Its own change, {wording.sentence(plan, own)}"
-  }
 
   var names = List<Text>()
   for at, other in plan.roles {
-    if at != role and not other.is_cut() and plan.backstage.can_share(chosen, other) {
+    if at != role
+        and not other.is_cut()
+        and changes.can_share(plan.backstage, plan.roles, role, at) {
       names.push(other.name)
     }
+  }
+
+  if names.is_empty() and plan.own_obstacle(role) is some(own) {
+    return "Its own change, {wording.sentence(plan, own)}"
   }
 
   "{chosen.name} can share an actor with {if names.is_empty() { "no role" } else { names.join(", ") }}."
@@ -97,7 +101,7 @@ pub fn pin_dialog(edit state: App, role: Size) {
   plan = state.editor.plan
   name = plan.roles[role].name
   ui.dialog("pin", "Pin {name} to", width: :percent(96), height: :percent(70), () => {
-    if plan.obstacle(role, role) is some(own) {
+    if plan.own_obstacle(role) is some(own) {
       ui.text("Whoever plays it: {wording.sentence(plan.value, own)}", style: styles.bad)
     }
 

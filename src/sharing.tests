@@ -1,3 +1,4 @@
+import ./changes { can_share }
 import ./script { Line }
 import ./stage { Stage }
 
@@ -11,8 +12,8 @@ fn setup(lines: [Str], timing: Str) -> (Backstage, List<Role>) {
 
 fn first_two_can_share(lines: [Str], timing: Str) -> Bool {
   (backstage, roles) = setup(lines, timing)
-  expect backstage.can_share(roles[0], roles[1]) == backstage.can_share(roles[1], roles[0])
-  backstage.can_share(roles[0], roles[1])
+  expect can_share(backstage, roles, 0, 1) == can_share(backstage, roles, 1, 0)
+  can_share(backstage, roles, 0, 1)
 }
 
 const three_seconds_apart: List<Str> = [
@@ -38,9 +39,15 @@ test "the change back needs time too" {
   expect first_two_can_share(lines, "A <> B: 2") and not first_two_can_share(lines, "A <> B: 3")
 }
 
+test "two roles are judged by the changes that one actor would make between them" {
+  lines = ["[Enter A]", "[Exit A]", "[Pause 5]", "[Enter B]", "[Exit B]", "[Enter B as X]"]
+  expect not first_two_can_share(lines, "A > *: 5")
+  expect first_two_can_share(lines[..5] + ["[Enter A as B]"], "A > B: 5")
+}
+
 test "a role needs time for its own changes" {
   needed = each(5, 6)
   (backstage, roles) =
     setup(["[Enter A]", "[Exit A]", "[Pause 5]", "[Enter A as X]"], "A > X: {needed}")
-  expect backstage.can_play(roles[0]) == (needed == 5)
+  expect changes.conflicts_of(backstage, roles, [0], 0).is_empty() == (needed == 5)
 }

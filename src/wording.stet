@@ -73,7 +73,7 @@ pub fn role_names(plan: Plan, roles: [Size]) -> Text {
 
 // Returns what stands between a role and each of the actors.
 pub fn why_uncast(plan: Plan, role: Size) -> List<Text> {
-  if plan.obstacle(role, role) is some(own) { return ["Its own change, {sentence(plan, own)}"] }
+  if plan.own_obstacle(role) is some(own) { return ["Its own change, {sentence(plan, own)}"] }
   if plan.actors.is_empty() { return ["There are no actors in the company."] }
   List.filled_by(plan.actors.size, actor => {
     obstacle = plan.obstacle_for(actor, role) else panic("a role is uncast only if nobody is free")
