@@ -1,6 +1,7 @@
 // Works out all that follows from a play: its timing, its casting and its changes.
 import ./casting { Actor, recast, roles_of, works }
 import ./changes { Change }
+import ./clashes { Clashes }
 import ./clock { Clock }
 import ./play { Play }
 import ./script { Cue }
@@ -117,20 +118,20 @@ pub fn Plan.new(source: Play) -> Plan {
 fn position_of(actors: [Text], name: Text?) -> Actor? { try actors.find(try name) }
 
 fn parts(backstage: Backstage, roles: [Role], pins: [Actor?], previous: [Actor?]) -> List<Part> {
+  Clashes { clash, gaps } = Clashes(backstage, roles, pins)
   var all = List<Part>()
   for at, role in roles {
-    var clashes = List<Size>()
-    for earlier in 0..at {
-      if not backstage.can_share(role, roles[earlier]) {
-        clashes.push(earlier)
-        all[earlier].clashes.push(at)
-      }
-    }
+    clashes = List.filled_by(roles.size, other => Size(other)).filter(other => clash[at][other])
 
     // A silent role is worth casting too.
     weight = role.words + 1
-    is_open = pins[at] is none and not role.is_cut() and backstage.can_play(role)
+    is_open = pins[at] is none and not role.is_cut() and not clash[at][at]
     all.push(Part { is_open, pin: pins[at], previous: previous[at], weight, clashes })
+  }
+
+  for gap in gaps {
+    all[gap.from].gaps.push(gap)
+    if gap.to != gap.from { all[gap.to].gaps.push(gap) }
   }
 
   all

@@ -294,7 +294,19 @@ test "a plan that's saved is the plan that's opened next time" (seed: u64) {
 }
 
 test "at nineteen parts and seven actors, the search always runs to its end" (seed: u64) {
-  var rng = random.new(seed), text = "@change * > *: 1:00|"
+  var rng = random.new(seed), text = ""
+  if each(true, false) {
+    text.add("@change * > *: 1:00|")
+  } else {
+    percent_timed = rng.below(100)
+    for pair in 0..19 * 19 {
+      (from, to) = (pair / 19, pair % 19)
+      if from != to and rng.below(100) < percent_timed {
+        text.add("@change R{from} > R{to}: {rng.below(90)}|")
+      }
+    }
+  }
+
   for actor in 0..7 { text.add("@actor Actor {actor}|") }
   for _ in 0..5 + rng.below(20) {
     present = Set.of(List.filled_by(2 + rng.below(6), _ => "R{rng.below(19)}")).keys()

@@ -44,3 +44,9 @@ test "the casting stands when the shop times only the changes that are made" {
   expect reopened.plan.cast == first.plan.cast and reopened.news.value.is_empty()
   expect reopened.plan.uncast.is_empty() and reopened.plan.conflicts().is_empty()
 }
+
+test "with just those times, a full casting is found afresh" {
+  var timed = with_only_real_times(Editor(play_file.parse(dream)))
+  timed.keep_proposals(Set())
+  expect Editor(timed).plan.uncast.is_empty()
+}

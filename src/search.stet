@@ -1,6 +1,8 @@
 // Looks for the casting that leaves out the least, and among those, moves the fewest roles. This is
-// graph coloring, by branch and bound. It only wishes, so a slip here can't make a casting unsafe.
+// graph coloring, by branch and bound, except that some roles go together only with a third. It
+// only wishes, so a slip here can't make a casting unsafe.
 import ./casting { Actor }
+import ./clashes { Gap }
 
 pub type Weight = Int where it >= 1
 
@@ -13,6 +15,8 @@ pub data Part {
   weight: Weight,
   // The roles that can't have the same actor.
   clashes: List<Size>,
+  // The gaps that have this role at either end.
+  gaps: List<Gap> = [],
 }
 
 // `is_fullest` is false if the search ran out of steps before it could rule out a fuller casting.
@@ -23,14 +27,17 @@ type Goal = fullest | steadiest
 // The weight of the roles that are left out, and the number that lose their previous actor.
 type Cost = (Int, Int)
 
+// An actor has both ends of a gap, so she has to be given one of its bridges.
+data Need { actor: Actor, bridges: [Size] }
+
 type Search {
   actor_count: Size,
   cast: List<Actor?>,
   // The open roles that haven't been decided yet.
   waiting: List<Size>,
-  // For each role and actor, how many of the actor's roles clash with it.
+  // For each role and actor, how many things keep them apart, such as roles of hers that clash.
   blockers: List<List<Int>>,
-  // For each role, how many actors have no such role.
+  // For each role, how many actors have no such blocker.
   choices: List<Int>,
   loads: List<Int>,
   best: List<Actor?> = [],
@@ -38,17 +45,17 @@ type Search {
   steps_left: Int = 0,
 }
 
-// Each of the two goals gets `max_steps`, where a step is a look at one role or one actor.
+// Each of the two goals gets `max_steps`, where a step is a look at one role, actor or gap.
 pub fn find(parts: [Part], actor_count: Size, max_steps: Int) -> Found {
   var search = Search(parts, actor_count)
   search.start_from_previous(parts)
 
   search.steps_left = max_steps
-  search.explore(parts, :fullest, (0, 0))
+  search.explore(parts, :fullest, (0, 0), [])
   is_fullest = search.steps_left > 0 or search.best_cost.0 == 0
 
   search.steps_left = max_steps
-  search.explore(parts, :steadiest, (0, 0))
+  search.explore(parts, :steadiest, (0, 0), [])
   Found { cast: search.best, is_fullest }
 }
 
@@ -81,15 +88,38 @@ fn Search.start_from_previous(edit self, parts: [Part]) {
     }
   }
 
-  for role in largest_first {
-    if draft.cast[role] is none and draft.candidates(parts, role, :fullest).first() is some(actor) {
-      draft.give(parts, role, actor)
-    }
+  // Dropping a role may open a gap that it bridged.
+  while largest_first.last_where(role => draft.has_open_gap(parts, role)) is some(role) {
+    draft.take_back(parts, role, draft.cast[role] else panic("an open gap has an actor"))
+  }
 
+  for role in largest_first {
+    if draft.cast[role] is none { draft.fit_in(parts, role) }
     @best_cost = plus(@best_cost, parts[role], draft.cast[role])
   }
 
   @best = draft.cast
+}
+
+// Gives the role to the first actor who can simply add it to hers, if there is one.
+fn Search.fit_in(edit self, parts: [Part], role: Size) {
+  for actor in @candidates(parts, role, :fullest) {
+    @give(parts, role, actor)
+    if not @has_open_gap(parts, role) { return }
+    @take_back(parts, role, actor)
+  }
+}
+
+fn Search.has_open_gap(self, parts: [Part], role: Size) -> Bool {
+  @cast[role] is some(actor) and parts[role].gaps.any(gap => @is_open(gap, actor))
+}
+
+fn Search.is_open(self, gap: Gap, actor: Actor) -> Bool {
+  @cast[gap.from] == actor and @cast[gap.to] == actor and not @plays_any(actor, gap.bridges)
+}
+
+fn Search.plays_any(self, actor: Actor, roles: [Size]) -> Bool {
+  roles.any(role => @cast[role] == actor)
 }
 
 fn plus(cost: Cost, each: Part, actor: Actor?) -> Cost {
@@ -98,11 +128,15 @@ fn plus(cost: Cost, each: Part, actor: Actor?) -> Cost {
   (cost.0 + left_out, cost.1 + moved)
 }
 
-fn Search.explore(edit self, parts: [Part], goal: Goal, cost: Cost) {
-  @steps_left -= @waiting.size + @actor_count
+fn Search.explore(edit self, parts: [Part], goal: Goal, cost: Cost, needs: [Need]) {
+  @steps_left -= @waiting.size + @actor_count + needs.sum(need => need.bridges.size)
   if @steps_left <= 0 or not @can_improve(parts, goal, cost) { return }
 
-  // The role with the fewest choices goes next, so that dead ends show early.
+  // The need or the role with the fewest choices goes next, so that dead ends show early.
+  if needs.min_by(need => need.bridges.count(role => @can_take(need.actor, role))) is some(need) {
+    return @explore_bridges(parts, goal, cost, needs, need)
+  }
+
   next =
     @waiting.find_min_by(role => (@choices[role], -parts[role].clashes.size, -parts[role].weight))
   at = next else {
@@ -112,13 +146,55 @@ fn Search.explore(edit self, parts: [Part], goal: Goal, cost: Cost) {
 
   role = @waiting.remove(at)
   for actor in @candidates(parts, role, goal) {
-    @give(parts, role, actor)
-    @explore(parts, goal, plus(cost, parts[role], actor))
-    @take_back(parts, role, actor)
+    @explore_with(parts, goal, cost, needs, role, actor)
   }
 
-  @explore(parts, goal, plus(cost, parts[role], none))
+  @explore(parts, goal, plus(cost, parts[role], none), [])
   @waiting.insert(at, role)
+}
+
+// Tries each way to meet one of the needs. A bridge that has been tried is then kept from that
+// actor, so that no casting is tried twice.
+fn Search.explore_bridges(
+  edit self,
+  parts: [Part],
+  goal: Goal,
+  cost: Cost,
+  needs: [Need],
+  need: Need,
+) {
+  var bridges = need.bridges.filter(role => @can_take(need.actor, role))
+  bridges.sort_by(role => (parts[role].previous != need.actor, -parts[role].weight))
+  for role in bridges {
+    at = @waiting.find(role) else panic("only a waiting role can be taken")
+    @waiting.remove(at)
+    @explore_with(parts, goal, cost, needs, role, need.actor)
+    @waiting.insert(at, role)
+    @block(role, need.actor)
+  }
+
+  for role in bridges { @unblock(role, need.actor) }
+}
+
+// Goes on with the role given to this actor, which may meet some of her needs and add others.
+fn Search.explore_with(
+  edit self,
+  parts: [Part],
+  goal: Goal,
+  cost: Cost,
+  needs: [Need],
+  role: Size,
+  actor: Actor,
+) {
+  @give(parts, role, actor)
+  var unmet = needs.filter(need => not @plays_any(need.actor, need.bridges))
+  for gap in parts[role].gaps {
+    if @is_open(gap, actor) { unmet.push(Need { actor, bridges: gap.bridges }) }
+  }
+
+  @steps_left -= parts[role].gaps.size
+  @explore(parts, goal, plus(cost, parts[role], actor), unmet)
+  @take_back(parts, role, actor)
 }
 
 // Adds the costs that the waiting roles can no longer avoid, and compares that with the best.
@@ -155,20 +231,28 @@ fn Search.candidates(self, parts: [Part], role: Size, goal: Goal) -> List<Actor>
 
 fn Search.is_free(self, role: Size, actor: Actor) -> Bool { @blockers[role][actor] == 0 }
 
+fn Search.can_take(self, actor: Actor, role: Size) -> Bool {
+  @is_free(role, actor) and @waiting.has(role)
+}
+
 fn Search.give(edit self, parts: [Part], role: Size, actor: Actor) {
   @cast[role] = actor
   @loads[actor] += parts[role].weight
-  for other in parts[role].clashes {
-    if @blockers[other][actor] == 0 { @choices[other] -= 1 }
-    @blockers[other][actor] += 1
-  }
+  for other in parts[role].clashes { @block(other, actor) }
 }
 
 fn Search.take_back(edit self, parts: [Part], role: Size, actor: Actor) {
   @cast[role] = none
   @loads[actor] -= parts[role].weight
-  for other in parts[role].clashes {
-    @blockers[other][actor] -= 1
-    if @blockers[other][actor] == 0 { @choices[other] += 1 }
-  }
+  for other in parts[role].clashes { @unblock(other, actor) }
+}
+
+fn Search.block(edit self, role: Size, actor: Actor) {
+  if @blockers[role][actor] == 0 { @choices[role] -= 1 }
+  @blockers[role][actor] += 1
+}
+
+fn Search.unblock(edit self, role: Size, actor: Actor) {
+  @blockers[role][actor] -= 1
+  if @blockers[role][actor] == 0 { @choices[role] += 1 }
 }

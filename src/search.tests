@@ -12,6 +12,11 @@ fn parts_of(weights: [Weight], edges: [(Size, Size)]) -> List<Part> {
   parts
 }
 
+fn add_gap(edit parts: [Part], gap: Gap) {
+  parts[gap.from].gaps.push(gap)
+  parts[gap.to].gaps.push(gap)
+}
+
 test "it finds a full casting that taking the largest roles first would miss" {
   found = find(parts_of([9, 1, 1, 8], [(0, 1), (1, 2), (2, 3)]), 2, plenty)
   expect found == Found { cast: [1, 0, 1, 0], is_fullest: true }
@@ -20,6 +25,20 @@ test "it finds a full casting that taking the largest roles first would miss" {
 
 test "it leaves out two small roles and not the lead" {
   expect find(parts_of([100, 5, 5], [(0, 1), (0, 2)]), 1, plenty).cast == [0, none, none]
+}
+
+test "it casts two roles that each need the other" {
+  var parts = parts_of([1, 1], [])
+  add_gap(edit parts, Gap { from: 0, to: 0, bridges: [1] })
+  add_gap(edit parts, Gap { from: 1, to: 1, bridges: [0] })
+  expect find(parts, 2, plenty).cast == [0, 0]
+}
+
+test "a standing casting that works is kept, however few the steps" {
+  var parts = parts_of([3, 1, 2], [])
+  add_gap(edit parts, Gap { from: 0, to: 2, bridges: [1] })
+  for edit each in parts { each.previous = 1 }
+  expect find(parts, 2, 1) == Found { cast: [1, 1, 1], is_fullest: true }
 }
 
 test "it spreads the roles over the company" {
@@ -44,6 +63,10 @@ fn judged(parts: [Part], cast: [Actor?]) -> (Int, Int)? {
       left_out += each.weight
     } else {
       if each.clashes.any(other => cast[other] == cast[role]) { return none }
+      for gap in each.gaps {
+        is_bridged = gap.bridges.any(bridge => cast[bridge] == cast[role])
+        if cast[gap.from] == cast[gap.to] and not is_bridged { return none }
+      }
     }
 
     if each.previous is not none and cast[role] != each.previous { moved += 1 }
@@ -67,14 +90,20 @@ fn best_of_all(parts: [Part], actor_count: Size) -> (Int, Int)? {
 
 test "it does as well as trying every casting" (seed: u64) {
   var rng = random.new(seed), edges = List<(Size, Size)>()
+  has_gaps = each(false, true)
   (role_count, actor_count) = (rng.below(7), rng.below(4))
   for a in 0..role_count {
     for b in 0..a {
-      if rng.below(5) < 3 { edges.push((a, b)) }
+      if rng.below(5) < if has_gaps { 1 } else { 3 } { edges.push((a, b)) }
     }
   }
 
   var parts = parts_of(List.filled_by(role_count, _ => 1 + rng.below(4)), edges)
+  for _ in 0..if has_gaps { role_count } else { 0 } {
+    bridges = Set.of(List.filled_by(2, _ => Size(rng.below(role_count)))).keys()
+    add_gap(edit parts, Gap { from: rng.below(role_count), to: rng.below(role_count), bridges })
+  }
+
   for edit each in parts {
     actor = Actor.of(rng.below(actor_count + 1) - 1)
     if rng.below(6) == 0 {

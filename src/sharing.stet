@@ -1,7 +1,7 @@
-// Says whether one actor can make two appearances, and so whether she can play two roles.
+// Says whether one actor can go straight from one appearance to another.
 import ./clock { Clock }
 import ./shop { Shop }
-import ./stage { Appearance, Role }
+import ./stage { Appearance }
 
 // What decides whether there's time for a change.
 pub data Backstage { clock: Clock, shop: Shop }
@@ -20,20 +20,6 @@ pub spec fn leaves_time(backstage: Backstage, first: Appearance, second: Appeara
     and backstage.clock.seconds_between(first.exits, second.enters) >= needed
 }
 
-pub spec fn is_playable(backstage: Backstage, role: Role) -> Bool {
-  every later in 0..role.appearances.size {
-    every earlier in 0..later {
-      leaves_time(backstage, role.appearances[earlier], role.appearances[later])
-    }
-  }
-}
-
-pub spec fn is_shareable(backstage: Backstage, role: Role, other: Role) -> Bool {
-  every a in role.appearances {
-    every b in other.appearances { leaves_time(backstage, a, b) or leaves_time(backstage, b, a) }
-  }
-}
-
 pub fn Backstage.fit(self, first: Appearance, second: Appearance) -> Fit {
   claim (result is :in_time(_, _)) == leaves_time(self, first, second)
 
@@ -44,24 +30,3 @@ pub fn Backstage.fit(self, first: Appearance, second: Appearance) -> Fit {
 }
 
 pub fn Fit.is_in_time(self) -> Bool { self is :in_time(_, _) }
-
-// A role that has several outfits needs time for its own changes.
-pub fn Backstage.can_play(self, role: Role) -> Bool {
-  claim result == is_playable(self, role)
-
-  for later, second in role.appearances {
-    for first in role.appearances[..later] {
-      if not @fit(first, second).is_in_time() { return false }
-    }
-  }
-
-  true
-}
-
-pub fn Backstage.can_share(self, role: Role, other: Role) -> Bool {
-  claim result == is_shareable(self, role, other)
-
-  role.appearances.all(a => other.appearances.all(b => {
-    @fit(a, b).is_in_time() or @fit(b, a).is_in_time()
-  }))
-}

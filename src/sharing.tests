@@ -1,6 +1,6 @@
 import ./changes { can_share }
 import ./script { Line }
-import ./stage { Stage }
+import ./stage { Role, Stage }
 
 // At this pace, each word takes a second.
 fn setup(lines: [Str], timing: Str) -> (Backstage, List<Role>) {
