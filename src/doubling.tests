@@ -108,3 +108,18 @@ test "a conflict among an actor's pins isn't held against another role" {
   expect plan.conflicts().size == 1 and plan.uncast.is_empty()
   expect plan.obstacle_for(0, 2) is none
 }
+
+test "a conflict among the pins is news when the role that hid it loses its actor" {
+  pinned = "@pin KING: Ann\n@pin GHOST: Ann\n@cast BEGGAR: Ann\n"
+  var editor = opened(pinned + three_roles)
+  expect editor.plan.conflicts().is_empty()
+
+  editor.toggle_strike(3, :line)
+  expect editor.notices() == [
+    "Ann: KING → BEGGAR: 0:05 short (off 0:00, needs 0:05) at line 3",
+    "Ann: KING → GHOST: not timed by the shop at line 3",
+    "BEGGAR is now uncast, and was Ann's",
+  ]
+  expect opened(pinned + three_roles.replace("BEGGAR: 5", "BEGGAR: 21")).notices()[1]
+    == editor.notices()[1]
+}

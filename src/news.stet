@@ -16,7 +16,7 @@ pub fn between(before: Plan, after: Plan) -> List<Notice> {
 
 // Returns what has stopped working since the file was saved, as when the shop has edited it.
 pub fn on_opening(plan: Plan) -> List<Notice> {
-  broken = as_previously_cast(plan).filter(change => change.is_conflict())
+  broken = changes_to_judge(plan).filter(change => change.is_conflict())
   var notices = broken.map(change => notice_of(plan, change))
   for role, actor in plan.previous {
     if actor is some(at) and move_notice(plan, role, plan.actors[at]) is some(notice) {
@@ -27,16 +27,18 @@ pub fn on_opening(plan: Plan) -> List<Notice> {
   notices
 }
 
-// The changes that the actors would have in the edited play, if nobody were recast.
-fn as_previously_cast(plan: Plan) -> List<Change> {
-  changes.for_cast(plan.backstage, plan.roles, plan.previous, plan.actors.size)
+// The changes that the actors would have in the edited play, if nobody were recast, and any
+// conflict between two pins that recasting has exposed, by taking away the role between them.
+fn changes_to_judge(plan: Plan) -> List<Change> {
+  standing = changes.for_cast(plan.backstage, plan.roles, plan.previous, plan.actors.size)
+  standing + plan.conflicts().filter(change => not standing.has(change))
 }
 
 // Returns each quick or impossible change that wasn't there before, with the times that it has now.
 fn strained(before: Plan, after: Plan) -> List<Notice> {
   var known = Map<Text, Int>(), notices = List<Notice>()
   for change in before.changes { known.increment(identity(before, before.cast, change)) }
-  for change in as_previously_cast(after) {
+  for change in changes_to_judge(after) {
     edit count = known.get_or_insert(identity(after, after.previous, change), 0)
     count -= 1
     if count < 0 and change.is_quick() { notices.push(notice_of(after, change)) }
