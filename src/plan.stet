@@ -27,6 +27,7 @@ pub type Plan {
   pub readonly uncast: List<Size>,
   pub readonly changes: List<Change>,
   pub readonly is_fullest: Bool,
+  pub readonly is_steadiest: Bool,
   // Names in the pins and the shop's times that the script doesn't have. They may be misspelled.
   pub readonly stray_pins: List<Text>,
   pub readonly stray_outfits: List<Text>,
@@ -103,6 +104,7 @@ pub fn Plan.new(source: Play) -> Plan {
     changes: changes.for_cast(backstage, roles, cast, actor_count),
     actors: source.actors,
     is_fullest: found.is_fullest,
+    is_steadiest: found.is_steadiest,
     stray_pins: stray_pins(source, roles),
     stray_outfits: stray_outfits(source, cues, roles),
     cues,

@@ -75,3 +75,16 @@ test "a role is uncast for want of actors, or of time for its own change" {
     "  Its own change, B → B as X: not timed by the shop at line 2",
   ]
 }
+
+test "it says so if the search couldn't rule out a casting with fewer moves" {
+  // Most actors had three roles, and now the shop has timed no change at all.
+  var written = ""
+  for actor in 0..7 { written.add("@actor Actor {actor}\n") }
+  for role in 0..19 { written.add("@cast R{role}: Actor {role / 3}\n") }
+  for role in 0..19 {
+    written.add("[Enter R{role}]\nR{role}:{" la".repeat(role)}\n[Exit]\n")
+  }
+
+  source = play_file.parse(written)
+  expect text(source, Plan(source)).contains("cut short, so a casting with fewer moves may exist")
+}

@@ -19,8 +19,9 @@ pub data Part {
   gaps: List<Gap> = [],
 }
 
-// `is_fullest` is false if the search ran out of steps before it could rule out a fuller casting.
-pub data Found { cast: List<Actor?>, is_fullest: Bool }
+// `is_fullest` is false if the search ran out of steps before it could rule out a fuller casting,
+// and `is_steadiest` is if it did before it could rule out one with fewer moves.
+pub data Found { cast: List<Actor?>, is_fullest: Bool, is_steadiest: Bool }
 
 type Goal = fullest | steadiest
 
@@ -56,7 +57,8 @@ pub fn find(parts: [Part], actor_count: Size, max_steps: Int) -> Found {
 
   search.steps_left = max_steps
   search.explore(parts, :steadiest, (0, 0), [])
-  Found { cast: search.best, is_fullest }
+  is_steadiest = search.steps_left > 0 or search.best_cost.1 == 0
+  Found { cast: search.best, is_fullest, is_steadiest }
 }
 
 fn Search.new(parts: [Part], actor_count: Size) -> Search {

@@ -19,8 +19,8 @@ fn add_gap(edit parts: [Part], gap: Gap) {
 
 test "it finds a full casting that taking the largest roles first would miss" {
   found = find(parts_of([9, 1, 1, 8], [(0, 1), (1, 2), (2, 3)]), 2, plenty)
-  expect found == Found { cast: [1, 0, 1, 0], is_fullest: true }
-    or found == Found { cast: [0, 1, 0, 1], is_fullest: true }
+  expect found == Found { cast: [1, 0, 1, 0], is_fullest: true, is_steadiest: true }
+    or found == Found { cast: [0, 1, 0, 1], is_fullest: true, is_steadiest: true }
 }
 
 test "it leaves out two small roles and not the lead" {
@@ -38,7 +38,7 @@ test "a standing casting that works is kept, however few the steps" {
   var parts = parts_of([3, 1, 2], [])
   add_gap(edit parts, Gap { from: 0, to: 2, bridges: [1] })
   for edit each in parts { each.previous = 1 }
-  expect find(parts, 2, 1) == Found { cast: [1, 1, 1], is_fullest: true }
+  expect find(parts, 2, 1) == Found { cast: [1, 1, 1], is_fullest: true, is_steadiest: true }
 }
 
 test "it spreads the roles over the company" {
@@ -47,7 +47,14 @@ test "it spreads the roles over the company" {
 
 test "it says so when it runs out of steps" {
   found = find(parts_of([3, 2, 1], [(0, 1), (1, 2), (0, 2)]), 2, 1)
-  expect found == Found { cast: [0, 1, none], is_fullest: false }
+  expect found == Found { cast: [0, 1, none], is_fullest: false, is_steadiest: true }
+}
+
+test "it says so when it has cast every role, but may have moved too many" {
+  var parts = parts_of([3, 2, 1], [(0, 1), (0, 2)])
+  for edit each in parts { each.previous = 0 }
+  expect find(parts, 2, 1) == Found { cast: [0, 1, 1], is_fullest: true, is_steadiest: false }
+  expect find(parts, 2, plenty) == Found { cast: [1, 0, 0], is_fullest: true, is_steadiest: true }
 }
 
 // Returns what a casting leaves out and how many roles it moves, or none if it isn't allowed.
@@ -114,5 +121,6 @@ test "it does as well as trying every casting" (seed: u64) {
   }
 
   found = find(parts, actor_count, plenty)
-  expect found.is_fullest and judged(parts, found.cast) == best_of_all(parts, actor_count)
+  expect found.is_fullest and found.is_steadiest
+  expect judged(parts, found.cast) == best_of_all(parts, actor_count)
 }

@@ -97,6 +97,8 @@ pub fn doubts(plan: Plan) -> List<Doubt> {
 
   if not plan.is_fullest {
     found.push(Doubt { text: "The search was cut short, so a fuller casting may exist" })
+  } else if not plan.is_steadiest {
+    found.push(Doubt { text: "The search was cut short, so a casting with fewer moves may exist" })
   }
 
   found
