@@ -1,50 +1,57 @@
 // Gives roles to actors. A search may wish for any casting, but only this module grants one.
-import ./changes { is_next, track }
+import ./changes { Turn, is_next, track }
 import ./sharing { Backstage, leaves_time }
 import ./stage { Role }
 
 // An actor's position in the company.
 pub type Actor = Size
 
+// The rule: an actor's turns don't meet, and each change from one to her next is timed and fits,
+// except where both ends are pinned.
+pub spec fn is_playable(backstage: Backstage, pins: [Actor?], turns: [Turn]) -> Bool {
+  every first in 0..turns.size {
+    every second in 0..turns.size {
+      if is_next(turns, first, second) {
+        leaves_time(backstage, turns[first].appearance, turns[second].appearance)
+          or (is_pinned(pins, turns[first].role) and is_pinned(pins, turns[second].role))
+      }
+    }
+  }
+}
+
+spec fn is_pinned(pins: [Actor?], role: Size) -> Bool {
+  role < pins.size and pins[role] is not none
+}
+
+pub spec fn can_play(
+  backstage: Backstage,
+  roles: [Role],
+  pins: [Actor?],
+  cast: [Actor?],
+  actor: Actor,
+) -> Bool {
+  opaque
+  if track(roles, roles_of(cast, actor)) returns turns { is_playable(backstage, pins, turns) }
+}
+
+pub spec fn is_safe(backstage: Backstage, roles: [Role], pins: [Actor?], cast: [Actor?]) -> Bool {
+  every actor: Actor { can_play(backstage, roles, pins, cast, actor) }
+}
+
+pub spec fn never_meet(role: Role, other: Role) -> Bool {
+  every a in role.appearances {
+    every b in other.appearances {
+      every line: Int {
+        not (a.enters <= line < a.exits and b.enters <= line < b.exits)
+      }
+    }
+  }
+}
+
 pub spec fn keeps_pins(pins: [Actor?], cast: [Actor?]) -> Bool {
   cast.size == pins.size and every role in 0..pins.size {
     if pins[role] is not none { cast[role] == pins[role] }
   }
-}
-
-// Includes any role that has been cut.
-pub fn roles_of(cast: [Actor?], actor: Actor) -> List<Size> {
-  claim every role: Size {
-    result.has(role) == (role < cast.size and cast[role] == actor)
-  }
-
-  List.filled_by(cast.size, role => Size(role)).filter(role => cast[role] == actor)
-}
-
-// Returns the casting with just this role changed.
-pub fn recast(cast: [Actor?], role: Size, actor: Actor) -> List<Actor?> {
-  var changed = copy cast
-  changed[role] = actor
-  changed
-}
-
-// Says whether one actor can get through the play in these roles. None of them meet, and each
-// change from one appearance to her next is timed and fits, except where both ends are pinned.
-pub fn works(backstage: Backstage, roles: [Role], pins: [Actor?], played: [Size]) -> Bool {
-  spec turns = track(roles, played)
-  claim result == every first in 0..turns.size {
-    every second in 0..turns.size {
-      if is_next(turns, first, second) {
-        leaves_time(backstage, turns[first].appearance, turns[second].appearance)
-          or (pins[turns[first].role] is not none and pins[turns[second].role] is not none)
-      }
-    }
-  }
-
-  changes.along(backstage, track(roles, played)).all(change => {
-    not change.is_conflict()
-      or (pins[change.from.role] is not none and pins[change.to.role] is not none)
-  })
 }
 
 // Returns each role's actor. The pins come first, then each actor's wishes if they work as a whole,
@@ -58,46 +65,186 @@ pub fn settle(
 ) -> List<Actor?> {
   require pins.size == roles.size and wishes.size == roles.size
   claim keeps_pins(pins, result)
-  claim every actor in 0..actor_count { works(backstage, roles, pins, roles_of(result, actor)) }
+  claim is_safe(backstage, roles, pins, result)
+  claim every role in 0..roles.size {
+    if pins[role] is none and result[role] is some(actor) { actor < actor_count }
+  }
 
   // A role is left uncast only if no actor could add it to hers.
   claim every role in 0..roles.size {
     if result[role] is none and not roles[role].is_cut() {
       every actor in 0..actor_count {
-        not works(backstage, roles, pins, roles_of(recast(result, role, actor), actor))
+        not can_play(backstage, roles, pins, recast(result, role, actor), actor)
       }
     }
   }
 
   var cast = copy pins
   for actor in 0..actor_count {
+    invariant keeps_pins(pins, cast) and is_safe(backstage, roles, pins, cast)
+
     wished: List<Actor?> = List.filled_by(roles.size, role => {
       is_granted = wishes[role] == actor and cast[role] is none and not roles[role].is_cut()
       if is_granted { actor } else { cast[role] }
     })
 
-    if works(backstage, roles, pins, roles_of(wished, actor)) { cast = wished }
+    if works(backstage, roles, pins, wished, actor) {
+      proof stays_safe(backstage, roles, pins, cast, wished, actor)
+      cast = wished
+    }
   }
 
   // A role that's added may come between two others, and so make room for one that was refused.
-  while with_one_more(backstage, roles, actor_count, pins, cast) is some(fuller) { cast = fuller }
-  cast
+  loop {
+    invariant keeps_pins(pins, cast) and is_safe(backstage, roles, pins, cast)
+
+    (role, actor) = find_addition(backstage, roles, actor_count, pins, cast) else return cast
+    fuller = recast(cast, role, actor)
+    proof stays_safe(backstage, roles, pins, cast, fuller, actor)
+    cast = fuller
+  }
 }
 
-fn with_one_more(
+// Returns an uncast role, and an actor who can simply add it to hers.
+fn find_addition(
   backstage: Backstage,
   roles: [Role],
   actor_count: Size,
   pins: [Actor?],
   cast: [Actor?],
-) -> List<Actor?>? {
+) -> (Size, Actor)? {
+  require cast.size == roles.size
+  claim if result is some((role, actor)) {
+    role < roles.size
+      and actor < actor_count
+      and cast[role] is none
+      and can_play(backstage, roles, pins, recast(cast, role, actor), actor)
+  }
+
+  claim if result is none {
+    every role in 0..roles.size {
+      if cast[role] is none and not roles[role].is_cut() {
+        every actor in 0..actor_count {
+          not can_play(backstage, roles, pins, recast(cast, role, actor), actor)
+        }
+      }
+    }
+  }
+
   for role in 0..roles.size {
+    invariant every done in 0..role {
+      if cast[done] is none and not roles[done].is_cut() {
+        every actor in 0..actor_count {
+          not can_play(backstage, roles, pins, recast(cast, done, actor), actor)
+        }
+      }
+    }
+
     if cast[role] is not none or roles[role].is_cut() { continue }
     for actor in 0..actor_count {
-      fuller = recast(cast, role, actor)
-      if works(backstage, roles, pins, roles_of(fuller, actor)) { return fuller }
+      invariant every tried in 0..actor {
+        not can_play(backstage, roles, pins, recast(cast, role, tried), tried)
+      }
+
+      if works(backstage, roles, pins, recast(cast, role, actor), actor) { return (role, actor) }
     }
   }
 
   none
+}
+
+fn works(
+  backstage: Backstage,
+  roles: [Role],
+  pins: [Actor?],
+  cast: [Actor?],
+  actor: Actor,
+) -> Bool {
+  claim result == can_play(backstage, roles, pins, cast, actor)
+
+  changes.along(backstage, track(roles, roles_of(cast, actor))).all(change => {
+    not change.is_conflict()
+      or (pins[change.from.role] is not none and pins[change.to.role] is not none)
+  })
+}
+
+// Includes any role that has been cut.
+pub fn roles_of(cast: [Actor?], actor: Actor) -> List<Size> {
+  claim identical(result, positions(cast.size).filter(role => cast[role] == actor))
+  claim never panics
+  claim terminates
+  claim every role: Size {
+    result.has(role) == (role < cast.size and cast[role] == actor)
+  }
+
+  positions(cast.size).filter(role => cast[role] == actor)
+}
+
+pub fn positions(count: Size) -> List<Size> { List.filled_by(count, at => Size(at)) }
+
+pub fn recast(cast: [Actor?], role: Size, actor: Actor) -> List<Actor?> {
+  require role < cast.size
+  claim never panics
+  claim terminates
+  claim result.size == cast.size and every at in 0..cast.size {
+    result[at] == if at == role { some(actor) } else { cast[at] }
+  }
+
+  var changed = copy cast
+  changed[role] = actor
+  changed
+}
+
+// Giving one actor some uncast roles leaves everyone else's track as it was.
+proof fn stays_safe(
+  backstage: Backstage,
+  roles: [Role],
+  pins: [Actor?],
+  before: [Actor?],
+  after: [Actor?],
+  actor: Actor,
+) {
+  require before.size == after.size and is_safe(backstage, roles, pins, before)
+  require every role in 0..after.size {
+    after[role] == before[role] or (before[role] is none and after[role] == actor)
+  }
+
+  require can_play(backstage, roles, pins, after, actor)
+  claim is_safe(backstage, roles, pins, after)
+
+  prove every other: Actor {
+    if other != actor { identical(roles_of(after, other), roles_of(before, other)) }
+  } by {
+    filter_same(positions(after.size), role => after[role] == other, role => before[role] == other)
+  }
+}
+
+// Two roles that are on together are next to each other in a track, and so it isn't playable.
+pub proof fn keeps_apart(
+  backstage: Backstage,
+  roles: [Role],
+  pins: [Actor?],
+  cast: [Actor?],
+  role: Size,
+  other: Size,
+) {
+  require cast.size == roles.size and role < roles.size and other < roles.size
+  require is_safe(backstage, roles, pins, cast)
+  require if cast[role] is some(actor) { track(roles, roles_of(cast, actor)) returns _ }
+  claim if role != other and cast[role] is not none and cast[role] == cast[other] {
+    (is_pinned(pins, role) and is_pinned(pins, other)) or never_meet(roles[role], roles[other])
+  }
+
+  actor = cast[role] else return
+  turns = track(roles, roles_of(cast, actor))
+  prove can_play(backstage, roles, pins, cast, actor)
+  prove every second in 0..turns.size {
+    every first in 0..second {
+      if turns[second].appearance.enters < turns[first].appearance.exits {
+        is_next(turns, first, second)
+          and is_pinned(pins, turns[first].role)
+          and is_pinned(pins, turns[second].role)
+      }
+    }
+  }
 }

@@ -28,9 +28,12 @@ pub fn track(roles: [Role], played: [Size]) -> List<Turn> {
   }
 
   claim every turn in result {
-    played.has(turn.role) and roles[turn.role].appearances.has(turn.appearance)
+    turn.role < roles.size
+      and played.has(turn.role)
+      and roles[turn.role].appearances.has(turn.appearance)
   }
 
+  claim result.size == played.sum(role => roles[role].appearances.size)
   claim every later in 0..result.size {
     every earlier in 0..later {
       result[earlier].appearance.enters <= result[later].appearance.enters
@@ -52,6 +55,17 @@ pub spec fn is_next(turns: [Turn], first: Int, second: Int) -> Bool {
   }
 }
 
+// The change is from this turn to its next, and is a conflict just if that leaves too little time.
+spec fn is_made_after(backstage: Backstage, turns: [Turn], first: Int, change: Change) -> Bool {
+  any second in 0..turns.size {
+    is_next(turns, first, second)
+      and change.from == turns[first]
+      and change.to == turns[second]
+      and change.is_conflict()
+        != leaves_time(backstage, change.from.appearance, change.to.appearance)
+  }
+}
+
 // Returns the changes along a track, with a conflict for each two turns that are on together.
 // Coming back in the same outfit isn't a change.
 pub fn along(backstage: Backstage, turns: [Turn]) -> List<Change> {
@@ -65,6 +79,11 @@ pub fn along(backstage: Backstage, turns: [Turn]) -> List<Change> {
         }
       }
     }
+  }
+
+  // Nor is any change made up.
+  claim every change in result {
+    any first in 0..turns.size { is_made_after(backstage, turns, first, change) }
   }
 
   var changes = List<Change>()
@@ -82,6 +101,8 @@ fn after(backstage: Backstage, turns: [Turn], first: Size) -> List<Change> {
       }
     }
   }
+
+  claim every change in result { is_made_after(backstage, turns, first, change) }
 
   var changes = List<Change>()
   for second in first + 1..turns.size {
@@ -111,6 +132,8 @@ pub fn for_cast(
   claim every actor in 0..actor_count {
     every change in along(backstage, track(roles, roles_of(cast, actor))) { result.has(change) }
   }
+
+  claim every actor in 0..actor_count { track(roles, roles_of(cast, actor)) returns _ }
 
   var changes = List<Change>()
   for actor in 0..actor_count {

@@ -15,7 +15,7 @@ pub data Clashes { clash: List<List<Bool>>, gaps: List<Gap> = [] }
 
 pub fn Clashes.new(backstage: Backstage, roles: [Role], pins: [Actor?]) -> Clashes {
   var found = Clashes { clash: List.filled(roles.size, List.filled(roles.size, false)) }
-  turns = changes.track(roles, List.filled_by(roles.size, role => Size(role)))
+  turns = changes.track(roles, casting.positions(roles.size))
   for at, from in turns {
     for to in turns[at + 1..] {
       if to.appearance.enters >= from.appearance.exits { break }

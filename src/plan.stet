@@ -1,5 +1,5 @@
 // Works out all that follows from a play: its timing, its casting and its changes.
-import ./casting { Actor, recast, roles_of, works }
+import ./casting { Actor, can_play, is_safe, never_meet, recast }
 import ./changes { Change }
 import ./clashes { Clashes }
 import ./clock { Clock }
@@ -35,7 +35,7 @@ pub type Plan {
   claim @pins.size == @roles.size and @cast.size == @roles.size
 
   // Each actor can make every change that she has, unless the director pinned both ends of it.
-  claim every actor in 0..@actors.size { works(@backstage, @roles, @pins, roles_of(@cast, actor)) }
+  claim is_safe(@backstage, @roles, @pins, @cast)
 
   // Nobody has to be two people at one line, unless the director pinned both.
   claim every role in 0..@roles.size {
@@ -53,24 +53,16 @@ pub type Plan {
   }
 
   // A role is left uncast only if no actor could add it to hers.
-  claim every role in @uncast {
-    every actor in 0..@actors.size {
-      not works(@backstage, @roles, @pins, roles_of(recast(@cast, role, actor), actor))
+  claim every role in 0..@roles.size {
+    if @cast[role] is none and not @roles[role].appearances.is_empty() {
+      every actor in 0..@actors.size {
+        not can_play(@backstage, @roles, @pins, recast(@cast, role, actor), actor)
+      }
     }
   }
 
   // The changes, and so the conflicts, are those of this casting.
   claim @changes == changes.for_cast(@backstage, @roles, @cast, @actors.size)
-
-spec fn never_meet(role: Role, other: Role) -> Bool {
-  every a in role.appearances {
-    every b in other.appearances {
-      every line: Int {
-        not (a.enters <= line < a.exits and b.enters <= line < b.exits)
-      }
-    }
-  }
-}
 
 pub fn Plan.new(source: Play) -> Plan {
   // The plan's pins are the director's, and each is kept.
@@ -99,9 +91,25 @@ pub fn Plan.new(source: Play) -> Plan {
   actor_count = source.actors.size
   found = search.find(parts(backstage, roles, pins, previous), actor_count, max_search_steps)
   cast = casting.settle(backstage, roles, actor_count, pins, found.cast)
+  prove every role in 0..roles.size {
+    if cast[role] is some(actor) { actor < actor_count }
+  }
+
+  all_changes = changes.for_cast(backstage, roles, cast, actor_count)
+  prove every role in 0..roles.size {
+    every other in 0..roles.size {
+      if role != other and cast[role] is not none and cast[role] == cast[other] {
+        (pins[role] is not none and pins[other] is not none)
+          or never_meet(roles[role], roles[other])
+      }
+    }
+  } by {
+    casting.keeps_apart(backstage, roles, pins, cast, role, other)
+  }
+
   Plan {
     uncast: uncast_roles(roles, cast),
-    changes: changes.for_cast(backstage, roles, cast, actor_count),
+    changes: all_changes,
     actors: source.actors,
     is_fullest: found.is_fullest,
     is_steadiest: found.is_steadiest,
@@ -123,7 +131,7 @@ fn parts(backstage: Backstage, roles: [Role], pins: [Actor?], previous: [Actor?]
   Clashes { clash, gaps } = Clashes(backstage, roles, pins)
   var all = List<Part>()
   for at, role in roles {
-    clashes = List.filled_by(roles.size, other => Size(other)).filter(other => clash[at][other])
+    clashes = casting.positions(roles.size).filter(other => clash[at][other])
 
     // A silent role is worth casting too.
     weight = role.words + 1
@@ -140,6 +148,10 @@ fn parts(backstage: Backstage, roles: [Role], pins: [Actor?], previous: [Actor?]
 }
 
 fn uncast_roles(roles: [Role], cast: [Actor?]) -> List<Size> {
+  claim every role in 0..roles.size {
+    result.has(role) == (cast[role] is none and not roles[role].appearances.is_empty())
+  }
+
   var uncast = List<Size>()
   for at, role in roles {
     if cast[at] is none and not role.is_cut() { uncast.push(at) }
