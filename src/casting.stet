@@ -215,6 +215,7 @@ proof fn stays_safe(
   prove every other: Actor {
     if other != actor { identical(roles_of(after, other), roles_of(before, other)) }
   } by {
+    // The same test picks out her roles before and after.
     filter_same(positions(after.size), role => after[role] == other, role => before[role] == other)
   }
 }

@@ -91,10 +91,6 @@ pub fn Plan.new(source: Play) -> Plan {
   actor_count = source.actors.size
   found = search.find(parts(backstage, roles, pins, previous), actor_count, max_search_steps)
   cast = casting.settle(backstage, roles, actor_count, pins, found.cast)
-  prove every role in 0..roles.size {
-    if cast[role] is some(actor) { actor < actor_count }
-  }
-
   all_changes = changes.for_cast(backstage, roles, cast, actor_count)
   prove every role in 0..roles.size {
     every other in 0..roles.size {
