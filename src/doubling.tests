@@ -123,3 +123,20 @@ test "a conflict among the pins is news when the role that hid it loses its acto
   expect opened(pinned + three_roles.replace("BEGGAR: 5", "BEGGAR: 21")).notices()[1]
     == editor.notices()[1]
 }
+
+test "a role that comes before two pins that enter together is judged as it would be if pinned" {
+  timed = each("A", "B")
+  written = """
+    @actor Ann
+    @change X > {timed}: 0
+    @pin A: Ann
+    @pin B: Ann
+    [Enter X]
+    [Exit X]
+    [Enter A and B]
+    """
+  proposed = opened(written).plan.value
+  pinned = opened("@pin X: Ann\n" + written).plan.value
+  expect proposed.conflicts().size == 1 and proposed.uncast.is_empty() == (timed == "A")
+  expect (pinned.conflicts().size == 1) == (timed == "A")
+}

@@ -5,6 +5,7 @@ import random
 import sys
 import time
 
+from shop import time_only_listed_changes
 from terminal import Terminal
 
 SCENES, ROLES, ACTORS = map(int, sys.argv[1:] or [200, 150, 20])
@@ -37,3 +38,15 @@ casting = listed[: listed.index("CONFLICTS")] + listed[listed.index("ROLES THAT 
 named = {name.strip() for row in casting.splitlines() for name in row.split("  ")[-1].split(",")}
 assert {role for role in roles if any(role in line[7:-1].split(", ") for line in lines)} <= named
 print("search cut short:", "cut short" in listed)
+
+# With only its real changes timed, most doublings depend on a role in between.
+time_only_listed_changes("large.play")
+editor = Terminal("large.play")
+editor.press("", "Uncast")
+start = time.monotonic()
+editor.press("]" * CUTS + "]X" * CUTS + "w", "Saved")
+print(f"only real changes timed: {(time.monotonic() - start) / CUTS * 1000:.0f} ms a cut")
+editor.press("2\r", "Pin ")
+editor.press("\r34566e", "Exported")
+assert editor.finish("qy") == 0
+assert pathlib.Path("large.play").read_text().count("~# Scene") == 2 * CUTS
