@@ -293,9 +293,9 @@ test "a plan that's saved is the plan that's opened next time" (seed: u64) {
   expect Plan(play_file.parse(play_file.format(source))).cast == plan.cast
 }
 
-test "at nineteen parts and seven actors, the search always runs to its end" (seed: u64) {
+fn nineteen_parts(seed: u64, is_all_timed: Bool) -> Plan {
   var rng = random.new(seed), text = ""
-  if each(true, false) {
+  if is_all_timed {
     text.add("@change * > *: 1:00|")
   } else {
     percent_timed = rng.below(100)
@@ -315,5 +315,13 @@ test "at nineteen parts and seven actors, the search always runs to its end" (se
     text.add("[Exeunt]|[Pause {rng.below(200)}]|")
   }
 
-  expect plan_of(text).is_fullest
+  plan_of(text)
+}
+
+test "at nineteen parts and seven actors, the search always runs to its end" (seed: u64) {
+  expect nineteen_parts(seed, each(true, false)).is_fullest
+}
+
+test "it does so when a scene has more roles than there are actors, and the rest are easy" {
+  expect nineteen_parts(each(6244, 6317, 16200, 15683654935560477011), true).is_fullest
 }

@@ -41,6 +41,7 @@ type Search {
   // For each role, how many actors have no such blocker.
   choices: List<Int>,
   loads: List<Int>,
+  is_easy: List<Bool>,
   best: List<Actor?> = [],
   best_cost: Cost = (0, 0),
   steps_left: Int = 0,
@@ -66,6 +67,7 @@ fn Search.new(parts: [Part], actor_count: Size) -> Search {
     actor_count,
     cast: List.filled(parts.size, none),
     waiting: [],
+    is_easy: easy_roles(parts, actor_count),
     blockers: List.filled(parts.size, List.filled(actor_count, 0)),
     choices: List.filled(parts.size, actor_count),
     loads: List.filled(actor_count, 0),
@@ -77,6 +79,16 @@ fn Search.new(parts: [Part], actor_count: Size) -> Search {
   }
 
   search
+}
+
+// A role is easy if its clashes can't use up the company, not counting those with easier roles.
+fn easy_roles(parts: [Part], actor_count: Size) -> List<Bool> {
+  var is_easy = List.filled(parts.size, false)
+  loop {
+    next = parts.map(each => each.clashes.count(other => not is_easy[other]) < actor_count)
+    if next == is_easy { return is_easy }
+    is_easy = next
+  }
 }
 
 // The casting to beat keeps what it can of the previous one, and then fills in the largest roles
@@ -134,13 +146,15 @@ fn Search.explore(edit self, parts: [Part], goal: Goal, cost: Cost, needs: [Need
   @steps_left -= @waiting.size + @actor_count + needs.sum(need => need.bridges.size)
   if @steps_left <= 0 or not @can_improve(parts, goal, cost) { return }
 
-  // The need or the role with the fewest choices goes next, so that dead ends show early.
+  // The need or the role with the fewest choices goes next, so that dead ends show early. Easy
+  // roles wait, or each way to cast them would be tried against the same dead end.
   if needs.min_by(need => need.bridges.count(role => @can_take(need.actor, role))) is some(need) {
     return @explore_bridges(parts, goal, cost, needs, need)
   }
 
-  next =
-    @waiting.find_min_by(role => (@choices[role], -parts[role].clashes.size, -parts[role].weight))
+  next = @waiting.find_min_by(
+    role => (@is_easy[role], @choices[role], -parts[role].clashes.size, -parts[role].weight)
+  )
   at = next else {
     (@best, @best_cost) = (@cast, cost)
     return
