@@ -24,7 +24,7 @@ That's an abridged *Midsummer Night's Dream*, with nineteen parts for seven acto
 The foot of every screen has what the last edit did, the uncast roles and the conflicts.
 
 ## The play's file
-It's plain text, so the shop can add its times in any editor.
+It's plain text, so the shop can add its times in any editor. It need only time the changes that the actors make, which the export lists.
 
     @title The Tower
     @pace 150
@@ -50,15 +50,17 @@ It's plain text, so the shop can add its times in any editor.
 - `[Pause 1:00]` times a song, a scene change or the interval. Nothing else in square brackets takes any time.
 
 ## What's proved
-- No actor has two roles that are onstage together, or a change that's shorter than the shop's time or has none, unless both ends of it are pinned. A role is left uncast only if its own changes don't fit, or every actor has a role that it can't be shared with.
+- No actor has two roles that are onstage together, or a change from one appearance to her next that's shorter than the shop's time or has none, unless both ends of it are pinned.
+- A role is left uncast only if each actor, on adding it to her roles, would really have such a meeting or change.
 - Every pinned role has its pinned actor, and recasting or removing an actor never alters a pin. Each meeting, tight change or untimed change along an actor's evening is in the plan's list of changes, as a conflict.
 - The time between two lines is that of the unstruck lines between them, rounded down, so struck lines give none.
 - The plan's list of uncast roles has exactly the roles that are in the play and have no actor.
 
 These start from the script as it has been read, and end at the plan. So these are only tested:
 - Reading the file, counting words, following entrances and exits, and choosing among the shop's `*` times. Random plays are also rehearsed by a separate model.
-- That the search finds the fullest casting with the fewest moves, which is compared with trying every casting of small plays.
+- That the search finds the fullest casting with the fewest moves, and so keeps a standing one that works. It's compared with rehearsing every casting of small plays.
+- Which meeting or change is given as the reason against an actor, and which roles are said to share one.
 - What the screens and the export show, including the news after a cut.
 - Undo, and saving, with disk faults and signals.
 
-A cut takes about 2 ms in a play of 2,500 lines and 19 parts, and 35 ms in one of 20,000 lines and 150 parts.
+A cut takes about 3 ms in a play of 2,500 lines and 19 parts, and 50 ms in one of 20,000 lines and 150 parts.
