@@ -23,6 +23,17 @@ pub spec fn leaves_time(backstage: Backstage, first: Appearance, second: Appeara
 pub fn Backstage.fit(self, first: Appearance, second: Appearance) -> Fit {
   claim (result is :in_time(_, _)) == leaves_time(self, first, second)
 
+  // The times that the director is shown are the clock's and the shop's.
+  claim (result is :together) == (second.enters < first.exits)
+  claim if result is :untimed(offstage) | :too_tight(offstage, _) | :in_time(offstage, _) {
+    offstage == @clock.seconds_between(first.exits, second.enters)
+  }
+
+  claim if result is :untimed(_) { @shop.time_for(first.outfit, second.outfit) is none }
+  claim if result is :too_tight(_, needed) | :in_time(_, needed) {
+    @shop.time_for(first.outfit, second.outfit) is some(time) and needed == time
+  }
+
   if first.exits > second.enters { return :together }
   offstage = @clock.seconds_between(first.exits, second.enters)
   needed = @shop.time_for(first.outfit, second.outfit) else return :untimed(offstage)

@@ -24,11 +24,38 @@ pub BadTiming is Shown {
 
 pub fn Shop.new() -> Shop { Shop {} }
 
+// A timing from `off` to `on` covers this change, by its outfits' names or by `*`.
+spec fn covers(off: Str, on: Str, from: Str, to: Str) -> Bool {
+  (off == from or off == any_outfit) and (on == to or on == any_outfit)
+}
+
 // Returns the time that the shop allows for a change, or none if it hasn't said. The most specific
 // timing counts, and of two that are equally so, the longer.
 pub fn Shop.time_for(self, from: Str, to: Str) -> Seconds? {
   claim if from == to { result == 0 }
   claim if from != to and @listed(from, to) is some(exact) { result == exact }
+
+  // Failing that, it's no shorter than either outfit's own time, and is one of those two.
+  claim if from != to and @listed(from, to) is none {
+    match (@listed(from, any_outfit), @listed(any_outfit, to)) {
+      (some(off), some(on)) =>
+        (result == off or result == on) and result is some(time) and time >= off and time >= on
+      (some(only), none) | (none, some(only)) => result == only
+      (none, none) => result == @listed(any_outfit, any_outfit)
+    }
+  }
+
+  // A time is never guessed, and one that the shop has given is never overlooked.
+  claim if from != to {
+    match result {
+      some(time) => any off, row in @times {
+        any on, seconds in row { covers(off, on, from, to) and seconds == time }
+      }
+      none => every off, row in @times {
+        every on, _ in row { not covers(off, on, from, to) }
+      }
+    }
+  }
 
   if from == to { return 0 }
   if @listed(from, to) is some(exact) { return exact }
@@ -50,10 +77,24 @@ pub fn Shop.timings(self) -> List<Timing> {
 }
 
 pub fn Shop.set(edit self, timing: Timing) {
+  claim every from: Text, to: Text {
+    @listed(from, to)
+      == if from == timing.from and to == timing.to {
+        some(timing.seconds)
+      } else {
+        (old self).listed(from, to)
+      }
+  }
+
   @times.get_or_insert(timing.from, Map())[timing.to] = timing.seconds
 }
 
 pub fn Shop.remove(edit self, timing: Timing) {
+  claim every from: Text, to: Text {
+    @listed(from, to)
+      == if from == timing.from and to == timing.to { none } else { (old self).listed(from, to) }
+  }
+
   if edit @times.get(timing.from) is some(row) { row.retain((to, _) => to != timing.to) }
   @times.retain((_, row) => not row.is_empty())
 }
