@@ -1,0 +1,152 @@
+// A rehearsal is a model that's written from the spec. It plays the script line by line, with a
+// stopwatch for each actor, and shares no code with the program.
+import random
+import ./changes { Change }
+import ./plan { Plan }
+
+pub type Event =
+  | enter(role: Size, outfit: Size)
+  | exit(Size)
+  | words(speaker: Size?, count: Size)
+  | pause(Size)
+
+pub data Production {
+  events: List<(Event, Bool)>,
+  pace: Int,
+  times: List<List<Size?>>,
+  pins: List<Size?>,
+  standing: List<Size?> = [],
+}
+
+// An entrance that an actor couldn't make, at this line, because of her appearance as `from`.
+pub data Miss { from: Size, to: Size, line: Size }
+
+pub const role_count = 5
+const outfit_count = 3
+pub const company_size = 2
+
+fn random_production(edit rng: random.Rng) -> Production {
+  var events = List<(Event, Bool)>(), is_on = List.filled(role_count, false)
+  for _ in 0..rng.below(40) {
+    (role, is_struck) = (rng.below(role_count), rng.below(6) == 0)
+    event: Event = match rng.below(5) {
+      _ if is_on[role] => :exit(role)
+      0 => :enter(role, rng.below(outfit_count))
+      1 => :pause(rng.below(4))
+      else => :words(none, rng.below(8))
+    }
+
+    if not is_struck and event is :enter(_, _) | :exit(_) { is_on[role] = not is_on[role] }
+    events.push((event, is_struck))
+  }
+
+  times =
+    List.filled_by(outfit_count, _ => List.filled_by(outfit_count, _ => Size.of(rng.below(9) - 1)))
+  pins = List.filled_by(role_count, _ => Size.of(rng.below(company_size + 5) - 5))
+  Production { events, pace: 50 + rng.below(100), times, pins }
+}
+
+// Here the roles seldom meet, and the shop has timed only some changes, so whether a doubling works
+// mostly turns on what the actor wears in between.
+fn random_procession(edit rng: random.Rng) -> Production {
+  wardrobe = 6
+  var events = List<(Event, Bool)>()
+  for _ in 0..4 + rng.below(9) {
+    is_struck = rng.below(8) == 0
+    present = Set.of(List.filled_by(1 + rng.below(8) / 7, _ => rng.below(role_count))).keys()
+    for role in present {
+      events.push((:enter(role, rng.below(wardrobe)), is_struck))
+      events.push((:words(role, rng.below(3)), is_struck))
+    }
+
+    for role in present { events.push((:exit(role), is_struck)) }
+    events.push((:pause(rng.below(6)), false))
+  }
+
+  times =
+    List.filled_by(wardrobe, _ => { List.filled_by(wardrobe, _ => Size.of(rng.below(6) - 2)) })
+
+  pins = List.filled_by(role_count, _ => Size.of(rng.below(company_size + 9) - 9))
+  standing = List.filled_by(role_count, _ => Size.of(rng.below(company_size + 1) - 1))
+  Production { events, pace: 60, times, pins, standing }
+}
+
+pub fn any_production(seed: u64) -> Production {
+  var rng = random.new(seed)
+  if each(true, false) { random_production(edit rng) } else { random_procession(edit rng) }
+}
+
+pub fn Production.written(self) -> Text {
+  var text = "@pace {@pace}|"
+  for actor in 0..company_size { text.add("@actor Actor {actor}|") }
+  for from, row in @times {
+    for to, time in row {
+      if from != to and time is some(seconds) { text.add("@change O{from} > O{to}: {seconds}|") }
+    }
+  }
+
+  for role, pin in @pins {
+    if pin is some(actor) { text.add("@pin R{role}: Actor {actor}|") }
+  }
+
+  for role, had in @standing {
+    if had is some(actor) { text.add("@cast R{role}: Actor {actor}|") }
+  }
+
+  for (event, is_struck) in @events {
+    text.add(if is_struck { "~" } else { "" })
+    text.add(match event {
+      :enter(role, outfit) => "[Enter R{role} as O{outfit}]|"
+      :exit(role) => "[Exit R{role}]|"
+      :words(none, count) => "ALL:{" la".repeat(count)}|"
+      :words(some(role), count) => "R{role}:{" la".repeat(count)}|"
+      :pause(seconds) => "[Pause {seconds}]|"
+    })
+  }
+
+  text
+}
+
+// Returns each entrance that one actor, playing these roles, couldn't make.
+pub fn Production.rehearse(self, roles: [Size]) -> List<Miss> {
+  var missed = List<Miss>(), onstage = List<(Size, Size)>()
+
+  // The turns that have ended since the last entrance, with the words and seconds since each.
+  var resting = List<(Size, Size, Int, Int)>()
+  for line, (event, is_struck) in @events {
+    if is_struck { continue }
+    match event {
+      :words(_, count) => for edit rest in resting { rest.2 += count }
+      :pause(seconds) => for edit rest in resting { rest.3 += seconds }
+      :exit(role) => if onstage.find_where(each => each.0 == role) is some(at) {
+        resting.push((role, onstage.remove(at).1, 0, 0))
+      }
+      :enter(role, outfit) => if roles.has(role) {
+        for (other, _) in onstage { missed.push(Miss { from: other, to: role, line }) }
+        for (other, worn, words, seconds) in resting.take() {
+          is_ready = worn == outfit
+            or (@times[worn][outfit] is some(needed) and words * 60 >= (needed - seconds) * @pace)
+          if not is_ready { missed.push(Miss { from: other, to: role, line }) }
+        }
+
+        onstage.push((role, outfit))
+      }
+    }
+  }
+
+  missed
+}
+
+pub fn Production.is_excused(self, miss: Miss) -> Bool {
+  @pins[miss.from] is not none and @pins[miss.to] is not none
+}
+
+// Returns the model's number for each of the plan's roles.
+pub fn numbers_of(plan: Plan) -> List<Size> {
+  plan.roles.map(role => Size(role.name[1..].to_int() else panic("it's R and a number")))
+}
+
+pub fn miss_of(numbers: [Size], change: Change) -> Miss {
+  (from, to) = (numbers[change.from.role], numbers[change.to.role])
+  Miss { from, to, line: change.to.appearance.enters }
+}
