@@ -16,7 +16,11 @@ pub data Production {
   times: List<List<Size?>>,
   pins: List<Size?>,
   standing: List<Size?> = [],
+  broad_times: List<BroadTime> = [],
 }
+
+// A time that has `*` in place of one outfit, or both.
+pub data BroadTime { from: Size?, to: Size?, seconds: Size }
 
 // An entrance that an actor couldn't make, at this line, because of her appearance as `from`.
 pub data Miss { from: Size, to: Size, line: Size }
@@ -71,9 +75,26 @@ fn random_procession(edit rng: random.Rng) -> Production {
   Production { events, pace: 60, times, pins, standing }
 }
 
+fn with_broad_times(take production: Production, edit rng: random.Rng) -> Production {
+  outfits = List.filled_by(production.times.size + 1, at => Size.of(at - 1))
+  for from in outfits {
+    for to in outfits {
+      if (from is none or to is none) and rng.below(2) == 0 {
+        production.broad_times.push(BroadTime { from, to, seconds: rng.below(6) })
+      }
+    }
+  }
+
+  production
+}
+
 pub fn any_production(seed: u64) -> Production {
   var rng = random.new(seed)
-  if each(true, false) { random_production(edit rng) } else { random_procession(edit rng) }
+  match each(0..3) {
+    0 => random_production(edit rng)
+    1 => random_procession(edit rng)
+    else => with_broad_times(random_procession(edit rng), edit rng)
+  }
 }
 
 pub fn Production.written(self) -> Text {
@@ -83,6 +104,11 @@ pub fn Production.written(self) -> Text {
     for to, time in row {
       if from != to and time is some(seconds) { text.add("@change O{from} > O{to}: {seconds}|") }
     }
+  }
+
+  for time in @broad_times {
+    (from, to) = (time.from.map(at => "O{at}") else "*", time.to.map(at => "O{at}") else "*")
+    text.add("@change {from} > {to}: {time.seconds}|")
   }
 
   for role, pin in @pins {
@@ -107,6 +133,17 @@ pub fn Production.written(self) -> Text {
   text
 }
 
+// Of the times that cover a change, those that name the most outfits count, and of those the
+// longest.
+fn Production.time_for(self, worn: Size, outfit: Size) -> Size? {
+  covering =
+    @broad_times.filter(time => (time.from else worn) == worn and (time.to else outfit) == outfit)
+  @times[worn][outfit]
+    else covering.max_by(
+      time => (time.from is not none or time.to is not none, time.seconds)
+    )?.seconds
+}
+
 // Returns each entrance that one actor, playing these roles, couldn't make.
 pub fn Production.rehearse(self, roles: [Size]) -> List<Miss> {
   var missed = List<Miss>(), onstage = List<(Size, Size)>()
@@ -125,7 +162,8 @@ pub fn Production.rehearse(self, roles: [Size]) -> List<Miss> {
         for (other, _) in onstage { missed.push(Miss { from: other, to: role, line }) }
         for (other, worn, words, seconds) in resting.take() {
           is_ready = worn == outfit
-            or (@times[worn][outfit] is some(needed) and words * 60 >= (needed - seconds) * @pace)
+            or (@time_for(worn, outfit) is some(needed)
+              and words * 60 >= (needed - seconds) * @pace)
           if not is_ready { missed.push(Miss { from: other, to: role, line }) }
         }
 
