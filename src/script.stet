@@ -8,13 +8,24 @@ pub data Line { text: Text, is_struck: Bool = false }
 // A role that comes on. If no outfit is named, it wears the one that it wore last.
 pub data Entrance { role: Text, outfit: Text? = none }
 
+// No line names a role twice.
+pub type Names = List<Text>
+  where every later in 0..it.size {
+    every earlier in 0..later { it[earlier] != it[later] }
+  }
+
+pub type Entrances = List<Entrance>
+  where every later in 0..it.size {
+    every earlier in 0..later { it[earlier].role != it[later].role }
+  }
+
 pub type Meaning =
   | blank
   | heading(Text)
   // Words that are spoken. `opens` is true on the line that names the speakers. The list of
   // speakers is empty for ALL and BOTH.
-  | speech(speakers: List<Text>, words: Size, opens: Bool)
-  | enter(List<Entrance>)
+  | speech(speakers: Names, words: Size, opens: Bool)
+  | enter(Entrances)
   | exit(List<Text>)
   | exit_all_but(List<Text>)
   | pause(Seconds)
@@ -52,7 +63,7 @@ pub fn read(lines: [Line]) -> List<Cue> {
   claim result.size == lines.size
   claim every at in 0..lines.size { result[at].is_struck == lines[at].is_struck }
 
-  var cues = List<Cue>(), speakers: List<Text>? = none
+  var cues = List<Cue>(), speakers: Names? = none
   for line in lines {
     cue = read_line(unicode.trim(line.text), speakers)
     if cue.meaning is :speech(names, _, true) { speakers = names }
@@ -63,7 +74,7 @@ pub fn read(lines: [Line]) -> List<Cue> {
   cues
 }
 
-fn read_line(text: Str, speakers: List<Text>?) -> Cue {
+fn read_line(text: Str, speakers: Names?) -> Cue {
   if text.is_empty() { return Cue { meaning: :blank } }
   if text.starts_with("#") {
     return Cue { meaning: :heading(text.trim_start_chars("#").trim()) }
@@ -113,14 +124,14 @@ fn count_words(text: Str) -> Size {
 }
 
 // A label is in capitals, so that a colon in the middle of a speech doesn't begin another.
-fn read_speakers(label: Str) -> List<Text>? {
+fn read_speakers(label: Str) -> Names? {
   letters = label.replace(" and ", " ").char_list().filter(c => unicode.is_letter(c))
   if letters.is_empty() or letters.any(c => unicode.is_lower(c)) { return none }
   if label.trim() is "ALL" | "BOTH" { [] } else { read_names(label) }
 }
 
 // What follows a semicolon is only description, as in [Enter HAMLET; reading].
-fn read_direction(inside: Str, speakers: List<Text>?) -> Cue {
+fn read_direction(inside: Str, speakers: Names?) -> Cue {
   (order, description) = inside.cut(';')
   whole = capitals(order.trim().trim_suffix("."))
   (verb, after_verb) = whole.cut(' ')
@@ -138,7 +149,7 @@ fn read_direction(inside: Str, speakers: List<Text>?) -> Cue {
   Cue { meaning: understood, doubt: buried_movement(description else "") }
 }
 
-fn read_entrances(text: Str) -> List<Entrance>? {
+fn read_entrances(text: Str) -> Entrances? {
   var entrances = List<Entrance>()
   for item in split_list(text) {
     (role, outfit) = item.cut_text(" AS ")
@@ -151,7 +162,7 @@ fn read_entrances(text: Str) -> List<Entrance>? {
   if entrances.is_empty() { none } else { entrances }
 }
 
-fn last_speakers_exit(speakers: List<Text>?) -> Meaning? {
+fn last_speakers_exit(speakers: Names?) -> Meaning? {
   names = try speakers
   if names.is_empty() { none } else { :exit(names) }
 }
@@ -166,7 +177,7 @@ fn read_exit(text: Str) -> Meaning? {
   }
 }
 
-fn read_names(text: Str) -> List<Text>? {
+fn read_names(text: Str) -> Names? {
   var names = List<Text>()
   for item in split_list(capitals(text)) { names.push_unique(try name_of(item)) }
   if names.is_empty() { none } else { names }

@@ -1,0 +1,89 @@
+// What the script says of a role, line by line. Only claims use this, to check the stage against
+// it.
+import ./script { Cue }
+import ./stage { Appearance, Role }
+
+// A struck line still names its roles.
+pub spec fn names(cue: Cue, name: Text) -> Bool {
+  match cue.meaning {
+    :speech(speakers, _, _) => speakers.has(name)
+    :enter(entrances) => entrances.any(entrance => entrance.role == name)
+    else => false
+  }
+}
+
+pub spec fn words_in(cue: Cue, name: Text) -> Int {
+  if not cue.is_struck and cue.meaning is :speech(speakers, words, _) and speakers.has(name) {
+    words
+  } else {
+    0
+  }
+}
+
+pub spec fn brings_on(cue: Cue, name: Text) -> Bool {
+  words_in(cue, name) > 0 or (not cue.is_struck and cue.meaning is :enter(_) and names(cue, name))
+}
+
+pub spec fn takes_off(cue: Cue, name: Text) -> Bool {
+  not cue.is_struck and match cue.meaning {
+    :exit(leaving) => leaving.has(name)
+    :exit_all_but(staying) => not staying.has(name)
+    else => false
+  }
+}
+
+pub spec fn outfit_given(cue: Cue, name: Text) -> Text? {
+  :enter(entrances) = cue.meaning else return none
+  if cue.is_struck { return none }
+  at = entrances.find_where(entrance => entrance.role == name) else return none
+  entrances[at].outfit
+}
+
+// The role is on once this line has been played.
+pub spec fn is_onstage(cues: [Cue], name: Text, line: Int) -> Bool {
+  if not (0 <= line < cues.size) { return false }
+  brings_on(cues[line], name)
+    or (is_onstage(cues, name, line - 1) and not takes_off(cues[line], name))
+}
+
+// The last outfit that the role has been given by this line, or else the one of its own name.
+pub spec fn outfit_at(cues: [Cue], name: Text, line: Int) -> Text {
+  if not (0 <= line < cues.size) { return name }
+  outfit_given(cues[line], name) else outfit_at(cues, name, line - 1)
+}
+
+// Each appearance lasts a line at least, and ends before the next, or as that changes its outfit.
+pub spec fn are_in_order(appearances: [Appearance]) -> Bool {
+  every later in 0..appearances.size {
+    appearances[later].enters < appearances[later].exits and every earlier in 0..later {
+      appearances[earlier].exits < appearances[later].enters
+        or (appearances[earlier].exits == appearances[later].enters
+          and appearances[earlier].outfit != appearances[later].outfit)
+    }
+  }
+}
+
+// At this line, the role has an appearance just if the script has it on, and in the script's
+// outfit.
+pub spec fn is_right_at(role: Role, cues: [Cue], line: Int) -> Bool {
+  is_onstage(cues, role.name, line)
+      == role.appearances.any(each => each.enters <= line < each.exits)
+    and every each in role.appearances {
+      if each.enters <= line < each.exits { each.outfit == outfit_at(cues, role.name, line) }
+    }
+}
+
+// This leaves only one list of appearances, and one count of words, for a name.
+pub spec fn follows_script(role: Role, cues: [Cue]) -> Bool {
+  role.words == cues.sum(cue => words_in(cue, role.name))
+    and are_in_order(role.appearances)
+    and role.appearances.all(each => each.exits <= cues.size)
+    and every line in 0..cues.size { is_right_at(role, cues, line) }
+}
+
+// Nobody who enters or speaks goes without an actor by being taken for cut, and struck lines keep
+// nobody in the play.
+pub proof fn is_cut_only_if_all_struck(role: Role, cues: [Cue]) {
+  require follows_script(role, cues)
+  claim role.appearances.is_empty() == not cues.any(cue => brings_on(cue, role.name))
+}
