@@ -1,4 +1,5 @@
 // The play that's open. Every edit goes through `apply`, so the plan is never out of date.
+import ./clock { Clock }
 import ./news { Notice }
 import ./plan { Plan }
 import ./play { Play }
@@ -17,10 +18,20 @@ pub type Editor {
   past: List<Frozen<Version>> = [],
   future: List<Frozen<Version>> = [],
 }
+  // The plan is that of the play as it is now: its script, its pace, its shop and its company.
+  claim @plan.cues == @play.cues()
+  claim @plan.backstage.clock == Clock(@plan.cues, @play.pace)
+  claim identical(@plan.backstage.shop, @play.shop) and @plan.actors == @play.actors
+  claim @plan.has_pins_of(@play.value)
+
+  // The casting that's saved is the one that's shown.
+  claim @plan.is_recorded_in(@play.value)
 
 pub type Reach = line | speech | scene
 
 pub fn Editor.new(take opened: Play) -> Editor {
+  claim play.has_same_work(old opened, result.play.value)
+
   plan = Plan(opened)
   plan.record_in(edit opened)
   Editor { news: Frozen.of(news.on_opening(plan)), play: Frozen.of(opened), plan: Frozen.of(plan) }
@@ -28,6 +39,10 @@ pub fn Editor.new(take opened: Play) -> Editor {
 
 // Makes one edit, which can be undone. If it fails, nothing changes.
 pub fn Editor.apply<E>(edit self, action: Str, change: fn(edit Play) fails E) fails E {
+  claim if fails { identical(self, old self) }
+  claim identical(self, old self)
+    or (@past.last() is some(kept) and identical(kept.play, old @play))
+
   var edited = copy @play.value
   change(edit edited)
   if edited == @play.value { return }
@@ -38,6 +53,8 @@ pub fn Editor.apply<E>(edit self, action: Str, change: fn(edit Play) fails E) fa
 }
 
 fn Editor.replan(edit self, take edited: Play, action: Str) {
+  claim play.has_same_work(old edited, @play.value)
+
   plan = Plan(edited)
   plan.record_in(edit edited)
   @news = Frozen.of(news.between(@plan.value, plan))
@@ -46,6 +63,13 @@ fn Editor.replan(edit self, take edited: Play, action: Str) {
 
 // Returns false if there's nothing to undo.
 pub fn Editor.undo(edit self) -> Bool {
+  claim result == not (old @past).is_empty()
+  claim if (old @past).last() is some(last) {
+    play.has_same_work(last.play.value, @play.value)
+      and @future.last() is some(kept)
+      and identical(kept.play, old @play)
+  }
+
   version = @past.pop() else return false
   @future.push(Frozen.of(Version { play: @play, action: version.action }))
   @replan(version.play.value, "Undone: {version.action}")
@@ -53,6 +77,13 @@ pub fn Editor.undo(edit self) -> Bool {
 }
 
 pub fn Editor.redo(edit self) -> Bool {
+  claim result == not (old @future).is_empty()
+  claim if (old @future).last() is some(last) {
+    play.has_same_work(last.play.value, @play.value)
+      and @past.last() is some(kept)
+      and identical(kept.play, old @play)
+  }
+
   version = @future.pop() else return false
   @past.push(Frozen.of(Version { play: @play, action: version.action }))
   @replan(version.play.value, "Redone: {version.action}")

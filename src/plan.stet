@@ -4,6 +4,7 @@ import ./changes { Change }
 import ./clashes { Clashes }
 import ./clock { Clock }
 import ./play { Play }
+import ./presence
 import ./script { Cue }
 import ./search { Part }
 import ./sharing { Backstage }
@@ -32,7 +33,18 @@ pub type Plan {
   pub readonly stray_pins: List<Text>,
   pub readonly stray_outfits: List<Text>,
 }
-  claim @pins.size == @roles.size and @cast.size == @roles.size
+  claim @pins.size == @roles.size and @previous.size == @roles.size and @cast.size == @roles.size
+  claim @cast.all(each => if each is some(actor) { actor < @actors.size } else { true })
+
+  // The roles are the script's, each once, with its entrances, exits, outfits and words.
+  claim every role in @roles { presence.follows_script(role, @cues) }
+  claim every name: Text {
+    @roles.any(role => role.name == name) == @cues.any(cue => presence.names(cue, name))
+  }
+
+  claim every later in 0..@roles.size {
+    every earlier in 0..later { @roles[earlier].name != @roles[later].name }
+  }
 
   // Each actor can make every change that she has, unless the director pinned both ends of it.
   claim is_safe(@backstage, @roles, @pins, @cast)
@@ -43,6 +55,21 @@ pub type Plan {
       if role != other and @cast[role] is not none and @cast[role] == @cast[other] {
         (@pins[role] is not none and @pins[other] is not none)
           or never_meet(@roles[role], @roles[other])
+      }
+    }
+  }
+
+  // The same in the script's own terms, without going by the roles' appearances.
+  claim every role in 0..@roles.size {
+    every other in 0..@roles.size {
+      every line in 0..@cues.size {
+        if role != other
+            and @cast[role] is not none
+            and @cast[role] == @cast[other]
+            and presence.is_onstage(@cues, @roles[role].name, line)
+            and presence.is_onstage(@cues, @roles[other].name, line) {
+          @pins[role] is not none and @pins[other] is not none
+        }
       }
     }
   }
@@ -64,29 +91,52 @@ pub type Plan {
   // The changes, and so the conflicts, are those of this casting.
   claim @changes == changes.for_cast(@backstage, @roles, @cast, @actors.size)
 
-pub fn Plan.new(source: Play) -> Plan {
-  // The plan's pins are the director's, and each is kept.
-  claim every role in 0..result.roles.size {
-    match source.pin_of(result.roles[role].name) {
-      some(name) => result.cast[role] is some(actor) and result.actors.get(actor) == name
-      none => result.pins[role] is none
+// The plan's pins are the director's, and each is kept.
+pub spec fn Plan.has_pins_of(self, source: Play) -> Bool {
+  every role in 0..@roles.size {
+    match source.pin_of(@roles[role].name) {
+      some(name) => @pins[role] == @cast[role] and @name_of(@cast[role]) == name
+      none => @pins[role] is none
     }
   }
+}
+
+// The play has this casting, for all the roles that are still in it.
+pub spec fn Plan.is_recorded_in(self, target: Play) -> Bool {
+  every role in 0..@roles.size {
+    @roles[role].appearances.is_empty()
+      or target.actor_of(@roles[role].name) == @name_of(@cast[role])
+  }
+}
+
+// The plan starts from the casting that this play has.
+pub spec fn Plan.starts_from(self, source: Play) -> Bool {
+  every role in 0..@roles.size {
+    (@previous[role] is none) == (source.actor_of(@roles[role].name) is none)
+      and @name_of(@previous[role]) == source.actor_of(@roles[role].name)
+  }
+}
+
+spec fn Plan.name_of(self, actor: Actor?) -> Text? { try @actors.get(try actor) }
+
+pub fn Plan.new(source: Play) -> Plan {
+  claim result.has_pins_of(source) and result.starts_from(source)
 
   // It goes by the play's company, the shop's times and the clock of the script as it's cut.
   claim result.actors == source.actors
   claim identical(result.backstage.shop, source.shop)
   claim result.backstage.clock == Clock(result.cues, source.pace)
+  claim result.cues == source.cues()
   claim result.cues.size == source.lines.size
   claim every line in 0..source.lines.size {
     result.cues[line].is_struck == source.lines[line].is_struck
   }
 
-  cues = script.read(source.lines.map(line => line.value))
+  cues = source.cues()
   Stage { roles, warnings } = Stage(cues)
   backstage = Backstage { clock: Clock(cues, source.pace), shop: source.shop }
   pins = roles.map(role => position_of(source.actors, source.pin_of(role.name)))
-  previous = roles.map(role => position_of(source.actors, source.choices.get(role.name)?.actor))
+  previous = roles.map(role => position_of(source.actors, source.actor_of(role.name)))
 
   actor_count = source.actors.size
   found = search.find(parts(backstage, roles, pins, previous), actor_count, max_search_steps)
@@ -175,7 +225,8 @@ fn stray_outfits(source: Play, cues: [Cue], roles: [Role]) -> List<Text> {
 // Stores this casting in the play, for the next plan to start from. A role that's cut keeps its
 // last actor, in case it's restored.
 pub fn Plan.record_in(self, edit target: Play) {
-  claim play.has_same_pins(old target, target)
+  claim play.has_same_work(old target, target)
+  claim if @actors == target.actors and @has_pins_of(old target) { @is_recorded_in(target) }
 
   target.keep_proposals(Set.of(@roles.map(role => role.name)))
   for at, role in @roles {

@@ -1,7 +1,7 @@
 // All that the director keeps: the script, the company, the shop's times and the casting.
 import unicode
 import ./clock { Pace }
-import ./script { Line }
+import ./script { Cue, Line }
 import ./shop { Shop }
 
 // Who has a role. Unless it's pinned, this is only the program's last proposal, which is kept so
@@ -34,6 +34,8 @@ pub Refusal is Shown {
 }
 
 pub fn Play.new() -> Play { Play {} }
+
+pub fn Play.cues(self) -> List<Cue> { script.read(@lines.map(line => line.value)) }
 
 // Replaces the lines in `from..to` with these, which are split at any line breaks.
 pub fn Play.replace_lines(edit self, from: Size, to: Size, written: [Str]) {
@@ -83,6 +85,19 @@ pub spec fn has_same_pins(before: Play, after: Play) -> Bool {
   every role: Text { after.pin_of(role) == before.pin_of(role) }
 }
 
+// The two differ at most in what the program has proposed.
+pub spec fn has_same_work(before: Play, after: Play) -> Bool {
+  after.title == before.title
+    and after.pace == before.pace
+    and identical(after.shop, before.shop)
+    and identical(after.lines, before.lines)
+    and after.actors == before.actors
+    and has_same_pins(before, after)
+}
+
+// Returns the actor who has the role, whether or not it's pinned.
+pub fn Play.actor_of(self, role: Str) -> Text? { try @choices.get(role)?.actor }
+
 pub fn Play.pin(edit self, role: Str, actor: Str) {
   claim if succeeds { @pin_of(role) == actor }
 
@@ -97,7 +112,14 @@ pub fn Play.unpin(edit self, role: Str) {
 
 // Records who the program proposes for a role, unless it's pinned.
 pub fn Play.propose(edit self, role: Str, actor: Size?) {
-  claim has_same_pins(old self, self)
+  claim has_same_work(old self, self)
+  claim if @pin_of(role) is none {
+    @actor_of(role) == if actor is some(at) { @actors.get(at) } else { none }
+  }
+
+  claim every other: Text {
+    other == role or @actor_of(other) == (old self).actor_of(other)
+  }
 
   if @pin_of(role) is not none { return }
   if actor is some(at) {
@@ -109,7 +131,7 @@ pub fn Play.propose(edit self, role: Str, actor: Size?) {
 
 // Forgets the proposals for all roles but these.
 pub fn Play.keep_proposals(edit self, roles: Set<Text>) {
-  claim has_same_pins(old self, self)
+  claim has_same_work(old self, self)
 
   @choices.retain((role, choice) => choice.is_pinned or roles.has(role))
 }
