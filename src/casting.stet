@@ -173,6 +173,7 @@ pub fn roles_of(cast: [Actor?], actor: Actor) -> List<Size> {
   claim identical(result, positions(cast.size).filter(role => cast[role] == actor))
   claim never panics
   claim terminates
+  claim changes.has_no_repeats(result)
   claim every role: Size {
     result.has(role) == (role < cast.size and cast[role] == actor)
   }

@@ -1,5 +1,6 @@
 // Follows an actor through the play, and lists the changes that she has to make.
 import ./casting { Actor, roles_of }
+import ./presence
 import ./sharing { Backstage, Fit, leaves_time }
 import ./stage { Appearance, Role }
 
@@ -17,6 +18,12 @@ pub fn Change.is_conflict(self) -> Bool { not @fit.is_in_time() }
 // A conflict counts as quick too.
 pub fn Change.is_quick(self) -> Bool {
   if @fit is :in_time(offstage, needed) { offstage - needed < quick_margin } else { true }
+}
+
+pub spec fn has_no_repeats<T: Exact>(items: [T]) -> Bool { items.all_distinct(item => item) }
+
+spec fn are_in_order(roles: [Role]) -> Bool {
+  every role in roles { presence.are_in_order(role.appearances) }
 }
 
 // Returns all the turns of an actor who plays these roles, in the order of their entrances.
@@ -40,8 +47,13 @@ pub fn track(roles: [Role], played: [Size]) -> List<Turn> {
     }
   }
 
+  claim if has_no_repeats(played) and are_in_order(roles) { has_no_repeats(result) }
+
   var turns = List<Turn>()
-  for role in played {
+  for at, role in played {
+    invariant every turn in turns { played[..at].has(turn.role) }
+    invariant if has_no_repeats(played) and are_in_order(roles) { has_no_repeats(turns) }
+
     turns.append(roles[role].appearances.map(appearance => Turn { role, appearance }))
   }
 
@@ -55,19 +67,30 @@ pub spec fn is_next(turns: [Turn], first: Int, second: Int) -> Bool {
   }
 }
 
+// She has to change, or else has a conflict. Coming back in the same outfit is neither.
+spec fn is_change(backstage: Backstage, turns: [Turn], first: Int, second: Int) -> Bool {
+  is_next(turns, first, second)
+    and (turns[first].appearance.outfit != turns[second].appearance.outfit
+      or not leaves_time(backstage, turns[first].appearance, turns[second].appearance))
+}
+
 // The change is from this turn to its next, and is a conflict just if that leaves too little time.
 spec fn is_made_after(backstage: Backstage, turns: [Turn], first: Int, change: Change) -> Bool {
   any second in 0..turns.size {
-    is_next(turns, first, second)
+    is_change(backstage, turns, first, second)
       and change.from == turns[first]
       and change.to == turns[second]
+      and change.fit == backstage.fit(change.from.appearance, change.to.appearance)
       and change.is_conflict()
         != leaves_time(backstage, change.from.appearance, change.to.appearance)
   }
 }
 
+spec fn is_made(backstage: Backstage, turns: [Turn], change: Change) -> Bool {
+  any first in 0..turns.size { is_made_after(backstage, turns, first, change) }
+}
+
 // Returns the changes along a track, with a conflict for each two turns that are on together.
-// Coming back in the same outfit isn't a change.
 pub fn along(backstage: Backstage, turns: [Turn]) -> List<Change> {
   // No conflict is left out.
   claim every first in 0..turns.size {
@@ -81,31 +104,51 @@ pub fn along(backstage: Backstage, turns: [Turn]) -> List<Change> {
     }
   }
 
-  // Nor is any change made up.
-  claim every change in result {
-    any first in 0..turns.size { is_made_after(backstage, turns, first, change) }
+  // Nor is a change that she has time for, since someone still has to dress it.
+  claim every first in 0..turns.size {
+    every second in 0..turns.size {
+      if is_change(backstage, turns, first, second) {
+        any change in result { change.from == turns[first] and change.to == turns[second] }
+      }
+    }
   }
 
+  // No change is made up, or listed twice.
+  claim every change in result { is_made(backstage, turns, change) }
+  claim if has_no_repeats(turns) { has_no_repeats(result) }
+
   var changes = List<Change>()
-  for first in 0..turns.size { changes.append(after(backstage, turns, first)) }
+  for first in 0..turns.size {
+    invariant every change in changes { turns[..first].has(change.from) }
+    invariant if has_no_repeats(turns) { has_no_repeats(changes) }
+
+    changes.append(after(backstage, turns, first))
+  }
+
   changes
 }
 
 fn after(backstage: Backstage, turns: [Turn], first: Size) -> List<Change> {
   require first < turns.size
   claim every second in 0..turns.size {
-    if is_next(turns, first, second)
-        and not leaves_time(backstage, turns[first].appearance, turns[second].appearance) {
+    if is_change(backstage, turns, first, second) {
       any change in result {
-        change.from == turns[first] and change.to == turns[second] and change.is_conflict()
+        change.from == turns[first]
+          and change.to == turns[second]
+          and change.is_conflict()
+            != leaves_time(backstage, turns[first].appearance, turns[second].appearance)
       }
     }
   }
 
   claim every change in result { is_made_after(backstage, turns, first, change) }
+  claim if has_no_repeats(turns) { has_no_repeats(result) }
 
   var changes = List<Change>()
   for second in first + 1..turns.size {
+    invariant every change in changes { turns[..second].has(change.to) }
+    invariant if has_no_repeats(turns) { has_no_repeats(changes) }
+
     change = between(backstage, turns[first], turns[second])
     if change.is_conflict() or change.from.appearance.outfit != change.to.appearance.outfit {
       changes.push(change)
@@ -119,6 +162,22 @@ fn after(backstage: Backstage, turns: [Turn], first: Size) -> List<Change> {
 
 fn between(backstage: Backstage, from: Turn, to: Turn) -> Change {
   Change { from, to, fit: backstage.fit(from.appearance, to.appearance) }
+}
+
+// One of the first `actor_count` actors has both roles, and makes this change between them.
+pub spec fn is_made_by_cast(
+  backstage: Backstage,
+  roles: [Role],
+  cast: [Actor?],
+  actor_count: Int,
+  change: Change,
+) -> Bool {
+  cast.get(change.from.role) is some(some(actor))
+    and actor < actor_count
+    and cast.get(change.to.role) is some(some(other))
+    and other == actor
+    and track(roles, roles_of(cast, actor)) returns _
+    and if track(roles, roles_of(cast, actor)) returns turns { is_made(backstage, turns, change) }
 }
 
 // Returns the changes of the whole company, in running order.
@@ -135,8 +194,21 @@ pub fn for_cast(
 
   claim every actor in 0..actor_count { track(roles, roles_of(cast, actor)) returns _ }
 
+  // Each is a change that an actor makes, and is there once, in its place.
+  claim every change in result { is_made_by_cast(backstage, roles, cast, actor_count, change) }
+  claim if are_in_order(roles) { has_no_repeats(result) }
+
+  claim every later in 0..result.size {
+    every earlier in 0..later {
+      result[earlier].from.appearance.exits <= result[later].from.appearance.exits
+    }
+  }
+
   var changes = List<Change>()
   for actor in 0..actor_count {
+    invariant every change in changes { is_made_by_cast(backstage, roles, cast, actor, change) }
+    invariant if are_in_order(roles) { has_no_repeats(changes) }
+
     changes.append(along(backstage, track(roles, roles_of(cast, actor))))
   }
 

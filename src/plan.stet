@@ -90,6 +90,10 @@ pub type Plan {
 
   // The changes, and so the conflicts, are those of this casting.
   claim @changes == changes.for_cast(@backstage, @roles, @cast, @actors.size)
+  claim every change in @changes {
+    changes.is_made_by_cast(@backstage, @roles, @cast, @actors.size, change)
+  }
+  claim changes.has_no_repeats(@changes)
 
 // The plan's pins are the director's, and each is kept.
 pub spec fn Plan.has_pins_of(self, source: Play) -> Bool {

@@ -1,7 +1,7 @@
 import random
 import ./play_file
 import ./rehearsal {
-  Miss, Production, any_production, company_size, miss_of, numbers_of, role_count,
+  Miss, Production, Timed, any_production, company_size, miss_of, numbers_of, role_count, timed_of,
 }
 
 fn plan_of(text: Str) -> Plan {
@@ -77,6 +77,21 @@ test "in rehearsal, only pinned roles miss entrances, and just those are shown" 
     expect plan.uncast.has(role) == (is_played and plan.cast[role] is none)
     if production.pins[number] is some(actor) { expect plan.actor_name(role) == "Actor {actor}" }
   }
+}
+
+test "the company's changes are just those of the rehearsal, with its times" (seed: u64) {
+  production = any_production(seed)
+  plan = plan_of(production.written())
+  numbers = numbers_of(plan)
+
+  var made = List<Timed>()
+  for actor in 0..company_size {
+    made.append(production.time_changes(plan.roles_of(actor).map(role => numbers[role])))
+  }
+
+  listed = plan.changes.map(change => timed_of(numbers, change))
+  expect listed.sorted_by(timed => (timed.line, timed.from))
+    == made.sorted_by(timed => (timed.line, timed.from))
 }
 
 // Returns what a casting leaves out and how many roles it moves, or none if it drops a pin or fails

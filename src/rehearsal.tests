@@ -25,6 +25,17 @@ pub data BroadTime { from: Size?, to: Size?, seconds: Size }
 // An entrance that an actor couldn't make, at this line, because of her appearance as `from`.
 pub data Miss { from: Size, to: Size, line: Size }
 
+// A change or a meeting, as the stopwatch has it. `offstage` is none for a meeting, and `needed` is
+// none if the shop hasn't said.
+pub data Timed {
+  from: Size,
+  to: Size,
+  line: Size,
+  offstage: Int? = none,
+  needed: Int? = none,
+  is_missed: Bool,
+}
+
 pub const role_count = 5
 const outfit_count = 3
 pub const company_size = 2
@@ -146,7 +157,14 @@ fn Production.time_for(self, worn: Size, outfit: Size) -> Size? {
 
 // Returns each entrance that one actor, playing these roles, couldn't make.
 pub fn Production.rehearse(self, roles: [Size]) -> List<Miss> {
-  var missed = List<Miss>(), onstage = List<(Size, Size)>()
+  @time_changes(roles)
+    .filter(timed => timed.is_missed)
+    .map(timed => Miss { from: timed.from, to: timed.to, line: timed.line })
+}
+
+// Returns all the changes and meetings of one actor who plays these roles.
+pub fn Production.time_changes(self, roles: [Size]) -> List<Timed> {
+  var found = List<Timed>(), onstage = List<(Size, Size)>()
 
   // The turns that have ended since the last entrance, with the words and seconds since each.
   var resting = List<(Size, Size, Int, Int)>()
@@ -159,12 +177,23 @@ pub fn Production.rehearse(self, roles: [Size]) -> List<Miss> {
         resting.push((role, onstage.remove(at).1, 0, 0))
       }
       :enter(role, outfit) => if roles.has(role) {
-        for (other, _) in onstage { missed.push(Miss { from: other, to: role, line }) }
+        for (other, _) in onstage {
+          found.push(Timed { from: other, to: role, line, is_missed: true })
+        }
+
         for (other, worn, words, seconds) in resting.take() {
-          is_ready = worn == outfit
-            or (@time_for(worn, outfit) is some(needed)
-              and words * 60 >= (needed - seconds) * @pace)
-          if not is_ready { missed.push(Miss { from: other, to: role, line }) }
+          if worn == outfit { continue }
+          needed = @time_for(worn, outfit)
+          is_ready = needed is some(time) and words * 60 >= (time - seconds) * @pace
+          offstage = seconds + words * 60 / @pace
+          found.push(Timed {
+            from: other,
+            to: role,
+            line,
+            offstage,
+            needed,
+            is_missed: not is_ready,
+          })
         }
 
         onstage.push((role, outfit))
@@ -172,7 +201,7 @@ pub fn Production.rehearse(self, roles: [Size]) -> List<Miss> {
     }
   }
 
-  missed
+  found
 }
 
 pub fn Production.is_excused(self, miss: Miss) -> Bool {
@@ -187,4 +216,14 @@ pub fn numbers_of(plan: Plan) -> List<Size> {
 pub fn miss_of(numbers: [Size], change: Change) -> Miss {
   (from, to) = (numbers[change.from.role], numbers[change.to.role])
   Miss { from, to, line: change.to.appearance.enters }
+}
+
+pub fn timed_of(numbers: [Size], change: Change) -> Timed {
+  Miss { from, to, line } = miss_of(numbers, change)
+  timed = Timed { from, to, line, is_missed: change.is_conflict() }
+  match change.fit {
+    :together => timed
+    :untimed(offstage) => Timed { ..timed, offstage }
+    :too_tight(offstage, needed) | :in_time(offstage, needed) => Timed { ..timed, offstage, needed }
+  }
 }
