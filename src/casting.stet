@@ -54,9 +54,59 @@ pub spec fn keeps_pins(pins: [Actor?], cast: [Actor?]) -> Bool {
   }
 }
 
+// The casting is safe, keeps the pins, and leaves a role uncast only if no actor could add it to
+// hers.
+pub spec fn is_settled(
+  backstage: Backstage,
+  roles: [Role],
+  actor_count: Size,
+  pins: [Actor?],
+  cast: [Actor?],
+) -> Bool {
+  pins.size == roles.size
+    and keeps_pins(pins, cast)
+    and is_safe(backstage, roles, pins, cast)
+    and every role in 0..roles.size {
+      match cast[role] {
+        some(actor) => pins[role] is not none or actor < actor_count
+        none => roles[role].appearances.is_empty() or every actor in 0..actor_count {
+          not can_play(backstage, roles, pins, recast(cast, role, actor), actor)
+        }
+      }
+    }
+}
+
+// Returns the casting that's wished for, under the pins, and without the roles that have been cut.
+pub fn as_wished(roles: [Role], pins: [Actor?], wishes: [Actor?]) -> List<Actor?> {
+  require pins.size == roles.size and wishes.size == roles.size
+  claim never panics
+  claim terminates
+  claim result.size == roles.size and every role in 0..roles.size {
+    result[role]
+      == if pins[role] is not none or roles[role].appearances.is_empty() {
+        pins[role]
+      } else {
+        wishes[role]
+      }
+  }
+
+  List.filled_by(roles.size, role => if pins[role] is none and not roles[role].is_cut() {
+    wishes[role]
+  } else {
+    pins[role]
+  })
+}
+
+// The actor still has all the roles that she had.
+pub spec fn keeps_roles(before: [Actor?], after: [Actor?], actor: Actor) -> Bool {
+  after.size == before.size and every role in 0..before.size {
+    if before[role] == actor { after[role] == actor }
+  }
+}
+
 // Returns each role's actor. The pins come first, then each actor's wishes if they work as a whole,
 // and then any role that's left goes to the first actor who can add it to hers.
-pub fn settle(
+fn settle(
   backstage: Backstage,
   roles: [Role],
   actor_count: Size,
@@ -64,30 +114,31 @@ pub fn settle(
   wishes: [Actor?],
 ) -> List<Actor?> {
   require pins.size == roles.size and wishes.size == roles.size
-  claim keeps_pins(pins, result)
-  claim is_safe(backstage, roles, pins, result)
-  claim every role in 0..roles.size {
-    if pins[role] is none and result[role] is some(actor) { actor < actor_count }
-  }
+  claim is_settled(backstage, roles, actor_count, pins, result)
 
-  // A role is left uncast only if no actor could add it to hers.
-  claim every role in 0..roles.size {
-    if result[role] is none and not roles[role].is_cut() {
-      every actor in 0..actor_count {
-        not can_play(backstage, roles, pins, recast(result, role, actor), actor)
-      }
+  // An actor who can play all that's wished for her gets it.
+  claim every actor in 0..actor_count {
+    if can_play(backstage, roles, pins, as_wished(roles, pins, wishes), actor) {
+      keeps_roles(as_wished(roles, pins, wishes), result, actor)
     }
   }
 
+  wanted = as_wished(roles, pins, wishes)
   var cast = copy pins
   for actor in 0..actor_count {
     invariant keeps_pins(pins, cast) and is_safe(backstage, roles, pins, cast)
+    invariant every role in 0..roles.size {
+      cast[role] == pins[role]
+        or (cast[role] == wanted[role] and cast[role] is some(done) and done < actor)
+    }
 
-    wished: List<Actor?> = List.filled_by(roles.size, role => {
-      is_granted = wishes[role] == actor and cast[role] is none and not roles[role].is_cut()
-      if is_granted { actor } else { cast[role] }
-    })
+    invariant every done in 0..actor {
+      if can_play(backstage, roles, pins, wanted, done) { keeps_roles(wanted, cast, done) }
+    }
 
+    wished: List<Actor?> =
+      List.filled_by(roles.size, role => if wanted[role] == actor { actor } else { cast[role] })
+    proof has_same_track(backstage, roles, pins, wanted, wished, actor)
     if works(backstage, roles, pins, wished, actor) {
       proof stays_safe(backstage, roles, pins, cast, wished, actor)
       cast = wished
@@ -97,12 +148,81 @@ pub fn settle(
   // A role that's added may come between two others, and so make room for one that was refused.
   loop {
     invariant keeps_pins(pins, cast) and is_safe(backstage, roles, pins, cast)
+    invariant every role in 0..roles.size {
+      if pins[role] is none and cast[role] is some(actor) { actor < actor_count }
+    }
+
+    invariant every done in 0..actor_count {
+      if can_play(backstage, roles, pins, wanted, done) { keeps_roles(wanted, cast, done) }
+    }
 
     (role, actor) = find_addition(backstage, roles, actor_count, pins, cast) else return cast
     fuller = recast(cast, role, actor)
     proof stays_safe(backstage, roles, pins, cast, fuller, actor)
     cast = fuller
   }
+}
+
+// A role that's in the play and has no actor counts as its words and one more.
+pub spec fn left_out(roles: [Role], cast: [Actor?]) -> Int {
+  range_list(0, roles.size)
+    .sum(role => if cast.get(role) is some(none) and not roles[role].appearances.is_empty() {
+      roles[role].words + 1
+    } else {
+      0
+    })
+}
+
+// The rule: a standing casting that works is kept, unless more is cast.
+pub spec fn is_steady(
+  backstage: Backstage,
+  roles: [Role],
+  actor_count: Size,
+  pins: [Actor?],
+  standing: [Actor?],
+  cast: [Actor?],
+) -> Bool {
+  if every actor in 0..actor_count { can_play(backstage, roles, pins, standing, actor) } {
+    left_out(roles, cast) < left_out(roles, standing)
+      or every actor in 0..actor_count { keeps_roles(standing, cast, actor) }
+  }
+}
+
+// Settles the search's wishes, unless they'd break up the previous casting for nothing.
+pub fn grant(
+  backstage: Backstage,
+  roles: [Role],
+  actor_count: Size,
+  pins: [Actor?],
+  previous: [Actor?],
+  wishes: [Actor?],
+) -> List<Actor?> {
+  require pins.size == roles.size and previous.size == roles.size and wishes.size == roles.size
+  claim is_settled(backstage, roles, actor_count, pins, result)
+  claim is_steady(backstage, roles, actor_count, pins, as_wished(roles, pins, previous), result)
+
+  cast = settle(backstage, roles, actor_count, pins, wishes)
+  standing = as_wished(roles, pins, previous)
+  moves_none =
+    positions(roles.size).all(role => standing[role] is none or cast[role] == standing[role])
+  if moves_none or weight_left_out(roles, cast) < weight_left_out(roles, standing) { return cast }
+  for actor in 0..actor_count {
+    if not works(backstage, roles, pins, standing, actor) { return cast }
+  }
+
+  settle(backstage, roles, actor_count, pins, previous)
+}
+
+fn weight_left_out(roles: [Role], cast: [Actor?]) -> Int {
+  require cast.size == roles.size
+  claim result == left_out(roles, cast)
+
+  var weight = 0
+  for at, role in roles {
+    if cast[at] is none and not role.is_cut() { weight += role.weight() }
+  }
+
+  weight
 }
 
 // Returns an uncast role, and an actor who can simply add it to hers.
@@ -194,6 +314,23 @@ pub fn recast(cast: [Actor?], role: Size, actor: Actor) -> List<Actor?> {
   var changed = copy cast
   changed[role] = actor
   changed
+}
+
+// Whether an actor can play her roles doesn't depend on who has the others.
+proof fn has_same_track(
+  backstage: Backstage,
+  roles: [Role],
+  pins: [Actor?],
+  cast: [Actor?],
+  other: [Actor?],
+  actor: Actor,
+) {
+  require cast.size == other.size
+    and every role in 0..cast.size { (cast[role] == actor) == (other[role] == actor) }
+  claim can_play(backstage, roles, pins, cast, actor)
+    == can_play(backstage, roles, pins, other, actor)
+
+  filter_same(positions(cast.size), role => cast[role] == actor, role => other[role] == actor)
 }
 
 // Giving one actor some uncast roles leaves everyone else's track as it was.

@@ -4,16 +4,22 @@ import ./shop { Shop }
 import ./stage { Stage }
 
 // A meets B, C meets nobody, and D has been cut.
-fn settled(actor_count: Size, pins: [Actor?], wishes: [Actor?]) -> List<Actor?> {
+fn settled(
+  actor_count: Size,
+  pins: [Actor?],
+  wishes: [Actor?],
+  previous: [Actor?] = nobody,
+) -> List<Actor?> {
   lines = ["[Enter A, B]", "[Exeunt]", "[Pause 5]", "[Enter C]", "~[Enter D]"]
   cues = script.read(lines.map(line => Line.parse(line)))
   var times = Shop()
   times.set(shop.Timing { from: "*", to: "*", seconds: 5 })
-  settle(
+  grant(
     Backstage { clock: Clock(cues, 60), shop: times },
     Stage(cues).roles,
     actor_count,
     pins,
+    previous,
     wishes,
   )
 }
@@ -35,4 +41,14 @@ test "pins are kept, even if they clash or the role is cut" {
 
 test "a pin comes before an earlier role's wish" {
   expect settled(1, [none, 0, none, none], [0, none, none, none]) == [none, 0, 0, none]
+}
+
+test "a wish that only moves roles about, or casts less, gives way to the standing casting" {
+  wishes: List<Actor?> = each([1, 0, 0, none], [0, 0, 0, none], nobody)
+  expect settled(2, nobody, wishes, previous: [0, 1, 1, 1]) == [0, 1, 1, none]
+}
+
+test "the standing casting gives way if it doesn't work, or if more is cast" {
+  expect settled(2, nobody, [1, 0, 0, none], previous: [0, 0, 1, none]) == [1, 0, 0, none]
+  expect settled(2, nobody, [1, 0, 0, none], previous: [0, none, 1, none]) == [1, 0, 0, none]
 }

@@ -1,5 +1,5 @@
 // Works out all that follows from a play: its timing, its casting and its changes.
-import ./casting { Actor, can_play, is_safe, never_meet, recast }
+import ./casting { Actor, as_wished, can_play, is_safe, is_steady, never_meet, recast }
 import ./changes { Change }
 import ./clashes { Clashes }
 import ./clock { Clock }
@@ -88,6 +88,16 @@ pub type Plan {
     }
   }
 
+  // If the casting that the play came with works, it's kept, unless more is cast.
+  claim is_steady(
+    @backstage,
+    @roles,
+    @actors.size,
+    @pins,
+    as_wished(@roles, @pins, @previous),
+    @cast,
+  )
+
   // The changes, and so the conflicts, are those of this casting.
   claim @changes == changes.for_cast(@backstage, @roles, @cast, @actors.size)
   claim every change in @changes {
@@ -144,7 +154,7 @@ pub fn Plan.new(source: Play) -> Plan {
 
   actor_count = source.actors.size
   found = search.find(parts(backstage, roles, pins, previous), actor_count, max_search_steps)
-  cast = casting.settle(backstage, roles, actor_count, pins, found.cast)
+  cast = casting.grant(backstage, roles, actor_count, pins, previous, found.cast)
   all_changes = changes.for_cast(backstage, roles, cast, actor_count)
   prove every role in 0..roles.size {
     every other in 0..roles.size {
@@ -182,9 +192,7 @@ fn parts(backstage: Backstage, roles: [Role], pins: [Actor?], previous: [Actor?]
   var all = List<Part>()
   for at, role in roles {
     clashes = casting.positions(roles.size).filter(other => clash[at][other])
-
-    // A silent role is worth casting too.
-    weight = role.words + 1
+    weight = role.weight()
     is_open = pins[at] is none and not role.is_cut() and not clash[at][at]
     all.push(Part { is_open, pin: pins[at], previous: previous[at], weight, clashes })
   }

@@ -18,6 +18,9 @@ pub data Stage { roles: List<Role>, warnings: List<Warning> }
 
 pub fn Role.is_cut(self) -> Bool { @appearances.is_empty() }
 
+// What it costs to leave the role uncast. A silent role is worth casting too.
+pub fn Role.weight(self) -> Int { @words + 1 }
+
 pub fn Role.appearance_at(self, line: Size) -> read Appearance? {
   @appearances.first_where(each => each.enters <= line < each.exits)
 }
