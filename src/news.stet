@@ -1,8 +1,10 @@
 // Says what an edit has done to the casting. Recasting may get round a change that a cut has made
 // too tight, and the director still has to hear of it.
 import ./casting { Actor }
-import ./changes { Change }
+import ./changes { Change, Turn }
 import ./plan { Plan }
+import ./script { Cue }
+import ./sharing { Fit }
 import ./wording
 
 // The most pressing comes first.
@@ -11,7 +13,8 @@ pub type Tone = conflict | uncast | moved | quick
 pub data Notice { tone: Tone, text: Text }
 
 pub fn between(before: Plan, after: Plan) -> List<Notice> {
-  (strained(before, after) + moves(before, after)).sorted_by(notice => Int(notice.tone))
+  notices = strained(before, after).map(change => notice_of(after, change)) + moves(before, after)
+  notices.sorted_by(notice => Int(notice.tone))
 }
 
 // Returns what has stopped working since the file was saved, as when the shop has edited it.
@@ -34,22 +37,50 @@ fn changes_to_judge(plan: Plan) -> List<Change> {
   standing + plan.conflicts().filter(change => not standing.has(change))
 }
 
+// A change as the director knows it. This goes by names, since an edit may renumber the roles.
+data Listing { actor: Text, from: (Text, Text), to: (Text, Text), fit: Fit, line: Size }
+
 // Returns each quick or impossible change that wasn't there before, with the times that it has now.
-fn strained(before: Plan, after: Plan) -> List<Notice> {
-  var known = Map<Text, Int>(), notices = List<Notice>()
-  for change in before.changes { known.increment(identity(before, before.cast, change)) }
-  for change in changes_to_judge(after) {
-    edit count = known.get_or_insert(identity(after, after.previous, change), 0)
-    count -= 1
-    if count < 0 and change.is_quick() { notices.push(notice_of(after, change)) }
+fn strained(before: Plan, after: Plan) -> List<Change> {
+  untouched = shared_start(before.cues, after.cues)
+  added = after.cues.size - before.cues.size
+  var known = Set<Listing>()
+  for change in before.changes {
+    was = listing(before, before.cast, change)
+    if moved_to(was.line, untouched, added) is some(line) { known.add(Listing { ..was, line }) }
   }
 
-  notices
+  changes_to_judge(after)
+    .filter(change => change.is_quick() and not known.has(listing(after, after.previous, change)))
 }
 
-// This leaves out the line, which an edit elsewhere may have moved.
-fn identity(plan: Plan, cast: [Actor?], change: Change) -> Text {
-  "{actor_in(plan, cast, change)}: {wording.from_and_to(plan, change)} {change.fit}"
+// Returns how many lines come before the first that differs.
+fn shared_start(before: [Cue], after: [Cue]) -> Size {
+  shorter = min(before.size, after.size)
+  for line in 0..shorter {
+    if before[line] != after[line] { return line }
+  }
+
+  shorter
+}
+
+// Returns where a line is once some have been added at `at`, or none if it's among those removed.
+fn moved_to(line: Size, at: Size, added: Int) -> Size? {
+  if line < at { line } else if line + added >= at { line + added } else { none }
+}
+
+fn listing(plan: Plan, cast: [Actor?], change: Change) -> Listing {
+  Listing {
+    actor: actor_in(plan, cast, change),
+    from: role_and_outfit(plan, change.from),
+    to: role_and_outfit(plan, change.to),
+    fit: change.fit,
+    line: wording.line_of(change),
+  }
+}
+
+fn role_and_outfit(plan: Plan, turn: Turn) -> (Text, Text) {
+  (plan.roles[turn.role].name, turn.appearance.outfit)
 }
 
 fn actor_in(plan: Plan, cast: [Actor?], change: Change) -> Text {
