@@ -1,5 +1,10 @@
+import random
 import ./editor { Editor }
+import ./play { Play }
 import ./play_file
+import ./rehearsal {
+  Event, Production, Timed, any_production, company_size, random_round, role_count,
+}
 
 fn opened(text: Str) -> Editor {
   Editor(play_file.parse(text.replace("|", "\n"))) catch e { panic("{e}") }
@@ -44,4 +49,125 @@ test "lines that are added or taken out elsewhere bring no news" {
   editor.apply("Added", (edit edited) => edited.replace_lines(at, at, ["# One", "", "[Thunder]"]))
   expect told(editor).is_empty()
   expect editor.undo() and told(editor).is_empty()
+}
+
+// A notice, and the line that it names. An untimed change is news again if its time offstage
+// alters, though its notice doesn't give that.
+data Expected { tone: Tone, text: Text, line: Size, offstage: Int? = none }
+
+fn Production.last_before(self, line: Size, is_wanted: fn(Event) -> Bool) -> Size {
+  @events[..line].find_last_where(((event, is_struck)) => not is_struck and is_wanted(event))
+    else panic("it's been played")
+}
+
+fn Production.turn_at(self, line: Size) -> Text {
+  :enter(role, outfit) = @events[line].0 else panic("it's an entrance")
+  "R{role} as O{outfit}"
+}
+
+fn Production.notice_for(self, actor: Size, timed: Timed) -> Expected {
+  entrance = @last_before(timed.line, event => event is :enter(role, _) and role == timed.from)
+  (from, to) = ("Actor {actor}: {@turn_at(entrance)}", @turn_at(timed.line))
+  offstage = timed.offstage else return Expected {
+    tone: :conflict,
+    text: "{from} and {to}: onstage together",
+    line: timed.line,
+  }
+
+  verdict = if timed.needed is some(needed) {
+    margin = "0:{(offstage - needed).abs().zero_pad(2)} {if timed.is_missed { "short" } else { "to spare" }}"
+    "{margin} (off 0:{offstage.zero_pad(2)}, needs 0:{needed.zero_pad(2)})"
+  } else {
+    "not timed by the shop"
+  }
+
+  Expected {
+    tone: if timed.is_missed { :conflict } else { :quick },
+    text: "{from} → {to}: {verdict}",
+    line: @last_before(timed.line, event => event == :exit(timed.from)),
+    offstage,
+  }
+}
+
+// Returns a notice for each quick or missed change, if the roles have the actors that this play
+// has.
+fn Production.strains(self, source: Play) -> List<Expected> {
+  var found = List<Expected>()
+  for actor in 0..company_size {
+    roles = List
+      .filled_by(role_count, role => Size(role))
+      .filter(role => source.actor_of("R{role}") == "Actor {actor}")
+    for timed in @time_changes(roles) {
+      is_easy =
+        (timed.offstage, timed.needed) is (some(offstage), some(needed)) and offstage >= needed + 30
+      if not is_easy { found.push(@notice_for(actor, timed)) }
+    }
+  }
+
+  found
+}
+
+// Strikes, restores or deletes some lines, in both. It keeps each entrance with its exit, as the
+// rehearsal needs. Returns the line that it has deleted, if any.
+fn cut_at_random(edit production: Production, edit editor: Editor, edit rng: random.Rng) -> Size? {
+  count = production.events.size
+  (at, role) = (rng.below(count), rng.below(role_count))
+  is_filler = production.events[at].0 is :words(none, _) | :pause(_)
+  match rng.below(4) {
+    0 if is_filler => {
+      editor.apply("Deleted", (edit edited) => edited.remove_line(at))
+      production.events.remove(at)
+      return at
+    }
+    1 | 2 if is_filler => {
+      editor.toggle_strike(at, if rng.below(2) == 0 { :line } else { :speech })
+      production.events[at].1 = not production.events[at].1
+    }
+    kind => {
+      for line, edit each in production.events {
+        is_cut = match each.0 {
+          :words(none, _) | :pause(_) => kind != 3 and at <= line < at + 8
+          :enter(who, _) | :exit(who) | :words(some(who), _) => kind == 3 and who == role
+        }
+
+        if is_cut { each.1 = true }
+      }
+
+      editor.apply(
+        "Struck",
+        (edit edited) => for line, (_, is_struck) in production.events {
+          edited.set_struck(line, is_struck)
+        },
+      )
+    }
+  }
+
+  none
+}
+
+test "after each cut, the news has just the changes that it strains in rehearsal" (seed: u64) {
+  var rng = random.new(seed)
+  var production = if each(true, false) { any_production(seed) } else { random_round(edit rng) }
+  var editor = opened(production.written())
+  for _ in 0..6 {
+    if production.events.is_empty() { break }
+    standing = editor.play
+    var known = production.strains(standing.value)
+    if cut_at_random(edit production, edit editor, edit rng) is some(deleted) {
+      for edit each in known {
+        if each.line > deleted { each.line -= 1 }
+      }
+    }
+
+    if editor.play == standing { continue }
+    var strains = Set.of(production.strains(standing.value))
+    strains.extend(production.strains(editor.play.value).filter(each => each.tone is :conflict))
+    expected = strains.keys()
+      .filter(each => not known.has(each))
+      .map(each => Notice { tone: each.tone, text: "{each.text} at line {each.line + 1}" })
+    found = editor.news.value.filter(notice => notice.tone is :conflict | :quick)
+    expect found.sorted_by(notice => notice.text[..])
+      == expected.sorted_by(notice => notice.text[..])
+    expect editor.news.value.map(notice => Int(notice.tone)).is_sorted()
+  }
 }

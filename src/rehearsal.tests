@@ -86,6 +86,21 @@ fn random_procession(edit rng: random.Rng) -> Production {
   Production { events, pace: 60, times, pins, standing }
 }
 
+// Here each role has one outfit, so the same change comes round again and again.
+pub fn random_round(edit rng: random.Rng) -> Production {
+  var production = random_procession(edit rng)
+  production.events.clear()
+  for _ in 0..4 + rng.below(8) {
+    role = rng.below(3)
+    production.events.append([(:enter(role, role), false), (:exit(role), false)])
+    for _ in 0..rng.below(4) { production.events.push((:words(none, 1), rng.below(6) == 0)) }
+  }
+
+  production.broad_times = [BroadTime { from: none, to: none, seconds: 2 }]
+  production.pins = List.filled_by(role_count, _ => Size.of(rng.below(3) - 2))
+  production
+}
+
 fn with_broad_times(take production: Production, edit rng: random.Rng) -> Production {
   outfits = List.filled_by(production.times.size + 1, at => Size.of(at - 1))
   for from in outfits {
