@@ -31,6 +31,8 @@ pub type Reach = line | speech | scene
 
 pub fn Editor.new(take opened: Play) -> Editor {
   claim play.has_same_work(old opened, result.play.value)
+  claim result.plan.starts_from(old opened)
+  claim news.tells_all_conflicts(result.plan.value, result.news.value)
 
   plan = Plan(opened)
   plan.record_in(edit opened)
@@ -43,6 +45,9 @@ pub fn Editor.apply<E>(edit self, action: Str, change: fn(edit Play) fails E) fa
   claim identical(self, old self)
     or (@past.last() is some(kept) and identical(kept.play, old @play))
 
+  claim identical(self, old self)
+    or news.tells_conflicts((old @plan).value, @plan.value, @news.value)
+
   var edited = copy @play.value
   change(edit edited)
   if edited == @play.value { return }
@@ -53,7 +58,8 @@ pub fn Editor.apply<E>(edit self, action: Str, change: fn(edit Play) fails E) fa
 }
 
 fn Editor.replan(edit self, take edited: Play, action: Str) {
-  claim play.has_same_work(old edited, @play.value)
+  claim play.has_same_work(old edited, @play.value) and @plan.starts_from(old edited)
+  claim news.tells_conflicts((old @plan).value, @plan.value, @news.value)
 
   plan = Plan(edited)
   plan.record_in(edit edited)
@@ -92,6 +98,21 @@ pub fn Editor.redo(edit self) -> Bool {
 
 // Strikes what's at this line, or restores it if it's all struck already.
 pub fn Editor.toggle_strike(edit self, at: Size, reach: Reach) {
+  // The cut is judged against the casting as it stood, and what it makes too tight is told.
+  claim identical(self, old self)
+    or (@plan.starts_from((old @play).value)
+      and news.tells_conflicts((old @plan).value, @plan.value, @news.value))
+  claim play.has_same_pins((old @play).value, @play.value)
+
+  // No words are lost, and cutting a line strikes or restores just that one.
+  claim @play.lines.size == (old @play).lines.size
+    and every line in 0..@play.lines.size { @play.lines[line].text == (old @play).lines[line].text }
+  claim if reach is :line and (old @plan).cues[at].meaning is not :blank {
+    @play.lines.size == (old @play).lines.size and every line in 0..@play.lines.size {
+      (@play.lines[line].is_struck != (old @play).lines[line].is_struck) == (line == at)
+    }
+  }
+
   lines = lines_within(@plan.cues, at, reach)
   [first, ..] = lines else return
   is_struck = lines.any(line => not @plan.cues[line].is_struck)
@@ -102,11 +123,24 @@ pub fn Editor.toggle_strike(edit self, at: Size, reach: Reach) {
     "lines {first + 1}-{lines[lines.size - 1] + 1}"
   }
 
-  @apply("{verb} {span}", (edit edited) => for line in lines { edited.set_struck(line, is_struck) })
+  spec before = @play.value
+  @apply(
+    "{verb} {span}",
+    (edit edited) => for done, line in lines {
+      invariant edited.lines.size == before.lines.size and every each in 0..before.lines.size {
+        edited.lines[each].is_struck
+          == if lines[..done].has(each) { is_struck } else { before.lines[each].is_struck }
+      }
+
+      edited.set_struck(line, is_struck)
+    },
+  )
 }
 
 // A speech is only its words, so cutting it keeps any entrances and exits that it runs across.
 fn lines_within(cues: [Cue], at: Size, reach: Reach) -> List<Size> {
+  claim if reach is :line and cues[at].meaning is not :blank { result == [at] }
+
   (from, to) = match reach {
     :speech if cues[at].meaning is :speech(_, _, _) =>
       section(cues, at, cue => cue.meaning is :heading(_) | :speech(_, _, true))

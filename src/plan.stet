@@ -131,7 +131,7 @@ pub spec fn Plan.starts_from(self, source: Play) -> Bool {
   }
 }
 
-spec fn Plan.name_of(self, actor: Actor?) -> Text? { try @actors.get(try actor) }
+pub spec fn Plan.name_of(self, actor: Actor?) -> Text? { try @actors.get(try actor) }
 
 pub fn Plan.new(source: Play) -> Plan {
   claim result.has_pins_of(source) and result.starts_from(source)

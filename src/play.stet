@@ -49,6 +49,13 @@ pub fn Play.replace_lines(edit self, from: Size, to: Size, written: [Str]) {
 pub fn Play.remove_line(edit self, at: Size) { @lines.remove(at) }
 
 pub fn Play.set_struck(edit self, at: Size, is_struck: Bool) {
+  claim identical(self, Play { ..old self, lines: @lines })
+  claim @lines.size == (old @lines).size and every line in 0..@lines.size {
+    @lines[line].text == (old @lines)[line].text
+      and @lines[line].is_struck
+        == if line == at { is_struck } else { (old @lines)[line].is_struck }
+  }
+
   @lines[at].edit_value(line => line.is_struck = is_struck)
 }
 
