@@ -29,6 +29,11 @@ pub fn Document.serve(edit self, places: Places) {
 
 // The costume shop may have edited the file meanwhile, so that's not overwritten without asking.
 fn Document.save(edit self, path: Path, request: app.Save) {
+  // The work counts as saved, and the program quits, only once the play's file has been written.
+  claim before App.mark_saved(_) { io.update(path: path) returned _ }
+  claim if @app.is_finished and not old @app.is_finished { io.update(path: path) returned _ }
+  claim identical(@app.editor, old @app.editor)
+
   text = play_file.format(@app.editor.play.value)
   io.update(path, found => {
     if found is some(bytes) and not request.overwrites {
@@ -58,6 +63,10 @@ fn Document.export(edit self, places: Places) {
 }
 
 fn write_export(places: Places, text: Str) -> Text {
+  // The export never replaces the play.
+  claim before io.save(target, _) { io.is_same_file(places.play, target) returned false }
+  claim never uses files except [io.is_same_file, io.save]
+
   if io.is_same_file(places.play, places.export) {
     return "Not exported: that would replace the play"
   }
@@ -68,6 +77,9 @@ fn write_export(places: Places, text: Str) -> Text {
 
 // Saves the play under a name that's free, and returns that name.
 pub fn Document.rescue(self, places: Places) -> Text {
+  claim if succeeds { io.save_new returned _ }
+  claim never uses files except [io.save_new]
+
   text = play_file.format(@app.editor.play.value)
   var number = 0
   loop {

@@ -49,3 +49,14 @@ test "whatever fails, the file is the old play or the new, and it's new if that 
   is_new = found == play_file.format(document.app.editor.play.value)
   expect is_new or (found == screens.doubled and not document.app.is_saved())
 }
+
+test "an export that fails says so, and leaves the last one" {
+  run_as_written()
+  io.save("plan.txt", "last week's")
+  var document = open("night.play")
+  Fs.free_bytes = 0
+  document.app.ask(:export)
+  document.serve(places())
+  expect document.app.message.starts_with("Not exported")
+    and io.read_text("plan.txt") == "last week's"
+}
