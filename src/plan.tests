@@ -155,6 +155,18 @@ test "an actor is said to be free for a role, or else misses that entrance in re
   }
 }
 
+test "two roles are said to share an actor just if one gets through both in rehearsal" (seed: u64) {
+  production = any_production(seed)
+  plan = plan_of(production.written())
+  numbers = numbers_of(plan)
+  for role, number in numbers {
+    for other in 0..role {
+      expect changes.can_share(plan.backstage, plan.roles, role, other)
+        == production.rehearse([number, numbers[other]]).is_empty()
+    }
+  }
+}
+
 test "a plan that's saved is the plan that's opened next time" (seed: u64) {
   var source = play_file.parse(any_production(seed).written().replace("|", "\n"))
   plan = Plan(source)

@@ -1,3 +1,4 @@
+import ./rehearsal { any_production }
 import ./screens { Desk, doubled, down }
 
 test "an uncast role is listed with what stops each actor, and leads to its entrance" {
@@ -16,4 +17,29 @@ test "uncast roles are on every screen, and a list too long for that can be scro
   var desk = Desk("[Enter {names.join(", ")}]")
   expect desk.press("{each(1..=6)}").contains("Uncast (200): R0, R1, ")
   expect desk.press("6\x1b[F").contains("Uncast: R199")
+}
+
+test "every uncast role and conflict is counted at the foot, and listed in full" (seed: u64) {
+  var desk = Desk(any_production(seed).written().replace("|", "\n"), (120, 90))
+  plan = desk.state.editor.plan.value
+  screen = desk.press("6")
+  names = plan.uncast.map(role => plan.roles[role].name)
+  conflicts = plan.conflicts().map(change => wording.actors_sentence(plan, change))
+  expect screen.contains(
+    if names.is_empty() { "Uncast: none" } else { "Uncast ({names.size}): {names.join(", ")}" }
+  )
+  expect screen.contains("Conflicts ({conflicts.size}): ") == not conflicts.is_empty()
+  expect rows_after(screen, "Uncast: R") == names.map(name => Text(name[1..]))
+  expect rows_after(screen, "Conflict: ") == conflicts
+}
+
+fn rows_after(screen: Str, label: Str) -> List<Text> {
+  screen.lines().filter_map(row => row.cut_text(label).1.map(rest => Text(rest.trim())))
+}
+
+test "a conflict leads to the line at which its change begins" {
+  var desk = Desk(doubled.replace("@cast", "@pin").replace("*: 0:03", "*: 0:09"))
+  expect desk.press("6").contains("Conflict: Ann: KING → GHOST: 0:05 short")
+  _ = desk.press("\r")
+  expect desk.state.tab is :script and desk.state.cursor == 3
 }

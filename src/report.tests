@@ -1,4 +1,5 @@
 import ./play_file
+import ./rehearsal { any_production }
 
 const troubled = """
   @title Trouble
@@ -87,4 +88,45 @@ test "it says so if the search couldn't rule out a casting with fewer moves" {
 
   source = play_file.parse(written)
   expect text(source, Plan(source)).contains("cut short, so a casting with fewer moves may exist")
+}
+
+fn rows_under(export: Str, title: Str) -> List<Text> {
+  part =
+    export.split_text("\n\n").first_where(each => each.starts_with(title)) else panic("no {title}")
+  part.lines()[1..].filter(row => row != "  None.").map(row => Text(row[2..]))
+}
+
+test "the export has each role in its place, and each change and conflict once" (seed: u64) {
+  source = play_file.parse(any_production(seed).written().replace("|", "\n"))
+  plan = Plan(source)
+  export = text(source, plan)
+  for role, each in plan.roles {
+    players = rows_under(export, "CASTING PLAN").filter(row => row.contains(each.name))
+    is_played = not each.appearances.is_empty()
+    expect players.map(row => Text(row[..7]))
+      == if is_played and plan.cast[role] is some(actor) { ["Actor {actor}"] } else { [] }
+    expect players.all(
+      row => row.contains("{each.name}*") == (source.pin_of(each.name) is not none)
+    )
+    expect rows_under(export, "UNCAST ROLES").has(each.name)
+      == (is_played and plan.cast[role] is none)
+    expect rows_under(export, "ROLES THAT ARE CUT").has(each.name) == not is_played
+  }
+
+  expect rows_under(export, "CONFLICTS")
+    == plan.conflicts().map(change => wording.actors_sentence(plan, change))
+  dressed = plan.changes.filter(change => change.fit is not :together)
+  for (title, is_easy) in [("QUICK CHANGES", false), ("OTHER CHANGES", true)] {
+    listed = dressed.filter(
+      change => is_easy == (change.fit is :in_time(offstage, needed) and offstage >= needed + 30)
+    )
+    rows = rows_under(export, title).filter(row => not row.contains("Needs"))
+    expect rows.size == listed.size
+    for at, change in listed {
+      expect rows[at].contains(
+        " {change.from.appearance.exits + 1}  {wording.actor_of(plan, change)}  {wording.from_and_to(plan, change)} "
+      )
+      expect rows[at].ends_with(wording.verdict(change))
+    }
+  }
 }
