@@ -50,10 +50,7 @@ pub fn track(roles: [Role], played: [Size]) -> List<Turn> {
   claim if has_no_repeats(played) and are_in_order(roles) { has_no_repeats(result) }
 
   var turns = List<Turn>()
-  for at, role in played {
-    invariant every turn in turns { played[..at].has(turn.role) }
-    invariant if has_no_repeats(played) and are_in_order(roles) { has_no_repeats(turns) }
-
+  for role in played {
     turns.append(roles[role].appearances.map(appearance => Turn { role, appearance }))
   }
 

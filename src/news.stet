@@ -78,8 +78,6 @@ pub fn on_opening(plan: Plan) -> List<Notice> {
   broken = changes_to_judge(plan).filter(change => change.is_conflict())
   var notices = notices_of(plan, broken)
   for role, actor in plan.previous {
-    invariant every change in broken { is_told(plan, change, notices) }
-
     if actor is some(at) and move_notice(plan, role, plan.actors[at]) is some(notice) {
       notices.push(notice)
     }

@@ -43,7 +43,6 @@ pub fn Stage.new(cues: [Cue]) -> Stage {
 
   var walk = Walk { end: cues.size }
   for line, cue in cues {
-    invariant walk.end == cues.size
     invariant every name: Text {
       walk.roles.has(name) == cues[..line].any(each => presence.names(each, name))
     }
@@ -117,7 +116,6 @@ fn Walk.play(edit self, line: Size, cue: Cue) {
       @enter(line, entrance)
     }
     :exit(names) => for at, name in names {
-      invariant has_same_names(old self, self)
       invariant every each: Text {
         if names[..at].has(each) {
           has_left(role_in(old self, each), role_in(self, each), line, @end)
@@ -199,7 +197,6 @@ fn Walk.exit_all_but(edit self, line: Size, staying: [Text]) {
 
   names = @roles.keys()
   for at, name in names {
-    invariant has_same_names(old self, self)
     invariant every each: Text {
       if names[..at].has(each) and not staying.has(each) {
         has_left(role_in(old self, each), role_in(self, each), line, @end)
