@@ -21,6 +21,7 @@
 - Proposed and pinned roles are judged alike, by the changes that the actor really makes, from each appearance to her next, across all her roles. So two roles, or two outfits of one role, may work only with another role in between.
 - When a role between two others is cut, moved or uncast, the change that this exposes is judged. If both of its ends are pinned, it's a conflict, and is in the news. The program doesn't recast just to avoid that.
 - After an edit, a quick change or a conflict is in the news unless that actor already had it, at the same place in the script and with the same times.
+- Undo and redo bring back the casting with the lines. So redoing a cut lists the roles that move, but doesn't repeat the tight change that moved them.
 - The program casts as much as it can, counting a role as its words and one more, so the fewest words are left out. Among such castings, it moves the fewest roles. So a standing casting that works is kept, on opening and after an edit, unless more can be cast.
 - A reason for an uncast role, or against a pin, is a meeting or a change that the actor would have if she added the role to hers. A meeting comes first. A role's own change is given once, for the whole company, only if every actor would have it.
 - "Can share an actor with" judges the two roles alone, by all the changes that one actor would make in them, and takes no account of pins.

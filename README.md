@@ -50,17 +50,35 @@ It's plain text, so the shop can add its times in any editor. It need only time 
 - `[Pause 1:00]` times a song, a scene change or the interval. Nothing else in square brackets takes any time.
 
 ## What's proved
+These start from the script's lines as they've been read, and end at the plan and the news that the screens are given.
+
+**The stage and the times**
+- The plan's roles are the names in the script, each once. A role is onstage at just the lines where its unstruck entrances, words and exits put it, in the outfit that it was last given. Its words are those of its unstruck lines.
+- The time between two lines is that of the unstruck lines between them, rounded down, so struck lines give none.
+- A change into another outfit gets the shop's time for that pair, or else the longer of `FROM > *` and `* > TO`, or else `* > *`. It's untimed only if the shop has none of those.
+
+**The casting**
 - No actor has two roles that are onstage together, or a change from one appearance to her next that's shorter than the shop's time or has none, unless both ends of it are pinned.
 - A role is left uncast only if each actor, on adding it to her roles, would really have such a meeting or change.
-- Every pinned role has its pinned actor, and recasting or removing an actor never alters a pin. Each meeting, tight change or untimed change along an actor's evening is in the plan's list of changes, as a conflict.
-- The time between two lines is that of the unstruck lines between them, rounded down, so struck lines give none.
 - The plan's list of uncast roles has exactly the roles that are in the play and have no actor.
+- Every pinned role has its pinned actor, and cutting, recasting or removing an actor never alters a pin.
+- A standing casting that works is kept, unless the new one leaves out less. The search isn't proved to do that, so its answer is checked on every call, and set aside if it doesn't.
+- The plan's list of changes has exactly the changes of outfit and the meetings that the actors have, each once, with the clock's time and the shop's. The meetings, and the changes that are too tight or untimed, are its conflicts.
 
-These start from the script as it has been read, and end at the plan. So these are only tested:
-- Reading the file, counting words, following entrances and exits, and choosing among the shop's `*` times. Random plays are also rehearsed by a separate model.
-- That the search finds the fullest casting with the fewest moves, and so keeps a standing one that works. It's compared with rehearsing every casting of small plays.
+**Editing**
+- The editor's plan always goes by its play's present script, pace, shop, company and pins, and the play holds the casting that the plan has.
+- After an edit, each conflict that the standing casting would have is in the news, even if recasting gets round it, and so is each that the new casting has. One is left out only if that actor already had it with the same times, at the same line, or as many lines away as the edit added or removed. On opening, none is left out. Conflicts come first.
+- A cut alters no line's text, and an edit that's refused changes nothing. Undoing an edit brings back the lines, pins, company, pace and shop's times that it started from.
+
+**Files**
+- A save marks the work as saved, or quits, only once the play's file has been written. The export isn't written if its file is found to be the play's, and keeping unsaved work replaces no file.
+
+## What's only tested
+- Reading the file, what each line means, and counting its words. Random plays are rehearsed by a separate model, which checks every change and its times.
+- That the search finds the fullest casting with the fewest moves. It's compared with rehearsing every casting of small plays.
 - Which meeting or change is given as the reason against an actor, and which roles are said to share one.
-- What the screens and the export show, including the news after a cut.
-- Undo, and saving, with disk faults and signals.
-
-A cut takes about 3 ms in a play of 2,500 lines and 19 parts, and 50 ms in one of 20,000 lines and 150 parts.
+- The wording of the news, that it has nothing stale, and its notices of quick changes. Those are compared with the rehearsal after random cuts. Its notices of moves have examples.
+- Which lines a speech or a scene covers, the warnings, and a run of several undos.
+- What the screens and the export show.
+- That a saved play reads back the same, and saving through disk faults, signals and someone else's edits.
+- Speed. A cut takes about 4 ms in a play of 2,500 lines and 19 parts, where a test fails at 100 ms. It takes about 60 ms in one of 20,000 lines and 150 parts.
