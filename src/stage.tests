@@ -93,3 +93,8 @@ test "who is on at each line agrees with a plain set of names" (steps: List<(Ste
     expect Set.of(found.map(role => role.name.lower_ascii())) == names
   }
 }
+
+test "a speaker's name that can't be read is warned of, since [Exit] then means someone else" {
+  stage = stage_of(["[Enter KING and FOOL]", "KING: Good night.", "FOOL (aside): I go.", "[Exit]"])
+  expect stage.warnings.map(warning => warning.line) == [2]
+}
