@@ -98,3 +98,30 @@ test "a speaker's name that can't be read is warned of, since [Exit] then means 
   stage = stage_of(["[Enter KING and FOOL]", "KING: Good night.", "FOOL (aside): I go.", "[Exit]"])
   expect stage.warnings.map(warning => warning.line) == [2]
 }
+
+test "however an edition names a speaker, the words are hers or the line is warned of" {
+  (name, written) = each(
+    ("FOOL", "FOOL"),
+    ("FOOL", "Fool"),
+    ("MCDUFF", "McDUFF"),
+    ("2ND WITCH", "2nd Witch"),
+    ("MRS. O'NEIL", "MRS. O'NEIL"),
+    ("MRS. O'NEIL", "Mrs. O'Neil"),
+    ("ÉLISE", "Élise"),
+  )
+  var forms: List<Str> = ["?:", "  ? :", "? (aside):", "? [aside]:", "**?:**", "? and Page:"]
+
+  // In capitals, it can be told from a word of the speech without a colon straight after it.
+  if written == name {
+    forms.extend(["? (ASIDE):", "? to the King:", "?.", "?;", "_?._"])
+  }
+
+  line = "{forms[each(0..forms.size)].replace("?", written)} I go."
+  stage = stage_of(["[Enter KING, PAGE, {name}]", "KING: Good night.", line])
+  expect stage.roles[2].words == 2 or stage.warnings.any(warning => warning.line == 2)
+}
+
+test "a line of verse isn't taken for a speaker's name" {
+  line = each("Fool, be still: I go.", "A word: I go.", "Fool.", "I go. FOOL, be still.", ": .")
+  expect stage_of(["[Enter KING, FOOL]", "KING: Good night.", line]).warnings.is_empty()
+}
