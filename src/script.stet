@@ -63,10 +63,15 @@ pub fn read(lines: [Line]) -> List<Cue> {
   claim result.size == lines.size
   claim every at in 0..lines.size { result[at].is_struck == lines[at].is_struck }
 
-  var cues = List<Cue>(), speakers: Names? = none
+  var cues = List<Cue>(), speakers: Names? = none, known = Set<Text>()
   for line in lines {
-    cue = read_line(unicode.trim(line.text), speakers)
-    if cue.meaning is :speech(names, _, true) { speakers = names }
+    cue = read_line(unicode.trim(line.text), speakers, known)
+    if cue.meaning is :speech(names, _, true) {
+      speakers = names
+      for name in names { known.add(bare(name)) }
+    }
+
+    if cue.meaning is :enter(entrances) { known.extend(entrances.map(each => bare(each.role))) }
     if cue.meaning is :heading(_) { speakers = none }
     cues.push(Cue { ..cue, is_struck: line.is_struck })
   }
@@ -74,7 +79,8 @@ pub fn read(lines: [Line]) -> List<Cue> {
   cues
 }
 
-fn read_line(text: Str, speakers: Names?) -> Cue {
+// `known` has the bare name of each role that an earlier line has named.
+fn read_line(text: Str, speakers: Names?, known: Set<Text>) -> Cue {
   if text.is_empty() { return Cue { meaning: :blank } }
   if text.starts_with("#") {
     return Cue { meaning: :heading(text.trim_start_chars("#").trim()) }
@@ -95,7 +101,7 @@ fn read_line(text: Str, speakers: Names?) -> Cue {
   names = speakers else return unreadable("nobody is speaking: begin a speech with NAME:")
   Cue {
     meaning: :speech(names, count_words(spoken), false),
-    doubt: doubt else bare_movement(spoken),
+    doubt: doubt else bare_movement(spoken) else missed_speaker(spoken, known),
   }
 }
 
@@ -212,4 +218,34 @@ fn bare_movement(spoken: Str) -> Text? {
   }
 
   "this is timed as speech: if it's a direction, put it in [ ]"
+}
+
+// A speaker's name that goes unnoticed would have the next [Exit] take the wrong role off.
+fn missed_speaker(spoken: Str, known: Set<Text>) -> Text? {
+  if not (has_role_as_label(spoken, known) or begins_with_role(spoken, known)) { return none }
+  "this continues the last speech: to begin one, write just NAME: in capitals"
+}
+
+// As in "Fool (aside): I go".
+fn has_role_as_label(spoken: Str, known: Set<Text>) -> Bool {
+  (label, some(_)) = spoken.cut(':') else return false
+  names = split_list(capitals(label.cut('(').0))
+  not names.is_empty() and names.all(name => known.has(bare(name)))
+}
+
+// As in "FOOL. I go". A name of one letter doesn't count, since A and I are words too.
+fn begins_with_role(spoken: Str, known: Set<Text>) -> Bool {
+  opening = bare(unicode.split_prefix_where(spoken, c => not unicode.is_lower(c)).0) + " "
+  opening.size > 2 and known.any(name => {
+    opening.starts_with(name) and opening[name.size] == ' ' and name.char_count() > 1
+  })
+}
+
+// Returns a name without its punctuation.
+fn bare(name: Str) -> Text { plain_words(name).join(" ") }
+
+fn plain_words(text: Str) -> List<Str> {
+  unicode
+    .split_where(text, c => not (unicode.is_letter(c) or c.is_digit()))
+    .filter(word => not word.is_empty())
 }
