@@ -125,3 +125,8 @@ test "a line of verse isn't taken for a speaker's name" {
   line = each("Fool, be still: I go.", "A word: I go.", "Fool.", "I go. FOOL, be still.", ": .")
   expect stage_of(["[Enter KING, FOOL]", "KING: Good night.", line]).warnings.is_empty()
 }
+
+test "an entrance that isn't followed is warned of, since its actor would look free" {
+  stage = stage_of(["[Enter KING]", "[Exit KING]", "[Flourish--enter KING]"])
+  expect stage.warnings.map(warning => warning.line) == [2]
+}
