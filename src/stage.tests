@@ -130,3 +130,46 @@ test "an entrance that isn't followed is warned of, since its actor would look f
   stage = stage_of(["[Enter KING]", "[Exit KING]", "[Flourish--enter KING]"])
   expect stage.warnings.map(warning => warning.line) == [2]
 }
+
+test "however an edition marks an entrance, the role comes on or the line is warned of" {
+  entrance = each(
+    "Enter KING",
+    "Enter the KING",
+    "Re-enter KING",
+    "Reenter KING",
+    "KING enters",
+    "KING reenters",
+    "Enter PAGE. Enter KING",
+    "Enter PAGE, enter KING",
+    "Enter all",
+    "Enter both",
+    "Enter all but PAGE",
+  )
+  form = each(
+    "[?]",
+    "[_?._]",
+    "[Flourish. ?]",
+    "[Flourish--?]",
+    "[Flourish—?]",
+    "[Pause 5; ?]",
+    "FOOL: Hark! [?]",
+    "# Scene 2 [?]",
+  )
+  expect is_followed_or_warned_of(form.replace("?", entrance))
+}
+
+test "that goes for one with no brackets, if it names the role in capitals" {
+  entrance = each("Enter KING", "Enter the KING", "Re-enter KING", "Reenter KING", "KING enters")
+  form = each("?", "(?)", "Flourish. ?.", "FOOL: Hark! (?)", "FOOL: Hark! ?")
+  expect is_followed_or_warned_of(form.replace("?", entrance))
+}
+
+fn is_followed_or_warned_of(line: Str) -> Bool {
+  stage = stage_of(["[Enter KING and FOOL]", "[Exit KING]", "FOOL: Who's there?", line])
+  stage.roles[0].appearance_at(3) is not none or stage.warnings.any(warning => warning.line == 3)
+}
+
+test "a word of a speech or a title isn't taken for an entrance" {
+  line = each("I enter, O King.", "FOOL: WE EXIT SINGING!", "# Enter the KING", "[Enter ALLAN]")
+  expect stage_of(["[Enter FOOL]", "FOOL: Hark!", line]).warnings.is_empty()
+}
