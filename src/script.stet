@@ -38,7 +38,12 @@ pub data Cue { meaning: Meaning, is_struck: Bool = false, doubt: Text? = none }
 
 const margin = ascii_set(" \t~")
 const reserved = ascii_set(":<>*[]")
-const movement_words = ["ENTER", "ENTERS", "RE-ENTER", "RE-ENTERS", "EXIT", "EXITS", "EXEUNT"]
+
+const movement_words = [
+  "ENTER", "ENTERS", "RE-ENTER", "RE-ENTERS", "REENTER", "REENTERS", "EXIT", "EXITS", "EXEUNT",
+]
+
+const timed_as_speech = "this is timed as speech: if it's a direction, put it in [ ]"
 
 // Reads a line as a file has it, where a ~ at the start strikes it.
 pub fn Line.parse(written: Str) -> Line {
@@ -83,25 +88,32 @@ pub fn read(lines: [Line]) -> List<Cue> {
 fn read_line(text: Str, speakers: Names?, known: Set<Text>) -> Cue {
   if text.is_empty() { return Cue { meaning: :blank } }
   if text.starts_with("#") {
-    return Cue { meaning: :heading(text.trim_start_chars("#").trim()) }
+    title = text.trim_start_chars("#").trim()
+    return Cue { meaning: :heading(title), doubt: buried_movement(split_asides(title).1) }
   }
 
   if text.count("[") != text.count("]") { return unreadable("its brackets don't match") }
   if text.strip_prefix("[")?.strip_suffix("]") is some(inside) and not inside.has('[') {
-    return read_direction(inside, speakers)
+    return read_direction(inside, speakers, known)
   }
 
   (spoken, asides) = split_asides(text)
   doubt = buried_movement(asides)
   if spoken.is_blank() { return Cue { meaning: :direction, doubt } }
   if spoken.cut(':') is (label, some(rest)) and read_speakers(label) is some(names) {
-    return Cue { meaning: :speech(names, count_words(rest), true), doubt }
+    return Cue {
+      meaning: :speech(names, count_words(rest), true),
+      doubt: doubt else spoken_movement(rest),
+    }
   }
 
   names = speakers else return unreadable("nobody is speaking: begin a speech with NAME:")
   Cue {
     meaning: :speech(names, count_words(spoken), false),
-    doubt: doubt else bare_movement(spoken) else missed_speaker(spoken, known),
+    doubt: doubt
+      else bare_movement(spoken)
+      else spoken_movement(spoken)
+      else missed_speaker(spoken, known),
   }
 }
 
@@ -133,11 +145,13 @@ fn count_words(text: Str) -> Size {
 fn read_speakers(label: Str) -> Names? {
   letters = label.replace(" and ", " ").char_list().filter(c => unicode.is_letter(c))
   if letters.is_empty() or letters.any(c => unicode.is_lower(c)) { return none }
-  if label.trim() is "ALL" | "BOTH" { [] } else { read_names(label) }
+  if is_group(label.trim()) { [] } else { read_names(label) }
 }
 
+fn is_group(word: Str) -> Bool { word is "ALL" | "BOTH" }
+
 // What follows a semicolon is only description, as in [Enter HAMLET; reading].
-fn read_direction(inside: Str, speakers: Names?) -> Cue {
+fn read_direction(inside: Str, speakers: Names?, known: Set<Text>) -> Cue {
   (order, description) = inside.cut(';')
   whole = capitals(order.trim().trim_suffix("."))
   (verb, after_verb) = whole.cut(' ')
@@ -152,7 +166,10 @@ fn read_direction(inside: Str, speakers: Names?) -> Cue {
   }
 
   understood = meaning else return unreadable("can't read this {verb.lower_ascii()} direction")
-  Cue { meaning: understood, doubt: buried_movement(description else "") }
+  Cue {
+    meaning: understood,
+    doubt: buried_movement("{rest} {description else ""}") else mistaken_role(understood, known),
+  }
 }
 
 fn read_entrances(text: Str) -> Entrances? {
@@ -199,10 +216,25 @@ fn capitals(text: Str) -> Text { unicode.words(unicode.nfc(unicode.upper(text)))
 
 // An entrance that goes unnoticed could put an actor onstage twice, so it's pointed out.
 fn buried_movement(direction: Str) -> Text? {
-  shouted = direction.upper_ascii()
-  words = unicode.split_where(shouted, c => not (c is 'A'..='Z' | '-'))
-  if not words.any(word => movement_words.has(word)) { return none }
+  if not has_movement_word(direction) { return none }
   "this moves nobody: give [Enter …] or [Exit …] a line of its own"
+}
+
+fn has_movement_word(text: Str) -> Bool {
+  shouted = text.upper_ascii()
+  unicode.split_where(shouted, c => c is not 'A'..='Z').any(word => movement_words.has(word))
+}
+
+// [Enter all] and [Enter the KING] would each bring on a new role, in place of those that are
+// meant.
+fn mistaken_role(meaning: Meaning, known: Set<Text>) -> Text? {
+  :enter(entrances) = meaning else return none
+  mistaken = try entrances.first_where(entrance => {
+    (first, rest) = entrance.role.cut(' ')
+    is_group(first) or (first == "THE" and known.has(bare(rest else "")))
+  })
+
+  "{mistaken.role} is taken for a role of its own: give just the names of those who enter"
 }
 
 // Many editions print "Enter HAMLET" with no brackets. It can't be told for sure from a line of a
@@ -217,7 +249,15 @@ fn bare_movement(spoken: Str) -> Text? {
     return none
   }
 
-  "this is timed as speech: if it's a direction, put it in [ ]"
+  timed_as_speech
+}
+
+// In the middle of a line, what gives one away is a name in capitals, as in "Hark! (KING enters)".
+fn spoken_movement(spoken: Str) -> Text? {
+  if not has_movement_word(spoken) or unicode.upper(spoken) == spoken { return none }
+  has_name = plain_words(spoken)
+    .any(word => word.char_count() > 1 and word.char_list().all(c => unicode.is_upper(c)))
+  if has_name { timed_as_speech } else { none }
 }
 
 // A speaker's name that goes unnoticed would have the next [Exit] take the wrong role off.
