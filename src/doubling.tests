@@ -140,3 +140,9 @@ test "a role that comes before two pins that enter together is judged as it woul
   expect proposed.conflicts().size == 1 and proposed.uncast.is_empty() == (timed == "A")
   expect (pinned.conflicts().size == 1) == (timed == "A")
 }
+
+test "recasting afresh tells of no conflict that neither the old casting nor the new one has" {
+  var desk = Desk("@pin KING: Ann\n@pin GHOST: Ann\n@cast BEGGAR: Ann\n" + three_roles)
+  expect desk.press("3r").contains("Recast all but the pins")
+  expect desk.state.editor.casting() == "Ann Ann Ann" and desk.state.editor.notices().is_empty()
+}

@@ -123,3 +123,34 @@ test "each conflict that a cut would give the standing cast is in the news" (
     expect editor.plan.conflicts().is_empty()
   }
 }
+
+test "a cut that's redone says again what it makes too tight" {
+  var editor = opened("@actor Cleo\n" + doubled)
+  editor.toggle_strike(6, :line)
+  first = editor.notices()
+  expect editor.undo() and editor.redo() and editor.notices() == first
+}
+
+test "a quick change that recasting brings is in the news" {
+  var editor = opened("""
+    @actor Ann
+    @actor Ben
+    @change * > *: 3
+    @pin A: Ann
+    @cast B: Ann
+    @pin C: Ben
+    [Enter A]
+    [Exit A]
+    [Pause 60]
+    [Enter B]
+    [Exit B]
+    [Pause 3]
+    [Enter C]
+    """)
+  editor.toggle_strike(2, :line)
+  expect editor.notices() == [
+    "Ann: A → B: 0:03 short (off 0:00, needs 0:03) at line 2",
+    "B moves from Ann to Ben",
+    "Ben: B → C: 0:00 to spare (off 0:03, needs 0:03) at line 5",
+  ]
+}
