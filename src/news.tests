@@ -145,23 +145,63 @@ fn cut_at_random(edit production: Production, edit editor: Editor, edit rng: ran
   none
 }
 
-test "after each cut, the news has just the changes that it strains in rehearsal" (seed: u64) {
-  var rng = random.new(seed)
+// The production on the other side of an edit, and the line that the edit deleted, if any.
+data Step { production: Production, deleted: Size? }
+
+type History { past: List<Step> = [], future: List<Step> = [] }
+
+// Cuts, recasts, undoes or redoes, in both. Returns where lines were added, and how many, or none
+// if it did nothing.
+fn History.edit_at_random(
+  edit self,
+  edit production: Production,
+  edit editor: Editor,
+  edit rng: random.Rng,
+) -> (Size, Int)? {
+  kind = rng.below(8)
+  if kind < 3 {
+    is_undo = kind < 2
+    step = try if is_undo { @past.pop() } else { @future.pop() }
+    expect if is_undo { editor.undo() } else { editor.redo() }
+    edit other = if is_undo { @future } else { @past }
+    other.push(Step { ..step, production: replace(edit production, step.production) })
+    return if step.deleted is some(at) {
+      (at, if is_undo { 1 } else { -1 })
+    } else {
+      (0, 0)
+    }
+  }
+
+  (before, untouched) = (editor, production)
+  var deleted: Size? = none
+  if kind == 3 {
+    editor.apply("Recast", (edit edited) => edited.keep_proposals(Set()))
+  } else {
+    deleted = cut_at_random(edit production, edit editor, edit rng)
+  }
+
+  if editor == before { return none }
+  @past.push(Step { production: untouched, deleted })
+  @future.clear()
+  if deleted is some(at) { (at, -1) } else { (0, 0) }
+}
+
+test "after each edit, the news has just the changes that it strains in rehearsal" (seed: u64) {
+  var rng = random.new(seed), history = History {}
   var production = if each(true, false) { any_production(seed) } else { random_round(edit rng) }
   var editor = opened(production.written())
-  for _ in 0..6 {
+  for _ in 0..12 {
     if production.events.is_empty() { break }
     standing = editor.play
     var known = production.strains(standing.value)
-    if cut_at_random(edit production, edit editor, edit rng) is some(deleted) {
-      for edit each in known {
-        if each.line > deleted { each.line -= 1 }
-      }
+    (at, added) = history.edit_at_random(edit production, edit editor, edit rng) else continue
+    for edit each in known {
+      if each.line >= at { each.line += added }
     }
 
-    if editor.play == standing { continue }
-    var strains = Set.of(production.strains(standing.value))
-    strains.extend(production.strains(editor.play.value).filter(each => each.tone is :conflict))
+    // She hears what the casting that she was looking at can't do, and all that the new one has.
+    var strains = Set.of(production.strains(standing.value).filter(each => each.tone is :conflict))
+    strains.extend(production.strains(editor.play.value))
     expected = strains.keys()
       .filter(each => not known.has(each))
       .map(each => Notice { tone: each.tone, text: "{each.text} at line {each.line + 1}" })
