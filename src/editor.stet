@@ -29,6 +29,10 @@ pub type Editor {
 
 pub type Reach = line | speech | scene
 
+spec fn Editor.tells_conflicts_since(self, before: Editor) -> Bool {
+  news.tells_conflicts(before.play.value, before.plan.value, @plan.value, @news.value)
+}
+
 pub fn Editor.new(take opened: Play) -> Editor {
   claim play.has_same_work(old opened, result.play.value)
   claim result.plan.starts_from(old opened)
@@ -45,8 +49,7 @@ pub fn Editor.apply<E>(edit self, action: Str, change: fn(edit Play) fails E) fa
   claim identical(self, old self)
     or (@past.last() is some(kept) and identical(kept.play, old @play))
 
-  claim identical(self, old self)
-    or news.tells_conflicts((old @plan).value, @plan.value, @news.value)
+  claim identical(self, old self) or @tells_conflicts_since(old self)
 
   var edited = copy @play.value
   change(edit edited)
@@ -59,17 +62,18 @@ pub fn Editor.apply<E>(edit self, action: Str, change: fn(edit Play) fails E) fa
 
 fn Editor.replan(edit self, take edited: Play, action: Str) {
   claim play.has_same_work(old edited, @play.value) and @plan.starts_from(old edited)
-  claim news.tells_conflicts((old @plan).value, @plan.value, @news.value)
+  claim @tells_conflicts_since(old self)
 
   plan = Plan(edited)
   plan.record_in(edit edited)
-  @news = Frozen.of(news.between(@plan.value, plan))
+  @news = Frozen.of(news.between(@play.value, @plan.value, plan))
   (@play, @plan, @last_action) = (Frozen.of(edited), Frozen.of(plan), action)
 }
 
 // Returns false if there's nothing to undo.
 pub fn Editor.undo(edit self) -> Bool {
   claim result == not (old @past).is_empty()
+  claim if result { @tells_conflicts_since(old self) }
   claim if (old @past).last() is some(last) {
     play.has_same_work(last.play.value, @play.value)
       and @future.last() is some(kept)
@@ -84,6 +88,7 @@ pub fn Editor.undo(edit self) -> Bool {
 
 pub fn Editor.redo(edit self) -> Bool {
   claim result == not (old @future).is_empty()
+  claim if result { @tells_conflicts_since(old self) }
   claim if (old @future).last() is some(last) {
     play.has_same_work(last.play.value, @play.value)
       and @past.last() is some(kept)
@@ -100,8 +105,7 @@ pub fn Editor.redo(edit self) -> Bool {
 pub fn Editor.toggle_strike(edit self, at: Size, reach: Reach) {
   // The cut is judged against the casting as it stood, and what it makes too tight is told.
   claim identical(self, old self)
-    or (@plan.starts_from((old @play).value)
-      and news.tells_conflicts((old @plan).value, @plan.value, @news.value))
+    or (@plan.starts_from((old @play).value) and @tells_conflicts_since(old self))
   claim play.has_same_pins((old @play).value, @play.value)
 
   // No words are lost, and cutting a line strikes or restores just that one.

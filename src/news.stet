@@ -3,6 +3,7 @@
 import ./casting { Actor }
 import ./changes { Change, Turn }
 import ./plan { Plan }
+import ./play { Play }
 import ./script { Cue }
 import ./sharing { Fit }
 import ./wording
@@ -12,40 +13,55 @@ pub type Tone = conflict | uncast | moved | quick
 
 pub data Notice { tone: Tone, text: Text }
 
-// The rule: each conflict is told, unless it was listed before the edit.
-pub spec fn tells_conflicts(before: Plan, after: Plan, notices: [Notice]) -> Bool {
-  every change in at_stake(after) {
-    if change.is_conflict() and not was_listed(before, after, change) {
-      is_told(after, change, notices)
+// The rule: each conflict that the actors have is told, and so is each that they'd have if they
+// kept the roles of the play as it was, unless it was listed before the edit.
+pub spec fn tells_conflicts(was: Play, before: Plan, after: Plan, notices: [Notice]) -> Bool {
+  tells_new(before, after, after.casting_from(was), notices)
+    and tells_new(before, after, after.cast, notices)
+    and has_conflicts_first(notices)
+}
+
+pub spec fn tells_all_conflicts(plan: Plan, notices: [Notice]) -> Bool {
+  tells_all(plan, plan.previous, notices)
+    and tells_all(plan, plan.cast, notices)
+    and has_conflicts_first(notices)
+}
+
+spec fn tells_new(before: Plan, after: Plan, cast: [Actor?], notices: [Notice]) -> Bool {
+  every change in changes_of(after, cast) {
+    if change.is_conflict() and not was_listed(before, after, cast, change) {
+      is_told(after, cast, change, notices)
     }
   }
 }
 
-pub spec fn tells_all_conflicts(plan: Plan, notices: [Notice]) -> Bool {
-  every change in at_stake(plan) {
-    if change.is_conflict() { is_told(plan, change, notices) }
+spec fn tells_all(plan: Plan, cast: [Actor?], notices: [Notice]) -> Bool {
+  every change in changes_of(plan, cast) {
+    if change.is_conflict() { is_told(plan, cast, change, notices) }
   }
 }
 
-// The changes that the actors would have if nobody were recast, and those that they do have.
-spec fn at_stake(plan: Plan) -> [Change] {
-  changes.for_cast(plan.backstage, plan.roles, plan.previous, plan.actors.size) + plan.changes
+// The screen has room for only the first few.
+spec fn has_conflicts_first(notices: [Notice]) -> Bool {
+  every later in 0..notices.size {
+    every earlier in 0..later {
+      if notices[later].tone is :conflict { notices[earlier].tone is :conflict }
+    }
+  }
 }
 
-spec fn is_told(plan: Plan, change: Change, notices: [Notice]) -> Bool {
-  any notice in notices {
-    notice.tone is :conflict and notice.text == sentence(plan, change)
-  }
+spec fn is_told(plan: Plan, cast: [Actor?], change: Change, notices: [Notice]) -> Bool {
+  notices.has(Notice { tone: :conflict, text: sentence(plan, cast, change) })
 }
 
 // The same actor had it with the same times, at the same line, or as many lines on as were added.
-spec fn was_listed(before: Plan, after: Plan, change: Change) -> Bool {
+spec fn was_listed(before: Plan, after: Plan, cast: [Actor?], change: Change) -> Bool {
   any earlier in before.changes {
     earlier.fit == change.fit
       and is_same_turn(before, earlier.from, after, change.from)
       and is_same_turn(before, earlier.to, after, change.to)
       and before.name_of(before.cast.get(earlier.from.role) else none)
-        == after.name_of(after.previous.get(change.from.role) else none)
+        == after.name_of(cast.get(change.from.role) else none)
       and (wording.line_of(change) == wording.line_of(earlier)
         or wording.line_of(change) == wording.line_of(earlier) + after.cues.size - before.cues.size)
   }
@@ -56,54 +72,59 @@ spec fn is_same_turn(before: Plan, earlier: Turn, after: Plan, turn: Turn) -> Bo
     and earlier.appearance.outfit == turn.appearance.outfit
 }
 
-pub fn between(before: Plan, after: Plan) -> List<Notice> {
-  claim tells_conflicts(before, after, result)
+// `before` is the plan of the play as it was. Undoing, redoing and recasting each bring a casting
+// of their own, so `after.previous` needn't be the one that the director was looking at.
+pub fn between(was: Play, before: Plan, after: Plan) -> List<Notice> {
+  claim tells_conflicts(was, before, after, result)
 
-  // The screen has room for only the first few, so nothing comes before a conflict.
-  claim every later in 0..result.size {
-    every earlier in 0..later {
-      if result[later].tone is :conflict { result[earlier].tone is :conflict }
-    }
-  }
-
-  notices =
-    notices_of(after, strained(before, after, changes_to_judge(after))) + moves(before, after)
-  notices.sorted_by(notice => Int(notice.tone))
+  standing = after.casting_from(was)
+  broken = strained(before, after, standing).filter(change => change.is_conflict())
+  in_order(
+    notices_of(after, standing, broken)
+      + notices_of(after, after.cast, strained(before, after, after.cast))
+      + moves(before, after)
+  )
 }
 
 // Returns what has stopped working since the file was saved, as when the shop has edited it.
 pub fn on_opening(plan: Plan) -> List<Notice> {
   claim tells_all_conflicts(plan, result)
 
-  broken = changes_to_judge(plan).filter(change => change.is_conflict())
-  var notices = notices_of(plan, broken)
+  var notices = all_conflicts(plan, plan.previous) + all_conflicts(plan, plan.cast)
   for role, actor in plan.previous {
     if actor is some(at) and move_notice(plan, role, plan.actors[at]) is some(notice) {
       notices.push(notice)
     }
   }
 
-  notices
+  in_order(notices)
 }
 
-// The changes that the actors would have in the edited play, if nobody were recast, and any
-// conflict between two pins that recasting has exposed, by taking away the role between them.
-fn changes_to_judge(plan: Plan) -> List<Change> {
-  claim every change in at_stake(plan) {
-    if change.is_conflict() { result.has(change) }
-  }
+fn all_conflicts(plan: Plan, cast: [Actor?]) -> List<Notice> {
+  claim tells_all(plan, cast, result)
 
-  standing = changes.for_cast(plan.backstage, plan.roles, plan.previous, plan.actors.size)
-  standing + plan.conflicts().filter(change => not standing.has(change))
+  notices_of(plan, cast, changes_of(plan, cast).filter(change => change.is_conflict()))
+}
+
+// A conflict that both castings have is told once.
+fn in_order(notices: [Notice]) -> List<Notice> {
+  claim every notice in notices { result.has(notice) }
+  claim has_conflicts_first(result)
+
+  Set.of(notices).keys().sorted_by(notice => Int(notice.tone))
+}
+
+fn changes_of(plan: Plan, cast: [Actor?]) -> List<Change> {
+  changes.for_cast(plan.backstage, plan.roles, cast, plan.actors.size)
 }
 
 // A change as the director knows it. This goes by names, since an edit may renumber the roles.
 data Listing { actor: Text, from: (Text, Text), to: (Text, Text), fit: Fit, line: Size }
 
-// Returns each quick or impossible change that wasn't there before, with the times that it has now.
-fn strained(before: Plan, after: Plan, judged: [Change]) -> List<Change> {
-  claim every change in judged {
-    if change.is_conflict() and not was_listed(before, after, change) { result.has(change) }
+// Returns each quick or impossible change of this casting that wasn't there before, with its times.
+fn strained(before: Plan, after: Plan, cast: [Actor?]) -> List<Change> {
+  claim every change in changes_of(after, cast) {
+    if change.is_conflict() and not was_listed(before, after, cast, change) { result.has(change) }
   }
 
   untouched = shared_start(before.cues, after.cues)
@@ -122,15 +143,14 @@ fn strained(before: Plan, after: Plan, judged: [Change]) -> List<Change> {
     if moved_to(was.line, untouched, added) is some(line) { known.add(Listing { ..was, line }) }
   }
 
+  judged = changes_of(after, cast)
   var found = List<Change>()
   for at, change in judged {
     invariant every each in judged[..at] {
-      if each.is_conflict() and not was_listed(before, after, each) { found.has(each) }
+      if each.is_conflict() and not was_listed(before, after, cast, each) { found.has(each) }
     }
 
-    if change.is_quick() and not known.has(listing(after, after.previous, change)) {
-      found.push(change)
-    }
+    if change.is_quick() and not known.has(listing(after, cast, change)) { found.push(change) }
   }
 
   found
@@ -180,23 +200,23 @@ fn actor_in(plan: Plan, cast: [Actor?], change: Change) -> Text {
   plan.actors[cast[change.from.role] else panic("the change comes from this casting")]
 }
 
-fn notices_of(plan: Plan, listed: [Change]) -> List<Notice> {
+fn notices_of(plan: Plan, cast: [Actor?], listed: [Change]) -> List<Notice> {
   claim every change in listed {
-    if change.is_conflict() { is_told(plan, change, result) }
+    if change.is_conflict() { is_told(plan, cast, change, result) }
   }
 
-  listed.map(change => notice_of(plan, change))
+  listed.map(change => notice_of(plan, cast, change))
 }
 
-fn notice_of(plan: Plan, change: Change) -> Notice {
+fn notice_of(plan: Plan, cast: [Actor?], change: Change) -> Notice {
   Notice {
     tone: if change.is_conflict() { :conflict } else { :quick },
-    text: sentence(plan, change),
+    text: sentence(plan, cast, change),
   }
 }
 
-fn sentence(plan: Plan, change: Change) -> Text {
-  "{actor_in(plan, plan.previous, change)}: {wording.sentence(plan, change)}"
+fn sentence(plan: Plan, cast: [Actor?], change: Change) -> Text {
+  "{actor_in(plan, cast, change)}: {wording.sentence(plan, change)}"
 }
 
 fn moves(before: Plan, after: Plan) -> List<Notice> {

@@ -246,6 +246,25 @@ pub fn Plan.record_in(self, edit target: Play) {
   }
 }
 
+// Returns the casting in which, apart from this plan's pins, each role has the actor that it has in
+// another version of the play, if she's in this one's company.
+pub fn Plan.casting_from(self, other: Play) -> List<Actor?> {
+  claim result.size == @roles.size and every role in 0..@roles.size {
+    if @pins[role] is not none {
+      result[role] == @pins[role]
+    } else if other.actor_of(@roles[role].name) is some(name) and @actors.has(name) {
+      @name_of(result[role]) == name
+    } else {
+      result[role] is none
+    }
+  }
+
+  List.filled_by(
+    @roles.size,
+    role => @pins[role] else position_of(@actors, other.actor_of(@roles[role].name)),
+  )
+}
+
 pub fn Plan.actor_name(self, role: Size) -> Text? { @actors[try @cast[role]] }
 
 pub fn Plan.conflicts(self) -> List<Change> { @changes.filter(change => change.is_conflict()) }
