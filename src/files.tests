@@ -60,3 +60,11 @@ test "an export that fails says so, and leaves the last one" {
   expect document.app.message.starts_with("Not exported")
     and io.read_text("plan.txt") == "last week's"
 }
+
+test "a casting that's proposed on opening isn't dropped without asking" {
+  run_as_written()
+  io.save("night.play", screens.doubled.replace("@cast GHOST: Ann\n", ""))
+  var document = open("night.play")
+  document.app.quit()
+  expect document.app.dialog is some(:unsaved) and not document.app.is_finished
+}
