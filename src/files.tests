@@ -1,5 +1,6 @@
 import sim
 import system { FakeDisk, FakeLog }
+import ./rehearsal { any_production }
 import ./screens
 
 with Log = FakeLog.new(), Fs, Disk, FileInfo, FileControl = FakeDisk.new()
@@ -67,4 +68,31 @@ test "a casting that's proposed on opening isn't dropped without asking" {
   var document = open("night.play")
   document.app.quit()
   expect document.app.dialog is some(:unsaved) and not document.app.is_finished
+}
+
+type Step = cut(u8) | undo | redo | save | reopen
+
+test "the work is said to be saved just when the file has all of it, casting included" (
+  seed: u64,
+  steps: List<Step>,
+) {
+  run_as_written()
+  io.save("night.play", any_production(seed).written().replace("|", "\n") + "# The end")
+  var document = open("night.play")
+  for step in [Step.reopen] + steps.first_items(8) {
+    match step {
+      :cut(line) =>
+        document.app.editor.toggle_strike(line % document.app.editor.play.lines.size, :line)
+      :undo => document.app.undo()
+      :redo => document.app.redo()
+      :save => {
+        document.app.ask(:save(app.Save {}))
+        document.serve(places())
+      }
+      :reopen => document = open("night.play")
+    }
+
+    in_file = play_file.parse(io.read_text("night.play"))
+    expect document.app.is_saved() == (in_file == document.app.editor.play.value)
+  }
 }
