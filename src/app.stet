@@ -43,10 +43,9 @@ pub type App {
   saved: Frozen<Play>,
 }
 
-pub fn App.new(take opened: Play) -> App {
-  editing = Editor(opened)
-  App { saved: editing.play, editor: editing }
-}
+// If opening the play changes its casting, that's unsaved work. Otherwise a plan that she has
+// exported could be replaced by another the next time, with no move to tell of it.
+pub fn App.new(opened: Play) -> App { App { saved: Frozen.of(opened), editor: Editor(opened) } }
 
 pub fn App.is_saved(self) -> Bool { @editor.play == @saved }
 
