@@ -1,7 +1,9 @@
 import sim
 import system { FakeDisk, FakeLog }
+import extra/term_ui as ui
 import ./rehearsal { any_production }
 import ./screens
+import ./view
 
 with Log = FakeLog.new(), Fs, Disk, FileInfo, FileControl = FakeDisk.new()
 
@@ -95,4 +97,26 @@ test "the work is said to be saved just when the file has all of it, casting inc
     in_file = play_file.parse(io.read_text("night.play"))
     expect document.app.is_saved() == (in_file == document.app.editor.play.value)
   }
+}
+
+const shops_version = "@change KING > GHOST: 5:00\n" + screens.doubled
+
+// Opens the play, has the shop change the file, and then types the keys.
+fn after_shop_has_saved(keys: Str) -> Document {
+  io.save("night.play", screens.doubled)
+  var document = open("night.play"), session = ui.Session.new((80, 24))
+  io.save("night.play", shops_version)
+  session.send_keys(keys)
+  _ = session.render((edit provider) => with ui.View = edit provider {
+    view.show(edit document.app)
+    document.serve(places())
+  })
+
+  document
+}
+
+test "saving and then adding a line doesn't overwrite the shop's times" {
+  run_as_written()
+  _ = after_shop_has_saved("xwo")
+  expect io.read_text("night.play") == shops_version
 }
