@@ -120,3 +120,10 @@ test "saving and then adding a line doesn't overwrite the shop's times" {
   _ = after_shop_has_saved("xwo")
   expect io.read_text("night.play") == shops_version
 }
+
+test "nor does any other key that she might type without looking" {
+  run_as_written()
+  keys = List.filled_by(95, at => "{Char(u8(' ' + at))}") + ["\r", "\t", "\x7f", screens.down]
+  _ = after_shop_has_saved(each("xw", "xqy") + keys[each(0..keys.size)] + "\r")
+  expect io.read_text("night.play") == shops_version
+}
