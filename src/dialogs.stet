@@ -33,7 +33,9 @@ fn unsaved(edit state: App) {
 fn overwrite(edit state: App, request: Save) {
   ui.dialog("overwrite", "Someone else has changed the file", () => {
     ui.text("If you save over it, their changes will be lost.")
-    if ui.is_pressed(:char('o'), help: "overwrite") {
+
+    // She doesn't expect this question, so its answer is a key that she wouldn't be typing anyway.
+    if ui.is_pressed(:char('o'), mods: :ctrl, help: "overwrite") {
       state.ask(:save(Save { ..request, overwrites: true }))
     }
 

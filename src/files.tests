@@ -127,3 +127,11 @@ test "nor does any other key that she might type without looking" {
   _ = after_shop_has_saved(each("xw", "xqy") + keys[each(0..keys.size)] + "\r")
   expect io.read_text("night.play") == shops_version
 }
+
+test "Ctrl-O overwrites them, and quits if that's what she was doing" {
+  run_as_written()
+  keys = each("xw", "xqy")
+  document = after_shop_has_saved("{keys}\x0f")
+  expect io.read_text("night.play") == play_file.format(document.app.editor.play.value)
+  expect document.app.is_saved() and document.app.is_finished == (keys == "xqy")
+}
