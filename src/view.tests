@@ -47,6 +47,12 @@ test "a struck line stays struck when it's edited" {
   expect desk.lines() == ["~A: one two"]
 }
 
+test "both halves stay struck when it's split in two" {
+  var desk = Desk("~A: one two")
+  _ = desk.press("\r\x1bb\n\r")
+  expect desk.lines() == ["~A: one", "~two"]
+}
+
 test "a script can be typed and pasted from nothing, and deleted again" {
   var desk = Desk("")
   _ = desk.press("xsXd]no[Enter A]\rO# One\r{down}o\x1b[200~A: Hello\rand bye.\x1b[201~\r")
