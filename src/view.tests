@@ -53,6 +53,19 @@ test "both halves stay struck when it's split in two" {
   expect desk.lines() == ["~A: one", "~two"]
 }
 
+test "whatever a struck line is edited into takes no time, and a live one stays live" (
+  choices: List<u8>,
+  is_struck: Bool,
+) {
+  pieces = ["A: la", "la la", "[Pause 9]", "[Enter B]", ""]
+  written = choices.first_items(6).map(choice => pieces[choice % pieces.size]) + ["la"]
+  mark = if is_struck { "~" } else { "" }
+  var desk = Desk("@pace 1\n{mark}A: one\n[Exeunt]")
+  screen = desk.press("\r\x15\x1b[200~{written.join("\r")}\x1b[201~\r")
+  expect desk.lines() == written.map(line => "{mark}{line}") + ["[Exeunt]"]
+  if is_struck { expect screen.contains("runs 0:00") }
+}
+
 test "a script can be typed and pasted from nothing, and deleted again" {
   var desk = Desk("")
   _ = desk.press("xsXd]no[Enter A]\rO# One\r{down}o\x1b[200~A: Hello\rand bye.\x1b[201~\r")
