@@ -45,7 +45,9 @@ fn carry_out(edit state: App, question: Question, answer: Str) {
     :edit_line(at) => state.editor.apply("Edited line {at + 1}", (edit edited) => {
       is_struck = edited.lines[at].is_struck
       edited.replace_lines(at, at + 1, [answer])
-      if is_struck { edited.set_struck(at, true) }
+      if is_struck {
+        for line in at..=at + answer.count("\n") { edited.set_struck(line, true) }
+      }
     })
     :new_lines(at) => {
       state.editor.apply("Added at line {at + 1}", (edit edited) => edited.replace_lines(at, at, [
