@@ -42,6 +42,10 @@ test "a bad setting refuses the file, and its line is named" {
   expect parse(text) fails BadLine { number: 5, .. }
 }
 
+test "a second pace doesn't quietly replace the first" {
+  expect parse("@pace 200\n@actor Ann\n@pace 150\n") fails BadLine { number: 3, .. }
+}
+
 type Step = line(Text, Bool) | actor(Text) | pin(Text) | propose(Text) | time(Text, Text, u32)
 
 test "any play that the editor can make reads back the same" (steps: List<Step>, pace: Pace) {
