@@ -46,6 +46,28 @@ test "a second pace doesn't quietly replace the first" {
   expect parse("@pace 200\n@actor Ann\n@pace 150\n") fails BadLine { number: 3, .. }
 }
 
+test "a file opens with all of its settings, unless two of them disagree" (
+  picks: List<(u8, Bool)>,
+) {
+  subjects = [
+    ("@title One", "@title Two"),
+    ("@pace 150", "@pace 200"),
+    ("@pin A: Ann", "@pin A: Ben"),
+    ("@change A > B: 0:05", "@change A > B: 0:10"),
+  ]
+  settings = picks.first_items(5).map(((subject, is_first)) => {
+    (first, second) = subjects[subject % subjects.size]
+    if is_first { first } else { second }
+  })
+
+  text = "@actor Ann\n@actor Ben\n" + settings.join("\n")
+  if subjects.any(((first, second)) => settings.has(first) and settings.has(second)) {
+    expect parse(text) fails BadLine { .. }
+  } else {
+    expect settings.all(setting => format(parse(text)).contains(setting))
+  }
+}
+
 type Step = line(Text, Bool) | actor(Text) | pin(Text) | propose(Text) | time(Text, Text, u32)
 
 test "any play that the editor can make reads back the same" (steps: List<Step>, pace: Pace) {
