@@ -17,6 +17,7 @@ table BadSetting | message: LogLine {
   layout         | "write ROLE: Actor"
   pinned_twice   | "that role is pinned to another actor too"
   timed_twice    | "that change has a different time on an earlier line"
+  set_twice      | "an earlier line sets that to something else"
 }
 
 BadSetting is Shown {
@@ -48,17 +49,28 @@ pub fn parse(text: Str) -> Play {
   }
 
   // Actors go first, so that a pin may come before its actor.
+  var applied = Set<Str>()
   for setting in settings.sorted_by(setting => setting.keyword != "actor") {
-    apply(edit parsed, setting) catch e { fail BadLine { number: setting.number, reason: "{e}" } }
+    is_repeat = not applied.add(setting.keyword)
+    apply(edit parsed, setting, is_repeat) catch e {
+      fail BadLine { number: setting.number, reason: "{e}" }
+    }
   }
 
   parsed
 }
 
-fn apply(edit parsed: Play, setting: Setting) {
+fn apply(edit parsed: Play, setting: Setting, is_repeat: Bool) {
   match setting.keyword {
-    "title" => parsed.title = setting.value
-    "pace" => parsed.pace = parse_pace(setting.value)
+    "title" => {
+      if is_repeat and parsed.title != setting.value { fail BadSetting.set_twice }
+      parsed.title = setting.value
+    }
+    "pace" => {
+      pace = parse_pace(setting.value)
+      if is_repeat and parsed.pace != pace { fail BadSetting.set_twice }
+      parsed.pace = pace
+    }
     "actor" => parsed.add_actor(setting.value)
     "change" => for timing in shop.parse_timings(setting.value) {
       if parsed.shop.listed(timing.from, timing.to) is some(earlier) and earlier != timing.seconds {
