@@ -1,5 +1,5 @@
 import ./rehearsal { any_production }
-import ./screens { Desk, doubled, down }
+import ./screens { Desk, doubled, down, procession }
 
 test "an uncast role is listed with what stops each actor, and leads to its entrance" {
   var desk = Desk(doubled)
@@ -42,4 +42,8 @@ test "a conflict leads to the line at which its change begins" {
   expect desk.press("6").contains("Conflict: Ann: KING → GHOST: 0:05 short")
   _ = desk.press("\r")
   expect desk.state.tab is :script and desk.state.cursor == 3
+}
+
+test "the last of seven actors' reasons can be scrolled to" {
+  expect Desk(procession(13, "9:00")).press("6\x1b[F").contains("Alexandra Okonkwo 6: ")
 }

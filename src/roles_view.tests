@@ -1,4 +1,4 @@
-import ./screens { Desk, doubled, down }
+import ./screens { Desk, doubled, down, long_name, procession }
 
 test "it says which roles one actor can share, as lines are cut" {
   var desk = Desk(doubled)
@@ -33,4 +33,8 @@ test "pinning warns of a role's own change, and then shows it as a conflict" {
   var desk = Desk("@actor Ann\n@change * > *: 5\n[Enter A]\n[Exit A]\n[Enter A as X]")
   expect desk.press("2\r").contains("Whoever plays it: A → A as X: 0:05 short")
   expect desk.press("\r").contains("Conflicts (1): Ann: A → A as X")
+}
+
+test "the last of eighteen partners is shown" {
+  expect Desk(procession(13, "5")).press("2").contains("{long_name(18, 13)}.")
 }

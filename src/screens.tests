@@ -29,6 +29,19 @@ pub const doubled = """
   FOOL: Morning, all.
   """
 
+// Nineteen parts come on one at a time, for seven actors. Each role's name has this many letters.
+pub fn procession(name_size: Size, change_time: Str) -> Text {
+  var text = "@change * > *: {change_time}\n"
+  for actor in 0..7 { text.add("@actor Alexandra Okonkwo {actor}\n") }
+  for role in 0..19 {
+    text.add("[Enter {long_name(role, name_size)}]\n[Exeunt]\n[Pause 10]\n")
+  }
+
+  text
+}
+
+pub fn long_name(role: Size, name_size: Size) -> Text { "{role}R".pad_end(name_size, 'X') }
+
 pub const down = "\x1b[B"
 
 pub type Desk { pub state: App, pub session: ui.Session }
