@@ -1,6 +1,8 @@
+import ./casting
+import ./changes
 import ./play_file
 import ./report
-import ./screens { Desk, doubled, down }
+import ./screens { Desk, doubled, down, procession }
 
 test "a cut shows the change that it makes too tight, and undo takes it back" {
   var desk = Desk(doubled)
@@ -122,4 +124,29 @@ test "whatever keys are pressed, at any size, it can all be saved and undone" (
   expect report.text(current, desk.state.editor.plan.value).contains("UNCAST ROLES")
   while desk.state.editor.undo() {}
   expect desk.state.editor.play == original
+}
+
+// Returns the words of each screen that she'd see, going down a list.
+fn Desk.read_down(edit self, tab: Str, rows: Size) -> Text {
+  var seen = @press(tab)
+  for _ in 0..rows { seen.add(@press(down)) }
+  seen.replace("┃", " ").words().list().join(" ")
+}
+
+test "at the spec's size, an ordinary screen can show all partners and all reasons" {
+  size = each(4, 12, 16, 20)
+  var desk = Desk(procession(size, each("5", "3:00", "9:00")))
+  plan = desk.state.editor.plan.value
+  roles = desk.read_down("2", 19)
+  for role, each in plan.roles {
+    partners = casting.positions(19)
+      .filter(other => other != role and changes.can_share(plan.backstage, plan.roles, role, other))
+    listed = if partners.is_empty() { "no role" } else { wording.role_names(plan, partners) }
+    expect roles.contains("{each.name} can share an actor with {listed}.")
+  }
+
+  problems = desk.read_down("6", plan.uncast.size * 8)
+  for role in plan.uncast {
+    expect wording.why_uncast(plan, role).all(reason => problems.contains(reason))
+  }
 }
