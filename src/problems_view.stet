@@ -1,17 +1,24 @@
 // In full, all that the foot of the screen only has room to begin.
 import extra/term_ui as ui
 import ./app { App }
+import ./casting { Actor }
 import ./changes { Change }
 import ./news { Notice }
 import ./plan { Plan }
 import ./styles
 import ./wording { Doubt }
 
-type Entry = uncast(role: Size) | conflict(Change) | doubt(Doubt) | notice(Notice)
+// The list scrolls by whole entries, so each actor's obstacle has one of its own.
+type Entry =
+  | uncast(role: Size, reason: Text?)
+  | obstacle(role: Size, actor: Actor)
+  | conflict(Change)
+  | doubt(Doubt)
+  | notice(Notice)
 
 pub fn show(edit state: App) {
   plan = state.editor.plan
-  entries = plan.uncast.map(role => Entry.uncast(role))
+  entries = plan.uncast.flat_map(role => uncast_entries(plan.value, role))
     + plan.conflicts().map(change => Entry.conflict(change))
     + wording.doubts(plan.value).map(doubt => Entry.doubt(doubt))
     + state.editor.news.value.map(notice => Entry.notice(notice))
@@ -27,15 +34,20 @@ pub fn show(edit state: App) {
   }
 }
 
+fn uncast_entries(plan: Plan, role: Size) -> List<Entry> {
+  reason = wording.why_nobody(plan, role)
+  obstacle_count = if reason is none { plan.actors.size } else { 0 }
+  [Entry.uncast(role, reason)]
+    + List.filled_by(obstacle_count, actor => Entry.obstacle(role, actor))
+}
+
 fn draw(plan: Plan, entry: Entry) {
   match entry {
-    :uncast(role) => {
+    :uncast(role, reason) => {
       ui.text("Uncast: {plan.roles[role].name}", style: styles.bad)
-      ui.column(
-        padding: (2, 0),
-        () => for reason in wording.why_uncast(plan, role) { ui.text(reason) },
-      )
+      if reason is some(text) { indented(text) }
     }
+    :obstacle(role, actor) => indented(wording.why_not(plan, actor, role))
     :conflict(change) =>
       ui.text("Conflict: {wording.actors_sentence(plan, change)}", style: styles.bad)
     :doubt(doubt) => ui.text("To check: {doubt.text}", style: styles.caution)
@@ -43,9 +55,11 @@ fn draw(plan: Plan, entry: Entry) {
   }
 }
 
+fn indented(text: Str) { ui.column(padding: (2, 0), () => ui.text(text)) }
+
 fn line_of(plan: Plan, entry: Entry) -> Size? {
   match entry {
-    :uncast(role) => plan.roles[role].appearances[0].enters
+    :uncast(role, _) | :obstacle(role, _) => plan.roles[role].appearances[0].enters
     :conflict(change) => wording.line_of(change)
     :doubt(doubt) => doubt.line
     :notice(_) => none

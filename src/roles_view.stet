@@ -14,6 +14,9 @@ const columns = [
   ui.TableColumn { title: "Onstage" },
 ]
 
+// Eighteen names that are as wide as their column take this many rows of 80 characters.
+const partner_rows = 7
+
 // Pins for roles that aren't in the script come last, so that they can be taken out.
 pub fn show(edit state: App) {
   plan = state.editor.plan
@@ -28,7 +31,10 @@ pub fn show(edit state: App) {
 
   role = state.role_row
   if role < plan.roles.size {
-    ui.column(height: :fixed(3), () => ui.text(partners(plan.value, role), style: styles.accent))
+    ui.column(
+      height: :at_most(partner_rows),
+      () => ui.text(partners(plan.value, role), style: styles.accent),
+    )
     if ui.is_pressed(:enter, help: "pin") { state.choose_actor(role) }
   }
 

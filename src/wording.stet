@@ -1,4 +1,5 @@
 // Puts a plan's facts into words, for both the screen and the export.
+import ./casting { Actor }
 import ./changes { Change, Turn }
 import ./plan { Plan }
 import ./seconds
@@ -73,12 +74,19 @@ pub fn role_names(plan: Plan, roles: [Size]) -> Text {
 
 // Returns what stands between a role and each of the actors.
 pub fn why_uncast(plan: Plan, role: Size) -> List<Text> {
-  if plan.own_obstacle(role) is some(own) { return ["Its own change, {sentence(plan, own)}"] }
-  if plan.actors.is_empty() { return ["There are no actors in the company."] }
-  List.filled_by(plan.actors.size, actor => {
-    obstacle = plan.obstacle_for(actor, role) else panic("a role is uncast only if nobody is free")
-    "{plan.actors[actor]}: {sentence(plan, obstacle)}"
-  })
+  if why_nobody(plan, role) is some(reason) { return [reason] }
+  List.filled_by(plan.actors.size, actor => why_not(plan, actor, role))
+}
+
+// Returns the reason for an uncast role, if it's the same for the whole company.
+pub fn why_nobody(plan: Plan, role: Size) -> Text? {
+  if plan.own_obstacle(role) is some(own) { return "Its own change, {sentence(plan, own)}" }
+  if plan.actors.is_empty() { "There are no actors in the company." } else { none }
+}
+
+pub fn why_not(plan: Plan, actor: Actor, role: Size) -> Text {
+  obstacle = plan.obstacle_for(actor, role) else panic("a role is uncast only if nobody is free")
+  "{plan.actors[actor]}: {sentence(plan, obstacle)}"
 }
 
 // Something that may make the plan wrong, and the line to look at, if it's in the script.
