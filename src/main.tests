@@ -89,6 +89,14 @@ test "the export never replaces the play" {
   expect main() == 0 and file_text("night.play") == screens.doubled
 }
 
+test "nor does it take the place of a new play that hasn't been saved yet" {
+  run_as_written()
+  Env.arguments = ["new.play", "--export", each("new.play", "./new.play")]
+  Stdin.after(1s, "e")
+  Stdin.after(2s, "q")
+  expect main() == 0 and not Fs.files.has("new.play")
+}
+
 test "a file with a bad setting is refused, and left alone" {
   run_as_written()
   Fs.files["night.play"] = copy "@pace 0".bytes
