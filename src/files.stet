@@ -63,11 +63,12 @@ fn Document.export(edit self, places: Places) {
 }
 
 fn write_export(places: Places, text: Str) -> Text {
-  // The export never replaces the play.
+  // The export never replaces the play, or takes its name before it has been saved.
   claim before io.save(target, _) { io.is_same_file(places.play, target) returned false }
-  claim never uses files except [io.is_same_file, io.save]
+  claim before io.save(target, _) { io.is_within(target, places.play) returned false }
+  claim never uses files except [io.is_same_file, io.is_within, io.save]
 
-  if io.is_same_file(places.play, places.export) {
+  if io.is_same_file(places.play, places.export) or io.is_within(places.export, places.play) {
     return "Not exported: that would replace the play"
   }
 
