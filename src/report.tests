@@ -67,6 +67,11 @@ test "it says that no role is uncast, and doesn't just leave the list out" {
   expect text(Play(), Plan(Play())).contains("UNCAST ROLES\n  None.\n")
 }
 
+test "no control character in the play's file gets into the export" {
+  source = play_file.parse(troubled.replace(each("Trouble", "Ann", "Night", "SHEET"), "A\x1bc"))
+  expect not text(source, Plan(source)).contains("\x1b")
+}
+
 test "a role is uncast for want of actors, or of time for its own change" {
   source = play_file.parse("[Enter A, B]\n[Exit B]\n[Enter B as X]")
   expect uncast_rows(Plan(source)) == [
