@@ -12,8 +12,9 @@ pub fn text(source: Play, plan: Plan) -> Text {
   quick = plan.changes.filter(change => change.is_quick())
   easy = plan.changes.filter(change => not change.is_quick())
   cut = plan.roles.filter(role => role.is_cut()).map(role => role.name)
+  title = printf.replace_control_chars(source.title)
   sections = [
-    "{source.title}\nRuns about {running_time}, at {source.pace} words a minute.\n".trim_start(),
+    "{title}\nRuns about {running_time}, at {source.pace} words a minute.\n".trim_start(),
     section("CASTING PLAN (* is pinned)", casting_rows(plan)),
     section("UNCAST ROLES", uncast_rows(plan)),
     section(
