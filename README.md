@@ -67,18 +67,19 @@ These start from the script's lines as they've been read, and end at the plan an
 
 **Editing**
 - The editor's plan always goes by its play's present script, pace, shop, company and pins, and the play holds the casting that the plan has.
-- After an edit, each conflict that the standing casting would have is in the news, even if recasting gets round it, and so is each that the new casting has. One is left out only if that actor already had it with the same times, at the same line, or as many lines away as the edit added or removed. On opening, none is left out. Conflicts come first.
+- After an edit, an undo or a redo, each conflict that the casting on the screen would now have is in the news, even if recasting gets round it, and so is each that the new casting has. One is left out only if that actor already had it with the same times, at the same line, or as many lines away as the edit added or removed. On opening, none is left out. Conflicts come first.
 - A cut alters no line's text, and an edit that's refused changes nothing. Undoing an edit brings back the lines, pins, company, pace and shop's times that it started from.
 
 **Files**
-- A save marks the work as saved, or quits, only once the play's file has been written. The export isn't written if its file is found to be the play's, and keeping unsaved work replaces no file.
+- A save marks the work as saved, or quits, only once the play's file has been written. The export isn't written if its file is found to be the play's or to have its path, and keeping unsaved work replaces no file.
 
 ## What's only tested
 - Reading the file, what each line means, and counting its words. Random plays are rehearsed by a separate model, which checks every change and its times.
+- The warnings for an entrance or a speaker's name in another form. They go by its look, and are tested on a few hundred forms.
 - That the search finds the fullest casting with the fewest moves. It's compared with rehearsing every casting of small plays.
 - Which meeting or change is given as the reason against an actor, and which roles are said to share one.
-- The wording of the news, that it has nothing stale, and its notices of quick changes. Those are compared with the rehearsal after random cuts. Its notices of moves have examples.
-- Which lines a speech or a scene covers, the warnings, and a run of several undos.
+- The wording of the news, that it has nothing stale, and its notices of quick changes. Those are compared with the rehearsal after random cuts, undos, redos and recasting. Its notices of moves have examples.
+- Which lines a speech or a scene covers, that a struck line stays struck when it's edited, the other warnings, and a run of several undos.
 - What the screens and the export show.
-- That a saved play reads back the same, and saving through disk faults, signals and someone else's edits.
+- That a saved play reads back the same, that work is called unsaved just when the file lacks it, and saving through disk faults, signals and someone else's edits.
 - Speed. A cut takes about 4 ms in a play of 2,500 lines and 19 parts, where a test fails at 100 ms. It takes about 60 ms in one of 20,000 lines and 150 parts.
