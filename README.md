@@ -75,7 +75,7 @@ These start from the script's lines as they've been read, and end at the plan an
 
 ## What's only tested
 - Reading the file, what each line means, and counting its words. Random plays are rehearsed by a separate model, which checks every change and its times.
-- The warnings for an entrance or a speaker's name in another form. They go by its look, and are tested on a few hundred forms.
+- The warnings for an entrance or a speaker's name in another form. They go by its look, and are tested on a list of such forms.
 - That the search finds the fullest casting with the fewest moves. It's compared with rehearsing every casting of small plays.
 - Which meeting or change is given as the reason against an actor, and which roles are said to share one.
 - The wording of the news, that it has nothing stale, and its notices of quick changes. Those are compared with the rehearsal after random cuts, undos, redos and recasting. Its notices of moves have examples.
