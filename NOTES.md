@@ -1,10 +1,8 @@
 # Notes
 
 ## Open questions about the spec
-- **Which is her next appearance, if two of an actor's pinned roles enter on one line?** It's the role that the script names first. The change into the other isn't listed or judged, and the meeting is shown as a conflict. The alternative is to judge both, which would leave more roles uncast until the pins are mended.
-- **What if the shop changes the file while she has it open?** The plan and the export go by the times that she opened, and saving makes her choose between the shop's version and hers. The alternative is to take in the shop's new times and keep her cuts.
-- **Should recasting avoid a conflict between pins?** Pressing `r`, or a move after a cut, can take away the role that came between two pins. The conflict is shown. The alternative is to prefer fewer conflicts to fewer moves.
-- **Is an outfit one garment?** Two actors may wear one outfit at once, or pass it on with no time, and nothing is said. That suits a uniform. The alternative is to warn of it.
+- **Is a time taken in if the shop and I both changed it to the same thing?** It is: it's counted in the news, save-and-quit stays open, and undo keeps it. The alternative is to keep it without counting it.
+- **Is my work unsaved if I've made no edit, but an export finds the file's script changed?** It is, since the file no longer has the play that's on the screen, so quitting asks. The alternative is to count only my own edits, though the other change may have undone a cut that I'd saved.
 
 ## Rules that must always hold
 1. Unless I pinned both, no actor is given two roles that are onstage together.
@@ -16,14 +14,19 @@
 7. My work isn't lost, and what I save is what I get back.
 8. No role is left uncast over a change that its actor wouldn't make, or if some actor could simply add it to her roles.
 9. A cut in a play of nineteen parts and seven actors shows at once.
+10. No export goes by a time that the shop had already replaced in the file.
+11. Unless I press Ctrl-O, saving loses neither my cuts nor a time that the shop wrote, whatever I've undone or redone.
+12. When a time that's taken in makes a change too tight, I'm told at once, and my pins are kept.
 
 ## Other rules
 - A change uses the shop's time for that pair of outfits. Failing that it's the longer of `FROM > *` and `* > TO`, and failing that `* > *`. Staying in one outfit takes no time, even for another role.
 - A change that takes exactly the time offstage is allowed. It's called quick if it has under 30 seconds to spare.
 - The program doesn't guess a time that the shop hasn't given. It never proposes that change, and says why.
 - Proposed and pinned roles are judged alike, by the changes that the actor really makes, from each appearance to her next, across all her roles. So two roles, or two outfits of one role, may work only with another role in between.
-- When a role between two others is cut, moved or uncast, the change that this exposes is judged. If both of its ends are pinned, it's a conflict, and is in the news. The program doesn't recast just to avoid that.
-- After an edit, an undo or a redo, the news has each conflict that the casting on the screen would now have, and each quick change and conflict of the new casting. One is left out if that actor already had it, at the same place in the script and with the same times.
+- When a role between two others is cut, moved or uncast, the change that this exposes is judged. If both of its ends are pinned, it's a conflict, and is in the news. The program doesn't recast just to avoid a conflict between pins.
+- If two of an actor's pinned roles enter on one line, her next appearance is the role that the script names first. The change into the other isn't listed or judged, and the meeting is a conflict.
+- An outfit is a kind of dress, and not one garment. Two actors may wear it at once, or one just after the other.
+- After an edit, an undo, a redo or taking times in, the news has each conflict that the casting on the screen would now have, and each quick change and conflict of the new casting. One is left out if that actor already had it, at the same place in the script and with the same times.
 - Undo and redo bring back the casting with the lines.
 - The program casts as much as it can, counting a role as its words and one more, so the fewest words are left out. Among such castings, it moves the fewest roles. So a standing casting that works is kept, on opening and after an edit, unless more can be cast.
 - A reason for an uncast role, or against a pin, is a meeting or a change that the actor would have if she added the role to hers. A meeting comes first. A role's own change is given once, for the whole company, only if every actor would have it.
@@ -35,6 +38,11 @@
 - Cutting a speech leaves the directions inside it. Cutting a scene strikes everything up to the next heading. Either one restores all of its lines if they're all struck already. A struck line stays struck when it's edited, even into several.
 - The pace is 150 words a minute unless it's set, and may be from 1 to 1,000.
 - A file with a bad setting isn't opened. That includes a role that's pinned to two actors, a change with two different times, and two different paces or titles. A bad line of script is only warned of.
-- Saving puts the settings at the top, and ends lines with LF. It asks first if someone else has changed the file, and only Ctrl-O overwrites that. Exporting replaces the last export.
-- If opening a play casts or moves a role, that's unsaved work.
+- A line of the file ends with LF, CRLF or a lone CR. Saving ends lines with LF, and puts the settings at the top. Exporting replaces the last export.
+- Saving and exporting first take in each time that has been added, altered or removed in the file since the program last read or wrote it, and then go by those times and the casting that they give. Each ordered pair of outfits is judged by itself: `*` counts as an outfit, and `<>` as two pairs. A time that only I changed stays as I have it. If we both changed a pair and disagree, the file wins.
+- The news says how many times were taken in, and after the conflicts it names each pair that we disagreed on, with both versions. If none was taken in, the news is unchanged. If save-and-quit takes any in, the program saves and stays open, even if it had to ask first.
+- Taking times in isn't a step to undo, and doesn't clear what I can redo. Neither undo nor redo brings back a time that the shop has since replaced or removed, or drops one that it added. An edit of mine that the file overruled is still a step, which leaves that time alone. A time that I edit after it was taken in can be undone as usual.
+- If the script or another setting has changed in the file, only its times are taken in. Saving asks first, and only Ctrl-O overwrites the other changes. Exporting goes ahead, and says that the file has them. The order and spacing of the settings aren't a change, and nor are blank lines before or after the whole script.
+- If the file can't be read, or has a bad setting, nothing is taken in. Exporting is refused with the reason and any line, and the last export stays. Saving asks first, or fails if it can't open the file. If the file is missing, nothing is taken in and both go ahead.
+- Work is called unsaved just when the file, as it was last read or written, lacks it. So if opening a play or taking times in casts or moves a role, that's unsaved work, but the shop's times by themselves aren't.
 - After Ctrl-C or a signal, unsaved work is left in `PLAY.N.unsaved` in the working folder, or printed if that fails. It opens like any play.
