@@ -23,6 +23,8 @@ That's an abridged *Midsummer Night's Dream*, with nineteen parts for seven acto
 
 The foot of every screen has what the last edit did, the uncast roles and the conflicts.
 
+Two pinned roles may work only because their actor plays a third in between. Recasting can take that role away and leave a conflict, but pinning it keeps it there.
+
 ## The play's file
 It's plain text, so the shop can add its times in any editor. It need only time the changes that the actors make, which the export lists.
 
@@ -46,6 +48,7 @@ It's plain text, so the shop can add its times in any editor. It need only time 
 
 - `@pace` is in words a minute. `@change` takes `>` for one way, `<>` for both, and `*` for any outfit. Saving adds a `@cast` line for each role that the program has proposed.
 - A speaker's name is in capitals, before a colon. A role wears an outfit of its own name until an entrance gives it another with `as`.
+- An outfit is a kind of dress. Garments aren't counted, so nothing is said if two actors wear one outfit at once.
 - Each entrance and exit has a line to itself. `[Exit]` is the last speaker, `[Exeunt]` is everyone, and there are also `[Exit A and B]` and `[Exeunt all but A]`.
 - `[Pause 1:00]` times a song, a scene change or the interval. Nothing else in square brackets takes any time.
 

@@ -146,3 +146,18 @@ test "recasting afresh tells of no conflict that neither the old casting nor the
   expect desk.press("3r").contains("Recast all but the pins")
   expect desk.state.editor.casting() == "Ann Ann Ann" and desk.state.editor.notices().is_empty()
 }
+
+test "recasting may take the role from between two pins, unless that's pinned too" {
+  is_pinned = each(true, false)
+  company = "@actor Ben\n@actor Cleo\n"
+  pinned =
+    "@pin KING: Ann\n@pin GHOST: Ann\n{if is_pinned { "@pin" } else { "@cast" }} BEGGAR: Ann\n"
+  var desk = Desk(company + pinned + three_roles)
+  _ = desk.press("3r")
+  expect desk.state.editor.plan.conflicts().size == if is_pinned { 0 } else { 1 }
+}
+
+test "two actors may wear one outfit at once" {
+  plan = opened("@actor Ann\n@actor Ben\n[Enter A as GUARD and B as GUARD]").plan.value
+  expect plan.uncast.is_empty() and plan.conflicts().is_empty() and wording.doubts(plan).is_empty()
+}
