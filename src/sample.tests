@@ -2,6 +2,7 @@
 import ./editor { Editor }
 import ./play { Play }
 import ./play_file
+import ./report
 import ./shop { Shop, Timing }
 import ./wording
 
@@ -49,4 +50,15 @@ test "with just those times, a full casting is found afresh" {
   var timed = with_only_real_times(Editor(play_file.parse(dream)))
   timed.keep_proposals(Set())
   expect Editor(timed).plan.uncast.is_empty()
+}
+
+test "with CR for each LF, the sample has the same cast and plan, and is saved with LF" {
+  usual = Editor(play_file.parse(dream))
+  editor = Editor(play_file.parse(dream.replace("\n", "\r")))
+  expect editor.plan.roles.size == 19 and editor.plan.actors.size == 7
+  expect report.text(editor.play.value, editor.plan.value)
+    == report.text(usual.play.value, usual.plan.value)
+
+  saved = play_file.format(editor.play.value)
+  expect saved == play_file.format(usual.play.value) and not saved.has('\r')
 }
