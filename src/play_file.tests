@@ -21,6 +21,29 @@ test "settings may come in any order and any case, with Windows line ends" {
   expect format(parsed) == "@pace 150\n@actor Ann\n@pin PUCK: Ann\n\nPUCK: Hello.\n"
 }
 
+table Ending | mark: Str {
+  lf         | "\n"
+  crlf       | "\r\n"
+  cr         | "\r"
+}
+
+// A blank line is given a space, since a CR and then an LF would be one ending.
+fn with_endings(text: Str, endings: [Ending]) -> Text {
+  var written = ""
+  for at, line in text.lines() {
+    written.add("{line.pad_end(1)}{(endings.get(at) else Ending.lf).mark}")
+  }
+
+  written
+}
+
+test "however each line ends, it's the same play, and a bad line has the same number" (
+  endings: [Ending; 13],
+) {
+  expect format(parse(with_endings(tidy, endings))) == tidy
+  expect parse(with_endings(tidy + "@pace 0", endings)) fails BadLine { number: 13, .. }
+}
+
 test "a proposal lapses if its actor has gone" {
   expect parse("@cast PUCK: Ann").choices.is_empty()
 }
