@@ -41,7 +41,10 @@ pub fn Play.cues(self) -> List<Cue> { script.read(@lines.map(line => line.value)
 pub fn Play.replace_lines(edit self, from: Size, to: Size, written: [Str]) {
   claim if fails { identical(self, old self) }
 
-  lines = written.flat_map(each => each.split('\n').map(line => Frozen.of(Line.parse(line))))
+  lines = written.flat_map(each => {
+    script.with_lf_endings(each).split('\n').map(line => Frozen.of(Line.parse(line)))
+  })
+
   if lines.any(line => line.text.trim_start().starts_with("@")) { fail Refusal.looks_like_setting }
   @lines.replace_range(from, to, lines)
 }

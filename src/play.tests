@@ -38,7 +38,7 @@ test "proposals come and go, and pins stay" {
 test "lines are replaced and struck, but can't pass for settings" {
   var play = Play()
   play.replace_lines(0, 0, ["A: one", "two"])
-  play.replace_lines(1, 2, ["~2\nthree"])
+  play.replace_lines(1, 2, ["~2{each("\n", "\r\n", "\r")}three"])
   play.set_struck(0, true)
   expect play.replace_lines(0, 1, [each("@pace 1", "~ @pace 1")]) fails :looks_like_setting
   expect play.lines.map(line => line.written()) == ["~A: one", "~2", "three"]

@@ -30,7 +30,8 @@ data Setting { number: Size, keyword: Str, value: Str }
 // time would give a wrong plan. A script line that can't be read is only warned of, in the editor.
 pub fn parse(text: Str) -> Play {
   var settings = List<Setting>(), lines = List<(Size, Str)>()
-  for index, line in text.trim_prefix("\u{feff}").lines() {
+  plain = script.with_lf_endings(text.trim_prefix("\u{feff}"))
+  for index, line in plain.lines() {
     if line.trim_start().strip_prefix("@") is some(rest) {
       (keyword, value) = rest.cut(' ')
       settings.push(Setting { number: index + 1, keyword, value: (value else "").trim() })

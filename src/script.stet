@@ -45,6 +45,9 @@ const movement_words = [
 
 const timed_as_speech = "this is timed as speech: if it's a direction, put it in [ ]"
 
+// A line may end with LF, CRLF or a lone CR.
+pub fn with_lf_endings(text: Str) -> Text { text.replace("\r\n", "\n").replace("\r", "\n") }
+
 // Reads a line as a file has it, where a ~ at the start strikes it.
 pub fn Line.parse(written: Str) -> Line {
   start = written.skip(0, margin)

@@ -63,7 +63,7 @@ test "whatever a struck line is edited into takes no time, and a live one stays 
   written = choices.first_items(6).map(choice => pieces[choice % pieces.size]) + ["la"]
   mark = if is_struck { "~" } else { "" }
   var desk = Desk("@pace 1\n{mark}A: one\n[Exeunt]")
-  screen = desk.press("\r\x15\x1b[200~{written.join("\r")}\x1b[201~\r")
+  screen = desk.press("\r\x15\x1b[200~{written.join(each("\r", "\r\n", "\n"))}\x1b[201~\r")
   expect desk.lines() == written.map(line => "{mark}{line}") + ["[Exeunt]"]
   if is_struck { expect screen.contains("runs 0:00") }
 }
