@@ -7,6 +7,9 @@ pub const any_outfit = "*"
 
 pub data Timing { from: Text, to: Text, seconds: Seconds }
 
+// A time that has been added, altered or removed.
+pub data Revision { from: Text, to: Text, was: Seconds?, now: Seconds? }
+
 // `times` is keyed by the outfit that comes off, and then by the one that goes on.
 pub type Shop { times: Map<Text, Map<Text, Seconds>> = Map() }
 
@@ -97,6 +100,29 @@ pub fn Shop.remove(edit self, timing: Timing) {
 
   if edit @times.get(timing.from) is some(row) { row.retain((to, _) => to != timing.to) }
   @times.retain((_, row) => not row.is_empty())
+}
+
+// Returns each pair of outfits that these two don't time alike, once.
+pub fn revisions(known: Shop, found: Shop) -> List<Revision> {
+  pairs = Set.of((found.timings() + known.timings()).map(timing => (timing.from, timing.to)))
+  pairs.keys()
+    .map(((from, to)) => Revision {
+      from,
+      to,
+      was: known.listed(from, to),
+      now: found.listed(from, to),
+    })
+    .filter(revision => revision.was != revision.now)
+}
+
+pub fn Shop.revise(edit self, revised: [Revision]) {
+  for Revision { from, to, now, .. } in revised {
+    if now is some(seconds) {
+      @set(Timing { from, to, seconds })
+    } else if @listed(from, to) is some(seconds) {
+      @remove(Timing { from, to, seconds })
+    }
+  }
 }
 
 // Reads "A > B: 1:30", or "A <> B: 1:30", which is a timing for each direction.
