@@ -1,9 +1,10 @@
-// The play that's open. Every edit goes through `apply`, so the plan is never out of date.
+// The play that's open. Every change goes through `replan`, so the plan is never out of date.
 import ./clock { Clock }
 import ./news { Notice }
 import ./plan { Plan }
 import ./play { Play }
 import ./script { Cue }
+import ./shop { Shop }
 
 // `action` describes the edit that undoing or redoing to this version would take back or repeat.
 type Version { play: Frozen<Play>, action: Text }
@@ -99,6 +100,35 @@ pub fn Editor.redo(edit self) -> Bool {
   @past.push(Frozen.of(Version { play: @play, action: version.action }))
   @replan(version.play.value, "Redone: {version.action}")
   true
+}
+
+// Takes in the times that differ between what the file had and what it has now, and returns false
+// if there are none. They go into every version, so that undo and redo can't take them out again.
+pub fn Editor.take_in(edit self, known: Shop, found: Shop) -> Bool {
+  revisions = shop.revisions(known, found)
+  if revisions.is_empty() { return false }
+
+  @past = revise_all(@past, revisions)
+  @future = revise_all(@future, revisions)
+  mine = @play
+  @replan(
+    revise(mine.value, revisions),
+    "Took in {revisions.size.with_noun("time", "times")} from the file",
+  )
+  @news = Frozen.of(news.with_overruled(@news.value, mine.shop, revisions))
+  true
+}
+
+fn revise_all(versions: [Frozen<Version>], revisions: [shop.Revision]) -> List<Frozen<Version>> {
+  versions.map(version => Frozen.of(Version {
+    play: Frozen.of(revise(version.play.value, revisions)),
+    action: version.action,
+  }))
+}
+
+fn revise(take revised: Play, revisions: [shop.Revision]) -> Play {
+  revised.shop.revise(revisions)
+  revised
 }
 
 // Strikes what's at this line, or restores it if it's all struck already.

@@ -154,3 +154,76 @@ test "a quick change that recasting brings is in the news" {
     "Ben: B → C: 0:00 to spare (off 0:03, needs 0:03) at line 5",
   ]
 }
+
+// The file had just the time that `doubled` has, and now it has these.
+fn Editor.take_in_times(edit self, times: [Str]) -> Bool {
+  written = times.map(time => "@change {time}").join("\n")
+  @take_in(opened(doubled).play.shop, opened(written).play.shop)
+}
+
+fn Editor.set_time(edit self, time: Str) {
+  @apply("Timed", (edit edited) => edited.shop.set(shop.parse_timings(time)[0]))
+}
+
+fn Editor.times(self) -> List<Text> { @play.shop.timings().map(timing => timing.written()) }
+
+test "a time that's taken in is told, even when a spare actor can take the role" {
+  var editor = opened("@actor Cleo\n" + doubled)
+  expect editor.take_in_times(["* > *: 3", "KING <> GHOST: 5"])
+  expect editor.last_action == "Took in 2 times from the file"
+  expect editor.notices() == [
+    "Ann: KING → GHOST: 0:01 short (off 0:04, needs 0:05) at line 4",
+    "GHOST moves from Ann to Cleo",
+  ]
+  expect not editor.undo()
+}
+
+test "pins are kept when it makes them clash, and that's told before my time that it replaced" {
+  var editor = opened(doubled.replace("@cast", "@pin"))
+  editor.set_time("* > *: 2")
+  expect editor.take_in_times(["* > *: 5"]) and editor.play.pin_of("GHOST") == "Ann"
+  expect editor.notices() == [
+    "Ann: KING → GHOST: 0:01 short (off 0:04, needs 0:05) at line 4",
+    "* > *: you had 0:02, but the file has 0:05",
+  ]
+}
+
+test "if the file's times are as they were, nothing changes, not even the news" {
+  var editor = opened(doubled)
+  editor.set_time("* > *: 5")
+  before = editor
+  expect not editor.take_in_times(["* > *: 3"]) and editor == before
+}
+
+test "adding and removing a time are versions of it too" {
+  var editor = opened(doubled)
+  editor.set_time("* > *: 2")
+  editor.set_time("A > B: 1")
+  expect editor.take_in_times(["A > B: 2"]) and editor.times() == ["A > B: 0:02"]
+  expect editor.notices().has("A > B: you had 0:01, but the file has 0:02")
+  expect editor.notices().has("* > *: you had 0:02, but the file has no time")
+
+  editor = opened(doubled)
+  editor.apply("Removed", (edit edited) => edited.shop = Shop())
+  expect editor.take_in_times(["* > *: 4"])
+  expect editor.notices()[0] == "* > *: you had no time, but the file has 0:04"
+}
+
+test "a time that we agree on is taken in without remark, and outlasts an undo" {
+  var editor = opened(doubled)
+  editor.set_time("* > *: 2")
+  expect editor.take_in_times(["* > *: 2"]) and editor.notices().is_empty()
+  expect editor.undo() and editor.times() == ["* > *: 0:02"]
+}
+
+test "what I can redo is kept, with the new times, and a later edit of one can be undone" {
+  var editor = opened(doubled)
+  editor.set_time("* > *: 1")
+  editor.toggle_strike(9, :line)
+  expect editor.undo() and editor.undo() and editor.take_in_times(["* > *: 2"])
+  expect editor.redo() and editor.redo() and editor.struck() == [9]
+  expect editor.times() == ["* > *: 0:02"]
+
+  editor.set_time("* > *: 3")
+  expect editor.times() == ["* > *: 0:03"] and editor.undo() and editor.times() == ["* > *: 0:02"]
+}

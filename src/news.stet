@@ -5,11 +5,13 @@ import ./changes { Change, Turn }
 import ./plan { Plan }
 import ./play { Play }
 import ./script { Cue }
+import ./seconds { Seconds }
 import ./sharing { Fit }
+import ./shop { Revision, Shop }
 import ./wording
 
 // The most pressing comes first.
-pub type Tone = conflict | uncast | moved | quick
+pub type Tone = conflict | overruled | uncast | moved | quick
 
 pub data Notice { tone: Tone, text: Text }
 
@@ -99,6 +101,23 @@ pub fn on_opening(plan: Plan) -> List<Notice> {
 
   in_order(notices)
 }
+
+// Adds a notice for each time that the director had changed too, and to something else.
+pub fn with_overruled(notices: [Notice], mine: Shop, revisions: [Revision]) -> List<Notice> {
+  in_order(notices + revisions.filter_map(revision => overruled_notice(mine, revision)))
+}
+
+fn overruled_notice(mine: Shop, revision: Revision) -> Notice? {
+  Revision { from, to, was, now } = revision
+  had = mine.listed(from, to)
+  if had == was or had == now { return none }
+  Notice {
+    tone: :overruled,
+    text: "{from} > {to}: you had {time_or_none(had)}, but the file has {time_or_none(now)}",
+  }
+}
+
+fn time_or_none(time: Seconds?) -> Text { time.map(length => seconds.show(length)) else "no time" }
 
 fn all_conflicts(plan: Plan, cast: [Actor?]) -> List<Notice> {
   claim tells_all(plan, cast, result)

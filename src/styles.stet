@@ -19,5 +19,5 @@ pub fn of_change(change: Change) -> Style {
 pub table of_tone(tone: Tone) -> Style {
   :conflict or :uncast => bad
   :moved               => accent
-  :quick               => caution
+  :overruled or :quick => caution
 }
