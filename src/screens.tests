@@ -29,6 +29,28 @@ pub const doubled = """
   FOOL: Morning, all.
   """
 
+// Ann is offstage for 0:33, or for 0:30 once the Fool's line is struck.
+pub const night_watch = """
+  @pace 60
+  @actor Ann
+  @actor Ben
+  @change * > *: 0:10
+  @change KING > GHOST: 0:20
+  @pin KING: Ann
+  @pin FOOL: Ben
+  @cast GHOST: Ann
+
+  [Enter KING and FOOL]
+  KING: Good night.
+  [Exit KING]
+  FOOL: Who goes there?
+  [Pause 0:30]
+  [Enter GHOST]
+  GHOST: Boo.
+  [Exeunt]
+
+  """
+
 // Nineteen parts come on one at a time, for seven actors. Each role's name has this many letters.
 pub fn procession(name_size: Size, change_time: Str) -> Text {
   var text = "@change * > *: {change_time}\n"
