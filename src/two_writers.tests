@@ -1,0 +1,176 @@
+// The director and the shop work on one file, in any order. The model is written from the rules,
+// and keeps no versions of the play: of the edits that are in force and the times that have been
+// taken in, the latest counts.
+import io
+import random
+import system { FakeDisk, FakeLog }
+import ./app { Request }
+import ./editor { Editor }
+import ./files { Document, Places }
+import ./play_file
+import ./report
+import ./screens { night_watch }
+import ./shop { Timing }
+
+with Log = FakeLog.new(), Fs, Disk, FileInfo, FileControl = FakeDisk.new()
+
+const pairs = [("KING", "GHOST"), ("*", "*"), ("GHOST", "KING"), ("KING", "*")]
+const lengths: List<u32?> = [none, 10, 20, 32, 45]
+const first_times: List<u32?> = [20, 10, none, none]
+const bad_setting = "@pace soon\n"
+
+type Edit = strike | time(pair: Size, length: u32?)
+
+// `done`, `undone` and `taken` have the step at which each happened. `seen` is the file as the
+// program last read or wrote it.
+type Model {
+  step: Int = 0,
+  done: List<(Int, Edit)> = [],
+  undone: List<(Int, Edit)> = [],
+  taken: List<(Int, Edit)> = [],
+  file_times: List<u32?> = first_times,
+  seen_times: List<u32?> = first_times,
+  seen: Text = night_watch,
+}
+
+fn Model.times(self) -> List<u32?> {
+  var times = first_times
+  for (_, change) in (@done + @taken).sorted_by(each => each.0) {
+    if change is :time(pair, length) { times[pair] = length }
+  }
+
+  times
+}
+
+fn Model.is_struck(self) -> Bool { @done.count(each => each.1 is :strike) % 2 == 1 }
+
+// Returns the play that she should have, in which the program has yet to cast GHOST.
+fn Model.written(self) -> Text {
+  script = night_watch.replace("\nFOOL:", if @is_struck() { "\n~FOOL:" } else { "\nFOOL:" })
+  with_times(script.replace("@cast GHOST: Ann\n", ""), @times())
+}
+
+fn with_times(text: Str, times: [u32?]) -> Text {
+  var written = ""
+  for pair, (from, to) in reverse pairs {
+    if times[pair] is some(length) { written.add("@change {from} > {to}: {length}\n") }
+  }
+
+  written + text.lines().filter(line => not line.starts_with("@change")).join("\n") + "\n"
+}
+
+fn file_text() -> Text { io.read_text("night.play") }
+
+type Production { document: Document, model: Model = Model {} }
+
+fn Production.make_edit(edit self, change: Edit) {
+  edit editor = @document.app.editor
+  match change {
+    :strike => editor.toggle_strike(3, :line)
+    :time(pair, length) => {
+      if @model.times()[pair] == length { return }
+      timing = Timing { from: pairs[pair].0, to: pairs[pair].1, seconds: length else 0 }
+      editor.apply("Timed", (edit edited) => {
+        if length is none { edited.shop.remove(timing) } else { edited.shop.set(timing) }
+      })
+    }
+  }
+
+  @model.done.push((@model.step, change))
+  @model.undone.clear()
+}
+
+fn Production.undo(edit self) {
+  expect @document.app.editor.undo() == not @model.done.is_empty()
+  if @model.done.pop() is some(last) { @model.undone.push(last) }
+}
+
+fn Production.redo(edit self) {
+  expect @document.app.editor.redo() == not @model.undone.is_empty()
+  if @model.undone.pop() is some(last) { @model.done.push(last) }
+}
+
+fn Production.shop_times(edit self, pair: Size, length: u32?) {
+  @model.file_times[pair] = length
+  io.save("night.play", with_times(file_text(), @model.file_times))
+}
+
+// Makes a change in the file, or takes it back.
+fn shop_toggles(usual: Str, changed: Str) {
+  text = file_text()
+  io.save(
+    "night.play",
+    if text.contains(changed) {
+      text.replace(changed, usual)
+    } else {
+      text.replace(usual, changed)
+    },
+  )
+}
+
+// Has the program do this, checks its news, and returns how many times it should have taken in.
+fn Production.ask(edit self, request: Request) -> Int {
+  (before, mine) = (@document.app.editor, @model.times())
+  var count = 0, overruled = 0
+  if not file_text().contains(bad_setting) {
+    for pair, length in @model.file_times {
+      if length == @model.seen_times[pair] { continue }
+      @model.taken.push((@model.step, :time(pair, length)))
+      count += 1
+      if mine[pair] != @model.seen_times[pair] and mine[pair] != length { overruled += 1 }
+    }
+
+    (@model.seen_times, @model.seen) = (@model.file_times, file_text())
+  }
+
+  @document.app.ask(request)
+  @document.serve(Places { play: "night.play", export: "plan.txt", name: "night.play" })
+  after = @document.app.editor
+  if count == 0 {
+    expect after == before
+  } else {
+    expect after.last_action.starts_with("Took in {count} time")
+    expect after.news.value.count(notice => notice.tone is :overruled) == overruled
+    is_lost = before.plan.uncast.is_empty() and not after.plan.uncast.is_empty()
+    expect after.news.value.any(notice => notice.tone is :conflict) == is_lost
+  }
+
+  count
+}
+
+fn Production.export(edit self) {
+  io.save("plan.txt", "the last one")
+  _ = @ask(:export)
+  if file_text().contains(bad_setting) {
+    expect io.read_text("plan.txt") == "the last one"
+    expect @document.app.message.starts_with("Not exported")
+  } else {
+    expected = Editor(play_file.parse(@model.written()))
+    expect io.read_text("plan.txt") == report.text(expected.play.value, expected.plan.value)
+    expect @document.app.message.contains("other changes") == file_text().contains("Boo hoo.")
+  }
+}
+
+test "whoever does what in whatever order, nobody's work is lost or overlooked" (seed: u64) {
+  run_as_written()
+  io.save("night.play", night_watch)
+  var rng = random.new(seed), production = Production { document: files.open("night.play") }
+  for step in 1..=40 {
+    production.model.step = step
+    (pair, length) = (rng.below(pairs.size), lengths[rng.below(lengths.size)])
+    match rng.below(20) {
+      0 => production.make_edit(:strike)
+      1..=3 => production.make_edit(:time(pair, length))
+      4..=6 => production.undo()
+      7 | 8 => production.redo()
+      9..=12 => production.shop_times(pair, length)
+      13 => shop_toggles("Boo.", "Boo hoo.")
+      14 => shop_toggles("@actor Ann\n", "{bad_setting}@actor Ann\n")
+      else => production.export()
+    }
+
+    current = production.document.app.editor.play.value
+    expect current == Editor(play_file.parse(production.model.written())).play.value
+    expect production.document.app.is_saved() == (play_file.parse(production.model.seen) == current)
+  }
+}
