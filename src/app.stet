@@ -51,6 +51,9 @@ pub fn App.is_saved(self) -> Bool { @editor.play == @saved }
 
 pub fn App.mark_saved(edit self) { @saved = @editor.play }
 
+// The file has been read again, and has this play.
+pub fn App.mark_read(edit self, in_file: Frozen<Play>) { @saved = in_file }
+
 pub fn App.ask(edit self, request: Request) { (@request, @dialog) = (request, none) }
 
 pub fn App.prompt(edit self, question: Question, draft: Str = "") {

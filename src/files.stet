@@ -1,6 +1,7 @@
 // Opens and saves the play, and writes its export.
 import io
 import ./app { App, Request }
+import ./play { Play }
 import ./play_file
 import ./report
 
@@ -8,15 +9,26 @@ import ./report
 pub data Places { play: Path, export: Path, name: Text }
 
 // `on_disk` is what the play's file held when it was last read or written, or none if it was
-// missing.
-pub type Document { pub app: App, on_disk: Frozen<Text?> }
+// missing. `known` is the play as it was opened or last saved, with the times that the file had
+// when it was last read.
+pub type Document { pub app: App, on_disk: Frozen<Text?>, known: Frozen<Play> }
+
+// What came of reading the file again.
+data Intake { has_new_times: Bool = false, has_other_changes: Bool = false }
 
 type ChangedOnDisk {}
 
 // A file that's missing is a new play.
 pub fn open(path: Path) -> Document {
   text: Text? = io.read_text(path) catch io.Error { reason: :missing, .. } { none }
-  Document { app: App(play_file.parse(text else "")), on_disk: Frozen.of(text) }
+  opened = play_file.parse(text else "")
+  Document { app: App(opened), on_disk: Frozen.of(text), known: Frozen.of(opened) }
+}
+
+// Returns none if the file is missing.
+fn read_play(path: Path) -> Play? {
+  text = io.read_text(path) catch io.Error { reason: :missing, .. } { return none }
+  play_file.parse(text)
 }
 
 // Does what the last key asked for, and tells the user how it went.
@@ -25,6 +37,17 @@ pub fn Document.serve(edit self, places: Places) {
     :save(request) => @save(places.play, request)
     :export => @export(places)
   }
+}
+
+// Takes in the times that have changed in the file, and nothing else.
+fn Document.take_in(edit self, found: Play) -> Intake {
+  has_new_times = @app.editor.take_in(@known.shop, found.shop)
+  @known.edit_value(known => known.shop = found.shop)
+
+  // Changes that leave the file with just the play that she has are no news to her.
+  is_known = not play_file.differ_beyond_times(found, @known.value)
+  @app.mark_read(if is_known { @known } else { Frozen.of(found) })
+  Intake { has_new_times, has_other_changes: not is_known and not @app.is_saved() }
 }
 
 // The costume shop may have edited the file meanwhile, so that's not overwritten without asking.
@@ -51,15 +74,22 @@ fn Document.save(edit self, path: Path, request: app.Save) {
     return
   }
 
-  @on_disk = Frozen.of(text)
+  (@on_disk, @known) = (Frozen.of(text), @app.editor.play)
   @app.mark_saved()
   @app.message = "Saved {path.display()}"
   if request.then_quits { @app.is_finished = true }
 }
 
 fn Document.export(edit self, places: Places) {
+  found = read_play(places.play) catch e {
+    @app.message = "Not exported: can't read the play's file: {e}"
+    return
+  }
+
+  intake = if found is some(in_file) { @take_in(in_file) } else { Intake {} }
   text = report.text(@app.editor.play.value, @app.editor.plan.value)
   @app.message = write_export(places, text) catch e { "Not exported: {e}" }
+  if intake.has_other_changes { @app.message.add(". The play's file has other changes.") }
 }
 
 fn write_export(places: Places, text: Str) -> Text {

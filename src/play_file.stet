@@ -108,6 +108,20 @@ fn role_and_actor(value: Str) -> (Text, Text) {
   (name, actor)
 }
 
+// The order and spacing of a file's settings don't count. That's all that decides the order of its
+// actors, and it can leave blank lines at either end of its script.
+pub fn differ_beyond_times(one: Play, other: Play) -> Bool {
+  one.title != other.title
+    or one.pace != other.pace
+    or Set.of(one.actors) != Set.of(other.actors)
+    or one.choices != other.choices
+    or trimmed_script(one) != trimmed_script(other)
+}
+
+fn trimmed_script(source: Play) -> Text {
+  source.lines.map(line => line.written()).join("\n").trim_chars("\n")
+}
+
 pub fn format(current: Play) -> Text {
   var text = ""
   if not current.title.is_empty() { text.add("@title {current.title}\n") }

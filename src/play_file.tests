@@ -91,6 +91,36 @@ test "a file opens with all of its settings, unless two of them disagree" (
   }
 }
 
+test "a file's times, and the order and spacing of its settings, aren't other changes" {
+  (settings, some(lines)) = tidy.cut_text("\n\n") else panic("it has both")
+  reordered = settings.lines().reversed()
+  changed = each(
+    tidy.replace("0:30", "0:31"),
+    tidy + "\n@change A <> B: 5\n\n",
+    tidy.replace("\n\n", "\n\n\n"),
+    tidy.replace("@", "  @").replace("SNUG: ", "SNUG  :"),
+    reordered.join("\n\n") + "\n" + lines,
+    lines + "\n" + reordered.join("\r\n"),
+  )
+  expect not differ_beyond_times(parse(changed), parse(tidy))
+}
+
+test "a change to any other setting is, and so is one to the script" {
+  (was, now) = each(
+    ("Wood", "Forest"),
+    ("120", "121"),
+    ("@actor Ben", "@actor Ben\n@actor Cleo"),
+    ("@pin", "@cast"),
+    ("SNUG: Ben", "SNUG: Ann"),
+    ("@cast SNUG: Ben\n", ""),
+    ("~", ""),
+    ("  I go.", "I go."),
+    ("PUCK]\n", "PUCK]\n\n"),
+    ("I go.\n", "I go.\n~\n"),
+  )
+  expect differ_beyond_times(parse(tidy.replace(was, now)), parse(tidy))
+}
+
 type Step = line(Text, Bool) | actor(Text) | pin(Text) | propose(Text) | time(Text, Text, u32)
 
 test "any play that the editor can make reads back the same" (steps: List<Step>, pace: Pace) {

@@ -49,3 +49,49 @@ test "an export goes by the time that the shop has just written" {
   expect screen.contains("Took in 1 time from the file {too_tight}")
   expect screen.contains("Exported to plan.txt") and not screen.contains("other changes")
 }
+
+test "a bad setting refuses the export until it's mended" {
+  var office = Office()
+  _ = office.press("e")
+  first = io.read_text("plan.txt")
+  shop_writes("GHOST: 0:20", "GHOST: soon")
+  expect office.press("e")
+    .contains("Not exported: can't read the play's file: line 5: write the time")
+  expect io.read_text("plan.txt") == first
+
+  shop_writes("soon", "0:22")
+  screen = office.press("e")
+  expect io.read_text("plan.txt").contains("0:33   0:22  0:11 to spare")
+  expect screen.contains("0:11 to spare") and not screen.contains("unsaved")
+}
+
+test "so does a file that can't be read, and nothing is taken in" {
+  var office = after_cut_and_longer_time()
+  before = office.document.app.editor
+  if each(true, false) { Fs.files["night.play"].push(0xff) } else { Fs.denied = ["night.play"] }
+  expect office.press("e").contains("Not exported: can't read the play's file: \"night.play\": ")
+  expect not Fs.files.has("plan.txt") and office.document.app.editor == before
+}
+
+test "a file that's missing takes no time away, and is saved again without asking" {
+  var office = Office()
+  io.remove("night.play")
+  expect office.press("e").contains("Exported")
+    and io.read_text("plan.txt").contains("0:13 to spare")
+  expect office.press("w").contains("Saved") and io.read_text("night.play") == night_watch
+}
+
+test "the work is unsaved once the file is found to have lost a cut" {
+  var office = Office()
+  expect not office.press(strike_line_4 + "w").contains("unsaved")
+  shop_writes("~FOOL", "FOOL")
+  screen = office.press("e")
+  expect screen.contains("unsaved") and screen.contains("The play's file has other changes.")
+}
+
+test "it isn't when the settings have only been put in another order" {
+  var office = Office()
+  shop_writes("@actor Ann\n@actor Ben", "@actor Ben\n\n@actor Ann")
+  screen = office.press("e")
+  expect not screen.contains("unsaved") and not screen.contains("other changes")
+}
