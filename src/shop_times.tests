@@ -95,3 +95,13 @@ test "it isn't when the settings have only been put in another order" {
   screen = office.press("e")
   expect not screen.contains("unsaved") and not screen.contains("other changes")
 }
+
+const cut_and_longer =
+  night_watch.replace("\nFOOL", "\n~FOOL").replace("0:20", "0:45").replace("@cast GHOST: Ann\n", "")
+
+test "a save keeps both my cut and the shop's time, and asks nothing" {
+  screen = after_cut_and_longer_time().press(each("w", "ew"))
+  expect io.read_text("night.play") == cut_and_longer
+  expect screen.contains("Took in 1 time from the file {too_tight}")
+  expect screen.contains("Saved night.play") and not screen.contains("unsaved")
+}
