@@ -4,7 +4,7 @@
 import io
 import random
 import system { FakeDisk, FakeLog }
-import ./app { Request }
+import ./app { Request, Save }
 import ./editor { Editor }
 import ./files { Document, Places }
 import ./play_file
@@ -151,6 +151,22 @@ fn Production.export(edit self) {
   }
 }
 
+fn Production.save(edit self, request: Save) {
+  found = file_text()
+  is_asked = (found.contains("Boo hoo.") or found.contains(bad_setting)) and not request.overwrites
+  count = @ask(:save(request))
+  expect (@document.app.dialog is some(:overwrite(_))) == is_asked
+  expect @document.app.is_finished == (request.then_quits and not is_asked and count == 0)
+  @document.app.is_finished = false
+  if is_asked {
+    expect file_text() == found
+  } else {
+    expect play_file.parse(file_text()) == Editor(play_file.parse(@model.written())).play.value
+    (@model.file_times, @model.seen_times, @model.seen) =
+      (@model.times(), @model.times(), file_text())
+  }
+}
+
 test "whoever does what in whatever order, nobody's work is lost or overlooked" (seed: u64) {
   run_as_written()
   io.save("night.play", night_watch)
@@ -166,7 +182,8 @@ test "whoever does what in whatever order, nobody's work is lost or overlooked" 
       9..=12 => production.shop_times(pair, length)
       13 => shop_toggles("Boo.", "Boo hoo.")
       14 => shop_toggles("@actor Ann\n", "{bad_setting}@actor Ann\n")
-      else => production.export()
+      15 | 16 => production.export()
+      else => production.save(Save { overwrites: rng.below(4) == 0, then_quits: rng.below(2) == 0 })
     }
 
     current = production.document.app.editor.play.value
