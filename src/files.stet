@@ -8,10 +8,9 @@ import ./report
 // `name` is that of the play's file, without its folder.
 pub data Places { play: Path, export: Path, name: Text }
 
-// `on_disk` is what the play's file held when it was last read or written, or none if it was
-// missing. `known` is the play as it was opened or last saved, with the times that the file had
-// when it was last read.
-pub type Document { pub app: App, on_disk: Frozen<Text?>, known: Frozen<Play> }
+// `known` is the play as it was opened or last saved, with the times that the file had when it was
+// last read.
+pub type Document { pub app: App, known: Frozen<Play> }
 
 // What came of reading the file again.
 data Intake { has_new_times: Bool = false, has_other_changes: Bool = false }
@@ -20,9 +19,8 @@ type ChangedOnDisk {}
 
 // A file that's missing is a new play.
 pub fn open(path: Path) -> Document {
-  text: Text? = io.read_text(path) catch io.Error { reason: :missing, .. } { none }
-  opened = play_file.parse(text else "")
-  Document { app: App(opened), on_disk: Frozen.of(text), known: Frozen.of(opened) }
+  opened = read_play(path) else Play()
+  Document { app: App(opened), known: Frozen.of(opened) }
 }
 
 // Returns none if the file is missing.
@@ -50,34 +48,45 @@ fn Document.take_in(edit self, found: Play) -> Intake {
   Intake { has_new_times, has_other_changes: not is_known and not @app.is_saved() }
 }
 
-// The costume shop may have edited the file meanwhile, so that's not overwritten without asking.
+// A file that isn't a play gives no times, and saving would lose whatever is in it.
+fn Document.take_in_bytes(edit self, contents: [u8]) -> Intake {
+  unreadable = Intake { has_other_changes: true }
+  found = play_file.parse(contents.utf8() else return unreadable) catch _ { return unreadable }
+  @take_in(found)
+}
+
+// Someone else's changes to the file are taken in if they're times, and otherwise aren't
+// overwritten without asking.
 fn Document.save(edit self, path: Path, request: app.Save) {
   // The work counts as saved, and the program quits, only once the play's file has been written.
   claim before App.mark_saved(_) { io.update(path: path) returned _ }
   claim if @app.is_finished and not old @app.is_finished { io.update(path: path) returned _ }
-  claim identical(@app.editor, old @app.editor)
 
-  text = play_file.format(@app.editor.play.value)
-  io.update(path, found => {
-    if found is some(bytes) and not request.overwrites {
-      is_known = bytes == text.bytes or (@on_disk.value is some(known) and bytes == known.bytes)
-      if not is_known { fail ChangedOnDisk {} }
-    }
+  // None of the director's cuts or pins is lost on the way.
+  claim play.has_same_work_but_times((old @app).editor.play.value, @app.editor.play.value)
 
-    copy text.bytes
+  untouched = copy self
+  var then_quits = false
+  io.update(path, contents => {
+    // This runs again if the file changes meanwhile, and the news has to cover all that's taken in.
+    self = untouched
+    intake = if contents is some(bytes) { @take_in_bytes(bytes) } else { Intake {} }
+    then_quits = request.then_quits and not intake.has_new_times
+    if intake.has_other_changes and not request.overwrites { fail ChangedOnDisk {} }
+    play_file.format(@app.editor.play.value).into_bytes()
   }) catch e {
     match e {
-      ChangedOnDisk(_) => @app.dialog = :overwrite(request)
+      ChangedOnDisk(_) => @app.dialog = :overwrite(app.Save { then_quits })
       io.Error(reason) => @app.message = "Not saved: {reason}"
     }
 
     return
   }
 
-  (@on_disk, @known) = (Frozen.of(text), @app.editor.play)
+  @known = @app.editor.play
   @app.mark_saved()
   @app.message = "Saved {path.display()}"
-  if request.then_quits { @app.is_finished = true }
+  if then_quits { @app.is_finished = true }
 }
 
 fn Document.export(edit self, places: Places) {

@@ -1,8 +1,10 @@
 import sim
 import system { FakeDisk, FakeLog }
+import tasks
 import extra/term_ui as ui
 import ./rehearsal { any_production }
 import ./screens
+import ./shop
 import ./view
 
 with Log = FakeLog.new(), Fs, Disk, FileInfo, FileControl = FakeDisk.new()
@@ -28,6 +30,23 @@ test "of two people who have the play open, the second to save is asked first" {
 
   director.cut_and_save(11, app.Save { overwrites: true })
   expect director.app.is_saved() and open("night.play").app.editor.play == director.app.editor.play
+}
+
+fn time_and_save(take document: Document, time: Str) -> Bool {
+  timings = shop.parse_timings(time)
+  document.app.editor.apply("Timed", (edit edited) => edited.shop.set(timings[0]))
+  document.app.ask(:save(app.Save {}))
+  document.serve(places())
+  document.app.is_saved()
+}
+
+test "people who save different times at the same moment all keep them" {
+  io.save("night.play", screens.doubled)
+  opened = open("night.play")
+  times = ["A > B: 0:01", "B > C: 0:02", "C > A: 0:03"]
+  are_saved = tasks.map(times, time => time_and_save(opened, time))
+  expect are_saved == [true, true, true]
+  expect times.all(time => io.read_text("night.play").contains(time))
 }
 
 test "a missing file is a new play, which can be saved again and again" {
@@ -99,7 +118,7 @@ test "the work is said to be saved just when the file has all of it, casting inc
   }
 }
 
-const shops_version = "@change KING > GHOST: 5:00\n" + screens.doubled
+const shops_version = screens.doubled.replace("GHOST]", "GHOST as SHEET]")
 
 // Opens the play, has the shop change the file, and then types the keys.
 fn after_shop_has_saved(keys: Str) -> Document {
@@ -115,7 +134,7 @@ fn after_shop_has_saved(keys: Str) -> Document {
   document
 }
 
-test "saving and then adding a line doesn't overwrite the shop's times" {
+test "saving and then adding a line doesn't overwrite the shop's changes to the script" {
   run_as_written()
   _ = after_shop_has_saved("xwo")
   expect io.read_text("night.play") == shops_version

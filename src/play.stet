@@ -97,9 +97,12 @@ pub spec fn has_same_pins(before: Play, after: Play) -> Bool {
 
 // The two differ at most in what the program has proposed.
 pub spec fn has_same_work(before: Play, after: Play) -> Bool {
+  identical(after.shop, before.shop) and has_same_work_but_times(before, after)
+}
+
+pub spec fn has_same_work_but_times(before: Play, after: Play) -> Bool {
   after.title == before.title
     and after.pace == before.pace
-    and identical(after.shop, before.shop)
     and identical(after.lines, before.lines)
     and after.actors == before.actors
     and has_same_pins(before, after)

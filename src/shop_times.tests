@@ -105,3 +105,98 @@ test "a save keeps both my cut and the shop's time, and asks nothing" {
   expect screen.contains("Took in 1 time from the file {too_tight}")
   expect screen.contains("Saved night.play") and not screen.contains("unsaved")
 }
+
+test "undo and redo go through my cut, and leave the shop's time" {
+  var office = after_cut_and_longer_time()
+  _ = office.press("ew")
+  screen = office.press("u6")
+  expect screen.contains("Undone: Struck line 4") and screen.contains("Uncast (1): GHOST")
+  expect screen.contains("KING → GHOST: 0:12 short (off 0:33, needs 0:45)")
+  expect office.press("u").contains("There's nothing to undo")
+  expect office.press("Uw").contains("Saved") and io.read_text("night.play") == cut_and_longer
+}
+
+fn times_in_file() -> List<Text> {
+  io.read_text("night.play")
+    .lines()
+    .filter_map(line => line.strip_prefix("@change ").map(time => Text(time)))
+}
+
+fn Office.times(self) -> List<Text> {
+  @document.app.editor.play.shop.timings().map(timing => timing.written())
+}
+
+test "where we disagree the file wins, and the news has both versions" {
+  var office = Office()
+  _ = office.press("5aKING > GHOST: 0:25\raFOOL > KING: 0:05\r")
+  shop_writes("@change * > *: 0:10\n@change KING > GHOST: 0:20", "@change KING > GHOST: 0:28")
+  screen = office.press("w")
+  expect screen.contains("Took in 2 times from the file") and screen.contains("Saved")
+  expect screen.contains("KING > GHOST: you had 0:25, but the file has 0:28")
+  expect times_in_file() == ["KING > GHOST: 0:28", "FOOL > KING: 0:05"]
+  expect io.read_text("night.play").contains("@cast GHOST: Ann")
+  expect not office.press("uu").contains("nothing to undo")
+    and office.times() == ["KING > GHOST: 0:28"]
+}
+
+test "a time that only I changed stays mine, and can be undone" {
+  var office = Office()
+  _ = office.press("5aKING > GHOST: 0:25\r")
+  shop_writes("*: 0:10", "*: 0:15")
+  expect office.press("e").contains("unsaved") and not office.press("w").contains("unsaved")
+  expect times_in_file() == ["* > *: 0:15", "KING > GHOST: 0:25"]
+  expect office.press("u").contains("* (any outfit) * (any outfit) 0:15 KING GHOST 0:20")
+}
+
+test "of a file whose script has changed, only the times are taken in, and saving asks" {
+  var office = after_cut_and_longer_time()
+  shop_writes("Boo.", "Boo hoo.")
+  screen = office.press("e")
+  expect screen.contains("Uncast (1): GHOST") and screen.contains("file has other changes")
+  expect io.read_text("plan.txt").contains(too_tight)
+  expect office.press("w").contains("Someone else has changed the file")
+  expect io.read_text("night.play").contains("Boo hoo.")
+  expect office.press("\x0f").contains("Saved") and io.read_text("night.play") == cut_and_longer
+}
+
+test "save-and-quit stays open if it takes in a time, even if it has had to ask" {
+  var office = after_cut_and_longer_time()
+  is_asked = each(false, true)
+  if is_asked { shop_writes("Boo.", "Boo hoo.") }
+  screen = office.press(if is_asked { "qy\x0f" } else { "qy" })
+  expect io.read_text("night.play") == cut_and_longer and not office.document.app.is_finished
+  expect screen.contains("Took in 1 time from the file {too_tight}")
+  _ = office.press("q")
+  expect office.document.app.is_finished
+}
+
+test "a time that's written while the question is open is taken in at Ctrl-O" {
+  var office = Office()
+  shop_writes("Boo.", "Boo hoo.")
+  expect office.press(strike_line_4 + "qy").contains("Someone else has changed the file")
+  shop_writes("GHOST: 0:20", "GHOST: 0:45")
+  expect office.press("\x0f").contains(too_tight) and not office.document.app.is_finished
+  expect io.read_text("night.play") == cut_and_longer
+}
+
+test "a save over a file that isn't a play asks, and takes nothing in" {
+  var office = after_cut_and_longer_time()
+  if each(true, false) {
+    Fs.files["night.play"].push(0xff)
+  } else {
+    shop_writes("@pace 60", "@pace 0")
+  }
+
+  expect office.press("w").contains("Someone else has changed the file")
+  expect office.press("\x0f").contains("Saved")
+  expect io.read_text("night.play") == night_watch.replace("\nFOOL", "\n~FOOL")
+}
+
+test "a time that a failed save has taken in is told, and is kept by the next" {
+  var office = after_cut_and_longer_time()
+  Fs.free_bytes = 0
+  screen = office.press("w")
+  expect screen.contains("Not saved") and screen.contains("unsaved") and screen.contains(too_tight)
+  Fs.free_bytes = 1_000_000
+  expect office.press("w").contains("Saved") and io.read_text("night.play") == cut_and_longer
+}
