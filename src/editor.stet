@@ -34,6 +34,23 @@ spec fn Editor.tells_conflicts_since(self, before: Editor) -> Bool {
   news.tells_conflicts(before.play.value, before.plan.value, @plan.value, @news.value)
 }
 
+// The play has the times that have changed in the file, and is otherwise the same work.
+pub spec fn has_taken_in(before: Play, known: Shop, found: Shop, after: Play) -> Bool {
+  shop.is_merged(before.shop, known, found, after.shop)
+    and play.has_same_work_but_times(before, after)
+}
+
+spec fn have_taken_in(
+  before: [Frozen<Version>],
+  known: Shop,
+  found: Shop,
+  after: [Frozen<Version>],
+) -> Bool {
+  after.size == before.size and every at in 0..before.size {
+    has_taken_in(before[at].play.value, known, found, after[at].play.value)
+  }
+}
+
 pub fn Editor.new(take opened: Play) -> Editor {
   claim play.has_same_work(old opened, result.play.value)
   claim result.plan.starts_from(old opened)
@@ -105,6 +122,14 @@ pub fn Editor.redo(edit self) -> Bool {
 // Takes in the times that differ between what the file had and what it has now, and returns false
 // if there are none. They go into every version, so that undo and redo can't take them out again.
 pub fn Editor.take_in(edit self, known: Shop, found: Shop) -> Bool {
+  claim has_taken_in((old @play).value, known, found, @play.value)
+  claim have_taken_in(old @past, known, found, @past)
+    and have_taken_in(old @future, known, found, @future)
+
+  // The new times are judged against the casting as it stood, and what they make too tight is told.
+  claim if result { @tells_conflicts_since(old self) } else { identical(self, old self) }
+  claim result == any from: Text, to: Text { known.listed(from, to) != found.listed(from, to) }
+
   revisions = shop.revisions(known, found)
   if revisions.is_empty() { return false }
 

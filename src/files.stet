@@ -1,6 +1,7 @@
 // Opens and saves the play, and writes its export.
 import io
 import ./app { App, Request }
+import ./editor { Editor }
 import ./play { Play }
 import ./play_file
 import ./report
@@ -37,14 +38,23 @@ pub fn Document.serve(edit self, places: Places) {
   }
 }
 
+// The editor has the times that have changed in the file since `before`, and all the rest of its
+// work.
+spec fn has_taken_in(before: Document, found: Play, after: Editor) -> Bool {
+  editor.has_taken_in(before.app.editor.play.value, before.known.shop, found.shop, after.play.value)
+}
+
 // Takes in the times that have changed in the file, and nothing else.
 fn Document.take_in(edit self, found: Play) -> Intake {
+  claim has_taken_in(old self, found, @app.editor)
+  claim identical(@known.shop, found.shop)
+
+  is_known = not play_file.differ_beyond_times(found, @known.value)
   has_new_times = @app.editor.take_in(@known.shop, found.shop)
   @known.edit_value(known => known.shop = found.shop)
-
-  // Changes that leave the file with just the play that she has are no news to her.
-  is_known = not play_file.differ_beyond_times(found, @known.value)
   @app.mark_read(if is_known { @known } else { Frozen.of(found) })
+
+  // If the file has just the play that she has, there's nothing in it to lose or to tell her of.
   Intake { has_new_times, has_other_changes: not is_known and not @app.is_saved() }
 }
 
@@ -68,6 +78,17 @@ fn Document.save(edit self, path: Path, request: app.Save) {
   untouched = copy self
   var then_quits = false
   io.update(path, contents => {
+    // What's written is her work, with the times that have changed in the file that it replaces.
+    claim if succeeds { result == play_file.format(@app.editor.play.value).bytes }
+    claim every play_file.parse(_) returned found { has_taken_in(untouched, found, @app.editor) }
+    claim if succeeds and not request.overwrites and contents is some(bytes) {
+      any play_file.parse(text) returned found {
+        text.bytes == bytes
+          and (@app.editor.play.value == found
+            or not play_file.differ_beyond_times(found, untouched.known.value))
+      }
+    }
+
     // This runs again if the file changes meanwhile, and the news has to cover all that's taken in.
     self = untouched
     intake = if contents is some(bytes) { @take_in_bytes(bytes) } else { Intake {} }
@@ -90,18 +111,29 @@ fn Document.save(edit self, path: Path, request: app.Save) {
 }
 
 fn Document.export(edit self, places: Places) {
+  // No export goes by a time that the shop has replaced, or by a file that can't be read.
+  claim before write_export(_, exported) {
+    last read_play(places.play) returned found
+      and if found is some(in_file) {
+        has_taken_in(old self, in_file, exported)
+      } else {
+        identical(exported, (old @app).editor)
+      }
+  }
+
+  claim never uses files except [read_play, write_export]
+
   found = read_play(places.play) catch e {
     @app.message = "Not exported: can't read the play's file: {e}"
     return
   }
 
   intake = if found is some(in_file) { @take_in(in_file) } else { Intake {} }
-  text = report.text(@app.editor.play.value, @app.editor.plan.value)
-  @app.message = write_export(places, text) catch e { "Not exported: {e}" }
+  @app.message = write_export(places, @app.editor) catch e { "Not exported: {e}" }
   if intake.has_other_changes { @app.message.add(". The play's file has other changes.") }
 }
 
-fn write_export(places: Places, text: Str) -> Text {
+fn write_export(places: Places, exported: Editor) -> Text {
   // The export never replaces the play, or takes its name before it has been saved.
   claim before io.save(target, _) { io.is_same_file(places.play, target) returned false }
   claim before io.save(target, _) { io.is_within(target, places.play) returned false }
@@ -111,7 +143,7 @@ fn write_export(places: Places, text: Str) -> Text {
     return "Not exported: that would replace the play"
   }
 
-  io.save(places.export, text)
+  io.save(places.export, report.text(exported.play.value, exported.plan.value))
   "Exported to {places.export.display()}"
 }
 

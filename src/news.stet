@@ -104,6 +104,9 @@ pub fn on_opening(plan: Plan) -> List<Notice> {
 
 // Adds a notice for each time that the director had changed too, and to something else.
 pub fn with_overruled(notices: [Notice], mine: Shop, revisions: [Revision]) -> List<Notice> {
+  claim every notice in notices { result.has(notice) }
+  claim has_conflicts_first(result)
+
   in_order(notices + revisions.filter_map(revision => overruled_notice(mine, revision)))
 }
 

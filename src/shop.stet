@@ -71,6 +71,12 @@ pub fn Shop.time_for(self, from: Str, to: Str) -> Seconds? {
 pub fn Shop.listed(self, from: Str, to: Str) -> Seconds? { try @times.get(from)?.get(to) }
 
 pub fn Shop.timings(self) -> List<Timing> {
+  claim every from: Text, to: Text {
+    if @listed(from, to) is not none {
+      any timing in result { timing.from == from and timing.to == to }
+    }
+  }
+
   var timings = List<Timing>()
   for from, row in @times {
     for to, seconds in row { timings.push(Timing { from, to, seconds }) }
@@ -102,21 +108,71 @@ pub fn Shop.remove(edit self, timing: Timing) {
   @times.retain((_, row) => not row.is_empty())
 }
 
+// The rule for taking times in: a pair whose time has changed in the file, from `known` to `found`,
+// has the file's time, or none if that was removed. Any other has the one that it had.
+pub spec fn is_merged(mine: Shop, known: Shop, found: Shop, merged: Shop) -> Bool {
+  every from: Text, to: Text {
+    merged.listed(from, to)
+      == if found.listed(from, to) == known.listed(from, to) {
+        mine.listed(from, to)
+      } else {
+        found.listed(from, to)
+      }
+  }
+}
+
+pub spec fn lists_differences(listed: [Revision], known: Shop, found: Shop) -> Bool {
+  every each in listed {
+    each.was == known.listed(each.from, each.to)
+      and each.now == found.listed(each.from, each.to)
+      and each.was != each.now
+  }
+    and every from: Text, to: Text {
+      known.listed(from, to) == found.listed(from, to)
+        or any each in listed { each.from == from and each.to == to }
+    }
+}
+
 // Returns each pair of outfits that these two don't time alike, once.
 pub fn revisions(known: Shop, found: Shop) -> List<Revision> {
-  pairs = Set.of((found.timings() + known.timings()).map(timing => (timing.from, timing.to)))
-  pairs.keys()
-    .map(((from, to)) => Revision {
-      from,
-      to,
-      was: known.listed(from, to),
-      now: found.listed(from, to),
-    })
-    .filter(revision => revision.was != revision.now)
+  claim lists_differences(result, known, found)
+
+  timed = (found.timings() + known.timings()).map(timing => (timing.from, timing.to))
+  pairs = Set.of(timed).keys()
+  prove every from: Text, to: Text {
+    known.listed(from, to) == found.listed(from, to) or timed.has((from, to))
+  }
+
+  var differing = List<Revision>()
+  for at, (from, to) in pairs {
+    invariant every pair in pairs[..at] {
+      known.listed(pair.0, pair.1) == found.listed(pair.0, pair.1)
+        or any each in differing { each.from == pair.0 and each.to == pair.1 }
+    }
+
+    (was, now) = (known.listed(from, to), found.listed(from, to))
+    if was != now { differing.push(Revision { from, to, was, now }) }
+  }
+
+  differing
 }
 
 pub fn Shop.revise(edit self, revised: [Revision]) {
-  for Revision { from, to, now, .. } in revised {
+  claim every known: Shop, found: Shop {
+    if lists_differences(revised, known, found) { is_merged(old self, known, found, self) }
+  }
+
+  for at, Revision { from, to, now, .. } in revised {
+    invariant every off: Text, on: Text {
+      if revised[..at].any(each => each.from == off and each.to == on) {
+        revised[..at].any(
+          each => each.from == off and each.to == on and each.now == @listed(off, on)
+        )
+      } else {
+        @listed(off, on) == (old self).listed(off, on)
+      }
+    }
+
     if now is some(seconds) {
       @set(Timing { from, to, seconds })
     } else if @listed(from, to) is some(seconds) {
