@@ -50,3 +50,19 @@ editor.press("2\r", "Pin ")
 editor.press("\r34566e", "Exported")
 assert editor.finish("qy") == 0
 assert pathlib.Path("large.play").read_text().count("~# Scene") == 2 * CUTS
+
+# The shop times every pair of roles while the play is open, and those outlast all her undos.
+editor = Terminal("large.play")
+editor.press("", "Uncast")
+editor.press("]X" * CUTS + "w", "Saved")
+pairs = [f"@change {off} > {on}: 0:59\n" for off in roles for on in roles if off != on]
+kept = [line for line in pathlib.Path("large.play").read_text().splitlines(True) if line[:7] != "@change"]
+pathlib.Path("large.play").write_text("".join(pairs + kept))
+start = time.monotonic()
+editor.press("e", "Took in")
+print(f"{len(pairs)} times taken in and exported: {(time.monotonic() - start) * 1000:.0f} ms")
+editor.press("u" * CUTS + "w", "Saved")
+assert editor.finish("q") == 0
+saved = pathlib.Path("large.play").read_text()
+assert {line for line in saved.splitlines(True) if line[:7] == "@change"} == set(pairs)
+assert saved.count("~# Scene") == 2 * CUTS

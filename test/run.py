@@ -23,3 +23,17 @@ editor.program.terminate()
 assert editor.finish() == -15
 assert pathlib.Path("dream.play").read_text() == saved
 assert "~THESEUS: Now, fair Hippolyta" in pathlib.Path("dream.play.1.unsaved").read_text()
+
+# The shop adds a time while the play is open, and save-and-quit stays open to tell of it.
+shutil.copy(pathlib.Path(__file__).parent.parent / "plays/dream.play", "dream.play")
+editor = Terminal("dream.play")
+editor.press("", "Uncast: none")
+editor.press("x", "unsaved")
+with open("dream.play", "a") as play:
+    play.write("\n@change OBERON > *: 0:05\n@change THESEUS > OBERON: 99:00\n")
+editor.press("qy", "Took in 2 times")
+editor.press("e", "Exported to")
+assert editor.finish("q") == 0
+assert "needs 99:00" in pathlib.Path("dream.play.plan.txt").read_text()
+saved = pathlib.Path("dream.play").read_text()
+assert "~# 1.1 Athens" in saved and "@change THESEUS > OBERON: 99:00" in saved
