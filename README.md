@@ -28,6 +28,8 @@ Two pinned roles may work only because their actor plays a third in between. Rec
 ## The play's file
 It's plain text, so the shop can add its times in any editor. It need only time the changes that the actors make, which the export lists.
 
+It can do that while you have the play open. Saving and exporting first take in the times that have changed in the file, and the news says what they do to the casting. If you both changed one, the file wins and you're told. Undo and redo leave the shop's times in place. Nothing else is taken in, so if the script or another setting has changed, exporting says so and saving asks first.
+
     @title The Tower
     @pace 150
     @actor Ann
@@ -70,14 +72,17 @@ These start from the script's lines as they've been read, and end at the plan an
 
 **Editing**
 - The editor's plan always goes by its play's present script, pace, shop, company and pins, and the play holds the casting that the plan has.
-- After an edit, an undo or a redo, each conflict that the casting on the screen would now have is in the news, even if recasting gets round it, and so is each that the new casting has. One is left out only if that actor already had it with the same times, at the same line, or as many lines away as the edit added or removed. On opening, none is left out. Conflicts come first.
-- A cut alters no line's text, and an edit that's refused changes nothing. Undoing an edit brings back the lines, pins, company, pace and shop's times that it started from.
+- After an edit, an undo, a redo or taking times in, each conflict that the casting on the screen would now have is in the news, even if recasting gets round it, and so is each that the new casting has. One is left out only if that actor already had it with the same times, at the same line, or as many lines away as the edit added or removed. On opening, none is left out. Conflicts come first.
+- A cut alters no line's text, and an edit that's refused changes nothing. Undoing an edit brings back the lines, pins, company, pace and shop's times that it started from, apart from times that have been taken in since.
+- Taking times in gives each pair of outfits the file's time, or none, if that has changed in the file, and leaves every other pair as you had it. It does so in the play and in each version that undo or redo can reach, adds or drops no version, and alters no line or pin. If no time has changed, neither does the play or the news.
 
 **Files**
-- A save marks the work as saved, or quits, only once the play's file has been written. The export isn't written if its file is found to be the play's or to have its path, and keeping unsaved work replaces no file.
+- An export is written only after the play's file has been read and its times taken in, or it's found to be missing.
+- A save keeps your lines, pins, company and pace, and writes them with the times that it has taken in from the file that it replaces. Unless you overwrite, that file had to be missing, or to read as a play that's the same as yours or has no other changes. Telling what's another change is only tested.
+- A save quits only once the play's file has been written. The export isn't written if its file is found to be the play's or to have its path, and keeping unsaved work replaces no file.
 
 ## What's only tested
-- Reading the file, what each line means, and counting its words. Random plays are rehearsed by a separate model, which checks every change and its times.
+- Reading the file, with any line ends, what each line means, and counting its words. Random plays are rehearsed by a separate model, which checks every change and its times.
 - The warnings for an entrance or a speaker's name in another form. They go by its look, and are tested on a list of such forms.
 - That the search finds the fullest casting with the fewest moves. It's compared with rehearsing every casting of small plays.
 - Which meeting or change is given as the reason against an actor, and which roles are said to share one.
@@ -85,4 +90,5 @@ These start from the script's lines as they've been read, and end at the plan an
 - Which lines a speech or a scene covers, that a struck line stays struck when it's edited, the other warnings, and a run of several undos.
 - What the screens and the export show.
 - That a saved play reads back the same, that work is called unsaved just when the file lacks it, and saving through disk faults, signals and someone else's edits.
+- The count of times taken in, the notices of those that you disagreed on, staying open after save-and-quit, and whole sessions with the shop. Random runs of edits, undos, redos, saves, exports and changes to the file are compared with a separate model. A write by another program in the very instant of a save can still be lost.
 - Speed. A cut takes about 4 ms in a play of 2,500 lines and 19 parts, where a test fails at 100 ms. It takes about 60 ms in one of 20,000 lines and 150 parts.

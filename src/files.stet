@@ -68,7 +68,7 @@ fn Document.take_in_bytes(edit self, contents: [u8]) -> Intake {
 // Someone else's changes to the file are taken in if they're times, and otherwise aren't
 // overwritten without asking.
 fn Document.save(edit self, path: Path, request: app.Save) {
-  // The work counts as saved, and the program quits, only once the play's file has been written.
+  // The save counts as done, and the program quits, only once the play's file has been written.
   claim before App.mark_saved(_) { io.update(path: path) returned _ }
   claim if @app.is_finished and not old @app.is_finished { io.update(path: path) returned _ }
 
