@@ -1,8 +1,7 @@
 # Notes
 
 ## Open questions about the spec
-- **Is a time taken in if the shop and I both changed it to the same thing?** It is: it's counted in the news, save-and-quit stays open, and undo keeps it. The alternative is to keep it without counting it.
-- **Is my work unsaved if I've made no edit, but an export finds the file's script changed?** It is, since the file no longer has the play that's on the screen, so quitting asks. The alternative is to count only my own edits, though the other change may have undone a cut that I'd saved.
+- **Should a limit that my pins break be marked in the script's margin, or listed on the Changes screen?** It isn't, since it has no line and no time. It's in the news, at the foot of every screen, under Problems and in the export. The alternative is to mark the entrances of its roles.
 
 ## Rules that must always hold
 1. Unless I pinned both, no actor is given two roles that are onstage together.
@@ -12,11 +11,13 @@
 5. Every role that has no actor is listed.
 6. When a cut makes a change too tight, I'm told at once, even if recasting gets round it.
 7. My work isn't lost, and what I save is what I get back.
-8. No role is left uncast over a change that its actor wouldn't make, or if some actor could simply add it to her roles.
+8. No role is left uncast over a change that its actor wouldn't make, or if some actor could simply add it to her roles, within the limits and the shop's times.
 9. A cut in a play of nineteen parts and seven actors shows at once.
 10. No export goes by a time that the shop had already replaced in the file.
 11. Unless I press Ctrl-O, saving loses neither my cuts nor a time that the shop wrote, whatever I've undone or redone.
 12. When a time that's taken in makes a change too tight, I'm told at once, and my pins are kept.
+13. The program never proposes a role against a limit. Only my pins can break one, and each that they break is shown.
+14. A limit never excuses two roles being onstage together, or a change that's untimed or too tight.
 
 ## Other rules
 - A change uses the shop's time for that pair of outfits. Failing that it's the longer of `FROM > *` and `* > TO`, and failing that `* > *`. Staying in one outfit takes no time, even for another role.
@@ -28,21 +29,27 @@
 - An outfit is a kind of dress, and not one garment. Two actors may wear it at once, or one just after the other.
 - After an edit, an undo, a redo or taking times in, the news has each conflict that the casting on the screen would now have, and each quick change and conflict of the new casting. One is left out if that actor already had it, at the same place in the script and with the same times.
 - Undo and redo bring back the casting with the lines.
-- The program casts as much as it can, counting a role as its words and one more, so the fewest words are left out. Among such castings, it moves the fewest roles. So a standing casting that works is kept, on opening and after an edit, unless more can be cast.
-- A reason for an uncast role, or against a pin, is a meeting or a change that the actor would have if she added the role to hers. A meeting comes first. A role's own change is given once, for the whole company, only if every actor would have it.
-- "Can share an actor with" judges the two roles alone, by all the changes that one actor would make in them, and takes no account of pins.
+- Within the limits, the program casts as much as it can, counting a role as its words and one more, so the fewest words are left out. Among such castings, it moves the fewest roles. So a standing casting that works and keeps the limits is kept, on opening and after an edit, unless more can be cast.
+- An actor's reason for an uncast role, or against a pin, is the first of these that she'd have if she added the role to hers: she isn't on its shortlist; it's doubled with a role that another actor has; it's kept apart from one of hers; a meeting; a change. A role's own change is given once, for the whole company, only if every actor would have it and no limit is anyone's reason.
+- "Can share an actor with" judges the two roles alone, by all the changes that one actor would make in them, and takes no account of pins or doubles. It leaves out a role that's kept apart from this one, or whose shortlist has nobody in common with this one's.
+- A role with a shortlist goes only to someone on it, no actor has two roles that are kept apart, and no two roles of a chain of doubles go to different actors. A proposed role keeps its limits against pinned roles too. Limits that can't all be met are accepted, and leave roles uncast.
+- A limit is kept while its role is cut or isn't in the script. Such a role breaks no limit, even if it's pinned, so no limit is given as a reason against pinning it. It still links a chain, as an uncast role does. A name that isn't in the script is listed to check.
+- If pinned roles alone break a limit, that's a conflict. A chain has one for each two of its roles that are pinned to different actors. It's in the news on opening, and after any edit, undo or redo before which those roles and actors didn't have it.
+- Adding or removing a limit is an edit like any other, and recasting afresh keeps the limits. A new actor is on no shortlist. Taking the last actor off a shortlist opens the role to all.
+- Removing an actor takes her off each shortlist. It's refused, naming the roles, if she's the only one on any, even for a role that's cut or isn't in the script.
+- A repeated limit counts once, and a pair is the same either way round, so it's saved in alphabetical order. The export lists the limits after the casting plan, if there are any.
 - The search may stop early, to keep the screen quick, and then says that a fuller casting, or one with fewer moves, may exist. A later edit, an undo or reopening the file may find a fuller one, and lists the moves.
 - A heading doesn't clear the stage, and a role with no exit stays on. Someone who speaks with no entrance is taken to enter there, with a warning. `ALL:` and `BOTH:` aren't roles. `[Exit]` goes by the last speaker even if her speech is struck.
 - A line that looks like an entrance, an exit or a speaker's name, but isn't in the program's form, is warned of and not guessed at. So are `[Enter all]` and `[Enter the KING]`, which make a new role. An entrance can still go unnoticed if it doesn't say "enter", or has neither brackets nor a name in capitals.
 - A role whose entrances and words are all struck needs no actor, and is listed as cut. Its pin is kept, as is a pin for a name that isn't in the script.
 - Cutting a speech leaves the directions inside it. Cutting a scene strikes everything up to the next heading. Either one restores all of its lines if they're all struck already. A struck line stays struck when it's edited, even into several.
 - The pace is 150 words a minute unless it's set, and may be from 1 to 1,000.
-- A file with a bad setting isn't opened. That includes a role that's pinned to two actors, a change with two different times, and two different paces or titles. A bad line of script is only warned of.
+- A file with a bad setting isn't opened. That includes a role that's pinned to two actors, a change with two different times, two different paces or titles, an unknown actor on a shortlist, and a role that's paired with itself. A bad line of script is only warned of.
 - A line of the file ends with LF, CRLF or a lone CR. Saving ends lines with LF, and puts the settings at the top. Exporting replaces the last export.
-- Saving and exporting first take in each time that has been added, altered or removed in the file since the program last read or wrote it, and then go by those times and the casting that they give. Each ordered pair of outfits is judged by itself: `*` counts as an outfit, and `<>` as two pairs. A time that only I changed stays as I have it. If we both changed a pair and disagree, the file wins.
+- Saving and exporting first take in each time that has been added, altered or removed in the file since the program last read or wrote it, and then go by those times and the casting that they give. Each ordered pair of outfits is judged by itself: `*` counts as an outfit, and `<>` as two pairs. A time that only I changed stays as I have it. If we both changed a pair and disagree, the file wins. If we changed it alike, it still counts as taken in.
 - The news says how many times were taken in, and after the conflicts it names each pair that we disagreed on, with both versions. If none was taken in, the news is unchanged. If save-and-quit takes any in, the program saves and stays open, even if it had to ask first.
 - Taking times in isn't a step to undo, and doesn't clear what I can redo. Neither undo nor redo brings back a time that the shop has since replaced or removed, or drops one that it added. An edit of mine that the file overruled is still a step, which leaves that time alone. A time that I edit after it was taken in can be undone as usual.
-- If the script or another setting has changed in the file, only its times are taken in. Saving asks first, and only Ctrl-O overwrites the other changes. Exporting goes ahead, and says that the file has them. The order and spacing of the settings aren't a change, and nor are blank lines before or after the whole script.
+- If the script, a limit or another setting has changed in the file, only its times are taken in. Saving asks first, and only Ctrl-O overwrites the other changes. Exporting goes ahead, and says that the file has them. The order and spacing of the settings aren't a change, and nor are the order within a limit's pair, or blank lines before or after the whole script.
 - If the file can't be read, or has a bad setting, nothing is taken in. Exporting is refused with the reason and any line, and the last export stays. Saving asks first, or fails if it can't open the file. If the file is missing, nothing is taken in and both go ahead.
-- Work is called unsaved just when the file, as it was last read or written, lacks it. So if opening a play or taking times in casts or moves a role, that's unsaved work, but the shop's times by themselves aren't.
+- Work is called unsaved just when the file, as it was last read or written, lacks it. So if opening a play or taking times in casts or moves a role, that's unsaved work, but the shop's times by themselves aren't. It's also unsaved once an export finds other changes in the file, even if I've made no edit.
 - After Ctrl-C or a signal, unsaved work is left in `PLAY.N.unsaved` in the working folder, or printed if that fails. It opens like any play.
