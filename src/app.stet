@@ -69,7 +69,11 @@ pub fn App.choose_actor(edit self, role: Size) {
 }
 
 // Makes an edit, or says why it's refused.
-pub fn App.attempt(edit self, action: Str, change: fn(edit Play) fails play.Refusal) {
+pub fn App.attempt(
+  edit self,
+  action: Str,
+  change: fn(edit Play) fails play.Refusal | play.OnlyChoice,
+) {
   @editor.apply(action, change) catch e { @message = "Not done: {e}." }
 }
 

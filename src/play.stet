@@ -1,6 +1,9 @@
-// All that the director keeps: the script, the company, the shop's times and the casting.
+// All that the director keeps: the script, the company, the shop's times, the limits and the
+// casting.
+import system
 import unicode
 import ./clock { Pace }
+import ./limits { Limit }
 import ./script { Cue, Line }
 import ./shop { Shop }
 
@@ -9,7 +12,8 @@ import ./shop { Shop }
 pub data Choice { actor: Text, is_pinned: Bool }
 
 // The lines are frozen so that the versions that are kept for undo share them. `choices` is keyed
-// by a role's name, and may hold a pin for a role that has left the script.
+// by a role's name, and may hold a pin for a role that has left the script. `limits` may name such
+// a role too.
 pub type Play {
   pub title: Text = "",
   pub pace: Pace = 150,
@@ -17,9 +21,15 @@ pub type Play {
   pub readonly lines: List<Frozen<Line>> = [],
   pub readonly actors: List<Text> = [],
   pub readonly choices: Map<Text, Choice> = Map(),
+  pub readonly limits: Set<Limit> = Set(),
 }
   // No role belongs to someone who has left the company.
   claim every _, choice in @choices { @actors.has(choice.actor) }
+
+  // Nor is she on a shortlist.
+  claim every limit in @limits {
+    if limit is :shortlist(_, actor) { @actors.has(actor) }
+  }
 
 pub table Refusal    | message: LogLine {
   bad_actor_name     | "an actor needs a name, with no colon in it"
@@ -27,10 +37,20 @@ pub table Refusal    | message: LogLine {
   no_such_actor      | "that actor isn't in the company"
   actor_has_pins     | "that actor has pinned roles, so unpin them first"
   looks_like_setting | "a line of the script can't begin with @"
+  paired_with_itself | "a role can't be paired with itself"
 }
 
 pub Refusal is Shown {
   fn text(self) -> LogLine { @message }
+}
+
+// Without the actor, these roles would have no shortlist, and so be open to all.
+pub data OnlyChoice { roles: List<Text> }
+
+pub OnlyChoice is Shown {
+  fn text(self) -> LogLine {
+    "nobody else is on the shortlist for {system.unquoted_line(@roles.join(", "))}"
+  }
 }
 
 pub fn Play.new() -> Play { Play {} }
@@ -78,12 +98,44 @@ pub fn Play.add_actor(edit self, written: Str) {
 pub fn Play.remove_actor(edit self, name: Str) {
   claim has_same_pins(old self, self)
 
+  // She comes off each shortlist, no other limit is lost, and no role is thrown open to all.
+  claim if succeeds {
+    every limit: Limit {
+      @limits.has(limit)
+        == ((old @limits).has(limit) and not (limit is :shortlist(_, actor) and actor == name))
+    }
+  }
+
+  claim every limit in old @limits {
+    if limit is :shortlist(role, _) {
+      any kept in @limits { kept is :shortlist(listed, _) and listed == role }
+    }
+  }
+
+  roles = limits.only_for(@limits, name)
+  if not roles.is_empty() { fail OnlyChoice { roles } }
   if @choices.any((_, choice) => choice.is_pinned and choice.actor == name) {
     fail Refusal.actor_has_pins
   }
 
   @choices.retain((_, choice) => choice.actor != name)
+  @limits.retain(limit => not (limit is :shortlist(_, actor) and actor == name))
   @actors.retain(actor => actor != name)
+}
+
+pub fn Play.add_limit(edit self, limit: Limit) {
+  match limit {
+    :shortlist(_, actor) => if not @actors.has(actor) { fail Refusal.no_such_actor }
+    :apart(role, other) | :double(role, other) => if role == other {
+      fail Refusal.paired_with_itself
+    }
+  }
+
+  @limits.add(limit.in_order())
+}
+
+pub fn Play.remove_limit(edit self, limit: Limit) {
+  @limits.retain(each => each != limit.in_order())
 }
 
 pub fn Play.pin_of(self, role: Str) -> Text? {
@@ -105,6 +157,7 @@ pub spec fn has_same_work_but_times(before: Play, after: Play) -> Bool {
     and after.pace == before.pace
     and identical(after.lines, before.lines)
     and after.actors == before.actors
+    and identical(after.limits, before.limits)
     and has_same_pins(before, after)
 }
 

@@ -43,3 +43,22 @@ test "lines are replaced and struck, but can't pass for settings" {
   expect play.replace_lines(0, 1, [each("@pace 1", "~ @pace 1")]) fails :looks_like_setting
   expect play.lines.map(line => line.written()) == ["~A: one", "~2", "three"]
 }
+
+test "an actor who leaves comes off each shortlist, unless she's the only one on any" {
+  var play = company()
+  for role in ["PUCK", "SNUG", "MOTH"] { play.add_limit(:shortlist(role, "Ann")) }
+  play.add_limit(:shortlist("SNUG", "Ben"))
+  expect play.remove_actor("Ann") fails OnlyChoice { roles: ["PUCK", "MOTH"] }
+  play.remove_actor("Ben")
+  expect play.actors == ["Ann"] and limits.shortlist_of(play.limits, "SNUG") == ["Ann"]
+  expect play.add_limit(:shortlist("SNUG", "Ben")) fails :no_such_actor
+}
+
+test "a pair is the same limit either way round" {
+  var play = company()
+  play.add_limit(:apart("SNUG", "PUCK"))
+  play.add_limit(:apart("PUCK", "SNUG"))
+  play.add_limit(:double("SNUG", "PUCK"))
+  play.remove_limit(:double("SNUG", "PUCK"))
+  expect play.limits.keys() == [:apart("PUCK", "SNUG")]
+}

@@ -12,9 +12,10 @@ pub BadLine is Shown {
 }
 
 table BadSetting | message: LogLine {
-  unknown        | "the settings are @title, @pace, @actor, @change, @pin and @cast"
+  unknown        | "the settings are @title, @pace, @actor, @change, @shortlist, @apart, @double, @pin and @cast"
   pace           | "the pace is from 1 to 1,000 words a minute"
   layout         | "write ROLE: Actor"
+  pair_layout    | "write ROLE, ROLE"
   pinned_twice   | "that role is pinned to another actor too"
   timed_twice    | "that change has a different time on an earlier line"
   set_twice      | "an earlier line sets that to something else"
@@ -49,7 +50,7 @@ pub fn parse(text: Str) -> Play {
     parsed.replace_lines(at, at, [line]) catch e { fail BadLine { number, reason: "{e}" } }
   }
 
-  // Actors go first, so that a pin may come before its actor.
+  // Actors go first, so that a pin or a shortlist may come before its actor.
   var applied = Set<Str>()
   for setting in settings.sorted_by(setting => setting.keyword != "actor") {
     is_repeat = not applied.add(setting.keyword)
@@ -80,6 +81,17 @@ fn apply(edit parsed: Play, setting: Setting, is_repeat: Bool) {
 
       parsed.shop.set(timing)
     }
+    "shortlist" => {
+      (role, name) = role_and_actor(setting.value)
+      actor = parsed.find_actor(name) else fail play.Refusal.no_such_actor
+      parsed.add_limit(:shortlist(role, actor))
+    }
+    "apart" | "double" => {
+      (role, other) = two_roles(setting.value)
+      parsed.add_limit(
+        if setting.keyword == "apart" { :apart(role, other) } else { :double(role, other) }
+      )
+    }
     "pin" => {
       (role, name) = role_and_actor(setting.value)
       actor = parsed.find_actor(name) else fail play.Refusal.no_such_actor
@@ -108,6 +120,12 @@ fn role_and_actor(value: Str) -> (Text, Text) {
   (name, actor)
 }
 
+fn two_roles(value: Str) -> (Text, Text) {
+  names = value.split(',').map(written => script.name_of(written))
+  [some(role), some(other)] = names else fail BadSetting.pair_layout
+  (role, other)
+}
+
 // The order and spacing of a file's settings don't count. That's all that decides the order of its
 // actors, and it can leave blank lines at either end of its script.
 pub fn differ_beyond_times(one: Play, other: Play) -> Bool {
@@ -115,6 +133,7 @@ pub fn differ_beyond_times(one: Play, other: Play) -> Bool {
     or one.pace != other.pace
     or Set.of(one.actors) != Set.of(other.actors)
     or one.choices != other.choices
+    or one.limits != other.limits
     or trimmed_script(one) != trimmed_script(other)
 }
 
@@ -128,6 +147,7 @@ pub fn format(current: Play) -> Text {
   text.add("@pace {current.pace}\n")
   for actor in current.actors { text.add("@actor {actor}\n") }
   for timing in current.shop.timings() { text.add("@change {timing.written()}\n") }
+  for limit in current.limits { text.add("{limit.written()}\n") }
   for role, choice in current.choices {
     text.add("{if choice.is_pinned { "@pin" } else { "@cast" }} {role}: {choice.actor}\n")
   }

@@ -59,6 +59,13 @@ test "a bad setting refuses the file, and its line is named" {
     "@pin PUCK: Ben",
     "@pin SNUG: Cleo",
     "@pins SNUG: Ann",
+    "@shortlist SNUG: Zoe",
+    "@shortlist SNUG",
+    "@apart SNUG, snug",
+    "@double SNUG, SNUG",
+    "@apart SNUG",
+    "@apart SNUG,",
+    "@double SNUG, PUCK, MOTH",
     "~@pace 100",
   )
   text = "@actor Ann\n@actor Ben\n@pin PUCK: Ann\n@change B > A: 10\n{bad}\n"
@@ -121,7 +128,40 @@ test "a change to any other setting is, and so is one to the script" {
   expect differ_beyond_times(parse(tidy.replace(was, now)), parse(tidy))
 }
 
-type Step = line(Text, Bool) | actor(Text) | pin(Text) | propose(Text) | time(Text, Text, u32)
+const limited = tidy.replace(
+  "@pin",
+  "@shortlist PUCK: Ann\n@shortlist PUCK: Ben\n@apart PUCK, SNUG\n@double MOTH, SNUG\n@pin",
+)
+
+test "limits are saved with the play, each once" {
+  expect format(parse(limited)) == limited
+  expect format(parse(limited + "@shortlist puck: BEN\n@apart Snug,Puck\n@double MOTH, SNUG"))
+    == limited
+}
+
+test "the order of the limits, or of a pair, isn't a change" {
+  (was, now) = each(
+    ("PUCK: Ann\n@shortlist PUCK: Ben", "PUCK: Ben\n@shortlist PUCK: Ann"),
+    ("PUCK, SNUG", "SNUG, PUCK"),
+    ("@double MOTH, SNUG", "@double SNUG, MOTH\n@apart SNUG, PUCK"),
+  )
+  expect not differ_beyond_times(parse(limited.replace(was, now)), parse(limited))
+}
+
+test "a limit that's added, altered or removed is" {
+  (was, now) =
+    each(("@pin", "@apart A, B\n@pin"), ("@apart", "@double"), ("@shortlist PUCK: Ben\n", ""))
+  expect differ_beyond_times(parse(limited.replace(was, now)), parse(limited))
+}
+
+type Step =
+  | line(Text, Bool)
+  | actor(Text)
+  | pin(Text)
+  | propose(Text)
+  | time(Text, Text, u32)
+  | shortlist(Text)
+  | pair(Text, Text, is_apart: Bool)
 
 test "any play that the editor can make reads back the same" (steps: List<Step>, pace: Pace) {
   var made = Play()
@@ -146,6 +186,17 @@ fn take_step(edit made: Play, step: Step) {
     :propose(role) => made.propose(script.name_of(role) else return, last)
     :time(from, to, length) => for timing in shop.parse_timings("{from} <> {to}: {length}") {
       made.shop.set(timing)
+    }
+    :shortlist(role) =>
+      made.add_limit(:shortlist(script.name_of(role) else return, made.actors[last]))
+
+    // The editor pairs the roles that a script has.
+    :pair(first, second, is_apart) => {
+      cues = script.read([script.Line.parse("[Enter A{first}, B{second}]")])
+      :enter([one, other, ..]) = cues[0].meaning else return
+      made.add_limit(
+        if is_apart { :apart(other.role, one.role) } else { :double(one.role, other.role) }
+      )
     }
   }
 }

@@ -1,0 +1,45 @@
+// The director's limits on who plays what. They go by names, so they outlast any edit of the
+// script.
+
+pub type Limit = shortlist(role: Text, actor: Text) | apart(Text, Text) | double(Text, Text)
+
+// A pair is the same either way round, so it's kept in alphabetical order.
+pub fn Limit.in_order(self) -> Limit {
+  match self {
+    :apart(role, other) if other < role => :apart(other, role)
+    :double(role, other) if other < role => :double(other, role)
+    else => self
+  }
+}
+
+pub fn Limit.written(self) -> Text {
+  match self {
+    :shortlist(role, actor) => "@shortlist {role}: {actor}"
+    :apart(role, other) => "@apart {role}, {other}"
+    :double(role, other) => "@double {role}, {other}"
+  }
+}
+
+// It's empty for a role that's open to all.
+pub fn shortlist_of(limits: Set<Limit>, role: Str) -> List<Text> {
+  var actors = List<Text>()
+  for limit in limits {
+    if limit is :shortlist(listed, actor) and listed == role { actors.push(actor) }
+  }
+
+  actors
+}
+
+// Returns the roles whose shortlists have this actor and nobody else.
+pub fn only_for(limits: Set<Limit>, actor: Str) -> List<Text> {
+  var roles = List<Text>()
+  for limit in limits {
+    if limit is :shortlist(role, listed)
+        and listed == actor
+        and shortlist_of(limits, role).all(each => each == actor) {
+      roles.push(role)
+    }
+  }
+
+  roles
+}
