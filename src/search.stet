@@ -17,6 +17,10 @@ pub data Part {
   clashes: List<Size>,
   // The gaps that have this role at either end.
   gaps: List<Gap> = [],
+  // The actors who aren't on its shortlist, if it has one.
+  barred: List<Actor> = [],
+  // The roles that can't have a different actor.
+  doubles: List<Size> = [],
 }
 
 // `is_fullest` is false if the search ran out of steps before it could rule out a fuller casting,
@@ -42,6 +46,8 @@ type Search {
   choices: List<Int>,
   loads: List<Int>,
   is_easy: List<Bool>,
+  // For each actor, the first who is on just the same shortlists.
+  likes: List<Actor>,
   best: List<Actor?> = [],
   best_cost: Cost = (0, 0),
   steps_left: Int = 0,
@@ -68,6 +74,7 @@ fn Search.new(parts: [Part], actor_count: Size) -> Search {
     cast: List.filled(parts.size, none),
     waiting: [],
     is_easy: easy_roles(parts, actor_count),
+    likes: like_actors(parts, actor_count),
     blockers: List.filled(parts.size, List.filled(actor_count, 0)),
     choices: List.filled(parts.size, actor_count),
     loads: List.filled(actor_count, 0),
@@ -75,20 +82,35 @@ fn Search.new(parts: [Part], actor_count: Size) -> Search {
 
   for role, each in parts {
     if each.is_open { search.waiting.push(role) }
+    for actor in each.barred { search.block(role, actor) }
     if each.pin is some(actor) { search.give(parts, role, actor) }
   }
 
   search
 }
 
-// A role is easy if its clashes can't use up the company, not counting those with easier roles.
+// A role is easy if it has no double, and its clashes can't use up the actors that it's open to,
+// not counting those with easier roles.
 fn easy_roles(parts: [Part], actor_count: Size) -> List<Bool> {
   var is_easy = List.filled(parts.size, false)
   loop {
-    next = parts.map(each => each.clashes.count(other => not is_easy[other]) < actor_count)
+    next = parts.map(each => {
+      each.doubles.is_empty()
+        and each.clashes.count(other => not is_easy[other]) < actor_count - each.barred.size
+    })
+
     if next == is_easy { return is_easy }
     is_easy = next
   }
+}
+
+fn like_actors(parts: [Part], actor_count: Size) -> List<Actor> {
+  var bars = List.filled(actor_count, List<Size>())
+  for role, each in parts {
+    for actor in each.barred { bars[actor].push(role) }
+  }
+
+  bars.map(hers => bars.find(hers) else panic("her own are there"))
 }
 
 // The casting to beat keeps what it can of the previous one, and then fills in the largest roles
@@ -208,7 +230,7 @@ fn Search.explore_with(
     if @is_open(gap, actor) { unmet.push(Need { actor, bridges: gap.bridges }) }
   }
 
-  @steps_left -= parts[role].gaps.size
+  @steps_left -= parts[role].gaps.size + parts[role].doubles.size * @actor_count
   @explore(parts, goal, plus(cost, parts[role], actor), unmet)
   @take_back(parts, role, actor)
 }
@@ -236,10 +258,11 @@ fn Search.candidates(self, parts: [Part], role: Size, goal: Goal) -> List<Actor>
 
   actors.sort_by(actor => (parts[role].previous != actor, @loads[actor]))
 
-  // Actors who have no role yet are all alike, unless moves count, so one stands for them all.
-  if goal is :fullest and actors.find_where(actor => @loads[actor] == 0) is some(at) {
-    first_idle = actors[at]
-    actors.retain(actor => actor == first_idle or @loads[actor] > 0)
+  // Actors who have no role yet differ only in their shortlists, unless moves count, so one stands
+  // for all who are like her.
+  if goal is :fullest {
+    var seen = Set<Actor>()
+    actors.retain(actor => @loads[actor] > 0 or seen.add(@likes[actor]))
   }
 
   actors
@@ -255,12 +278,22 @@ fn Search.give(edit self, parts: [Part], role: Size, actor: Actor) {
   @cast[role] = actor
   @loads[actor] += parts[role].weight
   for other in parts[role].clashes { @block(other, actor) }
+  for other in parts[role].doubles {
+    for rival in 0..@actor_count {
+      if rival != actor { @block(other, rival) }
+    }
+  }
 }
 
 fn Search.take_back(edit self, parts: [Part], role: Size, actor: Actor) {
   @cast[role] = none
   @loads[actor] -= parts[role].weight
   for other in parts[role].clashes { @unblock(other, actor) }
+  for other in parts[role].doubles {
+    for rival in 0..@actor_count {
+      if rival != actor { @unblock(other, rival) }
+    }
+  }
 }
 
 fn Search.block(edit self, role: Size, actor: Actor) {

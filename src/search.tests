@@ -57,6 +57,18 @@ test "it says so when it has cast every role, but may have moved too many" {
   expect find(parts, 2, plenty) == Found { cast: [1, 0, 0], is_fullest: true, is_steadiest: true }
 }
 
+test "an actor with no role doesn't stand for one who is on other shortlists" {
+  var parts = parts_of([9, 1], [(0, 1)])
+  parts[1].barred = [1]
+  expect find(parts, 2, plenty).cast == [1, 0]
+}
+
+test "a double is left out sooner than go to another actor" {
+  var parts = parts_of([9, 1], [(0, 1)])
+  (parts[0].doubles, parts[1].doubles) = ([1], [0])
+  expect find(parts, 2, each(1, plenty)).cast == [0, none]
+}
+
 // Returns what a casting leaves out and how many roles it moves, or none if it isn't allowed.
 fn judged(parts: [Part], cast: [Actor?]) -> (Int, Int)? {
   var left_out = 0, moved = 0
@@ -70,6 +82,11 @@ fn judged(parts: [Part], cast: [Actor?]) -> (Int, Int)? {
       left_out += each.weight
     } else {
       if each.clashes.any(other => cast[other] == cast[role]) { return none }
+      if each.barred.any(actor => cast[role] == actor) { return none }
+      if each.doubles.any(other => cast[other] is not none and cast[other] != cast[role]) {
+        return none
+      }
+
       for gap in each.gaps {
         is_bridged = gap.bridges.any(bridge => cast[bridge] == cast[role])
         if cast[gap.from] == cast[gap.to] and not is_bridged { return none }
@@ -93,6 +110,19 @@ fn best_of_all(parts: [Part], actor_count: Size) -> (Int, Int)? {
   }
 
   costs.sorted().first()
+}
+
+fn limit_at_random(edit parts: [Part], actor_count: Size, edit rng: random.Rng) {
+  chains = List.filled_by(parts.size, _ => rng.below(parts.size))
+  for role, edit each in parts {
+    for other, chain in chains {
+      if other != role and chain == chains[role] { each.doubles.push(other) }
+    }
+
+    for actor in 0..actor_count {
+      if rng.below(4) == 0 { each.barred.push(actor) }
+    }
+  }
 }
 
 test "it does as well as trying every casting" (seed: u64) {
@@ -120,6 +150,7 @@ test "it does as well as trying every casting" (seed: u64) {
     }
   }
 
+  if each(false, true) { limit_at_random(edit parts, actor_count, edit rng) }
   found = find(parts, actor_count, plenty)
   expect found.is_fullest and found.is_steadiest
   expect judged(parts, found.cast) == best_of_all(parts, actor_count)
