@@ -1,5 +1,6 @@
 // Gives roles to actors. A search may wish for any casting, but only this module grants one.
 import ./changes { Turn, is_next, track }
+import ./constraints { Constraint, are_kept, keeps_limits }
 import ./sharing { Backstage, leaves_time }
 import ./stage { Role }
 
@@ -54,11 +55,27 @@ pub spec fn keeps_pins(pins: [Actor?], cast: [Actor?]) -> Bool {
   }
 }
 
-// The casting is safe, keeps the pins, and leaves a role uncast only if no actor could add it to
-// hers.
+// The actor could simply add the role to hers, within the limits and the shop's times.
+pub spec fn can_add(
+  backstage: Backstage,
+  roles: [Role],
+  limits: [Constraint],
+  pins: [Actor?],
+  cast: [Actor?],
+  role: Size,
+  actor: Actor,
+) -> Bool {
+  role < cast.size
+    and keeps_limits(limits, pins, recast(cast, role, actor))
+    and can_play(backstage, roles, pins, recast(cast, role, actor), actor)
+}
+
+// The casting is safe, keeps the pins and the limits, and leaves a role uncast only if no actor
+// could add it to hers.
 pub spec fn is_settled(
   backstage: Backstage,
   roles: [Role],
+  limits: [Constraint],
   actor_count: Size,
   pins: [Actor?],
   cast: [Actor?],
@@ -66,11 +83,12 @@ pub spec fn is_settled(
   pins.size == roles.size
     and keeps_pins(pins, cast)
     and is_safe(backstage, roles, pins, cast)
+    and keeps_limits(limits, pins, cast)
     and every role in 0..roles.size {
       match cast[role] {
         some(actor) => pins[role] is not none or actor < actor_count
         none => roles[role].appearances.is_empty() or every actor in 0..actor_count {
-          not can_play(backstage, roles, pins, recast(cast, role, actor), actor)
+          not can_add(backstage, roles, limits, pins, cast, role, actor)
         }
       }
     }
@@ -109,16 +127,18 @@ pub spec fn keeps_roles(before: [Actor?], after: [Actor?], actor: Actor) -> Bool
 fn settle(
   backstage: Backstage,
   roles: [Role],
+  limits: [Constraint],
   actor_count: Size,
   pins: [Actor?],
   wishes: [Actor?],
 ) -> List<Actor?> {
   require pins.size == roles.size and wishes.size == roles.size
-  claim is_settled(backstage, roles, actor_count, pins, result)
+  claim is_settled(backstage, roles, limits, actor_count, pins, result)
 
-  // An actor who can play all that's wished for her gets it.
+  // If the wishes keep the limits, an actor who can play all that's wished for her gets it.
   claim every actor in 0..actor_count {
-    if can_play(backstage, roles, pins, as_wished(roles, pins, wishes), actor) {
+    if keeps_limits(limits, pins, as_wished(roles, pins, wishes))
+        and can_play(backstage, roles, pins, as_wished(roles, pins, wishes), actor) {
       keeps_roles(as_wished(roles, pins, wishes), result, actor)
     }
   }
@@ -127,19 +147,22 @@ fn settle(
   var cast = copy pins
   for actor in 0..actor_count {
     invariant keeps_pins(pins, cast) and is_safe(backstage, roles, pins, cast)
+    invariant keeps_limits(limits, pins, cast)
     invariant every role in 0..roles.size {
       cast[role] == pins[role]
         or (cast[role] == wanted[role] and cast[role] is some(done) and done < actor)
     }
 
     invariant every done in 0..actor {
-      if can_play(backstage, roles, pins, wanted, done) { keeps_roles(wanted, cast, done) }
+      if keeps_limits(limits, pins, wanted) and can_play(backstage, roles, pins, wanted, done) {
+        keeps_roles(wanted, cast, done)
+      }
     }
 
     wished: List<Actor?> =
       List.filled_by(roles.size, role => if wanted[role] == actor { actor } else { cast[role] })
     proof has_same_track(backstage, roles, pins, wanted, wished, actor)
-    if works(backstage, roles, pins, wished, actor) {
+    if are_kept(limits, pins, wished) and works(backstage, roles, pins, wished, actor) {
       proof stays_safe(backstage, roles, pins, cast, wished, actor)
       cast = wished
     }
@@ -148,15 +171,19 @@ fn settle(
   // A role that's added may come between two others, and so make room for one that was refused.
   loop {
     invariant keeps_pins(pins, cast) and is_safe(backstage, roles, pins, cast)
+    invariant keeps_limits(limits, pins, cast)
     invariant every role in 0..roles.size {
       if pins[role] is none and cast[role] is some(actor) { actor < actor_count }
     }
 
     invariant every done in 0..actor_count {
-      if can_play(backstage, roles, pins, wanted, done) { keeps_roles(wanted, cast, done) }
+      if keeps_limits(limits, pins, wanted) and can_play(backstage, roles, pins, wanted, done) {
+        keeps_roles(wanted, cast, done)
+      }
     }
 
-    (role, actor) = find_addition(backstage, roles, actor_count, pins, cast) else return cast
+    (role, actor) =
+      find_addition(backstage, roles, limits, actor_count, pins, cast) else return cast
     fuller = recast(cast, role, actor)
     proof stays_safe(backstage, roles, pins, cast, fuller, actor)
     cast = fuller
@@ -173,16 +200,18 @@ pub spec fn left_out(roles: [Role], cast: [Actor?]) -> Int {
     })
 }
 
-// The rule: a standing casting that works is kept, unless more is cast.
+// The rule: a standing casting that works and keeps the limits is kept, unless more is cast.
 pub spec fn is_steady(
   backstage: Backstage,
   roles: [Role],
+  limits: [Constraint],
   actor_count: Size,
   pins: [Actor?],
   standing: [Actor?],
   cast: [Actor?],
 ) -> Bool {
-  if every actor in 0..actor_count { can_play(backstage, roles, pins, standing, actor) } {
+  if keeps_limits(limits, pins, standing)
+      and every actor in 0..actor_count { can_play(backstage, roles, pins, standing, actor) } {
     left_out(roles, cast) < left_out(roles, standing)
       or every actor in 0..actor_count { keeps_roles(standing, cast, actor) }
   }
@@ -192,25 +221,35 @@ pub spec fn is_steady(
 pub fn grant(
   backstage: Backstage,
   roles: [Role],
+  limits: [Constraint],
   actor_count: Size,
   pins: [Actor?],
   previous: [Actor?],
   wishes: [Actor?],
 ) -> List<Actor?> {
   require pins.size == roles.size and previous.size == roles.size and wishes.size == roles.size
-  claim is_settled(backstage, roles, actor_count, pins, result)
-  claim is_steady(backstage, roles, actor_count, pins, as_wished(roles, pins, previous), result)
+  claim is_settled(backstage, roles, limits, actor_count, pins, result)
+  claim is_steady(
+    backstage,
+    roles,
+    limits,
+    actor_count,
+    pins,
+    as_wished(roles, pins, previous),
+    result,
+  )
 
-  cast = settle(backstage, roles, actor_count, pins, wishes)
+  cast = settle(backstage, roles, limits, actor_count, pins, wishes)
   standing = as_wished(roles, pins, previous)
   moves_none =
     positions(roles.size).all(role => standing[role] is none or cast[role] == standing[role])
   if moves_none or weight_left_out(roles, cast) < weight_left_out(roles, standing) { return cast }
+  if not are_kept(limits, pins, standing) { return cast }
   for actor in 0..actor_count {
     if not works(backstage, roles, pins, standing, actor) { return cast }
   }
 
-  settle(backstage, roles, actor_count, pins, previous)
+  settle(backstage, roles, limits, actor_count, pins, previous)
 }
 
 fn weight_left_out(roles: [Role], cast: [Actor?]) -> Int {
@@ -229,6 +268,7 @@ fn weight_left_out(roles: [Role], cast: [Actor?]) -> Int {
 fn find_addition(
   backstage: Backstage,
   roles: [Role],
+  limits: [Constraint],
   actor_count: Size,
   pins: [Actor?],
   cast: [Actor?],
@@ -238,14 +278,14 @@ fn find_addition(
     role < roles.size
       and actor < actor_count
       and cast[role] is none
-      and can_play(backstage, roles, pins, recast(cast, role, actor), actor)
+      and can_add(backstage, roles, limits, pins, cast, role, actor)
   }
 
   claim if result is none {
     every role in 0..roles.size {
       if cast[role] is none and not roles[role].is_cut() {
         every actor in 0..actor_count {
-          not can_play(backstage, roles, pins, recast(cast, role, actor), actor)
+          not can_add(backstage, roles, limits, pins, cast, role, actor)
         }
       }
     }
@@ -255,7 +295,7 @@ fn find_addition(
     invariant every done in 0..role {
       if cast[done] is none and not roles[done].is_cut() {
         every actor in 0..actor_count {
-          not can_play(backstage, roles, pins, recast(cast, done, actor), actor)
+          not can_add(backstage, roles, limits, pins, cast, done, actor)
         }
       }
     }
@@ -263,10 +303,13 @@ fn find_addition(
     if cast[role] is not none or roles[role].is_cut() { continue }
     for actor in 0..actor_count {
       invariant every tried in 0..actor {
-        not can_play(backstage, roles, pins, recast(cast, role, tried), tried)
+        not can_add(backstage, roles, limits, pins, cast, role, tried)
       }
 
-      if works(backstage, roles, pins, recast(cast, role, actor), actor) { return (role, actor) }
+      fuller = recast(cast, role, actor)
+      if are_kept(limits, pins, fuller) and works(backstage, roles, pins, fuller, actor) {
+        return (role, actor)
+      }
     }
   }
 

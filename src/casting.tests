@@ -9,6 +9,7 @@ fn settled(
   pins: [Actor?],
   wishes: [Actor?],
   previous: [Actor?] = nobody,
+  limits: [Constraint] = [],
 ) -> List<Actor?> {
   lines = ["[Enter A, B]", "[Exeunt]", "[Pause 5]", "[Enter C]", "~[Enter D]"]
   cues = script.read(lines.map(line => Line.parse(line)))
@@ -17,6 +18,7 @@ fn settled(
   grant(
     Backstage { clock: Clock(cues, 60), shop: times },
     Stage(cues).roles,
+    limits,
     actor_count,
     pins,
     previous,
@@ -51,4 +53,10 @@ test "a wish that only moves roles about, or casts less, gives way to the standi
 test "the standing casting gives way if it doesn't work, or if more is cast" {
   expect settled(2, nobody, [1, 0, 0, none], previous: [0, 0, 1, none]) == [1, 0, 0, none]
   expect settled(2, nobody, [1, 0, 0, none], previous: [0, none, 1, none]) == [1, 0, 0, none]
+}
+
+test "a wish that breaks a limit is refused, and so is a standing casting that does" {
+  limit: Constraint = each(:barred(2, 0), :apart(0, 2), :double(1, 2))
+  broken: List<Actor?> = [0, 1, 0, none]
+  expect settled(2, [0, 1, none, none], broken, each(nobody, broken), [limit]) == [0, 1, 1, none]
 }

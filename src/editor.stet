@@ -19,11 +19,12 @@ pub type Editor {
   past: List<Frozen<Version>> = [],
   future: List<Frozen<Version>> = [],
 }
-  // The plan is that of the play as it is now: its script, its pace, its shop and its company.
+  // The plan is that of the play as it is now: its script, its pace, its shop, its company and its
+  // limits.
   claim @plan.cues == @play.cues()
   claim @plan.backstage.clock == Clock(@plan.cues, @play.pace)
   claim identical(@plan.backstage.shop, @play.shop) and @plan.actors == @play.actors
-  claim @plan.has_pins_of(@play.value)
+  claim identical(@plan.limits, @play.limits) and @plan.has_pins_of(@play.value)
 
   // The casting that's saved is the one that's shown.
   claim @plan.is_recorded_in(@play.value)

@@ -43,3 +43,30 @@ pub fn only_for(limits: Set<Limit>, actor: Str) -> List<Text> {
 
   roles
 }
+
+pub fn are_apart(limits: Set<Limit>, role: Str, other: Str) -> Bool {
+  limits.has(:apart(role, other)) or limits.has(:apart(other, role))
+}
+
+// Each chain of doubles goes by one of its names, which is its head. Any other name is its own.
+pub type Chains { heads: Map<Text, Text> = Map() }
+
+pub fn Chains.new(limits: [Limit]) -> Chains {
+  var chains = Chains {}
+  for limit in limits {
+    if limit is :double(role, other) { chains.merge(chains.head_of(role), chains.head_of(other)) }
+  }
+
+  chains
+}
+
+pub fn Chains.links(self, role: Str, other: Str) -> Bool { @head_of(role) == @head_of(other) }
+
+fn Chains.head_of(self, role: Str) -> Text { @heads.get(role) else role }
+
+fn Chains.merge(edit self, kept: Str, lost: Str) {
+  if not @heads.has(lost) { @heads[lost] = lost }
+  for _, edit head in @heads {
+    if head == lost { head = kept }
+  }
+}

@@ -1,8 +1,10 @@
 // Works out all that follows from a play: its timing, its casting and its changes.
-import ./casting { Actor, as_wished, can_play, is_safe, is_steady, never_meet, recast }
+import ./casting { Actor, as_wished, can_add, is_safe, is_steady, never_meet, recast }
 import ./changes { Change }
 import ./clashes { Clashes }
 import ./clock { Clock }
+import ./constraints { Constraint, keeps_limits }
+import ./limits { Limit }
 import ./play { Play }
 import ./presence
 import ./script { Cue }
@@ -22,6 +24,8 @@ pub type Plan {
   pub readonly backstage: Backstage,
   pub readonly roles: List<Role>,
   pub readonly actors: List<Text>,
+  pub readonly limits: Set<Limit>,
+  pub readonly constraints: List<Constraint>,
   pub readonly pins: List<Actor?>,
   pub readonly previous: List<Actor?>,
   pub readonly cast: List<Actor?>,
@@ -74,6 +78,9 @@ pub type Plan {
     }
   }
 
+  // The casting breaks no limit that the pins don't break by themselves.
+  claim keeps_limits(@constraints, @pins, @cast)
+
   // The list of uncast roles has each role that's in the play and has no actor.
   claim every role in 0..@roles.size {
     @uncast.has(role) == (@cast[role] is none and not @roles[role].appearances.is_empty())
@@ -83,7 +90,7 @@ pub type Plan {
   claim every role in 0..@roles.size {
     if @cast[role] is none and not @roles[role].appearances.is_empty() {
       every actor in 0..@actors.size {
-        not can_play(@backstage, @roles, @pins, recast(@cast, role, actor), actor)
+        not can_add(@backstage, @roles, @constraints, @pins, @cast, role, actor)
       }
     }
   }
@@ -92,6 +99,7 @@ pub type Plan {
   claim is_steady(
     @backstage,
     @roles,
+    @constraints,
     @actors.size,
     @pins,
     as_wished(@roles, @pins, @previous),
@@ -136,8 +144,9 @@ pub spec fn Plan.name_of(self, actor: Actor?) -> Text? { try @actors.get(try act
 pub fn Plan.new(source: Play) -> Plan {
   claim result.has_pins_of(source) and result.starts_from(source)
 
-  // It goes by the play's company, the shop's times and the clock of the script as it's cut.
-  claim result.actors == source.actors
+  // It goes by the play's company and limits, the shop's times and the clock of the script as it's
+  // cut.
+  claim result.actors == source.actors and identical(result.limits, source.limits)
   claim identical(result.backstage.shop, source.shop)
   claim result.backstage.clock == Clock(result.cues, source.pace)
   claim result.cues == source.cues()
@@ -153,8 +162,9 @@ pub fn Plan.new(source: Play) -> Plan {
   previous = roles.map(role => position_of(source.actors, source.actor_of(role.name)))
 
   actor_count = source.actors.size
-  found = search.find(parts(backstage, roles, pins, previous), actor_count, max_search_steps)
-  cast = casting.grant(backstage, roles, actor_count, pins, previous, found.cast)
+  asked = constraints.for_roles(source.limits, roles, source.actors)
+  found = search.find(parts(backstage, roles, asked, pins, previous), actor_count, max_search_steps)
+  cast = casting.grant(backstage, roles, asked, actor_count, pins, previous, found.cast)
   all_changes = changes.for_cast(backstage, roles, cast, actor_count)
   prove every role in 0..roles.size {
     every other in 0..roles.size {
@@ -171,6 +181,8 @@ pub fn Plan.new(source: Play) -> Plan {
     uncast: uncast_roles(roles, cast),
     changes: all_changes,
     actors: source.actors,
+    limits: source.limits,
+    constraints: asked,
     is_fullest: found.is_fullest,
     is_steadiest: found.is_steadiest,
     stray_pins: stray_pins(source, roles),
@@ -187,7 +199,13 @@ pub fn Plan.new(source: Play) -> Plan {
 
 fn position_of(actors: [Text], name: Text?) -> Actor? { try actors.find(try name) }
 
-fn parts(backstage: Backstage, roles: [Role], pins: [Actor?], previous: [Actor?]) -> List<Part> {
+fn parts(
+  backstage: Backstage,
+  roles: [Role],
+  asked: [Constraint],
+  pins: [Actor?],
+  previous: [Actor?],
+) -> List<Part> {
   Clashes { clash, gaps } = Clashes(backstage, roles, pins)
   var all = List<Part>()
   for at, role in roles {
@@ -200,6 +218,20 @@ fn parts(backstage: Backstage, roles: [Role], pins: [Actor?], previous: [Actor?]
   for gap in gaps {
     all[gap.from].gaps.push(gap)
     if gap.to != gap.from { all[gap.to].gaps.push(gap) }
+  }
+
+  for constraint in asked {
+    match constraint {
+      :barred(role, actor) => all[role].barred.push(actor)
+      :double(role, other) => {
+        all[role].doubles.push(other)
+        all[other].doubles.push(role)
+      }
+      :apart(role, other) => if not clash[role][other] {
+        all[role].clashes.push(other)
+        all[other].clashes.push(role)
+      }
+    }
   }
 
   all
@@ -285,6 +317,14 @@ pub fn Plan.own_obstacle(self, role: Size) -> Change? {
   }
 
   try own.first()
+}
+
+// Returns a limit that the actor would break by taking this role as well as her others. A shortlist
+// comes first, and then a double.
+pub fn Plan.limit_against(self, actor: Actor, role: Size) -> Constraint? {
+  tried = recast(@cast, role, actor)
+  broken = @constraints.filter(each => each.is_broken_by(tried) and each.roles().has(role))
+  try broken.min_by(each => (each is not :barred(_, _), each is not :double(_, _)))
 }
 
 // Returns why the actor couldn't take this role as well as her others. A meeting onstage comes

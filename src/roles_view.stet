@@ -112,11 +112,8 @@ pub fn pin_dialog(edit state: App, role: Size) {
     }
 
     state.choice_row = ui.list("actors", plan.actors.size, state.choice_row, actor => {
-      if plan.obstacle_for(actor, role) is some(obstacle) {
-        ui.text(
-          "{plan.actors[actor]}: {wording.sentence(plan.value, obstacle)}",
-          style: styles.caution,
-        )
+      if wording.reason_against(plan.value, actor, role) is some(reason) {
+        ui.text("{plan.actors[actor]}: {reason}", style: styles.caution)
       } else {
         ui.label("{plan.actors[actor]}: free", style: styles.good)
       }

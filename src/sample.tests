@@ -52,6 +52,54 @@ test "with just those times, a full casting is found afresh" {
   expect Editor(timed).plan.uncast.is_empty()
 }
 
+const sample_limits = """
+  @shortlist BOTTOM: Dev
+  @shortlist BOTTOM: Finn
+  @shortlist HELENA: Cleo
+  @shortlist HELENA: Esme
+  @shortlist HERMIA: Cleo
+  @shortlist HERMIA: Esme
+  @shortlist TITANIA: Ada
+  @shortlist TITANIA: Gita
+  @shortlist PUCK: Gita
+  @double HIPPOLYTA, TITANIA
+  @apart EGEUS, PUCK
+
+  """
+
+test "limits move nine of the sample's roles, and then a cut leaves Hippolyta out" {
+  saved = Editor(play_file.parse(dream)).play.value
+  for (actor, roles) in [
+    ("Ada", "HIPPOLYTA QUINCE TITANIA"),
+    ("Cleo", "PHILOSTRATE HELENA BOTTOM"),
+    ("Dev", "EGEUS STARVELING PUCK"),
+    ("Esme", "LYSANDER SNOUT"),
+    ("Finn", "HERMIA SNUG FAIRY"),
+    ("Gita", "DEMETRIUS FLUTE COBWEB"),
+  ] {
+    expect roles.words().all(role => saved.actor_of(role) == actor)
+  }
+
+  var editor = Editor(play_file.parse(sample_limits + play_file.format(saved)))
+  cast = editor.play.value
+  expect editor.plan.uncast.is_empty() and wording.doubts(editor.plan.value).is_empty()
+  expect editor.news.value.map(notice => notice.tone) == List.filled(9, :moved)
+  expect cast.actor_of("BOTTOM") is some("Dev" | "Finn") and cast.actor_of("PUCK") == "Gita"
+  expect ["HELENA", "HERMIA"].all(role => cast.actor_of(role) is some("Cleo" | "Esme"))
+  expect cast.actor_of("TITANIA") == "Ada" and cast.actor_of("HIPPOLYTA") == "Ada"
+  expect cast.actor_of("EGEUS") != "Gita"
+
+  speech =
+    cast.lines.find_where(line => line.text.contains("When my cue comes")) else panic("it's there")
+  editor.toggle_strike(speech, :speech)
+  for change in ["Ada: TITANIA → HIPPOLYTA", "Bram: OBERON → THESEUS"] {
+    expect editor.news.value.any(notice => notice.text.starts_with("{change}: 0:40 short"))
+  }
+
+  expect wording.role_names(editor.plan.value, editor.plan.uncast) == "HIPPOLYTA"
+  expect wording.doubts(editor.plan.value).is_empty()
+}
+
 test "with CR for each LF, the sample has the same cast and plan, and is saved with LF" {
   usual = Editor(play_file.parse(dream))
   editor = Editor(play_file.parse(dream.replace("\n", "\r")))

@@ -51,6 +51,35 @@ pub const night_watch = """
 
   """
 
+// KING and QUEEN are offstage for 0:26 before MAID and GHOST enter, and FOOL for 0:20.
+pub const court = """
+  @pace 60
+  @actor Ann
+  @actor Ben
+  @actor Cy
+  @change * > *: 0:20
+  @change KING > GHOST: 0:25
+  @cast KING: Ann
+  @cast QUEEN: Cy
+  @cast FOOL: Ben
+  @cast MAID: Ben
+  @cast GHOST: Ann
+
+  [Enter KING, QUEEN and FOOL]
+  KING: Good night to you both.
+  QUEEN: Sleep well, my lord.
+  [Exeunt KING and QUEEN]
+  FOOL: Who goes there in the dark?
+  [Exit FOOL]
+  [Pause 0:20]
+  [Enter MAID]
+  [Enter GHOST]
+  GHOST: Boo.
+  MAID: Help, help!
+  [Exeunt]
+
+  """
+
 // Nineteen parts come on one at a time, for seven actors. Each role's name has this many letters.
 pub fn procession(name_size: Size, change_time: Str) -> Text {
   var text = "@change * > *: {change_time}\n"
@@ -71,6 +100,12 @@ pub type Desk { pub state: App, pub session: ui.Session }
 pub fn Desk.new(text: Str, size: (Int, Int) = (80, 24)) -> Desk {
   opened = play_file.parse(text) catch e { panic("{e}") }
   Desk { state: App(opened), session: ui.Session.new(size) }
+}
+
+// Returns the actor of each role, in the script's order.
+pub fn Desk.casting(self) -> Text {
+  plan = @state.editor.plan.value
+  List.filled_by(plan.roles.size, role => plan.actor_name(role) else "-").join(" ")
 }
 
 // Types the keys, and returns the text on the screen.

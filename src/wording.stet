@@ -1,5 +1,5 @@
 // Puts a plan's facts into words, for both the screen and the export.
-import ./casting { Actor }
+import ./casting { Actor, positions }
 import ./changes { Change, Turn }
 import ./plan { Plan }
 import ./seconds
@@ -80,13 +80,36 @@ pub fn why_uncast(plan: Plan, role: Size) -> List<Text> {
 
 // Returns the reason for an uncast role, if it's the same for the whole company.
 pub fn why_nobody(plan: Plan, role: Size) -> Text? {
-  if plan.own_obstacle(role) is some(own) { return "Its own change, {sentence(plan, own)}" }
+  if plan.own_obstacle(role) is some(own)
+      and positions(plan.actors.size).all(actor => plan.limit_against(actor, role) is none) {
+    return "Its own change, {sentence(plan, own)}"
+  }
+
   if plan.actors.is_empty() { "There are no actors in the company." } else { none }
 }
 
 pub fn why_not(plan: Plan, actor: Actor, role: Size) -> Text {
-  obstacle = plan.obstacle_for(actor, role) else panic("a role is uncast only if nobody is free")
-  "{plan.actors[actor]}: {sentence(plan, obstacle)}"
+  reason = reason_against(plan, actor, role) else panic("a role is uncast only if nobody is free")
+  "{plan.actors[actor]}: {reason}"
+}
+
+// Returns the first thing that stops the actor adding this role to hers, or none if she's free.
+pub fn reason_against(plan: Plan, actor: Actor, role: Size) -> Text? {
+  name = plan.roles[role].name
+  match plan.limit_against(actor, role) {
+    some(:barred(_, _)) => "not on the shortlist for {name}"
+    some(:double(first, second)) => {
+      other = if first == role { second } else { first }
+      "{name} is doubled with {plan.roles[other].name}, which {holder(plan, other)} has"
+    }
+    some(:apart(first, second)) =>
+      "{name} is kept apart from {plan.roles[if first == role { second } else { first }].name}"
+    none => sentence(plan, try plan.obstacle_for(actor, role))
+  }
+}
+
+fn holder(plan: Plan, role: Size) -> Text {
+  plan.actor_name(role) else panic("a role that breaks a limit has an actor")
 }
 
 // Something that may make the plan wrong, and the line to look at, if it's in the script.
