@@ -1,8 +1,10 @@
 import random
 import ./play_file
 import ./rehearsal {
-  Miss, Production, Timed, any_production, company_size, miss_of, numbers_of, role_count, timed_of,
+  Miss, Production, Timed, any_production, cast_of, company_size, limited_production, miss_of,
+  numbers_of, role_count, timed_of,
 }
+import ./wording
 
 fn plan_of(text: Str) -> Plan {
   Plan(play_file.parse(text.replace("|", "\n"))) catch e { panic("{e}") }
@@ -54,8 +56,12 @@ test "an empty play has an empty plan, and with no actors every role is uncast" 
   expect plan_of("").roles.is_empty() and plan_of("[Enter A, B]").uncast == [0, 1]
 }
 
+fn with_or_without_limits(seed: u64) -> Production {
+  if each(false, true) { limited_production(seed) } else { any_production(seed) }
+}
+
 test "in rehearsal, only pinned roles miss entrances, and just those are shown" (seed: u64) {
-  production = any_production(seed)
+  production = with_or_without_limits(seed)
   plan = plan_of(production.written())
   numbers = numbers_of(plan)
 
@@ -94,9 +100,10 @@ test "the company's changes are just those of the rehearsal, with its times" (se
     == made.sorted_by(timed => (timed.line, timed.from))
 }
 
-// Returns what a casting leaves out and how many roles it moves, or none if it drops a pin or fails
-// in rehearsal.
+// Returns what a casting leaves out and how many roles it moves, or none if it drops a pin,
+// breaks a limit that the pins don't, or fails in rehearsal.
 fn Production.cost_of(self, cast: [Size?]) -> (Int, Int)? {
+  if @breaches(cast) != @breaches(@pins) { return none }
   for actor in 0..company_size {
     roles = List.filled_by(role_count, role => Size(role)).filter(role => cast[role] == actor)
     if not @rehearse(roles).all(miss => @is_excused(miss)) { return none }
@@ -123,11 +130,9 @@ fn Production.cost_of(self, cast: [Size?]) -> (Int, Int)? {
 }
 
 test "no casting that gets through rehearsal is fuller, or as full with fewer moves" (seed: u64) {
-  production = any_production(seed)
+  production = with_or_without_limits(seed)
   plan = plan_of(production.written())
-  var cast: List<Size?> = List.filled(role_count, none)
-  for role, number in numbers_of(plan) { cast[number] = plan.cast[role] }
-
+  cast = cast_of(plan)
   options = company_size + 1
   every_casting = List.filled_by(options.pow(role_count), number => {
     List.filled_by(role_count, role => Size.of(number / options.pow(role) % options - 1))
@@ -155,6 +160,41 @@ test "an actor is said to be free for a role, or else misses that entrance in re
   }
 }
 
+test "an actor's reason is the first limit that she'd break, or else what it is with none" (
+  seed: u64,
+) {
+  production = limited_production(seed)
+  plan = plan_of(production.written())
+  for role, number in numbers_of(plan) {
+    for actor in 0..company_size {
+      var tried = cast_of(plan), splits = List<Text>(), shares = List<Text>()
+      tried[number] = actor
+      breaches = production.breaches(tried)
+      for other in 0..role_count {
+        (low, high) = (min(number, other), max(number, other))
+        if breaches.has(:split(low, high)) {
+          splits.push("R{number} is doubled with R{other}, which Actor {1 - actor} has")
+        }
+
+        if breaches.has(:shared(low, high)) { shares.push("R{number} is kept apart from R{other}") }
+      }
+
+      reason = wording.reason_against(plan, actor, role)
+      if breaches.has(:unlisted(number)) {
+        expect reason == "not on the shortlist for R{number}"
+      } else if not splits.is_empty() {
+        expect splits.any(text => reason == text)
+      } else if not shares.is_empty() {
+        expect shares.any(text => reason == text)
+      } else {
+        expect reason == plan.obstacle_for(actor, role).map(each => wording.sentence(plan, each))
+      }
+
+      if plan.uncast.has(role) { expect reason is not none }
+    }
+  }
+}
+
 test "two roles are said to share an actor just if one gets through both in rehearsal" (seed: u64) {
   production = any_production(seed)
   plan = plan_of(production.written())
@@ -168,7 +208,7 @@ test "two roles are said to share an actor just if one gets through both in rehe
 }
 
 test "a plan that's saved is the plan that's opened next time" (seed: u64) {
-  var source = play_file.parse(any_production(seed).written().replace("|", "\n"))
+  var source = play_file.parse(with_or_without_limits(seed).written().replace("|", "\n"))
   plan = Plan(source)
   plan.record_in(edit source)
   expect Plan(play_file.parse(play_file.format(source))).cast == plan.cast

@@ -17,7 +17,14 @@ pub data Production {
   pins: List<Size?>,
   standing: List<Size?> = [],
   broad_times: List<BroadTime> = [],
+  // Each of these is a role and an actor, or two roles.
+  shortlisted: List<(Size, Size)> = [],
+  apart: List<(Size, Size)> = [],
+  doubled: List<(Size, Size)> = [],
 }
+
+// A role whose actor isn't on its shortlist, or two roles against a limit, the lower number first.
+pub type Breach = unlisted(Size) | shared(Size, Size) | split(Size, Size)
 
 // A time that has `*` in place of one outfit, or both.
 pub data BroadTime { from: Size?, to: Size?, seconds: Size }
@@ -123,6 +130,22 @@ pub fn any_production(seed: u64) -> Production {
   }
 }
 
+// Its limits may be repeated, and may name one role more than the script can have.
+pub fn limited_production(seed: u64) -> Production {
+  var production = any_production(seed), rng = random.new(~seed)
+  for _ in 0..1 + rng.below(6) {
+    role = rng.below(role_count + 1)
+    other = (role + 1 + rng.below(role_count)) % (role_count + 1)
+    match rng.below(3) {
+      0 => production.shortlisted.push((role, rng.below(company_size)))
+      1 => production.apart.push((role, other))
+      else => production.doubled.push((role, other))
+    }
+  }
+
+  production
+}
+
 pub fn Production.written(self) -> Text {
   var text = "@pace {@pace}|"
   for actor in 0..company_size { text.add("@actor Actor {actor}|") }
@@ -137,6 +160,9 @@ pub fn Production.written(self) -> Text {
     text.add("@change {from} > {to}: {time.seconds}|")
   }
 
+  for (role, actor) in @shortlisted { text.add("@shortlist R{role}: Actor {actor}|") }
+  for (role, other) in @apart { text.add("@apart R{role}, R{other}|") }
+  for (role, other) in @doubled { text.add("@double R{role}, R{other}|") }
   for role, pin in @pins {
     if pin is some(actor) { text.add("@pin R{role}: Actor {actor}|") }
   }
@@ -221,6 +247,52 @@ pub fn Production.time_changes(self, roles: [Size]) -> List<Timed> {
 
 pub fn Production.is_excused(self, miss: Miss) -> Bool {
   @pins[miss.from] is not none and @pins[miss.to] is not none
+}
+
+fn Production.is_played(self, role: Size) -> Bool {
+  @events.any(((event, is_struck)) => not is_struck and event is :enter(who, _) and who == role)
+}
+
+fn Production.chain_from(self, role: Size) -> Set<Size> {
+  var reached = Set.of([role])
+  for _ in @doubled {
+    for (one, other) in @doubled {
+      if reached.has(one) or reached.has(other) { reached.extend([one, other]) }
+    }
+  }
+
+  reached
+}
+
+// Returns the limits that are broken if the roles have these actors.
+pub fn Production.breaches(self, cast: [Size?]) -> List<Breach> {
+  var found = List<Breach>(), played = List<(Size, Size)>()
+  for role, given in cast {
+    if given is some(actor) and @is_played(role) { played.push((role, actor)) }
+  }
+
+  for at, (role, actor) in played {
+    if @shortlisted.any(entry => entry.0 == role) and not @shortlisted.has((role, actor)) {
+      found.push(:unlisted(role))
+    }
+
+    for (other, his) in played[at + 1..] {
+      if his == actor and (@apart.has((role, other)) or @apart.has((other, role))) {
+        found.push(:shared(role, other))
+      }
+
+      if his != actor and @chain_from(role).has(other) { found.push(:split(role, other)) }
+    }
+  }
+
+  found
+}
+
+// Returns the actor of each of the model's roles.
+pub fn cast_of(plan: Plan) -> List<Size?> {
+  var cast: List<Size?> = List.filled(role_count, none)
+  for role, number in numbers_of(plan) { cast[number] = plan.cast[role] }
+  cast
 }
 
 // Returns the model's number for each of the plan's roles.
