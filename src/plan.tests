@@ -214,7 +214,7 @@ test "a plan that's saved is the plan that's opened next time" (seed: u64) {
   expect Plan(play_file.parse(play_file.format(source))).cast == plan.cast
 }
 
-fn nineteen_parts(seed: u64, is_all_timed: Bool) -> Plan {
+fn nineteen_parts(seed: u64, is_all_timed: Bool, limit_count: Size = 0) -> Plan {
   var rng = random.new(seed), text = ""
   if is_all_timed {
     text.add("@change * > *: 1:00|")
@@ -236,6 +236,14 @@ fn nineteen_parts(seed: u64, is_all_timed: Bool) -> Plan {
     text.add("[Exeunt]|[Pause {rng.below(200)}]|")
   }
 
+  for _ in 0..limit_count {
+    listed = rng.below(19)
+    for _ in 0..1 + rng.below(3) { text.add("@shortlist R{listed}: Actor {rng.below(7)}|") }
+    role = rng.below(19)
+    keyword = if rng.below(2) == 0 { "@apart" } else { "@double" }
+    text.add("{keyword} R{role}, R{(role + 1 + rng.below(18)) % 19}|")
+  }
+
   plan_of(text)
 }
 
@@ -245,4 +253,9 @@ test "at nineteen parts and seven actors, the search always runs to its end" (se
 
 test "it does so when a scene has more roles than there are actors, and the rest are easy" {
   expect nineteen_parts(each(6244, 6317, 16200, 15683654935560477011), true).is_fullest
+}
+
+// With many shortlists it's cut short in about one such play in a hundred, so these are fixed.
+test "it does so in these plays with a few limits of each kind" {
+  expect nineteen_parts(u64(each(0..25)), each(true, false), each(2, 5)).is_fullest
 }

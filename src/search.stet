@@ -46,8 +46,6 @@ type Search {
   choices: List<Int>,
   loads: List<Int>,
   is_easy: List<Bool>,
-  // For each actor, the first who is on just the same shortlists.
-  likes: List<Actor>,
   best: List<Actor?> = [],
   best_cost: Cost = (0, 0),
   steps_left: Int = 0,
@@ -74,7 +72,6 @@ fn Search.new(parts: [Part], actor_count: Size) -> Search {
     cast: List.filled(parts.size, none),
     waiting: [],
     is_easy: easy_roles(parts, actor_count),
-    likes: like_actors(parts, actor_count),
     blockers: List.filled(parts.size, List.filled(actor_count, 0)),
     choices: List.filled(parts.size, actor_count),
     loads: List.filled(actor_count, 0),
@@ -102,15 +99,6 @@ fn easy_roles(parts: [Part], actor_count: Size) -> List<Bool> {
     if next == is_easy { return is_easy }
     is_easy = next
   }
-}
-
-fn like_actors(parts: [Part], actor_count: Size) -> List<Actor> {
-  var bars = List.filled(actor_count, List<Size>())
-  for role, each in parts {
-    for actor in each.barred { bars[actor].push(role) }
-  }
-
-  bars.map(hers => bars.find(hers) else panic("her own are there"))
 }
 
 // The casting to beat keeps what it can of the previous one, and then fills in the largest roles
@@ -169,13 +157,20 @@ fn Search.explore(edit self, parts: [Part], goal: Goal, cost: Cost, needs: [Need
   if @steps_left <= 0 or not @can_improve(parts, goal, cost) { return }
 
   // The need or the role with the fewest choices goes next, so that dead ends show early. Easy
-  // roles wait, or each way to cast them would be tried against the same dead end.
+  // roles wait, or each way to cast them would be tried against the same dead end. Of the others,
+  // those with limits go first, since actors aren't alike while one with a shortlist is waiting.
   if needs.min_by(need => need.bridges.count(role => @can_take(need.actor, role))) is some(need) {
     return @explore_bridges(parts, goal, cost, needs, need)
   }
 
   next = @waiting.find_min_by(
-    role => (@is_easy[role], @choices[role], -parts[role].clashes.size, -parts[role].weight)
+    role => (
+      @is_easy[role],
+      parts[role].barred.is_empty() and parts[role].doubles.is_empty(),
+      @choices[role],
+      -parts[role].clashes.size,
+      -parts[role].weight,
+    )
   )
   at = next else {
     (@best, @best_cost) = (@cast, cost)
@@ -258,11 +253,13 @@ fn Search.candidates(self, parts: [Part], role: Size, goal: Goal) -> List<Actor>
 
   actors.sort_by(actor => (parts[role].previous != actor, @loads[actor]))
 
-  // Actors who have no role yet differ only in their shortlists, unless moves count, so one stands
-  // for all who are like her.
+  // Actors who have no role yet are alike if they're free for the same waiting roles, unless moves
+  // count, so one stands for them all.
   if goal is :fullest {
-    var seen = Set<Actor>()
-    actors.retain(actor => @loads[actor] > 0 or seen.add(@likes[actor]))
+    var seen = Set<List<Bool>>()
+    actors.retain(actor => {
+      @loads[actor] > 0 or seen.add(@waiting.map(other => @is_free(other, actor)))
+    })
   }
 
   actors
