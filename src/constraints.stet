@@ -46,11 +46,15 @@ pub fn Constraint.roles(self) -> List<Size> {
 }
 
 // A role that's cut, or isn't in the script, has no constraint, though it still links a chain.
-pub fn for_roles(all: Set<Limit>, roles: [Role], actors: [Text]) -> List<Constraint> {
+pub fn for_roles(
+  all: Set<Limit>,
+  chains: Chains,
+  roles: [Role],
+  actors: [Text],
+) -> List<Constraint> {
   var found = List<Constraint>()
   if all.is_empty() { return found }
 
-  chains = Chains(all.keys())
   for role in 0..roles.size {
     if roles[role].is_cut() { continue }
     found.append(bars(all, roles, actors, role))

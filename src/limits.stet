@@ -62,10 +62,16 @@ pub fn Chains.new(limits: [Limit]) -> Chains {
 
 pub fn Chains.links(self, role: Str, other: Str) -> Bool { @head_of(role) == @head_of(other) }
 
+// Returns all the names in this role's chain, which is empty if it has no double.
+pub fn Chains.members(self, role: Str) -> List<Text> {
+  @heads.keys().filter(name => @links(role, name))
+}
+
 fn Chains.head_of(self, role: Str) -> Text { @heads.get(role) else role }
 
 fn Chains.merge(edit self, kept: Str, lost: Str) {
-  if not @heads.has(lost) { @heads[lost] = lost }
+  _ = @heads.get_or_insert(kept, kept)
+  _ = @heads.get_or_insert(lost, lost)
   for _, edit head in @heads {
     if head == lost { head = kept }
   }

@@ -1,4 +1,5 @@
 // The director limits who plays what. The court's roles are KING, QUEEN, FOOL, MAID and GHOST.
+import ./report
 import ./screens { Desk, court, down }
 import ./wording
 
@@ -60,4 +61,57 @@ test "a role's own change doesn't hide a limit that comes before it" {
     "Ben: OWL → OWL as BAT: 0:20 short (off 0:00, needs 0:20) at line 15",
     "Cy: not on the shortlist for OWL",
   ]
+}
+
+fn Desk.notices(self) -> List<Text> { @state.editor.news.value.map(notice => notice.text) }
+
+fn Desk.export(self) -> Text {
+  report.text(@state.editor.play.value, @state.editor.plan.value)
+}
+
+const pinned =
+  court.replace("@cast KING", "@pin KING").replace("@cast GHOST: Ann", "@pin GHOST: Cy")
+
+const off_shortlist = "KING is pinned to Ann, who isn't on its shortlist"
+const split_double = "KING and GHOST are doubled, but pinned to Ann and Cy"
+
+test "pins are kept against limits, and each conflict is shown, and is news when it arises" {
+  var desk = desk_with("@double KING, GHOST|@shortlist KING: Ben", pinned)
+  expect desk.casting() == "Ann Cy Ben Ben Cy" and desk.notices() == [off_shortlist, split_double]
+  expect desk.press("{each(1..=6)}").contains("Conflicts (2): {off_shortlist}")
+  problems = desk.press("6")
+  expect [off_shortlist, split_double].all(text => problems.contains("Conflict: {text}"))
+  expect desk.export().contains("AMONG THE PINS\n  {off_shortlist}\n  {split_double}\n\n")
+
+  screen = desk.press("1{down.repeat(8)}x{down}x6")
+  expect screen.contains("Conflicts (1): {off_shortlist}") and not screen.contains(split_double)
+  _ = desk.press("u")
+  expect desk.notices().has(split_double) and not desk.notices().has(off_shortlist)
+}
+
+test "pins on two actors break a chain, and leave the role between them uncast" {
+  desk = desk_with("@double KING, MAID|@double MAID, GHOST", pinned)
+  expect desk.notices()[0] == "{split_double} (their chain also has MAID)"
+  expect desk.reasons(3) == [
+    "Ann: MAID is doubled with GHOST, which Cy has",
+    "Ben: MAID is doubled with KING, which Ann has",
+    "Cy: MAID is doubled with KING, which Ann has",
+  ]
+}
+
+test "a pin that breaks a limit is news, and leads to its role" {
+  var desk = desk_with("@apart KING, GHOST", pinned)
+  screen = desk.press("2{down.repeat(4)}\r\x1b[H\r")
+  expect screen.contains("Conflicts (1): KING and GHOST are kept apart, but both pinned to Ann")
+  expect desk.notices()[0].starts_with("KING and GHOST are kept apart")
+  _ = desk.press("1{down}6\r")
+  expect desk.state.tab is :script and desk.state.cursor == 0
+}
+
+test "a conflict isn't news again when the roles change places, but is with another actor" {
+  var desk = desk_with("@double KING, GHOST", pinned)
+  expect desk.press("O~[Enter GHOST]\r").contains("Conflicts (1): GHOST and KING are doubled")
+  expect desk.notices().is_empty()
+  desk.state.editor.apply("Pinned", (edit edited) => edited.pin("GHOST", "Ben"))
+  expect desk.notices().has("GHOST and KING are doubled, but pinned to Ben and Ann")
 }

@@ -2,6 +2,7 @@
 // too tight, and the director still has to hear of it.
 import ./casting { Actor }
 import ./changes { Change, Turn }
+import ./constraints { Constraint, breaks }
 import ./plan { Plan }
 import ./play { Play }
 import ./script { Cue }
@@ -16,16 +17,19 @@ pub type Tone = conflict | overruled | uncast | moved | quick
 pub data Notice { tone: Tone, text: Text }
 
 // The rule: each conflict that the actors have is told, and so is each that they'd have if they
-// kept the roles of the play as it was, unless it was listed before the edit.
+// kept the roles of the play as it was, unless it was listed before the edit. The same goes for
+// each limit that's broken.
 pub spec fn tells_conflicts(was: Play, before: Plan, after: Plan, notices: [Notice]) -> Bool {
   tells_new(before, after, after.casting_from(was), notices)
     and tells_new(before, after, after.cast, notices)
+    and tells_new_breaches(before, after, notices)
     and has_conflicts_first(notices)
 }
 
 pub spec fn tells_all_conflicts(plan: Plan, notices: [Notice]) -> Bool {
   tells_all(plan, plan.previous, notices)
     and tells_all(plan, plan.cast, notices)
+    and tells_all_breaches(plan, notices)
     and has_conflicts_first(notices)
 }
 
@@ -40,6 +44,22 @@ spec fn tells_new(before: Plan, after: Plan, cast: [Actor?], notices: [Notice]) 
 spec fn tells_all(plan: Plan, cast: [Actor?], notices: [Notice]) -> Bool {
   every change in changes_of(plan, cast) {
     if change.is_conflict() { is_told(plan, cast, change, notices) }
+  }
+}
+
+spec fn tells_new_breaches(before: Plan, after: Plan, notices: [Notice]) -> Bool {
+  every constraint in after.constraints {
+    if breaks(after.cast, constraint) {
+      notices.has(breach_notice(after, constraint)) or any earlier in before.constraints {
+        breaks(before.cast, earlier) and parties(before, earlier) == parties(after, constraint)
+      }
+    }
+  }
+}
+
+spec fn tells_all_breaches(plan: Plan, notices: [Notice]) -> Bool {
+  every constraint in plan.constraints {
+    if breaks(plan.cast, constraint) { notices.has(breach_notice(plan, constraint)) }
   }
 }
 
@@ -84,6 +104,7 @@ pub fn between(was: Play, before: Plan, after: Plan) -> List<Notice> {
   in_order(
     notices_of(after, standing, broken)
       + notices_of(after, after.cast, strained(before, after, after.cast))
+      + new_breaches(before, after)
       + moves(before, after)
   )
 }
@@ -92,7 +113,8 @@ pub fn between(was: Play, before: Plan, after: Plan) -> List<Notice> {
 pub fn on_opening(plan: Plan) -> List<Notice> {
   claim tells_all_conflicts(plan, result)
 
-  var notices = all_conflicts(plan, plan.previous) + all_conflicts(plan, plan.cast)
+  var notices =
+    all_conflicts(plan, plan.previous) + all_conflicts(plan, plan.cast) + all_breaches(plan)
   for role, actor in plan.previous {
     if actor is some(at) and move_notice(plan, role, plan.actors[at]) is some(notice) {
       notices.push(notice)
@@ -126,6 +148,31 @@ fn all_conflicts(plan: Plan, cast: [Actor?]) -> List<Notice> {
   claim tells_all(plan, cast, result)
 
   notices_of(plan, cast, changes_of(plan, cast).filter(change => change.is_conflict()))
+}
+
+fn all_breaches(plan: Plan) -> List<Notice> {
+  claim tells_all_breaches(plan, result)
+
+  plan.breaches().map(broken => breach_notice(plan, broken))
+}
+
+fn new_breaches(before: Plan, after: Plan) -> List<Notice> {
+  claim tells_new_breaches(before, after, result)
+
+  known = Set.of(before.breaches().map(broken => parties(before, broken)))
+  after.breaches()
+    .filter(broken => not known.has(parties(after, broken)))
+    .map(broken => breach_notice(after, broken))
+}
+
+// Returns the roles and their actors, by name, since an edit may renumber them. That tells the kind
+// of limit too: two roles of one actor are kept apart, and those of two actors are doubled.
+fn parties(plan: Plan, broken: Constraint) -> List<(Text, Text)> {
+  broken.roles().map(role => (plan.roles[role].name, wording.holder(plan, role))).sorted()
+}
+
+fn breach_notice(plan: Plan, broken: Constraint) -> Notice {
+  Notice { tone: :conflict, text: wording.breach(plan, broken) }
 }
 
 // A conflict that both castings have is told once.

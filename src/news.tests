@@ -3,7 +3,8 @@ import ./editor { Editor }
 import ./play { Play }
 import ./play_file
 import ./rehearsal {
-  Event, Production, Timed, any_production, company_size, random_round, role_count,
+  Event, Production, Timed, any_production, company_size, limited_production, random_round,
+  role_count,
 }
 
 fn opened(text: Str) -> Editor {
@@ -209,5 +210,36 @@ test "after each edit, the news has just the changes that it strains in rehearsa
     expect found.sorted_by(notice => notice.text[..])
       == expected.sorted_by(notice => notice.text[..])
     expect editor.news.value.map(notice => Int(notice.tone)).is_sorted()
+  }
+}
+
+test "after each edit, the news has just the broken limits that are new" (seed: u64) {
+  var rng = random.new(seed), history = History {}, production = limited_production(seed)
+  production.pins = List.filled_by(role_count, _ => Size.of(rng.below(company_size + 1) - 1))
+  var editor = opened(production.written()), known = List<rehearsal.Breach>()
+  for _ in 0..12 {
+    broken = production.breaches(production.pins)
+    fresh = broken.filter(each => not known.has(each))
+    found = told(editor).filter(text => text.contains(" pinned to "))
+    expect found.size == fresh.size
+    for each in fresh {
+      (roles, words) = match each {
+        :unlisted(role) => ([role, role], "shortlist")
+        :shared(role, other) => ([role, other], "kept apart")
+        :split(role, other) => ([role, other], "doubled")
+      }
+
+      expect found.any(
+        text => text.contains(words) and roles.all(role => {
+          text.contains("R{role} ") and text.contains("Actor {production.pins[role] else -1}")
+        })
+      )
+    }
+
+    if production.events.is_empty() { break }
+    known = broken
+    while history.edit_at_random(edit production, edit editor, edit rng) is none {
+      if rng.below(20) == 0 { return }
+    }
   }
 }

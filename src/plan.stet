@@ -3,8 +3,8 @@ import ./casting { Actor, as_wished, can_add, is_safe, is_steady, never_meet, re
 import ./changes { Change }
 import ./clashes { Clashes }
 import ./clock { Clock }
-import ./constraints { Constraint, keeps_limits }
-import ./limits { Limit }
+import ./constraints { Constraint, breaks, keeps_limits }
+import ./limits { Chains, Limit }
 import ./play { Play }
 import ./presence
 import ./script { Cue }
@@ -25,6 +25,7 @@ pub type Plan {
   pub readonly roles: List<Role>,
   pub readonly actors: List<Text>,
   pub readonly limits: Set<Limit>,
+  pub readonly chains: Chains,
   pub readonly constraints: List<Constraint>,
   pub readonly pins: List<Actor?>,
   pub readonly previous: List<Actor?>,
@@ -162,7 +163,8 @@ pub fn Plan.new(source: Play) -> Plan {
   previous = roles.map(role => position_of(source.actors, source.actor_of(role.name)))
 
   actor_count = source.actors.size
-  asked = constraints.for_roles(source.limits, roles, source.actors)
+  chains = Chains(source.limits.keys())
+  asked = constraints.for_roles(source.limits, chains, roles, source.actors)
   found = search.find(parts(backstage, roles, asked, pins, previous), actor_count, max_search_steps)
   cast = casting.grant(backstage, roles, asked, actor_count, pins, previous, found.cast)
   all_changes = changes.for_cast(backstage, roles, cast, actor_count)
@@ -187,6 +189,7 @@ pub fn Plan.new(source: Play) -> Plan {
     is_steadiest: found.is_steadiest,
     stray_pins: stray_pins(source, roles),
     stray_outfits: stray_outfits(source, cues, roles),
+    chains,
     cues,
     warnings,
     backstage,
@@ -300,6 +303,14 @@ pub fn Plan.casting_from(self, other: Play) -> List<Actor?> {
 pub fn Plan.actor_name(self, role: Size) -> Text? { @actors[try @cast[role]] }
 
 pub fn Plan.conflicts(self) -> List<Change> { @changes.filter(change => change.is_conflict()) }
+
+// Returns the limits that the casting breaks, which are conflicts too.
+pub fn Plan.breaches(self) -> List<Constraint> {
+  claim every constraint in @constraints { result.has(constraint) == breaks(@cast, constraint) }
+  claim every constraint in result { @constraints.has(constraint) and breaks(@pins, constraint) }
+
+  @constraints.filter(constraint => constraint.is_broken_by(@cast))
+}
 
 // Returns the actor's roles that are still in the play.
 pub fn Plan.roles_of(self, actor: Actor) -> List<Size> {

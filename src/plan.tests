@@ -1,8 +1,8 @@
 import random
 import ./play_file
 import ./rehearsal {
-  Miss, Production, Timed, any_production, cast_of, company_size, limited_production, miss_of,
-  numbers_of, role_count, timed_of,
+  Miss, Production, Timed, any_production, breach_of, cast_of, company_size, limited_production,
+  miss_of, numbers_of, role_count, timed_of,
 }
 import ./wording
 
@@ -158,6 +158,14 @@ test "an actor is said to be free for a role, or else misses that entrance in re
       }
     }
   }
+}
+
+test "the limits that are shown as broken are just those that the pins break" (seed: u64) {
+  production = limited_production(seed)
+  plan = plan_of(production.written())
+  shown = plan.breaches().map(broken => breach_of(numbers_of(plan), broken))
+  expected = production.breaches(production.pins)
+  expect shown.size == expected.size and Set.of(shown) == Set.of(expected)
 }
 
 test "an actor's reason is the first limit that she'd break, or else what it is with none" (

@@ -3,6 +3,7 @@ import extra/term_ui as ui
 import ./app { App }
 import ./casting { Actor }
 import ./changes { Change }
+import ./constraints { Constraint }
 import ./news { Notice }
 import ./plan { Plan }
 import ./styles
@@ -13,6 +14,7 @@ type Entry =
   | uncast(role: Size, reason: Text?)
   | obstacle(role: Size, actor: Actor)
   | conflict(Change)
+  | breach(Constraint)
   | doubt(Doubt)
   | notice(Notice)
 
@@ -20,6 +22,7 @@ pub fn show(edit state: App) {
   plan = state.editor.plan
   entries = plan.uncast.flat_map(role => uncast_entries(plan.value, role))
     + plan.conflicts().map(change => Entry.conflict(change))
+    + plan.breaches().map(broken => Entry.breach(broken))
     + wording.doubts(plan.value).map(doubt => Entry.doubt(doubt))
     + state.editor.news.value.map(notice => Entry.notice(notice))
   if entries.is_empty() {
@@ -50,6 +53,7 @@ fn draw(plan: Plan, entry: Entry) {
     :obstacle(role, actor) => indented(wording.why_not(plan, actor, role))
     :conflict(change) =>
       ui.text("Conflict: {wording.actors_sentence(plan, change)}", style: styles.bad)
+    :breach(broken) => ui.text("Conflict: {wording.breach(plan, broken)}", style: styles.bad)
     :doubt(doubt) => ui.text("To check: {doubt.text}", style: styles.caution)
     :notice(notice) => ui.text("Last edit: {notice.text}", style: styles.of_tone(notice.tone))
   }
@@ -61,6 +65,7 @@ fn line_of(plan: Plan, entry: Entry) -> Size? {
   match entry {
     :uncast(role, _) | :obstacle(role, _) => plan.roles[role].appearances[0].enters
     :conflict(change) => wording.line_of(change)
+    :breach(broken) => plan.roles[broken.roles()[0]].appearances[0].enters
     :doubt(doubt) => doubt.line
     :notice(_) => none
   }

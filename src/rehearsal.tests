@@ -2,6 +2,7 @@
 // stopwatch for each actor, and shares no code with the program.
 import random
 import ./changes { Change }
+import ./constraints { Constraint }
 import ./plan { Plan }
 
 pub type Event =
@@ -303,6 +304,15 @@ pub fn numbers_of(plan: Plan) -> List<Size> {
 pub fn miss_of(numbers: [Size], change: Change) -> Miss {
   (from, to) = (numbers[change.from.role], numbers[change.to.role])
   Miss { from, to, line: change.to.appearance.enters }
+}
+
+pub fn breach_of(numbers: [Size], broken: Constraint) -> Breach {
+  named = broken.roles().map(role => numbers[role]).sorted()
+  match broken {
+    :barred(_, _) => :unlisted(named[0])
+    :apart(_, _) => :shared(named[0], named[1])
+    :double(_, _) => :split(named[0], named[1])
+  }
 }
 
 pub fn timed_of(numbers: [Size], change: Change) -> Timed {

@@ -19,7 +19,8 @@ pub fn text(source: Play, plan: Plan) -> Text {
     section("UNCAST ROLES", uncast_rows(plan)),
     section(
       "CONFLICTS AMONG THE PINS",
-      plan.conflicts().map(change => wording.actors_sentence(plan, change)),
+      plan.conflicts().map(change => wording.actors_sentence(plan, change))
+        + plan.breaches().map(broken => wording.breach(plan, broken)),
     ),
     section(
       "QUICK CHANGES (under {seconds.show(changes.quick_margin)} to spare)",

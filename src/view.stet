@@ -100,12 +100,11 @@ fn standing(plan: Plan) {
     })
   }
 
-  conflicts = plan.conflicts()
-  if conflicts.first() is some(first) {
-    ui.label(
-      "Conflicts ({conflicts.size}): {wording.actors_sentence(plan, first)}",
-      style: styles.bad,
-    )
+  (conflicts, breaches) = (plan.conflicts(), plan.breaches())
+  first_conflict = conflicts.first().map(change => wording.actors_sentence(plan, change))
+    else breaches.first().map(broken => wording.breach(plan, broken))
+  if first_conflict is some(first) {
+    ui.label("Conflicts ({conflicts.size + breaches.size}): {first}", style: styles.bad)
   }
 
   doubts = wording.doubts(plan)

@@ -1,6 +1,8 @@
 // Puts a plan's facts into words, for both the screen and the export.
 import ./casting { Actor, positions }
 import ./changes { Change, Turn }
+import ./constraints { Constraint }
+import ./limits { Limit }
 import ./plan { Plan }
 import ./seconds
 
@@ -59,6 +61,25 @@ pub fn actor_of(plan: Plan, change: Change) -> Text {
   plan.actor_name(change.from.role) else panic("a change in the plan has an actor")
 }
 
+// Returns the sentence for a limit that the pins break.
+pub fn breach(plan: Plan, broken: Constraint) -> Text {
+  names = broken.roles().map(role => plan.roles[role].name)
+  match broken {
+    :barred(role, _) => "{names[0]} is pinned to {holder(plan, role)}, who isn't on its shortlist"
+    :apart(role, _) =>
+      "{names[0]} and {names[1]} are kept apart, but both pinned to {holder(plan, role)}"
+    :double(role, other) =>
+      "{names[0]} and {names[1]} are doubled, but pinned to {holder(plan, role)} and "
+        + "{holder(plan, other)}{rest_of_chain(plan, names[0], names[1])}"
+  }
+}
+
+fn rest_of_chain(plan: Plan, role: Str, other: Str) -> Text {
+  if plan.limits.has(Limit.double(role, other).in_order()) { return "" }
+  rest = plan.chains.members(role).filter(name => name != role and name != other)
+  " (their chain also has {rest.join(", ")})"
+}
+
 // Returns the heading that a line comes under.
 pub fn scene_at(plan: Plan, line: Size) -> Text {
   for cue in reverse plan.cues[..line + 1] {
@@ -108,7 +129,8 @@ pub fn reason_against(plan: Plan, actor: Actor, role: Size) -> Text? {
   }
 }
 
-fn holder(plan: Plan, role: Size) -> Text {
+// Returns the actor of a role that's on one side of a broken limit.
+pub fn holder(plan: Plan, role: Size) -> Text {
   plan.actor_name(role) else panic("a role that breaks a limit has an actor")
 }
 
