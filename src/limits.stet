@@ -20,6 +20,13 @@ pub fn Limit.written(self) -> Text {
   }
 }
 
+pub fn Limit.roles(self) -> List<Text> {
+  match self {
+    :shortlist(role, _) => [role]
+    :apart(role, other) | :double(role, other) => [role, other]
+  }
+}
+
 // It's empty for a role that's open to all.
 pub fn shortlist_of(limits: Set<Limit>, role: Str) -> List<Text> {
   var actors = List<Text>()

@@ -34,8 +34,10 @@ pub type Plan {
   pub readonly changes: List<Change>,
   pub readonly is_fullest: Bool,
   pub readonly is_steadiest: Bool,
-  // Names in the pins and the shop's times that the script doesn't have. They may be misspelled.
+  // Names in the pins, the limits and the shop's times that the script doesn't have. They may be
+  // misspelled.
   pub readonly stray_pins: List<Text>,
+  pub readonly stray_limits: List<Text>,
   pub readonly stray_outfits: List<Text>,
 }
   claim @pins.size == @roles.size and @previous.size == @roles.size and @cast.size == @roles.size
@@ -188,6 +190,7 @@ pub fn Plan.new(source: Play) -> Plan {
     is_fullest: found.is_fullest,
     is_steadiest: found.is_steadiest,
     stray_pins: stray_pins(source, roles),
+    stray_limits: stray_limits(source, roles),
     stray_outfits: stray_outfits(source, cues, roles),
     chains,
     cues,
@@ -256,6 +259,11 @@ fn uncast_roles(roles: [Role], cast: [Actor?]) -> List<Size> {
 fn stray_pins(source: Play, roles: [Role]) -> List<Text> {
   pinned = source.choices.filter((_, choice) => choice.is_pinned).keys()
   pinned.filter(name => not roles.any(role => role.name == name))
+}
+
+fn stray_limits(source: Play, roles: [Role]) -> List<Text> {
+  named = Set.of(source.limits.keys().flat_map(limit => limit.roles()))
+  named.difference(Set.of(roles.map(role => role.name))).keys()
 }
 
 fn stray_outfits(source: Play, cues: [Cue], roles: [Role]) -> List<Text> {

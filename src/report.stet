@@ -13,9 +13,13 @@ pub fn text(source: Play, plan: Plan) -> Text {
   easy = plan.changes.filter(change => not change.is_quick())
   cut = plan.roles.filter(role => role.is_cut()).map(role => role.name)
   title = printf.replace_control_chars(source.title)
-  sections = [
+  var sections: List<Text> = [
     "{title}\nRuns about {running_time}, at {source.pace} words a minute.\n".trim_start(),
     section("CASTING PLAN (* is pinned)", casting_rows(plan)),
+  ]
+
+  if not source.limits.is_empty() { sections.push(section("LIMITS", limit_rows(source))) }
+  sections.append([
     section("UNCAST ROLES", uncast_rows(plan)),
     section(
       "CONFLICTS AMONG THE PINS",
@@ -29,7 +33,7 @@ pub fn text(source: Play, plan: Plan) -> Text {
     section("OTHER CHANGES", change_rows(plan, easy)),
     section("ROLES THAT ARE CUT", cut),
     section("TO CHECK", wording.doubts(plan).map(doubt => doubt.text)),
-  ]
+  ])
 
   sections.join("\n")
 }
@@ -53,6 +57,19 @@ fn casting_rows(plan: Plan) -> List<Text> {
   })
 
   columns(rows, [:left, :left])
+}
+
+fn limit_rows(source: Play) -> List<Text> {
+  var shortlists = Map<Text, List<Text>>(), pairs = List<Text>()
+  for limit in source.limits {
+    match limit {
+      :shortlist(role, actor) => shortlists.get_or_insert(role, []).push(actor)
+      :apart(role, other) => pairs.push("Kept apart: {role} and {other}")
+      :double(role, other) => pairs.push("Doubled: {role} and {other}")
+    }
+  }
+
+  shortlists.map((role, actors) => "Shortlist for {role}: {actors.join(", ")}") + pairs
 }
 
 fn uncast_rows(plan: Plan) -> List<Text> {

@@ -135,3 +135,19 @@ test "the export has each role in its place, and each change and conflict once" 
     }
   }
 }
+
+test "the limits come after the casting plan, and a name that isn't in the script is to check" {
+  source = play_file.parse(
+    troubled
+      + "\n@shortlist COOK: Ann\n@apart KING, PAGE\n@actor Ben\n@shortlist COOK: Ben\n@double OWL, BAT"
+  )
+  export = text(source, Plan(source))
+  expect export.split_text("\n\n").get(2) == """
+    LIMITS
+      Shortlist for COOK: Ann, Ben
+      Kept apart: KING and PAGE
+      Doubled: BAT and OWL
+    """
+  expect rows_under(export, "TO CHECK").filter(row => row.contains("limit"))
+    == ["BAT has a limit, but isn't in the script"]
+}

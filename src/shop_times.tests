@@ -3,7 +3,7 @@ import io
 import system { FakeDisk, FakeLog }
 import extra/term_ui as ui
 import ./files { Document, Places }
-import ./screens { down, night_watch }
+import ./screens { court, down, night_watch }
 import ./view
 
 with Log = FakeLog.new(), Fs, Disk, FileInfo, FileControl = FakeDisk.new()
@@ -199,4 +199,26 @@ test "a time that a failed save has taken in is told, and is kept by the next" {
   expect screen.contains("Not saved") and screen.contains("unsaved") and screen.contains(too_tight)
   Fs.free_bytes = 1_000_000
   expect office.press("w").contains("Saved") and io.read_text("night.play") == cut_and_longer
+}
+
+test "a limit that's added in the file is another change, but a pair that's turned round isn't" {
+  var office = Office("@apart KING, JESTER\n" + court)
+  expect office.press("").contains("To check (1): JESTER has a limit, but isn't in the script")
+  expect office.document.app.is_saved() and office.document.app.editor.news.value.is_empty()
+  shop_writes("KING, JESTER", "JESTER, KING")
+  expect office.press("w").contains("Saved")
+
+  shop_writes("@pace", "@apart FOOL, MAID\n@pace")
+  expect office.press("e").contains("The play's file has other changes.")
+  expect io.read_text("plan.txt").contains("Ben  FOOL, MAID")
+  expect office.press("w").contains("Someone else has changed the file")
+}
+
+test "my limits outlast a time that's taken in, in what I save and what I undo to" {
+  var office = Office("@apart KING, GHOST\n" + court)
+  _ = office.press(strike_line_4)
+  shop_writes("GHOST: 0:25", "GHOST: 0:01")
+  expect office.press("w").contains("Took in 1 time") and office.press("uw").contains("Saved")
+  saved = io.read_text("night.play")
+  expect saved.contains("@apart GHOST, KING") and saved.contains("@cast GHOST: Cy")
 }

@@ -144,6 +144,10 @@ pub fn doubts(plan: Plan) -> List<Doubt> {
     found.push(Doubt { text: "{role} is pinned, but isn't in the script" })
   }
 
+  for role in plan.stray_limits {
+    found.push(Doubt { text: "{role} has a limit, but isn't in the script" })
+  }
+
   for outfit in plan.stray_outfits {
     found.push(Doubt { text: "The shop has a time for {outfit}, which nobody in the script wears" })
   }
