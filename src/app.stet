@@ -1,5 +1,6 @@
 // What the screen is showing, apart from the play itself.
 import ./editor { Editor }
+import ./limits { Limit }
 import ./play { Play }
 import ./prompts { Question }
 
@@ -8,7 +9,16 @@ pub data Save { overwrites: Bool = false, then_quits: Bool = false }
 // Work on files, which the view asks for and doesn't do itself.
 pub type Request = save(Save) | export
 
-pub type Dialog = help | unsaved | overwrite(Save) | prompt(Question) | pin(role: Size)
+// Limits to choose one from, each with its label. The one that's chosen is added, or else removed.
+pub data Menu { title: Text, choices: List<(Text, Limit)>, removes: Bool = false }
+
+pub type Dialog =
+  | help
+  | unsaved
+  | overwrite(Save)
+  | prompt(Question)
+  | pin(role: Size)
+  | limit(Menu)
 
 pub table Tab | title: Str {
   script      | "Script"
@@ -65,6 +75,14 @@ pub fn App.choose_actor(edit self, role: Size) {
     @message = "There are no actors yet."
   } else {
     (@dialog, @choice_row) = (:pin(role), @editor.plan.cast[role] else 0)
+  }
+}
+
+pub fn App.choose_limit(edit self, menu: Menu) {
+  if menu.choices.is_empty() {
+    @message = "{menu.title}: there's nothing to choose from."
+  } else {
+    (@dialog, @choice_row) = (:limit(menu), 0)
   }
 }
 

@@ -2,6 +2,7 @@
 import extra/term_ui as ui
 import ./app { App, Save }
 import ./help
+import ./limits_view
 import ./prompts { Question }
 import ./roles_view
 import ./styles
@@ -16,6 +17,7 @@ pub fn show(edit state: App) {
     :overwrite(request) => overwrite(edit state, request)
     :prompt(question) => prompt(edit state, question)
     :pin(role) => roles_view.pin_dialog(edit state, role)
+    :limit(menu) => limits_view.dialog(edit state, menu)
   }
 }
 

@@ -9,6 +9,9 @@ pub const text = """
     Enter  edit    o  add below    O  add above    d  delete
     [ ]  last or next scene    /  find    n  find next    P  pace
     The margin has ~ if struck, ┃ in a quick change, ! in a conflict.
+  In the roles, where + marks one that has limits
+    s  shortlist an actor    a  keep apart from a role    b  double with one
+    x  remove a limit        Enter  pin                   d  unpin
   Writing the script
     # Scene 1                     NAME: a speech, on this line and the next
     [Enter A, B as OUTFIT]        [Enter A; any description]

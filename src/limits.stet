@@ -27,6 +27,13 @@ pub fn Limit.roles(self) -> List<Text> {
   }
 }
 
+pub fn Limit.is_on(self, name: Str) -> Bool {
+  match self {
+    :shortlist(role, _) => role == name
+    :apart(role, other) | :double(role, other) => role == name or other == name
+  }
+}
+
 // It's empty for a role that's open to all.
 pub fn shortlist_of(limits: Set<Limit>, role: Str) -> List<Text> {
   var actors = List<Text>()
@@ -53,6 +60,13 @@ pub fn only_for(limits: Set<Limit>, actor: Str) -> List<Text> {
 
 pub fn are_apart(limits: Set<Limit>, role: Str, other: Str) -> Bool {
   limits.has(:apart(role, other)) or limits.has(:apart(other, role))
+}
+
+// Says whether the limits let one actor have both roles, going by just those two.
+pub fn let_share(limits: Set<Limit>, role: Str, other: Str) -> Bool {
+  (hers, his) = (shortlist_of(limits, role), shortlist_of(limits, other))
+  not are_apart(limits, role, other)
+    and (hers.is_empty() or his.is_empty() or hers.any(actor => his.has(actor)))
 }
 
 // Each chain of doubles goes by one of its names, which is its head. Any other name is its own.

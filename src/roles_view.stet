@@ -3,6 +3,8 @@ import extra/term_ui as ui
 import ./app { App }
 import ./changes
 import ./chart
+import ./limits
+import ./limits_view
 import ./plan { Plan }
 import ./styles
 import ./wording
@@ -11,25 +13,30 @@ const columns = [
   ui.TableColumn { title: "Role", width: :at_most(20) },
   ui.TableColumn { title: "Words", width: :fixed(5), align: :right },
   ui.TableColumn { title: "Actor (* pinned)", width: :at_most(20) },
+  ui.TableColumn { title: "Limits", width: :fixed(6) },
   ui.TableColumn { title: "Onstage" },
 ]
 
 // Eighteen names that are as wide as their column take this many rows of 80 characters.
 const partner_rows = 7
 
-// Pins for roles that aren't in the script come last, so that they can be taken out.
+// Names that aren't in the script come last, so that their pins and limits can be taken out.
 pub fn show(edit state: App) {
   plan = state.editor.plan
-  count = plan.roles.size + plan.stray_pins.size
-  state.role_row = ui.table_list("roles", columns, count, state.role_row, (row, column) => {
-    if row < plan.roles.size {
+  names = plan.roles.map(role => role.name) + Set.of(plan.stray_pins + plan.stray_limits).keys()
+  state.role_row = ui.table_list("roles", columns, names.size, state.role_row, (row, column) => {
+    if column == 3 {
+      ui.label(if plan.limits.any(limit => limit.is_on(names[row])) { "+" } else { "" })
+    } else if row < plan.roles.size {
       cell(plan.value, row, column)
     } else {
-      stray_cell(state, row, column)
+      stray_cell(state, names[row], column)
     }
   })
 
   role = state.role_row
+  name = names.get(role) else return
+  limits_view.summary(plan.value, name)
   if role < plan.roles.size {
     ui.column(
       height: :at_most(partner_rows),
@@ -38,14 +45,12 @@ pub fn show(edit state: App) {
     if ui.is_pressed(:enter, help: "pin") { state.choose_actor(role) }
   }
 
-  if role < count and ui.is_pressed(:char('d'), help: "unpin") {
-    name = name_at(plan.value, role)
+  if ui.is_pressed(:char('d'), help: "unpin") {
     state.editor.apply("Unpinned {name}", (edit edited) => edited.unpin(name))
   }
-}
 
-fn name_at(plan: Plan, row: Size) -> Text {
-  if row < plan.roles.size { plan.roles[row].name } else { plan.stray_pins[row - plan.roles.size] }
+  if role < plan.roles.size { limits_view.adding_keys(edit state, name) }
+  limits_view.removing_key(edit state, name)
 }
 
 fn cell(plan: Plan, role: Size, column: Size) {
@@ -70,12 +75,11 @@ fn cell(plan: Plan, role: Size, column: Size) {
   }
 }
 
-fn stray_cell(state: App, row: Size, column: Size) {
-  name = name_at(state.editor.plan.value, row)
+fn stray_cell(state: App, name: Str, column: Size) {
   text = match column {
-    0 => name
+    0 => Text(name)
     1 => ""
-    2 => "{state.editor.play.choices[name].actor}*"
+    2 => if state.editor.play.pin_of(name) is some(actor) { "{actor}*" } else { "-" }
     else => "not in the script"
   }
 
@@ -90,6 +94,7 @@ fn partners(plan: Plan, role: Size) -> Text {
   for at, other in plan.roles {
     if at != role
         and not other.is_cut()
+        and limits.let_share(plan.limits, chosen.name, other.name)
         and changes.can_share(plan.backstage, plan.roles, role, at) {
       names.push(other.name)
     }

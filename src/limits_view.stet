@@ -1,0 +1,97 @@
+// Shows the limits of the role that's selected, and adds or removes one.
+import extra/term_ui as ui
+import ./app { App, Menu }
+import ./limits { Limit }
+import ./plan { Plan }
+
+// Whatever doesn't fit is in the list of limits to remove.
+const summary_rows = 3
+
+pub fn summary(plan: Plan, name: Str) {
+  var actors = List<Text>(), apart = List<Text>(), doubles = List<Text>()
+  for limit in plan.limits {
+    if not limit.is_on(name) { continue }
+    match limit {
+      :shortlist(_, actor) => actors.push(actor)
+      :apart(role, other) => apart.push(if role == name { other } else { role })
+      :double(role, other) => doubles.push(if role == name { other } else { role })
+    }
+  }
+
+  chained = plan.chains.members(name).filter(other => other != name and not doubles.has(other))
+  sentences = [
+    sentence("Shortlist:", actors),
+    sentence("Kept apart from", apart),
+    sentence("Doubled with", doubles),
+    sentence("Its chain also has", chained),
+  ].join("")
+  if sentences.is_empty() { return }
+  ui.column(height: :at_most(summary_rows), () => ui.text(sentences.trim_end()))
+}
+
+fn sentence(opening: Str, names: [Text]) -> Text {
+  if names.is_empty() { "" } else { "{opening} {names.join(", ")}. " }
+}
+
+pub fn adding_keys(edit state: App, name: Str) {
+  plan = state.editor.plan
+  others = plan.roles.map(role => role.name).filter(other => other != name)
+  if ui.is_pressed(:char('s'), help: "shortlist") {
+    offer(edit state, "Add to {name}'s shortlist", plan.actors, actor => :shortlist(name, actor))
+  }
+
+  if ui.is_pressed(:char('a'), help: "apart") {
+    offer(edit state, "Keep {name} apart from", others, other => :apart(name, other))
+  }
+
+  if ui.is_pressed(:char('b'), help: "double") {
+    offer(edit state, "Double {name} with", others, other => :double(name, other))
+  }
+}
+
+// Offers the limit that each name would make, unless the play has it already.
+fn offer(edit state: App, title: Str, names: [Text], limit_with: fn(Str) -> Limit) {
+  choices = names
+    .map(name => (name, limit_with(name)))
+    .filter(((_, limit)) => not state.editor.play.limits.has(limit.in_order()))
+  state.choose_limit(Menu { title, choices })
+}
+
+pub fn removing_key(edit state: App, name: Str) {
+  if ui.is_pressed(:char('x'), help: "drop limit") {
+    choices = state.editor.play.limits.keys()
+      .filter(limit => limit.is_on(name))
+      .map(limit => (label(limit), limit))
+    state.choose_limit(Menu { title: "Remove a limit on {name}", choices, removes: true })
+  }
+}
+
+fn label(limit: Limit) -> Text {
+  match limit {
+    :shortlist(role, actor) => "{actor} on {role}'s shortlist"
+    :apart(role, other) => "{role} kept apart from {other}"
+    :double(role, other) => "{role} doubled with {other}"
+  }
+}
+
+pub fn dialog(edit state: App, menu: Menu) {
+  ui.dialog("limit", menu.title, width: :percent(96), height: :percent(70), () => {
+    state.choice_row =
+      ui.list("choices", menu.choices.size, state.choice_row, at => ui.text(menu.choices[at].0))
+    if ui.is_pressed(:enter, help: if menu.removes { "remove" } else { "add" }) {
+      limit = menu.choices[state.choice_row].1
+      state.dialog = none
+      if menu.removes {
+        state.attempt(
+          "Removed a limit: {label(limit)}",
+          (edit edited) => edited.remove_limit(limit),
+        )
+      } else {
+        state.attempt("Added a limit: {label(limit)}", (edit edited) => edited.add_limit(limit))
+      }
+    }
+
+    if ui.is_pressed(:escape, help: "back") { state.dialog = none }
+    ui.key_help()
+  })
+}
