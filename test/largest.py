@@ -66,3 +66,29 @@ assert editor.finish("q") == 0
 saved = pathlib.Path("large.play").read_text()
 assert {line for line in saved.splitlines(True) if line[:7] == "@change"} == set(pairs)
 assert saved.count("~# Scene") == 2 * CUTS
+
+# Every role has a shortlist, a third are in chains of five, and many pairs are kept apart.
+shortlists = {role: rng.sample([f"Actor {n}" for n in range(ACTORS)], ACTORS // 2) for role in roles}
+chains = [roles[n : n + 5] for n in range(ROLES * 2 // 3, ROLES, 5)]
+apart = {tuple(sorted(rng.sample(roles, 2))) for _ in range(ROLES * 3)}
+limits = [f"@shortlist {role}: {actor}" for role in roles for actor in shortlists[role]]
+limits += [f"@double {role}, {other}" for chain in chains for role, other in zip(chain, chain[1:])]
+limits += [f"@apart {role}, {other}" for role, other in sorted(apart)]
+pathlib.Path("large.play").write_text("\n".join(limits + lines))
+editor = Terminal("large.play")
+editor.press("", "Uncast")
+start = time.monotonic()
+editor.press("]X" * CUTS + "w", "Saved")
+print(f"{len(limits)} limits: {(time.monotonic() - start) / CUTS * 1000:.0f} ms a cut")
+editor.press("2x\r", "Removed a limit")
+editor.press("u34566e", "Exported")
+editor.press("w", "Saved")
+assert editor.finish("q") == 0
+saved = pathlib.Path("large.play").read_text().splitlines()
+assert sum(line.startswith(("@shortlist", "@double", "@apart")) for line in saved) == len(limits)
+cast = dict(line[6:].split(": ") for line in saved if line.startswith("@cast "))
+cut = pathlib.Path("large.play.plan.txt").read_text().split("ROLES THAT ARE CUT")[1].split("\n\n")[0]
+cast = {role: actor for role, actor in cast.items() if f"  {role}" not in cut.splitlines()}
+assert len(set(cast.values())) == ACTORS and all(actor in shortlists[role] for role, actor in cast.items())
+assert all(len({cast[role] for role in chain if role in cast}) <= 1 for chain in chains)
+assert not any(role in cast and cast[role] == cast.get(other) for role, other in apart)
