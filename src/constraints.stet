@@ -1,5 +1,5 @@
 // What the limits ask of one plan's casting, by the positions of its roles and actors.
-import ./casting { Actor, positions }
+import ./casting { Actor }
 import ./limits { Chains, Limit }
 import ./stage { Role }
 
@@ -46,16 +46,68 @@ pub fn Constraint.roles(self) -> List<Size> {
 }
 
 // A role that's cut, or isn't in the script, has no constraint, though it still links a chain.
+pub spec fn is_called_for(
+  all: Set<Limit>,
+  roles: [Role],
+  actors: [Text],
+  constraint: Constraint,
+) -> Bool {
+  match constraint {
+    :barred(role, actor) => is_played(roles, role)
+      and actor < actors.size
+      and limits.is_barred(all, roles[role].name, actors[actor])
+    :double(role, other) => role < other
+      and is_played(roles, role)
+      and is_played(roles, other)
+      and limits.is_chained(all.keys(), roles[role].name, roles[other].name)
+    :apart(role, other) => role < other
+      and is_played(roles, role)
+      and is_played(roles, other)
+      and (all.has(:apart(roles[role].name, roles[other].name))
+        or all.has(:apart(roles[other].name, roles[role].name)))
+  }
+}
+
+spec fn is_played(roles: [Role], role: Size) -> Bool {
+  role < roles.size and not roles[role].appearances.is_empty()
+}
+
+spec fn are_chains_of(all: Set<Limit>, chains: Chains) -> Bool {
+  every role: Text, other: Text {
+    chains.links(role, other) == limits.is_chained(all.keys(), role, other)
+  }
+}
+
+spec fn first_role(constraint: Constraint) -> Size {
+  match constraint {
+    :barred(role, _) | :double(role, _) | :apart(role, _) => role
+  }
+}
+
 pub fn for_roles(
   all: Set<Limit>,
   chains: Chains,
   roles: [Role],
   actors: [Text],
 ) -> List<Constraint> {
+  proved require are_chains_of(all, chains)
+  proved require every later in 0..roles.size {
+    every earlier in 0..later { roles[earlier].name != roles[later].name }
+  }
+
+  claim every constraint: Constraint {
+    result.has(constraint) == is_called_for(all, roles, actors, constraint)
+  }
+
   var found = List<Constraint>()
   if all.is_empty() { return found }
 
   for role in 0..roles.size {
+    invariant every constraint: Constraint {
+      found.has(constraint)
+        == (first_role(constraint) < role and is_called_for(all, roles, actors, constraint))
+    }
+
     if roles[role].is_cut() { continue }
     found.append(bars(all, roles, actors, role))
     found.append(pairs(all, chains, roles, role))
@@ -65,17 +117,55 @@ pub fn for_roles(
 }
 
 fn bars(all: Set<Limit>, roles: [Role], actors: [Text], role: Size) -> List<Constraint> {
+  require role < roles.size
+  claim every constraint: Constraint {
+    result.has(constraint)
+      == (constraint is :barred(each, actor)
+        and each == role
+        and actor < actors.size
+        and limits.is_barred(all, roles[role].name, actors[actor]))
+  }
+
   shortlist = limits.shortlist_of(all, roles[role].name)
   if shortlist.is_empty() { return [] }
-  positions(actors.size)
-    .filter(actor => not shortlist.has(actors[actor]))
-    .map(actor => Constraint.barred(role, actor))
+
+  var found = List<Constraint>()
+  for actor in 0..actors.size {
+    invariant every constraint: Constraint {
+      found.has(constraint)
+        == (constraint is :barred(each, done)
+          and each == role
+          and done < actor
+          and not shortlist.has(actors[done]))
+    }
+
+    if not shortlist.has(actors[actor]) { found.push(:barred(role, actor)) }
+  }
+
+  prove all.has(:shortlist(roles[role].name, shortlist[0]))
+  found
 }
 
 // Returns the role's constraints with those that come after it.
 fn pairs(all: Set<Limit>, chains: Chains, roles: [Role], role: Size) -> List<Constraint> {
+  proved require are_chains_of(all, chains) and is_played(roles, role)
+  claim every constraint: Constraint {
+    result.has(constraint)
+      == (constraint is :double(first, _) | :apart(first, _)
+        and first == role
+        and is_called_for(all, roles, [], constraint))
+  }
+
   var found = List<Constraint>()
   for other in role + 1..roles.size {
+    invariant every constraint: Constraint {
+      found.has(constraint)
+        == (constraint is :double(first, second) | :apart(first, second)
+          and first == role
+          and second < other
+          and is_called_for(all, roles, [], constraint))
+    }
+
     if roles[other].is_cut() { continue }
     if chains.links(roles[role].name, roles[other].name) { found.push(:double(role, other)) }
     if limits.are_apart(all, roles[role].name, roles[other].name) {

@@ -34,10 +34,33 @@ pub fn Limit.is_on(self, name: Str) -> Bool {
   }
 }
 
+// The role has a shortlist, and she isn't on it.
+pub spec fn is_barred(limits: Set<Limit>, role: Text, actor: Text) -> Bool {
+  not limits.has(:shortlist(role, actor))
+    and any other: Text { limits.has(:shortlist(role, other)) }
+}
+
+// The two are one role, or a run of doubles leads from one to the other, with or without the last.
+pub spec fn is_chained(limits: [Limit], role: Text, other: Text) -> Bool {
+  last = limits.last() else return role == other
+  earlier = limits[..limits.size - 1]
+  is_chained(earlier, role, other)
+    or (last is :double(one, two)
+      and ((is_chained(earlier, role, one) and is_chained(earlier, two, other))
+        or (is_chained(earlier, role, two) and is_chained(earlier, one, other))))
+}
+
 // It's empty for a role that's open to all.
 pub fn shortlist_of(limits: Set<Limit>, role: Str) -> List<Text> {
+  claim every actor: Text { result.has(actor) == limits.has(:shortlist(role, actor)) }
+
   var actors = List<Text>()
   for limit in limits {
+    invariant every actor: Text {
+      actors.has(actor)
+        == (limits.has(:shortlist(role, actor)) and not _rest.has(:shortlist(role, actor)))
+    }
+
     if limit is :shortlist(listed, actor) and listed == role { actors.push(actor) }
   }
 
@@ -46,8 +69,22 @@ pub fn shortlist_of(limits: Set<Limit>, role: Str) -> List<Text> {
 
 // Returns the roles whose shortlists have this actor and nobody else.
 pub fn only_for(limits: Set<Limit>, actor: Str) -> List<Text> {
+  claim every role: Text {
+    if limits.has(:shortlist(role, actor)) and not result.has(role) {
+      any other: Text { other != actor and limits.has(:shortlist(role, other)) }
+    }
+  }
+
   var roles = List<Text>()
   for limit in limits {
+    invariant every role: Text {
+      if limits.has(:shortlist(role, actor))
+          and not _rest.has(:shortlist(role, actor))
+          and not roles.has(role) {
+        any other: Text { other != actor and limits.has(:shortlist(role, other)) }
+      }
+    }
+
     if limit is :shortlist(role, listed)
         and listed == actor
         and shortlist_of(limits, role).all(each => each == actor) {
@@ -73,8 +110,21 @@ pub fn let_share(limits: Set<Limit>, role: Str, other: Str) -> Bool {
 pub type Chains { heads: Map<Text, Text> = Map() }
 
 pub fn Chains.new(limits: [Limit]) -> Chains {
+  claim every role: Text, other: Text {
+    result.links(role, other) == is_chained(limits, role, other)
+  }
+
+  // No double is overlooked.
+  claim every limit in limits {
+    if limit is :double(role, other) { result.links(role, other) }
+  }
+
   var chains = Chains {}
-  for limit in limits {
+  for at, limit in limits {
+    invariant every role: Text, other: Text {
+      chains.links(role, other) == is_chained(limits[..at], role, other)
+    }
+
     if limit is :double(role, other) { chains.merge(chains.head_of(role), chains.head_of(other)) }
   }
 
@@ -91,6 +141,10 @@ pub fn Chains.members(self, role: Str) -> List<Text> {
 fn Chains.head_of(self, role: Str) -> Text { @heads.get(role) else role }
 
 fn Chains.merge(edit self, kept: Str, lost: Str) {
+  claim every role: Text {
+    @head_of(role) == if (old self).head_of(role) == lost { kept } else { (old self).head_of(role) }
+  }
+
   _ = @heads.get_or_insert(kept, kept)
   _ = @heads.get_or_insert(lost, lost)
   for _, edit head in @heads {

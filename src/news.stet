@@ -113,15 +113,23 @@ pub fn between(was: Play, before: Plan, after: Plan) -> List<Notice> {
 pub fn on_opening(plan: Plan) -> List<Notice> {
   claim tells_all_conflicts(plan, result)
 
-  var notices =
-    all_conflicts(plan, plan.previous) + all_conflicts(plan, plan.cast) + all_breaches(plan)
+  in_order(
+    all_conflicts(plan, plan.previous)
+      + all_conflicts(plan, plan.cast)
+      + all_breaches(plan)
+      + moves_on_opening(plan)
+  )
+}
+
+fn moves_on_opening(plan: Plan) -> List<Notice> {
+  var notices = List<Notice>()
   for role, actor in plan.previous {
     if actor is some(at) and move_notice(plan, role, plan.actors[at]) is some(notice) {
       notices.push(notice)
     }
   }
 
-  in_order(notices)
+  notices
 }
 
 // Adds a notice for each time that the director had changed too, and to something else.

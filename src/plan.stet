@@ -83,6 +83,31 @@ pub type Plan {
 
   // The casting breaks no limit that the pins don't break by themselves.
   claim keeps_limits(@constraints, @pins, @cast)
+  claim every constraint: Constraint {
+    @constraints.has(constraint) == constraints.is_called_for(@limits, @roles, @actors, constraint)
+  }
+
+  // The same in the director's own terms. Nobody is proposed for a role that she was left off.
+  claim every role in 0..@roles.size {
+    if @pins[role] is none and @cast[role] is some(actor) and not @roles[role].is_cut() {
+      not limits.is_barred(@limits, @roles[role].name, @actors[actor])
+    }
+  }
+
+  // Unless she pinned both, two roles that she kept apart have two actors, and a chain's have one.
+  claim every other in 0..@roles.size {
+    every role in 0..other {
+      if has_actor(@roles, @cast, role)
+          and has_actor(@roles, @cast, other)
+          and (@pins[role] is none or @pins[other] is none) {
+        if @cast[role] == @cast[other] {
+          not limits.are_apart(@limits, @roles[role].name, @roles[other].name)
+        } else {
+          not limits.is_chained(@limits.keys(), @roles[role].name, @roles[other].name)
+        }
+      }
+    }
+  }
 
   // The list of uncast roles has each role that's in the play and has no actor.
   claim every role in 0..@roles.size {
@@ -115,6 +140,10 @@ pub type Plan {
     changes.is_made_by_cast(@backstage, @roles, @cast, @actors.size, change)
   }
   claim changes.has_no_repeats(@changes)
+
+spec fn has_actor(roles: [Role], cast: [Actor?], role: Size) -> Bool {
+  cast.get(role) is some(some(_)) and role < roles.size and not roles[role].appearances.is_empty()
+}
 
 // The plan's pins are the director's, and each is kept.
 pub spec fn Plan.has_pins_of(self, source: Play) -> Bool {
@@ -179,6 +208,24 @@ pub fn Plan.new(source: Play) -> Plan {
     }
   } by {
     casting.keeps_apart(backstage, roles, pins, cast, role, other)
+  }
+
+  prove every role in 0..roles.size {
+    if pins[role] is none and cast[role] is some(actor) { not asked.has(:barred(role, actor)) }
+  }
+
+  prove every other in 0..roles.size {
+    every role in 0..other {
+      if has_actor(roles, cast, role)
+          and has_actor(roles, cast, other)
+          and (pins[role] is none or pins[other] is none) {
+        if cast[role] == cast[other] {
+          not asked.has(:apart(role, other))
+        } else {
+          not asked.has(:double(role, other))
+        }
+      }
+    }
   }
 
   Plan {

@@ -106,10 +106,8 @@ pub fn Play.remove_actor(edit self, name: Str) {
     }
   }
 
-  claim every limit in old @limits {
-    if limit is :shortlist(role, _) {
-      any kept in @limits { kept is :shortlist(listed, _) and listed == role }
-    }
+  claim every role: Text, actor: Text {
+    if limits.is_barred(old @limits, role, actor) { limits.is_barred(@limits, role, actor) }
   }
 
   roles = limits.only_for(@limits, name)
