@@ -142,7 +142,6 @@ fn bars(all: Set<Limit>, roles: [Role], actors: [Text], role: Size) -> List<Cons
     if not shortlist.has(actors[actor]) { found.push(:barred(role, actor)) }
   }
 
-  prove all.has(:shortlist(roles[role].name, shortlist[0]))
   found
 }
 

@@ -101,12 +101,16 @@ pub fn between(was: Play, before: Plan, after: Plan) -> List<Notice> {
 
   standing = after.casting_from(was)
   broken = strained(before, after, standing).filter(change => change.is_conflict())
-  in_order(
-    notices_of(after, standing, broken)
-      + notices_of(after, after.cast, strained(before, after, after.cast))
-      + new_breaches(before, after)
-      + moves(before, after)
-  )
+  notices = notices_of(after, standing, broken)
+    + notices_of(after, after.cast, strained(before, after, after.cast))
+    + new_breaches(before, after)
+    + moves(before, after)
+
+  // Each kind is there before they're put in order, which loses none. These keep the proof quick.
+  prove tells_new(before, after, standing, notices)
+  prove tells_new(before, after, after.cast, notices)
+  prove tells_new_breaches(before, after, notices)
+  in_order(notices)
 }
 
 // Returns what has stopped working since the file was saved, as when the shop has edited it.
