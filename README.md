@@ -15,7 +15,7 @@ That's an abridged *Midsummer Night's Dream*, with nineteen parts for seven acto
 |-|-|
 | Any | `1` to `6` choose a screen, `u` undo, `U` redo, `w` save, `e` export, `q` quit, `?` help |
 | 1 Script | `x` strike or restore a line, `s` a speech, `X` a scene. Enter edits, `o` and `O` add below and above, `d` deletes. `[` and `]` go by scenes, `/` and `n` find, `P` sets the pace |
-| 2 Roles | Shows which roles can share an actor. Enter pins, `d` unpins |
+| 2 Roles | Shows which roles can share an actor. Enter pins, `d` unpins. `s` shortlists an actor, `a` keeps apart, `b` doubles, `x` removes a limit |
 | 3 Actors | `a` add, `d` remove, `r` recast all but the pins |
 | 4 Changes | Enter goes to the line, `t` sets the shop's time |
 | 5 Shop | `a` add a time, Enter edit, `d` remove |
@@ -25,10 +25,26 @@ The foot of every screen has what the last edit did, the uncast roles and the co
 
 Two pinned roles may work only because their actor plays a third in between. Recasting can take that role away and leave a conflict, but pinning it keeps it there.
 
+## Limits
+A pin settles a role. A limit only narrows the choice, so the program still casts as much as it can, moves as little as it can, and never lets a tight change stand.
+
+| Key on the Roles screen | In the file | What it means |
+|-|-|-|
+| `s` | `@shortlist BOTTOM: Dev`, a line for each actor | The role goes only to someone on its shortlist. A role without one is open to all |
+| `a` | `@apart EGEUS, PUCK` | No actor has both |
+| `b` | `@double HIPPOLYTA, TITANIA` | The two never go to different actors, though either may be uncast. Doubles that share a role form a chain, and the same goes for all of it |
+
+Each key offers a list to choose from, and `x` lists the role's limits to remove one. A `+` marks the roles that have any, and the selected one's are under the table. The export lists them after the casting plan.
+
+- Limits that can't all be met leave roles uncast, and Problems gives each actor's reason.
+- A pin is kept even against a limit. If pinned roles alone break one, that's a conflict.
+- A role that's cut, or isn't in the script, keeps its limits and breaks none, though it still links a chain. A name that isn't in the script is listed to check, and comes last on the Roles screen.
+- A new actor is on no shortlist. You can't remove an actor who is the only one on a shortlist.
+
 ## The play's file
 It's plain text, so the shop can add its times in any editor. It need only time the changes that the actors make, which the export lists.
 
-It can do that while you have the play open. Saving and exporting first take in the times that have changed in the file, and the news says what they do to the casting. If you both changed one, the file wins and you're told. Undo and redo leave the shop's times in place. Nothing else is taken in, so if the script or another setting has changed, exporting says so and saving asks first.
+It can do that while you have the play open. Saving and exporting first take in the times that have changed in the file, and the news says what they do to the casting. If you both changed one, the file wins and you're told. Undo and redo leave the shop's times in place. Nothing else is taken in, so if the script, a limit or another setting has changed, exporting says so and saving asks first.
 
     @title The Tower
     @pace 150
@@ -64,31 +80,35 @@ These start from the script's lines as they've been read, and end at the plan an
 
 **The casting**
 - No actor has two roles that are onstage together, or a change from one appearance to her next that's shorter than the shop's time or has none, unless both ends of it are pinned.
-- A role is left uncast only if each actor, on adding it to her roles, would really have such a meeting or change.
+- No proposed role goes to an actor who isn't on its shortlist. Unless both are pinned, two roles that are kept apart don't share an actor, and two of a chain don't have different ones. Roles that are cut don't count.
+- A role is left uncast only if each actor, on adding it to her roles, would really have such a meeting or change, or would break a limit.
 - The plan's list of uncast roles has exactly the roles that are in the play and have no actor.
 - Every pinned role has its pinned actor, and cutting, recasting or removing an actor never alters a pin.
-- A standing casting that works is kept, unless the new one leaves out less. The search isn't proved to do that, so its answer is checked on every call, and set aside if it doesn't.
+- A standing casting that works and keeps the limits is kept, unless the new one leaves out less. The search isn't proved to do that, so its answer is checked on every call, and set aside if it doesn't.
 - The plan's list of changes has exactly the changes of outfit and the meetings that the actors have, each once, with the clock's time and the shop's. The meetings, and the changes that are too tight or untimed, are its conflicts.
+- The plan's other conflicts are exactly the limits that the casting breaks, and the pins alone break each of those.
 
 **Editing**
-- The editor's plan always goes by its play's present script, pace, shop, company and pins, and the play holds the casting that the plan has.
-- After an edit, an undo, a redo or taking times in, each conflict that the casting on the screen would now have is in the news, even if recasting gets round it, and so is each that the new casting has. One is left out only if that actor already had it with the same times, at the same line, or as many lines away as the edit added or removed. On opening, none is left out. Conflicts come first.
-- A cut alters no line's text, and an edit that's refused changes nothing. Undoing an edit brings back the lines, pins, company, pace and shop's times that it started from, apart from times that have been taken in since.
-- Taking times in gives each pair of outfits the file's time, or none, if that has changed in the file, and leaves every other pair as you had it. It does so in the play and in each version that undo or redo can reach, adds or drops no version, and alters no line or pin. If no time has changed, neither does the play or the news.
+- The editor's plan always goes by its play's present script, pace, shop, company, limits and pins, and the play holds the casting that the plan has.
+- After an edit, an undo, a redo or taking times in, each conflict that the casting on the screen would now have is in the news, even if recasting gets round it, and so is each that the new casting has. One is left out only if that actor already had it with the same times, at the same line, or as many lines away as the edit added or removed. Each broken limit is in the news too, unless the same roles and actors already broke one, though matching those up is only tested. On opening, none is left out. Conflicts come first.
+- Removing an actor takes her off each shortlist, drops no other limit, and opens no role to anyone who was left off its shortlist.
+- A cut alters no line's text, and an edit that's refused changes nothing. Undoing an edit brings back the lines, pins, limits, company, pace and shop's times that it started from, apart from times that have been taken in since.
+- Taking times in gives each pair of outfits the file's time, or none, if that has changed in the file, and leaves every other pair as you had it. It does so in the play and in each version that undo or redo can reach, adds or drops no version, and alters no line, pin or limit. If no time has changed, neither does the play or the news.
 
 **Files**
 - An export is written only after the play's file has been read and its times taken in, or it's found to be missing.
-- A save keeps your lines, pins, company and pace, and writes them with the times that it has taken in from the file that it replaces. Unless you overwrite, that file had to be missing, or to read as a play that's the same as yours or has no other changes. Telling what's another change is only tested.
+- A save keeps your lines, pins, limits, company and pace, and writes them with the times that it has taken in from the file that it replaces. Unless you overwrite, that file had to be missing, or to read as a play that's the same as yours or has no other changes. Telling what's another change is only tested.
 - A save quits only once the play's file has been written. The export isn't written if its file is found to be the play's or to have its path, and keeping unsaved work replaces no file.
 
 ## What's only tested
 - Reading the file, with any line ends, what each line means, and counting its words. Random plays are rehearsed by a separate model, which checks every change and its times.
 - The warnings for an entrance or a speaker's name in another form. They go by its look, and are tested on a list of such forms.
-- That the search finds the fullest casting with the fewest moves. It's compared with rehearsing every casting of small plays.
-- Which meeting or change is given as the reason against an actor, and which roles are said to share one.
+- That the search finds the fullest casting with the fewest moves. It's compared with rehearsing every casting of small plays, with and without limits. If it stops early to keep the screen quick, that's listed to check, and many shortlists make that likelier.
+- Which limit, meeting or change is given as the reason against an actor, and which roles are said to share one.
+- Adding and removing a limit, reading one from the file, when removing an actor is refused, and listing the names that aren't in the script.
 - The wording of the news, that it has nothing stale, and its notices of quick changes. Those are compared with the rehearsal after random cuts, undos, redos and recasting. Its notices of moves have examples.
 - Which lines a speech or a scene covers, that a struck line stays struck when it's edited, the other warnings, and a run of several undos.
 - What the screens and the export show.
 - That a saved play reads back the same, that work is called unsaved just when the file lacks it, and saving through disk faults, signals and someone else's edits.
 - The count of times taken in, the notices of those that you disagreed on, staying open after save-and-quit, and whole sessions with the shop. Random runs of edits, undos, redos, saves, exports and changes to the file are compared with a separate model. A write by another program in the very instant of a save can still be lost.
-- Speed. A cut takes about 4 ms in a play of 2,500 lines and 19 parts, where a test fails at 100 ms. It takes about 60 ms in one of 20,000 lines and 150 parts.
+- Speed. A cut takes under 10 ms in a play of 2,500 lines and 19 parts, with or without limits, where a test fails at 100 ms. It takes about 70 ms in one of 20,000 lines and 150 parts, even with 2,000 limits.
