@@ -1,7 +1,8 @@
 # Notes
 
 ## Open questions about the spec
-- **Should a limit that my pins break be marked in the script's margin, or listed on the Changes screen?** It isn't, since it has no line and no time. It's in the news, at the foot of every screen, under Problems and in the export. The alternative is to mark the entrances of its roles.
+- **Should renaming a role rename its own outfit too?** It does, in the shop's times and after `as`, so `[Enter BOTTOM as BOTTOM]` becomes `[Enter NICK as NICK]`, and `[Enter FOOL as KING]` follows KING. The ticket doesn't mention outfits, and says that the rest of a line stays. But a role wears an outfit of its own name, so the shop's times would no longer reach it, against rule 2. The alternative is to keep the outfit's name, by adding `as KING` to the role's entrances.
+- **May a role take the name of another outfit, as in SNOUT to WALL?** It's refused, though the ticket doesn't list that reason. The two outfits would become one, and the change between them would take no time, against rule 2. The alternative is the same as above.
 
 ## Rules that must always hold
 1. Unless I pinned both, no actor is given two roles that are onstage together.
@@ -18,6 +19,8 @@
 12. When a time that's taken in makes a change too tight, I'm told at once, and my pins are kept.
 13. The program never proposes a role against a limit. Only my pins can break one, and each that they break is shown.
 14. A limit never excuses two roles being onstage together, or a change that's untimed or too tight.
+15. Renaming a role alters no spoken word, strikes or restores no line, and moves nobody's entrance or exit.
+16. One undo takes back all of a rename, and one that's refused changes nothing.
 
 ## Other rules
 - A change uses the shop's time for that pair of outfits. Failing that it's the longer of `FROM > *` and `* > TO`, and failing that `* > *`. Staying in one outfit takes no time, even for another role.
@@ -34,10 +37,14 @@
 - "Can share an actor with" judges the two roles alone, by all the changes that one actor would make in them, and takes no account of pins or doubles. It leaves out a role that's kept apart from this one, or whose shortlist has nobody in common with this one's.
 - A role with a shortlist goes only to someone on it, no actor has two roles that are kept apart, and no two roles of a chain of doubles go to different actors. A proposed role keeps its limits against pinned roles too. Limits that can't all be met are accepted, and leave roles uncast.
 - A limit is kept while its role is cut or isn't in the script. Such a role breaks no limit, even if it's pinned, so no limit is given as a reason against pinning it. It still links a chain, as an uncast role does. A name that isn't in the script is listed to check.
-- If pinned roles alone break a limit, that's a conflict. A chain has one for each two of its roles that are pinned to different actors. It's in the news on opening, and after any edit, undo or redo before which those roles and actors didn't have it.
+- If pinned roles alone break a limit, that's a conflict. A chain has one for each two of its roles that are pinned to different actors. It's in the news on opening, and after any edit, undo or redo before which those roles and actors didn't have it. It isn't marked in the script's margin or listed on the Changes screen.
 - Adding or removing a limit is an edit like any other, and recasting afresh keeps the limits. A new actor is on no shortlist. Taking the last actor off a shortlist opens the role to all.
 - Removing an actor takes her off each shortlist. It's refused, naming the roles, if she's the only one on any, even for a role that's cut or isn't in the script.
 - A repeated limit counts once, and a pair is the same either way round, so it's saved in alphabetical order. The export lists the limits after the casting plan, if there are any.
+- Renaming changes a role's name wherever the script reads it as a speaker, in an entrance or in an exit, struck lines included. A line that can't be read is left alone, and an aside in the middle of a speaker's name comes after the new one. The role keeps its actor, its pin and its limits, and its own outfit keeps its times under the new name. A cut role can be renamed, and a name that isn't in the script can't.
+- A new name is kept in capitals. It's refused if another row of the Roles screen has it, or if it wouldn't be read as one role's name in every place where a name can stand, so `MR.` and `TOM AND` are refused. It's refused if an exit already names it, since that would become this role's exit. It's refused if the script or the shop has an outfit of that name, unless the role is in the play and never wears its own, and then no outfit is renamed. The role's present name changes nothing.
+- A rename, or undoing or redoing one, doesn't recast, and the news doesn't repeat a conflict or a quick change just for its new name.
+- Until I close the play, a time that's taken in follows an outfit through my renames, and through undoing and redoing them. A name means the outfit that had it when the play was opened or last saved, or else the one that has it now, or else one that has had it. If the shop has just timed one change under two names, the longer counts, and removing one of the two leaves the other. A time between two names of one outfit is taken as it's written.
 - The search may stop early, to keep the screen quick, and then says that a fuller casting, or one with fewer moves, may exist. A later edit, an undo or reopening the file may find a fuller one, and lists the moves.
 - A heading doesn't clear the stage, and a role with no exit stays on. Someone who speaks with no entrance is taken to enter there, with a warning. `ALL:` and `BOTH:` aren't roles. `[Exit]` goes by the last speaker even if her speech is struck.
 - A line that looks like an entrance, an exit or a speaker's name, but isn't in the program's form, is warned of and not guessed at. So are `[Enter all]` and `[Enter the KING]`, which make a new role. An entrance can still go unnoticed if it doesn't say "enter", or has neither brackets nor a name in capitals.
