@@ -1,5 +1,8 @@
 // The lines of a script, and what each one means.
+part respelling
+
 import unicode
+import ./renaming { Renaming }
 import ./seconds { Seconds }
 
 // `text` is the line as it was written, without the mark that strikes it.

@@ -72,3 +72,123 @@ test "a line reads back as it's written, struck or not" (written: Text, is_struc
 }
 
 test "any lines can be read" (lines: List<Line>) { expect read(lines).size == lines.size }
+
+// Renames a role in the last line, which comes after a speech of KING's.
+fn renamed_in(text: Str, was: Str = "KING", has_outfit: Bool = true) -> Text {
+  respelled(text, meaning_of("KING: Go.\n{text}"), Renaming { was, now: "MAB", has_outfit })
+}
+
+test "a name is replaced in any case and spacing, and the rest of its line is kept" {
+  expect renamed_in("  KING  and FOOL : The KING!") == "  MAB  and FOOL : The KING!"
+  expect renamed_in("[ re-enter  king,Fool & OLD KING; the KING ]")
+    == "[ re-enter  MAB,Fool & OLD KING; the KING ]"
+  expect renamed_in("[Exeunt Old\u{a0} King, and KING.]", "OLD KING") == "[Exeunt MAB, and KING.]"
+  expect renamed_in("[Exeunt all except King, KING]") == "[Exeunt all except MAB, MAB]"
+  expect renamed_in("[Enter Strauß and e\u{301}lise]", "ÉLISE") == "[Enter Strauß and MAB]"
+}
+
+test "what doesn't name the role is left alone" {
+  text = each(
+    "# KING",
+    "  and the KING, too",
+    "King: no",
+    "[KING snores]",
+    "[Exit]",
+    "[Exeunt]",
+    "[Exit KING LEAR]",
+    "[Enter KING'S MAN; KING]",
+    "FOOL [to KING]: KING: no",
+    "[Enter KING",
+  )
+  expect renamed_in(text) == text
+}
+
+test "an aside stays, wherever it is in a speaker's name" {
+  expect renamed_in("[KING: up] KING [to KING]: Go. [KING]")
+    == "[KING: up] MAB [to KING]: Go. [KING]"
+  expect renamed_in("OLD [very] KING: Go.", "OLD KING") == "MAB[very]: Go."
+}
+
+test "the role's own outfit is renamed with it, or else left" {
+  text = "[Enter KING as King, FOOL as KING and MAID as OLD KING]"
+  expect renamed_in(text) == "[Enter MAB as MAB, FOOL as MAB and MAID as OLD KING]"
+  expect renamed_in(text, has_outfit: false) == text.replace("Enter KING", "Enter MAB")
+}
+
+test "a role that was made by a slip is told from the words of a direction" {
+  expect renamed_in("[Enter all]", "ALL") == "[Enter MAB]"
+  expect renamed_in("[Exeunt all but All]", "ALL") == "[Exeunt all but MAB]"
+  expect renamed_in("ALL: Hail!", "ALL") == "ALL: Hail!"
+  expect renamed_in("[Enter Enter]", "ENTER") == "[Enter MAB]"
+  expect renamed_in("[Enter FOOL,and KING]", "AND KING") == "[Enter FOOL,MAB]"
+}
+
+test "a role's name has to be read as one, wherever it stands" {
+  expect role_name_of("  queen   Mab ") == "QUEEN MAB"
+  name = each("A", "2ND LORD", "MR. FORD", "ÉLISE", "KING (OLD)", "ANDY", "NO. #1", "R&B")
+  expect role_name_of(name) == name
+  expect role_name_of(
+    each(
+      "",
+      " ",
+      "all",
+      "BOTH",
+      "TOM AND JERRY",
+      "TOM & JERRY",
+      "TOM, JERRY",
+      "TOM,",
+      "KING: LEAR",
+      "#1 KING",
+      "~KING",
+      "@KING",
+      "KING; OLD",
+      "MR.",
+      "12",
+      "TOM AS JERRY",
+      "AS TOM",
+      "TOM AS",
+      "AND TOM",
+      "TOM AND",
+      "ALL BUT TOM",
+      "ALL EXCEPT",
+      "KING [OLD]",
+      "*",
+      "A > B",
+    )
+  ) is none
+}
+
+const fragments = [
+  "KING",
+  "king",
+  "OLD",
+  "é",
+  "ß",
+  "and",
+  "AND",
+  "&",
+  "as",
+  "all",
+  "but",
+  ",",
+  ";",
+  ".",
+  ":",
+  "[x]",
+  "]",
+  "[",
+  "\u{a0}",
+]
+
+test "whatever a line has, it means the same with the new name" (choices: List<(u8, Bool)>) {
+  middle = choices.first_items(9)
+    .map(
+      ((choice, is_spaced)) => fragments[choice % fragments.size] + if is_spaced { " " } else { "" }
+    )
+    .join("")
+  text =
+    each("{middle}KING: la", "[Enter {middle}]", "[Exit KING {middle}]", "[Exit all but {middle}]")
+  renaming = Renaming { was: each("KING", "OLD KING", "ALL"), now: "QUEEN MAB" }
+  meaning = meaning_of(text)
+  expect meaning_of(respelled(text, meaning, renaming)) == meaning.renamed(renaming)
+}
