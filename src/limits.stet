@@ -1,5 +1,6 @@
 // The director's limits on who plays what. They go by names, so they outlast any edit of the
 // script.
+import ./renaming { Renaming }
 
 pub type Limit = shortlist(role: Text, actor: Text) | apart(Text, Text) | double(Text, Text)
 
@@ -9,6 +10,14 @@ pub fn Limit.in_order(self) -> Limit {
     :apart(role, other) if other < role => :apart(other, role)
     :double(role, other) if other < role => :double(other, role)
     else => self
+  }
+}
+
+pub fn Limit.renamed(self, renaming: Renaming) -> Limit {
+  match self {
+    :shortlist(role, actor) => :shortlist(renaming.role(role), actor)
+    :apart(role, other) => Limit.apart(renaming.role(role), renaming.role(other)).in_order()
+    :double(role, other) => Limit.double(renaming.role(role), renaming.role(other)).in_order()
   }
 }
 

@@ -10,7 +10,6 @@ import ./presence
 import ./script { Cue }
 import ./search { Part }
 import ./sharing { Backstage }
-import ./shop
 import ./stage { Role, Stage, Warning }
 
 // This keeps a search to some tens of milliseconds, so that a cut shows at once.
@@ -238,7 +237,7 @@ pub fn Plan.new(source: Play) -> Plan {
     is_steadiest: found.is_steadiest,
     stray_pins: stray_pins(source, roles),
     stray_limits: stray_limits(source, roles),
-    stray_outfits: stray_outfits(source, cues, roles),
+    stray_outfits: stray_outfits(source, cues),
     chains,
     cues,
     warnings,
@@ -313,15 +312,8 @@ fn stray_limits(source: Play, roles: [Role]) -> List<Text> {
   named.difference(Set.of(roles.map(role => role.name))).keys()
 }
 
-fn stray_outfits(source: Play, cues: [Cue], roles: [Role]) -> List<Text> {
-  var known = Set.of(roles.map(role => role.name))
-  known.add(shop.any_outfit)
-  for cue in cues {
-    if cue.meaning is :enter(entrances) { known.extend(entrances.filter_map(each => each.outfit)) }
-  }
-
-  timed = source.shop.timings().flat_map(timing => [timing.from, timing.to])
-  Set.of(timed).difference(known).keys()
+fn stray_outfits(source: Play, cues: [Cue]) -> List<Text> {
+  source.shop.outfits().difference(stage.outfits_in(cues)).keys()
 }
 
 // Stores this casting in the play, for the next plan to start from. A role that's cut keeps its

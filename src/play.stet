@@ -4,8 +4,10 @@ import system
 import unicode
 import ./clock { Pace }
 import ./limits { Limit }
+import ./renaming { Renaming }
 import ./script { Cue, Line }
 import ./shop { Shop }
+import ./stage { Stage }
 
 // Who has a role. Unless it's pinned, this is only the program's last proposal, which is kept so
 // that the next one can stay close to it.
@@ -38,6 +40,10 @@ pub table Refusal    | message: LogLine {
   actor_has_pins     | "that actor has pinned roles, so unpin them first"
   looks_like_setting | "a line of the script can't begin with @"
   paired_with_itself | "a role can't be paired with itself"
+  no_such_role       | "that name isn't in the script"
+  bad_role_name      | "the script wouldn't read that as one role's name"
+  role_exists        | "the Roles screen has that name already"
+  outfit_exists      | "another outfit has that name, and the role's own would be taken for it"
 }
 
 pub Refusal is Shown {
@@ -50,6 +56,15 @@ pub data OnlyChoice { roles: List<Text> }
 pub OnlyChoice is Shown {
   fn text(self) -> LogLine {
     "nobody else is on the shortlist for {system.unquoted_line(@roles.join(", "))}"
+  }
+}
+
+// With the new name, this line would be read in another way, as an exit that already has it would.
+pub data Misread { line: Size }
+
+pub Misread is Shown {
+  fn text(self) -> LogLine {
+    "that name would change who comes or goes at line {@line + 1}"
   }
 }
 
@@ -80,6 +95,52 @@ pub fn Play.set_struck(edit self, at: Size, is_struck: Bool) {
   }
 
   @lines[at].edit_value(line => line.is_struck = is_struck)
+}
+
+// Works out how the role would take the name that was typed. Returns none if it has that already.
+pub fn Play.renaming_to(self, was: Str, written: Str) -> Renaming? {
+  cues = @cues()
+  Stage { roles, .. } = Stage(cues)
+  role = roles.first_where(each => each.name == was) else fail Refusal.no_such_role
+  if script.name_of(written) == was { return none }
+
+  now = script.role_name_of(written) else fail Refusal.bad_role_name
+  if roles.any(each => each.name == now)
+      or @pin_of(now) is not none
+      or @limits.any(limit => limit.is_on(now)) {
+    fail Refusal.role_exists
+  }
+
+  // If two outfits had one name, each would get the other's times, and none between them.
+  is_outfit = stage.outfits_in(cues).has(now) or @shop.outfits().has(now)
+  may_wear_its_own = role.is_cut() or role.appearances.any(each => each.outfit == was)
+  if is_outfit and may_wear_its_own { fail Refusal.outfit_exists }
+  Renaming { was, now, has_outfit: not is_outfit }
+}
+
+// Returns the play with the new name in its script, its casting, its limits and its shop's times.
+pub fn Play.renamed(self, renaming: Renaming) -> Play {
+  before = @cues()
+  lines = List.filled_by(@lines.size, at => respelled(@lines[at], before[at], renaming))
+  renamed = Play {
+    ..self,
+    lines,
+    shop: @shop.renamed(renaming),
+    choices: Map.of(@choices.entry_list(), entry => (renaming.role(entry.key), entry.value)),
+    limits: Set.of(@limits.keys().map(limit => limit.renamed(renaming))),
+  }
+
+  for line, cue in renamed.cues() {
+    if cue.meaning != before[line].meaning.renamed(renaming) { fail Misread { line } }
+  }
+
+  renamed
+}
+
+// A line that doesn't change is still shared with the earlier versions.
+fn respelled(line: Frozen<Line>, cue: Cue, renaming: Renaming) -> Frozen<Line> {
+  text = script.respelled(line.text, cue.meaning, renaming)
+  if text == line.text { line } else { Frozen.of(Line { text, is_struck: line.is_struck }) }
 }
 
 // Returns the company's spelling of a name.

@@ -1,3 +1,5 @@
+import ./play_file
+
 fn company() -> Play {
   var play = Play()
   for name in ["Ann", "Ben"] {
@@ -61,4 +63,51 @@ test "a pair is the same limit either way round" {
   play.add_limit(:double("SNUG", "PUCK"))
   play.remove_limit(:double("SNUG", "PUCK"))
   expect play.limits.keys() == [:apart("PUCK", "SNUG")]
+}
+
+fn parsed(text: Str) -> Play {
+  play_file.parse("@actor Ann\n" + text.replace("|", "\n")) catch e { panic("{e}") }
+}
+
+fn Play.with_name(self, role: Str, written: Str) -> Play {
+  @renamed(@renaming_to(role, written) else return self)
+}
+
+test "a renamed role has its lines, its actor, its limits and its outfit's times" {
+  text = "@change # <> Z: 5|@change * > #: 9|@shortlist #: Ann|@apart #, M|@double M, #|"
+    + "{each("@pin", "@cast")} #: Ann|@cast M: Ann|~[Enter #, M as #]|#: KING!|[Exit]"
+  expect parsed(text.replace("#", "KING")).with_name("KING", "queen")
+    == parsed(text.replace("#", "QUEEN"))
+}
+
+test "its present name is no renaming, and only a role in the script has one" {
+  play = parsed("@pin OWL: Ann|[Enter all and KING]|[Exit BAT]")
+  expect play.renaming_to("KING", " king") is none and play.renaming_to("ALL", "all") is none
+  expect play.renaming_to(each("OWL", "BAT"), "LARK") fails :no_such_role
+}
+
+test "a name that a role, a pin or a limit has is refused" {
+  play = parsed("@pin OWL: Ann|@apart BAT, CAT|@shortlist DOG: Ann|[Enter KING]|~FOOL: Hi.")
+  expect play.renaming_to("KING", each("owl", "BAT", "CAT", "DOG", "Fool")) fails :role_exists
+}
+
+test "a name that would give the role someone else's exit is refused" {
+  play = parsed("[Enter KING]|{each("[Exit DUKE]", "[Exeunt all but Duke]", "~[Exit DUKE]")}")
+  expect play.with_name("KING", "DUKE") fails Misread { line: 1 }
+}
+
+test "another outfit's name is refused, if the role may wear its own" {
+  text = each(
+    "[Enter KING]|[Exit KING]|[Enter KING as ROBE]",
+    "[Enter KING]|~[Enter FOOL as ROBE]",
+    "~[Enter KING]|[Enter FOOL as ROBE]",
+    "@change * > ROBE: 1|KING: Hi.",
+  )
+  expect parsed(text).renaming_to("KING", "robe") fails :outfit_exists
+}
+
+test "a role that never wears its own outfit can take another's name, and neither is renamed" {
+  text = "@change KING > ROBE: 5|[Enter # as ROBE, FOOL as KING]"
+  expect parsed(text.replace("#", "KING")).with_name("KING", "robe")
+    == parsed(text.replace("#", "ROBE"))
 }

@@ -1,4 +1,5 @@
 // The costume shop's times for changing from one outfit into another.
+import ./renaming { Renaming }
 import ./script
 import ./seconds { Seconds }
 
@@ -85,6 +86,10 @@ pub fn Shop.timings(self) -> List<Timing> {
   timings
 }
 
+pub fn Shop.outfits(self) -> Set<Text> {
+  Set.of(@timings().flat_map(timing => [timing.from, timing.to]).filter(name => name != any_outfit))
+}
+
 pub fn Shop.set(edit self, timing: Timing) {
   claim every from: Text, to: Text {
     @listed(from, to)
@@ -106,6 +111,15 @@ pub fn Shop.remove(edit self, timing: Timing) {
 
   if edit @times.get(timing.from) is some(row) { row.retain((to, _) => to != timing.to) }
   @times.retain((_, row) => not row.is_empty())
+}
+
+pub fn Shop.renamed(self, renaming: Renaming) -> Shop {
+  var renamed = Shop()
+  for Timing { from, to, seconds } in @timings() {
+    renamed.set(Timing { from: renaming.outfit(from), to: renaming.outfit(to), seconds })
+  }
+
+  renamed
 }
 
 // The rule for taking times in: a pair whose time has changed in the file, from `known` to `found`,

@@ -60,6 +60,19 @@ pub fn Stage.new(cues: [Cue]) -> Stage {
   Stage { roles: walk.roles.values(), warnings: walk.warnings }
 }
 
+// Returns each role's own outfit, and each that an entrance gives, struck lines included.
+pub fn outfits_in(cues: [Cue]) -> Set<Text> {
+  var outfits = Set<Text>()
+  for cue in cues {
+    if cue.meaning is :speech(speakers, _, true) { outfits.extend(speakers) }
+    if cue.meaning is :enter(entrances) {
+      outfits.extend(entrances.flat_map(each => [each.role, each.outfit else each.role]))
+    }
+  }
+
+  outfits
+}
+
 // Adds the roles that this line is the first to name.
 fn Walk.meet(edit self, cue: Cue) {
   claim @end == old @end
