@@ -3,11 +3,13 @@ import ./clock { Clock }
 import ./news { Notice }
 import ./plan { Plan }
 import ./play { Play }
+import ./renaming { Renaming, unchanged }
 import ./script { Cue }
 import ./shop { Shop }
 
-// `action` describes the edit that undoing or redoing to this version would take back or repeat.
-type Version { play: Frozen<Play>, action: Text }
+// `action` describes the edit that undoing or redoing to this version would take back or repeat,
+// and `renaming` is what that does to the names.
+type Version { play: Frozen<Play>, action: Text, renaming: Renaming }
 
 // The screen copies this for each key, so all that's large is frozen. `news` is what the last edit
 // did to the casting.
@@ -31,8 +33,8 @@ pub type Editor {
 
 pub type Reach = line | speech | scene
 
-spec fn Editor.tells_conflicts_since(self, before: Editor) -> Bool {
-  news.tells_conflicts(before.play.value, before.plan.value, @plan.value, @news.value)
+spec fn Editor.tells_conflicts_since(self, before: Editor, renaming: Renaming) -> Bool {
+  news.tells_conflicts(before.play.value, before.plan.value, renaming, @plan.value, @news.value)
 }
 
 // The play has the times that have changed in the file, and is otherwise the same work.
@@ -68,31 +70,42 @@ pub fn Editor.apply<E>(edit self, action: Str, change: fn(edit Play) fails E) fa
   claim identical(self, old self)
     or (@past.last() is some(kept) and identical(kept.play, old @play))
 
-  claim identical(self, old self) or @tells_conflicts_since(old self)
+  claim identical(self, old self) or @tells_conflicts_since(old self, unchanged)
 
   var edited = copy @play.value
   change(edit edited)
   if edited == @play.value { return }
 
-  @past.push(Frozen.of(Version { play: @play, action }))
-  @future.clear()
-  @replan(edited, action)
+  @advance(edited, action, unchanged)
 }
 
-fn Editor.replan(edit self, take edited: Play, action: Str) {
-  claim play.has_same_work(old edited, @play.value) and @plan.starts_from(old edited)
-  claim @tells_conflicts_since(old self)
+// Gives a role the name that was typed, as one edit. If that's refused, nothing changes.
+pub fn Editor.rename(edit self, role: Str, written: Str) {
+  renaming = @play.renaming_to(role, written) else return
+  @advance(@play.renamed(renaming), "Renamed {role} to {renaming.now}", renaming)
+}
 
-  plan = Plan(edited)
+fn Editor.advance(edit self, take edited: Play, action: Str, renaming: Renaming) {
+  @past.push(Frozen.of(Version { play: @play, action, renaming }))
+  @future.clear()
+  @replan(edited, action, renaming)
+}
+
+fn Editor.replan(edit self, take edited: Play, action: Str, renaming: Renaming = unchanged) {
+  claim play.has_same_work(old edited, @play.value) and @plan.starts_from(old edited)
+  claim @tells_conflicts_since(old self, renaming)
+
+  // If the last search was cut short, another could take a renamed role from its actor.
+  plan = Plan(edited, if renaming == unchanged { none } else { @plan.settled() })
   plan.record_in(edit edited)
-  @news = Frozen.of(news.between(@play.value, @plan.value, plan))
+  @news = Frozen.of(news.between(@play.value, @plan.value, renaming, plan))
   (@play, @plan, @last_action) = (Frozen.of(edited), Frozen.of(plan), action)
 }
 
 // Returns false if there's nothing to undo.
 pub fn Editor.undo(edit self) -> Bool {
   claim result == not (old @past).is_empty()
-  claim if result { @tells_conflicts_since(old self) }
+  claim if (old @past).last() is some(last) { @tells_conflicts_since(old self, last.renaming) }
   claim if (old @past).last() is some(last) {
     play.has_same_work(last.play.value, @play.value)
       and @future.last() is some(kept)
@@ -100,14 +113,14 @@ pub fn Editor.undo(edit self) -> Bool {
   }
 
   version = @past.pop() else return false
-  @future.push(Frozen.of(Version { play: @play, action: version.action }))
-  @replan(version.play.value, "Undone: {version.action}")
+  @future.push(Frozen.of(Version { ..version.value, play: @play }))
+  @replan(version.play.value, "Undone: {version.action}", version.renaming)
   true
 }
 
 pub fn Editor.redo(edit self) -> Bool {
   claim result == not (old @future).is_empty()
-  claim if result { @tells_conflicts_since(old self) }
+  claim if (old @future).last() is some(last) { @tells_conflicts_since(old self, last.renaming) }
   claim if (old @future).last() is some(last) {
     play.has_same_work(last.play.value, @play.value)
       and @past.last() is some(kept)
@@ -115,8 +128,8 @@ pub fn Editor.redo(edit self) -> Bool {
   }
 
   version = @future.pop() else return false
-  @past.push(Frozen.of(Version { play: @play, action: version.action }))
-  @replan(version.play.value, "Redone: {version.action}")
+  @past.push(Frozen.of(Version { ..version.value, play: @play }))
+  @replan(version.play.value, "Redone: {version.action}", version.renaming)
   true
 }
 
@@ -128,7 +141,7 @@ pub fn Editor.take_in(edit self, known: Shop, found: Shop) -> Bool {
     and have_taken_in(old @future, known, found, @future)
 
   // The new times are judged against the casting as it stood, and what they make too tight is told.
-  claim if result { @tells_conflicts_since(old self) } else { identical(self, old self) }
+  claim if result { @tells_conflicts_since(old self, unchanged) } else { identical(self, old self) }
   claim result == any from: Text, to: Text { known.listed(from, to) != found.listed(from, to) }
 
   revisions = shop.revisions(known, found)
@@ -149,6 +162,7 @@ fn revise_all(versions: [Frozen<Version>], revisions: [shop.Revision]) -> List<F
   versions.map(version => Frozen.of(Version {
     play: Frozen.of(revise(version.play.value, revisions)),
     action: version.action,
+    renaming: version.renaming,
   }))
 }
 
@@ -161,7 +175,7 @@ fn revise(take revised: Play, revisions: [shop.Revision]) -> Play {
 pub fn Editor.toggle_strike(edit self, at: Size, reach: Reach) {
   // The cut is judged against the casting as it stood, and what it makes too tight is told.
   claim identical(self, old self)
-    or (@plan.starts_from((old @play).value) and @tells_conflicts_since(old self))
+    or (@plan.starts_from((old @play).value) and @tells_conflicts_since(old self, unchanged))
   claim play.has_same_pins((old @play).value, @play.value)
 
   // No words are lost, and cutting a line strikes or restores just that one.

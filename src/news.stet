@@ -5,6 +5,7 @@ import ./changes { Change, Turn }
 import ./constraints { Constraint, breaks }
 import ./plan { Plan }
 import ./play { Play }
+import ./renaming { Renaming, unchanged }
 import ./script { Cue }
 import ./seconds { Seconds }
 import ./sharing { Fit }
@@ -18,11 +19,17 @@ pub data Notice { tone: Tone, text: Text }
 
 // The rule: each conflict that the actors have is told, and so is each that they'd have if they
 // kept the roles of the play as it was, unless it was listed before the edit. The same goes for
-// each limit that's broken.
-pub spec fn tells_conflicts(was: Play, before: Plan, after: Plan, notices: [Notice]) -> Bool {
-  tells_new(before, after, after.casting_from(was), notices)
-    and tells_new(before, after, after.cast, notices)
-    and tells_new_breaches(before, after, notices)
+// each limit that's broken. A role that the edit renamed is still the same role.
+pub spec fn tells_conflicts(
+  was: Play,
+  before: Plan,
+  renaming: Renaming,
+  after: Plan,
+  notices: [Notice],
+) -> Bool {
+  tells_new(before, renaming, after, after.casting_from(was, renaming), notices)
+    and tells_new(before, renaming, after, after.cast, notices)
+    and tells_new_breaches(before, renaming, after, notices)
     and has_conflicts_first(notices)
 }
 
@@ -33,9 +40,15 @@ pub spec fn tells_all_conflicts(plan: Plan, notices: [Notice]) -> Bool {
     and has_conflicts_first(notices)
 }
 
-spec fn tells_new(before: Plan, after: Plan, cast: [Actor?], notices: [Notice]) -> Bool {
+spec fn tells_new(
+  before: Plan,
+  renaming: Renaming,
+  after: Plan,
+  cast: [Actor?],
+  notices: [Notice],
+) -> Bool {
   every change in changes_of(after, cast) {
-    if change.is_conflict() and not was_listed(before, after, cast, change) {
+    if change.is_conflict() and not was_listed(before, renaming, after, cast, change) {
       is_told(after, cast, change, notices)
     }
   }
@@ -47,11 +60,17 @@ spec fn tells_all(plan: Plan, cast: [Actor?], notices: [Notice]) -> Bool {
   }
 }
 
-spec fn tells_new_breaches(before: Plan, after: Plan, notices: [Notice]) -> Bool {
+spec fn tells_new_breaches(
+  before: Plan,
+  renaming: Renaming,
+  after: Plan,
+  notices: [Notice],
+) -> Bool {
   every constraint in after.constraints {
     if breaks(after.cast, constraint) {
       notices.has(breach_notice(after, constraint)) or any earlier in before.constraints {
-        breaks(before.cast, earlier) and parties(before, earlier) == parties(after, constraint)
+        breaks(before.cast, earlier)
+          and parties(before, earlier, renaming) == parties(after, constraint)
       }
     }
   }
@@ -77,11 +96,17 @@ spec fn is_told(plan: Plan, cast: [Actor?], change: Change, notices: [Notice]) -
 }
 
 // The same actor had it with the same times, at the same line, or as many lines on as were added.
-spec fn was_listed(before: Plan, after: Plan, cast: [Actor?], change: Change) -> Bool {
+spec fn was_listed(
+  before: Plan,
+  renaming: Renaming,
+  after: Plan,
+  cast: [Actor?],
+  change: Change,
+) -> Bool {
   any earlier in before.changes {
     earlier.fit == change.fit
-      and is_same_turn(before, earlier.from, after, change.from)
-      and is_same_turn(before, earlier.to, after, change.to)
+      and is_same_turn(before, earlier.from, renaming, after, change.from)
+      and is_same_turn(before, earlier.to, renaming, after, change.to)
       and before.name_of(before.cast.get(earlier.from.role) else none)
         == after.name_of(cast.get(change.from.role) else none)
       and (wording.line_of(change) == wording.line_of(earlier)
@@ -89,27 +114,34 @@ spec fn was_listed(before: Plan, after: Plan, cast: [Actor?], change: Change) ->
   }
 }
 
-spec fn is_same_turn(before: Plan, earlier: Turn, after: Plan, turn: Turn) -> Bool {
-  before.roles.get(earlier.role)?.name == after.roles.get(turn.role)?.name
-    and earlier.appearance.outfit == turn.appearance.outfit
+spec fn is_same_turn(
+  before: Plan,
+  earlier: Turn,
+  renaming: Renaming,
+  after: Plan,
+  turn: Turn,
+) -> Bool {
+  before.roles.get(earlier.role).map(role => renaming.role(role.name))
+      == after.roles.get(turn.role)?.name
+    and renaming.outfit(earlier.appearance.outfit) == turn.appearance.outfit
 }
 
 // `before` is the plan of the play as it was. Undoing, redoing and recasting each bring a casting
 // of their own, so `after.previous` needn't be the one that the director was looking at.
-pub fn between(was: Play, before: Plan, after: Plan) -> List<Notice> {
-  claim tells_conflicts(was, before, after, result)
+pub fn between(was: Play, before: Plan, renaming: Renaming, after: Plan) -> List<Notice> {
+  claim tells_conflicts(was, before, renaming, after, result)
 
-  standing = after.casting_from(was)
-  broken = strained(before, after, standing).filter(change => change.is_conflict())
+  standing = after.casting_from(was, renaming)
+  broken = strained(before, renaming, after, standing).filter(change => change.is_conflict())
   notices = notices_of(after, standing, broken)
-    + notices_of(after, after.cast, strained(before, after, after.cast))
-    + new_breaches(before, after)
-    + moves(before, after)
+    + notices_of(after, after.cast, strained(before, renaming, after, after.cast))
+    + new_breaches(before, renaming, after)
+    + moves(before, renaming, after)
 
   // Each kind is there before they're put in order, which loses none. These keep the proof quick.
-  prove tells_new(before, after, standing, notices)
-  prove tells_new(before, after, after.cast, notices)
-  prove tells_new_breaches(before, after, notices)
+  prove tells_new(before, renaming, after, standing, notices)
+  prove tells_new(before, renaming, after, after.cast, notices)
+  prove tells_new_breaches(before, renaming, after, notices)
   in_order(notices)
 }
 
@@ -168,10 +200,10 @@ fn all_breaches(plan: Plan) -> List<Notice> {
   plan.breaches().map(broken => breach_notice(plan, broken))
 }
 
-fn new_breaches(before: Plan, after: Plan) -> List<Notice> {
-  claim tells_new_breaches(before, after, result)
+fn new_breaches(before: Plan, renaming: Renaming, after: Plan) -> List<Notice> {
+  claim tells_new_breaches(before, renaming, after, result)
 
-  known = Set.of(before.breaches().map(broken => parties(before, broken)))
+  known = Set.of(before.breaches().map(broken => parties(before, broken, renaming)))
   after.breaches()
     .filter(broken => not known.has(parties(after, broken)))
     .map(broken => breach_notice(after, broken))
@@ -179,8 +211,10 @@ fn new_breaches(before: Plan, after: Plan) -> List<Notice> {
 
 // Returns the roles and their actors, by name, since an edit may renumber them. That tells the kind
 // of limit too: two roles of one actor are kept apart, and those of two actors are doubled.
-fn parties(plan: Plan, broken: Constraint) -> List<(Text, Text)> {
-  broken.roles().map(role => (plan.roles[role].name, wording.holder(plan, role))).sorted()
+fn parties(plan: Plan, broken: Constraint, renaming: Renaming = unchanged) -> List<(Text, Text)> {
+  broken.roles()
+    .map(role => (renaming.role(plan.roles[role].name), wording.holder(plan, role)))
+    .sorted()
 }
 
 fn breach_notice(plan: Plan, broken: Constraint) -> Notice {
@@ -203,9 +237,11 @@ fn changes_of(plan: Plan, cast: [Actor?]) -> List<Change> {
 data Listing { actor: Text, from: (Text, Text), to: (Text, Text), fit: Fit, line: Size }
 
 // Returns each quick or impossible change of this casting that wasn't there before, with its times.
-fn strained(before: Plan, after: Plan, cast: [Actor?]) -> List<Change> {
+fn strained(before: Plan, renaming: Renaming, after: Plan, cast: [Actor?]) -> List<Change> {
   claim every change in changes_of(after, cast) {
-    if change.is_conflict() and not was_listed(before, after, cast, change) { result.has(change) }
+    if change.is_conflict() and not was_listed(before, renaming, after, cast, change) {
+      result.has(change)
+    }
   }
 
   untouched = shared_start(before.cues, after.cues)
@@ -214,13 +250,13 @@ fn strained(before: Plan, after: Plan, cast: [Actor?]) -> List<Change> {
   for change in before.changes {
     invariant every each in known {
       any earlier in before.changes {
-        describes(each, before, before.cast, earlier)
+        describes(each, before, before.cast, earlier, renaming)
           and (each.line == wording.line_of(earlier)
             or each.line == wording.line_of(earlier) + added)
       }
     }
 
-    was = listing(before, before.cast, change)
+    was = listing(before, before.cast, change, renaming)
     if moved_to(was.line, untouched, added) is some(line) { known.add(Listing { ..was, line }) }
   }
 
@@ -228,10 +264,14 @@ fn strained(before: Plan, after: Plan, cast: [Actor?]) -> List<Change> {
   var found = List<Change>()
   for at, change in judged {
     invariant every each in judged[..at] {
-      if each.is_conflict() and not was_listed(before, after, cast, each) { found.has(each) }
+      if each.is_conflict() and not was_listed(before, renaming, after, cast, each) {
+        found.has(each)
+      }
     }
 
-    if change.is_quick() and not known.has(listing(after, cast, change)) { found.push(change) }
+    if change.is_quick() and not known.has(listing(after, cast, change, unchanged)) {
+      found.push(change)
+    }
   }
 
   found
@@ -252,29 +292,35 @@ fn moved_to(line: Size, at: Size, added: Int) -> Size? {
   if line < at { line } else if line + added >= at { line + added } else { none }
 }
 
-spec fn describes(each: Listing, plan: Plan, cast: [Actor?], change: Change) -> Bool {
+spec fn describes(
+  each: Listing,
+  plan: Plan,
+  cast: [Actor?],
+  change: Change,
+  renaming: Renaming,
+) -> Bool {
   plan.name_of(cast.get(change.from.role) else none) == each.actor
-    and plan.roles.get(change.from.role)?.name == each.from.0
-    and plan.roles.get(change.to.role)?.name == each.to.0
-    and change.from.appearance.outfit == each.from.1
-    and change.to.appearance.outfit == each.to.1
+    and plan.roles.get(change.from.role).map(role => renaming.role(role.name)) == each.from.0
+    and plan.roles.get(change.to.role).map(role => renaming.role(role.name)) == each.to.0
+    and renaming.outfit(change.from.appearance.outfit) == each.from.1
+    and renaming.outfit(change.to.appearance.outfit) == each.to.1
     and change.fit == each.fit
 }
 
-fn listing(plan: Plan, cast: [Actor?], change: Change) -> Listing {
-  claim describes(result, plan, cast, change) and result.line == wording.line_of(change)
+fn listing(plan: Plan, cast: [Actor?], change: Change, renaming: Renaming) -> Listing {
+  claim describes(result, plan, cast, change, renaming) and result.line == wording.line_of(change)
 
   Listing {
     actor: actor_in(plan, cast, change),
-    from: role_and_outfit(plan, change.from),
-    to: role_and_outfit(plan, change.to),
+    from: role_and_outfit(plan, change.from, renaming),
+    to: role_and_outfit(plan, change.to, renaming),
     fit: change.fit,
     line: wording.line_of(change),
   }
 }
 
-fn role_and_outfit(plan: Plan, turn: Turn) -> (Text, Text) {
-  (plan.roles[turn.role].name, turn.appearance.outfit)
+fn role_and_outfit(plan: Plan, turn: Turn, renaming: Renaming) -> (Text, Text) {
+  (renaming.role(plan.roles[turn.role].name), renaming.outfit(turn.appearance.outfit))
 }
 
 fn actor_in(plan: Plan, cast: [Actor?], change: Change) -> Text {
@@ -300,9 +346,9 @@ fn sentence(plan: Plan, cast: [Actor?], change: Change) -> Text {
   "{actor_in(plan, cast, change)}: {wording.sentence(plan, change)}"
 }
 
-fn moves(before: Plan, after: Plan) -> List<Notice> {
+fn moves(before: Plan, renaming: Renaming, after: Plan) -> List<Notice> {
   var had = Map<Text, Text?>(), notices = List<Notice>()
-  for at, role in before.roles { had[role.name] = before.actor_name(at) }
+  for at, role in before.roles { had[renaming.role(role.name)] = before.actor_name(at) }
   for at, role in after.roles {
     if move_notice(after, at, had.get(role.name) else none) is some(notice) { notices.push(notice) }
   }

@@ -7,8 +7,9 @@ import ./constraints { Constraint, breaks, keeps_limits }
 import ./limits { Chains, Limit }
 import ./play { Play }
 import ./presence
+import ./renaming { Renaming }
 import ./script { Cue }
-import ./search { Part }
+import ./search { Found, Part }
 import ./sharing { Backstage }
 import ./stage { Role, Stage, Warning }
 
@@ -172,7 +173,8 @@ pub spec fn Plan.starts_from(self, source: Play) -> Bool {
 
 pub spec fn Plan.name_of(self, actor: Actor?) -> Text? { try @actors.get(try actor) }
 
-pub fn Plan.new(source: Play) -> Plan {
+// `settled` takes the place of a search, if the play differs only in a name from one that had it.
+pub fn Plan.new(source: Play, settled: Found? = none) -> Plan {
   claim result.has_pins_of(source) and result.starts_from(source)
 
   // It goes by the play's company and limits, the shop's times and the clock of the script as it's
@@ -195,7 +197,8 @@ pub fn Plan.new(source: Play) -> Plan {
   actor_count = source.actors.size
   chains = Chains(source.limits.keys())
   asked = constraints.for_roles(source.limits, chains, roles, source.actors)
-  found = search.find(parts(backstage, roles, asked, pins, previous), actor_count, max_search_steps)
+  found = settled
+    else search.find(parts(backstage, roles, asked, pins, previous), actor_count, max_search_steps)
   cast = casting.grant(backstage, roles, asked, actor_count, pins, previous, found.cast)
   all_changes = changes.for_cast(backstage, roles, cast, actor_count)
   prove every role in 0..roles.size {
@@ -247,6 +250,10 @@ pub fn Plan.new(source: Play) -> Plan {
     previous,
     cast,
   }
+}
+
+pub fn Plan.settled(self) -> Found {
+  Found { cast: @cast, is_fullest: @is_fullest, is_steadiest: true }
 }
 
 fn position_of(actors: [Text], name: Text?) -> Actor? { try actors.find(try name) }
@@ -330,11 +337,11 @@ pub fn Plan.record_in(self, edit target: Play) {
 
 // Returns the casting in which, apart from this plan's pins, each role has the actor that it has in
 // another version of the play, if she's in this one's company.
-pub fn Plan.casting_from(self, other: Play) -> List<Actor?> {
+pub fn Plan.casting_from(self, other: Play, renaming: Renaming) -> List<Actor?> {
   claim result.size == @roles.size and every role in 0..@roles.size {
     if @pins[role] is not none {
       result[role] == @pins[role]
-    } else if other.actor_of(@roles[role].name) is some(name) and @actors.has(name) {
+    } else if other.actor_of(renaming.role(@roles[role].name)) is some(name) and @actors.has(name) {
       @name_of(result[role]) == name
     } else {
       result[role] is none
@@ -343,7 +350,7 @@ pub fn Plan.casting_from(self, other: Play) -> List<Actor?> {
 
   List.filled_by(
     @roles.size,
-    role => @pins[role] else position_of(@actors, other.actor_of(@roles[role].name)),
+    role => @pins[role] else position_of(@actors, other.actor_of(renaming.role(@roles[role].name))),
   )
 }
 
