@@ -59,7 +59,10 @@ pub fn App.new(opened: Play) -> App { App { saved: Frozen.of(opened), editor: Ed
 
 pub fn App.is_saved(self) -> Bool { @editor.play == @saved }
 
-pub fn App.mark_saved(edit self) { @saved = @editor.play }
+pub fn App.mark_saved(edit self) {
+  @editor.mark_saved()
+  @saved = @editor.play
+}
 
 // The file has been read again, and has this play.
 pub fn App.mark_read(edit self, in_file: Frozen<Play>) { @saved = in_file }

@@ -1,4 +1,5 @@
 // The play that's open. Every change goes through `replan`, so the plan is never out of date.
+import ./aliases { Aliases, Trail }
 import ./clock { Clock }
 import ./news { Notice }
 import ./plan { Plan }
@@ -6,6 +7,7 @@ import ./play { Play }
 import ./renaming { Renaming, unchanged }
 import ./script { Cue }
 import ./shop { Shop }
+import ./stage
 
 // `action` describes the edit that undoing or redoing to this version would take back or repeat,
 // and `renaming` is what that does to the names.
@@ -20,6 +22,7 @@ pub type Editor {
   pub readonly news: Frozen<List<Notice>>,
   past: List<Frozen<Version>> = [],
   future: List<Frozen<Version>> = [],
+  trail: Frozen<Trail>,
 }
   // The plan is that of the play as it is now: its script, its pace, its shop, its company and its
   // limits.
@@ -61,7 +64,12 @@ pub fn Editor.new(take opened: Play) -> Editor {
 
   plan = Plan(opened)
   plan.record_in(edit opened)
-  Editor { news: Frozen.of(news.on_opening(plan)), play: Frozen.of(opened), plan: Frozen.of(plan) }
+  Editor {
+    news: Frozen.of(news.on_opening(plan)),
+    trail: Frozen.of(Trail(stage.outfits_in(plan.cues))),
+    play: Frozen.of(opened),
+    plan: Frozen.of(plan),
+  }
 }
 
 // Makes one edit, which can be undone. If it fails, nothing changes.
@@ -100,7 +108,22 @@ fn Editor.replan(edit self, take edited: Play, action: Str, renaming: Renaming =
   plan.record_in(edit edited)
   @news = Frozen.of(news.between(@play.value, @plan.value, renaming, plan))
   (@play, @plan, @last_action) = (Frozen.of(edited), Frozen.of(plan), action)
+  if renaming.has_outfit {
+    worn = @outfits()
+    @trail.edit_value(trail => trail.follow(renaming, worn))
+  }
 }
+
+fn Editor.outfits(self) -> Set<Text> { stage.outfits_in(@plan.cues) }
+
+// The file now has the play's own names.
+pub fn Editor.mark_saved(edit self) {
+  worn = @outfits()
+  @trail.edit_value(trail => trail.mark_saved(worn))
+}
+
+// Returns what the names in the file's times mean in the play as it is now.
+pub fn Editor.aliases(self) -> Aliases { @trail.aliases_for(@outfits()) }
 
 // Returns false if there's nothing to undo.
 pub fn Editor.undo(edit self) -> Bool {
@@ -147,23 +170,45 @@ pub fn Editor.take_in(edit self, known: Shop, found: Shop) -> Bool {
   revisions = shop.revisions(known, found)
   if revisions.is_empty() { return false }
 
-  @past = revise_all(@past, revisions)
-  @future = revise_all(@future, revisions)
-  mine = @play
+  aliases = @aliases()
+  @past = revise_all(@past, revisions, known, found, aliases)
+  @future = revise_all(@future, revisions, known, found, aliases)
+  (mine, meant) = (@play, shop.as_meant(revisions, known, found, aliases))
   @replan(
-    revise(mine.value, revisions),
+    revise(mine.value, meant),
     "Took in {revisions.size.with_noun("time", "times")} from the file",
   )
-  @news = Frozen.of(news.with_overruled(@news.value, mine.shop, revisions))
+  @news = Frozen.of(news.with_overruled(@news.value, mine.shop, meant))
   true
 }
 
-fn revise_all(versions: [Frozen<Version>], revisions: [shop.Revision]) -> List<Frozen<Version>> {
-  versions.map(version => Frozen.of(Version {
-    play: Frozen.of(revise(version.play.value, revisions)),
-    action: version.action,
-    renaming: version.renaming,
-  }))
+fn revise_all(
+  versions: [Frozen<Version>],
+  revisions: [shop.Revision],
+  known: Shop,
+  found: Shop,
+  present: Aliases,
+) -> List<Frozen<Version>> {
+  aliases = aliases_in(versions, present)
+  List.filled_by(versions.size, at => {
+    meant = shop.as_meant(revisions, known, found, aliases[at])
+    Frozen.of(Version {
+      play: Frozen.of(revise(versions[at].play.value, meant)),
+      action: versions[at].action,
+      renaming: versions[at].renaming,
+    })
+  })
+}
+
+// Returns the aliases for each version. The last is one edit away from the present.
+fn aliases_in(versions: [Frozen<Version>], present: Aliases) -> List<Aliases> {
+  var all = List.filled(versions.size, present), aliases = present
+  for at, version in reverse versions {
+    aliases = aliases.across(version.renaming)
+    all[at] = aliases
+  }
+
+  all
 }
 
 fn revise(take revised: Play, revisions: [shop.Revision]) -> Play {

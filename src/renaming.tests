@@ -3,6 +3,7 @@ import ./editor { Editor }
 import ./play_file
 import ./rehearsal { limited_production, role_count }
 import ./report
+import ./shop
 
 fn opened(text: Str) -> Editor {
   Editor(play_file.parse(text.replace("|", "\n"))) catch e { panic("{e}") }
@@ -68,4 +69,96 @@ test "nobody moves, even if the search was cut short and another might do better
   expect editor.plan.cast == before.plan.cast and editor.notices().is_empty()
   expect not before.plan.is_fullest and not editor.plan.is_fullest
   expect editor.undo() and editor.play == before.play
+}
+
+// Ann has a minute for each change.
+const watch =
+  "@actor Ann|@change * > *: 10|@change KING > GHOST: 20|@pin KING: Ann|@pin GHOST: Ann|"
+    + "[Enter KING and FOOL]|[Exeunt]|[Pause 60]|[Enter GHOST]"
+
+// The file's times were those of `known`, and are now those of `found`, besides `* > *`.
+fn Editor.take_in_times(edit self, known: [Str], found: [Str]) {
+  expect @take_in(shop_of(known), shop_of(found))
+}
+
+fn shop_of(times: [Str]) -> shop.Shop {
+  opened("@change * > *: 10|" + times.map(time => "@change {time}").join("|")).play.shop
+}
+
+fn Editor.has_times(self, times: [Str]) -> Bool { @play.shop == shop_of(times) }
+
+fn with_duke() -> Editor {
+  var editor = opened(watch)
+  editor.rename("KING", "DUKE") catch e { panic("{e}") }
+  editor
+}
+
+const first_time = "KING > GHOST: 20"
+
+test "the shop's new time reaches a renamed outfit by either name, and outlasts an undo" {
+  var editor = with_duke()
+  match each(0..4) {
+    0 => editor.take_in_times([first_time], ["KING > GHOST: 70"])
+    1 => editor.take_in_times([first_time], ["DUKE > GHOST: 70"])
+    2 => editor.take_in_times([first_time], [first_time, "DUKE > GHOST: 70"])
+    else => editor.take_in_times([first_time], ["KING > GHOST: 70", "DUKE > GHOST: 65"])
+  }
+
+  expect editor.notices() == ["Ann: DUKE → GHOST: 0:10 short (off 1:00, needs 1:10) at line 2"]
+  expect editor.has_times(["DUKE > GHOST: 70"])
+  expect editor.undo() and editor.has_times(["KING > GHOST: 70"]) and editor.notices().is_empty()
+  expect editor.redo() and editor.has_times(["DUKE > GHOST: 70"])
+}
+
+test "of a change's two names, the one just written counts, and removing one leaves the other" {
+  var editor = with_duke()
+  both = [first_time, "DUKE > GHOST: 5"]
+  editor.take_in_times([first_time], both)
+  expect editor.has_times(["DUKE > GHOST: 5"])
+  editor.take_in_times(both, ["DUKE > GHOST: 5"])
+  expect editor.has_times(["DUKE > GHOST: 5"])
+  editor.take_in_times(["DUKE > GHOST: 5"], [])
+  expect editor.has_times([])
+}
+
+test "a name that has passed to another role means the outfit that the file has it for" {
+  var editor = with_duke()
+  editor.rename("FOOL", "KING")
+  editor.take_in_times([first_time], ["KING > GHOST: 30", "FOOL > GHOST: 40"])
+  expect editor.has_times(["DUKE > GHOST: 30", "KING > GHOST: 40"])
+
+  editor.mark_saved()
+  editor.take_in_times(["KING > GHOST: 40"], ["KING > GHOST: 50"])
+  expect editor.undo() and editor.undo()
+  expect editor.has_times(["KING > GHOST: 30", "FOOL > GHOST: 50"])
+}
+
+test "if the shop saves its older copy over mine, its times still reach the outfit" {
+  var editor = with_duke()
+  editor.mark_saved()
+  editor.take_in_times(["DUKE > GHOST: 20"], ["KING > GHOST: 30"])
+  expect editor.has_times(["DUKE > GHOST: 30"])
+}
+
+test "an old name means itself again once a new role has it" {
+  var editor = with_duke()
+  editor.mark_saved()
+  editor.apply("Added", (edit edited) => edited.replace_lines(0, 0, ["[Enter KING]"]))
+  editor.take_in_times([], ["KING > GHOST: 30"])
+  expect editor.has_times(["DUKE > GHOST: 20", "KING > GHOST: 30"])
+}
+
+test "so does the name of a role that I've deleted, once another has it" {
+  var editor = opened("{watch}|[Enter DUKE]")
+  editor.apply("Deleted", (edit edited) => edited.remove_line(4))
+  editor.rename("KING", "DUKE")
+  editor.take_in_times([first_time], [first_time, "* > DUKE: 30"])
+  expect editor.has_times(["DUKE > GHOST: 20", "* > DUKE: 30"])
+}
+
+test "a time between an outfit's two names is kept as it's written, so the play still opens" {
+  var editor = with_duke()
+  editor.take_in_times([first_time], [first_time, "KING > DUKE: 5"])
+  expect editor.has_times(["DUKE > GHOST: 20", "KING > DUKE: 5"])
+  expect play_file.parse(play_file.format(editor.play.value)) == editor.play.value
 }

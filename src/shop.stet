@@ -1,4 +1,5 @@
 // The costume shop's times for changing from one outfit into another.
+import ./aliases { Aliases }
 import ./renaming { Renaming }
 import ./script
 import ./seconds { Seconds }
@@ -169,6 +170,38 @@ pub fn revisions(known: Shop, found: Shop) -> List<Revision> {
   }
 
   differing
+}
+
+// Returns the revisions from `known` to `found` in the names of one version of the play. The file
+// may time one change under two names. Then what has just been written counts, and of two the
+// longer.
+pub fn as_meant(revised: [Revision], known: Shop, found: Shop, aliases: Aliases) -> List<Revision> {
+  if aliases.is_empty() { return revised }
+
+  written = longest(revised.filter_map(each => each.timing()), aliases)
+  (had, left) = (longest(known.timings(), aliases), longest(found.timings(), aliases))
+  revised.map(each => {
+    (from, to) = aliases.pair(each.from, each.to)
+    Revision {
+      from,
+      to,
+      was: each.was else had.listed(from, to),
+      now: written.listed(from, to) else left.listed(from, to),
+    }
+  })
+}
+
+fn Revision.timing(self) -> Timing? { Timing { from: @from, to: @to, seconds: try @now } }
+
+fn longest(timings: [Timing], aliases: Aliases) -> Shop {
+  var kept = Shop()
+  for timing in timings {
+    (from, to) = aliases.pair(timing.from, timing.to)
+    if kept.listed(from, to) is some(other) and other >= timing.seconds { continue }
+    kept.set(Timing { from, to, seconds: timing.seconds })
+  }
+
+  kept
 }
 
 pub fn Shop.revise(edit self, revised: [Revision]) {

@@ -19,7 +19,10 @@ const lengths: List<u32?> = [none, 10, 20, 32, 45]
 const first_times: List<u32?> = [20, 10, none, none]
 const bad_setting = "@pace soon\n"
 
-type Edit = strike | time(pair: Size, length: u32?)
+// The model knows the first role as KING throughout, whichever of these it's called.
+const titles = ["KING", "DUKE", "EARL"]
+
+type Edit = strike | time(pair: Size, length: u32?) | rename(title: Size)
 
 // `done`, `undone` and `taken` have the step at which each happened. `seen` is the file as the
 // program last read or wrote it.
@@ -31,6 +34,7 @@ type Model {
   file_times: List<u32?> = first_times,
   seen_times: List<u32?> = first_times,
   seen: Text = night_watch,
+  file_title: Text = "KING",
 }
 
 fn Model.times(self) -> List<u32?> {
@@ -44,10 +48,19 @@ fn Model.times(self) -> List<u32?> {
 
 fn Model.is_struck(self) -> Bool { @done.count(each => each.1 is :strike) % 2 == 1 }
 
+fn Model.title(self) -> Text {
+  var title = 0
+  for (_, change) in @done {
+    if change is :rename(chosen) { title = chosen }
+  }
+
+  titles[title]
+}
+
 // Returns the play that she should have, in which the program has yet to cast GHOST.
 fn Model.written(self) -> Text {
   script = night_watch.replace("\nFOOL:", if @is_struck() { "\n~FOOL:" } else { "\nFOOL:" })
-  with_times(script.replace("@cast GHOST: Ann\n", ""), @times())
+  with_times(script.replace("@cast GHOST: Ann\n", ""), @times()).replace("KING", @title())
 }
 
 fn with_times(text: Str, times: [u32?]) -> Text {
@@ -67,9 +80,17 @@ fn Production.make_edit(edit self, change: Edit) {
   edit editor = @document.app.editor
   match change {
     :strike => editor.toggle_strike(3, :line)
+    :rename(title) => {
+      editor.rename(@model.title(), titles[title])
+      if titles[title] == @model.title() { return }
+    }
     :time(pair, length) => {
       if @model.times()[pair] == length { return }
-      timing = Timing { from: pairs[pair].0, to: pairs[pair].1, seconds: length else 0 }
+      (from, to) = (
+        pairs[pair].0.replace("KING", @model.title()),
+        pairs[pair].1.replace("KING", @model.title()),
+      )
+      timing = Timing { from, to, seconds: length else 0 }
       editor.apply("Timed", (edit edited) => {
         if length is none { edited.shop.remove(timing) } else { edited.shop.set(timing) }
       })
@@ -92,7 +113,10 @@ fn Production.redo(edit self) {
 
 fn Production.shop_times(edit self, pair: Size, length: u32?) {
   @model.file_times[pair] = length
-  io.save("night.play", with_times(file_text(), @model.file_times))
+  io.save(
+    "night.play",
+    with_times(file_text(), @model.file_times).replace("KING", @model.file_title),
+  )
 }
 
 // Makes a change in the file, or takes it back.
@@ -109,7 +133,7 @@ fn shop_toggles(usual: Str, changed: Str) {
 }
 
 // Has the program do this, checks its news, and returns how many times it should have taken in.
-fn Production.ask(edit self, request: Request) -> Int {
+fn Production.ask(edit self, request: Request, is_written: Bool = false) -> Int {
   (before, mine) = (@document.app.editor, @model.times())
   var count = 0, overruled = 0
   if not file_text().contains(bad_setting) {
@@ -127,7 +151,9 @@ fn Production.ask(edit self, request: Request) -> Int {
   @document.serve(Places { play: "night.play", export: "plan.txt", name: "night.play" })
   after = @document.app.editor
   if count == 0 {
-    expect after == before
+    var expected = copy before
+    if is_written { expected.mark_saved() }
+    expect after == expected
   } else {
     expect after.last_action.starts_with("Took in {count} time")
     expect after.news.value.count(notice => notice.tone is :overruled) == overruled
@@ -154,7 +180,7 @@ fn Production.export(edit self) {
 fn Production.save(edit self, request: Save) {
   found = file_text()
   is_asked = (found.contains("Boo hoo.") or found.contains(bad_setting)) and not request.overwrites
-  count = @ask(:save(request))
+  count = @ask(:save(request), is_written: not is_asked)
   expect (@document.app.dialog is some(:overwrite(_))) == is_asked
   expect @document.app.is_finished == (request.then_quits and not is_asked and count == 0)
   @document.app.is_finished = false
@@ -164,6 +190,7 @@ fn Production.save(edit self, request: Save) {
     expect play_file.parse(file_text()) == Editor(play_file.parse(@model.written())).play.value
     (@model.file_times, @model.seen_times, @model.seen) =
       (@model.times(), @model.times(), file_text())
+    @model.file_title = @model.title()
   }
 }
 
@@ -174,7 +201,7 @@ test "whoever does what in whatever order, nobody's work is lost or overlooked" 
   for step in 1..=40 {
     production.model.step = step
     (pair, length) = (rng.below(pairs.size), lengths[rng.below(lengths.size)])
-    match rng.below(20) {
+    match rng.below(22) {
       0 => production.make_edit(:strike)
       1..=3 => production.make_edit(:time(pair, length))
       4..=6 => production.undo()
@@ -183,6 +210,7 @@ test "whoever does what in whatever order, nobody's work is lost or overlooked" 
       13 => shop_toggles("Boo.", "Boo hoo.")
       14 => shop_toggles("@actor Ann\n", "{bad_setting}@actor Ann\n")
       15 | 16 => production.export()
+      17 | 18 => production.make_edit(:rename(rng.below(titles.size)))
       else => production.save(Save { overwrites: rng.below(4) == 0, then_quits: rng.below(2) == 0 })
     }
 

@@ -1,0 +1,51 @@
+// The shop goes by the file, or by an export, and either may have an outfit under a name that the
+// director has since changed or taken back.
+import ./renaming { Renaming }
+
+// For a name that the shop may write, the outfit's name in one version of the play.
+pub type Aliases { outfits: Map<Text, Text> = Map() }
+
+pub fn Aliases.new() -> Aliases { Aliases {} }
+
+pub fn Aliases.is_empty(self) -> Bool { @outfits.is_empty() }
+
+// No outfit has a time from itself, so a change between two of its names stays as it's written.
+pub fn Aliases.pair(self, from: Str, to: Str) -> (Text, Text) {
+  (off, on) = (@outfit(from), @outfit(to))
+  if off == on { (from, to) } else { (off, on) }
+}
+
+fn Aliases.outfit(self, name: Str) -> Text { @outfits.get(name) else name }
+
+// Returns the aliases for the version on the other side of an edit.
+pub fn Aliases.across(self, renaming: Renaming) -> Aliases {
+  if not renaming.has_outfit { return self }
+  names = @outfits.keys() + [renaming.was, renaming.now]
+  Aliases { outfits: Map.of(names, name => (name, renaming.outfit(@outfit(name)))) }
+}
+
+// `saved` has the outfits of the play as it was opened or last saved.
+pub type Trail { saved: Set<Text>, aliases: Aliases = Aliases() }
+
+pub fn Trail.new(saved: Set<Text>) -> Trail { Trail { saved } }
+
+// In each of these, `worn` has the outfits that the play has now.
+pub fn Trail.follow(edit self, renaming: Renaming, worn: Set<Text>) {
+  @aliases = @aliases.across(renaming)
+  @aliases.outfits.retain((name, _) => @saved.has(name) or not worn.has(name))
+}
+
+// The earlier names are kept, since the shop may still have them in front of it.
+pub fn Trail.mark_saved(edit self, worn: Set<Text>) {
+  @aliases.outfits.retain((name, _) => not worn.has(name))
+  @saved = worn
+}
+
+// A name that's in use means itself, unless the file has it for another outfit that's still worn.
+pub fn Trail.aliases_for(self, worn: Set<Text>) -> Aliases {
+  Aliases {
+    outfits: @aliases.outfits.filter(
+      (name, outfit) => not worn.has(name) or (@saved.has(name) and worn.has(outfit))
+    ),
+  }
+}
