@@ -11,7 +11,7 @@ pub const text = """
     The margin has ~ if struck, ┃ in a quick change, ! in a conflict.
   In the roles, where + marks one that has limits
     s  shortlist an actor    a  keep apart from a role    b  double with one
-    x  remove a limit        Enter  pin                   d  unpin
+    x  remove a limit        Enter  pin    d  unpin       r  rename
   Writing the script
     # Scene 1                     NAME: a speech, on this line and the next
     [Enter A, B as OUTFIT]        [Enter A; any description]

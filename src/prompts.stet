@@ -10,14 +10,16 @@ pub type Question =
   | search
   | pace
   | new_actor
+  | rename(role: Text)
   | timing(replacing: Timing?)
 
-pub table title(question: Question) -> Str {
+pub table title(question: Question) -> Text {
   :edit_line(_) => "Edit the line"
   :new_lines(_) => "Add a line"
   :search       => "Find"
   :pace         => "Words a minute"
   :new_actor    => "Add an actor"
+  :rename(role) => "Rename {role}"
   :timing(_)    => "Time for a change"
 }
 
@@ -26,6 +28,7 @@ pub table hint(question: Question) -> Str {
   :search                        => "Afterwards, n finds the next."
   :pace                          => "A faster pace leaves less time for changes, so it's the safer guess."
   :new_actor                     => "Type the actor's name."
+  :rename(_)                     => "Type the new name, in any case. The role's own outfit takes it too."
   :timing(_)                     => "FROM > TO: 1:30, with <> for both ways and * for any outfit."
 }
 
@@ -68,6 +71,7 @@ fn carry_out(edit state: App, question: Question, answer: Str) {
     })
     :new_actor =>
       state.editor.apply("Added {answer.trim()}", (edit edited) => edited.add_actor(answer))
+    :rename(role) => state.editor.rename(role, answer)
   }
 }
 

@@ -49,6 +49,14 @@ pub fn show(edit state: App) {
     state.editor.apply("Unpinned {name}", (edit edited) => edited.unpin(name))
   }
 
+  if ui.is_pressed(:char('r'), help: "rename role") {
+    if role < plan.roles.size {
+      state.prompt(:rename(name))
+    } else {
+      state.message = "{name} isn't in the script, so it can't be renamed."
+    }
+  }
+
   if role < plan.roles.size { limits_view.adding_keys(edit state, name) }
   limits_view.removing_key(edit state, name)
 }

@@ -1,3 +1,5 @@
+import ./play_file
+import ./report
 import ./screens { Desk, doubled, down, long_name, procession }
 
 test "it says which roles one actor can share, as lines are cut" {
@@ -37,4 +39,133 @@ test "pinning warns of a role's own change, and then shows it as a conflict" {
 
 test "the last of eighteen partners is shown" {
   expect Desk(procession(13, "5")).press("2").contains("{long_name(18, 13)}.")
+}
+
+// Its roles are KING, OLD KING, FOOL, MAID and PAGE.
+const retiring = """
+  @pace 60
+  @actor Ann
+  @actor Ben
+  @actor Cy
+  @change * > *: 0:20
+  @shortlist KING: Ann
+  @apart FOOL, KING
+  @double KING, MAID
+  @pin KING: Ann
+  @cast OLD KING: Ben
+  @cast FOOL: Cy
+  @cast MAID: Ann
+
+  # The KING retires
+  [Enter King, OLD KING and FOOL; the KING yawns]
+  KING: Good night, FOOL.
+  KING and FOOL: Good night, old KING.
+  ~KING: Bar the door.
+  [Exeunt all but KING]
+  [Exit KING]
+  [Pause 0:20]
+  [Enter MAID]
+  MAID: The KING is dead!
+  ~[Enter PAGE]
+  [Exeunt]
+  """
+
+fn Desk.script(self) -> List<Text> { @state.editor.play.lines.map(line => line.written()) }
+
+test "renaming changes the role's name in the script, and nothing else there" {
+  var desk = Desk(retiring)
+  before = desk.script()
+  expect desk.press("2r").contains("Rename KING")
+  screen = desk.press("queen mab\r")
+  expect screen.contains("Renamed KING to QUEEN MAB") and desk.state.editor.news.value.is_empty()
+  expect screen.contains("runs 0:31") and desk.casting() == "Ann Ben Cy Ann -"
+  expect desk.state.editor.play.pin_of("QUEEN MAB") == "Ann" and desk.state.dialog is none
+
+  lines = desk.script()
+  expect lines[0] == before[0] and lines[7..] == before[7..]
+  expect lines[1..7] == [
+    "[Enter QUEEN MAB, OLD KING and FOOL; the KING yawns]",
+    "QUEEN MAB: Good night, FOOL.",
+    "QUEEN MAB and FOOL: Good night, old KING.",
+    "~QUEEN MAB: Bar the door.",
+    "[Exeunt all but QUEEN MAB]",
+    "[Exit QUEEN MAB]",
+  ]
+}
+
+test "the new name is saved with the pin and the limits, and exported" {
+  var desk = Desk(retiring)
+  _ = desk.press("2rqueen mab\r")
+  saved = play_file.format(desk.state.editor.play.value)
+  expect saved.lines().filter(line => line.starts_with("@")).last_items(7) == [
+    "@shortlist QUEEN MAB: Ann",
+    "@apart FOOL, QUEEN MAB",
+    "@double MAID, QUEEN MAB",
+    "@pin QUEEN MAB: Ann",
+    "@cast OLD KING: Ben",
+    "@cast FOOL: Cy",
+    "@cast MAID: Ann",
+  ]
+
+  var reopened = Desk(saved)
+  expect reopened.state.is_saved() and not reopened.press("").contains("To check")
+  editor = reopened.state.editor
+  expect report.text(editor.play.value, editor.plan.value)
+    .contains("7  Ann    QUEEN MAB → MAID  0:20   0:20  0:00 to spare")
+}
+
+test "one undo takes back all of a rename, and redo repeats it" {
+  var desk = Desk(retiring)
+  original = desk.state.editor.play
+  _ = desk.press("2rqueen mab\r")
+  renamed = desk.state.editor.play
+  expect desk.press("u").contains("Undone: Renamed KING to QUEEN MAB")
+  expect desk.state.editor.play == original and desk.state.is_saved()
+  expect desk.script()[1].starts_with("[Enter King,") and desk.state.editor.news.value.is_empty()
+  expect desk.press("U").contains("Redone") and desk.state.editor.play == renamed
+}
+
+test "a role that isn't pinned keeps its actor, and one that's cut can be renamed" {
+  var desk = Desk(retiring)
+  expect desk.press("2{down.repeat(2)}rZany\r").contains("Kept apart from KING.")
+  play = desk.state.editor.play
+  expect play.actor_of("ZANY") == "Cy" and play.pin_of("ZANY") is none
+  expect desk.script()[2..4] == ["KING: Good night, FOOL.", "KING and ZANY: Good night, old KING."]
+
+  screen = desk.press("{down.repeat(2)}rBoy\r")
+  expect desk.script()[10] == "~[Enter BOY]"
+  expect screen.lines().any(row => row.contains("BOY") and row.contains("cut from the play"))
+}
+
+test "a name that's refused is given a reason, and the question stays open" {
+  var desk = Desk("@pin JESTER: Cy\n" + retiring)
+  _ = desk.press("2r")
+  for (names, reason) in [
+    ("fool|PAGE|JESTER", "the Roles screen has that name already"),
+    ("|ALL|TOM AND JERRY|TOM, JERRY|KING: LEAR|#1 KING", "wouldn't read that as one role's name"),
+  ] {
+    for name in names.split('|') {
+      desk.state.complaint = ""
+      screen = desk.press("\x15{name}\r")
+      expect screen.contains("Rename KING") and screen.contains(reason)
+    }
+  }
+
+  expect not desk.press("\x15king\r").contains("Rename") and desk.state.is_saved()
+  expect desk.press("u").contains("nothing to undo")
+  expect desk.press("{down.repeat(5)}r").contains("JESTER isn't in the script, so it can't be")
+  expect desk.state.dialog is none
+}
+
+test "a limit that the pin breaks is still the one conflict, under the new name" {
+  var desk = Desk(retiring.replace("@shortlist KING: Ann", "@shortlist KING: Ben"))
+  screen = desk.press("2rDuke\r")
+  expect screen.contains("Conflicts (1): DUKE is pinned to Ann, who isn't on its shortlist")
+  expect desk.state.editor.play.actor_of("DUKE") == "Ann"
+}
+
+test "renaming is in the help and the line of keys" {
+  expect Desk(retiring).press("?").contains("r  rename")
+  screen = Desk(retiring).press("2")
+  expect ["r rename", "? help", "q quit"].all(key => screen.contains(key))
 }

@@ -3,6 +3,7 @@ import ./editor { Editor }
 import ./play { Play }
 import ./play_file
 import ./report
+import ./screens { Desk, down }
 import ./shop { Shop, Timing }
 import ./wording
 
@@ -109,4 +110,33 @@ test "with CR for each LF, the sample has the same cast and plan, and is saved w
 
   saved = play_file.format(editor.play.value)
   expect saved == play_file.format(usual.play.value) and not saved.has('\r')
+}
+
+fn Desk.rename(edit self, role: Str, written: Str) -> Text {
+  row = @state.editor.plan.roles.find_where(each => each.name == role) else panic("it's there")
+  @press("2\x1b[H{down.repeat(row)}r{written}\r")
+}
+
+test "Egeus becomes Egea, and Philostrate the Master of Revels, with the same actors" {
+  var desk = Desk(dream)
+  before = desk.casting()
+  _ = desk.rename("EGEUS", "Egea")
+  expect desk.rename("PHILOSTRATE", "Master of Revels").contains("runs 9:56")
+  play = desk.state.editor.play
+  expect play.actor_of("EGEA") == "Dev" and play.actor_of("MASTER OF REVELS") == "Cleo"
+  expect desk.casting() == before
+  expect play.lines.any(line => line.text == "THESEUS: Go, Philostrate,")
+}
+
+test "whichever role is renamed, each change needs the time that it did" {
+  var desk = Desk(dream)
+  before = desk.state.editor.plan
+  expect desk.rename(before.roles[each(0..19)].name, "Nick").contains("Renamed")
+  after = desk.state.editor.plan
+  expect after.cast == before.cast and wording.doubts(after.value).is_empty()
+  expect after.changes.map(change => change.fit) == before.changes.map(change => change.fit)
+}
+
+test "Snout can't be called Wall, which would do away with his change" {
+  expect Desk(dream).rename("SNOUT", "Wall").contains("another outfit has that name")
 }

@@ -98,7 +98,7 @@ test "the help opens and closes" {
 type Dimension = Int where 1 <= it <= 100
 
 const phrases = [
-  "[Enter KING as X]", "[Exeunt]", "NEW: a b", "* > *: 9", "KING > X: 1", "Cleo", "0",
+  "[Enter KING as X]", "[Exeunt]", "NEW: a b", "* > *: 9", "KING > X: 1", "Cleo", "0", "X",
 ]
 
 test "whatever keys are pressed, at any size, it can all be saved and undone" (
