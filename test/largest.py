@@ -2,6 +2,7 @@
 """Cuts, saves and exports a play that's several times as large as any of Shakespeare's."""
 import pathlib
 import random
+import re
 import sys
 import time
 
@@ -92,3 +93,34 @@ cast = {role: actor for role, actor in cast.items() if f"  {role}" not in cut.sp
 assert len(set(cast.values())) == ACTORS and all(actor in shortlists[role] for role, actor in cast.items())
 assert all(len({cast[role] for role in chain if role in cast}) <= 1 for chain in chains)
 assert not any(role in cast and cast[role] == cast.get(other) for role, other in apart)
+
+# The busiest role is renamed, which is all that changes in the file.
+editor = Terminal("large.play")
+editor.press("", "Uncast")
+editor.press("w", "Saved")
+before = pathlib.Path("large.play").read_text()
+start = time.monotonic()
+editor.press("2rthe lead\r", "Renamed ROLE 0 to THE LEAD")
+print(f"renamed: {(time.monotonic() - start) * 1000:.0f} ms")
+editor.press("w", "Saved")
+renamed = re.sub(r"\bROLE 0\b", "THE LEAD", before)
+renamed = re.sub(r"(@apart|@double) THE LEAD, (.*)", r"\1 \2, THE LEAD", renamed)
+assert pathlib.Path("large.play").read_text() == renamed
+editor.press("u", "Undone")
+editor.press("w", "Saved")
+assert pathlib.Path("large.play").read_text() == before
+
+# The shop times all its changes under the old name, and those reach it, before an undo and after.
+editor.press("U1" + "]X" * CUTS, "Restored")
+pathlib.Path("large.play").write_text("".join(pairs) + before)
+start = time.monotonic()
+editor.press("w", "Saved")
+print(f"{len(pairs)} times taken in after a rename: {(time.monotonic() - start) * 1000:.0f} ms")
+saved = pathlib.Path("large.play").read_text()
+assert "ROLE 0" not in saved
+assert {re.sub(r"\bROLE 0\b", "THE LEAD", pair) for pair in pairs} <= set(saved.splitlines(True))
+editor.press("u" * (CUTS + 1), "Undone: Renamed")
+editor.press("w", "Saved")
+assert editor.finish("q") == 0
+saved = pathlib.Path("large.play").read_text()
+assert "THE LEAD" not in saved and set(pairs) <= set(saved.splitlines(True))
