@@ -41,8 +41,14 @@ spec fn Editor.tells_conflicts_since(self, before: Editor, renaming: Renaming) -
 }
 
 // The play has the times that have changed in the file, and is otherwise the same work.
-pub spec fn has_taken_in(before: Play, known: Shop, found: Shop, after: Play) -> Bool {
-  shop.is_merged(before.shop, known, found, after.shop)
+pub spec fn has_taken_in(
+  before: Play,
+  known: Shop,
+  found: Shop,
+  aliases: Aliases,
+  after: Play,
+) -> Bool {
+  shop.is_merged_by(aliases, before.shop, known, found, after.shop)
     and play.has_same_work_but_times(before, after)
 }
 
@@ -50,16 +56,17 @@ spec fn have_taken_in(
   before: [Frozen<Version>],
   known: Shop,
   found: Shop,
+  aliases: [Aliases],
   after: [Frozen<Version>],
 ) -> Bool {
-  after.size == before.size and every at in 0..before.size {
-    has_taken_in(before[at].play.value, known, found, after[at].play.value)
+  after.size == before.size and aliases.size == before.size and every at in 0..before.size {
+    has_taken_in(before[at].play.value, known, found, aliases[at], after[at].play.value)
   }
 }
 
 pub fn Editor.new(take opened: Play) -> Editor {
   claim play.has_same_work(old opened, result.play.value)
-  claim result.plan.starts_from(old opened)
+  claim result.plan.starts_from(old opened) and result.aliases().is_empty()
   claim news.tells_all_conflicts(result.plan.value, result.news.value)
 
   plan = Plan(opened)
@@ -76,8 +83,11 @@ pub fn Editor.new(take opened: Play) -> Editor {
 pub fn Editor.apply<E>(edit self, action: Str, change: fn(edit Play) fails E) fails E {
   claim if fails { identical(self, old self) }
   claim identical(self, old self)
-    or (@past.last() is some(kept) and identical(kept.play, old @play))
+    or (@past.last() is some(kept)
+      and identical(kept.play, old @play)
+      and kept.renaming == unchanged)
 
+  claim identical(@trail, old @trail)
   claim identical(self, old self) or @tells_conflicts_since(old self, unchanged)
 
   var edited = copy @play.value
@@ -89,6 +99,17 @@ pub fn Editor.apply<E>(edit self, action: Str, change: fn(edit Play) fails E) fa
 
 // Gives a role the name that was typed, as one edit. If that's refused, nothing changes.
 pub fn Editor.rename(edit self, role: Str, written: Str) {
+  claim if fails { identical(self, old self) }
+
+  // It's one step to undo, and the play is the same but for a name.
+  claim identical(self, old self)
+    or (@past.size == (old @past).size + 1
+      and @past.last() is some(kept)
+      and identical(kept.play, old @play)
+      and kept.renaming.was == role
+      and play.is_renamed((old @play).value, kept.renaming, @play.value)
+      and @tells_conflicts_since(old self, kept.renaming))
+
   renaming = @play.renaming_to(role, written) else return
   @advance(@play.renamed(renaming), "Renamed {role} to {renaming.now}", renaming)
 }
@@ -102,6 +123,7 @@ fn Editor.advance(edit self, take edited: Play, action: Str, renaming: Renaming)
 fn Editor.replan(edit self, take edited: Play, action: Str, renaming: Renaming = unchanged) {
   claim play.has_same_work(old edited, @play.value) and @plan.starts_from(old edited)
   claim @tells_conflicts_since(old self, renaming)
+  claim renaming.has_outfit or identical(@trail, old @trail)
 
   // If the last search was cut short, another could take a renamed role from its actor.
   plan = Plan(edited, if renaming == unchanged { none } else { @plan.settled() })
@@ -159,9 +181,15 @@ pub fn Editor.redo(edit self) -> Bool {
 // Takes in the times that differ between what the file had and what it has now, and returns false
 // if there are none. They go into every version, so that undo and redo can't take them out again.
 pub fn Editor.take_in(edit self, known: Shop, found: Shop) -> Bool {
-  claim has_taken_in((old @play).value, known, found, @play.value)
-  claim have_taken_in(old @past, known, found, @past)
-    and have_taken_in(old @future, known, found, @future)
+  claim has_taken_in((old @play).value, known, found, (old self).aliases(), @play.value)
+  claim have_taken_in(old @past, known, found, aliases_in(old @past, (old self).aliases()), @past)
+    and have_taken_in(
+      old @future,
+      known,
+      found,
+      aliases_in(old @future, (old self).aliases()),
+      @future,
+    )
 
   // The new times are judged against the casting as it stood, and what they make too tight is told.
   claim if result { @tells_conflicts_since(old self, unchanged) } else { identical(self, old self) }
@@ -202,6 +230,11 @@ fn revise_all(
 
 // Returns the aliases for each version. The last is one edit away from the present.
 fn aliases_in(versions: [Frozen<Version>], present: Aliases) -> List<Aliases> {
+  claim result.size == versions.size
+  claim if present.is_empty() and versions.all(version => not version.renaming.has_outfit) {
+    every aliases in result { aliases.is_empty() }
+  }
+
   var all = List.filled(versions.size, present), aliases = present
   for at, version in reverse versions {
     aliases = aliases.across(version.renaming)

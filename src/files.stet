@@ -41,7 +41,13 @@ pub fn Document.serve(edit self, places: Places) {
 // The editor has the times that have changed in the file since `before`, and all the rest of its
 // work.
 spec fn has_taken_in(before: Document, found: Play, after: Editor) -> Bool {
-  editor.has_taken_in(before.app.editor.play.value, before.known.shop, found.shop, after.play.value)
+  editor.has_taken_in(
+    before.app.editor.play.value,
+    before.known.shop,
+    found.shop,
+    before.app.editor.aliases(),
+    after.play.value,
+  )
 }
 
 // Takes in the times that have changed in the file, and nothing else.

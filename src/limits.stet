@@ -13,7 +13,7 @@ pub fn Limit.in_order(self) -> Limit {
   }
 }
 
-pub fn Limit.renamed(self, renaming: Renaming) -> Limit {
+fn Limit.renamed(self, renaming: Renaming) -> Limit {
   match self {
     :shortlist(role, actor) => :shortlist(renaming.role(role), actor)
     :apart(role, other) => Limit.apart(renaming.role(role), renaming.role(other)).in_order()
@@ -106,6 +106,28 @@ pub fn only_for(limits: Set<Limit>, actor: Str) -> List<Text> {
 
 pub fn are_apart(limits: Set<Limit>, role: Str, other: Str) -> Bool {
   limits.has(:apart(role, other)) or limits.has(:apart(other, role))
+}
+
+// Each role has the same shortlist under its new name, and each two have the same limits.
+pub spec fn are_renamed(before: Set<Limit>, renaming: Renaming, after: Set<Limit>) -> Bool {
+  every role: Text, actor: Text {
+    after.has(:shortlist(renaming.role(role), actor)) == before.has(:shortlist(role, actor))
+  }
+    and every role: Text, other: Text {
+      are_apart(after, renaming.role(role), renaming.role(other)) == are_apart(before, role, other)
+        and are_doubled(after, renaming.role(role), renaming.role(other))
+          == are_doubled(before, role, other)
+    }
+}
+
+spec fn are_doubled(limits: Set<Limit>, role: Text, other: Text) -> Bool {
+  limits.has(:double(role, other)) or limits.has(:double(other, role))
+}
+
+pub fn renamed(limits: Set<Limit>, renaming: Renaming) -> Set<Limit> {
+  claim are_renamed(limits, renaming, result)
+
+  Set.of(limits.keys().map(limit => limit.renamed(renaming)))
 }
 
 // Says whether the limits let one actor have both roles, going by just those two.

@@ -203,10 +203,28 @@ fn all_breaches(plan: Plan) -> List<Notice> {
 fn new_breaches(before: Plan, renaming: Renaming, after: Plan) -> List<Notice> {
   claim tells_new_breaches(before, renaming, after, result)
 
-  known = Set.of(before.breaches().map(broken => parties(before, broken, renaming)))
-  after.breaches()
-    .filter(broken => not known.has(parties(after, broken)))
-    .map(broken => breach_notice(after, broken))
+  known = broken_parties(before, renaming)
+  breaches = after.breaches()
+  var notices = List<Notice>()
+  for at, broken in breaches {
+    invariant every each in breaches[..at] {
+      known.has(parties(after, each)) or notices.has(breach_notice(after, each))
+    }
+
+    if not known.has(parties(after, broken)) { notices.push(breach_notice(after, broken)) }
+  }
+
+  notices
+}
+
+fn broken_parties(plan: Plan, renaming: Renaming) -> Set<List<(Text, Text)>> {
+  claim every each in result {
+    any constraint in plan.constraints {
+      breaks(plan.cast, constraint) and parties(plan, constraint, renaming) == each
+    }
+  }
+
+  Set.of(plan.breaches().map(broken => parties(plan, broken, renaming)))
 }
 
 // Returns the roles and their actors, by name, since an edit may renumber them. That tells the kind

@@ -4,6 +4,7 @@ import system
 import unicode
 import ./clock { Pace }
 import ./limits { Limit }
+import ./presence
 import ./renaming { Renaming }
 import ./script { Cue, Line }
 import ./shop { Shop }
@@ -118,8 +119,30 @@ pub fn Play.renaming_to(self, was: Str, written: Str) -> Renaming? {
   Renaming { was, now, has_outfit: not is_outfit }
 }
 
+// Under the new names, the two have the same lines, pins, limits and times.
+pub spec fn is_renamed(before: Play, renaming: Renaming, after: Play) -> Bool {
+  after.title == before.title
+    and after.pace == before.pace
+    and after.actors == before.actors
+    and after.lines.size == before.lines.size
+    and every line in 0..before.lines.size {
+      after.lines[line].is_struck == before.lines[line].is_struck
+    }
+    and presence.plays_alike(before.cues(), renaming, after.cues())
+    and every role: Text { after.pin_of(renaming.role(role)) == before.pin_of(role) }
+    and limits.are_renamed(before.limits, renaming, after.limits)
+    and every from: Text, to: Text {
+      after.shop.listed(renaming.outfit(from), renaming.outfit(to)) == before.shop.listed(from, to)
+    }
+}
+
 // Returns the play with the new name in its script, its casting, its limits and its shop's times.
 pub fn Play.renamed(self, renaming: Renaming) -> Play {
+  claim if succeeds { is_renamed(self, renaming, result) }
+  claim if succeeds {
+    every role: Text { result.actor_of(renaming.role(role)) == @actor_of(role) }
+  }
+
   before = @cues()
   lines = List.filled_by(@lines.size, at => respelled(@lines[at], before[at], renaming))
   renamed = Play {
@@ -127,10 +150,13 @@ pub fn Play.renamed(self, renaming: Renaming) -> Play {
     lines,
     shop: @shop.renamed(renaming),
     choices: Map.of(@choices.entry_list(), entry => (renaming.role(entry.key), entry.value)),
-    limits: Set.of(@limits.keys().map(limit => limit.renamed(renaming))),
+    limits: limits.renamed(@limits, renaming),
   }
 
-  for line, cue in renamed.cues() {
+  after = renamed.cues()
+  for line, cue in after {
+    invariant presence.plays_alike(before[..line], renaming, after[..line])
+
     if cue.meaning != before[line].meaning.renamed(renaming) { fail Misread { line } }
   }
 

@@ -1,5 +1,6 @@
 // What the script says of a role, line by line. Only claims use this, to check the stage against
 // it.
+import ./renaming { Renaming }
 import ./script { Cue }
 import ./stage { Appearance, Role }
 
@@ -37,6 +38,22 @@ pub spec fn outfit_given(cue: Cue, name: Text) -> Text? {
   if cue.is_struck { return none }
   at = entrances.find_where(entrance => entrance.role == name) else return none
   entrances[at].outfit
+}
+
+// Under its new name, each role says as many words at each line, and comes and goes at the same.
+pub spec fn plays_alike(before: [Cue], renaming: Renaming, after: [Cue]) -> Bool {
+  after.size == before.size and every line in 0..before.size {
+    every name: Text {
+      acts_alike(before[line], name, after[line], renaming.role(name))
+    }
+  }
+}
+
+pub spec fn acts_alike(before: Cue, was: Text, after: Cue, now: Text) -> Bool {
+  names(after, now) == names(before, was)
+    and words_in(after, now) == words_in(before, was)
+    and brings_on(after, now) == brings_on(before, was)
+    and takes_off(after, now) == takes_off(before, was)
 }
 
 // The role is on once this line has been played.

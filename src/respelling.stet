@@ -27,6 +27,15 @@ pub fn role_name_of(written: Str) -> Text? {
 
 // Returns what a line should mean once the role has been renamed.
 pub fn Meaning.renamed(self, renaming: Renaming) -> Meaning {
+  claim every name: Text, is_struck: Bool {
+    presence.acts_alike(
+      Cue { meaning: self, is_struck },
+      name,
+      Cue { meaning: result, is_struck },
+      renaming.role(name),
+    )
+  }
+
   match self {
     :speech(speakers, words, opens) =>
       :speech(speakers.map(name => renaming.role(name)), words, opens)

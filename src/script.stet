@@ -2,6 +2,7 @@
 part respelling
 
 import unicode
+import ./presence
 import ./renaming { Renaming }
 import ./seconds { Seconds }
 

@@ -79,6 +79,8 @@ pub fn Shop.timings(self) -> List<Timing> {
     }
   }
 
+  claim every timing in result { @listed(timing.from, timing.to) == timing.seconds }
+
   var timings = List<Timing>()
   for from, row in @times {
     for to, seconds in row { timings.push(Timing { from, to, seconds }) }
@@ -115,8 +117,22 @@ pub fn Shop.remove(edit self, timing: Timing) {
 }
 
 pub fn Shop.renamed(self, renaming: Renaming) -> Shop {
+  claim every from: Text, to: Text {
+    result.listed(renaming.outfit(from), renaming.outfit(to)) == @listed(from, to)
+  }
+
+  timings = @timings()
   var renamed = Shop()
-  for Timing { from, to, seconds } in @timings() {
+  for at, Timing { from, to, seconds } in timings {
+    invariant every off: Text, on: Text {
+      renamed.listed(renaming.outfit(off), renaming.outfit(on))
+        == if timings[..at].any(each => each.from == off and each.to == on) {
+          @listed(off, on)
+        } else {
+          none
+        }
+    }
+
     renamed.set(Timing { from: renaming.outfit(from), to: renaming.outfit(to), seconds })
   }
 
@@ -134,6 +150,47 @@ pub spec fn is_merged(mine: Shop, known: Shop, found: Shop, merged: Shop) -> Boo
         found.listed(from, to)
       }
   }
+}
+
+// The same, where outfits have been renamed. With no aliases, it's just the rule above.
+pub spec fn is_merged_by(
+  aliases: Aliases,
+  mine: Shop,
+  known: Shop,
+  found: Shop,
+  merged: Shop,
+) -> Bool {
+  (not aliases.is_empty() or is_merged(mine, known, found, merged)) and every off: Text, on: Text {
+    is_revised_by(aliases, known, found, off, on, merged.listed(off, on))
+      or (merged.listed(off, on) == mine.listed(off, on) and every from: Text, to: Text {
+        if aliases.pair(from, to) == (off, on) { known.listed(from, to) == found.listed(from, to) }
+      })
+  }
+}
+
+// This change's time has altered in the file, under one of its names. `time` is what the file has
+// under one of them, and is no shorter than any that has just been written.
+spec fn is_revised_by(
+  aliases: Aliases,
+  known: Shop,
+  found: Shop,
+  off: Text,
+  on: Text,
+  time: Seconds?,
+) -> Bool {
+  (any from: Text, to: Text {
+    aliases.pair(from, to) == (off, on) and known.listed(from, to) != found.listed(from, to)
+  })
+    and (any from: Text, to: Text {
+      aliases.pair(from, to) == (off, on) and found.listed(from, to) == time
+    })
+    and every from: Text, to: Text {
+      if aliases.pair(from, to) == (off, on)
+          and found.listed(from, to) is some(written)
+          and known.listed(from, to) != written {
+        time is some(taken) and taken >= written
+      }
+    }
 }
 
 pub spec fn lists_differences(listed: [Revision], known: Shop, found: Shop) -> Bool {
@@ -172,10 +229,23 @@ pub fn revisions(known: Shop, found: Shop) -> List<Revision> {
   differing
 }
 
+pub spec fn are_meant(listed: [Revision], known: Shop, found: Shop, aliases: Aliases) -> Bool {
+  every each in listed {
+    is_revised_by(aliases, known, found, each.from, each.to, each.now)
+  }
+    and every from: Text, to: Text {
+      known.listed(from, to) == found.listed(from, to)
+        or any each in listed { (each.from, each.to) == aliases.pair(from, to) }
+    }
+}
+
 // Returns the revisions from `known` to `found` in the names of one version of the play. The file
 // may time one change under two names. Then what has just been written counts, and of two the
 // longer.
 pub fn as_meant(revised: [Revision], known: Shop, found: Shop, aliases: Aliases) -> List<Revision> {
+  claim if aliases.is_empty() { result == revised }
+  claim if lists_differences(revised, known, found) { are_meant(result, known, found, aliases) }
+
   if aliases.is_empty() { return revised }
 
   written = longest(revised.filter_map(each => each.timing()), aliases)
@@ -194,6 +264,20 @@ pub fn as_meant(revised: [Revision], known: Shop, found: Shop, aliases: Aliases)
 fn Revision.timing(self) -> Timing? { Timing { from: @from, to: @to, seconds: try @now } }
 
 fn longest(timings: [Timing], aliases: Aliases) -> Shop {
+  claim every timing in timings {
+    result.listed(aliases.pair(timing.from, timing.to).0, aliases.pair(timing.from, timing.to).1)
+        is some(time)
+      and time >= timing.seconds
+  }
+
+  claim every off: Text, on: Text {
+    if result.listed(off, on) is some(time) {
+      any timing in timings {
+        aliases.pair(timing.from, timing.to) == (off, on) and timing.seconds == time
+      }
+    }
+  }
+
   var kept = Shop()
   for timing in timings {
     (from, to) = aliases.pair(timing.from, timing.to)
@@ -207,6 +291,13 @@ fn longest(timings: [Timing], aliases: Aliases) -> Shop {
 pub fn Shop.revise(edit self, revised: [Revision]) {
   claim every known: Shop, found: Shop {
     if lists_differences(revised, known, found) { is_merged(old self, known, found, self) }
+  }
+
+  claim every known: Shop, found: Shop, aliases: Aliases {
+    if are_meant(revised, known, found, aliases)
+        and (not aliases.is_empty() or lists_differences(revised, known, found)) {
+      is_merged_by(aliases, old self, known, found, self)
+    }
   }
 
   for at, Revision { from, to, now, .. } in revised {
