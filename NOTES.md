@@ -44,7 +44,7 @@
 - Renaming changes a role's name wherever the script reads it as a speaker, in an entrance or in an exit, struck lines included. A line that can't be read is left alone, and an aside in the middle of a speaker's name comes after the new one. The role keeps its actor, its pin and its limits, and its own outfit keeps its times under the new name. A cut role can be renamed, and a name that isn't in the script can't.
 - A new name is kept in capitals. It's refused if another row of the Roles screen has it, or if it wouldn't be read as one role's name in every place where a name can stand, so `MR.` and `TOM AND` are refused. It's refused if an exit already names it, since that would become this role's exit. It's refused if the script or the shop has an outfit of that name, unless the role is in the play and never wears its own, and then no outfit is renamed. The role's present name changes nothing.
 - A rename, or undoing or redoing one, doesn't recast, and the news doesn't repeat a conflict or a quick change just for its new name.
-- Until I close the play, a time that's taken in follows an outfit through my renames, and through undoing and redoing them. A name means the outfit that had it when the play was opened or last saved, or else the one that has it now, or else one that has had it. If the shop has just timed one change under two names, the longer counts, and removing one of the two leaves the other. A time between two names of one outfit is taken as it's written.
+- Until I close the play, a time that's taken in follows an outfit through my renames, and through undoing and redoing them. A name means the outfit that had it when the play was opened or last saved, if that's still in the script, or else the one that has it now, or else one that has had it. If the shop has just timed one change under two names, the longer counts, and removing one of the two leaves the other. A time between two names of one outfit is taken as it's written.
 - The search may stop early, to keep the screen quick, and then says that a fuller casting, or one with fewer moves, may exist. A later edit, an undo or reopening the file may find a fuller one, and lists the moves.
 - A heading doesn't clear the stage, and a role with no exit stays on. Someone who speaks with no entrance is taken to enter there, with a warning. `ALL:` and `BOTH:` aren't roles. `[Exit]` goes by the last speaker even if her speech is struck.
 - A line that looks like an entrance, an exit or a speaker's name, but isn't in the program's form, is warned of and not guessed at. So are `[Enter all]` and `[Enter the KING]`, which make a new role. An entrance can still go unnoticed if it doesn't say "enter", or has neither brackets nor a name in capitals.

@@ -15,7 +15,7 @@ That's an abridged *Midsummer Night's Dream*, with nineteen parts for seven acto
 |-|-|
 | Any | `1` to `6` choose a screen, `u` undo, `U` redo, `w` save, `e` export, `q` quit, `?` help |
 | 1 Script | `x` strike or restore a line, `s` a speech, `X` a scene. Enter edits, `o` and `O` add below and above, `d` deletes. `[` and `]` go by scenes, `/` and `n` find, `P` sets the pace |
-| 2 Roles | Shows which roles can share an actor. Enter pins, `d` unpins. `s` shortlists an actor, `a` keeps apart, `b` doubles, `x` removes a limit |
+| 2 Roles | Shows which roles can share an actor. Enter pins, `d` unpins, `r` renames. `s` shortlists an actor, `a` keeps apart, `b` doubles, `x` removes a limit |
 | 3 Actors | `a` add, `d` remove, `r` recast all but the pins |
 | 4 Changes | Enter goes to the line, `t` sets the shop's time |
 | 5 Shop | `a` add a time, Enter edit, `d` remove |
@@ -24,6 +24,12 @@ That's an abridged *Midsummer Night's Dream*, with nineteen parts for seven acto
 The foot of every screen has what the last edit did, the uncast roles and the conflicts.
 
 Two pinned roles may work only because their actor plays a third in between. Recasting can take that role away and leave a conflict, but pinning it keeps it there.
+
+## Renaming a role
+`r` on the Roles screen asks for the selected role's new name, in any case. The name changes wherever the script has it as a speaker, in an entrance or in an exit, struck lines included. Spoken words, headings, other directions, descriptions and longer names are left alone. The role keeps its actor, its pin and its limits, and one `u` takes it all back.
+
+- The role's own outfit is renamed with it, in the shop's times and after `as`, so each change needs the time that it did. Until you close the play, the shop can time it under either name. After that, the old name is only listed to check.
+- A name is refused, with the reason, if another row has it or the script wouldn't read it as one role's. So is one that an exit already has, or another outfit, unless the role is in the play and never wears its own.
 
 ## Limits
 A pin settles a role. A limit only narrows the choice, so the program still casts as much as it can, moves as little as it can, and never lets a tight change stand.
@@ -93,7 +99,8 @@ These start from the script's lines as they've been read, and end at the plan an
 - After an edit, an undo, a redo or taking times in, each conflict that the casting on the screen would now have is in the news, even if recasting gets round it, and so is each that the new casting has. One is left out only if that actor already had it with the same times, at the same line, or as many lines away as the edit added or removed. Each broken limit is in the news too, unless the same roles and actors already broke one, though matching those up is only tested. On opening, none is left out. Conflicts come first.
 - Removing an actor takes her off each shortlist, drops no other limit, and opens no role to anyone who was left off its shortlist.
 - A cut alters no line's text, and an edit that's refused changes nothing. Undoing an edit brings back the lines, pins, limits, company, pace and shop's times that it started from, apart from times that have been taken in since.
-- Taking times in gives each pair of outfits the file's time, or none, if that has changed in the file, and leaves every other pair as you had it. It does so in the play and in each version that undo or redo can reach, adds or drops no version, and alters no line, pin or limit. If no time has changed, neither does the play or the news.
+- A rename is one step to undo, and one that's refused changes nothing. It strikes or restores no line, and the pins, the limits and the shop's times are the same under the new name. Each role has as many words at each line, and comes and goes at the same lines. The rewriting of the lines isn't proved to do that, so they're read again at every rename, which is refused if one differs.
+- Taking times in gives each pair of outfits the file's time, or none, if that has changed in the file, and leaves every other pair as you had it. It does so in the play and in each version that undo or redo can reach, adds or drops no version, and alters no line, pin or limit. If no time has changed, neither does the play or the news. After a rename the file may time a pair under two names. If either has changed, the pair gets one of them, and none shorter than a time that was just written. Which outfit a name then means is only tested.
 
 **Files**
 - An export is written only after the play's file has been read and its times taken in, or it's found to be missing.
@@ -106,9 +113,10 @@ These start from the script's lines as they've been read, and end at the plan an
 - That the search finds the fullest casting with the fewest moves. It's compared with rehearsing every casting of small plays, with and without limits. If it stops early to keep the screen quick, that's listed to check, and many shortlists make that likelier.
 - Which limit, meeting or change is given as the reason against an actor, and which roles are said to share one.
 - Adding and removing a limit, reading one from the file, when removing an actor is refused, and listing the names that aren't in the script.
+- That a rename leaves the rest of each line as it was written, spoken words included, which names are refused, and that nobody moves and no change gets another time. Random plays are compared with the same play written with the new name.
 - The wording of the news, that it has nothing stale, and its notices of quick changes. Those are compared with the rehearsal after random cuts, undos, redos and recasting. Its notices of moves have examples.
 - Which lines a speech or a scene covers, that a struck line stays struck when it's edited, the other warnings, and a run of several undos.
 - What the screens and the export show.
 - That a saved play reads back the same, that work is called unsaved just when the file lacks it, and saving through disk faults, signals and someone else's edits.
-- The count of times taken in, the notices of those that you disagreed on, staying open after save-and-quit, and whole sessions with the shop. Random runs of edits, undos, redos, saves, exports and changes to the file are compared with a separate model. A write by another program in the very instant of a save can still be lost.
-- Speed. A cut takes under 10 ms in a play of 2,500 lines and 19 parts, with or without limits, where a test fails at 100 ms. It takes about 70 ms in one of 20,000 lines and 150 parts, even with 2,000 limits.
+- The count of times taken in, the notices of those that you disagreed on, staying open after save-and-quit, and whole sessions with the shop. Random runs of edits, renames, undos, redos, saves, exports and changes to the file are compared with a separate model. A write by another program in the very instant of a save can still be lost.
+- Speed. A cut takes under 10 ms in a play of 2,500 lines and 19 parts, with or without limits, where a test fails at 100 ms. It takes about 70 ms in one of 20,000 lines and 150 parts, even with 2,000 limits, and a rename there takes about 0.3 s.
