@@ -198,6 +198,10 @@ pub fn Editor.take_in(edit self, known: Shop, found: Shop) -> Bool {
   revisions = shop.revisions(known, found)
   if revisions.is_empty() { return false }
 
+  // This pair is one that differs. Naming it keeps the proof quick.
+  spec first = revisions[0]
+  prove known.listed(first.from, first.to) != found.listed(first.from, first.to)
+
   aliases = @aliases()
   @past = revise_all(@past, revisions, known, found, aliases)
   @future = revise_all(@future, revisions, known, found, aliases)
