@@ -77,7 +77,7 @@ It can do that while you have the play open. Saving and exporting first take in 
 - `[Pause 1:00]` times a song, a scene change or the interval. Nothing else in square brackets takes any time.
 
 ## What's proved
-These start from the script's lines as they've been read, and end at the plan and the news that the screens are given.
+The proofs start from the script as the program has read it, and end at the plan and the news that the screens are given. So a misread line can make the plan wrong, and not every such line gets a warning.
 
 **The stage and the times**
 - The plan's roles are the names in the script, each once. A role is onstage at just the lines where its unstruck entrances, words and exits put it, in the outfit that it was last given. Its words are those of its unstruck lines.
@@ -95,16 +95,20 @@ These start from the script's lines as they've been read, and end at the plan an
 - The plan's other conflicts are exactly the limits that the casting breaks, and the pins alone break each of those.
 
 **Editing**
-- The editor's plan always goes by its play's present script, pace, shop, company, limits and pins, and the play holds the casting that the plan has.
-- After an edit, an undo, a redo or taking times in, each conflict that the casting on the screen would now have is in the news, even if recasting gets round it, and so is each that the new casting has. One is left out only if that actor already had it with the same times, at the same line, or as many lines away as the edit added or removed. Each broken limit is in the news too, unless the same roles and actors already broke one, though matching those up is only tested. On opening, none is left out. Conflicts come first.
+- The plan always goes by the present script, pace, shop's times, company, limits and pins, and its casting is the one that a save is given.
+- After an edit, an undo, a redo or taking times in, the news has each new conflict, and has conflicts first. That includes one that recasting has got round. On opening, every conflict is new.
+- A conflict counts as old only if that actor already had it with the same times, at the same line or as many lines away as the edit added or removed. A broken limit counts as old if the same roles and actors already broke one, though matching those up is only tested.
 - Removing an actor takes her off each shortlist, drops no other limit, and opens no role to anyone who was left off its shortlist.
 - A cut alters no line's text, and an edit that's refused changes nothing. Undoing an edit brings back the lines, pins, limits, company, pace and shop's times that it started from, apart from times that have been taken in since.
-- A rename is one step to undo, and one that's refused changes nothing. It strikes or restores no line, and the pins, the limits and the shop's times are the same under the new name. Each role has as many words at each line, and comes and goes at the same lines. The rewriting of the lines isn't proved to do that, so they're read again at every rename, which is refused if one differs.
-- Taking times in gives each pair of outfits the file's time, or none, if that has changed in the file, and leaves every other pair as you had it. It does so in the play and in each version that undo or redo can reach, adds or drops no version, and alters no line, pin or limit. If no time has changed, neither does the play or the news. After a rename the file may time a pair under two names. If either has changed, the pair gets one of them, and none shorter than a time that was just written. Which outfit a name then means is only tested.
+- A rename is one step to undo, and one that's refused changes nothing. It strikes or restores no line, and the role keeps its pin and its limits. None of the shop's times is lost, but that they follow the role's outfit to its new name is only tested.
+- After a rename, each role has as many words at each line, and comes and goes at the same lines. That's checked on every rename, which is refused if a line differs.
+- Taking times in gives each pair of outfits the file's time, or none, if that has changed in the file, and leaves every other pair as you had it. The same goes for each version that undo or redo can reach. It adds or drops no version, and alters no line, pin or limit. If no time has changed, neither does the play or the news.
+- After a rename, the file may time one pair under two names. If either has just been written, the pair gets one of the file's times, and no shorter than what was just written. Which outfit a name means, and that removing one of the two times leaves the other, are only tested.
 
 **Files**
 - An export is written only after the play's file has been read and its times taken in, or it's found to be missing.
-- A save keeps your lines, pins, limits, company and pace, and writes them with the times that it has taken in from the file that it replaces. Unless you overwrite, that file had to be missing, or to read as a play that's the same as yours or has no other changes. Telling what's another change is only tested.
+- A save keeps your lines, pins, limits, company and pace, along with the times that it has taken in from the file that it replaces. Putting them into the file's text is only tested, and so is remembering what was saved, to compare the file with next time.
+- Unless you overwrite, a save replaces a file only if it reads as a play, and is the same as yours or has changed only in its times. Telling whether anything else has changed is only tested.
 - A save quits only once the play's file has been written. The export isn't written if its file is found to be the play's or to have its path, and keeping unsaved work replaces no file.
 
 ## What's only tested
@@ -113,7 +117,7 @@ These start from the script's lines as they've been read, and end at the plan an
 - That the search finds the fullest casting with the fewest moves. It's compared with rehearsing every casting of small plays, with and without limits. If it stops early to keep the screen quick, that's listed to check, and many shortlists make that likelier.
 - Which limit, meeting or change is given as the reason against an actor, and which roles are said to share one.
 - Adding and removing a limit, reading one from the file, when removing an actor is refused, and listing the names that aren't in the script.
-- That a rename leaves the rest of each line as it was written, spoken words included, which names are refused, and that nobody moves and no change gets another time. Random plays are compared with the same play written with the new name.
+- That a rename gives the role the name that you typed, and leaves the rest of each line as it was written, spoken words included. Also which names are refused, that nobody moves, and that no change gets another time. Random plays are compared with the same play written with the new name.
 - The wording of the news, that it has nothing stale, and its notices of quick changes. Those are compared with the rehearsal after random cuts, undos, redos and recasting. Its notices of moves have examples.
 - Which lines a speech or a scene covers, that a struck line stays struck when it's edited, the other warnings, and a run of several undos.
 - What the screens and the export show.
