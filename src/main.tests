@@ -1,6 +1,8 @@
 // These tests run the real main on a fake terminal. Time is simulated, so waiting takes no time.
+import io
 import sockets { FakeSignals }
 import system { FakeDisk, FakeEnv, FakeLog, FakeStdin, FakeStdout }
+import tasks
 import unix { FakeTerminal }
 import ./screens
 
@@ -70,6 +72,37 @@ test "an interruption leaves unsaved work in a new file" {
   expect main() == 130 and file_text("night.play") == screens.doubled
   expect file_text("night.play.1.unsaved") == "older"
   expect file_text("night.play.2.unsaved").contains("~# One")
+}
+
+// Runs the program, while someone else replaces the play's file after two seconds, or deletes it.
+fn run_while_replaced(text: Text?) -> u8 {
+  (exit_code, _) = tasks.all(
+    () => main(),
+    () => {
+      _ = tasks.sleep(2s)
+      if text is some(written) { io.save("night.play", written) } else { io.remove("night.play") }
+    },
+  )
+
+  exit_code
+}
+
+test "it also leaves work that was saved, if the file no longer has it" {
+  run_as_written()
+  Stdin.after(1s, "Xw")
+  if each(true, false) { Stdin.after(3s, "\x03") } else { Signals.after(3s, :term) }
+  time: Str? = each(none, "soon", "0:16")
+  older = time.map(length => "@change * > GHOST: {length}\n{screens.doubled}")
+  expect run_while_replaced(older) == 130
+  expect Fs.files.get("night.play")?.utf8_lossy() == older
+  kept = file_text("night.play.1.unsaved")
+  expect kept.contains("~# One\n~[Enter KING") and not kept.contains("0:16")
+}
+
+test "but not if the shop has only changed a time" {
+  run_as_written()
+  Stdin.after(3s, "\x03")
+  expect run_while_replaced(screens.doubled.replace("0:03", "0:09")) == 130 and Fs.files.size == 1
 }
 
 test "on a full disk it doesn't quit, and at last it prints the work" {

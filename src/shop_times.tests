@@ -8,16 +8,16 @@ import ./view
 
 with Log = FakeLog.new(), Fs, Disk, FileInfo, FileControl = FakeDisk.new()
 
-type Office { document: Document, session: ui.Session }
+pub type Office { pub document: Document, session: ui.Session }
 
-fn Office.new(text: Str = night_watch) -> Office {
+pub fn Office.new(text: Str = night_watch) -> Office {
   run_as_written()
   io.save("night.play", text)
   Office { document: files.open("night.play"), session: ui.Session.new((80, 24)) }
 }
 
 // Types the keys, and returns the words on the screen.
-fn Office.press(edit self, keys: Str) -> Text {
+pub fn Office.press(edit self, keys: Str) -> Text {
   @session.send_keys(keys)
   frame = @session.render((edit provider) => with ui.View = edit provider {
     view.show(edit @document.app)
@@ -27,7 +27,7 @@ fn Office.press(edit self, keys: Str) -> Text {
   frame.text().words().list().join(" ")
 }
 
-fn shop_writes(was: Str, now: Str) {
+pub fn shop_writes(was: Str, now: Str) {
   text = io.read_text("night.play")
   expect text.contains(was)
   io.save("night.play", text.replace(was, now))

@@ -1,0 +1,123 @@
+// The play's file is deleted or replaced after the director has saved, and then she quits.
+import io
+import system { FakeDisk, FakeLog }
+import ./files
+import ./screens { night_watch }
+import ./shop_times { Office, shop_writes }
+
+with Log = FakeLog.new(), Fs, Disk, FileInfo, FileControl = FakeDisk.new()
+
+const dream: Str = embed "../plays/dream.play"
+const question = "Save your changes?"
+
+fn after_saving_a_cut() -> Office {
+  var office = Office(dream)
+  expect not office.press("Xw").contains("unsaved")
+  office
+}
+
+test "once an export has found the file gone, the work is unsaved, and quitting can save it" {
+  var office = after_saving_a_cut()
+  saved = io.read_text("night.play")
+  io.remove("night.play")
+  expect office.press("e").contains("unsaved") and office.press("q").contains(question)
+  _ = office.press("y")
+  expect office.document.app.is_finished and io.read_text("night.play") == saved
+}
+
+test "so it is once an export or a save has found a bad setting, and saving asks first" {
+  var office = after_saving_a_cut()
+  older = "@change * > MOON: soon\n" + dream
+  io.save("night.play", older)
+  for keys in each("e", "w\x1b", "e w\x1b").words() {
+    expect office.press(keys).contains("unsaved")
+  }
+
+  expect office.press("q").contains(question)
+  expect office.press("y").contains("Someone else has changed the file")
+  expect io.read_text("night.play") == older
+}
+
+test "so it is once a save has failed, if the file has gone or can't be opened" {
+  var office = after_saving_a_cut()
+  if each(true, false) {
+    io.remove("night.play")
+    Fs.free_bytes = 0
+  } else {
+    Fs.denied = ["night.play"]
+  }
+
+  screen = office.press("w")
+  expect screen.contains("Not saved") and screen.contains("unsaved")
+}
+
+test "quitting finds an older copy by itself, and takes nothing in" {
+  var office = after_saving_a_cut()
+  (before, older) = (office.document.app.editor, "@change * > MOON: 0:16\n" + dream)
+  io.save("night.play", older)
+  expect office.press("q").contains(question) and office.document.app.editor == before
+  if each(true, false) {
+    expect office.press("y").contains("Someone else has changed the file")
+  } else {
+    _ = office.press("n")
+    expect office.document.app.is_finished
+  }
+
+  expect io.read_text("night.play") == older
+}
+
+test "the shop's own change to a time doesn't hold her up, and is left as it was written" {
+  var office = after_saving_a_cut()
+  timed = "@change * > MOON: 0:16\n" + io.read_text("night.play")
+  io.save("night.play", timed)
+  _ = office.press("q")
+  expect office.document.app.is_finished and io.read_text("night.play") == timed
+}
+
+test "a time of hers is unsaved unless the shop has written the same" {
+  var office = Office()
+  _ = office.press("5aKING > GHOST: 0:25\r")
+  time = each("0:20", "0:25", "0:28")
+  shop_writes("GHOST: 0:20", "GHOST: {time}")
+  _ = office.press("q")
+  expect office.document.app.is_finished == (time == "0:25")
+}
+
+test "a file that has been put back has her work again" {
+  var office = Office()
+  io.remove("night.play")
+  _ = office.press("e")
+  io.save("night.play", night_watch)
+  _ = office.press("q")
+  expect office.document.app.is_finished
+}
+
+fn with_new_play() -> Office {
+  var office = Office()
+  io.remove("night.play")
+  office.document = files.open("night.play")
+  office
+}
+
+test "an untouched new play quits at once, and writes nothing" {
+  var office = with_new_play()
+  expect not office.press(each("", "e", "oA: Hi.\reu")).contains("unsaved")
+  _ = office.press("q")
+  expect office.document.app.is_finished and not Fs.files.has("night.play")
+}
+
+test "it has nothing to lose if someone else makes the file, but doesn't save over that" {
+  var office = with_new_play()
+  io.save("night.play", "A: Hi.")
+  expect office.press("w").contains("Someone else has changed the file")
+  _ = office.press("\x1b")
+  _ = office.press("q")
+  expect office.document.app.is_finished and io.read_text("night.play") == "A: Hi."
+}
+
+test "a new play that has been written in, or saved, is like any other" {
+  var office = with_new_play()
+  _ = office.press(each("oA: Hi.\r", "oA: Hi.\rw", "oA: Hi.\rwu"))
+  if each(true, false) { io.remove("night.play") } else { io.save("night.play", "B: Bye.") }
+  expect office.press("q").contains(question)
+}
