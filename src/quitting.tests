@@ -1,8 +1,13 @@
 // The play's file is deleted or replaced after the director has saved, and then she quits.
 import io
+import random
 import system { FakeDisk, FakeLog }
+import extra/term_ui as ui
 import ./files
+import ./play { Play }
+import ./play_file
 import ./screens { night_watch }
+import ./shop { Shop }
 import ./shop_times { Office, shop_writes }
 
 with Log = FakeLog.new(), Fs, Disk, FileInfo, FileControl = FakeDisk.new()
@@ -120,4 +125,53 @@ test "a new play that has been written in, or saved, is like any other" {
   _ = office.press(each("oA: Hi.\r", "oA: Hi.\rw", "oA: Hi.\rwu"))
   if each(true, false) { io.remove("night.play") } else { io.save("night.play", "B: Bye.") }
   expect office.press("q").contains(question)
+}
+
+fn play_in_file() -> Play? {
+  play_file.parse(io.read_text("night.play")) catch _ { none }
+}
+
+// The file has all that she has, but for times that have changed in it since it was `last_seen`.
+fn is_in_file(mine: Play, last_seen: Shop) -> Bool {
+  var found = play_in_file() else return false
+  theirs = replace(edit found.shop, mine.shop)
+  found == mine and (mine.shop.timings() + last_seen.timings()).all(each => {
+    time = mine.shop.listed(each.from, each.to)
+    time == theirs.listed(each.from, each.to) or time == last_seen.listed(each.from, each.to)
+  })
+}
+
+// She cuts, pins, limits, renames, sets a time, or undoes one of those.
+const edits = ["1x", "1X", "2d", "2a\r", "2rDuke\r", "5aKING > GHOST: 0:25\r", "u"]
+
+test "whatever has become of the file, she's asked just if it lacks some of her work" (seed: u64) {
+  var rng = random.new(seed), office = Office(), copies: List<Text> = [night_watch]
+  var last_seen = office.document.app.editor.play.shop
+  for _ in 0..20 {
+    (older, latest) = (copies[rng.below(copies.size)], copies[copies.size - 1])
+    match rng.below(12) {
+      0..=2 => _ = office.press(edits[rng.below(edits.size)])
+      3..=5 => {
+        screen = office.press(["e", "w", "w\x0f"][rng.below(3)])
+        if play_in_file() is some(found) { last_seen = found.shop }
+        if screen.contains("Saved") { copies.push(io.read_text("night.play")) }
+        expect screen.contains("unsaved")
+          == (play_in_file() != office.document.app.editor.play.value)
+      }
+      6 => io.remove("night.play")
+      7 => io.save("night.play", older)
+      8 => io.save("night.play", "@pace soon\n" + latest)
+      9 => io.save("night.play", latest.first_bytes(rng.below(latest.size)))
+      else => io.save("night.play", latest.replace("GHOST: 0:2", "GHOST: 0:{rng.below(4)}"))
+    }
+
+    // She tries quitting at each step, in a session that's then thrown away.
+    _ = office.press("\x1b")
+    var leaving = Office { document: office.document, session: ui.Session.new((80, 24)) }
+    files_before = copy Fs.files
+    _ = leaving.press("q")
+    editor = office.document.app.editor
+    expect leaving.document.app.is_finished == is_in_file(editor.play.value, last_seen)
+    expect leaving.document.app.editor == editor and Fs.files == files_before
+  }
 }

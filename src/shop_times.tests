@@ -8,7 +8,7 @@ import ./view
 
 with Log = FakeLog.new(), Fs, Disk, FileInfo, FileControl = FakeDisk.new()
 
-pub type Office { pub document: Document, session: ui.Session }
+pub data Office { document: Document, session: ui.Session }
 
 pub fn Office.new(text: Str = night_watch) -> Office {
   run_as_written()

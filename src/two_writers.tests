@@ -25,7 +25,7 @@ const titles = ["KING", "DUKE", "EARL"]
 type Edit = strike | time(pair: Size, length: u32?) | rename(title: Size)
 
 // `done`, `undone` and `taken` have the step at which each happened. `seen` is the file as the
-// program last read or wrote it.
+// program last read or wrote it, or none if it couldn't be read.
 type Model {
   step: Int = 0,
   done: List<(Int, Edit)> = [],
@@ -33,7 +33,7 @@ type Model {
   taken: List<(Int, Edit)> = [],
   file_times: List<u32?> = first_times,
   seen_times: List<u32?> = first_times,
-  seen: Text = night_watch,
+  seen: Text? = night_watch,
   file_title: Text = "KING",
 }
 
@@ -136,7 +136,9 @@ fn shop_toggles(usual: Str, changed: Str) {
 fn Production.ask(edit self, request: Request, is_written: Bool = false) -> Int {
   (before, mine) = (@document.app.editor, @model.times())
   var count = 0, overruled = 0
-  if not file_text().contains(bad_setting) {
+  if file_text().contains(bad_setting) {
+    @model.seen = none
+  } else {
     for pair, length in @model.file_times {
       if length == @model.seen_times[pair] { continue }
       @model.taken.push((@model.step, :time(pair, length)))
@@ -216,6 +218,7 @@ test "whoever does what in whatever order, nobody's work is lost or overlooked" 
 
     current = production.document.app.editor.play.value
     expect current == Editor(play_file.parse(production.model.written())).play.value
-    expect production.document.app.is_saved() == (play_file.parse(production.model.seen) == current)
+    expect production.document.app.is_saved()
+      == (production.model.seen is some(text) and play_file.parse(text) == current)
   }
 }
