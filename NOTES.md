@@ -21,6 +21,7 @@
 14. A limit never excuses two roles being onstage together, or a change that's untimed or too tight.
 15. Renaming a role alters no spoken word, strikes or restores no line, and moves nobody's entrance or exit.
 16. One undo takes back all of a rename, and one that's refused changes nothing.
+17. Quitting loses none of my script, pins or limits, unless I discard them.
 
 ## Other rules
 - A change uses the shop's time for that pair of outfits. Failing that it's the longer of `FROM > *` and `* > TO`, and failing that `* > *`. Staying in one outfit takes no time, even for another role.
@@ -58,5 +59,6 @@
 - Taking times in isn't a step to undo, and doesn't clear what I can redo. Neither undo nor redo brings back a time that the shop has since replaced or removed, or drops one that it added. An edit of mine that the file overruled is still a step, which leaves that time alone. A time that I edit after it was taken in can be undone as usual.
 - If the script, a limit or another setting has changed in the file, only its times are taken in. Saving asks first, and only Ctrl-O overwrites the other changes. Exporting goes ahead, and says that the file has them. The order and spacing of the settings aren't a change, and nor are the order within a limit's pair, or blank lines before or after the whole script.
 - If the file can't be read, or has a bad setting, nothing is taken in. Exporting is refused with the reason and any line, and the last export stays. Saving asks first, or fails if it can't open the file. If the file is missing, nothing is taken in and both go ahead.
-- Work is called unsaved just when the file, as it was last read or written, lacks it. So if opening a play or taking times in casts or moves a role, that's unsaved work, but the shop's times by themselves aren't. It's also unsaved once an export finds other changes in the file, even if I've made no edit.
+- Work is called unsaved just when the file, as it was last read or written, lacks it. So if opening a play or taking times in casts or moves a role, that's unsaved work, but the shop's times by themselves aren't. It's also unsaved once an export finds other changes in the file, even if I've made no edit, and once a save, an export or quitting finds that the file has gone or can't be read. A new play that's empty and has never been saved has no unsaved work, whatever has become of its file.
+- `q`, Ctrl-C and a signal read the file again, take nothing in, and leave it alone. My work is unsaved if the file differs from my play in more than the shop's own changes to times. So a time that I've changed is unsaved unless the file has the same, even if the shop has changed it too.
 - After Ctrl-C or a signal, unsaved work is left in `PLAY.N.unsaved` in the working folder, or printed if that fails. It opens like any play.

@@ -7,7 +7,7 @@ import ./prompts { Question }
 pub data Save { overwrites: Bool = false, then_quits: Bool = false }
 
 // Work on files, which the view asks for and doesn't do itself.
-pub type Request = save(Save) | export
+pub type Request = save(Save) | export | quit
 
 // Limits to choose one from, each with its label. The one that's chosen is added, or else removed.
 pub data Menu { title: Text, choices: List<(Text, Limit)>, removes: Bool = false }
@@ -50,22 +50,30 @@ pub type App {
   pub query: Text = "",
   pub request: Request? = none,
   pub is_finished: Bool = false,
-  saved: Frozen<Play>,
+  // This is none if the file was last found to be missing, or couldn't be read.
+  saved: Frozen<Play>?,
+  // The play had no file when it was opened, and hasn't been saved since.
+  is_new: Bool,
 }
 
 // If opening the play changes its casting, that's unsaved work. Otherwise a plan that she has
 // exported could be replaced by another the next time, with no move to tell of it.
-pub fn App.new(opened: Play) -> App { App { saved: Frozen.of(opened), editor: Editor(opened) } }
+pub fn App.new(opened: Play, is_new: Bool = false) -> App {
+  App { saved: Frozen.of(opened), is_new, editor: Editor(opened) }
+}
 
-pub fn App.is_saved(self) -> Bool { @editor.play == @saved }
+pub fn App.is_saved(self) -> Bool { @editor.play == @saved or @is_new_and_empty() }
+
+// There's no work to lose, whatever has become of the file.
+pub fn App.is_new_and_empty(self) -> Bool { @is_new and @editor.play.value == Play() }
 
 pub fn App.mark_saved(edit self) {
   @editor.mark_saved()
-  @saved = @editor.play
+  (@saved, @is_new) = (@editor.play, false)
 }
 
-// The file has been read again, and has this play.
-pub fn App.mark_read(edit self, in_file: Frozen<Play>) { @saved = in_file }
+// The file has been read again, and has this play, or none.
+pub fn App.mark_read(edit self, in_file: Frozen<Play>?) { @saved = in_file }
 
 pub fn App.ask(edit self, request: Request) { (@request, @dialog) = (request, none) }
 
@@ -96,10 +104,6 @@ pub fn App.attempt(
   change: fn(edit Play) fails play.Refusal | play.OnlyChoice,
 ) {
   @editor.apply(action, change) catch e { @message = "Not done: {e}." }
-}
-
-pub fn App.quit(edit self) {
-  if @is_saved() { @is_finished = true } else { @dialog = :unsaved }
 }
 
 // Returns the selected line, unless the script is empty.

@@ -5,6 +5,7 @@ import ./editor { Editor }
 import ./play { Play }
 import ./play_file
 import ./report
+import ./shop
 
 // `name` is that of the play's file, without its folder.
 pub data Places { play: Path, export: Path, name: Text }
@@ -20,8 +21,9 @@ type ChangedOnDisk {}
 
 // A file that's missing is a new play.
 pub fn open(path: Path) -> Document {
-  opened = read_play(path) else Play()
-  Document { app: App(opened), known: Frozen.of(opened) }
+  found = read_play(path)
+  opened = found else Play()
+  Document { app: App(opened, is_new: found is none), known: Frozen.of(opened) }
 }
 
 // Returns none if the file is missing.
@@ -35,7 +37,41 @@ pub fn Document.serve(edit self, places: Places) {
   match @app.request.take() else return {
     :save(request) => @save(places.play, request)
     :export => @export(places)
+    :quit => @quit(places.play)
   }
+}
+
+fn Document.quit(edit self, path: Path) {
+  claim if @app.is_finished and not old @app.is_finished { last Document.can_leave returned true }
+
+  if @can_leave(path) { @app.is_finished = true } else { @app.dialog = :unsaved }
+}
+
+// Reads the file as it is now, and returns whether it has all of her work. Nothing is taken in.
+pub fn Document.can_leave(edit self, path: Path) -> Bool {
+  claim if result and not @app.is_new_and_empty() {
+    last read_play(path) returned found
+      and found is some(in_file)
+      and not play_file.differ_beyond_times(in_file, @app.editor.play.value)
+  }
+
+  claim identical(@app.editor, (old @app).editor) and identical(@known, old @known)
+  claim never uses files except [files.read]
+
+  found = read_play(path) catch _ { none }
+  @app.mark_read(found.map(in_file => Frozen.of(@without_shops_changes(in_file))))
+  @app.is_saved()
+}
+
+// A time that has changed in the file stays only if she has made the same change.
+fn Document.without_shops_changes(self, found: Play) -> Play {
+  mine = @app.editor.play.shop
+  alike = shop.revisions(@known.shop, found.shop)
+    .filter(each => each.now == mine.listed(each.from, each.to))
+  var rest = if play_file.differ_beyond_times(found, @known.value) { found } else { @known.value }
+  rest.shop = @known.shop
+  rest.shop.revise(alike)
+  rest
 }
 
 // The editor has the times that have changed in the file since `before`, and all the rest of its
@@ -61,11 +97,13 @@ fn Document.take_in(edit self, found: Play) -> Intake {
   @app.mark_read(if is_known { @known } else { Frozen.of(found) })
 
   // If the file has just the play that she has, there's nothing in it to lose or to tell her of.
-  Intake { has_new_times, has_other_changes: not is_known and not @app.is_saved() }
+  Intake { has_new_times, has_other_changes: not is_known and @app.editor.play.value != found }
 }
 
-// A file that isn't a play gives no times, and saving would lose whatever is in it.
+// A file that isn't a play gives no times and has none of her work, and saving would lose whatever
+// is in it.
 fn Document.take_in_bytes(edit self, contents: [u8]) -> Intake {
+  @app.mark_read(none)
   unreadable = Intake { has_other_changes: true }
   found = play_file.parse(contents.utf8() else return unreadable) catch _ { return unreadable }
   @take_in(found)
@@ -104,7 +142,12 @@ fn Document.save(edit self, path: Path, request: app.Save) {
   }) catch e {
     match e {
       ChangedOnDisk(_) => @app.dialog = :overwrite(app.Save { then_quits })
-      io.Error(reason) => @app.message = "Not saved: {reason}"
+      io.Error(reason) => {
+        @app.message = "Not saved: {reason}"
+
+        // The failure doesn't say whether the file is still there to be read.
+        if (read_play(path) catch _ { none }) is none { @app.mark_read(none) }
+      }
     }
 
     return
@@ -131,9 +174,10 @@ fn Document.export(edit self, places: Places) {
 
   found = read_play(places.play) catch e {
     @app.message = "Not exported: can't read the play's file: {e}"
-    return
+    return @app.mark_read(none)
   }
 
+  if found is none { @app.mark_read(none) }
   intake = if found is some(in_file) { @take_in(in_file) } else { Intake {} }
   @app.message = write_export(places, @app.editor) catch e { "Not exported: {e}" }
   if intake.has_other_changes { @app.message.add(". The play's file has other changes.") }

@@ -87,7 +87,8 @@ test "a casting that's proposed on opening isn't dropped without asking" {
   run_as_written()
   io.save("night.play", screens.doubled.replace("@cast GHOST: Ann\n", ""))
   var document = open("night.play")
-  document.app.quit()
+  document.app.ask(:quit)
+  document.serve(places())
   expect document.app.dialog is some(:unsaved) and not document.app.is_finished
 }
 

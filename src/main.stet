@@ -36,8 +36,10 @@ fn run_on_screen(edit document: Document, places: Places) -> ui.Ending {
 }
 
 // Leaves unsaved work in a file of its own, since the user hasn't said that it should be kept.
-fn keep_unsaved(document: Document, places: Places) {
-  if document.app.is_saved() { return }
+fn keep_unsaved(edit document: Document, places: Places) {
+  claim Document.rescue called or last Document.can_leave returned true
+
+  if document.can_leave(places.play) { return }
   name = document.rescue(places) catch e {
     Console.print(play_file.format(document.app.editor.play.value))
     return io.print_error("smallcast: can't keep your unsaved work, so it's printed above: {e}")
@@ -61,11 +63,11 @@ fn main() -> u8 {
   }
 
   ending = run_on_screen(edit document, places) catch e {
-    keep_unsaved(document, places)
+    keep_unsaved(edit document, places)
     return io.report(1, "smallcast: can't use the terminal: {e}")
   }
 
   if ending is :quit { return 0 }
-  keep_unsaved(document, places)
+  keep_unsaved(edit document, places)
   130  // as a shell reports Ctrl-C
 }

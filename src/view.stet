@@ -43,7 +43,7 @@ pub fn show(edit state: App) {
   if ui.is_pressed(:char('U')) { state.redo() }
   if ui.is_pressed(:char('w'), help: "save") { state.ask(:save(app.Save {})) }
   if ui.is_pressed(:char('e'), help: "export") { state.ask(:export) }
-  if ui.is_pressed(:char('q'), help: "quit") { state.quit() }
+  if ui.is_pressed(:char('q'), help: "quit") { state.ask(:quit) }
   if state.message.is_empty() {
     ui.key_help()
   } else {
