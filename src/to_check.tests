@@ -1,0 +1,74 @@
+// What may make the plan wrong has to be listed to check, on the screen and in the export.
+import ./report
+import ./screens { Desk }
+import ./wording
+
+// Returns what's listed to check, having seen that the screen and the export have it.
+fn Desk.to_check(edit self) -> List<Text> {
+  listed = wording.doubts(@state.editor.plan.value).map(doubt => doubt.text)
+  exported = report.text(@state.editor.play.value, @state.editor.plan.value)
+  expect listed.all(text => exported.contains(text))
+  expect @press("").contains(if listed.is_empty() { "Uncast" } else { "To check ({listed.size})" })
+  listed
+}
+
+fn Desk.lists_only_line(edit self, number: Size) -> Bool {
+  @to_check() is [only] and only.starts_with("Line {number}: ")
+}
+
+const crown = """
+  @pace 60
+  @actor Ann
+  @actor Ben
+  @change * > *: 0:20
+  @pin KING: Ann
+  @cast FOOL: Ann
+
+  [Enter FOOL]
+  FOOL: Good morrow.
+  [Exit]
+  [Pause 1:00]
+  [Enter KING]
+  KING: Carry my crown, fool.
+  [Exeunt]
+  """
+
+test "an entrance is listed if it has a name that's nowhere in capitals, until it's struck" {
+  entrance = each(
+    "[Enter KING, followed by FOOL]",
+    "[Enter KING and FOOL (asleep)]",
+    "[Enter KING, with FOOL]",
+    "[Enter KING, then FOOL]",
+    "[Enter KING, reading]",
+  )
+  expect Desk(crown.replace("[Enter KING]", entrance)).lists_only_line(5)
+  expect Desk(crown.replace("[Enter KING]", "~{entrance}\n[Enter KING]")).to_check().is_empty()
+}
+
+test "other entrances aren't" {
+  entrance = each(
+    "[Enter King and Fool]",
+    "[Enter KING and OLD FOOL]",
+    "[Enter KING; followed by his dog]",
+    "[Enter KING as a beggar]",
+  )
+  expect Desk(crown.replace("[Enter KING]", entrance)).to_check().is_empty()
+}
+
+test "an entrance in a heading or in a line of capitals is listed, until it's struck" {
+  line = each("FLOURISH. ENTER FOOL.", "(THE FOOL ENTERS)", "# Scene 2. Enter FOOL", "ENTER FOOL:")
+  expect Desk(crown.replace("[Exeunt]", "{line}\n[Exeunt]")).lists_only_line(7)
+  expect Desk(crown.replace("[Exeunt]", "~{line}\n[Exeunt]")).to_check().is_empty()
+}
+
+test "it has both to say \"enter\" and to name a role in capitals" {
+  line = each(
+    "# Scene 2. The FOOL",
+    "KING: Enter, fool.",
+    "KING: ENTER!",
+    "# Enter Fool",
+    "# ENTER FOOLISHNESS",
+    "# The FOOL at the CENTER",
+  )
+  expect Desk(crown.replace("[Exeunt]", "{line}\n[Exeunt]")).to_check().is_empty()
+}
