@@ -173,3 +173,70 @@ test "a word of a speech or a title isn't taken for an entrance" {
   line = each("I enter, O King.", "FOOL: WE EXIT SINGING!", "# Enter the KING", "[Enter ALLAN]")
   expect stage_of(["[Enter FOOL]", "FOOL: Hark!", line]).warnings.is_empty()
 }
+
+// A name that's wholly in capitals is taken at its word, so none of these just adds to one.
+const padding = [
+  "followed by", "with", "(asleep)", "slowly.", "— then", "and", "& then", ",", "too;",
+]
+
+fn padded(choices: [u8]) -> Text {
+  choices.first_items(3).map(choice => " {padding[choice % padding.size]}").join("") + " "
+}
+
+test "whatever words are around them, \"enter\" and a role's name bring it on or are warned of" (
+  before: List<u8>,
+  after: List<u8>,
+) {
+  name = each("KING", "MRS. O'NEIL", "ÉLISE")
+
+  // What follows a semicolon in brackets is description.
+  named = padded(before).replace(";", ",") + name + padded(after)
+  entrance = each("Enter{named}", "Re-enter PAGE{named}", "Flourish.{named}enters")
+  line = each(
+    "[{entrance}]",
+    "# Scene 2. {entrance}",
+    "Hark! {entrance}",
+    "HARK! {entrance.upper_ascii()}",
+    "FOOL: HARK! ({entrance.upper_ascii()})",
+  )
+
+  // The role may not have been named yet.
+  stage = stage_of(["[Enter FOOL]", "FOOL: Who's there?", line, "[Exeunt]", "~[Enter {name}]"])
+  expect stage.roles.any(role => role.name == name and role.appearance_at(2) is not none)
+    or stage.warnings.any(warning => warning.line == 2)
+}
+
+type Mention = speaker | entrance | disguise | outfit | exit | staying | aside
+
+test "an entrance is doubted just if no speaker, entrance or exit has its name in capitals" (
+  mentions: List<(Mention, u8, Bool)>,
+) {
+  spellings = ["KING", "King", "OLD KING", "old KING", "OLD  KING", "ÉLISE", "éLISE", "王"]
+  var lines = List<Text>(), in_capitals = Set<Text>(), entrances = List<(Size, Text)>()
+  for line, (mention, choice, is_struck) in mentions.first_items(8) {
+    written = spellings[choice % spellings.size]
+    name = script.name_of(written) else panic("it's a name")
+    text = match mention {
+      :speaker => "{name}: Hello."
+      :entrance => "[Enter PAGE and {written}.]"
+      :disguise => "[enter {written} as a ghost; asleep]"
+      :outfit => "[Enter PAGE as {written}]"
+      :exit => "[Exeunt Page, {written}]"
+      :staying => "[Exeunt all but {written}]"
+      :aside => "[{written} snores]"
+    }
+
+    lines.push(if is_struck { "~{text}" } else { text })
+    is_capitals = written is not "King" | "old KING" | "éLISE"
+    if mention is :speaker or (is_capitals and mention is not :outfit | :aside) {
+      in_capitals.add(name)
+    }
+
+    if mention is :entrance | :disguise and not is_struck { entrances.push((line, name)) }
+  }
+
+  doubted = stage_of(lines.map(line => line[..])).warnings
+    .filter(warning => warning.text.contains("a role of its own"))
+  expect doubted.map(warning => warning.line)
+    == entrances.filter(((_, name)) => not in_capitals.has(name)).map(((line, _)) => line)
+}
