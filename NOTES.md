@@ -48,7 +48,9 @@
 - Until I close the play, a time that's taken in follows an outfit through my renames, and through undoing and redoing them. A name means the outfit that had it when the play was opened or last saved, if that's still in the script, or else the one that has it now, or else one that has had it. If the shop has just timed one change under two names, the longer counts, and removing one of the two leaves the other. A time between two names of one outfit is taken as it's written.
 - The search may stop early, to keep the screen quick, and then says that a fuller casting, or one with fewer moves, may exist. A later edit, an undo or reopening the file may find a fuller one, and lists the moves.
 - A heading doesn't clear the stage, and a role with no exit stays on. Someone who speaks with no entrance is taken to enter there, with a warning. `ALL:` and `BOTH:` aren't roles. `[Exit]` goes by the last speaker even if her speech is struck.
-- A line that looks like an entrance, an exit or a speaker's name, but isn't in the program's form, is warned of and not guessed at. So are `[Enter all]` and `[Enter the KING]`, which make a new role. An entrance can still go unnoticed if it doesn't say "enter", or has neither brackets nor a name in capitals.
+- A line that looks like an entrance, an exit or a speaker's name, but isn't in the program's form, is warned of and not guessed at. So are `[Enter all]` and `[Enter the KING]`, which make a new role. README.md says what can still go unnoticed.
+- An unstruck entrance is listed to check if it has a role's name that no speaker, entrance or exit, struck or not, writes wholly in capitals. An outfit's name may be in any case, and doesn't count as writing a role's.
+- An unstruck heading or line of capitals is listed if it says "enter" and names a role in capitals, wherever in the script that role is. A speaker's name and her words are judged apart, so `KING: ENTER!` isn't listed.
 - A role whose entrances and words are all struck needs no actor, and is listed as cut. Its pin is kept, as is a pin for a name that isn't in the script.
 - Cutting a speech leaves the directions inside it. Cutting a scene strikes everything up to the next heading. Either one restores all of its lines if they're all struck already. A struck line stays struck when it's edited, even into several.
 - The pace is 150 words a minute unless it's set, and may be from 1 to 1,000.

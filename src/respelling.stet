@@ -1,8 +1,10 @@
-// Changes a role's name in a line, and keeps the rest of it as it was written.
+// Finds the names in a line, and changes a role's while keeping the rest as it was written.
 part of script
 
-// A name or a word that a line is read as having, and whether it's to be replaced.
-data Term { name: Text, is_replaced: Bool = false }
+// A name or a word that a line is read as having.
+data Term { name: Text, kind: Kind }
+
+type Kind = word | role | outfit
 
 // The bytes `from..to` of what's read.
 data Span { from: Size, to: Size }
@@ -54,67 +56,88 @@ pub fn respelled(text: Str, meaning: Meaning, renaming: Renaming) -> Text {
   match meaning {
     :speech(speakers, _, true) if speakers.has(renaming.was) => {
       label = split_asides(text).0.cut(':').0
-      replace_spans(text, spans_of(label, listed(capitals(label), renaming)), renaming.now)
+      respell(text, locate(label, listed(capitals(label))), renaming)
     }
-    :enter(entrances) => in_direction(text, 1, renaming.now, _ => entering(entrances, renaming))
-    :exit(names) | :exit_all_but(names) if names.has(renaming.was) => {
-      verb_size = if meaning is :exit(_) { 1 } else { 3 }
-      in_direction(text, verb_size, renaming.now, rest => listed(rest, renaming))
+    :enter(_) | :exit(_) | :exit_all_but(_) => {
+      (indent, inside) = open_direction(text)
+      "{indent}[{respell(inside, locate_in_direction(inside, meaning), renaming)}"
     }
     else => text
   }
 }
 
-// Unlike the line's meaning, this has a name as often as it's written.
-fn listed(names: Str, renaming: Renaming) -> List<Term> {
-  split_list(names).map(item => {
-    name = capitals(item)
-    Term { name, is_replaced: name == renaming.was }
+fn respell(text: Str, terms: [(Term, Span)], renaming: Renaming) -> Text {
+  replaced = terms.filter(((term, _)) => {
+    term.name == renaming.was
+      and (term.kind is :role or (term.kind is :outfit and renaming.has_outfit))
   })
+
+  replace_spans(text, replaced.map(((_, span)) => span), renaming.now)
 }
 
-fn entering(entrances: [Entrance], renaming: Renaming) -> List<Term> {
+// Returns the roles whose names an entrance or an exit writes wholly in capitals.
+fn roles_in_capitals(text: Str, meaning: Meaning) -> List<Text> {
+  inside = open_direction(text).1
+  locate_in_direction(inside, meaning)
+    .filter(((term, span)) => term.kind is :role and is_in_capitals(inside[span.from..span.to]))
+    .map(((term, _)) => term.name)
+}
+
+// Returns what comes before the bracket, and what comes after it.
+fn open_direction(text: Str) -> (Str, Str) {
+  (indent, some(inside)) = text.cut('[') else panic("a direction is in brackets")
+  (indent, inside)
+}
+
+fn locate_in_direction(inside: Str, meaning: Meaning) -> List<(Term, Span)> {
+  if meaning is :exit_all_but([]) { return [] }
+  order = inside.cut(']').0.cut(';').0.trim_end().trim_suffix(".")
+  whole = capitals(order)
+  words = whole.split(' ').list()
+  verb_size = if meaning is :exit_all_but(_) { 3 } else { 1 }
+  verb = Term { name: words[..verb_size].join(" "), kind: :word }
+  names = if meaning is :enter(entrances) {
+    entering(entrances)
+  } else {
+    listed(words[verb_size..].join(" "))
+  }
+
+  locate(order, [verb] + names)
+}
+
+// Unlike the line's meaning, this has a name as often as it's written.
+fn listed(names: Str) -> List<Term> {
+  split_list(names).map(item => Term { name: capitals(item), kind: :role })
+}
+
+fn entering(entrances: [Entrance]) -> List<Term> {
   var terms = List<Term>()
   for Entrance { role, outfit } in entrances {
-    terms.push(Term { name: role, is_replaced: role == renaming.was })
+    terms.push(Term { name: role, kind: :role })
     if outfit is some(name) {
-      terms.push(Term { name: "AS" })
-      terms.push(Term { name, is_replaced: renaming.has_outfit and name == renaming.was })
+      terms.push(Term { name: "AS", kind: :word })
+      terms.push(Term { name, kind: :outfit })
     }
   }
 
   terms
 }
 
-// The first `verb_size` words aren't names, and `terms_in` is given the rest of them, in capitals.
-fn in_direction(text: Str, verb_size: Size, now: Str, terms_in: fn(Str) -> List<Term>) -> Text {
-  (indent, some(inside)) = text.cut('[') else panic("a direction is in brackets")
-  order = inside.cut(']').0.cut(';').0.trim_end().trim_suffix(".")
-  whole = capitals(order)
-  words = whole.split(' ').list()
-  verb = Term { name: words[..verb_size].join(" ") }
-  spans = spans_of(order, [verb] + terms_in(words[verb_size..].join(" ")))
-  "{indent}[{replace_spans(inside, spans, now)}"
-}
-
-// Finds each term in turn, in any case and spacing, and returns those that are to be replaced.
-fn spans_of(text: Str, terms: [Term]) -> List<Span> {
+// Finds each term in turn, in any case and spacing.
+fn locate(text: Str, terms: [Term]) -> List<(Term, Span)> {
   places = word_spans(text)
   words = places.map(place => capitals(text[place.from..place.to]))
-  var spans = List<Span>(), at = 0
+  var found = List<(Term, Span)>(), at = 0
   for term in terms {
     wanted = term.name.split(' ').map(word => Text(word))
 
     // Only "and" or "&" comes between two terms.
     while words[at..at + wanted.size] != wanted { at += 1 }
-    if term.is_replaced {
-      spans.push(Span { from: places[at].from, to: places[at + wanted.size - 1].to })
-    }
-
+    found.push((term, Span { from: places[at].from, to: places[at + wanted.size - 1].to }))
     at += wanted.size
   }
 
-  spans
+  found
 }
 
 fn word_spans(text: Str) -> List<Span> {

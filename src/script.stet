@@ -1,5 +1,5 @@
 // The lines of a script, and what each one means.
-part respelling
+part rereading, respelling
 
 import unicode
 import ./presence
@@ -43,10 +43,13 @@ pub data Cue { meaning: Meaning, is_struck: Bool = false, doubt: Text? = none }
 const margin = ascii_set(" \t~")
 const reserved = ascii_set(":<>*[]")
 
+const entering_words = ["ENTER", "ENTERS", "REENTER", "REENTERS"]
+
 const movement_words = [
   "ENTER", "ENTERS", "RE-ENTER", "RE-ENTERS", "REENTER", "REENTERS", "EXIT", "EXITS", "EXEUNT",
 ]
 
+const moves_nobody = "this moves nobody: give [Enter …] or [Exit …] a line of its own"
 const timed_as_speech = "this is timed as speech: if it's a direction, put it in [ ]"
 
 // A line may end with LF, CRLF or a lone CR.
@@ -86,6 +89,13 @@ pub fn read(lines: [Line]) -> List<Cue> {
     if cue.meaning is :enter(entrances) { known.extend(entrances.map(each => bare(each.role))) }
     if cue.meaning is :heading(_) { speakers = none }
     cues.push(Cue { ..cue, is_struck: line.is_struck })
+  }
+
+  roster = Roster(lines, cues)
+  for at, line in lines {
+    if cues[at].doubt is none {
+      cues[at].doubt = roster.doubt_about(line.text, cues[at].meaning)
+    }
   }
 
   cues
@@ -155,6 +165,8 @@ fn read_speakers(label: Str) -> Names? {
   if is_group(label.trim()) { [] } else { read_names(label) }
 }
 
+fn is_in_capitals(text: Str) -> Bool { not text.char_list().any(c => unicode.is_lower(c)) }
+
 fn is_group(word: Str) -> Bool { word is "ALL" | "BOTH" }
 
 // What follows a semicolon is only description, as in [Enter HAMLET; reading].
@@ -223,13 +235,12 @@ fn capitals(text: Str) -> Text { unicode.words(unicode.nfc(unicode.upper(text)))
 
 // An entrance that goes unnoticed could put an actor onstage twice, so it's pointed out.
 fn buried_movement(direction: Str) -> Text? {
-  if not has_movement_word(direction) { return none }
-  "this moves nobody: give [Enter …] or [Exit …] a line of its own"
+  if has_word(direction, movement_words) { moves_nobody } else { none }
 }
 
-fn has_movement_word(text: Str) -> Bool {
+fn has_word(text: Str, words: [Str]) -> Bool {
   shouted = text.upper_ascii()
-  unicode.split_where(shouted, c => c is not 'A'..='Z').any(word => movement_words.has(word))
+  unicode.split_where(shouted, c => c is not 'A'..='Z').any(word => words.has(word))
 }
 
 // [Enter all] and [Enter the KING] would each bring on a new role, in place of those that are
@@ -241,7 +252,11 @@ fn mistaken_role(meaning: Meaning, known: Set<Text>) -> Text? {
     is_group(first) or (first == "THE" and known.has(bare(rest else "")))
   })
 
-  "{mistaken.role} is taken for a role of its own: give just the names of those who enter"
+  taken_for_role(mistaken.role)
+}
+
+fn taken_for_role(name: Str) -> Text {
+  "{name} is taken for a role of its own: give just the names of those who enter"
 }
 
 // Many editions print "Enter HAMLET" with no brackets. It can't be told for sure from a line of a
@@ -261,7 +276,7 @@ fn bare_movement(spoken: Str) -> Text? {
 
 // In the middle of a line, what gives one away is a name in capitals, as in "Hark! (KING enters)".
 fn spoken_movement(spoken: Str) -> Text? {
-  if not has_movement_word(spoken) or unicode.upper(spoken) == spoken { return none }
+  if not has_word(spoken, movement_words) or unicode.upper(spoken) == spoken { return none }
   has_name = plain_words(spoken)
     .any(word => word.char_count() > 1 and word.char_list().all(c => unicode.is_upper(c)))
   if has_name { timed_as_speech } else { none }

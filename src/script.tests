@@ -73,6 +73,11 @@ test "a line reads back as it's written, struck or not" (written: Text, is_struc
 
 test "any lines can be read" (lines: List<Line>) { expect read(lines).size == lines.size }
 
+test "so can an entrance or an exit with any names" (names: Text) {
+  line = Line.parse("[{each("Enter", "Enter A as", "Exit", "Exeunt all but")} {names}]")
+  expect read([line]).size == 1
+}
+
 // Renames a role in the last line, which comes after a speech of KING's.
 fn renamed_in(text: Str, was: Str = "KING", has_outfit: Bool = true) -> Text {
   respelled(text, meaning_of("KING: Go.\n{text}"), Renaming { was, now: "MAB", has_outfit })

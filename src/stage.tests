@@ -191,7 +191,7 @@ test "whatever words are around them, \"enter\" and a role's name bring it on or
 
   // What follows a semicolon in brackets is description.
   named = padded(before).replace(";", ",") + name + padded(after)
-  entrance = each("Enter{named}", "Re-enter PAGE{named}", "Flourish.{named}enters")
+  entrance = each("Enter{named}", "Re-enter PAGE,{named}", "Flourish.{named}enters")
   line = each(
     "[{entrance}]",
     "# Scene 2. {entrance}",
