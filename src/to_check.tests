@@ -1,6 +1,7 @@
 // What may make the plan wrong has to be listed to check, on the screen and in the export.
+import ./play_file
 import ./report
-import ./screens { Desk }
+import ./screens { Desk, down }
 import ./wording
 
 // Returns what's listed to check, having seen that the screen and the export have it.
@@ -71,4 +72,62 @@ test "it has both to say \"enter\" and to name a role in capitals" {
     "# The FOOL at the CENTER",
   )
   expect Desk(crown.replace("[Exeunt]", "{line}\n[Exeunt]")).to_check().is_empty()
+}
+
+fn parting(speech: Str) -> Desk {
+  Desk("""
+    @pace 60
+    @actor Ann
+    @actor Ben
+    @change * > *: 0:20
+    @pin FOOL: Ben
+
+    [Enter KING and FOOL]
+    KING: Stay here.
+    {speech}
+    [Exit]
+    [Pause 1:00]
+    [Enter MAID]
+    MAID: Good night, my king.
+    [Exeunt]
+    """)
+}
+
+test "a misread speech is still listed once it's struck, saved and reopened" {
+  var desk = parting(each("FOOL (aside): I go.", "Fool: I go."))
+  before = desk.to_check()
+  expect desk.lists_only_line(3)
+  _ = desk.press(each("{down}{down}x", "{down}s", "X"))
+  expect desk.state.editor.play.lines[2].is_struck and desk.to_check() == before
+
+  var reopened = Desk(play_file.format(desk.state.editor.play.value))
+  expect reopened.to_check() == before
+}
+
+test "its role can't be renamed until it has been corrected, but another can" {
+  var desk = parting(each("", "~") + each("FOOL (aside): I go.", "Fool: I go."))
+  before = desk.state.editor
+  expect desk.press("2{down}rZany\r").contains("Rename FOOL")
+  expect desk.state.complaint.contains("line 3") and desk.state.editor == before
+
+  _ = desk.press("\x1b")
+  expect desk.press("\x1b[HrDuke\r").contains("Renamed KING to DUKE") and desk.lists_only_line(3)
+  _ = desk.press("1{down}{down}\r\x15FOOL: I go.\r")
+  expect desk.press("2{down}rZany\r").contains("Renamed FOOL to ZANY")
+  expect desk.to_check().is_empty()
+}
+
+test "the refusal gives the first such line" {
+  var desk = parting("Fools, all.\n~Fool: I go.\nFOOL. At once.")
+  _ = desk.press("2{down}rZany\r")
+  expect desk.state.complaint.contains("line 4")
+}
+
+test "a name that's only spoken, or is part of a longer one, doesn't stop a rename" {
+  speech = each(
+    "Fool: Good night, KING.",
+    "FOOL (to the KING): I go.",
+    "[Enter KING LEAR]\nKING LEAR. I go.",
+  )
+  expect parting(speech).press("2rDuke\r").contains("Renamed KING to DUKE")
 }
