@@ -162,3 +162,50 @@ test "a time between an outfit's two names is kept as it's written, so the play 
   expect editor.has_times(["DUKE > GHOST: 20", "KING > DUKE: 5"])
   expect play_file.parse(play_file.format(editor.play.value)) == editor.play.value
 }
+
+// In each of these the speech isn't read as that of the role whose name stands for the ?.
+const misread_forms = [
+  "? (aside): I go.",
+  "? (ASIDE): I go.",
+  "**?:** I go.",
+  "? to the King: I go.",
+  "?. I go.",
+  "?",
+  "PAGE and ?. We go.",
+  "Page and ?: We go.",
+  "? and a Lord: We go.",
+  "? (aside): I go. [Exit]",
+  "?. Let them enter.",
+  "?: I go [aside.",
+  "? [aside: I go.",
+]
+
+test "no cut or rename takes away the warning on a misread speaker's name" (
+  forms: (u8, u8),
+  steps: List<(u8, u8)>,
+) {
+  roles = ["FOOL", "OLD FOOL", "MRS. O'NEIL", "KING", "PAGE"]
+  (first, second) = (roles[forms.0 % 3], roles[forms.1 % 3])
+
+  // Nobody is speaking yet at line 2, and KING is at line 4.
+  var editor = opened(
+    "[Enter {roles.join(", ")}]|{misread_forms[forms.0 % misread_forms.size].replace("?", first)}|"
+      + "KING: Stay.|{misread_forms[forms.1 % misread_forms.size].replace("?", second)}|[Exit]"
+  )
+
+  for step, (action, target) in steps.first_items(8) {
+    match action % 6 {
+      0 | 1 => editor.toggle_strike(target % 5, :line)
+      2 => editor.toggle_strike(target % 5, if target < 128 { :speech } else { :scene })
+      3 => _ = editor.undo()
+      else => {
+        role = copy editor.plan.roles[target % editor.plan.roles.size].name
+        editor.rename(role, "ZANY {step}") catch _ {}
+      }
+    }
+
+    // Both lines are still listed, and the names that they have are still their roles'.
+    expect [1, 3].all(line => editor.plan.warnings.any(warning => warning.line == line))
+    expect [first, second].all(name => editor.plan.roles.any(role => role.name == name))
+  }
+}
