@@ -22,6 +22,7 @@
 15. Renaming a role alters no spoken word, strikes or restores no line, and moves nobody's entrance or exit.
 16. One undo takes back all of a rename, and one that's refused changes nothing.
 17. Quitting loses none of my script, pins or limits, unless I discard them.
+18. No cut or rename takes away the warning on a misread speaker's name.
 
 ## Other rules
 - A change uses the shop's time for that pair of outfits. Failing that it's the longer of `FROM > *` and `* > TO`, and failing that `* > *`. Staying in one outfit takes no time, even for another role.
@@ -51,6 +52,7 @@
 - A line that looks like an entrance, an exit or a speaker's name, but isn't in the program's form, is warned of and not guessed at. So are `[Enter all]` and `[Enter the KING]`, which make a new role. README.md says what can still go unnoticed.
 - An unstruck entrance is listed to check if it has a role's name that no speaker, entrance or exit, struck or not, writes wholly in capitals. An outfit's name may be in any case, and doesn't count as writing a role's.
 - An unstruck heading or line of capitals is listed if it says "enter" and names a role in capitals, wherever in the script that role is. A speaker's name and her words are judged apart, so `KING: ENTER!` isn't listed.
+- A line with a misread speaker's name stays listed when it's struck, and no other struck line is listed. That's one which isn't read as a new speech, but begins with an earlier role's name in capitals, or has it in any case before a colon, even if the line can't be read or has another doubt. `FOOL (ASIDE):` counts too, unless a role of that name has an entrance. Renaming a role is refused while such a line has it as a speaker, giving the first. A name that's only spoken there doesn't count.
 - A role whose entrances and words are all struck needs no actor, and is listed as cut. Its pin is kept, as is a pin for a name that isn't in the script.
 - Cutting a speech leaves the directions inside it. Cutting a scene strikes everything up to the next heading. Either one restores all of its lines if they're all struck already. A struck line stays struck when it's edited, even into several.
 - The pace is 150 words a minute unless it's set, and may be from 1 to 1,000.

@@ -69,6 +69,15 @@ pub Misread is Shown {
   }
 }
 
+// This line has the role's name, but isn't read as its speech, so a rename would leave it behind.
+pub data MisreadSpeaker { line: Size }
+
+pub MisreadSpeaker is Shown {
+  fn text(self) -> LogLine {
+    "line {@line + 1} has this role's name but isn't read as its speech, so correct that first"
+  }
+}
+
 pub fn Play.new() -> Play { Play {} }
 
 pub fn Play.cues(self) -> List<Cue> { script.read(@lines.map(line => line.value)) }
@@ -104,6 +113,7 @@ pub fn Play.renaming_to(self, was: Str, written: Str) -> Renaming? {
   Stage { roles, .. } = Stage(cues)
   role = roles.first_where(each => each.name == was) else fail Refusal.no_such_role
   if script.name_of(written) == was { return none }
+  if cues.find_where(cue => cue.misses_speaker(was)) is some(line) { fail MisreadSpeaker { line } }
 
   now = script.role_name_of(written) else fail Refusal.bad_role_name
   if roles.any(each => each.name == now)

@@ -3,7 +3,11 @@ part of script
 
 // The names in the script, struck lines included. `in_capitals` has those that a speaker, an
 // entrance or an exit writes wholly in capitals.
-type Roster { roles: Set<Text> = Set(), in_capitals: Set<Text> = Set() }
+type Roster {
+  roles: Set<Text> = Set(),
+  entering: Set<Text> = Set(),
+  in_capitals: Set<Text> = Set(),
+}
 
 fn Roster.new(lines: [Line], cues: [Cue]) -> Roster {
   var roster = Roster {}
@@ -16,6 +20,7 @@ fn Roster.new(lines: [Line], cues: [Cue]) -> Roster {
       :enter(entrances) => {
         names = entrances.map(entrance => entrance.role)
         roster.roles.extend(names)
+        roster.entering.extend(names)
         roster.note_spelling(names, lines[at].text, cue.meaning)
       }
       :exit(names) | :exit_all_but(names) =>
@@ -31,6 +36,18 @@ fn Roster.new(lines: [Line], cues: [Cue]) -> Roster {
 fn Roster.note_spelling(edit self, names: [Text], text: Str, meaning: Meaning) {
   if names.all(name => @in_capitals.has(name)) { return }
   @in_capitals.extend(roles_in_capitals(text, meaning))
+}
+
+// As in "FOOL (ASIDE): I go", which is read as the speech of a new role.
+fn Roster.speaker_with_aside(self, meaning: Meaning) -> MissedSpeaker? {
+  :speech(speakers, _, true) = meaning else return none
+  names = speakers.flat_map(speaker => {
+    (role, some(_)) = speaker.cut('(') else return List<Text>()
+    is_missed = @roles.has(role.trim()) and not @entering.has(speaker)
+    if is_missed { [bare(role), bare(speaker)] } else { [] }
+  })
+
+  missed_speaker(names, "this is taken for a role of its own: put the speaker's aside in [ ]")
 }
 
 fn Roster.doubt_about(self, text: Str, meaning: Meaning) -> Text? {

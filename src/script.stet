@@ -38,7 +38,26 @@ pub type Meaning =
   | unreadable
 
 // A line that has been read. `doubt` says why it may not have been read as its author meant.
-pub data Cue { meaning: Meaning, is_struck: Bool = false, doubt: Text? = none }
+pub data Cue {
+  meaning: Meaning,
+  is_struck: Bool = false,
+  doubt: Text? = none,
+  missed: MissedSpeaker? = none,
+}
+
+// A line that seems to begin a speech, but isn't read as that of the roles with these bare names.
+// The next [Exit] goes by the last speaker, struck or not, so it would take the wrong role off.
+pub data MissedSpeaker { names: List<Text>, doubt: Text }
+
+// Of a struck line, only its speaker still matters.
+pub fn Cue.warning(self) -> Text? {
+  if not @is_struck and @doubt is some(doubt) { return doubt }
+  try @missed?.doubt
+}
+
+pub fn Cue.misses_speaker(self, role: Str) -> Bool {
+  @missed is some(missed) and missed.names.has(bare(role))
+}
 
 const margin = ascii_set(" \t~")
 const reserved = ascii_set(":<>*[]")
@@ -48,6 +67,9 @@ const entering_words = ["ENTER", "ENTERS", "REENTER", "REENTERS"]
 const movement_words = [
   "ENTER", "ENTERS", "RE-ENTER", "RE-ENTERS", "REENTER", "REENTERS", "EXIT", "EXITS", "EXEUNT",
 ]
+
+const continues_speech =
+  "this continues the last speech: to begin one, write just NAME: in capitals"
 
 const moves_nobody = "this moves nobody: give [Enter …] or [Exit …] a line of its own"
 const timed_as_speech = "this is timed as speech: if it's a direction, put it in [ ]"
@@ -93,6 +115,7 @@ pub fn read(lines: [Line]) -> List<Cue> {
 
   roster = Roster(lines, cues)
   for at, line in lines {
+    if roster.speaker_with_aside(cues[at].meaning) is some(missed) { cues[at].missed = missed }
     if cues[at].doubt is none {
       cues[at].doubt = roster.doubt_about(line.text, cues[at].meaning)
     }
@@ -109,7 +132,11 @@ fn read_line(text: Str, speakers: Names?, known: Set<Text>) -> Cue {
     return Cue { meaning: :heading(title), doubt: buried_movement(split_asides(title).1) }
   }
 
-  if text.count("[") != text.count("]") { return unreadable("its brackets don't match") }
+  if text.count("[") != text.count("]") {
+    // The open bracket may have swallowed a speaker's colon.
+    return unreadable("its brackets don't match", speakers_meant("{split_asides(text).0}:", known))
+  }
+
   if text.strip_prefix("[")?.strip_suffix("]") is some(inside) and not inside.has('[') {
     return read_direction(inside, speakers, known)
   }
@@ -124,17 +151,18 @@ fn read_line(text: Str, speakers: Names?, known: Set<Text>) -> Cue {
     }
   }
 
-  names = speakers else return unreadable("nobody is speaking: begin a speech with NAME:")
+  meant = speakers_meant(spoken, known)
+  names = speakers else return unreadable("nobody is speaking: begin a speech with NAME:", meant)
   Cue {
     meaning: :speech(names, count_words(spoken), false),
-    doubt: doubt
-      else bare_movement(spoken)
-      else spoken_movement(spoken)
-      else missed_speaker(spoken, known),
+    doubt: doubt else bare_movement(spoken) else spoken_movement(spoken),
+    missed: missed_speaker(meant, continues_speech),
   }
 }
 
-fn unreadable(why: Str) -> Cue { Cue { meaning: :unreadable, doubt: why } }
+fn unreadable(why: Str, meant: [Text] = []) -> Cue {
+  Cue { meaning: :unreadable, doubt: why, missed: missed_speaker(meant, why) }
+}
 
 // Returns what's outside square brackets, and what's inside them.
 fn split_asides(text: Str) -> (Text, Text) {
@@ -282,25 +310,53 @@ fn spoken_movement(spoken: Str) -> Text? {
   if has_name { timed_as_speech } else { none }
 }
 
-// A speaker's name that goes unnoticed would have the next [Exit] take the wrong role off.
-fn missed_speaker(spoken: Str, known: Set<Text>) -> Text? {
-  if not (has_role_as_label(spoken, known) or begins_with_role(spoken, known)) { return none }
-  "this continues the last speech: to begin one, write just NAME: in capitals"
+fn missed_speaker(names: [Text], doubt: Str) -> MissedSpeaker? {
+  if names.is_empty() { none } else { MissedSpeaker { names, doubt } }
+}
+
+// Returns the bare names of the roles whose speech this seems to begin, if there are any.
+fn speakers_meant(spoken: Str, known: Set<Text>) -> List<Text> {
+  var names = List<Text>()
+  if role_in_capitals(spoken, known) is some(name) { names.push(name) }
+  if names.is_empty() and not has_role_as_label(spoken, known) { return names }
+
+  // Several may speak together, as in "KING and FOOL. We go".
+  for item in label_items(spoken.cut(':').0) {
+    name = role_at_start(item, known) else break
+    names.push_unique(name)
+    if name != bare(item) { break }
+  }
+
+  names
 }
 
 // As in "Fool (aside): I go".
 fn has_role_as_label(spoken: Str, known: Set<Text>) -> Bool {
   (label, some(_)) = spoken.cut(':') else return false
-  names = split_list(capitals(label.cut('(').0))
+  names = label_items(label)
   not names.is_empty() and names.all(name => known.has(bare(name)))
 }
 
+fn label_items(label: Str) -> List<Text> { split_list(capitals(label.cut('(').0)) }
+
 // As in "FOOL. I go". A name of one letter doesn't count, since A and I are words too.
-fn begins_with_role(spoken: Str, known: Set<Text>) -> Bool {
-  opening = bare(unicode.split_prefix_where(spoken, c => not unicode.is_lower(c)).0) + " "
-  opening.size > 2 and known.any(name => {
-    opening.starts_with(name) and opening[name.size] == ' ' and name.char_count() > 1
-  })
+fn role_in_capitals(spoken: Str, known: Set<Text>) -> Text? {
+  opening = unicode.split_prefix_where(spoken, c => not unicode.is_lower(c)).0
+  if opening.size < 2 { return none }
+  name = try role_at_start(opening, known)
+  if name.char_count() > 1 { name } else { none }
+}
+
+// Returns the longest name that the text's first words make.
+fn role_at_start(text: Str, known: Set<Text>) -> Text? {
+  opening = bare(text) + " "
+  var longest: Text? = none
+  for name in known {
+    is_first = opening.starts_with(name) and opening.get(name.size) == ' '
+    if is_first and name.size > (longest?.size else 0) { longest = name }
+  }
+
+  longest
 }
 
 // Returns a name without its punctuation.

@@ -51,6 +51,7 @@ pub fn Stage.new(cues: [Cue]) -> Stage {
 
     spec before = walk
     walk.meet(cue)
+    if cue.warning() is some(text) { walk.warn(line, text) }
     if not cue.is_struck { walk.play(line, cue) }
     prove every name: Text { is_walked(role_in(walk, name), name, cues, line + 1) } by {
       walks_on(role_in(before, name), role_in(walk, name), name, cues, line)
@@ -102,7 +103,6 @@ fn Walk.play(edit self, line: Size, cue: Cue) {
     takes_cue(role_in(old self, name), role_in(self, name), name, cue, line, @end)
   }
 
-  if cue.doubt is some(doubt) { @warn(line, doubt) }
   match cue.meaning {
     :speech(speakers, words, _) => for at, name in speakers {
       invariant has_same_names(old self, self)
