@@ -131,3 +131,43 @@ test "a name that's only spoken, or is part of a longer one, doesn't stop a rena
   )
   expect parting(speech).press("2rDuke\r").contains("Renamed KING to DUKE")
 }
+
+const haunting = """
+  @pace 60
+  @actor Ann
+  @change * > *: 0:20
+  @change KING > GHOST: 5:00
+
+  [Enter KING]
+  KING: Good night.
+  [Exit]
+  [Pause 1:00]
+  [Enter GHOST as SHEET]
+  GHOST: Boo.
+  [Exit]
+  """
+
+const not_worn = "The shop has a time for GHOST, which nobody in the script wears"
+
+test "a time for a role's own outfit is listed if it always wears another, and isn't used" {
+  var desk = Desk(haunting)
+  expect desk.to_check() == [not_worn] and desk.casting() == "Ann Ann"
+  expect desk.press("5").contains("GHOST (not worn)") and desk.press("4").contains("0:40 to spare")
+  _ = desk.press("1{down.repeat(4)}x{down}x{down}x")
+  expect desk.to_check() == [not_worn]
+}
+
+test "it isn't listed if the role wears it, even in lines that are struck" {
+  var desk = Desk(haunting.replace(" as SHEET", ""))
+  expect desk.to_check().is_empty() and desk.casting() == "Ann -"
+  expect desk.press("6").contains("4:00 short")
+  _ = desk.press("1{down.repeat(4)}x{down}x{down}x")
+  expect desk.state.editor.plan.roles[1].is_cut() and desk.to_check().is_empty()
+}
+
+test "nor if a cut leaves the role in it" {
+  var desk = Desk(haunting + "\n[Enter GHOST]")
+  expect desk.to_check() == [not_worn]
+  _ = desk.press("{down.repeat(4)}x{down}x{down}x")
+  expect desk.to_check().is_empty()
+}
