@@ -320,6 +320,14 @@ fn stray_limits(source: Play, roles: [Role]) -> List<Text> {
 }
 
 fn stray_outfits(source: Play, cues: [Cue]) -> List<Text> {
+  // An outfit that the shop has timed is listed just if nobody wears it, with the cuts or without.
+  claim every outfit: Text {
+    result.has(outfit)
+      == (source.shop.has_timed(outfit)
+        and not presence.is_worn(cues, outfit)
+        and not presence.is_worn(presence.uncut(cues), outfit))
+  }
+
   source.shop.outfits().difference(stage.outfits_in(cues)).keys()
 }
 

@@ -104,3 +104,15 @@ pub proof fn is_cut_only_if_all_struck(role: Role, cues: [Cue]) {
   require follows_script(role, cues)
   claim role.appearances.is_empty() == not cues.any(cue => brings_on(cue, role.name))
 }
+
+// Someone is onstage in this outfit at some line.
+pub spec fn is_worn(cues: [Cue], outfit: Text) -> Bool {
+  any name: Text {
+    any line in 0..cues.size {
+      is_onstage(cues, name, line) and outfit_at(cues, name, line) == outfit
+    }
+  }
+}
+
+// The script with every struck line restored.
+pub spec fn uncut(cues: [Cue]) -> [Cue] { cues.map(cue => Cue { ..cue, is_struck: false }) }

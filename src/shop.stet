@@ -89,7 +89,13 @@ pub fn Shop.timings(self) -> List<Timing> {
   timings
 }
 
+pub spec fn Shop.has_timed(self, outfit: Text) -> Bool {
+  outfit != any_outfit and @timings().any(timing => timing.from == outfit or timing.to == outfit)
+}
+
 pub fn Shop.outfits(self) -> Set<Text> {
+  claim every outfit: Text { result.has(outfit) == @has_timed(outfit) }
+
   Set.of(@timings().flat_map(timing => [timing.from, timing.to]).filter(name => name != any_outfit))
 }
 
