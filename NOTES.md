@@ -23,6 +23,7 @@
 16. One undo takes back all of a rename, and one that's refused changes nothing.
 17. Quitting loses none of my script, pins or limits, unless I discard them.
 18. No cut or rename takes away the warning on a misread speaker's name.
+19. Every outfit that the shop has timed is worn in the script, struck lines included, or is listed to check.
 
 ## Other rules
 - A change uses the shop's time for that pair of outfits. Failing that it's the longer of `FROM > *` and `* > TO`, and failing that `* > *`. Staying in one outfit takes no time, even for another role.
@@ -31,6 +32,7 @@
 - Proposed and pinned roles are judged alike, by the changes that the actor really makes, from each appearance to her next, across all her roles. So two roles, or two outfits of one role, may work only with another role in between.
 - When a role between two others is cut, moved or uncast, the change that this exposes is judged. If both of its ends are pinned, it's a conflict, and is in the news. The program doesn't recast just to avoid a conflict between pins.
 - If two of an actor's pinned roles enter on one line, her next appearance is the role that the script names first. The change into the other isn't listed or judged, and the meeting is a conflict.
+- An outfit counts as worn if someone is onstage in it, either as the script is cut or with every line restored. So a role's own isn't if the role always has another, and the shop's time for it is listed, and isn't used for the other.
 - An outfit is a kind of dress, and not one garment. Two actors may wear it at once, or one just after the other.
 - After an edit, an undo, a redo or taking times in, the news has each conflict that the casting on the screen would now have, and each quick change and conflict of the new casting. One is left out if that actor already had it, at the same place in the script and with the same times.
 - Undo and redo bring back the casting with the lines.

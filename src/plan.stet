@@ -34,8 +34,8 @@ pub type Plan {
   pub readonly changes: List<Change>,
   pub readonly is_fullest: Bool,
   pub readonly is_steadiest: Bool,
-  // Names in the pins, the limits and the shop's times that the script doesn't have. They may be
-  // misspelled.
+  // Names in the pins and the limits that the script doesn't have, and outfits that the shop has
+  // timed but nobody wears. They may be misspelled.
   pub readonly stray_pins: List<Text>,
   pub readonly stray_limits: List<Text>,
   pub readonly stray_outfits: List<Text>,
@@ -240,7 +240,7 @@ pub fn Plan.new(source: Play, settled: Found? = none) -> Plan {
     is_steadiest: found.is_steadiest,
     stray_pins: stray_pins(source, roles),
     stray_limits: stray_limits(source, roles),
-    stray_outfits: stray_outfits(source, cues),
+    stray_outfits: stray_outfits(source, cues, roles),
     chains,
     cues,
     warnings,
@@ -319,7 +319,9 @@ fn stray_limits(source: Play, roles: [Role]) -> List<Text> {
   named.difference(Set.of(roles.map(role => role.name))).keys()
 }
 
-fn stray_outfits(source: Play, cues: [Cue]) -> List<Text> {
+fn stray_outfits(source: Play, cues: [Cue], roles: [Role]) -> List<Text> {
+  proved require presence.are_roles_of(roles, cues)
+
   // An outfit that the shop has timed is listed just if nobody wears it, with the cuts or without.
   claim every outfit: Text {
     result.has(outfit)
@@ -328,7 +330,14 @@ fn stray_outfits(source: Play, cues: [Cue]) -> List<Text> {
         and not presence.is_worn(presence.uncut(cues), outfit))
   }
 
-  source.shop.outfits().difference(stage.outfits_in(cues)).keys()
+  worn = stage.outfits_worn(roles)
+  unworn = source.shop.outfits().keys().filter(outfit => not worn.has(outfit))
+  proof presence.wear_the_scripts_outfits(roles, cues)
+
+  // Mostly all are worn, and the script needn't be followed a second time.
+  if unworn.is_empty() { return [] }
+  worn_uncut = stage.outfits_worn_uncut(cues)
+  unworn.filter(outfit => not worn_uncut.has(outfit))
 }
 
 // Stores this casting in the play, for the next plan to start from. A role that's cut keeps its

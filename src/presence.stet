@@ -107,6 +107,7 @@ pub proof fn is_cut_only_if_all_struck(role: Role, cues: [Cue]) {
 
 // Someone is onstage in this outfit at some line.
 pub spec fn is_worn(cues: [Cue], outfit: Text) -> Bool {
+  opaque
   any name: Text {
     any line in 0..cues.size {
       is_onstage(cues, name, line) and outfit_at(cues, name, line) == outfit
@@ -116,3 +117,39 @@ pub spec fn is_worn(cues: [Cue], outfit: Text) -> Bool {
 
 // The script with every struck line restored.
 pub spec fn uncut(cues: [Cue]) -> [Cue] { cues.map(cue => Cue { ..cue, is_struck: false }) }
+
+// These are all of the script's roles.
+pub spec fn are_roles_of(roles: [Role], cues: [Cue]) -> Bool {
+  every role in roles { follows_script(role, cues) } and every name: Text {
+    roles.any(role => role.name == name) == cues.any(cue => names(cue, name))
+  }
+}
+
+proof fn is_named_if_onstage(cues: [Cue], name: Text, line: Int) {
+  claim if is_onstage(cues, name, line) { cues.any(cue => names(cue, name)) }
+
+  if 0 <= line < cues.size { is_named_if_onstage(cues, name, line - 1) }
+}
+
+// The roles' appearances have just the outfits that the script has someone wear.
+pub proof fn wear_the_scripts_outfits(roles: [Role], cues: [Cue]) {
+  require are_roles_of(roles, cues)
+  claim every outfit: Text {
+    roles.any(role => role.appearances.any(each => each.outfit == outfit)) == is_worn(cues, outfit)
+  }
+
+  prove every role in roles {
+    every each in role.appearances {
+      is_onstage(cues, role.name, each.enters)
+        and outfit_at(cues, role.name, each.enters) == each.outfit
+    }
+  }
+
+  prove every name: Text {
+    every line in 0..cues.size {
+      if is_onstage(cues, name, line) { roles.any(role => role.name == name) }
+    }
+  } by {
+    is_named_if_onstage(cues, name, line)
+  }
+}

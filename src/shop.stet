@@ -90,6 +90,7 @@ pub fn Shop.timings(self) -> List<Timing> {
 }
 
 pub spec fn Shop.has_timed(self, outfit: Text) -> Bool {
+  opaque
   outfit != any_outfit and @timings().any(timing => timing.from == outfit or timing.to == outfit)
 }
 

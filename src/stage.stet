@@ -61,7 +61,27 @@ pub fn Stage.new(cues: [Cue]) -> Stage {
   Stage { roles: walk.roles.values(), warnings: walk.warnings }
 }
 
-// Returns each role's own outfit, and each that an entrance gives, struck lines included.
+pub fn outfits_worn(roles: [Role]) -> Set<Text> {
+  claim every outfit: Text {
+    result.has(outfit) == roles.any(role => role.appearances.any(each => each.outfit == outfit))
+  }
+
+  Set.of(roles.flat_map(role => role.appearances.map(each => each.outfit)))
+}
+
+// Returns the outfits that would be worn if every line were restored.
+pub fn outfits_worn_uncut(cues: [Cue]) -> Set<Text> {
+  claim every outfit: Text {
+    result.has(outfit) == presence.is_worn(presence.uncut(cues), outfit)
+  }
+
+  roles = Stage(cues.map(cue => Cue { ..cue, is_struck: false })).roles
+  proof presence.wear_the_scripts_outfits(roles, presence.uncut(cues))
+  outfits_worn(roles)
+}
+
+// Returns each role's own outfit, even if it never wears that, and each that an entrance gives,
+// struck lines included.
 pub fn outfits_in(cues: [Cue]) -> Set<Text> {
   var outfits = Set<Text>()
   for cue in cues {
