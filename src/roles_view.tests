@@ -169,3 +169,29 @@ test "renaming is in the help and the line of keys" {
   screen = Desk(retiring).press("2")
   expect ["r rename", "? help", "q quit"].all(key => screen.contains(key))
 }
+
+const wall = """
+  @pace 60
+  @actor Ann
+  @change * > WALL: 2:00
+
+  ~[Enter SNOUT]
+  ~[Exit SNOUT]
+  [Pause 0:10]
+  [Enter SNOUT as WALL]
+  SNOUT: I am a wall.
+  [Exit]
+  """
+
+test "a role can't take its other outfit's name, even if it doesn't wear its own" {
+  var desk = Desk(each(wall, wall.replace("~[Enter SNOUT]\n~[Exit SNOUT]\n", "")))
+  before = desk.state.editor
+  expect desk.press("2rwall\r").contains("another outfit has that name")
+  expect desk.state.editor == before
+}
+
+test "under another name, it has its change again once its entrance is restored" {
+  screen = Desk(wall).press("2rTom\r1x{down}x6")
+  expect screen.contains("Uncast: TOM")
+  expect screen.contains("Its own change, TOM → TOM as WALL: 1:50 short")
+}
