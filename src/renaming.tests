@@ -1,7 +1,7 @@
 // Renaming a role in the editor has to give just what writing the play with that name would.
 import ./editor { Editor }
 import ./play_file
-import ./rehearsal { limited_production, role_count }
+import ./rehearsal { any_production, limited_production, role_count }
 import ./report
 import ./shop
 
@@ -32,6 +32,26 @@ test "a random play is as if it had been written with the new name, until that's
 
   expect editor.undo() and editor.play == before.play and editor.notices().is_empty()
   expect editor.redo() and editor.play == expected.play and editor.notices().is_empty()
+}
+
+fn Editor.restore_all(edit self) {
+  @apply(
+    "Restored",
+    (edit edited) => for line in 0..edited.lines.size { edited.set_struck(line, false) },
+  )
+}
+
+test "whatever a role is renamed to, restoring lines gives the changes that it would have" (
+  seed: u64,
+) {
+  // Some entrances give no outfit, so a role may wear its own only in lines that are struck.
+  text = any_production(seed).written().replace(" as O0", "").replace(" as O3", "")
+  var editor = opened(text), expected = opened(text)
+  editor.rename("R{each(0..role_count)}", each("O1", "O4", "ZANY")) catch _ { return }
+  editor.restore_all()
+  expected.restore_all()
+  expect editor.plan.cast == expected.plan.cast
+  expect editor.plan.changes.map(each => each.fit) == expected.plan.changes.map(each => each.fit)
 }
 
 test "a rename that's refused, or to the same name, leaves the editor as it was" {
