@@ -1,8 +1,7 @@
 # Notes
 
 ## Open questions about the spec
-- **Should renaming a role rename its own outfit too?** It does, in the shop's times and after `as`, so `[Enter BOTTOM as BOTTOM]` becomes `[Enter NICK as NICK]`, and `[Enter FOOL as KING]` follows KING. The ticket doesn't mention outfits, and says that the rest of a line stays. But a role wears an outfit of its own name, so the shop's times would no longer reach it, against rule 2. The alternative is to keep the outfit's name, by adding `as KING` to the role's entrances.
-- **May a role take the name of another outfit, as in SNOUT to WALL?** It's refused, though the ticket doesn't list that reason. The two outfits would become one, and the change between them would take no time, against rule 2. The alternative is the same as above.
+None.
 
 ## Rules that must always hold
 1. Unless I pinned both, no actor is given two roles that are onstage together.
@@ -45,8 +44,8 @@
 - Adding or removing a limit is an edit like any other, and recasting afresh keeps the limits. A new actor is on no shortlist. Taking the last actor off a shortlist opens the role to all.
 - Removing an actor takes her off each shortlist. It's refused, naming the roles, if she's the only one on any, even for a role that's cut or isn't in the script.
 - A repeated limit counts once, and a pair is the same either way round, so it's saved in alphabetical order. The export lists the limits after the casting plan, if there are any.
-- Renaming changes a role's name wherever the script reads it as a speaker, in an entrance or in an exit, struck lines included. A line that can't be read is left alone, and an aside in the middle of a speaker's name comes after the new one. The role keeps its actor, its pin and its limits, and its own outfit keeps its times under the new name. A cut role can be renamed, and a name that isn't in the script can't.
-- A new name is kept in capitals. It's refused if another row of the Roles screen has it, or if it wouldn't be read as one role's name in every place where a name can stand, so `MR.` and `TOM AND` are refused. It's refused if an exit already names it, since that would become this role's exit. It's refused if the script or the shop has an outfit of that name, unless the role is in the play and never wears its own, and then no outfit is renamed. The role's present name changes nothing.
+- Renaming changes a role's name wherever the script reads it as a speaker, in an entrance or in an exit, struck lines included. A line that can't be read is left alone, and an aside in the middle of a speaker's name comes after the new one. The role keeps its actor, its pin and its limits, and its own outfit is renamed with it, in the shop's times and after `as`, even where another role wears it. A cut role can be renamed, and a name that isn't in the script can't.
+- A new name is kept in capitals. It's refused if another row of the Roles screen has it, or if it wouldn't be read as one role's name in every place where a name can stand, so `MR.` and `TOM AND` are refused. It's refused if an exit already names it, since that would become this role's exit. It's refused if the script or the shop has an outfit of that name, whatever the role wears. The role's present name changes nothing.
 - A rename, or undoing or redoing one, doesn't recast, and the news doesn't repeat a conflict or a quick change just for its new name.
 - Until I close the play, a time that's taken in follows an outfit through my renames, and through undoing and redoing them. A name means the outfit that had it when the play was opened or last saved, if that's still in the script, or else the one that has it now, or else one that has had it. If the shop has just timed one change under two names, the longer counts, and removing one of the two leaves the other. A time between two names of one outfit is taken as it's written.
 - The search may stop early, to keep the screen quick, and then says that a fuller casting, or one with fewer moves, may exist. A later edit, an undo or reopening the file may find a fuller one, and lists the moves.

@@ -1,6 +1,6 @@
 // The shop goes by the file, or by an export, and either may have an outfit under a name that the
 // director has since changed or taken back.
-import ./renaming { Renaming }
+import ./renaming { Renaming, unchanged }
 
 // For a name that the shop may write, the outfit's name in one version of the play.
 pub type Aliases { outfits: Map<Text, Text> = Map() }
@@ -19,7 +19,7 @@ fn Aliases.outfit(self, name: Str) -> Text { @outfits.get(name) else name }
 
 // Returns the aliases for the version on the other side of an edit.
 pub fn Aliases.across(self, renaming: Renaming) -> Aliases {
-  if not renaming.has_outfit { return self }
+  if renaming == unchanged { return self }
   names = @outfits.keys() + [renaming.was, renaming.now]
   Aliases { outfits: Map.of(names, name => (name, renaming.outfit(@outfit(name)))) }
 }

@@ -123,14 +123,14 @@ fn Editor.advance(edit self, take edited: Play, action: Str, renaming: Renaming)
 fn Editor.replan(edit self, take edited: Play, action: Str, renaming: Renaming = unchanged) {
   claim play.has_same_work(old edited, @play.value) and @plan.starts_from(old edited)
   claim @tells_conflicts_since(old self, renaming)
-  claim renaming.has_outfit or identical(@trail, old @trail)
+  claim renaming != unchanged or identical(@trail, old @trail)
 
   // If the last search was cut short, another could take a renamed role from its actor.
   plan = Plan(edited, if renaming == unchanged { none } else { @plan.settled() })
   plan.record_in(edit edited)
   @news = Frozen.of(news.between(@play.value, @plan.value, renaming, plan))
   (@play, @plan, @last_action) = (Frozen.of(edited), Frozen.of(plan), action)
-  if renaming.has_outfit {
+  if renaming != unchanged {
     worn = @outfits()
     @trail.edit_value(trail => trail.follow(renaming, worn))
   }
@@ -235,7 +235,7 @@ fn revise_all(
 // Returns the aliases for each version. The last is one edit away from the present.
 fn aliases_in(versions: [Frozen<Version>], present: Aliases) -> List<Aliases> {
   claim result.size == versions.size
-  claim if present.is_empty() and versions.all(version => not version.renaming.has_outfit) {
+  claim if present.is_empty() and versions.all(version => version.renaming == unchanged) {
     every aliases in result { aliases.is_empty() }
   }
 

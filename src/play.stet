@@ -111,7 +111,7 @@ pub fn Play.set_struck(edit self, at: Size, is_struck: Bool) {
 pub fn Play.renaming_to(self, was: Str, written: Str) -> Renaming? {
   cues = @cues()
   Stage { roles, .. } = Stage(cues)
-  role = roles.first_where(each => each.name == was) else fail Refusal.no_such_role
+  if not roles.any(each => each.name == was) { fail Refusal.no_such_role }
   if script.name_of(written) == was { return none }
   if cues.find_where(cue => cue.misses_speaker(was)) is some(line) { fail MisreadSpeaker { line } }
 
@@ -122,11 +122,10 @@ pub fn Play.renaming_to(self, was: Str, written: Str) -> Renaming? {
     fail Refusal.role_exists
   }
 
-  // If two outfits had one name, each would get the other's times, and none between them.
-  is_outfit = stage.outfits_in(cues).has(now) or @shop.outfits().has(now)
-  may_wear_its_own = role.is_cut() or role.appearances.any(each => each.outfit == was)
-  if is_outfit and may_wear_its_own { fail Refusal.outfit_exists }
-  Renaming { was, now, has_outfit: not is_outfit }
+  // If two outfits had one name, each would get the other's times, and none between them. A role
+  // that doesn't wear its own now may do so after the next edit.
+  if stage.outfits_in(cues).has(now) or @shop.outfits().has(now) { fail Refusal.outfit_exists }
+  Renaming { was, now }
 }
 
 // Under the new names, the two have the same lines, pins, limits and times.

@@ -96,18 +96,14 @@ test "a name that would give the role someone else's exit is refused" {
   expect play.with_name("KING", "DUKE") fails Misread { line: 1 }
 }
 
-test "another outfit's name is refused, if the role may wear its own" {
+test "another outfit's name is refused, whatever the role wears" {
   text = each(
     "[Enter KING]|[Exit KING]|[Enter KING as ROBE]",
     "[Enter KING]|~[Enter FOOL as ROBE]",
     "~[Enter KING]|[Enter FOOL as ROBE]",
     "@change * > ROBE: 1|KING: Hi.",
+    "@change KING > ROBE: 5|[Enter KING as ROBE, FOOL as KING]",
+    "@change * > ROBE: 1|[Enter KING as CLOAK]",
   )
   expect parsed(text).renaming_to("KING", "robe") fails :outfit_exists
-}
-
-test "a role that never wears its own outfit can take another's name, and neither is renamed" {
-  text = "@change KING > ROBE: 5|[Enter # as ROBE, FOOL as KING]"
-  expect parsed(text.replace("#", "KING")).with_name("KING", "robe")
-    == parsed(text.replace("#", "ROBE"))
 }

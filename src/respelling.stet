@@ -67,11 +67,7 @@ pub fn respelled(text: Str, meaning: Meaning, renaming: Renaming) -> Text {
 }
 
 fn respell(text: Str, terms: [(Term, Span)], renaming: Renaming) -> Text {
-  replaced = terms.filter(((term, _)) => {
-    term.name == renaming.was
-      and (term.kind is :role or (term.kind is :outfit and renaming.has_outfit))
-  })
-
+  replaced = terms.filter(((term, _)) => term.kind is not :word and term.name == renaming.was)
   replace_spans(text, replaced.map(((_, span)) => span), renaming.now)
 }
 

@@ -79,8 +79,8 @@ test "so can an entrance or an exit with any names" (names: Text) {
 }
 
 // Renames a role in the last line, which comes after a speech of KING's.
-fn renamed_in(text: Str, was: Str = "KING", has_outfit: Bool = true) -> Text {
-  respelled(text, meaning_of("KING: Go.\n{text}"), Renaming { was, now: "MAB", has_outfit })
+fn renamed_in(text: Str, was: Str = "KING") -> Text {
+  respelled(text, meaning_of("KING: Go.\n{text}"), Renaming { was, now: "MAB" })
 }
 
 test "a name is replaced in any case and spacing, and the rest of its line is kept" {
@@ -114,10 +114,9 @@ test "an aside stays, wherever it is in a speaker's name" {
   expect renamed_in("OLD [very] KING: Go.", "OLD KING") == "MAB[very]: Go."
 }
 
-test "the role's own outfit is renamed with it, or else left" {
+test "the role's own outfit is renamed with it" {
   text = "[Enter KING as King, FOOL as KING and MAID as OLD KING]"
   expect renamed_in(text) == "[Enter MAB as MAB, FOOL as MAB and MAID as OLD KING]"
-  expect renamed_in(text, has_outfit: false) == text.replace("Enter KING", "Enter MAB")
 }
 
 test "a role that was made by a slip is told from the words of a direction" {
