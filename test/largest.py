@@ -124,3 +124,25 @@ editor.press("w", "Saved")
 assert editor.finish("q") == 0
 saved = pathlib.Path("large.play").read_text()
 assert "THE LEAD" not in saved and set(pairs) <= set(saved.splitlines(True))
+
+# Every scene has lines to check, and the shop has timed an outfit that nobody wears.
+misread = ["[Enter ROLE 1, followed by ROLE 2]", "HARK! ENTER ROLE 3.", "Role 1 (aside): I go."]
+doubted = [each for line in lines for each in (misread + [line] if line == "[Exeunt]" else [line])]
+pathlib.Path("large.play").write_text("\n".join(["@change * > SHEET: 5:00"] + doubted))
+editor = Terminal("large.play")
+editor.press("", "To check")
+start = time.monotonic()
+editor.press("]X" * CUTS + "w", "Saved")
+print(f"with lines to check: {(time.monotonic() - start) / CUTS * 1000:.0f} ms a cut")
+editor.press("e", "Exported")
+listed = pathlib.Path("large.play.plan.txt").read_text()
+assert listed.count("this continues the last speech") == SCENES and "SHEET, which nobody" in listed
+assert listed.count("FOLLOWED BY ROLE 2 is taken") == listed.count("timed as speech") == SCENES - CUTS
+
+# Quitting reads the file again, in which the shop has since timed every pair.
+timed = "".join(pairs) + pathlib.Path("large.play").read_text()
+pathlib.Path("large.play").write_text(timed)
+start = time.monotonic()
+assert editor.finish("q") == 0
+print(f"quit, past {len(pairs)} new times: {(time.monotonic() - start) * 1000:.0f} ms")
+assert pathlib.Path("large.play").read_text() == timed

@@ -37,3 +37,14 @@ assert editor.finish("q") == 0
 assert "needs 99:00" in pathlib.Path("dream.play.plan.txt").read_text()
 saved = pathlib.Path("dream.play").read_text()
 assert "~# 1.1 Athens" in saved and "@change THESEUS > OBERON: 99:00" in saved
+
+# The shop saves its older copy over her cut, so quitting asks, and Ctrl-C keeps the cut.
+older = "@change * > MOON: 0:16\n" + saved.replace("~", "")
+editor = Terminal("dream.play")
+editor.press("", "Uncast")
+editor.press("Xw", "Saved")
+pathlib.Path("dream.play").write_text(older)
+editor.press("q", "Save your changes?")
+assert editor.finish("\x03") == 130
+assert pathlib.Path("dream.play").read_text() == older
+assert "~THESEUS: Now, fair Hippolyta" in pathlib.Path("dream.play.2.unsaved").read_text()
