@@ -1,7 +1,7 @@
 # Notes
 
 ## Open questions about the spec
-None.
+- **Should a rename also be refused while a heading or a line of capitals has the role's entrance?** It isn't, since the ticket refuses one only for a misread speaker. But `FLOURISH. ENTER FOOL.` is listed because FOOL is a role, so renaming FOOL takes that warning away. README.md warns of it.
 
 ## Rules that must always hold
 1. Unless I pinned both, no actor is given two roles that are onstage together.
