@@ -125,12 +125,6 @@ pub spec fn are_roles_of(roles: [Role], cues: [Cue]) -> Bool {
   }
 }
 
-proof fn is_named_if_onstage(cues: [Cue], name: Text, line: Int) {
-  claim if is_onstage(cues, name, line) { cues.any(cue => names(cue, name)) }
-
-  if 0 <= line < cues.size { is_named_if_onstage(cues, name, line - 1) }
-}
-
 // The roles' appearances have just the outfits that the script has someone wear.
 pub proof fn wear_the_scripts_outfits(roles: [Role], cues: [Cue]) {
   require are_roles_of(roles, cues)
@@ -143,13 +137,5 @@ pub proof fn wear_the_scripts_outfits(roles: [Role], cues: [Cue]) {
       is_onstage(cues, role.name, each.enters)
         and outfit_at(cues, role.name, each.enters) == each.outfit
     }
-  }
-
-  prove every name: Text {
-    every line in 0..cues.size {
-      if is_onstage(cues, name, line) { roles.any(role => role.name == name) }
-    }
-  } by {
-    is_named_if_onstage(cues, name, line)
   }
 }
