@@ -135,7 +135,7 @@ The proofs start from the script as the program has read it, and end at the plan
 - An export is written only after the play's file has been read and its times taken in, or it's found to be missing.
 - A save keeps your lines, pins, limits, company and pace, along with the times that it has taken in from the file that it replaces. Putting them into the file's text is only tested, and so is remembering what was saved, to compare the file with next time.
 - Unless you overwrite, a save replaces a file only if it reads as a play, and is the same as yours or has changed only in its times. Telling whether anything else has changed is only tested.
-- `q` quits without asking only if the file has just been read and has your script, pins, limits, company and pace, or the play is new and empty. Otherwise an interruption tries to keep your work. Neither takes a time in. Comparing the two plays is only tested, and so are your own unsaved times, and that it doesn't ask needlessly.
+- `q` quits without asking only if the file has just been read and has your script, pins, limits, company and pace, or the play is new and empty. Reading it then takes nothing in. Comparing the two plays is only tested. So is asking about your own unsaved times, not asking needlessly, and that Ctrl-C and signals go by the same check.
 - A save quits only once the play's file has been written. The export isn't written if its file is found to be the play's or to have its path, and keeping unsaved work replaces no file.
 
 ## What's only tested
