@@ -1,6 +1,5 @@
 import ./clock { Clock }
-import ./script { Line }
-import ./shop { Shop }
+import ./helpers { cues_of, shop_of }
 import ./stage { Stage }
 
 // A meets B, C meets nobody, and D has been cut.
@@ -11,12 +10,9 @@ fn settled(
   previous: [Actor?] = nobody,
   limits: [Constraint] = [],
 ) -> List<Actor?> {
-  lines = ["[Enter A, B]", "[Exeunt]", "[Pause 5]", "[Enter C]", "~[Enter D]"]
-  cues = script.read(lines.map(line => Line.parse(line)))
-  var times = Shop()
-  times.set(shop.Timing { from: "*", to: "*", seconds: 5 })
+  cues = cues_of(["[Enter A, B]", "[Exeunt]", "[Pause 5]", "[Enter C]", "~[Enter D]"])
   grant(
-    Backstage { clock: Clock(cues, 60), shop: times },
+    Backstage { clock: Clock(cues, 60), shop: shop_of(["* > *: 5"]) },
     Stage(cues).roles,
     limits,
     actor_count,

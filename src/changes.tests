@@ -1,14 +1,12 @@
 import ./clock { Clock }
-import ./script { Line }
-import ./shop { Shop }
+import ./helpers { cues_of, shop_of }
 import ./stage { Stage }
 
 // Every change takes ten seconds.
 fn setup(text: Str) -> (Backstage, List<Role>) {
-  cues = script.read(text.split('|').map(line => Line.parse("[{line}]")))
-  var times = Shop()
-  times.set(shop.Timing { from: "*", to: "*", seconds: 10 })
-  (Backstage { clock: Clock(cues, 60), shop: times }, Stage(cues).roles)
+  lines = text.split('|').map(line => "[{line}]")
+  cues = cues_of(lines.map(line => line[..]))
+  (Backstage { clock: Clock(cues, 60), shop: shop_of(["* > *: 10"]) }, Stage(cues).roles)
 }
 
 // Returns the changes of an actor who plays every role.

@@ -1,8 +1,6 @@
-import ./script { Line }
+import ./helpers { cues_of }
 
-fn clock_of(text: Str, pace: Pace) -> Clock {
-  Clock(script.read(text.lines().map(line => Line.parse(line))), pace)
-}
+fn clock_of(text: Str, pace: Pace) -> Clock { Clock(cues_of(text.lines()), pace) }
 
 test "words take time at the pace, and a pause takes its own" {
   clock = clock_of("A: one two three\n[Thunder]\n[Pause 1:00]\nfour five", 30)

@@ -1,6 +1,5 @@
 // A doubling is judged by the changes that its actor really makes.
-import ./editor { Editor }
-import ./play_file
+import ./helpers { cast_list, notices, opened }
 import ./screens { Desk, down }
 import ./wording
 
@@ -25,17 +24,6 @@ const three_roles = one_role
   .replace("KING as BEGGAR]\n[Exit KING]", "BEGGAR]\n[Exit BEGGAR]")
   .replace("KING as GHOST]\n[Exit KING]", "GHOST]\n[Exit GHOST]")
 
-fn opened(text: Str) -> Editor {
-  Editor(play_file.parse(text)) catch e { panic("{e}") }
-}
-
-// Returns each role's actor, in the script's order.
-fn Editor.casting(self) -> Text {
-  List.filled_by(@plan.roles.size, role => @plan.actor_name(role) else "-").join(" ")
-}
-
-fn Editor.notices(self) -> List<Text> { @news.value.map(notice => notice.text) }
-
 test "a role needs no time for a change between its first outfit and its third" {
   plan = opened(each("", "@change * > *: 2:00\n") + one_role).plan.value
   expect plan.actor_name(0) == "Ann" and plan.uncast.is_empty()
@@ -56,7 +44,7 @@ test "a role is uncast over the change that really is too tight" {
 
 test "an actor plays three roles, though the first and the last can't be shared alone" {
   var desk = Desk(three_roles)
-  expect desk.state.editor.casting() == "Ann Ann Ann" and desk.press("").contains("Uncast: none")
+  expect desk.casting() == "Ann Ann Ann" and desk.press("").contains("Uncast: none")
   expect desk.press("2").contains("KING can share an actor with BEGGAR.")
 }
 
@@ -65,19 +53,19 @@ test "cutting the role in between exposes a change, and undo hides it again" {
   screen = desk.press("{down.repeat(4)}x")
   expect screen.contains("Ann: KING → GHOST: not timed by the shop at line 3")
   expect screen.contains("Uncast (1): GHOST") and not screen.contains("Conflicts")
-  expect desk.state.editor.casting() == "Ann - -"
-  expect desk.press("u").contains("Uncast: none") and desk.state.editor.casting() == "Ann Ann Ann"
+  expect desk.casting() == "Ann - -"
+  expect desk.press("u").contains("Uncast: none") and desk.casting() == "Ann Ann Ann"
 }
 
 test "pinning the role in between to someone else moves one of the other two" {
   standing = "@actor Ben\n@cast KING: Ann\n@cast BEGGAR: Ann\n@cast GHOST: Ann\n"
   var editor = opened(standing + three_roles)
-  expect editor.casting() == "Ann Ann Ann" and editor.notices().is_empty()
+  expect cast_list(editor) == "Ann Ann Ann" and notices(editor).is_empty()
 
   editor.apply("Pinned", (edit edited) => edited.pin("BEGGAR", "Ben"))
-  expect editor.casting() == "Ann Ben Ben" or editor.casting() == "Ben Ben Ann"
+  expect cast_list(editor) == "Ann Ben Ben" or cast_list(editor) == "Ben Ben Ann"
   expect editor.plan.uncast.is_empty() and editor.plan.conflicts().is_empty()
-  expect editor.notices()[0] == "Ann: KING → GHOST: not timed by the shop at line 3"
+  expect notices(editor)[0] == "Ann: KING → GHOST: not timed by the shop at line 3"
 }
 
 // KING has no time to become GHOST, unless his actor plays BEGGAR in between.
@@ -85,7 +73,7 @@ const bridged = one_role.replace("KING as BEGGAR]\n[Exit KING]", "BEGGAR]\n[Exit
 
 test "a role is added once the role that comes between its outfits has been" {
   var desk = Desk(bridged)
-  expect desk.state.editor.casting() == "Ann Ann"
+  expect desk.casting() == "Ann Ann"
   expect desk.press("2").contains("KING can share an actor with BEGGAR.")
 }
 
@@ -115,13 +103,13 @@ test "a conflict among the pins is news when the role that hid it loses its acto
   expect editor.plan.conflicts().is_empty()
 
   editor.toggle_strike(3, :line)
-  expect editor.notices() == [
+  expect notices(editor) == [
     "Ann: KING → BEGGAR: 0:05 short (off 0:00, needs 0:05) at line 3",
     "Ann: KING → GHOST: not timed by the shop at line 3",
     "BEGGAR is now uncast, and was Ann's",
   ]
-  expect opened(pinned + three_roles.replace("BEGGAR: 5", "BEGGAR: 21")).notices()[1]
-    == editor.notices()[1]
+  expect notices(opened(pinned + three_roles.replace("BEGGAR: 5", "BEGGAR: 21")))[1]
+    == notices(editor)[1]
 }
 
 test "a role that comes before two pins that enter together is judged as it would be if pinned" {
@@ -144,7 +132,7 @@ test "a role that comes before two pins that enter together is judged as it woul
 test "recasting afresh tells of no conflict that neither the old casting nor the new one has" {
   var desk = Desk("@pin KING: Ann\n@pin GHOST: Ann\n@cast BEGGAR: Ann\n" + three_roles)
   expect desk.press("3r").contains("Recast all but the pins")
-  expect desk.state.editor.casting() == "Ann Ann Ann" and desk.state.editor.notices().is_empty()
+  expect desk.casting() == "Ann Ann Ann" and desk.notices().is_empty()
 }
 
 test "recasting may take the role from between two pins, unless that's pinned too" {

@@ -99,7 +99,7 @@ test "the work is said to be saved just when the file has all of it, casting inc
   steps: List<Step>,
 ) {
   run_as_written()
-  io.save("night.play", any_production(seed).written().replace("|", "\n") + "# The end")
+  io.save("night.play", any_production(seed).written() + "# The end")
   var document = open("night.play")
   for step in [Step.reopen] + steps.first_items(8) {
     match step {

@@ -1,11 +1,8 @@
 // The director limits who plays what. The court's roles are KING, QUEEN, FOOL, MAID and GHOST.
-import ./report
 import ./screens { Desk, court, down }
 import ./wording
 
-fn desk_with(settings: Str, text: Str = court) -> Desk {
-  Desk(settings.replace("|", "\n") + "\n" + text)
-}
+fn desk_with(settings: Str, text: Str = court) -> Desk { Desk("{settings}|{text}") }
 
 fn Desk.reasons(self, role: Size) -> List<Text> {
   wording.why_uncast(@state.editor.plan.value, role)
@@ -63,12 +60,6 @@ test "a role's own change doesn't hide a limit that comes before it" {
   ]
 }
 
-fn Desk.notices(self) -> List<Text> { @state.editor.news.value.map(notice => notice.text) }
-
-fn Desk.export(self) -> Text {
-  report.text(@state.editor.play.value, @state.editor.plan.value)
-}
-
 const pinned =
   court.replace("@cast KING", "@pin KING").replace("@cast GHOST: Ann", "@pin GHOST: Cy")
 
@@ -81,7 +72,7 @@ test "pins are kept against limits, and each conflict is shown, and is news when
   expect desk.press("{each(1..=6)}").contains("Conflicts (2): {off_shortlist}")
   problems = desk.press("6")
   expect [off_shortlist, split_double].all(text => problems.contains("Conflict: {text}"))
-  expect desk.export().contains("AMONG THE PINS\n  {off_shortlist}\n  {split_double}\n\n")
+  expect desk.exported().contains("AMONG THE PINS\n  {off_shortlist}\n  {split_double}\n\n")
 
   screen = desk.press("1{down.repeat(8)}x{down}x6")
   expect screen.contains("Conflicts (1): {off_shortlist}") and not screen.contains(split_double)

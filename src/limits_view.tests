@@ -1,11 +1,8 @@
 // The court's roles are KING, QUEEN, FOOL, MAID and GHOST, and its actors are Ann, Ben and Cy.
 import ./play_file
-import ./report
 import ./screens { Desk, court, down, long_name, procession }
 
 const home = "\x1b[H"
-
-fn Desk.notices(self) -> List<Text> { @state.editor.news.value.map(notice => notice.text) }
 
 fn with_ann_shortlisted_twice() -> Desk {
   var desk = Desk(court)
@@ -49,7 +46,7 @@ test "two roles that are kept apart part, and stay so when saved or recast" {
   expect desk.press("{down.repeat(4)}\r").contains("Ann: GHOST is kept apart from KING")
 
   editor = desk.state.editor
-  expect report.text(editor.play.value, editor.plan.value).contains("Kept apart: GHOST and KING")
+  expect desk.exported().contains("Kept apart: GHOST and KING")
   var reopened = Desk(play_file.format(editor.play.value))
   expect reopened.state.editor.play == editor.play and reopened.casting() == desk.casting()
   expect reopened.press("3r").contains("Uncast: none")

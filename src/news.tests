@@ -1,14 +1,10 @@
 import random
 import ./editor { Editor }
+import ./helpers { opened }
 import ./play { Play }
-import ./play_file
 import ./rehearsal {
   Event, Production, Timed, any_production, company_size, limited_production, random_round,
   role_count,
-}
-
-fn opened(text: Str) -> Editor {
-  Editor(play_file.parse(text.replace("|", "\n"))) catch e { panic("{e}") }
 }
 
 fn told(editor: Editor) -> List<Text> {

@@ -1,4 +1,5 @@
 import random
+import ./helpers { parsed }
 import ./play_file
 import ./rehearsal {
   Miss, Production, Timed, any_production, breach_of, cast_of, company_size, limited_production,
@@ -6,9 +7,7 @@ import ./rehearsal {
 }
 import ./wording
 
-fn plan_of(text: Str) -> Plan {
-  Plan(play_file.parse(text.replace("|", "\n"))) catch e { panic("{e}") }
-}
+fn plan_of(text: Str) -> Plan { Plan(parsed(text)) }
 
 fn casting_of(plan: Plan) -> List<Text> {
   List.filled_by(plan.roles.size, at => "{plan.roles[at].name}={plan.actor_name(at) else "?"}")
@@ -216,7 +215,7 @@ test "two roles are said to share an actor just if one gets through both in rehe
 }
 
 test "a plan that's saved is the plan that's opened next time" (seed: u64) {
-  var source = play_file.parse(with_or_without_limits(seed).written().replace("|", "\n"))
+  var source = play_file.parse(with_or_without_limits(seed).written())
   plan = Plan(source)
   plan.record_in(edit source)
   expect Plan(play_file.parse(play_file.format(source))).cast == plan.cast

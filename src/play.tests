@@ -1,4 +1,4 @@
-import ./play_file
+import ./helpers { parsed }
 
 fn company() -> Play {
   var play = Play()
@@ -65,29 +65,26 @@ test "a pair is the same limit either way round" {
   expect play.limits.keys() == [:apart("PUCK", "SNUG")]
 }
 
-fn parsed(text: Str) -> Play {
-  play_file.parse("@actor Ann\n" + text.replace("|", "\n")) catch e { panic("{e}") }
-}
-
 fn Play.with_name(self, role: Str, written: Str) -> Play {
   @renamed(@renaming_to(role, written) else return self)
 }
 
 test "a renamed role has its lines, its actor, its limits and its outfit's times" {
-  text = "@change # <> Z: 5|@change * > #: 9|@shortlist #: Ann|@apart #, M|@double M, #|"
+  text = "@actor Ann|@change # <> Z: 5|@change * > #: 9|@shortlist #: Ann|@apart #, M|@double M, #|"
     + "{each("@pin", "@cast")} #: Ann|@cast M: Ann|~[Enter #, M as #]|#: KING!|[Exit]"
   expect parsed(text.replace("#", "KING")).with_name("KING", "queen")
     == parsed(text.replace("#", "QUEEN"))
 }
 
 test "its present name is no renaming, and only a role in the script has one" {
-  play = parsed("@pin OWL: Ann|[Enter all and KING]|[Exit BAT]")
+  play = parsed("@actor Ann|@pin OWL: Ann|[Enter all and KING]|[Exit BAT]")
   expect play.renaming_to("KING", " king") is none and play.renaming_to("ALL", "all") is none
   expect play.renaming_to(each("OWL", "BAT"), "LARK") fails :no_such_role
 }
 
 test "a name that a role, a pin or a limit has is refused" {
-  play = parsed("@pin OWL: Ann|@apart BAT, CAT|@shortlist DOG: Ann|[Enter KING]|~FOOL: Hi.")
+  play =
+    parsed("@actor Ann|@pin OWL: Ann|@apart BAT, CAT|@shortlist DOG: Ann|[Enter KING]|~FOOL: Hi.")
   expect play.renaming_to("KING", each("owl", "BAT", "CAT", "DOG", "Fool")) fails :role_exists
 }
 

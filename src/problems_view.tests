@@ -20,7 +20,7 @@ test "uncast roles are on every screen, and a list too long for that can be scro
 }
 
 test "every uncast role and conflict is counted at the foot, and listed in full" (seed: u64) {
-  var desk = Desk(any_production(seed).written().replace("|", "\n"), (120, 90))
+  var desk = Desk(any_production(seed).written(), (120, 90))
   plan = desk.state.editor.plan.value
   screen = desk.press("6")
   names = plan.uncast.map(role => plan.roles[role].name)

@@ -148,38 +148,38 @@ pub fn limited_production(seed: u64) -> Production {
 }
 
 pub fn Production.written(self) -> Text {
-  var text = "@pace {@pace}|"
-  for actor in 0..company_size { text.add("@actor Actor {actor}|") }
+  var text = "@pace {@pace}\n"
+  for actor in 0..company_size { text.add("@actor Actor {actor}\n") }
   for from, row in @times {
     for to, time in row {
-      if from != to and time is some(seconds) { text.add("@change O{from} > O{to}: {seconds}|") }
+      if from != to and time is some(seconds) { text.add("@change O{from} > O{to}: {seconds}\n") }
     }
   }
 
   for time in @broad_times {
     (from, to) = (time.from.map(at => "O{at}") else "*", time.to.map(at => "O{at}") else "*")
-    text.add("@change {from} > {to}: {time.seconds}|")
+    text.add("@change {from} > {to}: {time.seconds}\n")
   }
 
-  for (role, actor) in @shortlisted { text.add("@shortlist R{role}: Actor {actor}|") }
-  for (role, other) in @apart { text.add("@apart R{role}, R{other}|") }
-  for (role, other) in @doubled { text.add("@double R{role}, R{other}|") }
+  for (role, actor) in @shortlisted { text.add("@shortlist R{role}: Actor {actor}\n") }
+  for (role, other) in @apart { text.add("@apart R{role}, R{other}\n") }
+  for (role, other) in @doubled { text.add("@double R{role}, R{other}\n") }
   for role, pin in @pins {
-    if pin is some(actor) { text.add("@pin R{role}: Actor {actor}|") }
+    if pin is some(actor) { text.add("@pin R{role}: Actor {actor}\n") }
   }
 
   for role, had in @standing {
-    if had is some(actor) { text.add("@cast R{role}: Actor {actor}|") }
+    if had is some(actor) { text.add("@cast R{role}: Actor {actor}\n") }
   }
 
   for (event, is_struck) in @events {
     text.add(if is_struck { "~" } else { "" })
     text.add(match event {
-      :enter(role, outfit) => "[Enter R{role} as O{outfit}]|"
-      :exit(role) => "[Exit R{role}]|"
-      :words(none, count) => "ALL:{" la".repeat(count)}|"
-      :words(some(role), count) => "R{role}:{" la".repeat(count)}|"
-      :pause(seconds) => "[Pause {seconds}]|"
+      :enter(role, outfit) => "[Enter R{role} as O{outfit}]\n"
+      :exit(role) => "[Exit R{role}]\n"
+      :words(none, count) => "ALL:{" la".repeat(count)}\n"
+      :words(some(role), count) => "R{role}:{" la".repeat(count)}\n"
+      :pause(seconds) => "[Pause {seconds}]\n"
     })
   }
 

@@ -1,17 +1,9 @@
 // Renaming a role in the editor has to give just what writing the play with that name would.
 import ./editor { Editor }
+import ./helpers { exported, notices, opened, shop_of }
 import ./play_file
 import ./rehearsal { any_production, limited_production, role_count }
-import ./report
-import ./shop
-
-fn opened(text: Str) -> Editor {
-  Editor(play_file.parse(text.replace("|", "\n"))) catch e { panic("{e}") }
-}
-
-fn Editor.notices(self) -> List<Text> { @news.value.map(notice => notice.text) }
-
-fn Editor.exported(self) -> Text { report.text(@play.value, @plan.value) }
+import ./shop { Shop }
 
 test "a random play is as if it had been written with the new name, until that's undone" (
   seed: u64,
@@ -25,13 +17,13 @@ test "a random play is as if it had been written with the new name, until that's
   name = each("A NEW ONE", "ZANY")
   expected = opened(play_file.format(before.play.value).replace(role, name))
   editor.rename(role, name.lower_ascii())
-  expect editor.last_action == "Renamed {role} to {name}" and editor.notices().is_empty()
-  expect editor.play == expected.play and editor.exported() == expected.exported()
+  expect editor.last_action == "Renamed {role} to {name}" and notices(editor).is_empty()
+  expect editor.play == expected.play and exported(editor) == exported(expected)
   expect editor.plan.cast == before.plan.cast
   expect editor.plan.changes.map(each => each.fit) == before.plan.changes.map(each => each.fit)
 
-  expect editor.undo() and editor.play == before.play and editor.notices().is_empty()
-  expect editor.redo() and editor.play == expected.play and editor.notices().is_empty()
+  expect editor.undo() and editor.play == before.play and notices(editor).is_empty()
+  expect editor.redo() and editor.play == expected.play and notices(editor).is_empty()
 }
 
 fn Editor.restore_all(edit self) {
@@ -69,7 +61,7 @@ test "a renamed role still stands between two others, so no conflict is made up"
       + "[Enter A]|[Exit A]|[Enter B]|[Exit B]|[Enter C]"
   )
   editor.rename("B", "Z")
-  expect editor.notices().is_empty() and editor.plan.roles_of(0).size == 3
+  expect notices(editor).is_empty() and editor.plan.roles_of(0).size == 3
 }
 
 test "nobody moves, even if the search was cut short and another might do better" {
@@ -86,7 +78,7 @@ test "nobody moves, even if the search was cut short and another might do better
   before = editor
   expect Editor(before.play.value).plan.cast != before.plan.cast
   editor.rename("R1", "ZANY")
-  expect editor.plan.cast == before.plan.cast and editor.notices().is_empty()
+  expect editor.plan.cast == before.plan.cast and notices(editor).is_empty()
   expect not before.plan.is_fullest and not editor.plan.is_fullest
   expect editor.undo() and editor.play == before.play
 }
@@ -98,14 +90,12 @@ const watch =
 
 // The file's times were those of `known`, and are now those of `found`, besides `* > *`.
 fn Editor.take_in_times(edit self, known: [Str], found: [Str]) {
-  expect @take_in(shop_of(known), shop_of(found))
+  expect @take_in(usual_and(known), usual_and(found))
 }
 
-fn shop_of(times: [Str]) -> shop.Shop {
-  opened("@change * > *: 10|" + times.map(time => "@change {time}").join("|")).play.shop
-}
+fn usual_and(times: [Str]) -> Shop { shop_of(["* > *: 10"] + times) }
 
-fn Editor.has_times(self, times: [Str]) -> Bool { @play.shop == shop_of(times) }
+fn Editor.has_times(self, times: [Str]) -> Bool { @play.shop == usual_and(times) }
 
 fn with_duke() -> Editor {
   var editor = opened(watch)
@@ -124,9 +114,9 @@ test "the shop's new time reaches a renamed outfit by either name, and outlasts 
     else => editor.take_in_times([first_time], ["KING > GHOST: 70", "DUKE > GHOST: 65"])
   }
 
-  expect editor.notices() == ["Ann: DUKE → GHOST: 0:10 short (off 1:00, needs 1:10) at line 2"]
+  expect notices(editor) == ["Ann: DUKE → GHOST: 0:10 short (off 1:00, needs 1:10) at line 2"]
   expect editor.has_times(["DUKE > GHOST: 70"])
-  expect editor.undo() and editor.has_times(["KING > GHOST: 70"]) and editor.notices().is_empty()
+  expect editor.undo() and editor.has_times(["KING > GHOST: 70"]) and notices(editor).is_empty()
   expect editor.redo() and editor.has_times(["DUKE > GHOST: 70"])
 }
 

@@ -102,7 +102,7 @@ fn rows_under(export: Str, title: Str) -> List<Text> {
 }
 
 test "the export has each role in its place, and each change and conflict once" (seed: u64) {
-  source = play_file.parse(any_production(seed).written().replace("|", "\n"))
+  source = play_file.parse(any_production(seed).written())
   plan = Plan(source)
   export = text(source, plan)
   for role, each in plan.roles {

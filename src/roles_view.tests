@@ -1,5 +1,4 @@
 import ./play_file
-import ./report
 import ./screens { Desk, doubled, down, long_name, procession }
 
 test "it says which roles one actor can share, as lines are cut" {
@@ -70,18 +69,16 @@ const retiring = """
   [Exeunt]
   """
 
-fn Desk.script(self) -> List<Text> { @state.editor.play.lines.map(line => line.written()) }
-
 test "renaming changes the role's name in the script, and nothing else there" {
   var desk = Desk(retiring)
-  before = desk.script()
+  before = desk.lines()
   expect desk.press("2r").contains("Rename KING")
   screen = desk.press("queen mab\r")
   expect screen.contains("Renamed KING to QUEEN MAB") and desk.state.editor.news.value.is_empty()
   expect screen.contains("runs 0:31") and desk.casting() == "Ann Ben Cy Ann -"
   expect desk.state.editor.play.pin_of("QUEEN MAB") == "Ann" and desk.state.dialog is none
 
-  lines = desk.script()
+  lines = desk.lines()
   expect lines[0] == before[0] and lines[7..] == before[7..]
   expect lines[1..7] == [
     "[Enter QUEEN MAB, OLD KING and FOOL; the KING yawns]",
@@ -109,9 +106,7 @@ test "the new name is saved with the pin and the limits, and exported" {
 
   var reopened = Desk(saved)
   expect reopened.state.is_saved() and not reopened.press("").contains("To check")
-  editor = reopened.state.editor
-  expect report.text(editor.play.value, editor.plan.value)
-    .contains("7  Ann    QUEEN MAB → MAID  0:20   0:20  0:00 to spare")
+  expect reopened.exported().contains("7  Ann    QUEEN MAB → MAID  0:20   0:20  0:00 to spare")
 }
 
 test "one undo takes back all of a rename, and redo repeats it" {
@@ -121,7 +116,7 @@ test "one undo takes back all of a rename, and redo repeats it" {
   renamed = desk.state.editor.play
   expect desk.press("u").contains("Undone: Renamed KING to QUEEN MAB")
   expect desk.state.editor.play == original and desk.state.is_saved()
-  expect desk.script()[1].starts_with("[Enter King,") and desk.state.editor.news.value.is_empty()
+  expect desk.lines()[1].starts_with("[Enter King,") and desk.state.editor.news.value.is_empty()
   expect desk.press("U").contains("Redone") and desk.state.editor.play == renamed
 }
 
@@ -130,10 +125,10 @@ test "a role that isn't pinned keeps its actor, and one that's cut can be rename
   expect desk.press("2{down.repeat(2)}rZany\r").contains("Kept apart from KING.")
   play = desk.state.editor.play
   expect play.actor_of("ZANY") == "Cy" and play.pin_of("ZANY") is none
-  expect desk.script()[2..4] == ["KING: Good night, FOOL.", "KING and ZANY: Good night, old KING."]
+  expect desk.lines()[2..4] == ["KING: Good night, FOOL.", "KING and ZANY: Good night, old KING."]
 
   screen = desk.press("{down.repeat(2)}rBoy\r")
-  expect desk.script()[10] == "~[Enter BOY]"
+  expect desk.lines()[10] == "~[Enter BOY]"
   expect screen.lines().any(row => row.contains("BOY") and row.contains("cut from the play"))
 }
 

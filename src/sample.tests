@@ -1,8 +1,8 @@
 // The sample play is the spec's own case: seven actors and nineteen parts.
 import ./editor { Editor }
+import ./helpers { exported, opened }
 import ./play { Play }
 import ./play_file
-import ./report
 import ./screens { Desk, down }
 import ./shop { Shop, Timing }
 import ./wording
@@ -10,14 +10,14 @@ import ./wording
 const dream: Str = embed "../plays/dream.play"
 
 test "seven actors can play the sample's nineteen parts" {
-  editor = Editor(play_file.parse(dream))
+  editor = opened(dream)
   expect editor.plan.roles.size == 19 and editor.plan.actors.size == 7
   expect editor.plan.uncast.is_empty() and editor.plan.conflicts().is_empty()
   expect wording.doubts(editor.plan.value).is_empty()
 }
 
 test "cutting Bottom's dream leaves Oberon too little time to become Theseus" {
-  var editor = Editor(play_file.parse(dream))
+  var editor = opened(dream)
   speech = editor.play.lines.find_where(line => line.text.contains("most rare vision"))
     else panic("it's there")
   editor.toggle_strike(speech, :speech)
@@ -41,14 +41,14 @@ fn with_only_real_times(editor: Editor) -> Play {
 }
 
 test "the casting stands when the shop times only the changes that are made" {
-  first = Editor(play_file.parse(dream))
-  reopened = Editor(play_file.parse(play_file.format(with_only_real_times(first))))
+  first = opened(dream)
+  reopened = opened(play_file.format(with_only_real_times(first)))
   expect reopened.plan.cast == first.plan.cast and reopened.news.value.is_empty()
   expect reopened.plan.uncast.is_empty() and reopened.plan.conflicts().is_empty()
 }
 
 test "with just those times, a full casting is found afresh" {
-  var timed = with_only_real_times(Editor(play_file.parse(dream)))
+  var timed = with_only_real_times(opened(dream))
   timed.keep_proposals(Set())
   expect Editor(timed).plan.uncast.is_empty()
 }
@@ -69,7 +69,7 @@ const sample_limits = """
   """
 
 test "limits move nine of the sample's roles, and then a cut leaves Hippolyta out" {
-  saved = Editor(play_file.parse(dream)).play.value
+  saved = opened(dream).play.value
   for (actor, roles) in [
     ("Ada", "HIPPOLYTA QUINCE TITANIA"),
     ("Cleo", "PHILOSTRATE HELENA BOTTOM"),
@@ -81,7 +81,7 @@ test "limits move nine of the sample's roles, and then a cut leaves Hippolyta ou
     expect roles.words().all(role => saved.actor_of(role) == actor)
   }
 
-  var editor = Editor(play_file.parse(sample_limits + play_file.format(saved)))
+  var editor = opened(sample_limits + play_file.format(saved))
   cast = editor.play.value
   expect editor.plan.uncast.is_empty() and wording.doubts(editor.plan.value).is_empty()
   expect editor.news.value.map(notice => notice.tone) == List.filled(9, :moved)
@@ -102,11 +102,10 @@ test "limits move nine of the sample's roles, and then a cut leaves Hippolyta ou
 }
 
 test "with CR for each LF, the sample has the same cast and plan, and is saved with LF" {
-  usual = Editor(play_file.parse(dream))
-  editor = Editor(play_file.parse(dream.replace("\n", "\r")))
+  usual = opened(dream)
+  editor = opened(dream.replace("\n", "\r"))
   expect editor.plan.roles.size == 19 and editor.plan.actors.size == 7
-  expect report.text(editor.play.value, editor.plan.value)
-    == report.text(usual.play.value, usual.plan.value)
+  expect exported(editor) == exported(usual)
 
   saved = play_file.format(editor.play.value)
   expect saved == play_file.format(usual.play.value) and not saved.has('\r')

@@ -1,7 +1,7 @@
 // Helpers that run the view with no terminal.
 import extra/term_ui as ui
 import ./app { App }
-import ./play_file
+import ./helpers
 import ./view
 
 // Ann has four seconds for a change that takes three.
@@ -98,15 +98,17 @@ pub const down = "\x1b[B"
 pub type Desk { pub state: App, pub session: ui.Session }
 
 pub fn Desk.new(text: Str, size: (Int, Int) = (80, 24)) -> Desk {
-  opened = play_file.parse(text) catch e { panic("{e}") }
-  Desk { state: App(opened), session: ui.Session.new(size) }
+  Desk { state: App(helpers.parsed(text)), session: ui.Session.new(size) }
 }
 
-// Returns the actor of each role, in the script's order.
-pub fn Desk.casting(self) -> Text {
-  plan = @state.editor.plan.value
-  List.filled_by(plan.roles.size, role => plan.actor_name(role) else "-").join(" ")
-}
+pub fn Desk.casting(self) -> Text { helpers.cast_list(@state.editor) }
+
+pub fn Desk.notices(self) -> List<Text> { helpers.notices(@state.editor) }
+
+pub fn Desk.exported(self) -> Text { helpers.exported(@state.editor) }
+
+// Returns the script's lines, as the file would have them.
+pub fn Desk.lines(self) -> List<Text> { @state.editor.play.lines.map(line => line.written()) }
 
 // Types the keys, and returns the text on the screen.
 pub fn Desk.press(edit self, keys: Str) -> Text {

@@ -1,6 +1,8 @@
-fn cues_of(text: Str) -> List<Cue> { read(text.lines().map(line => Line.parse(line))) }
+import ./helpers { cues_of }
 
-fn last_cue(text: Str) -> Cue { cues_of(text).last() else panic("there are no lines") }
+fn last_cue(text: Str) -> Cue {
+  cues_of(text.lines()).last() else panic("there are no lines")
+}
 
 fn meaning_of(text: Str) -> Meaning { last_cue(text).meaning }
 

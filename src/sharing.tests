@@ -1,13 +1,11 @@
 import ./changes { can_share }
-import ./script { Line }
+import ./helpers { cues_of, shop_of }
 import ./stage { Role, Stage }
 
 // At this pace, each word takes a second.
 fn setup(lines: [Str], timing: Str) -> (Backstage, List<Role>) {
-  cues = script.read(lines.map(line => Line.parse(line)))
-  var times = Shop()
-  for each in shop.parse_timings(timing) { times.set(each) }
-  (Backstage { clock: Clock(cues, 60), shop: times }, Stage(cues).roles)
+  cues = cues_of(lines)
+  (Backstage { clock: Clock(cues, 60), shop: shop_of([timing]) }, Stage(cues).roles)
 }
 
 fn first_two_can_share(lines: [Str], timing: Str) -> Bool {

@@ -1,11 +1,4 @@
-fn shop_of(lines: [Str]) -> Shop {
-  var shop = Shop()
-  for line in lines {
-    for timing in parse_timings(line) { shop.set(timing) }
-  }
-
-  shop
-}
+import ./helpers { shop_of }
 
 test "a timing goes one way, unless it's written with <>" {
   shop = shop_of(["king > ghost: 1:30", "Nurse <> Friar: 45"])

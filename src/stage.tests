@@ -1,6 +1,6 @@
-import ./script { Line }
+import ./helpers { cues_of }
 
-fn stage_of(lines: [Str]) -> Stage { Stage(script.read(lines.map(line => Line.parse(line)))) }
+fn stage_of(lines: [Str]) -> Stage { Stage(cues_of(lines)) }
 
 // Describes each role as its name, and then the outfit and the lines of each appearance.
 fn described(stage: Stage) -> List<Text> {

@@ -1,13 +1,12 @@
 // What may make the plan wrong has to be listed to check, on the screen and in the export.
 import ./play_file
-import ./report
 import ./screens { Desk, down }
 import ./wording
 
 // Returns what's listed to check, having seen that the screen and the export have it.
 fn Desk.to_check(edit self) -> List<Text> {
   listed = wording.doubts(@state.editor.plan.value).map(doubt => doubt.text)
-  exported = report.text(@state.editor.play.value, @state.editor.plan.value)
+  exported = @exported()
   expect listed.all(text => exported.contains(text))
   expect @press("").contains(if listed.is_empty() { "Uncast" } else { "To check ({listed.size})" })
   listed

@@ -1,7 +1,6 @@
 import ./casting
 import ./changes
 import ./play_file
-import ./report
 import ./screens { Desk, doubled, down, procession }
 
 test "a cut shows the change that it makes too tight, and undo takes it back" {
@@ -34,8 +33,6 @@ test "a conflict among the pins stays on the screen after other edits" {
 test "a warning is under its line" {
   expect Desk("PUCK: Hello.").press("").contains("! PUCK speaks without an entrance")
 }
-
-fn Desk.lines(self) -> List<Text> { @state.editor.play.lines.map(line => line.written()) }
 
 test "trimming words from a line retimes the play" {
   var desk = Desk(doubled)
@@ -121,7 +118,7 @@ test "whatever keys are pressed, at any size, it can all be saved and undone" (
 
   current = desk.state.editor.play.value
   expect play_file.parse(play_file.format(current)) == current
-  expect report.text(current, desk.state.editor.plan.value).contains("UNCAST ROLES")
+  expect desk.exported().contains("UNCAST ROLES")
   while desk.state.editor.undo() {}
   expect desk.state.editor.play == original
 }
