@@ -1,22 +1,16 @@
 import sim
 import system { FakeDisk, FakeLog }
 import tasks
-import extra/term_ui as ui
+import ./office { Office, carry_out }
 import ./rehearsal { any_production }
 import ./screens
 import ./shop
-import ./view
 
 with Log = FakeLog.new(), Fs, Disk, FileInfo, FileControl = FakeDisk.new()
 
-fn places() -> Places {
-  Places { play: "night.play", export: "plan.txt", name: "night.play" }
-}
-
 fn Document.cut_and_save(edit self, line: Size, request: app.Save) {
   @app.editor.toggle_strike(line, :line)
-  @app.ask(:save(request))
-  @serve(places())
+  carry_out(edit self, :save(request))
 }
 
 test "of two people who have the play open, the second to save is asked first" {
@@ -35,8 +29,7 @@ test "of two people who have the play open, the second to save is asked first" {
 fn time_and_save(take document: Document, time: Str) -> Bool {
   timings = shop.parse_timings(time)
   document.app.editor.apply("Timed", (edit edited) => edited.shop.set(timings[0]))
-  document.app.ask(:save(app.Save {}))
-  document.serve(places())
+  carry_out(edit document, :save(app.Save {}))
   document.app.is_saved()
 }
 
@@ -54,8 +47,7 @@ test "a missing file is a new play, which can be saved again and again" {
   var document = open("night.play")
   for name in ["Ann", "Ben"] {
     document.app.editor.apply("Added", (edit edited) => edited.add_actor(name))
-    document.app.ask(:save(app.Save {}))
-    document.serve(places())
+    carry_out(edit document, :save(app.Save {}))
   }
 
   expect io.read_text("night.play") == "@pace 150\n@actor Ann\n@actor Ben\n\n"
@@ -77,8 +69,7 @@ test "an export that fails says so, and leaves the last one" {
   io.save("plan.txt", "last week's")
   var document = open("night.play")
   Fs.free_bytes = 0
-  document.app.ask(:export)
-  document.serve(places())
+  carry_out(edit document, :export)
   expect document.app.message.starts_with("Not exported")
     and io.read_text("plan.txt") == "last week's"
 }
@@ -87,8 +78,7 @@ test "a casting that's proposed on opening isn't dropped without asking" {
   run_as_written()
   io.save("night.play", screens.doubled.replace("@cast GHOST: Ann\n", ""))
   var document = open("night.play")
-  document.app.ask(:quit)
-  document.serve(places())
+  carry_out(edit document, :quit)
   expect document.app.dialog is some(:unsaved) and not document.app.is_finished
 }
 
@@ -107,10 +97,7 @@ test "the work is said to be saved just when the file has all of it, casting inc
         document.app.editor.toggle_strike(line % document.app.editor.play.lines.size, :line)
       :undo => document.app.undo()
       :redo => document.app.redo()
-      :save => {
-        document.app.ask(:save(app.Save {}))
-        document.serve(places())
-      }
+      :save => { carry_out(edit document, :save(app.Save {})) }
       :reopen => document = open("night.play")
     }
 
@@ -123,33 +110,24 @@ const shops_version = screens.doubled.replace("GHOST]", "GHOST as SHEET]")
 
 // Opens the play, has the shop change the file, and then types the keys.
 fn after_shop_has_saved(keys: Str) -> Document {
-  io.save("night.play", screens.doubled)
-  var document = open("night.play"), session = ui.Session.new((80, 24))
+  var office = Office(screens.doubled)
   io.save("night.play", shops_version)
-  session.send_keys(keys)
-  _ = session.render((edit provider) => with ui.View = edit provider {
-    view.show(edit document.app)
-    document.serve(places())
-  })
-
-  document
+  _ = office.press(keys)
+  office.document
 }
 
 test "saving and then adding a line doesn't overwrite the shop's changes to the script" {
-  run_as_written()
   _ = after_shop_has_saved("xwo")
   expect io.read_text("night.play") == shops_version
 }
 
 test "nor does any other key that she might type without looking" {
-  run_as_written()
   keys = List.filled_by(95, at => "{Char(u8(' ' + at))}") + ["\r", "\t", "\x7f", screens.down]
   _ = after_shop_has_saved(each("xw", "xqy") + keys[each(0..keys.size)] + "\r")
   expect io.read_text("night.play") == shops_version
 }
 
 test "Ctrl-O overwrites them, and quits if that's what she was doing" {
-  run_as_written()
   keys = each("xw", "xqy")
   document = after_shop_has_saved("{keys}\x0f")
   expect io.read_text("night.play") == play_file.format(document.app.editor.play.value)

@@ -4,15 +4,14 @@ import random
 import system { FakeDisk, FakeLog }
 import extra/term_ui as ui
 import ./files
+import ./office { Office, shop_writes }
 import ./play { Play }
 import ./play_file
-import ./screens { night_watch }
+import ./screens { dream, night_watch }
 import ./shop { Shop }
-import ./shop_times { Office, shop_writes }
 
 with Log = FakeLog.new(), Fs, Disk, FileInfo, FileControl = FakeDisk.new()
 
-const dream: Str = embed "../plays/dream.play"
 const question = "Save your changes?"
 
 fn after_saving_a_cut() -> Office {

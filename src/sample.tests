@@ -3,11 +3,9 @@ import ./editor { Editor }
 import ./helpers { exported, opened }
 import ./play { Play }
 import ./play_file
-import ./screens { Desk, down }
+import ./screens { Desk, down, dream }
 import ./shop { Shop, Timing }
 import ./wording
-
-const dream: Str = embed "../plays/dream.play"
 
 test "seven actors can play the sample's nineteen parts" {
   editor = opened(dream)

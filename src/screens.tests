@@ -1,8 +1,10 @@
-// Helpers that run the view with no terminal.
+// The plays that several tests use, and a Desk, which runs the view with no terminal and no file.
 import extra/term_ui as ui
 import ./app { App }
 import ./helpers
 import ./view
+
+pub const dream: Str = embed "../plays/dream.play"
 
 // Ann has four seconds for a change that takes three.
 pub const doubled = """

@@ -1,37 +1,11 @@
 // The shop edits the play's file while the director has it open.
 import io
 import system { FakeDisk, FakeLog }
-import extra/term_ui as ui
-import ./files { Document, Places }
+import ./helpers { times }
+import ./office { Office, shop_writes }
 import ./screens { court, down, night_watch }
-import ./view
 
 with Log = FakeLog.new(), Fs, Disk, FileInfo, FileControl = FakeDisk.new()
-
-pub data Office { document: Document, session: ui.Session }
-
-pub fn Office.new(text: Str = night_watch) -> Office {
-  run_as_written()
-  io.save("night.play", text)
-  Office { document: files.open("night.play"), session: ui.Session.new((80, 24)) }
-}
-
-// Types the keys, and returns the words on the screen.
-pub fn Office.press(edit self, keys: Str) -> Text {
-  @session.send_keys(keys)
-  frame = @session.render((edit provider) => with ui.View = edit provider {
-    view.show(edit @document.app)
-    @document.serve(Places { play: "night.play", export: "plan.txt", name: "night.play" })
-  })
-
-  frame.text().words().list().join(" ")
-}
-
-pub fn shop_writes(was: Str, now: Str) {
-  text = io.read_text("night.play")
-  expect text.contains(was)
-  io.save("night.play", text.replace(was, now))
-}
 
 const strike_line_4 = down.repeat(3) + "x"
 const too_tight = "Ann: KING → GHOST: 0:15 short (off 0:30, needs 0:45)"
@@ -122,10 +96,6 @@ fn times_in_file() -> List<Text> {
     .filter_map(line => line.strip_prefix("@change ").map(time => Text(time)))
 }
 
-fn Office.times(self) -> List<Text> {
-  @document.app.editor.play.shop.timings().map(timing => timing.written())
-}
-
 test "where we disagree the file wins, and the news has both versions" {
   var office = Office()
   _ = office.press("5aKING > GHOST: 0:25\raFOOL > KING: 0:05\r")
@@ -136,7 +106,7 @@ test "where we disagree the file wins, and the news has both versions" {
   expect times_in_file() == ["KING > GHOST: 0:28", "FOOL > KING: 0:05"]
   expect io.read_text("night.play").contains("@cast GHOST: Ann")
   expect not office.press("uu").contains("nothing to undo")
-    and office.times() == ["KING > GHOST: 0:28"]
+    and times(office.document.app.editor) == ["KING > GHOST: 0:28"]
 }
 
 test "a time that only I changed stays mine, and can be undone" {

@@ -5,10 +5,10 @@ import io
 import random
 import system { FakeDisk, FakeLog }
 import ./app { Request, Save }
-import ./editor { Editor }
-import ./files { Document, Places }
+import ./files { Document }
+import ./helpers { exported, opened }
+import ./office { carry_out }
 import ./play_file
-import ./report
 import ./screens { night_watch }
 import ./shop { Timing }
 
@@ -74,9 +74,10 @@ fn with_times(text: Str, times: [u32?]) -> Text {
 
 fn file_text() -> Text { io.read_text("night.play") }
 
-type Production { document: Document, model: Model = Model {} }
+// The program and the model, which take each step together.
+type Lockstep { document: Document, model: Model = Model {} }
 
-fn Production.make_edit(edit self, change: Edit) {
+fn Lockstep.make_edit(edit self, change: Edit) {
   edit editor = @document.app.editor
   match change {
     :strike => editor.toggle_strike(3, :line)
@@ -101,17 +102,17 @@ fn Production.make_edit(edit self, change: Edit) {
   @model.undone.clear()
 }
 
-fn Production.undo(edit self) {
+fn Lockstep.undo(edit self) {
   expect @document.app.editor.undo() == not @model.done.is_empty()
   if @model.done.pop() is some(last) { @model.undone.push(last) }
 }
 
-fn Production.redo(edit self) {
+fn Lockstep.redo(edit self) {
   expect @document.app.editor.redo() == not @model.undone.is_empty()
   if @model.undone.pop() is some(last) { @model.done.push(last) }
 }
 
-fn Production.shop_times(edit self, pair: Size, length: u32?) {
+fn Lockstep.shop_times(edit self, pair: Size, length: u32?) {
   @model.file_times[pair] = length
   io.save(
     "night.play",
@@ -133,7 +134,7 @@ fn shop_toggles(usual: Str, changed: Str) {
 }
 
 // Has the program do this, checks its news, and returns how many times it should have taken in.
-fn Production.ask(edit self, request: Request, is_written: Bool = false) -> Int {
+fn Lockstep.ask(edit self, request: Request, is_written: Bool = false) -> Int {
   (before, mine) = (@document.app.editor, @model.times())
   var count = 0, overruled = 0
   if file_text().contains(bad_setting) {
@@ -149,8 +150,7 @@ fn Production.ask(edit self, request: Request, is_written: Bool = false) -> Int 
     (@model.seen_times, @model.seen) = (@model.file_times, file_text())
   }
 
-  @document.app.ask(request)
-  @document.serve(Places { play: "night.play", export: "plan.txt", name: "night.play" })
+  carry_out(edit @document, request)
   after = @document.app.editor
   if count == 0 {
     var expected = copy before
@@ -166,20 +166,19 @@ fn Production.ask(edit self, request: Request, is_written: Bool = false) -> Int 
   count
 }
 
-fn Production.export(edit self) {
+fn Lockstep.export(edit self) {
   io.save("plan.txt", "the last one")
   _ = @ask(:export)
   if file_text().contains(bad_setting) {
     expect io.read_text("plan.txt") == "the last one"
     expect @document.app.message.starts_with("Not exported")
   } else {
-    expected = Editor(play_file.parse(@model.written()))
-    expect io.read_text("plan.txt") == report.text(expected.play.value, expected.plan.value)
+    expect io.read_text("plan.txt") == exported(opened(@model.written()))
     expect @document.app.message.contains("other changes") == file_text().contains("Boo hoo.")
   }
 }
 
-fn Production.save(edit self, request: Save) {
+fn Lockstep.save(edit self, request: Save) {
   found = file_text()
   is_asked = (found.contains("Boo hoo.") or found.contains(bad_setting)) and not request.overwrites
   count = @ask(:save(request), is_written: not is_asked)
@@ -189,7 +188,7 @@ fn Production.save(edit self, request: Save) {
   if is_asked {
     expect file_text() == found
   } else {
-    expect play_file.parse(file_text()) == Editor(play_file.parse(@model.written())).play.value
+    expect play_file.parse(file_text()) == opened(@model.written()).play.value
     (@model.file_times, @model.seen_times, @model.seen) =
       (@model.times(), @model.times(), file_text())
     @model.file_title = @model.title()
@@ -199,26 +198,26 @@ fn Production.save(edit self, request: Save) {
 test "whoever does what in whatever order, nobody's work is lost or overlooked" (seed: u64) {
   run_as_written()
   io.save("night.play", night_watch)
-  var rng = random.new(seed), production = Production { document: files.open("night.play") }
+  var rng = random.new(seed), both = Lockstep { document: files.open("night.play") }
   for step in 1..=40 {
-    production.model.step = step
+    both.model.step = step
     (pair, length) = (rng.below(pairs.size), lengths[rng.below(lengths.size)])
     match rng.below(22) {
-      0 => production.make_edit(:strike)
-      1..=3 => production.make_edit(:time(pair, length))
-      4..=6 => production.undo()
-      7 | 8 => production.redo()
-      9..=12 => production.shop_times(pair, length)
+      0 => both.make_edit(:strike)
+      1..=3 => both.make_edit(:time(pair, length))
+      4..=6 => both.undo()
+      7 | 8 => both.redo()
+      9..=12 => both.shop_times(pair, length)
       13 => shop_toggles("Boo.", "Boo hoo.")
       14 => shop_toggles("@actor Ann\n", "{bad_setting}@actor Ann\n")
-      15 | 16 => production.export()
-      17 | 18 => production.make_edit(:rename(rng.below(titles.size)))
-      else => production.save(Save { overwrites: rng.below(4) == 0, then_quits: rng.below(2) == 0 })
+      15 | 16 => both.export()
+      17 | 18 => both.make_edit(:rename(rng.below(titles.size)))
+      else => both.save(Save { overwrites: rng.below(4) == 0, then_quits: rng.below(2) == 0 })
     }
 
-    current = production.document.app.editor.play.value
-    expect current == Editor(play_file.parse(production.model.written())).play.value
-    expect production.document.app.is_saved()
-      == (production.model.seen is some(text) and play_file.parse(text) == current)
+    current = both.document.app.editor.play.value
+    expect current == opened(both.model.written()).play.value
+    expect both.document.app.is_saved()
+      == (both.model.seen is some(text) and play_file.parse(text) == current)
   }
 }
