@@ -56,6 +56,15 @@ test "a cut is saved, and the plan is exported" {
   expect file_text("night.play.plan.txt").contains("Ann  KING, GHOST")
 }
 
+test "--export names the only file that's made, which lists an actor with no role too" {
+  run_as_written()
+  Fs.files["night.play"] = copy screens.short_handed.bytes
+  Env.arguments = ["night.play", "--export", "crew.txt"]
+  Stdin.after(1s, "3aCy\raDi\reqn")
+  expect main() == 0 and Fs.files.keys().sorted() == ["crew.txt", "night.play"]
+  expect file_text("crew.txt").contains("  Cy   PAGE\n  Di   (no role)\n")
+}
+
 test "quitting asks about unsaved work" {
   run_as_written()
   answer = each("y", "n")

@@ -87,6 +87,14 @@ test "a time of hers is unsaved unless the shop has written the same" {
   expect office.document.app.is_finished == (time == "0:25")
 }
 
+test "if she stays, a time that quitting found in the file is saved, and her earlier one isn't" {
+  var office = Office()
+  _ = office.press("5aKING > GHOST: 0:25\r1x")
+  shop_writes("*: 0:10\n@change KING > GHOST: 0:20", "*: 0:11\n@change KING > GHOST: 0:25")
+  expect office.press("q").contains(question) and office.press("\x1b").contains("unsaved")
+  expect not office.press("u").contains("unsaved") and office.press("u").contains("unsaved")
+}
+
 test "a file that has been put back has her work again" {
   var office = Office()
   io.remove("night.play")

@@ -1,3 +1,4 @@
+import ./helpers { exported, opened }
 import ./play_file
 import ./rehearsal { any_production }
 
@@ -150,4 +151,34 @@ test "the limits come after the casting plan, and a name that isn't in the scrip
     """
   expect rows_under(export, "TO CHECK").filter(row => row.contains("limit"))
     == ["BAT has a limit, but isn't in the script"]
+}
+
+const disguised = """
+  @pace 60
+  @actor Ann
+  @change * > *: 0:05
+
+  [Enter KING as BEGGAR]
+  [Exit KING]
+  [Pause 0:10]
+  [Enter KING]
+  KING: (He sits down) Good night.
+  [Exit]
+  [Pause 0:10]
+  [Enter MAID]
+  """
+
+test "round brackets are timed as speech, and cutting a disguise changes what's worn later" {
+  var editor = opened(disguised)
+  is_cut = each(false, true)
+  if is_cut {
+    for line in 0..2 { editor.toggle_strike(line, :line) }
+  }
+
+  export = exported(editor)
+  rows = rows_under(export, "QUICK CHANGES").map(row => row.words().list().join(" "))
+  worn = if is_cut { "KING" } else { "KING as BEGGAR" }
+  expect rows[1..] == ["0:15 6 Ann {worn} → MAID 0:10 0:05 0:05 to spare"]
+  expect rows_under(export, "OTHER CHANGES").is_empty()
+    and rows_under(export, "TO CHECK").is_empty()
 }

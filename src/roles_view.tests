@@ -1,5 +1,5 @@
 import ./play_file
-import ./screens { Desk, doubled, down, long_name, procession }
+import ./screens { Desk, doubled, down, long_name, procession, short_handed }
 
 test "it says which roles one actor can share, as lines are cut" {
   var desk = Desk(doubled)
@@ -24,6 +24,22 @@ test "a pin for a role that has gone is shown, and can be taken out" {
   expect desk.press("2").contains("QUEEN is pinned, but isn't in the script")
   _ = desk.press("{down.repeat(3)}\rd")
   expect not desk.state.editor.play.choices.has("QUEEN")
+}
+
+// Returns the first cell of a role's bar, and the one after its last.
+fn bar_of(screen: Str, role: Str) -> (Size, Size) {
+  row = screen.lines().first_where(each => each.starts_with(role)) else panic("it has a row")
+  cells = row.char_list().filter(cell => cell is '▆' | '·')
+  (some(first), some(last)) =
+    (cells.find('▆'), cells.find_last_where(cell => cell == '▆')) else panic("it's in the play")
+  (first, last + 1)
+}
+
+test "each role's bar shows when it's onstage" {
+  screen = Desk(short_handed).press("2")
+  (king, fool) = (bar_of(screen, "KING"), bar_of(screen, "FOOL"))
+  expect king.0 == 0 and king.1 < fool.1
+  expect bar_of(screen, "PAGE") == fool and bar_of(screen, "GHOST").0 > fool.1
 }
 
 test "with no actors there's nobody to pin" {

@@ -25,6 +25,17 @@ test "cutting Bottom's dream leaves Oberon too little time to become Theseus" {
   expect editor.plan.conflicts().size == 1
 }
 
+test "the foot has three notices of cutting Bottom's dream, and Problems has all eighteen" {
+  var desk = Desk(dream)
+  rows = desk.press("/my cue\rs").lines().map(row => Text(row.trim()))
+  notices = desk.notices()
+  at = rows.find("Struck lines 164-172 (15 more under Problems)") else panic("it's at the foot")
+  expect notices.size == 18 and rows[at + 1..at + 5] == notices[..3] + ["Uncast: none"]
+
+  problems = desk.read_down("6", notices.size)
+  expect notices.all(notice => problems.contains("Last edit: {notice}"))
+}
+
 // Returns the play as it's cast, with a time for just the changes that the export lists.
 fn with_only_real_times(editor: Editor) -> Play {
   var timed = copy editor.play.value

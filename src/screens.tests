@@ -53,6 +53,26 @@ pub const night_watch = """
 
   """
 
+// Ann is 0:07 short for a change between two pins, and nobody is free to play PAGE.
+pub const short_handed = """
+  @pace 60
+  @actor Ann
+  @actor Ben
+  @change KING > GHOST: 0:20
+  @pin KING: Ann
+  @pin GHOST: Ann
+
+  [Enter KING, FOOL and PAGE]
+  KING: Good night.
+  [Exit KING]
+  FOOL: Who goes there?
+  [Exeunt]
+  [Pause 0:10]
+  [Enter GHOST]
+  GHOST: Boo.
+  [Exit]
+  """
+
 // KING and QUEEN are offstage for 0:26 before MAID and GHOST enter, and FOOL for 0:20.
 pub const court = """
   @pace 60
@@ -118,4 +138,11 @@ pub fn Desk.press(edit self, keys: Str) -> Text {
   frame =
     @session.render((edit provider) => with ui.View = edit provider { view.show(edit @state) })
   frame.text()
+}
+
+// Returns the words of each screen that she'd see, going down a list.
+pub fn Desk.read_down(edit self, tab: Str, rows: Size) -> Text {
+  var seen = @press(tab)
+  for _ in 0..rows { seen.add(@press(down)) }
+  seen.replace("┃", " ").words().list().join(" ")
 }

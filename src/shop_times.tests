@@ -3,7 +3,7 @@ import io
 import system { FakeDisk, FakeLog }
 import ./helpers { times }
 import ./office { Office, shop_writes }
-import ./screens { court, down, night_watch }
+import ./screens { court, down, night_watch, short_handed }
 
 with Log = FakeLog.new(), Fs, Disk, FileInfo, FileControl = FakeDisk.new()
 
@@ -53,6 +53,19 @@ test "a file that's missing takes no time away, and is saved again without askin
   expect office.press("e").contains("Exported")
     and io.read_text("plan.txt").contains("0:13 to spare")
   expect office.press("w").contains("Saved") and io.read_text("night.play") == night_watch
+}
+
+test "an emptied file takes the times away for good, and leaves the work unsaved" {
+  var office = Office(short_handed)
+  expect office.press("w").contains("Saved")
+  io.save("night.play", "")
+  screen = office.press("e")
+  expect screen.contains("Took in 1 time from the file")
+  expect screen.contains("Ann: KING → GHOST: not timed by the shop at line 3")
+  expect screen.contains("The play's file has other changes.") and screen.contains("unsaved")
+
+  expect not office.press("u5").contains("0:20") and times(office.document.app.editor).is_empty()
+  expect office.press("q").contains("Save your changes?")
 }
 
 test "the work is unsaved once the file is found to have lost a cut" {

@@ -1,7 +1,7 @@
 import ./casting
 import ./changes
 import ./play_file
-import ./screens { Desk, doubled, down, procession }
+import ./screens { Desk, doubled, down, procession, short_handed }
 
 test "a cut shows the change that it makes too tight, and undo takes it back" {
   var desk = Desk(doubled)
@@ -86,6 +86,15 @@ test "a search goes round to the top, and says if there's no match" {
   expect desk.state.cursor == 4 and desk.press("/queen\r").contains("No line has")
 }
 
+test "the arrows go from screen to screen, and stop at the first" {
+  var desk = Desk(short_handed)
+  (right, left) = ("\x1b[C", "\x1b[D")
+  for (key, tab) in [(right, Tab.roles), (left, Tab.script), (left, Tab.script)] {
+    _ = desk.press(key)
+    expect desk.state.tab == tab
+  }
+}
+
 test "the help opens and closes" {
   var desk = Desk(doubled)
   expect desk.press("?").contains("[Exeunt all but A]")
@@ -121,13 +130,6 @@ test "whatever keys are pressed, at any size, it can all be saved and undone" (
   expect desk.exported().contains("UNCAST ROLES")
   while desk.state.editor.undo() {}
   expect desk.state.editor.play == original
-}
-
-// Returns the words of each screen that she'd see, going down a list.
-fn Desk.read_down(edit self, tab: Str, rows: Size) -> Text {
-  var seen = @press(tab)
-  for _ in 0..rows { seen.add(@press(down)) }
-  seen.replace("┃", " ").words().list().join(" ")
 }
 
 test "at the spec's size, an ordinary screen can show all partners and all reasons" {
