@@ -1,4 +1,4 @@
-// What the screen is showing, apart from the play itself.
+// What the screen is showing. It knows nothing of the play's file.
 import ./editor { Editor }
 import ./limits { Limit }
 import ./play { Play }
@@ -50,30 +50,9 @@ pub type App {
   pub query: Text = "",
   pub request: Request? = none,
   pub is_finished: Bool = false,
-  // This is none if the file was last found to be missing, or couldn't be read.
-  saved: Frozen<Play>?,
-  // The play had no file when it was opened, and hasn't been saved since.
-  is_new: Bool,
 }
 
-// If opening the play changes its casting, that's unsaved work. Otherwise a plan that she has
-// exported could be replaced by another the next time, with no move to tell of it.
-pub fn App.new(opened: Play, is_new: Bool = false) -> App {
-  App { saved: Frozen.of(opened), is_new, editor: Editor(opened) }
-}
-
-pub fn App.is_saved(self) -> Bool { @editor.play == @saved or @is_new_and_empty() }
-
-// There's no work to lose, whatever has become of the file.
-pub fn App.is_new_and_empty(self) -> Bool { @is_new and @editor.play.value == Play() }
-
-pub fn App.mark_saved(edit self) {
-  @editor.mark_saved()
-  (@saved, @is_new) = (@editor.play, false)
-}
-
-// The file has been read again, and has this play, or none.
-pub fn App.mark_read(edit self, in_file: Frozen<Play>?) { @saved = in_file }
+pub fn App.new(opened: Play) -> App { App { editor: Editor(opened) } }
 
 pub fn App.ask(edit self, request: Request) { (@request, @dialog) = (request, none) }
 

@@ -2,19 +2,20 @@
 import io
 import ./app { App, Request }
 import ./editor { Editor }
+import ./file_memory { FileMemory }
 import ./play { Play }
 import ./play_file
 import ./report
-import ./shop
 
 // `name` is that of the play's file, without its folder.
 pub data Places { play: Path, export: Path, name: Text }
 
-// `known` is the play as it was opened or last saved, with the times that the file had when it was
-// last read.
-pub type Document { pub app: App, known: Frozen<Play> }
+pub type Document { pub app: App, pub readonly memory: FileMemory }
 
-// What came of reading the file again.
+// What's in the play's file.
+type Reading = found(Play) | missing | unreadable(why: Text)
+
+// What came of taking a reading in.
 data Intake { has_new_times: Bool = false, has_other_changes: Bool = false }
 
 type ChangedOnDisk {}
@@ -22,14 +23,26 @@ type ChangedOnDisk {}
 // A file that's missing is a new play.
 pub fn open(path: Path) -> Document {
   found = read_play(path)
-  opened = found else Play()
-  Document { app: App(opened, is_new: found is none), known: Frozen.of(opened) }
+  Document { app: App(found else Play()), memory: FileMemory(found) }
 }
+
+// This goes by the file as it was last read or written.
+pub fn Document.is_saved(self) -> Bool { @memory.has_all_of(@app.editor.play) }
 
 // Returns none if the file is missing.
 fn read_play(path: Path) -> Play? {
   text = io.read_text(path) catch io.Error { reason: :missing, .. } { return none }
   play_file.parse(text)
+}
+
+fn read_again(path: Path) -> Reading {
+  found = read_play(path) catch e { return :unreadable("{e}") }
+  :found(found else return :missing)
+}
+
+fn read_bytes(contents: [u8]) -> Reading {
+  text = contents.utf8() else return :unreadable("it isn't UTF-8")
+  :found(play_file.parse(text) catch e { return :unreadable("{e}") })
 }
 
 // Does what the last key asked for, and tells the user how it went.
@@ -42,36 +55,27 @@ pub fn Document.serve(edit self, places: Places) {
 }
 
 fn Document.quit(edit self, path: Path) {
-  claim if @app.is_finished and not old @app.is_finished { last Document.can_leave returned true }
+  claim if @app.is_finished and not old @app.is_finished {
+    Document.look_at_file(path: path) called and @is_saved()
+  }
 
-  if @can_leave(path) { @app.is_finished = true } else { @app.dialog = :unsaved }
+  @look_at_file(path)
+  if @is_saved() { @app.is_finished = true } else { @app.dialog = :unsaved }
 }
 
-// Reads the file as it is now, and returns whether it has all of her work. Nothing is taken in.
-pub fn Document.can_leave(edit self, path: Path) -> Bool {
-  claim if result and not @app.is_new_and_empty() {
+// Has `is_saved` go by the file as it is now. Nothing is taken in.
+pub fn Document.look_at_file(edit self, path: Path) {
+  claim if @is_saved() and not @memory.is_new_and_empty(@app.editor.play.value) {
     last read_play(path) returned found
       and found is some(in_file)
       and not play_file.differ_beyond_times(in_file, @app.editor.play.value)
   }
 
-  claim identical(@app.editor, (old @app).editor) and identical(@known, old @known)
+  claim identical(@app, old @app) and identical(@memory.known, (old @memory).known)
   claim never uses files except [files.read]
 
-  found = read_play(path) catch _ { none }
-  @app.mark_read(found.map(in_file => Frozen.of(@without_shops_changes(in_file))))
-  @app.is_saved()
-}
-
-// A time that has changed in the file stays only if she has made the same change.
-fn Document.without_shops_changes(self, found: Play) -> Play {
-  mine = @app.editor.play.shop
-  alike = shop.revisions(@known.shop, found.shop)
-    .filter(each => each.now == mine.listed(each.from, each.to))
-  var rest = if play_file.differ_beyond_times(found, @known.value) { found } else { @known.value }
-  rest.shop = @known.shop
-  rest.shop.revise(alike)
-  rest
+  :found(found) = read_again(path) else return @memory.note_no_play()
+  @memory.note_glimpse(found, @app.editor.play.shop)
 }
 
 // The editor has the times that have changed in the file since `before`, and all the rest of its
@@ -79,7 +83,7 @@ fn Document.without_shops_changes(self, found: Play) -> Play {
 spec fn has_taken_in(before: Document, found: Play, after: Editor) -> Bool {
   editor.has_taken_in(
     before.app.editor.play.value,
-    before.known.shop,
+    before.memory.known.shop,
     found.shop,
     before.app.editor.aliases(),
     after.play.value,
@@ -87,33 +91,32 @@ spec fn has_taken_in(before: Document, found: Play, after: Editor) -> Bool {
 }
 
 // Takes in the times that have changed in the file, and nothing else.
-fn Document.take_in(edit self, found: Play) -> Intake {
-  claim has_taken_in(old self, found, @app.editor)
-  claim identical(@known.shop, found.shop)
+fn Document.take_in(edit self, reading: Reading) -> Intake {
+  claim if reading is :found(found) {
+    has_taken_in(old self, found, @app.editor) and identical(@memory.known.shop, found.shop)
+  } else {
+    identical(@app, old @app)
+  }
 
-  is_known = not play_file.differ_beyond_times(found, @known.value)
-  has_new_times = @app.editor.take_in(@known.shop, found.shop)
-  @known.edit_value(known => known.shop = found.shop)
-  @app.mark_read(if is_known { @known } else { Frozen.of(found) })
+  // A file that isn't a play has none of her work, and saving would lose whatever is in it.
+  :found(found) = reading else {
+    @memory.note_no_play()
+    return Intake { has_other_changes: reading is :unreadable(_) }
+  }
+
+  has_new_times = @app.editor.take_in(@memory.known.shop, found.shop)
+  is_changed = @memory.note_taken_in(found)
 
   // If the file has just the play that she has, there's nothing in it to lose or to tell her of.
-  Intake { has_new_times, has_other_changes: not is_known and @app.editor.play.value != found }
-}
-
-// A file that isn't a play gives no times and has none of her work, and saving would lose whatever
-// is in it.
-fn Document.take_in_bytes(edit self, contents: [u8]) -> Intake {
-  @app.mark_read(none)
-  unreadable = Intake { has_other_changes: true }
-  found = play_file.parse(contents.utf8() else return unreadable) catch _ { return unreadable }
-  @take_in(found)
+  Intake { has_new_times, has_other_changes: is_changed and @app.editor.play.value != found }
 }
 
 // Someone else's changes to the file are taken in if they're times, and otherwise aren't
 // overwritten without asking.
 fn Document.save(edit self, path: Path, request: app.Save) {
   // The save counts as done, and the program quits, only once the play's file has been written.
-  claim before App.mark_saved(_) { io.update(path: path) returned _ }
+  claim before FileMemory.note_saved(_, _) { io.update(path: path) returned _ }
+  claim before Editor.mark_saved(_) { io.update(path: path) returned _ }
   claim if @app.is_finished and not old @app.is_finished { io.update(path: path) returned _ }
 
   // None of the director's cuts or pins is lost on the way.
@@ -129,13 +132,13 @@ fn Document.save(edit self, path: Path, request: app.Save) {
       any play_file.parse(text) returned found {
         text.bytes == bytes
           and (@app.editor.play.value == found
-            or not play_file.differ_beyond_times(found, untouched.known.value))
+            or not play_file.differ_beyond_times(found, untouched.memory.known.value))
       }
     }
 
     // This runs again if the file changes meanwhile, and the news has to cover all that's taken in.
     self = untouched
-    intake = if contents is some(bytes) { @take_in_bytes(bytes) } else { Intake {} }
+    intake = if contents is some(bytes) { @take_in(read_bytes(bytes)) } else { Intake {} }
     then_quits = request.then_quits and not intake.has_new_times
     if intake.has_other_changes and not request.overwrites { fail ChangedOnDisk {} }
     play_file.format(@app.editor.play.value).into_bytes()
@@ -146,15 +149,15 @@ fn Document.save(edit self, path: Path, request: app.Save) {
         @app.message = "Not saved: {reason}"
 
         // The failure doesn't say whether the file is still there to be read.
-        if (read_play(path) catch _ { none }) is none { @app.mark_read(none) }
+        if read_again(path) is not :found(_) { @memory.note_no_play() }
       }
     }
 
     return
   }
 
-  @known = @app.editor.play
-  @app.mark_saved()
+  @memory.note_saved(@app.editor.play)
+  @app.editor.mark_saved()
   @app.message = "Saved {path.display()}"
   if then_quits { @app.is_finished = true }
 }
@@ -172,13 +175,13 @@ fn Document.export(edit self, places: Places) {
 
   claim never uses files except [read_play, write_export]
 
-  found = read_play(places.play) catch e {
-    @app.message = "Not exported: can't read the play's file: {e}"
-    return @app.mark_read(none)
+  reading = read_again(places.play)
+  intake = @take_in(reading)
+  if reading is :unreadable(why) {
+    @app.message = "Not exported: can't read the play's file: {why}"
+    return
   }
 
-  if found is none { @app.mark_read(none) }
-  intake = if found is some(in_file) { @take_in(in_file) } else { Intake {} }
   @app.message = write_export(places, @app.editor) catch e { "Not exported: {e}" }
   if intake.has_other_changes { @app.message.add(". The play's file has other changes.") }
 }

@@ -19,18 +19,18 @@ test "of two people who have the play open, the second to save is asked first" {
   var director = open("night.play"), wardrobe = open("night.play")
   wardrobe.cut_and_save(0, app.Save {})
   director.cut_and_save(9, app.Save {})
-  expect director.app.dialog is some(:overwrite(_)) and not director.app.is_saved()
+  expect director.app.dialog is some(:overwrite(_)) and not director.is_saved()
   expect open("night.play").app.editor.play == wardrobe.app.editor.play
 
   director.cut_and_save(11, app.Save { overwrites: true })
-  expect director.app.is_saved() and open("night.play").app.editor.play == director.app.editor.play
+  expect director.is_saved() and open("night.play").app.editor.play == director.app.editor.play
 }
 
 fn time_and_save(take document: Document, time: Str) -> Bool {
   timings = shop.parse_timings(time)
   document.app.editor.apply("Timed", (edit edited) => edited.shop.set(timings[0]))
   carry_out(edit document, :save(app.Save {}))
-  document.app.is_saved()
+  document.is_saved()
 }
 
 test "people who save different times at the same moment all keep them" {
@@ -61,7 +61,7 @@ test "whatever fails, the file is the old play or the new, and it's new if that 
 
   found = io.read_text("night.play")
   is_new = found == play_file.format(document.app.editor.play.value)
-  expect is_new or (found == screens.doubled and not document.app.is_saved())
+  expect is_new or (found == screens.doubled and not document.is_saved())
 }
 
 test "an export that fails says so, and leaves the last one" {
@@ -102,7 +102,7 @@ test "the work is said to be saved just when the file has all of it, casting inc
     }
 
     in_file = play_file.parse(io.read_text("night.play"))
-    expect document.app.is_saved() == (in_file == document.app.editor.play.value)
+    expect document.is_saved() == (in_file == document.app.editor.play.value)
   }
 }
 
@@ -131,5 +131,5 @@ test "Ctrl-O overwrites them, and quits if that's what she was doing" {
   keys = each("xw", "xqy")
   document = after_shop_has_saved("{keys}\x0f")
   expect io.read_text("night.play") == play_file.format(document.app.editor.play.value)
-  expect document.app.is_saved() and document.app.is_finished == (keys == "xqy")
+  expect document.is_saved() and document.app.is_finished == (keys == "xqy")
 }

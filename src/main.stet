@@ -25,7 +25,7 @@ const time_to_stop = 5s
 fn run_on_screen(edit document: Document, places: Places) -> ui.Ending {
   (ending, received) = terminal.full_screen(time_to_stop, screen => with ScreenIo = screen.io() {
     ui.run(edit document, (edit draft, edit provider) => with ui.View = edit provider {
-      view.show(edit draft.app)
+      view.show(edit draft.app, draft.memory)
       draft.serve(places)
     })
   })
@@ -37,9 +37,11 @@ fn run_on_screen(edit document: Document, places: Places) -> ui.Ending {
 
 // Leaves unsaved work in a file of its own, since the user hasn't said that it should be kept.
 fn keep_unsaved(edit document: Document, places: Places) {
-  claim Document.rescue called or last Document.can_leave returned true
+  claim Document.rescue called
+    or (Document.look_at_file(path: places.play) called and document.is_saved())
 
-  if document.can_leave(places.play) { return }
+  document.look_at_file(places.play)
+  if document.is_saved() { return }
   name = document.rescue(places) catch e {
     Console.print(play_file.format(document.app.editor.play.value))
     return io.print_error("smallcast: can't keep your unsaved work, so it's printed above: {e}")

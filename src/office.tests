@@ -22,7 +22,7 @@ pub fn Office.new(text: Str = night_watch) -> Office {
 pub fn Office.press(edit self, keys: Str) -> Text {
   @session.send_keys(keys)
   frame = @session.render((edit provider) => with ui.View = edit provider {
-    view.show(edit @document.app)
+    view.show(edit @document.app, @document.memory)
     @document.serve(places())
   })
 

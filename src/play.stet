@@ -80,6 +80,17 @@ pub MisreadSpeaker is Shown {
 
 pub fn Play.new() -> Play { Play {} }
 
+pub fn Play.equals_but_for_times(self, other: Play) -> Bool {
+  claim result == (Play { ..self, shop: other.shop } == other)
+
+  @title == other.title
+    and @pace == other.pace
+    and @lines == other.lines
+    and @actors == other.actors
+    and @choices == other.choices
+    and @limits == other.limits
+}
+
 pub fn Play.cues(self) -> List<Cue> { script.read(@lines.map(line => line.value)) }
 
 // Replaces the lines in `from..to` with these, which are split at any line breaks.

@@ -121,7 +121,7 @@ test "the new name is saved with the pin and the limits, and exported" {
   ]
 
   var reopened = Desk(saved)
-  expect reopened.state.is_saved() and not reopened.press("").contains("To check")
+  expect reopened.is_saved() and not reopened.press("").contains("To check")
   expect reopened.exported().contains("7  Ann    QUEEN MAB → MAID  0:20   0:20  0:00 to spare")
 }
 
@@ -131,7 +131,7 @@ test "one undo takes back all of a rename, and redo repeats it" {
   _ = desk.press("2rqueen mab\r")
   renamed = desk.state.editor.play
   expect desk.press("u").contains("Undone: Renamed KING to QUEEN MAB")
-  expect desk.state.editor.play == original and desk.state.is_saved()
+  expect desk.state.editor.play == original and desk.is_saved()
   expect desk.lines()[1].starts_with("[Enter King,") and desk.state.editor.news.value.is_empty()
   expect desk.press("U").contains("Redone") and desk.state.editor.play == renamed
 }
@@ -162,7 +162,7 @@ test "a name that's refused is given a reason, and the question stays open" {
     }
   }
 
-  expect not desk.press("\x15king\r").contains("Rename") and desk.state.is_saved()
+  expect not desk.press("\x15king\r").contains("Rename") and desk.is_saved()
   expect desk.press("u").contains("nothing to undo")
   expect desk.press("{down.repeat(5)}r").contains("JESTER isn't in the script, so it can't be")
   expect desk.state.dialog is none

@@ -1,6 +1,7 @@
 // The plays that several tests use, and a Desk, which runs the view with no terminal and no file.
 import extra/term_ui as ui
 import ./app { App }
+import ./file_memory { FileMemory }
 import ./helpers
 import ./view
 
@@ -117,11 +118,14 @@ pub fn long_name(role: Size, name_size: Size) -> Text { "{role}R".pad_end(name_s
 
 pub const down = "\x1b[B"
 
-pub type Desk { pub state: App, pub session: ui.Session }
+pub type Desk { pub state: App, pub session: ui.Session, memory: FileMemory }
 
 pub fn Desk.new(text: Str, size: (Int, Int) = (80, 24)) -> Desk {
-  Desk { state: App(helpers.parsed(text)), session: ui.Session.new(size) }
+  opened = helpers.parsed(text)
+  Desk { state: App(opened), session: ui.Session.new(size), memory: FileMemory(opened) }
 }
+
+pub fn Desk.is_saved(self) -> Bool { @memory.has_all_of(@state.editor.play) }
 
 pub fn Desk.casting(self) -> Text { helpers.cast_list(@state.editor) }
 
@@ -135,8 +139,10 @@ pub fn Desk.lines(self) -> List<Text> { @state.editor.play.lines.map(line => lin
 // Types the keys, and returns the text on the screen.
 pub fn Desk.press(edit self, keys: Str) -> Text {
   @session.send_keys(keys)
-  frame =
-    @session.render((edit provider) => with ui.View = edit provider { view.show(edit @state) })
+  frame = @session.render((edit provider) => with ui.View = edit provider {
+    view.show(edit @state, @memory)
+  })
+
   frame.text()
 }
 

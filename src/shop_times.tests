@@ -187,7 +187,7 @@ test "a time that a failed save has taken in is told, and is kept by the next" {
 test "a limit that's added in the file is another change, but a pair that's turned round isn't" {
   var office = Office("@apart KING, JESTER\n" + court)
   expect office.press("").contains("To check (1): JESTER has a limit, but isn't in the script")
-  expect office.document.app.is_saved() and office.document.app.editor.news.value.is_empty()
+  expect office.document.is_saved() and office.document.app.editor.news.value.is_empty()
   shop_writes("KING, JESTER", "JESTER, KING")
   expect office.press("w").contains("Saved")
 

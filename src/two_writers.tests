@@ -217,7 +217,7 @@ test "whoever does what in whatever order, nobody's work is lost or overlooked" 
 
     current = both.document.app.editor.play.value
     expect current == opened(both.model.written()).play.value
-    expect both.document.app.is_saved()
+    expect both.document.is_saved()
       == (both.model.seen is some(text) and play_file.parse(text) == current)
   }
 }

@@ -4,6 +4,7 @@ import ./actors_view
 import ./app { App, Tab }
 import ./changes_view
 import ./dialogs
+import ./file_memory { FileMemory }
 import ./plan { Plan }
 import ./problems_view
 import ./roles_view
@@ -16,14 +17,14 @@ import ./wording
 const news_rows = 3
 
 // This runs again after every key, so the state may change only inside a handler.
-pub fn show(edit state: App) {
+pub fn show(edit state: App, memory: FileMemory) {
   ui.intercept_keys(event => {
     is_redraw = event is :key(:char('l'), :ctrl)
     if not is_redraw { state.message = "" }
     false
   })
 
-  heading(state)
+  heading(state, memory.has_all_of(state.editor.play))
   tabs(edit state)
   ui.with_size((columns, _) => match state.tab {
     :script => script_view.show(edit state, columns)
@@ -54,11 +55,11 @@ pub fn show(edit state: App) {
   if state.is_finished { ui.quit() }
 }
 
-fn heading(state: App) {
+fn heading(state: App, is_saved: Bool) {
   running_time = seconds.show(state.editor.plan.backstage.clock.running_time())
   ui.row(gap: 2, () => {
     ui.label(state.editor.play.title, style: styles.strong, width: :fill)
-    if not state.is_saved() { ui.label("unsaved", style: styles.caution) }
+    if not is_saved { ui.label("unsaved", style: styles.caution) }
     ui.label("runs {running_time}")
   })
 }
