@@ -35,7 +35,7 @@ fn Roster.new(lines: [Line], cues: [Cue]) -> Roster {
 // The script is read after every cut, so most lines aren't searched for their names.
 fn Roster.note_spelling(edit self, names: [Text], text: Str, meaning: Meaning) {
   if names.all(name => @in_capitals.has(name)) { return }
-  @in_capitals.extend(roles_in_capitals(text, meaning))
+  @in_capitals.extend(roles_written_in_capitals(text, meaning))
 }
 
 // As in "FOOL (ASIDE): I go", which is read as the speech of a new role.
@@ -44,7 +44,7 @@ fn Roster.speaker_with_aside(self, meaning: Meaning) -> MissedSpeaker? {
   names = speakers.flat_map(speaker => {
     (role, some(_)) = speaker.cut('(') else return List<Text>()
     is_missed = @roles.has(role.trim()) and not @entering.has(speaker)
-    if is_missed { [bare(role), bare(speaker)] } else { [] }
+    if is_missed { [unpunctuated(role), unpunctuated(speaker)] } else { [] }
   })
 
   missed_speaker(names, "this is taken for a role of its own: put the speaker's aside in [ ]")
@@ -80,6 +80,6 @@ fn Roster.doubt_about(self, text: Str, meaning: Meaning) -> Text? {
 // be a role's.
 fn Roster.looks_like_entrance(self, text: Str) -> Bool {
   if not has_word(text, entering_words) { return false }
-  words = " {bare(unicode.nfc(text))} "
-  @roles.any(role => words.contains(" {bare(role)} "))
+  words = " {unpunctuated(unicode.nfc(text))} "
+  @roles.any(role => words.contains(" {unpunctuated(role)} "))
 }

@@ -1,5 +1,5 @@
 // The lines of a script, and what each one means.
-part rereading, respelling
+part locating, rereading, respelling
 
 import unicode
 import ./presence
@@ -45,8 +45,9 @@ pub data Cue {
   missed: MissedSpeaker? = none,
 }
 
-// A line that seems to begin a speech, but isn't read as that of the roles with these bare names.
-// The next [Exit] goes by the last speaker, struck or not, so it would take the wrong role off.
+// A line that seems to begin a speech, but isn't read as that of the roles with these unpunctuated
+// names. The next [Exit] goes by the last speaker, struck or not, so it would take the wrong role
+// off.
 pub data MissedSpeaker { names: List<Text>, doubt: Text }
 
 // Of a struck line, only its speaker still matters.
@@ -56,7 +57,7 @@ pub fn Cue.warning(self) -> Text? {
 }
 
 pub fn Cue.misses_speaker(self, role: Str) -> Bool {
-  @missed is some(missed) and missed.names.has(bare(role))
+  @missed is some(missed) and missed.names.has(unpunctuated(role))
 }
 
 const margin = ascii_set(" \t~")
@@ -105,10 +106,13 @@ pub fn read(lines: [Line]) -> List<Cue> {
     cue = read_line(unicode.trim(line.text), speakers, known)
     if cue.meaning is :speech(names, _, true) {
       speakers = names
-      for name in names { known.add(bare(name)) }
+      for name in names { known.add(unpunctuated(name)) }
     }
 
-    if cue.meaning is :enter(entrances) { known.extend(entrances.map(each => bare(each.role))) }
+    if cue.meaning is :enter(entrances) {
+      known.extend(entrances.map(each => unpunctuated(each.role)))
+    }
+
     if cue.meaning is :heading(_) { speakers = none }
     cues.push(Cue { ..cue, is_struck: line.is_struck })
   }
@@ -124,7 +128,7 @@ pub fn read(lines: [Line]) -> List<Cue> {
   cues
 }
 
-// `known` has the bare name of each role that an earlier line has named.
+// `known` has the unpunctuated name of each role that an earlier line has named.
 fn read_line(text: Str, speakers: Names?, known: Set<Text>) -> Cue {
   if text.is_empty() { return Cue { meaning: :blank } }
   if text.starts_with("#") {
@@ -155,7 +159,7 @@ fn read_line(text: Str, speakers: Names?, known: Set<Text>) -> Cue {
   names = speakers else return unreadable("nobody is speaking: begin a speech with NAME:", meant)
   Cue {
     meaning: :speech(names, count_words(spoken), false),
-    doubt: doubt else bare_movement(spoken) else spoken_movement(spoken),
+    doubt: doubt else unbracketed_movement(spoken) else spoken_movement(spoken),
     missed: missed_speaker(meant, continues_speech),
   }
 }
@@ -277,7 +281,7 @@ fn mistaken_role(meaning: Meaning, known: Set<Text>) -> Text? {
   :enter(entrances) = meaning else return none
   mistaken = try entrances.first_where(entrance => {
     (first, rest) = entrance.role.cut(' ')
-    is_group(first) or (first == "THE" and known.has(bare(rest else "")))
+    is_group(first) or (first == "THE" and known.has(unpunctuated(rest else "")))
   })
 
   taken_for_role(mistaken.role)
@@ -289,7 +293,7 @@ fn taken_for_role(name: Str) -> Text {
 
 // Many editions print "Enter HAMLET" with no brackets. It can't be told for sure from a line of a
 // speech, so it's pointed out too.
-fn bare_movement(spoken: Str) -> Text? {
+fn unbracketed_movement(spoken: Str) -> Text? {
   words = unicode
     .split_where(spoken, c => not (unicode.is_letter(c) or c == '-'))
     .filter(word => not word.is_empty())
@@ -314,17 +318,17 @@ fn missed_speaker(names: [Text], doubt: Str) -> MissedSpeaker? {
   if names.is_empty() { none } else { MissedSpeaker { names, doubt } }
 }
 
-// Returns the bare names of the roles whose speech this seems to begin, if there are any.
+// Returns the unpunctuated names of the roles whose speech this seems to begin, if there are any.
 fn speakers_meant(spoken: Str, known: Set<Text>) -> List<Text> {
   var names = List<Text>()
-  if role_in_capitals(spoken, known) is some(name) { names.push(name) }
+  if opening_speaker(spoken, known) is some(name) { names.push(name) }
   if names.is_empty() and not has_role_as_label(spoken, known) { return names }
 
   // Several may speak together, as in "KING and FOOL. We go".
   for item in label_items(spoken.cut(':').0) {
     name = role_at_start(item, known) else break
     names.push_unique(name)
-    if name != bare(item) { break }
+    if name != unpunctuated(item) { break }
   }
 
   names
@@ -334,13 +338,13 @@ fn speakers_meant(spoken: Str, known: Set<Text>) -> List<Text> {
 fn has_role_as_label(spoken: Str, known: Set<Text>) -> Bool {
   (label, some(_)) = spoken.cut(':') else return false
   names = label_items(label)
-  not names.is_empty() and names.all(name => known.has(bare(name)))
+  not names.is_empty() and names.all(name => known.has(unpunctuated(name)))
 }
 
 fn label_items(label: Str) -> List<Text> { split_list(capitals(label.cut('(').0)) }
 
 // As in "FOOL. I go". A name of one letter doesn't count, since A and I are words too.
-fn role_in_capitals(spoken: Str, known: Set<Text>) -> Text? {
+fn opening_speaker(spoken: Str, known: Set<Text>) -> Text? {
   opening = unicode.split_prefix_where(spoken, c => not unicode.is_lower(c)).0
   if opening.size < 2 { return none }
   name = try role_at_start(opening, known)
@@ -349,7 +353,7 @@ fn role_in_capitals(spoken: Str, known: Set<Text>) -> Text? {
 
 // Returns the longest name that the text's first words make.
 fn role_at_start(text: Str, known: Set<Text>) -> Text? {
-  opening = bare(text) + " "
+  opening = unpunctuated(text) + " "
   var longest: Text? = none
   for name in known {
     is_first = opening.starts_with(name) and opening.get(name.size) == ' '
@@ -359,8 +363,7 @@ fn role_at_start(text: Str, known: Set<Text>) -> Text? {
   longest
 }
 
-// Returns a name without its punctuation.
-fn bare(name: Str) -> Text { plain_words(name).join(" ") }
+fn unpunctuated(name: Str) -> Text { plain_words(name).join(" ") }
 
 fn plain_words(text: Str) -> List<Str> {
   unicode
