@@ -17,6 +17,8 @@ fn roles_written_in_capitals(text: Str, meaning: Meaning) -> List<Text> {
     .map(((term, _)) => term.name)
 }
 
+fn is_in_capitals(text: Str) -> Bool { not text.char_list().any(c => unicode.is_lower(c)) }
+
 // Returns what comes before the bracket, and what comes after it.
 fn open_direction(text: Str) -> (Str, Str) {
   (indent, some(inside)) = text.cut('[') else panic("a direction is in brackets")

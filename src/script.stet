@@ -1,5 +1,5 @@
 // The lines of a script, and what each one means.
-part locating, rereading, respelling
+part doubts, locating, respelling, roster
 
 import unicode
 import ./presence
@@ -37,43 +37,26 @@ pub type Meaning =
   | direction
   | unreadable
 
-// A line that has been read. `doubt` says why it may not have been read as its author meant.
-pub data Cue {
-  meaning: Meaning,
-  is_struck: Bool = false,
-  doubt: Text? = none,
-  missed: MissedSpeaker? = none,
-}
+// A line that has been read.
+pub data Cue { meaning: Meaning, is_struck: Bool = false, doubts: List<LineDoubt> = [] }
 
-// A line that seems to begin a speech, but isn't read as that of the roles with these unpunctuated
-// names. The next [Exit] goes by the last speaker, struck or not, so it would take the wrong role
-// off.
-pub data MissedSpeaker { names: List<Text>, doubt: Text }
+// A line's parts, going by its punctuation alone.
+type Form =
+  | blank
+  | heading(title: Text)
+  // The whole line is in square brackets.
+  | direction(Direction)
+  // What's outside square brackets, and what's inside them.
+  | words(spoken: Text, asides: Text)
+  // Its square brackets don't match, and this is outside them.
+  | unmatched(spoken: Text)
 
-// Of a struck line, only its speaker still matters.
-pub fn Cue.warning(self) -> Text? {
-  if not @is_struck and @doubt is some(doubt) { return doubt }
-  try @missed?.doubt
-}
-
-pub fn Cue.misses_speaker(self, role: Str) -> Bool {
-  @missed is some(missed) and missed.names.has(unpunctuated(role))
-}
+// In [Enter HAMLET; reading], `verb` is ENTER and `rest` is HAMLET. What follows the semicolon is
+// only description.
+data Direction { whole: Text, verb: Text, rest: Text, description: Text }
 
 const margin = ascii_set(" \t~")
 const reserved = ascii_set(":<>*[]")
-
-const entering_words = ["ENTER", "ENTERS", "REENTER", "REENTERS"]
-
-const movement_words = [
-  "ENTER", "ENTERS", "RE-ENTER", "RE-ENTERS", "REENTER", "REENTERS", "EXIT", "EXITS", "EXEUNT",
-]
-
-const continues_speech =
-  "this continues the last speech: to begin one, write just NAME: in capitals"
-
-const moves_nobody = "this moves nobody: give [Enter …] or [Exit …] a line of its own"
-const timed_as_speech = "this is timed as speech: if it's a direction, put it in [ ]"
 
 // A line may end with LF, CRLF or a lone CR.
 pub fn with_lf_endings(text: Str) -> Text { text.replace("\r\n", "\n").replace("\r", "\n") }
@@ -101,71 +84,40 @@ pub fn read(lines: [Line]) -> List<Cue> {
   claim result.size == lines.size
   claim every at in 0..lines.size { result[at].is_struck == lines[at].is_struck }
 
-  var cues = List<Cue>(), speakers: Names? = none, known = Set<Text>()
-  for line in lines {
-    cue = read_line(unicode.trim(line.text), speakers, known)
-    if cue.meaning is :speech(names, _, true) {
-      speakers = names
-      for name in names { known.add(unpunctuated(name)) }
-    }
-
-    if cue.meaning is :enter(entrances) {
-      known.extend(entrances.map(each => unpunctuated(each.role)))
-    }
-
-    if cue.meaning is :heading(_) { speakers = none }
-    cues.push(Cue { ..cue, is_struck: line.is_struck })
+  forms = lines.map(line => form_of(unicode.trim(line.text)))
+  var cues = List<Cue>(), speakers: Names? = none
+  for at, line in lines {
+    meaning = read_line(forms[at], speakers)
+    if meaning is :speech(names, _, true) { speakers = names }
+    if meaning is :heading(_) { speakers = none }
+    cues.push(Cue { meaning, is_struck: line.is_struck })
   }
 
   roster = Roster(lines, cues)
   for at, line in lines {
-    if roster.speaker_with_aside(cues[at].meaning) is some(missed) { cues[at].missed = missed }
-    if cues[at].doubt is none {
-      cues[at].doubt = roster.doubt_about(line.text, cues[at].meaning)
-    }
+    cues[at].doubts = doubts_about(line.text, forms[at], cues[at].meaning, roster, at)
   }
 
   cues
 }
 
-// `known` has the unpunctuated name of each role that an earlier line has named.
-fn read_line(text: Str, speakers: Names?, known: Set<Text>) -> Cue {
-  if text.is_empty() { return Cue { meaning: :blank } }
-  if text.starts_with("#") {
-    title = text.trim_start_chars("#").trim()
-    return Cue { meaning: :heading(title), doubt: buried_movement(split_asides(title).1) }
-  }
-
-  if text.count("[") != text.count("]") {
-    // The open bracket may have swallowed a speaker's colon.
-    return unreadable("its brackets don't match", speakers_meant("{split_asides(text).0}:", known))
-  }
-
+fn form_of(text: Str) -> Form {
+  if text.is_empty() { return :blank }
+  if text.starts_with("#") { return :heading(text.trim_start_chars("#").trim()) }
+  if text.count("[") != text.count("]") { return :unmatched(split_asides(text).0) }
   if text.strip_prefix("[")?.strip_suffix("]") is some(inside) and not inside.has('[') {
-    return read_direction(inside, speakers, known)
+    return :direction(split_direction(inside))
   }
 
   (spoken, asides) = split_asides(text)
-  doubt = buried_movement(asides)
-  if spoken.is_blank() { return Cue { meaning: :direction, doubt } }
-  if spoken.cut(':') is (label, some(rest)) and read_speakers(label) is some(names) {
-    return Cue {
-      meaning: :speech(names, count_words(rest), true),
-      doubt: doubt else spoken_movement(rest),
-    }
-  }
-
-  meant = speakers_meant(spoken, known)
-  names = speakers else return unreadable("nobody is speaking: begin a speech with NAME:", meant)
-  Cue {
-    meaning: :speech(names, count_words(spoken), false),
-    doubt: doubt else unbracketed_movement(spoken) else spoken_movement(spoken),
-    missed: missed_speaker(meant, continues_speech),
-  }
+  :words(spoken, asides)
 }
 
-fn unreadable(why: Str, meant: [Text] = []) -> Cue {
-  Cue { meaning: :unreadable, doubt: why, missed: missed_speaker(meant, why) }
+fn split_direction(whole: Str) -> Direction {
+  (order, description) = whole.cut(';')
+  shouted = capitals(order.trim().trim_suffix("."))
+  (verb, rest) = shouted.cut(' ')
+  Direction { whole, verb, rest: rest else "", description: description else "" }
 }
 
 // Returns what's outside square brackets, and what's inside them.
@@ -186,6 +138,26 @@ fn split_asides(text: Str) -> (Text, Text) {
   (spoken, asides)
 }
 
+// `speakers` are those who spoke last, if anyone has since the last heading.
+fn read_line(form: Form, speakers: Names?) -> Meaning {
+  match form {
+    :blank => :blank
+    :heading(title) => :heading(title)
+    :direction(direction) => read_direction(direction, speakers) else :unreadable
+    :words(spoken, _) => read_words(spoken, speakers) else :unreadable
+    :unmatched(_) => :unreadable
+  }
+}
+
+fn read_words(spoken: Str, speakers: Names?) -> Meaning? {
+  if spoken.is_blank() { return :direction }
+  if spoken.cut(':') is (label, some(rest)) and read_speakers(label) is some(names) {
+    return :speech(names, count_words(rest), true)
+  }
+
+  :speech(try speakers, count_words(spoken), false)
+}
+
 fn count_words(text: Str) -> Size {
   unicode.words(text).count(word => word.char_list().any(c => unicode.is_letter(c) or c.is_digit()))
 }
@@ -197,29 +169,16 @@ fn read_speakers(label: Str) -> Names? {
   if is_group(label.trim()) { [] } else { read_names(label) }
 }
 
-fn is_in_capitals(text: Str) -> Bool { not text.char_list().any(c => unicode.is_lower(c)) }
-
 fn is_group(word: Str) -> Bool { word is "ALL" | "BOTH" }
 
-// What follows a semicolon is only description, as in [Enter HAMLET; reading].
-fn read_direction(inside: Str, speakers: Names?, known: Set<Text>) -> Cue {
-  (order, description) = inside.cut(';')
-  whole = capitals(order.trim().trim_suffix("."))
-  (verb, after_verb) = whole.cut(' ')
-  rest = after_verb else ""
-  meaning: Meaning? = match verb {
-    "ENTER" | "RE-ENTER" => read_entrances(rest).map(entrances => Meaning.enter(entrances))
+fn read_direction(direction: Direction, speakers: Names?) -> Meaning? {
+  rest = direction.rest
+  match direction.verb {
+    "ENTER" | "RE-ENTER" => :enter(try read_entrances(rest))
     "EXIT" if rest.is_empty() => last_speakers_exit(speakers)
     "EXIT" | "EXEUNT" => read_exit(rest)
-    "PAUSE" if rest.is_empty() => :direction
-    "PAUSE" => seconds.parse(rest).map(length => Meaning.pause(length))
-    else => return Cue { meaning: :direction, doubt: buried_movement(inside) }
-  }
-
-  understood = meaning else return unreadable("can't read this {verb.lower_ascii()} direction")
-  Cue {
-    meaning: understood,
-    doubt: buried_movement("{rest} {description else ""}") else mistaken_role(understood, known),
+    "PAUSE" if not rest.is_empty() => :pause(try seconds.parse(rest))
+    else => :direction
   }
 }
 
@@ -264,109 +223,3 @@ fn split_list(text: Str) -> List<Text> {
 }
 
 fn capitals(text: Str) -> Text { unicode.words(unicode.nfc(unicode.upper(text))).join(" ") }
-
-// An entrance that goes unnoticed could put an actor onstage twice, so it's pointed out.
-fn buried_movement(direction: Str) -> Text? {
-  if has_word(direction, movement_words) { moves_nobody } else { none }
-}
-
-fn has_word(text: Str, words: [Str]) -> Bool {
-  shouted = text.upper_ascii()
-  unicode.split_where(shouted, c => c is not 'A'..='Z').any(word => words.has(word))
-}
-
-// [Enter all] and [Enter the KING] would each bring on a new role, in place of those that are
-// meant.
-fn mistaken_role(meaning: Meaning, known: Set<Text>) -> Text? {
-  :enter(entrances) = meaning else return none
-  mistaken = try entrances.first_where(entrance => {
-    (first, rest) = entrance.role.cut(' ')
-    is_group(first) or (first == "THE" and known.has(unpunctuated(rest else "")))
-  })
-
-  taken_for_role(mistaken.role)
-}
-
-fn taken_for_role(name: Str) -> Text {
-  "{name} is taken for a role of its own: give just the names of those who enter"
-}
-
-// Many editions print "Enter HAMLET" with no brackets. It can't be told for sure from a line of a
-// speech, so it's pointed out too.
-fn unbracketed_movement(spoken: Str) -> Text? {
-  words = unicode
-    .split_where(spoken, c => not (unicode.is_letter(c) or c == '-'))
-    .filter(word => not word.is_empty())
-  first = try words.first()
-  if not movement_words.has(first.upper_ascii()) { return none }
-  if words.get(1)?.char_list().first() is some(initial) and unicode.is_lower(initial) {
-    return none
-  }
-
-  timed_as_speech
-}
-
-// In the middle of a line, what gives one away is a name in capitals, as in "Hark! (KING enters)".
-fn spoken_movement(spoken: Str) -> Text? {
-  if not has_word(spoken, movement_words) or unicode.upper(spoken) == spoken { return none }
-  has_name = plain_words(spoken)
-    .any(word => word.char_count() > 1 and word.char_list().all(c => unicode.is_upper(c)))
-  if has_name { timed_as_speech } else { none }
-}
-
-fn missed_speaker(names: [Text], doubt: Str) -> MissedSpeaker? {
-  if names.is_empty() { none } else { MissedSpeaker { names, doubt } }
-}
-
-// Returns the unpunctuated names of the roles whose speech this seems to begin, if there are any.
-fn speakers_meant(spoken: Str, known: Set<Text>) -> List<Text> {
-  var names = List<Text>()
-  if opening_speaker(spoken, known) is some(name) { names.push(name) }
-  if names.is_empty() and not has_role_as_label(spoken, known) { return names }
-
-  // Several may speak together, as in "KING and FOOL. We go".
-  for item in label_items(spoken.cut(':').0) {
-    name = role_at_start(item, known) else break
-    names.push_unique(name)
-    if name != unpunctuated(item) { break }
-  }
-
-  names
-}
-
-// As in "Fool (aside): I go".
-fn has_role_as_label(spoken: Str, known: Set<Text>) -> Bool {
-  (label, some(_)) = spoken.cut(':') else return false
-  names = label_items(label)
-  not names.is_empty() and names.all(name => known.has(unpunctuated(name)))
-}
-
-fn label_items(label: Str) -> List<Text> { split_list(capitals(label.cut('(').0)) }
-
-// As in "FOOL. I go". A name of one letter doesn't count, since A and I are words too.
-fn opening_speaker(spoken: Str, known: Set<Text>) -> Text? {
-  opening = unicode.split_prefix_where(spoken, c => not unicode.is_lower(c)).0
-  if opening.size < 2 { return none }
-  name = try role_at_start(opening, known)
-  if name.char_count() > 1 { name } else { none }
-}
-
-// Returns the longest name that the text's first words make.
-fn role_at_start(text: Str, known: Set<Text>) -> Text? {
-  opening = unpunctuated(text) + " "
-  var longest: Text? = none
-  for name in known {
-    is_first = opening.starts_with(name) and opening.get(name.size) == ' '
-    if is_first and name.size > (longest?.size else 0) { longest = name }
-  }
-
-  longest
-}
-
-fn unpunctuated(name: Str) -> Text { plain_words(name).join(" ") }
-
-fn plain_words(text: Str) -> List<Str> {
-  unicode
-    .split_where(text, c => not (unicode.is_letter(c) or c.is_digit()))
-    .filter(word => not word.is_empty())
-}

@@ -48,18 +48,19 @@ test "a line that can't be read says so" {
   cue = last_cue(
     each("[Enter]", "[Enter PUCK", "[Exit]", "[Pause a while]", "[Enter A, A]", "[Enter A: B]")
   )
-  expect cue.meaning is :unreadable and cue.doubt is not none
+  expect cue.meaning is :unreadable and cue.warning() is not none
 }
 
 test "an entrance or an exit that's buried in another line is doubted" {
   text = each("[Flourish. Enter KING]", "PUCK: I go. [Exit]", "[They exit]", "[Exit A; enter B]")
-  expect last_cue(text).doubt is not none
-  expect last_cue("PUCK: Enter, and then exit.").doubt is none
+  expect last_cue(text).warning() is not none
+  expect last_cue("PUCK: Enter, and then exit.").warning() is none
 }
 
 test "a direction with no brackets is doubted" {
-  expect last_cue("PUCK: I go.\n{each("Enter Oberon", "(Exit PUCK)", "Exeunt.")}").doubt is not none
-  expect last_cue("PUCK: I go.\nEnter the wood at dusk.").doubt is none
+  expect last_cue("PUCK: I go.\n{each("Enter Oberon", "(Exit PUCK)", "Exeunt.")}").warning()
+    is not none
+  expect last_cue("PUCK: I go.\nEnter the wood at dusk.").warning() is none
 }
 
 test "a tilde strikes a line" {
