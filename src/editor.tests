@@ -42,14 +42,14 @@ test "a cut that makes a change too tight says so, and the smallest role is left
   expect editor.plan.conflicts().is_empty() and editor.plan.uncast == [1]
 }
 
-test "it says so even when a spare actor can take the role" {
+test "a cut that makes a change too tight says so, even when a spare actor can take the role" {
   var editor = opened("@actor Cleo\n" + stormy_night)
   editor.toggle_strike(6, :line)
   expect editor.news.value.map(notice => notice.tone) == [:conflict, :moved]
   expect editor.plan.uncast.is_empty()
 }
 
-test "pinned roles stay with their actor, in conflict" {
+test "pinned roles stay with their actor when a cut puts them in conflict" {
   var editor = opened(stormy_night.replace("@cast", "@pin"))
   editor.toggle_strike(6, :line)
   expect notices(editor) == ["Ann: KING → GHOST: 0:02 short (off 0:01, needs 0:03) at line 4"]
@@ -170,7 +170,7 @@ test "a time that's taken in is told, even when a spare actor can take the role"
   expect not editor.undo()
 }
 
-test "pins are kept when it makes them clash, and that's told before my time that it replaced" {
+test "a time that's taken in keeps the pins that it makes clash, and tells of that first" {
   var editor = opened(stormy_night.replace("@cast", "@pin"))
   editor.set_time("* > *: 2")
   expect editor.take_in_times(["* > *: 5"]) and editor.play.pin_of("GHOST") == "Ann"
@@ -187,7 +187,7 @@ test "if the file's times are as they were, nothing changes, not even the news" 
   expect not editor.take_in_times(["* > *: 3"]) and editor == before
 }
 
-test "adding and removing a time are versions of it too" {
+test "the news has both versions of a time, even if one side has added or removed it" {
   var editor = opened(stormy_night)
   editor.set_time("* > *: 2")
   editor.set_time("A > B: 1")
@@ -208,7 +208,7 @@ test "a time that we agree on is taken in without remark, and outlasts an undo" 
   expect editor.undo() and times(editor) == ["* > *: 0:02"]
 }
 
-test "what I can redo is kept, with the new times, and a later edit of one can be undone" {
+test "taking times in keeps what I can redo, and a later edit of one can be undone" {
   var editor = opened(stormy_night)
   editor.set_time("* > *: 1")
   editor.toggle_strike(9, :line)

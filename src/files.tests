@@ -121,13 +121,13 @@ test "saving and then adding a line doesn't overwrite the shop's changes to the 
   expect io.read_text("night.play") == shops_version
 }
 
-test "nor does any other key that she might type without looking" {
+test "no key that she might type without looking overwrites the shop's changes" {
   keys = List.filled_by(95, at => "{Char(u8(' ' + at))}") + ["\r", "\t", "\x7f", screens.down]
   _ = after_shop_has_saved(each("xw", "xqy") + keys[each(0..keys.size)] + "\r")
   expect io.read_text("night.play") == shops_version
 }
 
-test "Ctrl-O overwrites them, and quits if that's what she was doing" {
+test "Ctrl-O overwrites the shop's changes, and quits if that's what she was doing" {
   keys = each("xw", "xqy")
   document = after_shop_has_saved("{keys}\x0f")
   expect io.read_text("night.play") == play_file.format(document.app.editor.play.value)

@@ -40,7 +40,7 @@ test "two roles that are both doubled and kept apart aren't both cast" {
   expect desk.reasons(4)[0] == "Ann: GHOST is kept apart from KING"
 }
 
-test "the reason is the shortlist, then a double, then a role kept apart, then the stage" {
+test "an actor's reason is the shortlist, then a double, then a role kept apart, then the stage" {
   all = "@shortlist GHOST: Ann|@shortlist GHOST: Cy|@double KING, GHOST|@apart FOOL, GHOST|"
     + "@apart QUEEN, GHOST"
   screen = desk_with(all).press("2{down.repeat(4)}\r")

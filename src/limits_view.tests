@@ -93,7 +93,7 @@ test "the limits on a name that has left the script can be removed, apart from i
   expect not desk.press("d1").contains("To check") and desk.state.editor.play.limits.is_empty()
 }
 
-test "a list offers only what's new, says so if that's nothing, and can be left" {
+test "a list of limits offers only what's new, says so if that's nothing, and can be left" {
   var desk = Desk(court)
   expect desk.press("2x").contains("Remove a limit on KING: there's nothing to choose from.")
   expect desk.press("s\rs\rs\rs").contains("nothing to choose from")
@@ -101,7 +101,7 @@ test "a list offers only what's new, says so if that's nothing, and can be left"
   expect desk.press("b").contains("Double KING with") and not desk.press("\x1b").contains("Double")
 }
 
-test "the help has the keys, and all of it fits" {
+test "the help has the keys for limits, and all of it fits" {
   screen = Desk(court).press("?")
   expect screen.contains("s  shortlist an actor")
     and screen.contains("[Anything else takes no time]")

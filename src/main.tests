@@ -41,7 +41,7 @@ test "the terminal is put back after SIGTERM" {
   expect Terminal.mode is :normal and Signals.exit_signal == :term
 }
 
-test "it says so if there's no terminal" {
+test "the program says so if there's no terminal" {
   Terminal.attached = false
   expect main() == 1 and Log.lines.any(line => line.contains("can't use the terminal"))
 }
@@ -96,7 +96,7 @@ fn run_while_replaced(text: Text?) -> u8 {
   exit_code
 }
 
-test "it also leaves work that was saved, if the file no longer has it" {
+test "an interruption leaves work that was saved in a new file, if the play's no longer has it" {
   run_as_written()
   Stdin.after(1s, "Xw")
   if each(true, false) { Stdin.after(3s, "\x03") } else { Signals.after(3s, :term) }
@@ -108,13 +108,13 @@ test "it also leaves work that was saved, if the file no longer has it" {
   expect kept.contains("~# One\n~[Enter KING") and not kept.contains("0:16")
 }
 
-test "but not if the shop has only changed a time" {
+test "an interruption leaves no new file if the shop has only changed a time" {
   run_as_written()
   Stdin.after(3s, "\x03")
   expect run_while_replaced(screens.doubled.replace("0:03", "0:09")) == 130 and Fs.files.size == 1
 }
 
-test "on a full disk it doesn't quit, and at last it prints the work" {
+test "on a full disk save-and-quit stays open, and Ctrl-C then prints the work" {
   run_as_written()
   Fs.free_bytes = 0
   Stdin.after(1s, "xqy")
@@ -131,7 +131,7 @@ test "the export never replaces the play" {
   expect main() == 0 and file_text("night.play") == screens.doubled
 }
 
-test "nor does it take the place of a new play that hasn't been saved yet" {
+test "the export doesn't take the place of a new play that hasn't been saved yet" {
   run_as_written()
   Env.arguments = ["new.play", "--export", each("new.play", "./new.play")]
   Stdin.after(1s, "e")

@@ -258,11 +258,11 @@ test "at nineteen parts and seven actors, the search always runs to its end" (se
   expect nineteen_parts(seed, each(true, false)).is_fullest
 }
 
-test "it does so when a scene has more roles than there are actors, and the rest are easy" {
+test "the search ends when one scene has more roles than there are actors, and the rest are easy" {
   expect nineteen_parts(each(6244, 6317, 16200, 15683654935560477011), true).is_fullest
 }
 
 // With many shortlists it's cut short in about one such play in a hundred, so these are fixed.
-test "it does so in these plays with a few limits of each kind" {
+test "the search runs to its end in fixed plays of nineteen parts with a few limits of each kind" {
   expect nineteen_parts(u64(each(0..25)), each(true, false), each(2, 5)).is_fullest
 }

@@ -76,13 +76,13 @@ test "a renamed role has its lines, its actor, its limits and its outfit's times
     == parsed(text.replace("#", "QUEEN"))
 }
 
-test "its present name is no renaming, and only a role in the script has one" {
+test "a role's present name is no renaming, and only a role in the script can be renamed" {
   play = parsed("@actor Ann|@pin OWL: Ann|[Enter all and KING]|[Exit BAT]")
   expect play.renaming_to("KING", " king") is none and play.renaming_to("ALL", "all") is none
   expect play.renaming_to(each("OWL", "BAT"), "LARK") fails :no_such_role
 }
 
-test "a name that a role, a pin or a limit has is refused" {
+test "a role can't be given a name that another role, a pin or a limit has" {
   play =
     parsed("@actor Ann|@pin OWL: Ann|@apart BAT, CAT|@shortlist DOG: Ann|[Enter KING]|~FOOL: Hi.")
   expect play.renaming_to("KING", each("owl", "BAT", "CAT", "DOG", "Fool")) fails :role_exists
@@ -93,7 +93,7 @@ test "a name that would give the role someone else's exit is refused" {
   expect play.with_name("KING", "DUKE") fails Misread { line: 1 }
 }
 
-test "another outfit's name is refused, whatever the role wears" {
+test "a role can't be given another outfit's name, whatever it wears" {
   text = each(
     "[Enter KING]|[Exit KING]|[Enter KING as ROBE]",
     "[Enter KING]|~[Enter FOOL as ROBE]",

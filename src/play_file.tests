@@ -112,7 +112,7 @@ test "a file's times, and the order and spacing of its settings, aren't other ch
   expect not differ_beyond_times(parse(changed), parse(tidy))
 }
 
-test "a change to any other setting is, and so is one to the script" {
+test "a change to the script, or to any setting but a time, counts as another change" {
   (was, now) = each(
     ("Wood", "Forest"),
     ("120", "121"),
@@ -148,7 +148,7 @@ test "the order of the limits, or of a pair, isn't a change" {
   expect not differ_beyond_times(parse(limited.replace(was, now)), parse(limited))
 }
 
-test "a limit that's added, altered or removed is" {
+test "a limit that's added, altered or removed counts as a change to the file" {
   (was, now) =
     each(("@pin", "@apart A, B\n@pin"), ("@apart", "@double"), ("@shortlist PUCK: Ben\n", ""))
   expect differ_beyond_times(parse(limited.replace(was, now)), parse(limited))

@@ -29,7 +29,7 @@ test "once an export has found the file gone, the work is unsaved, and quitting 
   expect office.document.app.is_finished and io.read_text("night.play") == saved
 }
 
-test "so it is once an export or a save has found a bad setting, and saving asks first" {
+test "once an export or a save has found a bad setting, the work is unsaved, and saving asks first" {
   var office = after_saving_a_cut()
   older = "@change * > MOON: soon\n" + dream
   io.save("night.play", older)
@@ -42,7 +42,7 @@ test "so it is once an export or a save has found a bad setting, and saving asks
   expect io.read_text("night.play") == older
 }
 
-test "so it is once a save has failed, if the file has gone or can't be opened" {
+test "once a save has failed, the work is unsaved if the file has gone or can't be opened" {
   var office = after_saving_a_cut()
   if each(true, false) {
     io.remove("night.play")
@@ -70,7 +70,7 @@ test "quitting finds an older copy by itself, and takes nothing in" {
   expect io.read_text("night.play") == older
 }
 
-test "the shop's own change to a time doesn't hold her up, and is left as it was written" {
+test "the shop's own change to a time doesn't hold up quitting, and is left as it was written" {
   var office = after_saving_a_cut()
   timed = "@change * > MOON: 0:16\n" + io.read_text("night.play")
   io.save("night.play", timed)
@@ -118,7 +118,7 @@ test "an untouched new play quits at once, and writes nothing" {
   expect office.document.app.is_finished and not Fs.files.has("night.play")
 }
 
-test "it has nothing to lose if someone else makes the file, but doesn't save over that" {
+test "an empty new play quits at once if someone else makes its file, but doesn't save over that" {
   var office = with_new_play()
   io.save("night.play", "A: Hi.")
   expect office.press("w").contains("Someone else has changed the file")
@@ -127,7 +127,7 @@ test "it has nothing to lose if someone else makes the file, but doesn't save ov
   expect office.document.app.is_finished and io.read_text("night.play") == "A: Hi."
 }
 
-test "a new play that has been written in, or saved, is like any other" {
+test "quitting asks about a new play that has been written in or saved, if the file lacks it" {
   var office = with_new_play()
   _ = office.press(each("oA: Hi.\r", "oA: Hi.\rw", "oA: Hi.\rwu"))
   if each(true, false) { io.remove("night.play") } else { io.save("night.play", "B: Bye.") }

@@ -64,7 +64,7 @@ test "a renamed role still stands between two others, so no conflict is made up"
   expect notices(editor).is_empty() and editor.plan.roles_of(0).size == 3
 }
 
-test "nobody moves, even if the search was cut short and another might do better" {
+test "a rename moves nobody, even if the search was cut short and another might do better" {
   var text = "@change * > *: 0|"
   for actor in 0..5 { text.add("@actor Actor {actor}|") }
   for scene in 0..90 {
@@ -158,7 +158,7 @@ test "an old name means itself again once a new role has it" {
   expect editor.has_times(["DUKE > GHOST: 20", "KING > GHOST: 30"])
 }
 
-test "so does the name of a role that I've deleted, once another has it" {
+test "the name of a role that I've deleted means another's outfit once that one has it" {
   var editor = opened("{watch}|[Enter DUKE]")
   editor.apply("Deleted", (edit edited) => edited.remove_line(4))
   editor.rename("KING", "DUKE")

@@ -64,7 +64,7 @@ test "the export has the casting, the uncast roles, the conflicts and the change
     """
 }
 
-test "it says that no role is uncast, and doesn't just leave the list out" {
+test "the export says that no role is uncast, and doesn't just leave the list out" {
   expect text(Play(), Plan(Play())).contains("UNCAST ROLES\n  None.\n")
 }
 
@@ -83,7 +83,7 @@ test "a role is uncast for want of actors, or of time for its own change" {
   ]
 }
 
-test "it says so if the search couldn't rule out a casting with fewer moves" {
+test "the export says so if the search couldn't rule out a casting with fewer moves" {
   // Most actors had three roles, and now the shop has timed no change at all.
   var written = ""
   for actor in 0..7 { written.add("@actor Actor {actor}\n") }

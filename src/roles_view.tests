@@ -1,7 +1,7 @@
 import ./play_file
 import ./screens { Desk, doubled, down, long_name, procession, short_handed }
 
-test "it says which roles one actor can share, as lines are cut" {
+test "the Roles screen says which roles one actor can share, as lines are cut" {
   var desk = Desk(doubled)
   expect desk.press("2").contains("KING can share an actor with GHOST.")
   screen = desk.press("1{down.repeat(5)}x2")
@@ -106,7 +106,7 @@ test "renaming changes the role's name in the script, and nothing else there" {
   ]
 }
 
-test "the new name is saved with the pin and the limits, and exported" {
+test "a role's new name is saved with its pin and its limits, and exported" {
   var desk = Desk(retiring)
   _ = desk.press("2rqueen mab\r")
   saved = play_file.format(desk.state.editor.play.value)
@@ -136,7 +136,7 @@ test "one undo takes back all of a rename, and redo repeats it" {
   expect desk.press("U").contains("Redone") and desk.state.editor.play == renamed
 }
 
-test "a role that isn't pinned keeps its actor, and one that's cut can be renamed" {
+test "a renamed role keeps its actor without a pin, and one that's cut can be renamed" {
   var desk = Desk(retiring)
   expect desk.press("2{down.repeat(2)}rZany\r").contains("Kept apart from KING.")
   play = desk.state.editor.play
@@ -201,7 +201,7 @@ test "a role can't take its other outfit's name, even if it doesn't wear its own
   expect desk.state.editor == before
 }
 
-test "under another name, it has its change again once its entrance is restored" {
+test "a renamed role has its own change again once its entrance is restored" {
   screen = Desk(wall).press("2rTom\r1x{down}x6")
   expect screen.contains("Uncast: TOM")
   expect screen.contains("Its own change, TOM → TOM as WALL: 1:50 short")

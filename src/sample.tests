@@ -56,7 +56,7 @@ test "the casting stands when the shop times only the changes that are made" {
   expect reopened.plan.uncast.is_empty() and reopened.plan.conflicts().is_empty()
 }
 
-test "with just those times, a full casting is found afresh" {
+test "a full casting is found afresh when the shop times only the changes that are made" {
   var timed = with_only_real_times(opened(dream))
   timed.keep_proposals(Set())
   expect Editor(timed).plan.uncast.is_empty()

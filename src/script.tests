@@ -76,7 +76,7 @@ test "a line reads back as it's written, struck or not" (written: Text, is_struc
 
 test "any lines can be read" (lines: List<Line>) { expect read(lines).size == lines.size }
 
-test "so can an entrance or an exit with any names" (names: Text) {
+test "an entrance or an exit can be read with any names" (names: Text) {
   line = Line.parse("[{each("Enter", "Enter A as", "Exit", "Exeunt all but")} {names}]")
   expect read([line]).size == 1
 }
@@ -95,7 +95,7 @@ test "a name is replaced in any case and spacing, and the rest of its line is ke
   expect renamed_in("[Enter Strauß and e\u{301}lise]", "ÉLISE") == "[Enter Strauß and MAB]"
 }
 
-test "what doesn't name the role is left alone" {
+test "a rename leaves alone a line that doesn't name the role" {
   text = each(
     "# KING",
     "  and the KING, too",
@@ -111,7 +111,7 @@ test "what doesn't name the role is left alone" {
   expect renamed_in(text) == text
 }
 
-test "an aside stays, wherever it is in a speaker's name" {
+test "a rename keeps an aside, wherever it is in a speaker's name" {
   expect renamed_in("[KING: up] KING [to KING]: Go. [KING]")
     == "[KING: up] MAB [to KING]: Go. [KING]"
   expect renamed_in("OLD [very] KING: Go.", "OLD KING") == "MAB[very]: Go."

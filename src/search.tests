@@ -17,17 +17,17 @@ fn add_gap(edit parts: [Part], gap: Gap) {
   parts[gap.to].gaps.push(gap)
 }
 
-test "it finds a full casting that taking the largest roles first would miss" {
+test "the search finds a full casting that taking the largest roles first would miss" {
   found = find(parts_of([9, 1, 1, 8], [(0, 1), (1, 2), (2, 3)]), 2, plenty)
   expect found == Found { cast: [1, 0, 1, 0], is_fullest: true, is_steadiest: true }
     or found == Found { cast: [0, 1, 0, 1], is_fullest: true, is_steadiest: true }
 }
 
-test "it leaves out two small roles and not the lead" {
+test "the search leaves out two small roles and not the lead" {
   expect find(parts_of([100, 5, 5], [(0, 1), (0, 2)]), 1, plenty).cast == [0, none, none]
 }
 
-test "it casts two roles that each need the other" {
+test "the search casts two roles that each need the other" {
   var parts = parts_of([1, 1], [])
   add_gap(edit parts, Gap { from: 0, to: 0, bridges: [1] })
   add_gap(edit parts, Gap { from: 1, to: 1, bridges: [0] })
@@ -41,16 +41,16 @@ test "a standing casting that works is kept, however few the steps" {
   expect find(parts, 2, 1) == Found { cast: [1, 1, 1], is_fullest: true, is_steadiest: true }
 }
 
-test "it spreads the roles over the company" {
+test "the search spreads the roles over the company" {
   expect find(parts_of([3, 2, 1], []), 3, plenty).cast == [0, 1, 2]
 }
 
-test "it says so when it runs out of steps" {
+test "the search says so when it runs out of steps" {
   found = find(parts_of([3, 2, 1], [(0, 1), (1, 2), (0, 2)]), 2, 1)
   expect found == Found { cast: [0, 1, none], is_fullest: false, is_steadiest: true }
 }
 
-test "it says so when it has cast every role, but may have moved too many" {
+test "the search says so when it has cast every role, but may have moved too many" {
   var parts = parts_of([3, 2, 1], [(0, 1), (0, 2)])
   for edit each in parts { each.previous = 0 }
   expect find(parts, 2, 1) == Found { cast: [0, 1, 1], is_fullest: true, is_steadiest: false }
@@ -125,7 +125,7 @@ fn limit_at_random(edit parts: [Part], actor_count: Size, edit rng: random.Rng) 
   }
 }
 
-test "it does as well as trying every casting" (seed: u64) {
+test "the search does as well as trying every casting" (seed: u64) {
   var rng = random.new(seed), edges = List<(Size, Size)>()
   has_gaps = each(false, true)
   (role_count, actor_count) = (rng.below(7), rng.below(4))

@@ -24,7 +24,7 @@ test "a time is seconds, or minutes and seconds" {
   expect show(65) == "1:05" and show(0) == "0:00" and show(7200) == "120:00"
 }
 
-test "anything else is refused" {
+test "a time that's neither seconds nor minutes and seconds is refused" {
   expect parse(each("", "-5", "1:5", "1:60", ":30", "1.5", "soon", "1:00:00", "99999999999"))
     is none
 }

@@ -32,7 +32,7 @@ test "roles that meet can't be shared, even in silence and in one outfit" {
   expect first_two_can_share(["[Enter A]", "[Exit A]", "[Enter B as A]"], "* > *: 9")
 }
 
-test "the change back needs time too" {
+test "the change back into an actor's first role needs time too" {
   lines = ["[Enter A]", "[Exit A]", "[Pause 9]", "[Enter B]", "[Exit B]", "[Pause 2]", "[Enter A]"]
   expect first_two_can_share(lines, "A <> B: 2") and not first_two_can_share(lines, "A <> B: 3")
 }

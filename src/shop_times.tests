@@ -39,7 +39,7 @@ test "a bad setting refuses the export until it's mended" {
   expect screen.contains("0:11 to spare") and not screen.contains("unsaved")
 }
 
-test "so does a file that can't be read, and nothing is taken in" {
+test "a file that can't be read refuses the export, and nothing is taken in" {
   var office = after_cut_and_longer_time()
   before = office.document.app.editor
   if each(true, false) { Fs.files["night.play"].push(0xff) } else { Fs.denied = ["night.play"] }
@@ -76,7 +76,7 @@ test "the work is unsaved once the file is found to have lost a cut" {
   expect screen.contains("unsaved") and screen.contains("The play's file has other changes.")
 }
 
-test "it isn't when the settings have only been put in another order" {
+test "the work isn't unsaved when the file's settings have only been put in another order" {
   var office = Office()
   shop_writes("@actor Ann\n@actor Ben", "@actor Ben\n\n@actor Ann")
   screen = office.press("e")

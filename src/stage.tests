@@ -158,7 +158,7 @@ test "however an edition marks an entrance, the role comes on or the line is war
   expect is_followed_or_warned_of(form.replace("?", entrance))
 }
 
-test "that goes for one with no brackets, if it names the role in capitals" {
+test "an entrance with no brackets that names a role in capitals is followed or warned of" {
   entrance = each("Enter KING", "Enter the KING", "Re-enter KING", "Reenter KING", "KING enters")
   form = each("?", "(?)", "Flourish. ?.", "FOOL: Hark! (?)", "FOOL: Hark! ?")
   expect is_followed_or_warned_of(form.replace("?", entrance))

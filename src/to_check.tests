@@ -45,7 +45,7 @@ test "an entrance is listed if it has a name that's nowhere in capitals, until i
   expect Desk(crown.replace("[Enter KING]", "~{entrance}\n[Enter KING]")).to_check().is_empty()
 }
 
-test "other entrances aren't" {
+test "an entrance isn't listed if each of its roles is written in capitals somewhere" {
   entrance = each(
     "[Enter King and Fool]",
     "[Enter KING and OLD FOOL]",
@@ -61,7 +61,7 @@ test "an entrance in a heading or in a line of capitals is listed, until it's st
   expect Desk(crown.replace("[Exeunt]", "~{line}\n[Exeunt]")).to_check().is_empty()
 }
 
-test "it has both to say \"enter\" and to name a role in capitals" {
+test "a heading or a speech isn't listed unless it says \"enter\" and names a role in capitals" {
   line = each(
     "# Scene 2. The FOOL",
     "KING: Enter, fool.",
@@ -103,7 +103,7 @@ test "a misread speech is still listed once it's struck, saved and reopened" {
   expect reopened.to_check() == before
 }
 
-test "its role can't be renamed until it has been corrected, but another can" {
+test "a misread speaker's role can't be renamed until the line is corrected, but another can" {
   var desk = parting(each("", "~") + each("FOOL (aside): I go.", "Fool: I go."))
   before = desk.state.editor
   expect desk.press("2{down}rZany\r").contains("Rename FOOL")
@@ -116,7 +116,7 @@ test "its role can't be renamed until it has been corrected, but another can" {
   expect desk.to_check().is_empty()
 }
 
-test "the refusal gives the first such line" {
+test "a rename that's refused for a misread speaker gives the first such line" {
   var desk = parting("Fools, all.\n~Fool: I go.\nFOOL. At once.")
   _ = desk.press("2{down}rZany\r")
   expect desk.state.complaint.contains("line 4")
@@ -156,7 +156,7 @@ test "a time for a role's own outfit is listed if it always wears another, and i
   expect desk.to_check() == [not_worn]
 }
 
-test "it isn't listed if the role wears it, even in lines that are struck" {
+test "a time for a role's own outfit isn't listed if it wears that, even in lines that are struck" {
   var desk = Desk(haunting.replace(" as SHEET", ""))
   expect desk.to_check().is_empty() and desk.casting() == "Ann -"
   expect desk.press("6").contains("4:00 short")
@@ -164,7 +164,7 @@ test "it isn't listed if the role wears it, even in lines that are struck" {
   expect desk.state.editor.plan.roles[1].is_cut() and desk.to_check().is_empty()
 }
 
-test "nor if a cut leaves the role in it" {
+test "a time for a role's own outfit isn't listed once a cut leaves the role wearing that" {
   var desk = Desk(haunting + "\n[Enter GHOST]")
   expect desk.to_check() == [not_worn]
   _ = desk.press("{down.repeat(4)}x{down}x{down}x")

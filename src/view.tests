@@ -46,7 +46,7 @@ test "a struck line stays struck when it's edited" {
   expect desk.lines() == ["~A: one two"]
 }
 
-test "both halves stay struck when it's split in two" {
+test "both halves of a struck line stay struck when it's split in two" {
   var desk = Desk("~A: one two")
   _ = desk.press("\r\x1bb\n\r")
   expect desk.lines() == ["~A: one", "~two"]
@@ -107,7 +107,7 @@ const phrases = [
   "[Enter KING as X]", "[Exeunt]", "NEW: a b", "* > *: 9", "KING > X: 1", "Cleo", "0", "X",
 ]
 
-test "whatever keys are pressed, at any size, it can all be saved and undone" (
+test "whatever keys are pressed, at any size, the play can be saved and every edit undone" (
   choices: List<u8>,
   size: (Dimension, Dimension),
 ) {
