@@ -1,50 +1,73 @@
 #!/usr/bin/env python3
-"""Cuts the sample play in the built program, as README.md describes."""
+"""Edits the sample play in the built program. Each function below is one scenario."""
 import pathlib
-import shutil
 
 from terminal import Terminal
 
-shutil.copy(pathlib.Path(__file__).parent.parent / "plays/dream.play", "dream.play")
-editor = Terminal("dream.play")
-editor.press("", "Uncast: none")
-editor.press("]]]]]" + "\x1b[B" * 3 + "s", "0:40 short")
-editor.press("e", "Exported to")
-assert editor.finish("qy") == 0
-assert "OBERON → THESEUS: 0:40 short" in pathlib.Path("dream.play.plan.txt").read_text()
-saved = pathlib.Path("dream.play").read_text()
-assert "~BOTTOM: When my cue comes" in saved and "@pin OBERON: Bram" in saved
+SAMPLE = (pathlib.Path(__file__).parent.parent / "plays/dream.play").read_text()
+PLAY = pathlib.Path("dream.play")
+EXPORT = pathlib.Path("dream.play.plan.txt")
 
-# If it's killed with work unsaved, the play is untouched and the work is beside it.
-editor = Terminal("dream.play")
-editor.press("", "Conflicts (1)")
-editor.press("X", "unsaved")
-editor.program.terminate()
-assert editor.finish() == -15
-assert pathlib.Path("dream.play").read_text() == saved
-assert "~THESEUS: Now, fair Hippolyta" in pathlib.Path("dream.play.1.unsaved").read_text()
 
-# The shop adds a time while the play is open, and save-and-quit stays open to tell of it.
-shutil.copy(pathlib.Path(__file__).parent.parent / "plays/dream.play", "dream.play")
-editor = Terminal("dream.play")
-editor.press("", "Uncast: none")
-editor.press("x", "unsaved")
-with open("dream.play", "a") as play:
-    play.write("\n@change OBERON > *: 0:05\n@change THESEUS > OBERON: 99:00\n")
-editor.press("qy", "Took in 2 times")
-editor.press("e", "Exported to")
-assert editor.finish("q") == 0
-assert "needs 99:00" in pathlib.Path("dream.play.plan.txt").read_text()
-saved = pathlib.Path("dream.play").read_text()
-assert "~# 1.1 Athens" in saved and "@change THESEUS > OBERON: 99:00" in saved
+def cut_export_and_save():
+    """A cut that's too tight is shown, exported and saved."""
+    PLAY.write_text(SAMPLE)
+    editor = Terminal(PLAY)
+    editor.press("", "Uncast: none")
+    editor.press("]]]]]" + "\x1b[B" * 3 + "s", "0:40 short")
+    editor.press("e", "Exported to")
+    assert editor.finish("qy") == 0
+    assert "OBERON → THESEUS: 0:40 short" in EXPORT.read_text()
+    saved = PLAY.read_text()
+    assert "~BOTTOM: When my cue comes" in saved and "@pin OBERON: Bram" in saved
+    return saved
 
-# The shop saves its older copy over her cut, so quitting asks, and Ctrl-C keeps the cut.
-older = "@change * > MOON: 0:16\n" + saved.replace("~", "")
-editor = Terminal("dream.play")
-editor.press("", "Uncast")
-editor.press("Xw", "Saved")
-pathlib.Path("dream.play").write_text(older)
-editor.press("q", "Save your changes?")
-assert editor.finish("\x03") == 130
-assert pathlib.Path("dream.play").read_text() == older
-assert "~THESEUS: Now, fair Hippolyta" in pathlib.Path("dream.play.2.unsaved").read_text()
+
+def killed_with_work_unsaved(with_conflict):
+    """If it's killed with work unsaved, the play is untouched and the work is beside it."""
+    PLAY.write_text(with_conflict)
+    editor = Terminal(PLAY)
+    editor.press("", "Conflicts (1)")
+    editor.press("X", "unsaved")
+    editor.program.terminate()
+    assert editor.finish() == -15
+    assert PLAY.read_text() == with_conflict
+    assert "~THESEUS: Now, fair Hippolyta" in pathlib.Path("dream.play.1.unsaved").read_text()
+
+
+def shop_adds_times_meanwhile():
+    """The shop adds times while the play is open, and save-and-quit stays open to tell of them."""
+    PLAY.write_text(SAMPLE)
+    editor = Terminal(PLAY)
+    editor.press("", "Uncast: none")
+    editor.press("x", "unsaved")
+    with PLAY.open("a") as play:
+        play.write("\n@change OBERON > *: 0:05\n@change THESEUS > OBERON: 99:00\n")
+    editor.press("qy", "Took in 2 times")
+    editor.press("e", "Exported to")
+    assert editor.finish("q") == 0
+    assert "needs 99:00" in EXPORT.read_text()
+    saved = PLAY.read_text()
+    assert "~# 1.1 Athens" in saved and "@change THESEUS > OBERON: 99:00" in saved
+    return saved
+
+
+def shop_saves_an_older_copy(with_cut):
+    """The shop saves its older copy over her cut, so quitting asks, and Ctrl-C keeps the cut."""
+    PLAY.write_text(with_cut)
+    older = "@change * > MOON: 0:16\n" + with_cut.replace("~", "")
+    editor = Terminal(PLAY)
+    editor.press("", "Uncast")
+    editor.press("Xw", "Saved")
+    PLAY.write_text(older)
+    editor.press("q", "Save your changes?")
+    assert editor.finish("\x03") == 130
+    assert PLAY.read_text() == older
+    # The run that was killed has taken the first name.
+    assert "~THESEUS: Now, fair Hippolyta" in pathlib.Path("dream.play.2.unsaved").read_text()
+
+
+with_conflict = cut_export_and_save()
+killed_with_work_unsaved(with_conflict)
+with_cut = shop_adds_times_meanwhile()
+shop_saves_an_older_copy(with_cut)
