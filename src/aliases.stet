@@ -21,7 +21,7 @@ fn Aliases.outfit(self, name: Str) -> Text { @outfits.get(name) else name }
 pub fn Aliases.across(self, renaming: Renaming) -> Aliases {
   if renaming == unchanged { return self }
   names = @outfits.keys() + [renaming.was, renaming.now]
-  Aliases { outfits: Map.of(names, name => (name, renaming.outfit(@outfit(name)))) }
+  Aliases { outfits: Map.of(names, name => (name, renaming.apply(@outfit(name)))) }
 }
 
 // `saved` has the outfits of the play as it was opened or last saved.
@@ -29,23 +29,23 @@ pub type Trail { saved: Set<Text>, aliases: Aliases = Aliases() }
 
 pub fn Trail.new(saved: Set<Text>) -> Trail { Trail { saved } }
 
-// In each of these, `worn` has the outfits that the play has now.
-pub fn Trail.follow(edit self, renaming: Renaming, worn: Set<Text>) {
+// In each of these, `named` has the outfits that the script names now, whether or not they're worn.
+pub fn Trail.follow(edit self, renaming: Renaming, named: Set<Text>) {
   @aliases = @aliases.across(renaming)
-  @aliases.outfits.retain((name, _) => @saved.has(name) or not worn.has(name))
+  @aliases.outfits.retain((name, _) => @saved.has(name) or not named.has(name))
 }
 
 // The earlier names are kept, since the shop may still have them in front of it.
-pub fn Trail.mark_saved(edit self, worn: Set<Text>) {
-  @aliases.outfits.retain((name, _) => not worn.has(name))
-  @saved = worn
+pub fn Trail.mark_saved(edit self, named: Set<Text>) {
+  @aliases.outfits.retain((name, _) => not named.has(name))
+  @saved = named
 }
 
-// A name that's in use means itself, unless the file has it for another outfit that's still worn.
-pub fn Trail.aliases_for(self, worn: Set<Text>) -> Aliases {
+// A name that's in use means itself, unless the file has it for another outfit that's still there.
+pub fn Trail.aliases_for(self, named: Set<Text>) -> Aliases {
   Aliases {
     outfits: @aliases.outfits.filter(
-      (name, outfit) => not worn.has(name) or (@saved.has(name) and worn.has(outfit))
+      (name, outfit) => not named.has(name) or (@saved.has(name) and named.has(outfit))
     ),
   }
 }

@@ -73,7 +73,7 @@ pub fn Editor.new(take opened: Play) -> Editor {
   plan.record_in(edit opened)
   Editor {
     news: Frozen.of(news.on_opening(plan)),
-    trail: Frozen.of(Trail(stage.outfits_in(plan.cues))),
+    trail: Frozen.of(Trail(stage.outfits_named(plan.cues))),
     play: Frozen.of(opened),
     plan: Frozen.of(plan),
   }
@@ -131,21 +131,21 @@ fn Editor.replan(edit self, take edited: Play, action: Str, renaming: Renaming =
   @news = Frozen.of(news.between(@play.value, @plan.value, renaming, plan))
   (@play, @plan, @last_action) = (Frozen.of(edited), Frozen.of(plan), action)
   if renaming != unchanged {
-    worn = @outfits()
-    @trail.edit_value(trail => trail.follow(renaming, worn))
+    named = @outfits_named()
+    @trail.edit_value(trail => trail.follow(renaming, named))
   }
 }
 
-fn Editor.outfits(self) -> Set<Text> { stage.outfits_in(@plan.cues) }
+fn Editor.outfits_named(self) -> Set<Text> { stage.outfits_named(@plan.cues) }
 
 // The file now has the play's own names.
 pub fn Editor.mark_saved(edit self) {
-  worn = @outfits()
-  @trail.edit_value(trail => trail.mark_saved(worn))
+  named = @outfits_named()
+  @trail.edit_value(trail => trail.mark_saved(named))
 }
 
 // Returns what the names in the file's times mean in the play as it is now.
-pub fn Editor.aliases(self) -> Aliases { @trail.aliases_for(@outfits()) }
+pub fn Editor.aliases(self) -> Aliases { @trail.aliases_for(@outfits_named()) }
 
 // Returns false if there's nothing to undo.
 pub fn Editor.undo(edit self) -> Bool {

@@ -15,9 +15,9 @@ pub fn Limit.in_order(self) -> Limit {
 
 fn Limit.renamed(self, renaming: Renaming) -> Limit {
   match self {
-    :shortlist(role, actor) => :shortlist(renaming.role(role), actor)
-    :apart(role, other) => Limit.apart(renaming.role(role), renaming.role(other)).in_order()
-    :double(role, other) => Limit.double(renaming.role(role), renaming.role(other)).in_order()
+    :shortlist(role, actor) => :shortlist(renaming.apply(role), actor)
+    :apart(role, other) => Limit.apart(renaming.apply(role), renaming.apply(other)).in_order()
+    :double(role, other) => Limit.double(renaming.apply(role), renaming.apply(other)).in_order()
   }
 }
 
@@ -111,11 +111,12 @@ pub fn are_apart(limits: Set<Limit>, role: Str, other: Str) -> Bool {
 // Each role has the same shortlist under its new name, and each two have the same limits.
 pub spec fn are_renamed(before: Set<Limit>, renaming: Renaming, after: Set<Limit>) -> Bool {
   every role: Text, actor: Text {
-    after.has(:shortlist(renaming.role(role), actor)) == before.has(:shortlist(role, actor))
+    after.has(:shortlist(renaming.apply(role), actor)) == before.has(:shortlist(role, actor))
   }
     and every role: Text, other: Text {
-      are_apart(after, renaming.role(role), renaming.role(other)) == are_apart(before, role, other)
-        and are_doubled(after, renaming.role(role), renaming.role(other))
+      are_apart(after, renaming.apply(role), renaming.apply(other))
+          == are_apart(before, role, other)
+        and are_doubled(after, renaming.apply(role), renaming.apply(other))
           == are_doubled(before, role, other)
     }
 }

@@ -121,9 +121,9 @@ spec fn is_same_turn(
   after: Plan,
   turn: Turn,
 ) -> Bool {
-  before.roles.get(earlier.role).map(role => renaming.role(role.name))
+  before.roles.get(earlier.role).map(role => renaming.apply(role.name))
       == after.roles.get(turn.role)?.name
-    and renaming.outfit(earlier.appearance.outfit) == turn.appearance.outfit
+    and renaming.apply(earlier.appearance.outfit) == turn.appearance.outfit
 }
 
 // `before` is the plan of the play as it was. Undoing, redoing and recasting each bring a casting
@@ -231,7 +231,7 @@ fn broken_parties(plan: Plan, renaming: Renaming) -> Set<List<(Text, Text)>> {
 // of limit too: two roles of one actor are kept apart, and those of two actors are doubled.
 fn parties(plan: Plan, broken: Constraint, renaming: Renaming = unchanged) -> List<(Text, Text)> {
   broken.roles()
-    .map(role => (renaming.role(plan.roles[role].name), wording.holder(plan, role)))
+    .map(role => (renaming.apply(plan.roles[role].name), wording.holder(plan, role)))
     .sorted()
 }
 
@@ -318,10 +318,10 @@ spec fn describes(
   renaming: Renaming,
 ) -> Bool {
   plan.name_of(cast.get(change.from.role) else none) == each.actor
-    and plan.roles.get(change.from.role).map(role => renaming.role(role.name)) == each.from.0
-    and plan.roles.get(change.to.role).map(role => renaming.role(role.name)) == each.to.0
-    and renaming.outfit(change.from.appearance.outfit) == each.from.1
-    and renaming.outfit(change.to.appearance.outfit) == each.to.1
+    and plan.roles.get(change.from.role).map(role => renaming.apply(role.name)) == each.from.0
+    and plan.roles.get(change.to.role).map(role => renaming.apply(role.name)) == each.to.0
+    and renaming.apply(change.from.appearance.outfit) == each.from.1
+    and renaming.apply(change.to.appearance.outfit) == each.to.1
     and change.fit == each.fit
 }
 
@@ -338,7 +338,7 @@ fn listing(plan: Plan, cast: [Actor?], change: Change, renaming: Renaming) -> Li
 }
 
 fn role_and_outfit(plan: Plan, turn: Turn, renaming: Renaming) -> (Text, Text) {
-  (renaming.role(plan.roles[turn.role].name), renaming.outfit(turn.appearance.outfit))
+  (renaming.apply(plan.roles[turn.role].name), renaming.apply(turn.appearance.outfit))
 }
 
 fn actor_in(plan: Plan, cast: [Actor?], change: Change) -> Text {
@@ -366,7 +366,7 @@ fn sentence(plan: Plan, cast: [Actor?], change: Change) -> Text {
 
 fn moves(before: Plan, renaming: Renaming, after: Plan) -> List<Notice> {
   var had = Map<Text, Text?>(), notices = List<Notice>()
-  for at, role in before.roles { had[renaming.role(role.name)] = before.actor_name(at) }
+  for at, role in before.roles { had[renaming.apply(role.name)] = before.actor_name(at) }
   for at, role in after.roles {
     if move_notice(after, at, had.get(role.name) else none) is some(notice) { notices.push(notice) }
   }

@@ -358,7 +358,8 @@ pub fn Plan.casting_from(self, other: Play, renaming: Renaming) -> List<Actor?> 
   claim result.size == @roles.size and every role in 0..@roles.size {
     if @pins[role] is not none {
       result[role] == @pins[role]
-    } else if other.actor_of(renaming.role(@roles[role].name)) is some(name) and @actors.has(name) {
+    } else if other.actor_of(renaming.apply(@roles[role].name)) is some(name)
+        and @actors.has(name) {
       @name_of(result[role]) == name
     } else {
       result[role] is none
@@ -367,7 +368,8 @@ pub fn Plan.casting_from(self, other: Play, renaming: Renaming) -> List<Actor?> 
 
   List.filled_by(
     @roles.size,
-    role => @pins[role] else position_of(@actors, other.actor_of(renaming.role(@roles[role].name))),
+    role => @pins[role]
+      else position_of(@actors, other.actor_of(renaming.apply(@roles[role].name))),
   )
 }
 

@@ -60,10 +60,10 @@ pub OnlyChoice is Shown {
   }
 }
 
-// With the new name, this line would be read in another way, as an exit that already has it would.
-pub data Misread { line: Size }
+// This line has the new name already, as an exit may, so it would come to mean the renamed role.
+pub data ClashingExit { line: Size }
 
-pub Misread is Shown {
+pub ClashingExit is Shown {
   fn text(self) -> LogLine {
     "that name would change who comes or goes at line {@line + 1}"
   }
@@ -135,7 +135,7 @@ pub fn Play.renaming_to(self, was: Str, written: Str) -> Renaming? {
 
   // If two outfits had one name, each would get the other's times, and none between them. A role
   // that doesn't wear its own now may do so after the next edit.
-  if stage.outfits_in(cues).has(now) or @shop.outfits().has(now) { fail Refusal.outfit_exists }
+  if stage.outfits_named(cues).has(now) or @shop.outfits().has(now) { fail Refusal.outfit_exists }
   Renaming { was, now }
 }
 
@@ -149,10 +149,10 @@ pub spec fn is_renamed(before: Play, renaming: Renaming, after: Play) -> Bool {
       after.lines[line].is_struck == before.lines[line].is_struck
     }
     and presence.plays_alike(before.cues(), renaming, after.cues())
-    and every role: Text { after.pin_of(renaming.role(role)) == before.pin_of(role) }
+    and every role: Text { after.pin_of(renaming.apply(role)) == before.pin_of(role) }
     and limits.are_renamed(before.limits, renaming, after.limits)
     and every from: Text, to: Text {
-      after.shop.listed(renaming.outfit(from), renaming.outfit(to)) == before.shop.listed(from, to)
+      after.shop.listed(renaming.apply(from), renaming.apply(to)) == before.shop.listed(from, to)
     }
 }
 
@@ -160,7 +160,7 @@ pub spec fn is_renamed(before: Play, renaming: Renaming, after: Play) -> Bool {
 pub fn Play.renamed(self, renaming: Renaming) -> Play {
   claim if succeeds { is_renamed(self, renaming, result) }
   claim if succeeds {
-    every role: Text { result.actor_of(renaming.role(role)) == @actor_of(role) }
+    every role: Text { result.actor_of(renaming.apply(role)) == @actor_of(role) }
   }
 
   before = @cues()
@@ -169,7 +169,7 @@ pub fn Play.renamed(self, renaming: Renaming) -> Play {
     ..self,
     lines,
     shop: @shop.renamed(renaming),
-    choices: Map.of(@choices.entry_list(), entry => (renaming.role(entry.key), entry.value)),
+    choices: Map.of(@choices.entry_list(), entry => (renaming.apply(entry.key), entry.value)),
     limits: limits.renamed(@limits, renaming),
   }
 
@@ -177,7 +177,7 @@ pub fn Play.renamed(self, renaming: Renaming) -> Play {
   for line, cue in after {
     invariant presence.plays_alike(before[..line], renaming, after[..line])
 
-    if cue.meaning != before[line].meaning.renamed(renaming) { fail Misread { line } }
+    if cue.meaning != before[line].meaning.renamed(renaming) { fail ClashingExit { line } }
   }
 
   renamed

@@ -90,7 +90,7 @@ test "a role can't be given a name that another role, a pin or a limit has" {
 
 test "a name that would give the role someone else's exit is refused" {
   play = parsed("[Enter KING]|{each("[Exit DUKE]", "[Exeunt all but Duke]", "~[Exit DUKE]")}")
-  expect play.with_name("KING", "DUKE") fails Misread { line: 1 }
+  expect play.with_name("KING", "DUKE") fails ClashingExit { line: 1 }
 }
 
 test "a role can't be given another outfit's name, whatever it wears" {

@@ -44,7 +44,7 @@ pub spec fn outfit_given(cue: Cue, name: Text) -> Text? {
 pub spec fn plays_alike(before: [Cue], renaming: Renaming, after: [Cue]) -> Bool {
   after.size == before.size and every line in 0..before.size {
     every name: Text {
-      acts_alike(before[line], name, after[line], renaming.role(name))
+      acts_alike(before[line], name, after[line], renaming.apply(name))
     }
   }
 }

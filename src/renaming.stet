@@ -1,4 +1,4 @@
-// A role's change of name.
+// A role's change of name. It wears an outfit of its own name, which is renamed with it.
 
 pub data Renaming { was: Text, now: Text }
 
@@ -6,9 +6,6 @@ pub data Renaming { was: Text, now: Text }
 pub const unchanged = Renaming { was: "", now: "" }
 
 // The two names trade places, so no two names become one, and a renaming is its own undoing.
-pub fn Renaming.role(self, name: Str) -> Text {
+pub fn Renaming.apply(self, name: Str) -> Text {
   if name == @was { @now } else if name == @now { @was } else { name }
 }
-
-// A role wears an outfit of its own name, which is renamed with it.
-pub fn Renaming.outfit(self, name: Str) -> Text { @role(name) }

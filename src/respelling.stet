@@ -26,19 +26,19 @@ pub fn Meaning.renamed(self, renaming: Renaming) -> Meaning {
       Cue { meaning: self, is_struck },
       name,
       Cue { meaning: result, is_struck },
-      renaming.role(name),
+      renaming.apply(name),
     )
   }
 
   match self {
     :speech(speakers, words, opens) =>
-      :speech(speakers.map(name => renaming.role(name)), words, opens)
+      :speech(speakers.map(name => renaming.apply(name)), words, opens)
     :enter(entrances) => :enter(entrances.map(entrance => Entrance {
-      role: renaming.role(entrance.role),
-      outfit: entrance.outfit.map(outfit => renaming.outfit(outfit)),
+      role: renaming.apply(entrance.role),
+      outfit: entrance.outfit.map(outfit => renaming.apply(outfit)),
     }))
-    :exit(names) => :exit(names.map(name => renaming.role(name)))
-    :exit_all_but(names) => :exit_all_but(names.map(name => renaming.role(name)))
+    :exit(names) => :exit(names.map(name => renaming.apply(name)))
+    :exit_all_but(names) => :exit_all_but(names.map(name => renaming.apply(name)))
     :blank | :heading(_) | :pause(_) | :direction | :unreadable => self
   }
 }

@@ -125,14 +125,14 @@ pub fn Shop.remove(edit self, timing: Timing) {
 
 pub fn Shop.renamed(self, renaming: Renaming) -> Shop {
   claim every from: Text, to: Text {
-    result.listed(renaming.outfit(from), renaming.outfit(to)) == @listed(from, to)
+    result.listed(renaming.apply(from), renaming.apply(to)) == @listed(from, to)
   }
 
   timings = @timings()
   var renamed = Shop()
   for at, Timing { from, to, seconds } in timings {
     invariant every off: Text, on: Text {
-      renamed.listed(renaming.outfit(off), renaming.outfit(on))
+      renamed.listed(renaming.apply(off), renaming.apply(on))
         == if timings[..at].any(each => each.from == off and each.to == on) {
           @listed(off, on)
         } else {
@@ -140,7 +140,7 @@ pub fn Shop.renamed(self, renaming: Renaming) -> Shop {
         }
     }
 
-    renamed.set(Timing { from: renaming.outfit(from), to: renaming.outfit(to), seconds })
+    renamed.set(Timing { from: renaming.apply(from), to: renaming.apply(to), seconds })
   }
 
   renamed

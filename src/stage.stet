@@ -82,7 +82,7 @@ pub fn outfits_worn_uncut(cues: [Cue]) -> Set<Text> {
 
 // Returns each role's own outfit, even if it never wears that, and each that an entrance gives,
 // struck lines included.
-pub fn outfits_in(cues: [Cue]) -> Set<Text> {
+pub fn outfits_named(cues: [Cue]) -> Set<Text> {
   var outfits = Set<Text>()
   for cue in cues {
     if cue.meaning is :speech(speakers, _, true) { outfits.extend(speakers) }
