@@ -1,6 +1,6 @@
 // The shop goes by the file, or by an export, and either may have an outfit under a name that the
 // director has since changed or taken back.
-import ./renaming { Renaming, unchanged }
+import ./renaming { Renaming }
 
 // For a name that the shop may write, the outfit's name in one version of the play.
 pub type Aliases { outfits: Map<Text, Text> = Map() }
@@ -17,9 +17,8 @@ pub fn Aliases.pair(self, from: Str, to: Str) -> (Text, Text) {
 
 fn Aliases.outfit(self, name: Str) -> Text { @outfits.get(name) else name }
 
-// Returns the aliases for the version on the other side of an edit.
+// Returns the aliases for the version on the other side of a rename.
 pub fn Aliases.across(self, renaming: Renaming) -> Aliases {
-  if renaming == unchanged { return self }
   names = @outfits.keys() + [renaming.was, renaming.now]
   Aliases { outfits: Map.of(names, name => (name, renaming.apply(@outfit(name)))) }
 }

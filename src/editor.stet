@@ -4,14 +4,15 @@ import ./clock { Clock }
 import ./news { Notice }
 import ./plan { Plan }
 import ./play { Play }
-import ./renaming { Renaming, unchanged }
+import ./renaming { Renaming }
 import ./script { Cue }
+import ./search { Found }
 import ./shop { Shop }
 import ./stage
 
 // `action` describes the edit that undoing or redoing to this version would take back or repeat,
-// and `renaming` is what that does to the names.
-type Version { play: Frozen<Play>, action: Text, renaming: Renaming }
+// and `renaming` is none unless that was a rename.
+type Version { play: Frozen<Play>, action: Text, renaming: Renaming? }
 
 // The screen copies this for each key, so all that's large is frozen. `news` is what the last edit
 // did to the casting.
@@ -36,7 +37,7 @@ pub type Editor {
 
 pub type Reach = line | speech | scene
 
-spec fn Editor.tells_conflicts_since(self, before: Editor, renaming: Renaming) -> Bool {
+spec fn Editor.tells_conflicts_since(self, before: Editor, renaming: Renaming?) -> Bool {
   news.tells_conflicts(before.play.value, before.plan.value, renaming, @plan.value, @news.value)
 }
 
@@ -83,18 +84,17 @@ pub fn Editor.new(take opened: Play) -> Editor {
 pub fn Editor.apply<E>(edit self, action: Str, change: fn(edit Play) fails E) fails E {
   claim if fails { identical(self, old self) }
   claim identical(self, old self)
-    or (@past.last() is some(kept)
-      and identical(kept.play, old @play)
-      and kept.renaming == unchanged)
+    or (@past.last() is some(kept) and identical(kept.play, old @play) and kept.renaming is none)
 
   claim identical(@trail, old @trail)
-  claim identical(self, old self) or @tells_conflicts_since(old self, unchanged)
+  claim identical(self, old self) or @tells_conflicts_since(old self, none)
 
   var edited = copy @play.value
   change(edit edited)
   if edited == @play.value { return }
 
-  @advance(edited, action, unchanged)
+  @keep_version(action)
+  @replan(edited, action)
 }
 
 // Gives a role the name that was typed, as one edit. If that's refused, nothing changes.
@@ -106,33 +106,53 @@ pub fn Editor.rename(edit self, role: Str, written: Str) {
     or (@past.size == (old @past).size + 1
       and @past.last() is some(kept)
       and identical(kept.play, old @play)
-      and kept.renaming.was == role
-      and play.is_renamed((old @play).value, kept.renaming, @play.value)
-      and @tells_conflicts_since(old self, kept.renaming))
+      and kept.renaming is some(made)
+      and made.was == role
+      and play.is_renamed((old @play).value, made, @play.value)
+      and @tells_conflicts_since(old self, made))
 
   renaming = @play.renaming_to(role, written) else return
-  @advance(@play.renamed(renaming), "Renamed {role} to {renaming.now}", renaming)
+  (renamed, action) = (@play.renamed(renaming), "Renamed {role} to {renaming.now}")
+  @keep_version(action, renaming)
+  @replan_renamed(renamed, action, renaming)
 }
 
-fn Editor.advance(edit self, take edited: Play, action: Str, renaming: Renaming) {
+fn Editor.keep_version(edit self, action: Str, renaming: Renaming? = none) {
   @past.push(Frozen.of(Version { play: @play, action, renaming }))
   @future.clear()
-  @replan(edited, action, renaming)
 }
 
-fn Editor.replan(edit self, take edited: Play, action: Str, renaming: Renaming = unchanged) {
+fn Editor.replan(
+  edit self,
+  take edited: Play,
+  action: Str,
+  renaming: Renaming? = none,
+  settled: Found? = none,
+) {
   claim play.has_same_work(old edited, @play.value) and @plan.starts_from(old edited)
   claim @tells_conflicts_since(old self, renaming)
-  claim renaming != unchanged or identical(@trail, old @trail)
+  claim identical(@trail, old @trail)
 
-  // If the last search was cut short, another could take a renamed role from its actor.
-  plan = Plan(edited, if renaming == unchanged { none } else { @plan.settled() })
+  plan = Plan(edited, settled)
   plan.record_in(edit edited)
   @news = Frozen.of(news.between(@play.value, @plan.value, renaming, plan))
   (@play, @plan, @last_action) = (Frozen.of(edited), Frozen.of(plan), action)
-  if renaming != unchanged {
-    named = @outfits_named()
-    @trail.edit_value(trail => trail.follow(renaming, named))
+}
+
+fn Editor.replan_renamed(edit self, take renamed: Play, action: Str, renaming: Renaming) {
+  claim play.has_same_work(old renamed, @play.value) and @plan.starts_from(old renamed)
+  claim @tells_conflicts_since(old self, renaming)
+
+  // If the last search was cut short, another could take a renamed role from its actor.
+  @replan(renamed, action, renaming, @plan.settled())
+  named = @outfits_named()
+  @trail.edit_value(trail => trail.follow(renaming, named))
+}
+
+fn Editor.return_to(edit self, version: Version, action: Str) {
+  match version.renaming {
+    some(renaming) => @replan_renamed(version.play.value, action, renaming)
+    none => @replan(version.play.value, action)
   }
 }
 
@@ -159,7 +179,7 @@ pub fn Editor.undo(edit self) -> Bool {
 
   version = @past.pop() else return false
   @future.push(Frozen.of(Version { ..version.value, play: @play }))
-  @replan(version.play.value, "Undone: {version.action}", version.renaming)
+  @return_to(version.value, "Undone: {version.action}")
   true
 }
 
@@ -174,7 +194,7 @@ pub fn Editor.redo(edit self) -> Bool {
 
   version = @future.pop() else return false
   @past.push(Frozen.of(Version { ..version.value, play: @play }))
-  @replan(version.play.value, "Redone: {version.action}", version.renaming)
+  @return_to(version.value, "Redone: {version.action}")
   true
 }
 
@@ -192,7 +212,7 @@ pub fn Editor.take_in(edit self, known: Shop, found: Shop) -> Bool {
     )
 
   // The new times are judged against the casting as it stood, and what they make too tight is told.
-  claim if result { @tells_conflicts_since(old self, unchanged) } else { identical(self, old self) }
+  claim if result { @tells_conflicts_since(old self, none) } else { identical(self, old self) }
   claim result == any from: Text, to: Text { known.listed(from, to) != found.listed(from, to) }
 
   revisions = shop.revisions(known, found)
@@ -235,13 +255,13 @@ fn revise_all(
 // Returns the aliases for each version. The last is one edit away from the present.
 fn aliases_in(versions: [Frozen<Version>], present: Aliases) -> List<Aliases> {
   claim result.size == versions.size
-  claim if present.is_empty() and versions.all(version => version.renaming == unchanged) {
+  claim if present.is_empty() and versions.all(version => version.renaming is none) {
     every aliases in result { aliases.is_empty() }
   }
 
   var all = List.filled(versions.size, present), aliases = present
   for at, version in reverse versions {
-    aliases = aliases.across(version.renaming)
+    if version.renaming is some(renaming) { aliases = aliases.across(renaming) }
     all[at] = aliases
   }
 
@@ -257,7 +277,7 @@ fn revise(take revised: Play, revisions: [shop.Revision]) -> Play {
 pub fn Editor.toggle_strike(edit self, at: Size, reach: Reach) {
   // The cut is judged against the casting as it stood, and what it makes too tight is told.
   claim identical(self, old self)
-    or (@plan.starts_from((old @play).value) and @tells_conflicts_since(old self, unchanged))
+    or (@plan.starts_from((old @play).value) and @tells_conflicts_since(old self, none))
   claim play.has_same_pins((old @play).value, @play.value)
 
   // No words are lost, and cutting a line strikes or restores just that one.

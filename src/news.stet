@@ -5,7 +5,7 @@ import ./changes { Change, Turn }
 import ./constraints { Constraint, breaks }
 import ./plan { Plan }
 import ./play { Play }
-import ./renaming { Renaming, unchanged }
+import ./renaming { Renaming, name_after }
 import ./script { Cue }
 import ./seconds { Seconds }
 import ./sharing { Fit }
@@ -23,7 +23,7 @@ pub data Notice { tone: Tone, text: Text }
 pub spec fn tells_conflicts(
   was: Play,
   before: Plan,
-  renaming: Renaming,
+  renaming: Renaming?,
   after: Plan,
   notices: [Notice],
 ) -> Bool {
@@ -42,7 +42,7 @@ pub spec fn tells_all_conflicts(plan: Plan, notices: [Notice]) -> Bool {
 
 spec fn tells_new(
   before: Plan,
-  renaming: Renaming,
+  renaming: Renaming?,
   after: Plan,
   cast: [Actor?],
   notices: [Notice],
@@ -62,7 +62,7 @@ spec fn tells_all(plan: Plan, cast: [Actor?], notices: [Notice]) -> Bool {
 
 spec fn tells_new_breaches(
   before: Plan,
-  renaming: Renaming,
+  renaming: Renaming?,
   after: Plan,
   notices: [Notice],
 ) -> Bool {
@@ -98,7 +98,7 @@ spec fn is_told(plan: Plan, cast: [Actor?], change: Change, notices: [Notice]) -
 // The same actor had it with the same times, at the same line, or as many lines on as were added.
 spec fn was_listed(
   before: Plan,
-  renaming: Renaming,
+  renaming: Renaming?,
   after: Plan,
   cast: [Actor?],
   change: Change,
@@ -117,18 +117,18 @@ spec fn was_listed(
 spec fn is_same_turn(
   before: Plan,
   earlier: Turn,
-  renaming: Renaming,
+  renaming: Renaming?,
   after: Plan,
   turn: Turn,
 ) -> Bool {
-  before.roles.get(earlier.role).map(role => renaming.apply(role.name))
+  before.roles.get(earlier.role).map(role => name_after(renaming, role.name))
       == after.roles.get(turn.role)?.name
-    and renaming.apply(earlier.appearance.outfit) == turn.appearance.outfit
+    and name_after(renaming, earlier.appearance.outfit) == turn.appearance.outfit
 }
 
 // `before` is the plan of the play as it was. Undoing, redoing and recasting each bring a casting
 // of their own, so `after.previous` needn't be the one that the director was looking at.
-pub fn between(was: Play, before: Plan, renaming: Renaming, after: Plan) -> List<Notice> {
+pub fn between(was: Play, before: Plan, renaming: Renaming?, after: Plan) -> List<Notice> {
   claim tells_conflicts(was, before, renaming, after, result)
 
   standing = after.casting_from(was, renaming)
@@ -200,7 +200,7 @@ fn all_breaches(plan: Plan) -> List<Notice> {
   plan.breaches().map(broken => breach_notice(plan, broken))
 }
 
-fn new_breaches(before: Plan, renaming: Renaming, after: Plan) -> List<Notice> {
+fn new_breaches(before: Plan, renaming: Renaming?, after: Plan) -> List<Notice> {
   claim tells_new_breaches(before, renaming, after, result)
 
   known = broken_parties(before, renaming)
@@ -217,7 +217,7 @@ fn new_breaches(before: Plan, renaming: Renaming, after: Plan) -> List<Notice> {
   notices
 }
 
-fn broken_parties(plan: Plan, renaming: Renaming) -> Set<List<(Text, Text)>> {
+fn broken_parties(plan: Plan, renaming: Renaming?) -> Set<List<(Text, Text)>> {
   claim every each in result {
     any constraint in plan.constraints {
       breaks(plan.cast, constraint) and parties(plan, constraint, renaming) == each
@@ -229,9 +229,9 @@ fn broken_parties(plan: Plan, renaming: Renaming) -> Set<List<(Text, Text)>> {
 
 // Returns the roles and their actors, by name, since an edit may renumber them. That tells the kind
 // of limit too: two roles of one actor are kept apart, and those of two actors are doubled.
-fn parties(plan: Plan, broken: Constraint, renaming: Renaming = unchanged) -> List<(Text, Text)> {
+fn parties(plan: Plan, broken: Constraint, renaming: Renaming? = none) -> List<(Text, Text)> {
   broken.roles()
-    .map(role => (renaming.apply(plan.roles[role].name), wording.holder(plan, role)))
+    .map(role => (name_after(renaming, plan.roles[role].name), wording.holder(plan, role)))
     .sorted()
 }
 
@@ -255,7 +255,7 @@ fn changes_of(plan: Plan, cast: [Actor?]) -> List<Change> {
 data Listing { actor: Text, from: (Text, Text), to: (Text, Text), fit: Fit, line: Size }
 
 // Returns each quick or impossible change of this casting that wasn't there before, with its times.
-fn strained(before: Plan, renaming: Renaming, after: Plan, cast: [Actor?]) -> List<Change> {
+fn strained(before: Plan, renaming: Renaming?, after: Plan, cast: [Actor?]) -> List<Change> {
   claim every change in changes_of(after, cast) {
     if change.is_conflict() and not was_listed(before, renaming, after, cast, change) {
       result.has(change)
@@ -287,9 +287,7 @@ fn strained(before: Plan, renaming: Renaming, after: Plan, cast: [Actor?]) -> Li
       }
     }
 
-    if change.is_quick() and not known.has(listing(after, cast, change, unchanged)) {
-      found.push(change)
-    }
+    if change.is_quick() and not known.has(listing(after, cast, change)) { found.push(change) }
   }
 
   found
@@ -315,17 +313,17 @@ spec fn describes(
   plan: Plan,
   cast: [Actor?],
   change: Change,
-  renaming: Renaming,
+  renaming: Renaming?,
 ) -> Bool {
   plan.name_of(cast.get(change.from.role) else none) == each.actor
-    and plan.roles.get(change.from.role).map(role => renaming.apply(role.name)) == each.from.0
-    and plan.roles.get(change.to.role).map(role => renaming.apply(role.name)) == each.to.0
-    and renaming.apply(change.from.appearance.outfit) == each.from.1
-    and renaming.apply(change.to.appearance.outfit) == each.to.1
+    and plan.roles.get(change.from.role).map(role => name_after(renaming, role.name)) == each.from.0
+    and plan.roles.get(change.to.role).map(role => name_after(renaming, role.name)) == each.to.0
+    and name_after(renaming, change.from.appearance.outfit) == each.from.1
+    and name_after(renaming, change.to.appearance.outfit) == each.to.1
     and change.fit == each.fit
 }
 
-fn listing(plan: Plan, cast: [Actor?], change: Change, renaming: Renaming) -> Listing {
+fn listing(plan: Plan, cast: [Actor?], change: Change, renaming: Renaming? = none) -> Listing {
   claim describes(result, plan, cast, change, renaming) and result.line == wording.line_of(change)
 
   Listing {
@@ -337,8 +335,8 @@ fn listing(plan: Plan, cast: [Actor?], change: Change, renaming: Renaming) -> Li
   }
 }
 
-fn role_and_outfit(plan: Plan, turn: Turn, renaming: Renaming) -> (Text, Text) {
-  (renaming.apply(plan.roles[turn.role].name), renaming.apply(turn.appearance.outfit))
+fn role_and_outfit(plan: Plan, turn: Turn, renaming: Renaming?) -> (Text, Text) {
+  (name_after(renaming, plan.roles[turn.role].name), name_after(renaming, turn.appearance.outfit))
 }
 
 fn actor_in(plan: Plan, cast: [Actor?], change: Change) -> Text {
@@ -364,9 +362,9 @@ fn sentence(plan: Plan, cast: [Actor?], change: Change) -> Text {
   "{actor_in(plan, cast, change)}: {wording.sentence(plan, change)}"
 }
 
-fn moves(before: Plan, renaming: Renaming, after: Plan) -> List<Notice> {
+fn moves(before: Plan, renaming: Renaming?, after: Plan) -> List<Notice> {
   var had = Map<Text, Text?>(), notices = List<Notice>()
-  for at, role in before.roles { had[renaming.apply(role.name)] = before.actor_name(at) }
+  for at, role in before.roles { had[name_after(renaming, role.name)] = before.actor_name(at) }
   for at, role in after.roles {
     if move_notice(after, at, had.get(role.name) else none) is some(notice) { notices.push(notice) }
   }

@@ -7,7 +7,7 @@ import ./constraints { Constraint, breaks, keeps_limits }
 import ./limits { Chains, Limit }
 import ./play { Play }
 import ./presence
-import ./renaming { Renaming }
+import ./renaming { Renaming, name_after }
 import ./script { Cue }
 import ./search { Found, Part }
 import ./sharing { Backstage }
@@ -354,11 +354,11 @@ pub fn Plan.record_in(self, edit target: Play) {
 
 // Returns the casting in which, apart from this plan's pins, each role has the actor that it has in
 // another version of the play, if she's in this one's company.
-pub fn Plan.casting_from(self, other: Play, renaming: Renaming) -> List<Actor?> {
+pub fn Plan.casting_from(self, other: Play, renaming: Renaming?) -> List<Actor?> {
   claim result.size == @roles.size and every role in 0..@roles.size {
     if @pins[role] is not none {
       result[role] == @pins[role]
-    } else if other.actor_of(renaming.apply(@roles[role].name)) is some(name)
+    } else if other.actor_of(name_after(renaming, @roles[role].name)) is some(name)
         and @actors.has(name) {
       @name_of(result[role]) == name
     } else {
@@ -369,7 +369,7 @@ pub fn Plan.casting_from(self, other: Play, renaming: Renaming) -> List<Actor?> 
   List.filled_by(
     @roles.size,
     role => @pins[role]
-      else position_of(@actors, other.actor_of(renaming.apply(@roles[role].name))),
+      else position_of(@actors, other.actor_of(name_after(renaming, @roles[role].name))),
   )
 }
 
