@@ -66,7 +66,7 @@ fn carry_out(edit state: App, question: Question, answer: Str) {
       edited.pace = play_file.parse_pace(answer)
     })
     :timing(replacing) => state.editor.apply("Timed {answer.trim()}", (edit edited) => {
-      if replacing is some(earlier) { edited.shop.remove(earlier) }
+      if replacing is some(earlier) { edited.shop.remove(earlier.from, earlier.to) }
       for timing in shop.parse_timings(answer) { edited.shop.set(timing) }
     })
     :new_actor =>

@@ -113,13 +113,13 @@ pub fn Shop.set(edit self, timing: Timing) {
   @times.get_or_insert(timing.from, Map())[timing.to] = timing.seconds
 }
 
-pub fn Shop.remove(edit self, timing: Timing) {
-  claim every from: Text, to: Text {
-    @listed(from, to)
-      == if from == timing.from and to == timing.to { none } else { (old self).listed(from, to) }
+pub fn Shop.remove(edit self, from: Str, to: Str) {
+  claim every off: Text, on: Text {
+    @listed(off, on) == if off == from and on == to { none } else { (old self).listed(off, on) }
   }
 
-  if edit @times.get(timing.from) is some(row) { row.retain((to, _) => to != timing.to) }
+  if @listed(from, to) is none { return }
+  @times[from].retain((on, _) => on != to)
   @times.retain((_, row) => not row.is_empty())
 }
 
@@ -318,11 +318,7 @@ pub fn Shop.revise(edit self, revised: [Revision]) {
       }
     }
 
-    if now is some(seconds) {
-      @set(Timing { from, to, seconds })
-    } else if @listed(from, to) is some(seconds) {
-      @remove(Timing { from, to, seconds })
-    }
+    if now is some(seconds) { @set(Timing { from, to, seconds }) } else { @remove(from, to) }
   }
 }
 

@@ -17,7 +17,7 @@ test "the most specific timing counts, and of two the longer" {
 test "a timing can be replaced and removed" {
   var shop = shop_of(["A > B: 10", "A > C: 20", "A > B: 30"])
   expect shop.timings().map(timing => timing.written()) == ["A > B: 0:30", "A > C: 0:20"]
-  for timing in shop.timings() { shop.remove(timing) }
+  for timing in shop.timings() { shop.remove(timing.from, timing.to) }
   expect shop == Shop()
 }
 

@@ -34,7 +34,10 @@ pub fn show(edit state: App) {
   chosen = timings.get(state.shop_row) else return
   if ui.is_pressed(:enter, help: "edit") { state.prompt(:timing(chosen), chosen.written()) }
   if ui.is_pressed(:char('d'), help: "remove") {
-    state.attempt("Removed {chosen.written()}", (edit edited) => edited.shop.remove(chosen))
+    state.attempt(
+      "Removed {chosen.written()}",
+      (edit edited) => edited.shop.remove(chosen.from, chosen.to),
+    )
   }
 }
 

@@ -91,9 +91,9 @@ fn Lockstep.make_edit(edit self, change: Edit) {
         pairs[pair].0.replace("KING", @model.title()),
         pairs[pair].1.replace("KING", @model.title()),
       )
-      timing = Timing { from, to, seconds: length else 0 }
-      editor.apply("Timed", (edit edited) => {
-        if length is none { edited.shop.remove(timing) } else { edited.shop.set(timing) }
+      editor.apply("Timed", (edit edited) => match length {
+        some(seconds) => edited.shop.set(Timing { from, to, seconds })
+        none => edited.shop.remove(from, to)
       })
     }
   }
