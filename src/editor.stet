@@ -1,6 +1,7 @@
 // The play that's open. Every change goes through `replan`, so the plan is never out of date.
 import ./aliases { Aliases, Trail }
 import ./clock { Clock }
+import ./merging { has_taken_in }
 import ./news { Notice }
 import ./plan { Plan }
 import ./play { Play }
@@ -39,18 +40,6 @@ pub type Reach = line | speech | scene
 
 spec fn Editor.tells_conflicts_since(self, before: Editor, renaming: Renaming?) -> Bool {
   news.tells_conflicts(before.play.value, before.plan.value, renaming, @plan.value, @news.value)
-}
-
-// The play has the times that have changed in the file, and is otherwise the same work.
-pub spec fn has_taken_in(
-  before: Play,
-  known: Shop,
-  found: Shop,
-  aliases: Aliases,
-  after: Play,
-) -> Bool {
-  shop.is_merged_by(aliases, before.shop, known, found, after.shop)
-    and play.has_same_work_but_times(before, after)
 }
 
 spec fn have_taken_in(
@@ -215,7 +204,7 @@ pub fn Editor.take_in(edit self, known: Shop, found: Shop) -> Bool {
   claim if result { @tells_conflicts_since(old self, none) } else { identical(self, old self) }
   claim result == any from: Text, to: Text { known.listed(from, to) != found.listed(from, to) }
 
-  revisions = shop.revisions(known, found)
+  revisions = merging.revisions(known, found)
   if revisions.is_empty() { return false }
 
   // This pair is one that differs. Naming it keeps the proof quick.
@@ -225,9 +214,9 @@ pub fn Editor.take_in(edit self, known: Shop, found: Shop) -> Bool {
   aliases = @aliases()
   @past = revise_all(@past, revisions, known, found, aliases)
   @future = revise_all(@future, revisions, known, found, aliases)
-  (mine, meant) = (@play, shop.as_meant(revisions, known, found, aliases))
+  (mine, meant) = (@play, merging.as_meant(revisions, known, found, aliases))
   @replan(
-    revise(mine.value, meant),
+    merging.revised_play(mine.value, meant),
     "Took in {revisions.size.with_noun("time", "times")} from the file",
   )
   @news = Frozen.of(news.with_overruled(@news.value, mine.shop, meant))
@@ -236,16 +225,16 @@ pub fn Editor.take_in(edit self, known: Shop, found: Shop) -> Bool {
 
 fn revise_all(
   versions: [Frozen<Version>],
-  revisions: [shop.Revision],
+  revisions: [merging.Revision],
   known: Shop,
   found: Shop,
   present: Aliases,
 ) -> List<Frozen<Version>> {
   aliases = aliases_in(versions, present)
   List.filled_by(versions.size, at => {
-    meant = shop.as_meant(revisions, known, found, aliases[at])
+    meant = merging.as_meant(revisions, known, found, aliases[at])
     Frozen.of(Version {
-      play: Frozen.of(revise(versions[at].play.value, meant)),
+      play: Frozen.of(merging.revised_play(versions[at].play.value, meant)),
       action: versions[at].action,
       renaming: versions[at].renaming,
     })
@@ -266,11 +255,6 @@ fn aliases_in(versions: [Frozen<Version>], present: Aliases) -> List<Aliases> {
   }
 
   all
-}
-
-fn revise(take revised: Play, revisions: [shop.Revision]) -> Play {
-  revised.shop.revise(revisions)
-  revised
 }
 
 // Strikes what's at this line, or restores it if it's all struck already.

@@ -1,4 +1,5 @@
 // What the program remembers of the play's file. This alone says whether work is unsaved.
+import ./merging
 import ./play { Play }
 import ./play_file
 import ./shop { Shop }
@@ -60,11 +61,10 @@ pub fn FileMemory.note_taken_in(edit self, found: Play) -> Bool {
 
 // The file has been read, and nothing has been taken in.
 pub fn FileMemory.note_glimpse(edit self, found: Play, my_times: Shop) {
+  alike = merging.revisions(@known.shop, found.shop)
+    .filter(each => each.now == my_times.listed(each.from, each.to))
   var saved_times = copy @known.shop
-  saved_times.revise(
-    shop.revisions(@known.shop, found.shop)
-      .filter(each => each.now == my_times.listed(each.from, each.to))
-  )
+  merging.revise(edit saved_times, alike)
 
   is_changed = play_file.differ_beyond_times(found, @known.value)
   @latest = :glimpsed(if is_changed { Frozen.of(found) } else { @known }, Frozen.of(saved_times))

@@ -3,6 +3,7 @@ import io
 import ./app { App, Request }
 import ./editor { Editor }
 import ./file_memory { FileMemory }
+import ./merging
 import ./play { Play }
 import ./play_file
 import ./report
@@ -81,7 +82,7 @@ pub fn Document.look_at_file(edit self, path: Path) {
 // The editor has the times that have changed in the file since `before`, and all the rest of its
 // work.
 spec fn has_taken_in(before: Document, found: Play, after: Editor) -> Bool {
-  editor.has_taken_in(
+  merging.has_taken_in(
     before.app.editor.play.value,
     before.memory.known.shop,
     found.shop,

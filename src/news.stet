@@ -3,13 +3,14 @@
 import ./casting { Actor }
 import ./changes { Change, Turn }
 import ./constraints { Constraint, breaks }
+import ./merging { Revision }
 import ./plan { Plan }
 import ./play { Play }
 import ./renaming { Renaming, name_after }
 import ./script { Cue }
 import ./seconds { Seconds }
 import ./sharing { Fit }
-import ./shop { Revision, Shop }
+import ./shop { Shop }
 import ./wording
 
 // The most pressing comes first.
