@@ -5,8 +5,8 @@ import ./merging { has_taken_in }
 import ./news { Notice }
 import ./plan { Plan }
 import ./play { Play }
+import ./reach { Reach, lines_within }
 import ./renaming { Renaming }
-import ./script { Cue }
 import ./search { Found }
 import ./shop { Shop }
 import ./stage
@@ -35,8 +35,6 @@ pub type Editor {
 
   // The casting that's saved is the one that's shown.
   claim @plan.is_recorded_in(@play.value)
-
-pub type Reach = line | speech | scene
 
 spec fn Editor.tells_conflicts_since(self, before: Editor, renaming: Renaming?) -> Bool {
   news.tells_conflicts(before.play.value, before.plan.value, renaming, @plan.value, @news.value)
@@ -295,37 +293,4 @@ pub fn Editor.toggle_strike(edit self, at: Size, reach: Reach) {
       edited.set_struck(line, is_struck)
     },
   )
-}
-
-// A speech is only its words, so cutting it keeps any entrances and exits that it runs across.
-fn lines_within(cues: [Cue], at: Size, reach: Reach) -> List<Size> {
-  claim if reach is :line and cues[at].meaning is not :blank { result == [at] }
-
-  (from, to) = match reach {
-    :speech if cues[at].meaning is :speech(_, _, _) =>
-      section(cues, at, cue => cue.meaning is :heading(_) | :speech(_, _, true))
-    :line | :speech => return if cues[at].meaning is :blank and not cues[at].is_struck {
-      []
-    } else {
-      [at]
-    }
-    :scene => section(cues, at, cue => cue.meaning is :heading(_))
-  }
-
-  var lines = List<Size>()
-  for line in from..to {
-    meaning = cues[line].meaning
-    if meaning is :speech(_, _, _) or (reach is :scene and meaning is not :blank) {
-      lines.push(line)
-    }
-  }
-
-  lines
-}
-
-// Returns the lines from the last beginning that's at or before `at`, up to the next one.
-fn section(cues: [Cue], at: Size, begins: fn(Cue) -> Bool) -> (Size, Size) {
-  from = cues[..at + 1].find_last_where(begins) else 0
-  length = cues[at + 1..].find_where(begins) else cues.size - at - 1
-  (from, at + 1 + length)
 }
