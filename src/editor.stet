@@ -1,7 +1,8 @@
 // The play that's open. Every change goes through `replan`, so the plan is never out of date.
 import ./aliases { Aliases, Trail }
 import ./clock { Clock }
-import ./merging { has_taken_in }
+import ./history { Direction, History, Version }
+import ./merging
 import ./news { Notice }
 import ./plan { Plan }
 import ./play { Play }
@@ -11,10 +12,6 @@ import ./search { Found }
 import ./shop { Shop }
 import ./stage
 
-// `action` describes the edit that undoing or redoing to this version would take back or repeat,
-// and `renaming` is none unless that was a rename.
-type Version { play: Frozen<Play>, action: Text, renaming: Renaming? }
-
 // The screen copies this for each key, so all that's large is frozen. `news` is what the last edit
 // did to the casting.
 pub type Editor {
@@ -22,8 +19,7 @@ pub type Editor {
   pub readonly plan: Frozen<Plan>,
   pub readonly last_action: Text = "",
   pub readonly news: Frozen<List<Notice>>,
-  past: List<Frozen<Version>> = [],
-  future: List<Frozen<Version>> = [],
+  history: History = History(),
   trail: Frozen<Trail>,
 }
   // The plan is that of the play as it is now: its script, its pace, its shop, its company and its
@@ -38,18 +34,6 @@ pub type Editor {
 
 spec fn Editor.tells_conflicts_since(self, before: Editor, renaming: Renaming?) -> Bool {
   news.tells_conflicts(before.play.value, before.plan.value, renaming, @plan.value, @news.value)
-}
-
-spec fn have_taken_in(
-  before: [Frozen<Version>],
-  known: Shop,
-  found: Shop,
-  aliases: [Aliases],
-  after: [Frozen<Version>],
-) -> Bool {
-  after.size == before.size and aliases.size == before.size and every at in 0..before.size {
-    has_taken_in(before[at].play.value, known, found, aliases[at], after[at].play.value)
-  }
 }
 
 pub fn Editor.new(take opened: Play) -> Editor {
@@ -71,7 +55,9 @@ pub fn Editor.new(take opened: Play) -> Editor {
 pub fn Editor.apply<E>(edit self, action: Str, change: fn(edit Play) fails E) fails E {
   claim if fails { identical(self, old self) }
   claim identical(self, old self)
-    or (@past.last() is some(kept) and identical(kept.play, old @play) and kept.renaming is none)
+    or (@history.past.last() is some(kept)
+      and identical(kept.play, old @play)
+      and kept.renaming is none)
 
   claim identical(@trail, old @trail)
   claim identical(self, old self) or @tells_conflicts_since(old self, none)
@@ -80,7 +66,7 @@ pub fn Editor.apply<E>(edit self, action: Str, change: fn(edit Play) fails E) fa
   change(edit edited)
   if edited == @play.value { return }
 
-  @keep_version(action)
+  @history.keep(Version { play: @play, action, renaming: none })
   @replan(edited, action)
 }
 
@@ -90,8 +76,8 @@ pub fn Editor.rename(edit self, role: Str, written: Str) {
 
   // It's one step to undo, and the play is the same but for a name.
   claim identical(self, old self)
-    or (@past.size == (old @past).size + 1
-      and @past.last() is some(kept)
+    or (@history.past.size == (old @history).past.size + 1
+      and @history.past.last() is some(kept)
       and identical(kept.play, old @play)
       and kept.renaming is some(made)
       and made.was == role
@@ -100,13 +86,8 @@ pub fn Editor.rename(edit self, role: Str, written: Str) {
 
   renaming = @play.renaming_to(role, written) else return
   (renamed, action) = (@play.renamed(renaming), "Renamed {role} to {renaming.now}")
-  @keep_version(action, renaming)
+  @history.keep(Version { play: @play, action, renaming })
   @replan_renamed(renamed, action, renaming)
-}
-
-fn Editor.keep_version(edit self, action: Str, renaming: Renaming? = none) {
-  @past.push(Frozen.of(Version { play: @play, action, renaming }))
-  @future.clear()
 }
 
 fn Editor.replan(
@@ -136,13 +117,6 @@ fn Editor.replan_renamed(edit self, take renamed: Play, action: Str, renaming: R
   @trail.edit_value(trail => trail.follow(renaming, named))
 }
 
-fn Editor.return_to(edit self, version: Version, action: Str) {
-  match version.renaming {
-    some(renaming) => @replan_renamed(version.play.value, action, renaming)
-    none => @replan(version.play.value, action)
-  }
-}
-
 fn Editor.outfits_named(self) -> Set<Text> { stage.outfits_named(@plan.cues) }
 
 // The file now has the play's own names.
@@ -154,49 +128,55 @@ pub fn Editor.mark_saved(edit self) {
 // Returns what the names in the file's times mean in the play as it is now.
 pub fn Editor.aliases(self) -> Aliases { @trail.aliases_for(@outfits_named()) }
 
+// The editor has the work of the last version in `from`, and tells its conflicts. The play that it
+// had before is the last in `onto`.
+spec fn Editor.has_stepped(
+  self,
+  before: Editor,
+  from: [Frozen<Version>],
+  onto: [Frozen<Version>],
+) -> Bool {
+  if from.last() is some(last) {
+    play.has_same_work(last.play.value, @play.value)
+      and @tells_conflicts_since(before, last.renaming)
+      and onto.last() is some(kept)
+      and identical(kept.play, before.play)
+  }
+}
+
 // Returns false if there's nothing to undo.
 pub fn Editor.undo(edit self) -> Bool {
-  claim result == not (old @past).is_empty()
-  claim if (old @past).last() is some(last) { @tells_conflicts_since(old self, last.renaming) }
-  claim if (old @past).last() is some(last) {
-    play.has_same_work(last.play.value, @play.value)
-      and @future.last() is some(kept)
-      and identical(kept.play, old @play)
-  }
+  claim result == not (old @history).past.is_empty()
+  claim @has_stepped(old self, (old @history).past, @history.future)
 
-  version = @past.pop() else return false
-  @future.push(Frozen.of(Version { ..version.value, play: @play }))
-  @return_to(version.value, "Undone: {version.action}")
-  true
+  @step(:back)
 }
 
 pub fn Editor.redo(edit self) -> Bool {
-  claim result == not (old @future).is_empty()
-  claim if (old @future).last() is some(last) { @tells_conflicts_since(old self, last.renaming) }
-  claim if (old @future).last() is some(last) {
-    play.has_same_work(last.play.value, @play.value)
-      and @past.last() is some(kept)
-      and identical(kept.play, old @play)
+  claim result == not (old @history).future.is_empty()
+  claim @has_stepped(old self, (old @history).future, @history.past)
+
+  @step(:forward)
+}
+
+fn Editor.step(edit self, direction: Direction) -> Bool {
+  version = @history.step(direction, @play) else return false
+  action = "{direction.label}: {version.action}"
+  match version.renaming {
+    some(renaming) => @replan_renamed(version.play.value, action, renaming)
+    none => @replan(version.play.value, action)
   }
 
-  version = @future.pop() else return false
-  @past.push(Frozen.of(Version { ..version.value, play: @play }))
-  @return_to(version.value, "Redone: {version.action}")
   true
 }
 
 // Takes in the times that differ between what the file had and what it has now, and returns false
-// if there are none. They go into every version, so that undo and redo can't take them out again.
+// if there are none.
 pub fn Editor.take_in(edit self, known: Shop, found: Shop) -> Bool {
-  claim has_taken_in((old @play).value, known, found, (old self).aliases(), @play.value)
-  claim have_taken_in(old @past, known, found, aliases_in(old @past, (old self).aliases()), @past)
-    and have_taken_in(
-      old @future,
-      known,
-      found,
-      aliases_in(old @future, (old self).aliases()),
-      @future,
-    )
+  claim merging.has_taken_in((old @play).value, known, found, (old self).aliases(), @play.value)
+  claim if result {
+    history.has_taken_in(old @history, known, found, (old self).aliases(), @history)
+  }
 
   // The new times are judged against the casting as it stood, and what they make too tight is told.
   claim if result { @tells_conflicts_since(old self, none) } else { identical(self, old self) }
@@ -210,8 +190,7 @@ pub fn Editor.take_in(edit self, known: Shop, found: Shop) -> Bool {
   prove known.listed(first.from, first.to) != found.listed(first.from, first.to)
 
   aliases = @aliases()
-  @past = revise_all(@past, revisions, known, found, aliases)
-  @future = revise_all(@future, revisions, known, found, aliases)
+  @history.take_in(revisions, known, found, aliases)
   (mine, meant) = (@play, merging.as_meant(revisions, known, found, aliases))
   @replan(
     merging.revised_play(mine.value, meant),
@@ -219,40 +198,6 @@ pub fn Editor.take_in(edit self, known: Shop, found: Shop) -> Bool {
   )
   @news = Frozen.of(news.with_overruled(@news.value, mine.shop, meant))
   true
-}
-
-fn revise_all(
-  versions: [Frozen<Version>],
-  revisions: [merging.Revision],
-  known: Shop,
-  found: Shop,
-  present: Aliases,
-) -> List<Frozen<Version>> {
-  aliases = aliases_in(versions, present)
-  List.filled_by(versions.size, at => {
-    meant = merging.as_meant(revisions, known, found, aliases[at])
-    Frozen.of(Version {
-      play: Frozen.of(merging.revised_play(versions[at].play.value, meant)),
-      action: versions[at].action,
-      renaming: versions[at].renaming,
-    })
-  })
-}
-
-// Returns the aliases for each version. The last is one edit away from the present.
-fn aliases_in(versions: [Frozen<Version>], present: Aliases) -> List<Aliases> {
-  claim result.size == versions.size
-  claim if present.is_empty() and versions.all(version => version.renaming is none) {
-    every aliases in result { aliases.is_empty() }
-  }
-
-  var all = List.filled(versions.size, present), aliases = present
-  for at, version in reverse versions {
-    if version.renaming is some(renaming) { aliases = aliases.across(renaming) }
-    all[at] = aliases
-  }
-
-  all
 }
 
 // Strikes what's at this line, or restores it if it's all struck already.
