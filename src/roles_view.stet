@@ -3,65 +3,81 @@ import extra/term_ui as ui
 import ./app { App }
 import ./changes
 import ./chart
-import ./limits
+import ./limits { Limit }
 import ./limits_view
 import ./plan { Plan }
+import ./play { Play }
 import ./styles
 import ./wording
 
-const columns = [
-  ui.TableColumn { title: "Role", width: :at_most(20) },
-  ui.TableColumn { title: "Words", width: :fixed(5), align: :right },
-  ui.TableColumn { title: "Actor (* pinned)", width: :at_most(20) },
-  ui.TableColumn { title: "Limits", width: :fixed(6) },
-  ui.TableColumn { title: "Onstage" },
-]
+table Column | layout: ui.TableColumn {
+  role       | ui.TableColumn { title: "Role", width: :at_most(20) }
+  words      | ui.TableColumn { title: "Words", width: :fixed(5), align: :right }
+  actor      | ui.TableColumn { title: "Actor (* pinned)", width: :at_most(20) }
+  limits     | ui.TableColumn { title: "Limits", width: :fixed(6) }
+  onstage    | ui.TableColumn { title: "Onstage" }
+}
+
+// A stray is a name that isn't in the script. Those come last, so that their pins and limits can be
+// taken out.
+type Row = role(Size) | stray(name: Text)
 
 // Eighteen names that are as wide as their column take this many rows of 80 characters.
 const partner_rows = 7
 
-// Names that aren't in the script come last, so that their pins and limits can be taken out.
 pub fn show(edit state: App) {
   plan = state.editor.plan
-  names = plan.roles.map(role => role.name) + Set.of(plan.stray_pins + plan.stray_limits).keys()
-  state.role_row = ui.table_list("roles", columns, names.size, state.role_row, (row, column) => {
-    if column == 3 {
-      ui.label(if plan.limits.any(limit => limit.is_on(names[row])) { "+" } else { "" })
-    } else if row < plan.roles.size {
-      cell(plan.value, row, column)
-    } else {
-      stray_cell(state, names[row], column)
+  rows = List.filled_by(plan.roles.size, role => Row.role(role))
+    + Set.of(plan.stray_pins + plan.stray_limits).map(name => Row.stray(name))
+  layouts = Column.all.map(column => column.layout)
+  state.role_row = ui.table_list("roles", layouts, rows.size, state.role_row, (row, column) => {
+    match rows[row] {
+      :role(role) => role_cell(plan.value, role, Column.all[column])
+      :stray(name) => stray_cell(state.editor.play.value, name, Column.all[column])
     }
   })
 
-  role = state.role_row
-  name = names.get(role) else return
+  match rows.get(state.role_row) else return {
+    :role(role) => selected_role(edit state, role)
+    :stray(name) => selected_stray(edit state, name)
+  }
+}
+
+fn selected_role(edit state: App, role: Size) {
+  plan = state.editor.plan
+  name = plan.roles[role].name
   limits_view.summary(plan.value, name)
-  if role < plan.roles.size {
-    ui.column(
-      height: :at_most(partner_rows),
-      () => ui.text(partners(plan.value, role), style: styles.accent),
-    )
-    if ui.is_pressed(:enter, help: "pin") { state.choose_actor(role) }
-  }
+  ui.column(
+    height: :at_most(partner_rows),
+    () => ui.text(partners(plan.value, role), style: styles.accent),
+  )
 
-  if ui.is_pressed(:char('d'), help: "unpin") {
-    state.editor.apply("Unpinned {name}", (edit edited) => edited.unpin(name))
-  }
-
-  if ui.is_pressed(:char('r'), help: "rename role") {
-    if role < plan.roles.size {
-      state.prompt(:rename(name))
-    } else {
-      state.message = "{name} isn't in the script, so it can't be renamed."
-    }
-  }
-
-  if role < plan.roles.size { limits_view.adding_keys(edit state, name) }
+  if ui.is_pressed(:enter, help: "pin") { state.choose_actor(role) }
+  unpinning_key(edit state, name)
+  if is_rename_pressed() { state.prompt(:rename(name)) }
+  limits_view.adding_keys(edit state, name)
   limits_view.removing_key(edit state, name)
 }
 
-fn cell(plan: Plan, role: Size, column: Size) {
+fn selected_stray(edit state: App, name: Str) {
+  limits_view.summary(state.editor.plan.value, name)
+  unpinning_key(edit state, name)
+  if is_rename_pressed() {
+    state.message = "{name} isn't in the script, so it can't be renamed."
+  }
+
+  limits_view.removing_key(edit state, name)
+}
+
+fn unpinning_key(edit state: App, name: Str) {
+  if ui.is_pressed(:char('d'), help: "unpin") {
+    state.editor.apply("Unpinned {name}", (edit edited) => edited.unpin(name))
+  }
+}
+
+fn is_rename_pressed() -> Bool { ui.is_pressed(:char('r'), help: "rename role") }
+
+fn role_cell(plan: Plan, role: Size, column: Column) {
   is_cut = plan.roles[role].is_cut()
   style = if is_cut {
     styles.muted
@@ -72,26 +88,32 @@ fn cell(plan: Plan, role: Size, column: Size) {
   }
 
   match column {
-    0 => ui.label(plan.roles[role].name, style: style)
-    1 => ui.label("{plan.roles[role].words}", style: style, align: :right)
-    2 => {
+    :role => ui.label(plan.roles[role].name, style: style)
+    :words => ui.label("{plan.roles[role].words}", style: style, align: :right)
+    :actor => {
       actor = plan.actor_name(role) else if is_cut { "-" } else { "UNCAST" }
       ui.label(if plan.pins[role] is none { actor } else { "{actor}*" }, style: style)
     }
-    _ if is_cut => ui.label("cut from the play", style: style)
-    else => chart.strip(plan, [(role, style)])
+    :limits => limits_mark(plan.limits, plan.roles[role].name)
+    :onstage if is_cut => ui.label("cut from the play", style: style)
+    :onstage => chart.strip(plan, [(role, style)])
   }
 }
 
-fn stray_cell(state: App, name: Str, column: Size) {
+fn stray_cell(source: Play, name: Str, column: Column) {
   text = match column {
-    0 => Text(name)
-    1 => ""
-    2 => if state.editor.play.pin_of(name) is some(actor) { "{actor}*" } else { "-" }
-    else => "not in the script"
+    :role => Text(name)
+    :words => ""
+    :actor => if source.pin_of(name) is some(actor) { "{actor}*" } else { "-" }
+    :limits => return limits_mark(source.limits, name)
+    :onstage => "not in the script"
   }
 
   ui.label(text, style: styles.caution)
+}
+
+fn limits_mark(all: Set<Limit>, name: Str) {
+  ui.label(if all.any(limit => limit.is_on(name)) { "+" } else { "" })
 }
 
 fn partners(plan: Plan, role: Size) -> Text {
