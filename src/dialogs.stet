@@ -1,6 +1,7 @@
 // The questions that are asked on top of a screen.
 import extra/term_ui as ui
 import ./app { App, Save }
+import ./dialog_parts { back_and_help }
 import ./help
 import ./limits_view
 import ./prompts { Question }
@@ -57,9 +58,4 @@ fn prompt(edit state: App, question: Question) {
     if not state.complaint.is_empty() { ui.text(state.complaint, style: styles.bad) }
     back_and_help(edit state)
   })
-}
-
-fn back_and_help(edit state: App) {
-  if ui.is_pressed(:escape, help: "back") { state.dialog = none }
-  ui.key_help()
 }

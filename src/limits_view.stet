@@ -1,6 +1,7 @@
 // Shows the limits of the role that's selected, and adds or removes one.
 import extra/term_ui as ui
 import ./app { App, Menu }
+import ./dialog_parts { choose }
 import ./limits { Limit }
 import ./plan { Plan }
 
@@ -75,23 +76,13 @@ fn label(limit: Limit) -> Text {
 }
 
 pub fn dialog(edit state: App, menu: Menu) {
-  ui.dialog("limit", menu.title, width: :percent(96), height: :percent(70), () => {
-    state.choice_row =
-      ui.list("choices", menu.choices.size, state.choice_row, at => ui.text(menu.choices[at].0))
-    if ui.is_pressed(:enter, help: if menu.removes { "remove" } else { "add" }) {
-      limit = menu.choices[state.choice_row].1
-      state.dialog = none
-      if menu.removes {
-        state.attempt(
-          "Removed a limit: {label(limit)}",
-          (edit edited) => edited.remove_limit(limit),
-        )
-      } else {
-        state.attempt("Added a limit: {label(limit)}", (edit edited) => edited.add_limit(limit))
-      }
-    }
-
-    if ui.is_pressed(:escape, help: "back") { state.dialog = none }
-    ui.key_help()
-  })
+  verb = if menu.removes { "remove" } else { "add" }
+  chosen =
+    choose(edit state, menu.title, verb, none, menu.choices.size, at => ui.text(menu.choices[at].0))
+  limit = menu.choices[chosen else return].1
+  if menu.removes {
+    state.attempt("Removed a limit: {label(limit)}", (edit edited) => edited.remove_limit(limit))
+  } else {
+    state.attempt("Added a limit: {label(limit)}", (edit edited) => edited.add_limit(limit))
+  }
 }

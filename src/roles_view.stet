@@ -3,6 +3,7 @@ import extra/term_ui as ui
 import ./app { App }
 import ./changes
 import ./chart
+import ./dialog_parts { choose }
 import ./limits { Limit }
 import ./limits_view
 import ./plan { Plan }
@@ -141,26 +142,16 @@ fn partners(plan: Plan, role: Size) -> Text {
 pub fn pin_dialog(edit state: App, role: Size) {
   plan = state.editor.plan
   name = plan.roles[role].name
-  ui.dialog("pin", "Pin {name} to", width: :percent(96), height: :percent(70), () => {
-    if plan.own_obstacle(role) is some(own) {
-      ui.text("Whoever plays it: {wording.sentence(plan.value, own)}", style: styles.bad)
+  warning =
+    plan.own_obstacle(role).map(own => "Whoever plays it: {wording.sentence(plan.value, own)}")
+  chosen = choose(edit state, "Pin {name} to", "pin", warning, plan.actors.size, actor => {
+    if wording.reason_against(plan.value, actor, role) is some(reason) {
+      ui.text("{plan.actors[actor]}: {reason}", style: styles.caution)
+    } else {
+      ui.label("{plan.actors[actor]}: free", style: styles.good)
     }
-
-    state.choice_row = ui.list("actors", plan.actors.size, state.choice_row, actor => {
-      if wording.reason_against(plan.value, actor, role) is some(reason) {
-        ui.text("{plan.actors[actor]}: {reason}", style: styles.caution)
-      } else {
-        ui.label("{plan.actors[actor]}: free", style: styles.good)
-      }
-    })
-
-    if ui.is_pressed(:enter, help: "pin") {
-      actor = plan.actors[state.choice_row]
-      state.dialog = none
-      state.attempt("Pinned {name} to {actor}", (edit edited) => edited.pin(name, actor))
-    }
-
-    if ui.is_pressed(:escape, help: "back") { state.dialog = none }
-    ui.key_help()
   })
+
+  actor = plan.actors[chosen else return]
+  state.attempt("Pinned {name} to {actor}", (edit edited) => edited.pin(name, actor))
 }
