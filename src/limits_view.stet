@@ -4,34 +4,16 @@ import ./app { App, Menu }
 import ./dialog_parts { choose }
 import ./limits { Limit }
 import ./plan { Plan }
+import ./wording
 
 // Whatever doesn't fit is in the list of limits to remove.
 const summary_rows = 3
 
 pub fn summary(plan: Plan, name: Str) {
-  var actors = List<Text>(), apart = List<Text>(), doubles = List<Text>()
-  for limit in plan.limits {
-    if not limit.is_on(name) { continue }
-    match limit {
-      :shortlist(_, actor) => actors.push(actor)
-      :apart(role, other) => apart.push(if role == name { other } else { role })
-      :double(role, other) => doubles.push(if role == name { other } else { role })
-    }
+  sentences = wording.limits_on(plan, name)
+  if not sentences.is_empty() {
+    ui.column(height: :at_most(summary_rows), () => ui.text(sentences))
   }
-
-  chained = plan.chains.members(name).filter(other => other != name and not doubles.has(other))
-  sentences = [
-    sentence("Shortlist:", actors),
-    sentence("Kept apart from", apart),
-    sentence("Doubled with", doubles),
-    sentence("Its chain also has", chained),
-  ].join("")
-  if sentences.is_empty() { return }
-  ui.column(height: :at_most(summary_rows), () => ui.text(sentences.trim_end()))
-}
-
-fn sentence(opening: Str, names: [Text]) -> Text {
-  if names.is_empty() { "" } else { "{opening} {names.join(", ")}. " }
 }
 
 pub fn adding_keys(edit state: App, name: Str) {
@@ -62,16 +44,8 @@ pub fn removing_key(edit state: App, name: Str) {
   if ui.is_pressed(:char('x'), help: "drop limit") {
     choices = state.editor.play.limits.keys()
       .filter(limit => limit.is_on(name))
-      .map(limit => (label(limit), limit))
+      .map(limit => (wording.limit_label(limit), limit))
     state.choose_limit(Menu { title: "Remove a limit on {name}", choices, removes: true })
-  }
-}
-
-fn label(limit: Limit) -> Text {
-  match limit {
-    :shortlist(role, actor) => "{actor} on {role}'s shortlist"
-    :apart(role, other) => "{role} kept apart from {other}"
-    :double(role, other) => "{role} doubled with {other}"
   }
 }
 
@@ -81,8 +55,14 @@ pub fn dialog(edit state: App, menu: Menu) {
     choose(edit state, menu.title, verb, none, menu.choices.size, at => ui.text(menu.choices[at].0))
   limit = menu.choices[chosen else return].1
   if menu.removes {
-    state.attempt("Removed a limit: {label(limit)}", (edit edited) => edited.remove_limit(limit))
+    state.attempt(
+      "Removed a limit: {wording.limit_label(limit)}",
+      (edit edited) => edited.remove_limit(limit),
+    )
   } else {
-    state.attempt("Added a limit: {label(limit)}", (edit edited) => edited.add_limit(limit))
+    state.attempt(
+      "Added a limit: {wording.limit_label(limit)}",
+      (edit edited) => edited.add_limit(limit),
+    )
   }
 }

@@ -18,7 +18,7 @@ pub fn text(source: Play, plan: Plan) -> Text {
     section("CASTING PLAN (* is pinned)", casting_rows(plan)),
   ]
 
-  if not source.limits.is_empty() { sections.push(section("LIMITS", limit_rows(source))) }
+  if not plan.limits.is_empty() { sections.push(section("LIMITS", wording.all_limits(plan))) }
   sections.append([
     section("UNCAST ROLES", uncast_rows(plan)),
     section(
@@ -57,19 +57,6 @@ fn casting_rows(plan: Plan) -> List<Text> {
   })
 
   columns(rows, [:left, :left])
-}
-
-fn limit_rows(source: Play) -> List<Text> {
-  var shortlists = Map<Text, List<Text>>(), pairs = List<Text>()
-  for limit in source.limits {
-    match limit {
-      :shortlist(role, actor) => shortlists.get_or_insert(role, []).push(actor)
-      :apart(role, other) => pairs.push("Kept apart: {role} and {other}")
-      :double(role, other) => pairs.push("Doubled: {role} and {other}")
-    }
-  }
-
-  shortlists.map((role, actors) => "Shortlist for {role}: {actors.join(", ")}") + pairs
 }
 
 fn uncast_rows(plan: Plan) -> List<Text> {

@@ -61,6 +61,54 @@ pub fn actor_of(plan: Plan, change: Change) -> Text {
   plan.actor_name(change.from.role) else panic("a change in the plan has an actor")
 }
 
+pub fn limit_label(limit: Limit) -> Text {
+  match limit {
+    :shortlist(role, actor) => "{actor} on {role}'s shortlist"
+    :apart(role, other) => "{role} kept apart from {other}"
+    :double(role, other) => "{role} doubled with {other}"
+  }
+}
+
+// Returns a sentence for each kind of limit that this name has.
+pub fn limits_on(plan: Plan, name: Str) -> Text {
+  var actors = List<Text>(), apart = List<Text>(), doubles = List<Text>()
+  for limit in plan.limits {
+    if not limit.is_on(name) { continue }
+    match limit {
+      :shortlist(_, actor) => actors.push(actor)
+      :apart(role, other) => apart.push(if role == name { other } else { role })
+      :double(role, other) => doubles.push(if role == name { other } else { role })
+    }
+  }
+
+  chained = plan.chains.members(name).filter(other => other != name and not doubles.has(other))
+  sentences = [
+    listing("Shortlist:", actors),
+    listing("Kept apart from", apart),
+    listing("Doubled with", doubles),
+    listing("Its chain also has", chained),
+  ].join("")
+  sentences.trim_end()
+}
+
+fn listing(opening: Str, names: [Text]) -> Text {
+  if names.is_empty() { "" } else { "{opening} {names.join(", ")}. " }
+}
+
+// Returns a line for each role's shortlist, and then one for each pair.
+pub fn all_limits(plan: Plan) -> List<Text> {
+  var shortlists = Map<Text, List<Text>>(), pairs = List<Text>()
+  for limit in plan.limits {
+    match limit {
+      :shortlist(role, actor) => shortlists.get_or_insert(role, []).push(actor)
+      :apart(role, other) => pairs.push("Kept apart: {role} and {other}")
+      :double(role, other) => pairs.push("Doubled: {role} and {other}")
+    }
+  }
+
+  shortlists.map((role, actors) => "Shortlist for {role}: {actors.join(", ")}") + pairs
+}
+
 // Returns the sentence for a limit that the pins break.
 pub fn breach(plan: Plan, broken: Constraint) -> Text {
   names = broken.roles().map(role => plan.roles[role].name)
