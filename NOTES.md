@@ -34,7 +34,7 @@ These are the ones that neither SPEC.md nor README.md gives.
 
 ### Changes
 - A change uses the shop's time for that pair of outfits. Failing that it's the longer of `FROM > *` and `* > TO`, and failing that `* > *`. If there's none of those, the program doesn't guess, and says why it can't propose the change. Staying in one outfit takes no time, even for another role.
-- A change that takes exactly the time offstage is allowed. It's called quick if it has under 30 seconds to spare.
+- A change that takes exactly the time offstage is allowed.
 - Proposed and pinned roles are judged alike, by the changes that the actor really makes, from each appearance to her next, across all her roles. So two roles, or two outfits of one role, may work only with another role in between. When that role is cut, moved or uncast, the change that this exposes is judged. The program doesn't recast just to avoid a conflict between pins.
 - If two of an actor's pinned roles enter on one line, her next appearance is the role that the script names first. The change into the other isn't listed or judged, and the meeting is a conflict.
 

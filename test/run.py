@@ -1,12 +1,26 @@
 #!/usr/bin/env python3
 """Edits the sample play in the built program. Each function below is one scenario."""
 import pathlib
+import textwrap
 
 from terminal import Terminal
 
-SAMPLE = (pathlib.Path(__file__).parent.parent / "plays/dream.play").read_text()
+PROJECT = pathlib.Path(__file__).parent.parent
+SAMPLE = (PROJECT / "plays/dream.play").read_text()
 PLAY = pathlib.Path("dream.play")
 EXPORT = pathlib.Path("dream.play.plan.txt")
+
+
+def readme_example():
+    """README.md's example runs as shown, and the export begins as it says."""
+    PLAY.write_text(SAMPLE)
+    editor = Terminal(PLAY)
+    editor.press("", "Uncast: none")
+    editor.press("/my cue\rs", "Bram: OBERON → THESEUS: 0:40 short")
+    editor.press("e", "Exported to")
+    assert editor.finish("qn") == 0 and PLAY.read_text() == SAMPLE
+    shown = (PROJECT / "README.md").read_text().split("its times:\n\n")[1].split("\nThe export")[0]
+    assert "CASTING PLAN" in shown and EXPORT.read_text().startswith(textwrap.dedent(shown))
 
 
 def cut_export_and_save():
@@ -67,6 +81,7 @@ def shop_saves_an_older_copy(with_cut):
     assert "~THESEUS: Now, fair Hippolyta" in pathlib.Path("dream.play.2.unsaved").read_text()
 
 
+readme_example()
 with_conflict = cut_export_and_save()
 killed_with_work_unsaved(with_conflict)
 with_cut = shop_adds_times_meanwhile()
